@@ -1,0 +1,73 @@
+// The only step that loses anything. A pixel is stored as a correction: the whole number of steps
+// that takes the model's value nearest to it. A step is 2 * limit + 1 gray levels, which is the
+// widest that leaves every pixel within the limit.
+
+must not panic
+
+// The most that a restored pixel may differ from the scan's, in gray levels.
+pub data Limits { coarse: u16, fine: u16 } where fine <= coarse
+
+fn step_for(limit: u16) -> Int { 2 * Int(limit) + 1 }
+
+// Whether the correction takes the model's value to within the limit of the pixel.
+spec fn reaches(model: u16, correction: i32, pixel: u16, limit: u16) -> Bool {
+  -Int(limit) <= Int(model) + Int(correction) * (2 * Int(limit) + 1) - Int(pixel) <= Int(limit)
+}
+
+// Divides a distance by the step, to the nearest whole number. Vectors can't divide integers, so
+// this multiplies by the step's inverse, which may fall up to two short, and then mends the answer.
+inline fn nearest_steps(distance: u16, limit: u16, inverse: u32) -> u32 {
+  proved require inverse == 65536 / step_for(limit)
+  claim result <= 65535
+  claim -Int(limit) <= Int(result) * (2 * Int(limit) + 1) - Int(distance) <= Int(limit)
+
+  step = 2 * u32(limit) + 1
+  estimate = (u32(distance) * inverse) >> 16
+  left = u32(distance) - estimate * step
+
+  // Rounding the inverse down loses less than one step, and so does the shift.
+  prove inverse * step + step > 65536
+  prove distance * (inverse * step + step) >= distance * 65536
+  prove (estimate + 1) * 65536 * step > distance * inverse * step
+  prove left < 2 * step
+  estimate + u32(left > u32(limit)) + u32(left > u32(limit) + step)
+}
+
+pub simd fn round(pixels: [u16], model: [u16], limit: u16, edit corrections: [i32]) {
+  require model.size == pixels.size, corrections.size == pixels.size
+  claim every x in 0..pixels.size { reaches(model[x], corrections[x], pixels[x], limit) }
+
+  inverse = u32(65536 / step_for(limit))
+  for x in 0..pixels.size {
+    distance = max(pixels[x], model[x]) - min(pixels[x], model[x])
+    steps = i32(nearest_steps(distance, limit, inverse))
+    corrections[x] = if pixels[x] < model[x] { -steps } else { steps }
+  }
+}
+
+// A step may overshoot black or white. Clamping it only brings it nearer to the scan's pixel.
+pub simd fn restore(model: [u16], corrections: [i32], limit: u16, white: u16, edit pixels: [u16]) {
+  require model.size == pixels.size, corrections.size == pixels.size
+  claim every x in 0..pixels.size {
+    pixels[x] == min(max(Int(model[x]) + Int(corrections[x]) * (2 * Int(limit) + 1), 0), Int(white))
+  }
+
+  step = step_for(limit)
+  for x in 0..pixels.size {
+    pixels[x] = u16((Int(model[x]) + Int(corrections[x]) * step).clamp(0, Int(white)))
+  }
+}
+
+// What a run of pixels comes back as. However poor the model is, each is within the limit.
+pub fn round_trip(pixels: [u16], model: [u16], limit: u16, white: u16) -> List<u16> {
+  require model.size == pixels.size, every pixel in pixels { pixel <= white }
+  claim result.size == pixels.size
+  claim every x in 0..pixels.size {
+    result[x] <= white and -Int(limit) <= Int(result[x]) - Int(pixels[x]) <= Int(limit)
+  }
+
+  var corrections = List.filled(pixels.size, i32(0)), restored = List.filled(pixels.size, u16(0))
+  round(pixels, model, limit, edit corrections)
+  restore(model, corrections, limit, white, edit restored)
+  restored
+}

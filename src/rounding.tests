@@ -1,0 +1,14 @@
+test round_trip {
+  [100, 102, 103, 97], [100, 100, 100, 100], 2, 255 => [100, 100, 105, 95]
+  [0, 65535], [65535, 0], 0, 65535                  => [0, 65535]
+  [0, 65535], [65535, 0], 65535, 65535              => [65535, 0]
+  [255, 0], [251, 4], 3, 255                        => [255, 0]
+}
+
+test "rounding matches plain division" (pairs: List<(u16, u16)>, limit: u16) {
+  var corrections = List.filled(pairs.size, i32(0))
+  round(pairs.map(pair => pair.0), pairs.map(pair => pair.1), limit, edit corrections)
+  expect corrections == pairs.map(
+    ((pixel, model)) => i32((Int(pixel) - model + limit).floor_div(2 * Int(limit) + 1))
+  )
+}
