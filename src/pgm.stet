@@ -1,0 +1,81 @@
+// Binary PGM: "P5", the width, the height and the white level in decimal, and then the rows. A
+// pixel takes one byte if white is below 256, and otherwise two, with the high byte first.
+import ./raster { Band, Frame, Side, White }
+
+pub table BadScan | message: LogLine {
+  not_pgm         | "it isn't a binary PGM (P5)"
+  bad_header      | "its width, height or white level is impossible"
+  cut_short       | "it's cut short"
+  extra_bytes     | "it has more bytes after its last row"
+  too_bright      | "it has a pixel above its white level"
+}
+
+pub data Header { frame: Frame, size: Size }
+
+const digits = ascii_set("0123456789")
+const line_ends = ascii_set("\r\n")
+
+// Reads the header from the first bytes of a file. It fails with :cut_short if it needs more.
+pub fn parse_header(bytes: [u8]) -> Header {
+  claim never panics
+
+  if not bytes.starts_with("P5") { fail BadScan.not_pgm }
+  var at: Size = 2
+  skip_separator(bytes, edit at)
+  width = Side.of(read_number(bytes, edit at)) else fail BadScan.bad_header
+  height = Side.of(read_number(bytes, edit at)) else fail BadScan.bad_header
+  white = White.of(read_number(bytes, edit at)) else fail BadScan.bad_header
+  Header { frame: Frame { width, height, white }, size: at }
+}
+
+// Passes over one space, or one comment with the end of its line.
+fn skip_separator(bytes: [u8], edit at: Size) {
+  if bytes.get(at) == '#' { at += bytes[at..].find_in_or_end(line_ends) }
+  byte = bytes.get(at) else fail BadScan.cut_short
+  if not byte.is_space() { fail BadScan.bad_header }
+  at += 1
+}
+
+// Takes only one separator after the number, since a first pixel may look like another.
+fn read_number(bytes: [u8], edit at: Size) -> Int {
+  while not (bytes.get(at) else fail BadScan.cut_short).is_digit() {
+    skip_separator(bytes, edit at)
+  }
+
+  end = bytes.skip(at, digits)
+  number = bytes[at..end].parse_digits(10) else fail BadScan.bad_header
+  at = end
+  skip_separator(bytes, edit at)
+  number
+}
+
+pub fn header_text(frame: Frame) -> Text { "P5\n{frame.width} {frame.height}\n{frame.white}\n" }
+
+pub fn pixel_size(white: White) -> Int {
+  if white < 256 { 1 } else { 2 }
+}
+
+pub fn row_size(frame: Frame) -> Int { frame.width * pixel_size(frame.white) }
+
+pub simd fn decode(bytes: [u8], white: White, edit pixels: [u16]) {
+  require bytes.size == pixels.size * pixel_size(white)
+
+  if pixel_size(white) == 1 {
+    for at in 0..pixels.size { pixels[at] = bytes[at] }
+  } else {
+    for at in 0..pixels.size { pixels[at] = bytes.load_be16(2 * at) }
+  }
+
+  var brightest = u16(0)
+  for pixel in pixels { brightest = max(brightest, pixel) }
+  if brightest > white { fail BadScan.too_bright }
+}
+
+pub simd fn encode(band: Band) -> List<u8> {
+  pixels = band.pixels[..]
+  if pixel_size(band.frame.white) == 1 { return pixels.map(pixel => u8(pixel)) }
+
+  var bytes = List.filled(2 * pixels.size, u8(0))
+  for at in 0..pixels.size { bytes.store_be16(2 * at, pixels[at]) }
+  bytes
+}

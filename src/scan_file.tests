@@ -1,0 +1,26 @@
+import system { FakeDisk }
+
+with Fs, Disk, FileInfo, FileControl = FakeDisk.new()
+
+fn open_with(contents: [u8]) -> ScanFile {
+  io.save("scan.pgm", contents)
+  ScanFile.open("scan.pgm")
+}
+
+test "any band can be read, after a header of any length" {
+  comment = "x".repeat(each(0, 245, 5000))
+  scan = open_with("P5 #{comment}\n2 3 255\nabcdef")
+  expect scan.band(Span { start: 1, end: 3 }).row(2) == [101, 102]
+}
+
+test "a band may be longer than a chunk" {
+  frame = Frame { width: 300, height: 250, white: 65535 }
+  band = Band { frame, rows: frame.rows(), pixels: List.filled_by(75000, at => u16(at % 65521)) }
+  expect open_with(concat([pgm.header_text(frame), pgm.encode(band)])).band(frame.rows()) == band
+}
+
+test "a scan has to be just as long as its header says" {
+  expect open_with("P5 2 2 255\nabc") fails BadScan.cut_short
+  expect open_with("P5 2147483647 2147483647 65535\n") fails BadScan.cut_short
+  expect open_with("P5 2 2 255\nabcde") fails BadScan.extra_bytes
+}
