@@ -1,0 +1,25 @@
+test "a single cell is flat" (width: u8, height: u8) {
+  frame = Frame { width: width % 127 + 1, height: height % 127 + 1, white: 255 }
+  expect Fog { frame, levels: [[40 * 16]] }.draw(frame.rows()).pixels.all(pixel => pixel == 40)
+}
+
+test "a slope is drawn exactly, out to every edge" {
+  frame = Frame { width: each(128, 255), height: each(128, 200), white: 65535 }
+  levels = List.filled_by(frame.height / 64, row => {
+    List.filled_by(
+      frame.width / 64,
+      column => Level(i32(16 * (2 * 64 * column + 63 + 4 * 64 * row + 126))),
+    )
+  })
+
+  expect Fog { frame, levels }.draw(frame.rows()).pixels == List.filled_by(
+    frame.width * frame.height,
+    at => u16(2 * (at % frame.width) + 4 * (at / frame.width)),
+  )
+}
+
+test "a slope stops at black and at white" {
+  frame = Frame { width: 191, height: 1, white: 255 }
+  pixels = Fog { frame, levels: [[0, 255 * 16]] }.draw(frame.rows()).pixels
+  expect pixels[0] == 0 and pixels[190] == 255 and pixels.is_sorted()
+}

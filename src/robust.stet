@@ -1,0 +1,34 @@
+// Statistics that a minority of wild values, such as stars, can't move far.
+
+// The lower median. Halving the range of values needs only counts, which vectors do quickly.
+pub simd fn median(values: [i32]) -> i32 {
+  require 0 < values.size < 1 << 31
+
+  var low = values[0], high = values[0]
+  for value in values {
+    low = min(low, value)
+    high = max(high, value)
+  }
+
+  while low < high {
+    middle = i32((Int(low) + high) >> 1)
+    var count = u32(0)
+    for value in values { count += u32(value <= middle) }
+    (low, high) = if 2 * Int(count) >= values.size { (low, middle) } else { (middle + 1, high) }
+  }
+
+  low
+}
+
+// The standard deviation of noise around zero, from the sizes of some samples of it.
+pub simd fn deviation(sizes: [i32]) -> F32 {
+  // This is about four deviations. The 1 keeps it above zero where most samples round to nothing.
+  cutoff = 6 * (median(sizes) + 1)
+  var squares = 0, count = 0
+  for size in sizes {
+    squares += if size <= cutoff { Int(size) * size } else { 0 }
+    count += Int(size <= cutoff)
+  }
+
+  (F32(squares) / F32(count)).sqrt()
+}

@@ -1,0 +1,80 @@
+// Made-up photographs for the tests, whose fog, stars and smudges are known exactly.
+import random
+import ./background { Background }
+import ./fog
+import ./raster { Band, Frame, Side, White }
+
+// A Gaussian spot. `width` is across it at half its height, and it's `stretch` times as tall.
+pub data Spot { x: F64, y: F64, height: F64, width: F64 = 3.5, stretch: F64 = 1.0 }
+
+// A rectangle that's evenly brighter, or darker.
+pub data Blot { left: Int, top: Int, columns: Int, rows: Int, height: F64 }
+
+pub data Sky {
+  width: Side = 128,
+  height: Side = 128,
+  white: White = 65535,
+  fog: F64 = 9000.0,
+  tilt: F64 = 2.0,
+  grain: F64 = 100.0,
+  clump: Int = 1,  // Squares of this side share their grain.
+  spots: List<Spot> = [],
+  blots: List<Blot> = [],
+  is_negative: Bool = false,
+  seed: Int = 1,
+}
+
+pub fn Sky.fog_at(self, x: Int, y: Int) -> F64 {
+  @fog + @tilt * (F64(x) - F64(y) / 2.0 + 50.0 * (F64(x + y) / 500.0).sin())
+}
+
+pub fn Sky.scan(self) -> Band {
+  var rng = random.new(@seed)
+  noise = List.filled_by(@width * @height, _ => rng.normal())
+  var light = List.filled_by(noise.size, at => {
+    (x, y) = (at % @width, at / @width)
+    @fog_at(x, y) + @grain * noise[y / @clump * @width + x / @clump]
+  })
+
+  for spot in @spots {
+    reach = whole(2.5 * spot.width * max(spot.stretch, 1.0))
+    for y in max(whole(spot.y) - reach, 0)..min(whole(spot.y) + reach + 1, @height) {
+      for x in max(whole(spot.x) - reach, 0)..min(whole(spot.x) + reach + 1, @width) {
+        squared = (F64(x) - spot.x).powi(2) + ((F64(y) - spot.y) / spot.stretch).powi(2)
+        light[y * @width + x] += spot.height * (-4.0 * squared / spot.width.powi(2)).exp2()
+      }
+    }
+  }
+
+  for blot in @blots {
+    for y in blot.top..blot.top + blot.rows {
+      for x in blot.left..blot.left + blot.columns { light[y * @width + x] += blot.height }
+    }
+  }
+
+  frame = Frame { width: @width, height: @height, white: @white }
+  pixels = light.map(level => {
+    pixel = u16(whole(level).clamp(0, @white))
+    if @is_negative { @white - pixel } else { pixel }
+  })
+
+  Band { frame, rows: frame.rows(), pixels }
+}
+
+pub fn whole(number: F64) -> Int {
+  number.round().to_int() else panic("a test's numbers are finite")
+}
+
+pub fn background_of(scan: Band, widest_patch: Side = background.usual_widest_patch) -> Background {
+  width = scan.frame.width
+  cells = List.filled_by(fog.cell_count(scan.frame.height), index => {
+    rows = scan.rows.piece(index, fog.cell_side)
+    background.measure(Band {
+      frame: scan.frame,
+      rows,
+      pixels: scan.pixels[rows.start * width..rows.end * width],
+    })
+  })
+
+  Background.of(scan.frame, cells, widest_patch)
+}
