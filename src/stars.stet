@@ -1,0 +1,147 @@
+// Stars, and the shape that they share. They're drawn with integers alone, so that packing and
+// restoring draw the same.
+import ./raster { Band, Span }
+
+// Whether stars are brighter than the sky, as on a print, or darker, as on the glass itself.
+pub table Polarity | sign: i32 {
+  positive         | 1
+  negative         | -1
+}
+
+// The gray level past which the scan can't record any more light.
+pub fn Polarity.saturated(self, white: u16) -> u16 {
+  if self is :positive { white } else { 0 }
+}
+
+// Positions count sixteenths of a pixel, from the center of the top left pixel.
+pub const subpixels = 16
+
+pub fn nearest_pixel(position: Int) -> Int { (position + subpixels / 2).floor_div(subpixels) }
+
+// A saturated star's peak may lie far beyond white.
+pub type Brightness = Int where 1 <= it < 1 << 32
+
+// `brightness` is how far the star's peak stands out from the fog, in gray levels.
+pub data Star { x: Int, y: Int, brightness: Brightness }
+
+pub fn Star.column(self) -> Int { nearest_pixel(@x) }
+pub fn Star.row(self) -> Int { nearest_pixel(@y) }
+
+pub const max_radius = 48
+pub type Radius = Int where 4 <= it <= max_radius
+
+// The value of a shape at its peak.
+pub const shape_peak = 1 << 15
+
+// A star that's centered on a pixel, as a square of samples in reading order.
+pub data Shape { radius: Radius, samples: List<u16> }
+  where samples.size == (2 * radius + 1) * (2 * radius + 1)
+
+pub const phases = subpixels * subpixels
+
+// Numbers the places that a star's center can have inside its pixel.
+pub fn phase_at(x: Int, y: Int) -> Int {
+  (y + subpixels / 2).floor_mod(subpixels) * subpixels + (x + subpixels / 2).floor_mod(subpixels)
+}
+
+// A shape, moved to every phase.
+pub type Stamps { pub readonly radius: Radius, by_phase: List<List<u16>> }
+
+pub fn Stamps.of(shape: Shape) -> Stamps {
+  side = 2 * shape.radius + 1
+  samples = shape.samples.map(sample => Int(sample))
+  across = List.filled_by(subpixels, x => slide_and_transpose(samples, side, x - subpixels / 2))
+  by_phase = List.filled_by(phases, phase => {
+    moved = slide_and_transpose(across[phase % subpixels], side, phase / subpixels - subpixels / 2)
+    moved.map(sample => u16(sample.clamp(0, 65535)))
+  })
+
+  Stamps { radius: shape.radius, by_phase }
+}
+
+// One row of a stamp, `down` rows below its middle one.
+pub fn Stamps.row(self, phase: Int, down: Int) -> [u16] {
+  side = 2 * @radius + 1
+  @by_phase[phase][(down + @radius) * side..][..side]
+}
+
+// Moves a square picture right and down, by sixteenths of a pixel.
+pub fn slide(square: [Int], side: Size, right: Int, down: Int) -> List<Int> {
+  slide_and_transpose(slide_and_transpose(square, side, right), side, down)
+}
+
+fn slide_and_transpose(square: [Int], side: Size, right: Int) -> List<Int> {
+  weights = interpolation_weights[(-right).floor_mod(subpixels)]
+  var moved = List.filled(square.size, 0)
+  for y in 0..side {
+    row = square[y * side..][..side]
+    for x in 0..side {
+      first = x + (-right).floor_div(subpixels) - taps_before
+      var sum = weight_unit / 2
+      for source in max(first, 0)..min(first + taps, side) {
+        sum += weights[source - first] * row[source]
+      }
+
+      moved[x * side + y] = sum.floor_div(weight_unit)
+    }
+  }
+
+  moved
+}
+
+const taps = 6
+const taps_before = 2
+const weight_unit = 1 << 20
+
+// Lagrange's weights for each sixteenth between the two middle samples of six.
+const interpolation_weights: List<List<Int>> = List.filled_by(subpixels, fraction => {
+  List.filled_by(taps, tap => lagrange_weight(tap, taps_before * subpixels + fraction))
+})
+
+fn lagrange_weight(tap: Int, position: Int) -> Int {
+  var numerator = weight_unit, denominator = 1
+  for other in 0..taps {
+    if other == tap { continue }
+    numerator *= position - other * subpixels
+    denominator *= (tap - other) * subpixels
+  }
+
+  numerator / denominator
+}
+
+// Adds the part of a star that falls inside the band.
+pub simd fn Stamps.draw(self, star: Star, polarity: Polarity, edit band: Band) {
+  rows = Span.around(star.row(), @radius).inside(band.rows)
+  reach = Span.around(star.column(), @radius)
+  columns = reach.inside(band.frame.columns())
+  white = Int(band.frame.white)
+  sign = Int(polarity.sign)
+  for y in rows.start..rows.end {
+    samples = @row(phase_at(star.x, star.y), y - star.row())[columns.start
+      - reach.start..][..columns.size()]
+    edit pixels = band.row(y)[columns.start..][..samples.size]
+    for x, sample in samples {
+      light = (star.brightness * sample + shape_peak / 2) / shape_peak
+      pixels[x] = u16((pixels[x] + sign * light).clamp(0, white))
+    }
+  }
+}
+
+// How far a shape has to reach, for a star that's this wide at half its height.
+pub fn radius_for(width: F64) -> Radius {
+  2 * (1.1 * width).ceil().to_int_clamped(2, max_radius / 2)
+}
+
+// A round Gaussian that's this wide at half its height.
+pub fn Shape.round(width: F64) -> Shape {
+  radius = radius_for(width)
+  side = 2 * radius + 1
+  samples = List.filled_by(side * side, at => {
+    distance = F64(at % side - radius).hypot(F64(at / side - radius))
+    u16(
+      (F64(shape_peak) * (-(2.0 * distance / width).powi(2)).exp2()).to_int_clamped(0, shape_peak)
+    )
+  })
+
+  Shape { radius, samples }
+}
