@@ -12,6 +12,12 @@ pub fn Exposure.of(take scan: Band, background: Background, polarity: Polarity) 
   Exposure { scan, fog: background.fog.draw(rows), polarity }
 }
 
+// Returns none off the plate.
+pub fn Exposure.light_at(self, x: Int, y: Int) -> i32? {
+  if not @scan.frame.columns().has(x) or not @scan.frame.rows().has(y) { return none }
+  @polarity.sign * (i32(@scan.row(y)[x]) - i32(@fog.row(y)[x]))
+}
+
 // A square of light, in reading order. It's unknown, and left at 0, where a pixel is saturated or
 // off the plate.
 pub data Cutout { light: List<F32>, unknown: List<Int> }

@@ -78,3 +78,13 @@ pub fn background_of(scan: Band, widest_patch: Side = background.usual_widest_pa
 
   Background.of(scan.frame, cells, widest_patch)
 }
+
+// Copies of a spot on a square grid, each at another place inside its pixel and of another height.
+pub fn grid_of(spot: Spot, per_side: Int, spacing: F64) -> List<Spot> {
+  List.filled_by(per_side * per_side, at => Spot {
+    ..spot,
+    x: spot.x + spacing * F64(at % per_side) + F64(at * 5 % 16) / 16.0,
+    y: spot.y + spacing * F64(at / per_side) + F64(at * 7 % 13) / 13.0,
+    height: spot.height * (1.0 + F64(at % 7) / 7.0),
+  })
+}

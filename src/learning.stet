@@ -1,0 +1,155 @@
+// Learns the typical star from bright specimens: it's their median, once they're centered and
+// scaled alike. Galaxies, specks and close pairs are outvoted.
+import ./background { Background }
+import ./exposure { Exposure, Peak }
+import ./raster { Span }
+import ./robust { median }
+import ./stars { Radius, Shape, max_radius, radius_for, shape_peak, subpixels }
+
+// A specimen's width is taken at half its height, along the axis on which that's greater.
+const least_width = 1.4
+const greatest_width = 21
+
+// Specimens are alike if their widths are within this share of the median's.
+const width_spread = 0.25
+
+const specimen_deviations: F32 = 15.0
+const most_from_a_band = 64
+const most_combined = 128
+
+// Fewer specimens than this can't show what's typical, since they may all be smudges. Stars are
+// then taken to be round, and no wider than stars usually are.
+const least_combined = 9
+const greatest_assumed_width = 7.0
+const assumed_width = 3.5
+
+// `light` is a square of this radius, around the brightest pixel.
+pub type Specimen { width: F64, height: F32, radius: Size, light: List<F32> }
+
+// Leaves room for the shape of any star that's alike, and for centering it.
+fn specimen_radius(width: F64) -> Size { radius_for(width / (1.0 - width_spread)) + centering_room }
+
+const centering_room = 4
+
+// How many rows `specimens_in` reads on each side.
+pub const margin = max_radius + centering_room + 1
+
+pub fn specimens_in(rows: Span, exposure: Exposure, background: Background) -> List<Specimen> {
+  peaks = exposure.peaks(background, rows, 1, specimen_deviations)
+  tips = Set.of(peaks.map(peak => brightest_around(exposure, peak, 1)))
+  brightest_alike(tips.filter_map(tip => specimen_at(exposure, tip)), most_from_a_band)
+}
+
+fn brightest_around(exposure: Exposure, peak: Peak, radius: Size) -> Peak {
+  side = 2 * radius + 1
+  at = exposure.cutout(peak.x, peak.y, radius).light.find_max_by(light => light)
+    else panic("a cutout has a center")
+  Peak { x: peak.x + at % side - radius, y: peak.y + at / side - radius }
+}
+
+fn specimen_at(exposure: Exposure, tip: Peak) -> Specimen? {
+  across = (try half_width(exposure, tip, -1, 0)) + (try half_width(exposure, tip, 1, 0))
+  down = (try half_width(exposure, tip, 0, -1)) + (try half_width(exposure, tip, 0, 1))
+  (narrowest, width) = (min(across, down), max(across, down))
+  if narrowest < least_width or width > min(3.0 * narrowest, F64(greatest_width)) { return none }
+
+  // Grain gives a wide star several tips, and it should get only one vote.
+  if brightest_around(exposure, tip, radius_for(width) / 2) != tip { return none }
+
+  radius = specimen_radius(width)
+  cutout = exposure.cutout(tip.x, tip.y, radius)
+  if not cutout.unknown.is_empty() { return none }
+  Specimen { width, height: cutout.light[cutout.light.size / 2], radius, light: cutout.light }
+}
+
+// How far the light goes in one direction before it has fallen by half.
+fn half_width(exposure: Exposure, tip: Peak, right: Int, down: Int) -> F64? {
+  var previous = F64(try exposure.light_at(tip.x, tip.y))
+  half = previous / 2.0
+  if half <= 0.0 { return none }
+  for distance in 1..greatest_width {
+    light = F64(try exposure.light_at(tip.x + distance * right, tip.y + distance * down))
+    if light <= half { return F64(distance) - (half - light) / (previous - light) }
+    previous = light
+  }
+
+  none
+}
+
+fn median_width(specimens: [Specimen]) -> F64? {
+  specimens.map(specimen => specimen.width).sorted_by(width => width).get((specimens.size - 1) / 2)
+}
+
+fn brightest_alike(take specimens: List<Specimen>, most: Size) -> List<Specimen> {
+  typical = median_width(specimens) else return []
+  specimens.retain(specimen => specimen.width.is_near(typical, width_spread * typical))
+  specimens.sort_by(specimen => -specimen.height)
+  specimens.truncate(most)
+  specimens
+}
+
+// `votes` is how many specimens stand behind the shape.
+pub data Lesson { shape: Shape, votes: Size }
+
+pub fn learn(specimens: [Specimen]) -> Lesson {
+  alike = brightest_alike(specimens, specimens.size)
+  if combine(alike.first_items(most_combined)) is some(shape) {
+    return Lesson { shape, votes: alike.size }
+  }
+
+  narrow = specimens.filter(specimen => specimen.width <= greatest_assumed_width)
+  Lesson { shape: Shape.round(median_width(narrow) else assumed_width), votes: narrow.size }
+}
+
+fn combine(specimens: [Specimen]) -> Shape? {
+  radius = radius_for(try median_width(specimens))
+  pictures = specimens.filter_map(specimen => specimen.standardized(radius))
+  if pictures.size < least_combined { return none }
+
+  medians =
+    List.filled_by(pictures[0].size, at => Int(median(pictures.map(picture => picture[at]))))
+  peak = try medians.max()
+  if peak <= 0 { return none }
+  Shape { radius, samples: medians.map(light => u16(max(light, 0) * shape_peak / peak)) }
+}
+
+// Centers a specimen, cuts it to a radius, and scales it so that its core holds a fixed amount.
+fn Specimen.standardized(self, radius: Radius) -> List<i32>? {
+  if @radius < radius { return none }
+  (right, down) = try @center()
+  precise = @light.map(light => (256.0 * light).to_int() else panic("light is a whole number"))
+  centered = stars.slide(precise, 2 * @radius + 1, -right, -down)
+  total = middle_square(centered, @radius, radius / 2).sum()
+  if total <= 0 { return none }
+
+  var scaled = List<i32>()
+  for light in middle_square(centered, @radius, radius) {
+    scaled.push(try i32.of(light * (1 << 24) / total))
+  }
+
+  scaled
+}
+
+fn middle_square(square: [Int], radius: Size, inner_radius: Size) -> List<Int> {
+  (side, inner_side, rim) = (2 * radius + 1, 2 * inner_radius + 1, radius - inner_radius)
+  List.filled_by(
+    inner_side * inner_side,
+    at => square[(rim + at / inner_side) * side + rim + at % inner_side],
+  )
+}
+
+// The center of mass of the specimen's upper part, in subpixels from its brightest pixel.
+fn Specimen.center(self) -> (Int, Int)? {
+  core = radius_for(@width) / 2
+  var total: F32 = 0.0, right: F32 = 0.0, down: F32 = 0.0
+  for y in -core..=core {
+    for x in -core..=core {
+      mass = max(@light[(@radius + y) * (2 * @radius + 1) + @radius + x] - 0.2 * @height, 0.0)
+      total += mass
+      right += mass * F32(x * subpixels)
+      down += mass * F32(y * subpixels)
+    }
+  }
+
+  (try (right / total).round().to_int(), try (down / total).round().to_int())
+}
