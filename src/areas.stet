@@ -1,0 +1,64 @@
+// The plate is divided into square areas, and each has either the coarse limit or the fine one.
+import ./raster { Side, Span }
+
+pub const area_side = 8
+
+// A shelf is one row of areas, and says whether each is fine. The first starts at row `top`.
+pub data Areas { top: Int, shelves: List<List<Bool>> }
+
+pub fn Areas.all_coarse(width: Side, rows: Span) -> Areas {
+  shelf = List.filled(width.ceil_div(area_side), false)
+  Areas { top: rows.start, shelves: List.filled(rows.size().ceil_div(area_side), shelf) }
+}
+
+pub fn Areas.is_fine(self, x: Int, y: Int) -> Bool {
+  @shelves[(y - @top) / area_side][x / area_side]
+}
+
+pub fn Areas.count(self) -> Int { @shelves.sum(shelf => shelf.size) }
+pub fn Areas.fine_count(self) -> Int { @shelves.sum(shelf => shelf.count(is_fine => is_fine)) }
+
+// Whether the 8 pixels from `start` on have one that's at most 8 from a pixel of the span.
+spec fn is_beside(start: Int, span: Span) -> Bool {
+  span.start - 8 <= start + 7 and start <= span.end - 1 + 8
+}
+
+// Gives the fine limit to the areas that a rectangle touches, and to those next to them.
+pub fn Areas.protect(edit self, columns: Span, rows: Span) {
+  claim @top == old @top and @shelves.size == (old @shelves).size
+  claim every down, shelf in old @shelves {
+    @shelves[down].size == shelf.size and every across, was_fine in shelf {
+      @shelves[down][across]
+        == (was_fine or (is_beside(8 * across, columns) and is_beside(@top + 8 * down, rows)))
+    }
+  }
+
+  near = near_areas(rows.start - @top, rows.end - @top, @shelves.size)
+  for down in near.start..near.end {
+    edit shelf = @shelves[down]
+    across = near_areas(columns.start, columns.end, shelf.size)
+    shelf[across.start..across.end].fill(true)
+  }
+}
+
+fn near_areas(start: Int, end: Int, count: Size) -> Span {
+  Span { start: start.floor_div(area_side) - 1, end: end.ceil_div(area_side) + 1 }.inside(Span {
+    start: 0,
+    end: count,
+  })
+}
+
+pub data Run { columns: Span, is_fine: Bool }
+
+// Cuts a shelf wherever its limit changes.
+pub fn runs(shelf: [Bool], width: Side) -> List<Run> {
+  var found = List<Run>(), start = 0
+  for at, is_fine in shelf {
+    if shelf.get(at + 1) == is_fine { continue }
+    end = min((at + 1) * area_side, width)
+    found.push(Run { columns: Span { start, end }, is_fine })
+    start = end
+  }
+
+  found
+}
