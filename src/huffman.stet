@@ -7,7 +7,7 @@ type Length = u8 where it <= max_length
 // A symbol that's never used has a length of 0.
 pub type Code { lengths: List<Length> }
 
-pub type BadCode {}
+pub data BadCode {}
 
 // Flattens the counts until no word is too long.
 pub fn Code.for_counts(counts: [Int]) -> Code {
