@@ -1,6 +1,6 @@
-// Lists the stars of one strip. A star belongs to the strip that has the row of its center. Each
-// strip fits the peaks in a margin around it too, from the same pixels as its neighbor does, so
-// the two agree on where a star is without talking to each other.
+// Lists the stars of one strip. The row of a star's center says which strip lists it. Each strip
+// fits the peaks in a margin around its rows too, from the same pixels as its neighbor does, so the
+// two agree on where a star is without talking to each other.
 import ./background { Background }
 import ./exposure { Exposure }
 import ./fitting { Fitter }

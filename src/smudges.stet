@@ -5,13 +5,15 @@ import ./areas { Areas, area_side }
 import ./background { Background }
 import ./fog { cell_side }
 import ./raster { Band, Span }
+import ./strips { context_rows }
 
 const deviations: F32 = 5.0
 const widest_window = 16
 
-// How many rows `find` reads on each side.
-pub const margin = widest_window
+// A window protects the areas next to those it touches, so it can matter from this far away.
+claim context_rows >= area_side + widest_window / 2
 
+// Reads `context_rows` past `rows` on each side.
 pub fn find(rows: Span, scan: Band, model: Band, background: Background) -> Areas {
   require rows.start % area_side == 0
 
@@ -20,7 +22,7 @@ pub fn find(rows: Span, scan: Band, model: Band, background: Background) -> Area
 
   // Windows hang over the right and bottom edges, where there's no leftover light.
   padded_width = frame.width.round_up(widest_window)
-  searched = rows.widened(margin).inside(Span { start: 0, end: frame.height + widest_window })
+  searched = rows.widened(context_rows).inside(Span { start: 0, end: frame.height + widest_window })
   var pixels = Windows.new(1, padded_width)
   var tiers = [2, 4, 8, widest_window].map(side => Tier.new(side, padded_width))
   for y in searched.start..searched.end {

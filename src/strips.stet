@@ -1,0 +1,48 @@
+// How a plate is cut into strips, and which of them lists each star.
+import ./areas { area_side }
+import ./raster { Side, Span, max_side }
+import ./stars { Radius, Star }
+
+pub type StripRows = Int
+  where area_side <= it <= max_side and it % area_side == 0, "must be a positive multiple of 8"
+
+// A strip's areas are judged from the model of its own rows, and this many on each side.
+pub const context_rows = 16
+
+pub data Strips { height: Side, strip_rows: StripRows, star_radius: Radius }
+
+pub fn Strips.count(self) -> Size { @height.ceil_div(@strip_rows) }
+
+fn Strips.all_rows(self) -> Span { Span { start: 0, end: @height } }
+
+pub fn Strips.rows(self, index: Size) -> Span { @all_rows().piece(index, @strip_rows) }
+
+// A star matters to a strip if its center is within this many rows of it.
+fn Strips.reach(self) -> Size { @star_radius + context_rows }
+
+// The rows whose stars a strip lists. A star is listed by the first strip that it matters to, so
+// that no strip has to wait for a later one.
+pub fn Strips.star_rows(self, index: Size) -> Span {
+  start = if index == 0 { 0 } else { index * @strip_rows + @reach() }
+  Span { start, end: (index + 1) * @strip_rows + @reach() }.inside(@all_rows())
+}
+
+// Forgets the stars that matter only to strips before this one.
+pub fn Strips.forget_passed(self, index: Size, edit stars: List<Star>) {
+  first_row = @rows(index).start - @reach()
+  stars.retain(star => star.row() >= first_row)
+}
+
+pub proof fn no_row_is_listed_twice(strips: Strips, row: Int, first: Size, second: Size) {
+  require first < second
+  claim not (strips.star_rows(first).has(row) and strips.star_rows(second).has(row))
+}
+
+spec fn lister(strips: Strips, row: Int) -> Int {
+  max(row - strips.star_radius - 16, 0) / strips.strip_rows
+}
+
+pub proof fn every_row_is_listed(strips: Strips, row: Size) {
+  require row < strips.height
+  claim lister(strips, row) < strips.count() and strips.star_rows(lister(strips, row)).has(row)
+}

@@ -1,0 +1,22 @@
+test "a star is known to every strip that it reaches, and is listed by just one" (
+  height: u8,
+  row: u8,
+  shelves: u8,
+  star_radius: Radius,
+) {
+  strips = Strips { height: Int(height) + 1, strip_rows: 8 * (Int(shelves) % 9 + 1), star_radius }
+  star = Star { x: 0, y: 16 * (Int(row) % strips.height), brightness: 1 }
+  var known = List<Star>(), listings = 0
+  for index in 0..strips.count() {
+    strips.forget_passed(index, edit known)
+    if strips.star_rows(index).has(star.row()) {
+      known.push(star)
+      listings += 1
+    }
+
+    overlap = Span.around(star.row(), star_radius).inside(strips.rows(index).widened(16))
+    if overlap.size() > 0 { expect known == [star] }
+  }
+
+  expect listings == 1
+}
