@@ -1,4 +1,24 @@
 # The packed plate
+A plate is the eight bytes `STARPLT1` and then its sections: the header, and for each strip from the top, its stars and its corrections.
+
+A section is its size in 8 bytes, its contents, and a CRC-32 in 4 bytes, with low bytes first. The CRC covers the sizes and contents of all sections so far.
+
+A pixel is restored as `model + correction * (2 * limit + 1)`, clamped to black and white, where the limit is its area's. The model is the fog with the stars drawn on it. src/fog.stet and src/stars.stet define that drawing exactly, in integers, so a change to their arithmetic needs a new signature.
+
+## Header
+These are all LEB128 numbers:
+1. The width, the height and the white level.
+2. The coarse limit and the fine one.
+3. 0 if stars are bright, or 1 if they're dark.
+4. The rows in a strip, which is a multiple of 8.
+5. The radius of the typical star, from 4 to 48, and then its `(2 * radius + 1)²` samples in reading order. The peak is 32768.
+6. The fog's level for each whole cell of 64 by 64 pixels, in reading order, with at least one cell each way. A level is in sixteenths of a gray level, and is stored as its zigzag difference from the one before.
+
+## Stars
+A star whose center is in row `y` is listed by strip `max(y - radius - 16, 0) / strip rows`, counting from 0, so a reader never has to look ahead. Positions are in sixteenths of a pixel. The stars run from left to right, and each is three LEB128 numbers:
+1. How far it's right of the star before, or of the plate's left edge.
+2. How far it's below the top edge of the rows that this strip lists.
+3. Its brightness.
 
 ## Corrections
 A strip is cut into areas of 8 by 8 pixels, taken in reading order. Those that hang over the plate's edge are filled out with zeros. An area's 64 corrections, in reading order, become zigzag codes. In a *predicted* area, `(left + above) >> 1` is subtracted from each correction first, where a neighbor outside the strip counts as 0.
