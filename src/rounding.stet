@@ -7,6 +7,10 @@ must not panic
 // The most that a restored pixel may differ from the scan's, in gray levels.
 pub data Limits { coarse: u16, fine: u16 } where fine <= coarse
 
+pub fn Limits.of_area(self, is_fine: Bool) -> u16 {
+  if is_fine { @fine } else { @coarse }
+}
+
 fn step_for(limit: u16) -> Int { 2 * Int(limit) + 1 }
 
 // Whether the correction takes the model's value to within the limit of the pixel.

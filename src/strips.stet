@@ -13,6 +13,12 @@ pub data Strips { height: Side, strip_rows: StripRows, star_radius: Radius }
 
 pub fn Strips.count(self) -> Size { @height.ceil_div(@strip_rows) }
 
+// The strips' indexes, in groups that are worked on side by side.
+pub fn Strips.batches(self, size: Size) -> List<List<Size>> {
+  Span { start: 0, end: @count() }.pieces(size)
+    .map(batch => List.filled_by(batch.size(), at => Size(batch.start + at)))
+}
+
 fn Strips.all_rows(self) -> Span { Span { start: 0, end: @height } }
 
 pub fn Strips.rows(self, index: Size) -> Span { @all_rows().piece(index, @strip_rows) }

@@ -1,0 +1,115 @@
+// Packs a scan, with one strip in memory for each core.
+import cores
+import ./areas { area_side }
+import ./background { Background, usual_widest_patch }
+import ./corrections
+import ./exposure { Exposure }
+import ./fitting { Fitter }
+import ./listing
+import ./plate { Header }
+import ./raster { Band, Side, Span }
+import ./rounding { Limits }
+import ./scan_file { ScanFile }
+import ./sections { SectionWriter }
+import ./smudges
+import ./stars { Polarity, Star }
+import ./strips { StripRows, context_rows }
+import ./survey { Survey }
+
+pub data Options {
+  // the error limit on empty sky, in gray levels (default: 1.5 times the grain)
+  coarse: u16? = none,
+  fine: u16? = none,  // the limit around anything unexplained (default: a quarter of the grain)
+  polarity: Polarity? = none,  // negative if the stars are dark (default: found from the scan)
+  widest_patch: Side = usual_widest_patch,  // a patch up to N pixels across isn't taken for fog
+  strip_rows: StripRows = 128,  // the rows in a strip
+} where (fine else 0) <= (coarse else 65535), "--fine can't be above --coarse"
+
+fn Options.limits(self, grain: F32) -> Limits {
+  claim if @coarse is some(limit) { result.coarse == limit }
+  claim if @fine is some(limit) { result.fine == limit }
+
+  usual_coarse = u16((1.5 * grain).round().to_int_clamped(1, 65535))
+  coarse = @coarse else max(usual_coarse, @fine else 0)
+  Limits { coarse, fine: @fine else (min(coarse, usual_coarse) / 6) }
+}
+
+pub fn pack<E>(scan: ScanFile, options: Options, add: fn([u8]) fails E) {
+  survey = Survey.of(scan, options.polarity, options.widest_patch)
+  header = Header {
+    limits: options.limits(survey.background.typical_grain()),
+    polarity: survey.polarity,
+    strip_rows: options.strip_rows,
+    shape: survey.shape,
+    fog: survey.background.fog,
+  }
+
+  var writer = SectionWriter {}
+  add(sections.signature)
+  writer.write(header.encode(), add)
+
+  fitter = Fitter.of(header.shape)
+  layout = header.strips()
+  var known = List<Star>()
+  for batch in layout.batches(cores.count()) {
+    var drafts =
+      cores.map(batch, index => Draft.start(index, scan, header, survey.background, fitter))
+    layout.forget_passed(batch[0], edit known)
+    for draft in drafts { known.extend(draft.listed) }
+
+    // The model is drawn from the very stars that are written, as restoring will draw it.
+    drafts.parallel_each((_, edit draft) => {
+      edit model = draft.exposure.fog
+      for star in known { fitter.stamps.draw(star, header.polarity, edit model) }
+      draft.coded = correct(
+        layout.rows(draft.index),
+        draft.exposure.scan,
+        model,
+        survey.background,
+        header.limits,
+      )
+    })
+
+    for draft in drafts {
+      writer.write(plate.encode_stars(draft.listed, layout.star_rows(draft.index)), add)
+      writer.write(draft.coded, add)
+    }
+  }
+}
+
+type Draft { index: Size, exposure: Exposure, listed: List<Star>, coded: List<u8> = [] }
+
+// Reads a strip with its margins, and lists its stars.
+fn Draft.start(
+  index: Size,
+  scan: ScanFile,
+  header: Header,
+  measured: Background,
+  fitter: Fitter,
+) -> Draft {
+  star_rows = header.strips().star_rows(index)
+  searched = star_rows.widened(listing.margin(fitter))
+  judged = header.strips().rows(index).widened(context_rows)
+  needed = Span { start: min(searched.start, judged.start), end: max(searched.end, judged.end) }
+  exposure = Exposure.of(scan.band(needed.inside(scan.frame.rows())), measured, header.polarity)
+  listed = listing.stars_in(star_rows, exposure, measured, fitter)
+  Draft { index, exposure, listed }
+}
+
+// Assigns a strip's limits, and encodes the corrections that bring the model within them.
+fn correct(rows: Span, scan: Band, model: Band, measured: Background, limits: Limits) -> List<u8> {
+  width = scan.frame.width
+  assigned = smudges.find(rows, scan, model, measured)
+  runs = assigned.shelves.map(shelf => areas.runs(shelf, width))
+  corrections.encode(width, rows, assigned, (y, edit row) => {
+    for run in runs[(y - rows.start) / area_side] {
+      Span { start, end } = run.columns
+      rounding.round(
+        scan.row(y)[start..end],
+        model.row(y)[start..end],
+        limits.of_area(run.is_fine),
+        edit row[start..end],
+      )
+    }
+  })
+}

@@ -1,0 +1,67 @@
+// What has to be known about a whole scan before its first strip can be packed.
+import cores
+import ./background { Background }
+import ./exposure { Exposure }
+import ./fog { cell_count, cell_side }
+import ./learning { Specimen }
+import ./raster { Side, Span }
+import ./scan_file { ScanFile }
+import ./stars { Polarity, Shape }
+
+pub data Survey { background: Background, polarity: Polarity, shape: Shape }
+
+// Without a polarity, it takes the one that shows more stars.
+pub fn Survey.of(scan: ScanFile, given_polarity: Polarity?, widest_patch: Side) -> Survey {
+  cell_rows = scan.frame.rows().pieces(cell_side)
+  cells = cores.map(
+    cell_rows[..cell_count(scan.frame.height)],
+    rows => background.measure(scan.band(rows)),
+  )
+  measured = Background.of(scan.frame, cells, widest_patch)
+
+  polarities = Polarity.all.filter(polarity => polarity == (given_polarity else polarity))
+  lessons = gather_specimens(scan, measured, polarities).map(specimens => learning.learn(specimens))
+  best = lessons.find_max_by(lesson => lesson.votes) else panic("at least one polarity is tried")
+  Survey { background: measured, polarity: polarities[best], shape: lessons[best].shape }
+}
+
+const band_rows = 128
+const bands_per_round = 4
+const enough_specimens = 200
+
+// Each round searches bands that are spread over the plate. A rich plate needs only one round, and
+// a sparse one is searched all over.
+fn gather_specimens(
+  scan: ScanFile,
+  measured: Background,
+  polarities: [Polarity],
+) -> List<List<Specimen>> {
+  bands = scan.frame.rows().pieces(band_rows)
+  rounds = bands.size.ceil_div(bands_per_round)
+  var gathered = polarities.map(_ => List<Specimen>())
+  for round in 0..rounds {
+    first = (round + rounds / 2) % rounds
+    chosen = List.filled_by((bands.size - first).ceil_div(rounds), at => bands[first + at * rounds])
+    for found in cores.map(chosen, rows => search_band(scan, rows, measured, polarities)) {
+      for at, specimens in found { gathered[at].extend(specimens) }
+    }
+
+    if gathered.any(specimens => specimens.size >= enough_specimens) { break }
+  }
+
+  gathered
+}
+
+fn search_band(
+  scan: ScanFile,
+  rows: Span,
+  measured: Background,
+  polarities: [Polarity],
+) -> List<List<Specimen>> {
+  band = scan.band(rows.widened(learning.margin).inside(scan.frame.rows()))
+  var exposure = Exposure.of(band, measured, :positive)
+  polarities.map(polarity => {
+    exposure.polarity = polarity
+    learning.specimens_in(rows, exposure, measured)
+  })
+}
