@@ -1,4 +1,5 @@
 // Packs a scan, with one strip in memory for each core.
+import cli
 import cores
 import ./areas { area_side }
 import ./background { Background, usual_widest_patch }
@@ -24,6 +25,8 @@ pub data Options {
   widest_patch: Side = usual_widest_patch,  // a patch up to N pixels across isn't taken for fog
   strip_rows: StripRows = 128,  // the rows in a strip
 } where (fine else 0) <= (coarse else 65535), "--fine can't be above --coarse"
+
+Options is cli.Cli { polarity as "--polarity" }
 
 fn Options.limits(self, grain: F32) -> Limits {
   claim if @coarse is some(limit) { result.coarse == limit }

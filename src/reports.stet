@@ -1,0 +1,90 @@
+// What the commands say about a packed plate.
+import ./raster { Band, Frame }
+import ./restoring { PlateReader, Strip }
+import ./rounding { Limits }
+import ./areas { area_side }
+import ./scan_file { ScanFile }
+
+pub fn describe(take reader: PlateReader) -> Text {
+  var star_count = 0, area_count = 0, fine_count = 0
+  size = reader.each_strip(strip => {
+    star_count += strip.star_count
+    area_count += strip.areas.count()
+    fine_count += strip.areas.fine_count()
+  })
+
+  header = reader.header
+  frame = header.frame()
+  fine_percent = 100.0 * F64(fine_count) / F64(area_count)
+  bits_per_pixel = 8.0 * F64(size) / F64(frame.width * frame.height)
+  """
+    scan: {frame.width} by {frame.height}, {header.polarity.name}, white at {frame.white}
+    stars: {star_count}
+    coarse limit: {header.limits.coarse}
+    fine limit: {header.limits.fine}, on {fine_percent.to_fixed(1)}% of the areas
+    packed: {size} bytes, {bits_per_pixel.to_fixed(2)} bits per pixel
+    """
+}
+
+pub fn map_frame(frame: Frame) -> Frame { Frame { ..frame, white: 255 } }
+
+// A picture that's white where the limit is fine, and black where it's coarse.
+pub fn map_of(strip: Strip) -> Band {
+  var map = Band.blank(map_frame(strip.band.frame), strip.band.rows)
+  each_run(strip, (y, run) => {
+    if run.is_fine { map.row(y)[run.columns.start..run.columns.end].fill(255) }
+  })
+
+  map
+}
+
+fn each_run(strip: Strip, visit: fn(Int, areas.Run)) {
+  for index, rows in strip.band.rows.pieces(area_side) {
+    runs = areas.runs(strip.areas.shelves[index], strip.band.frame.width)
+    for y in rows.start..rows.end {
+      for run in runs { visit(y, run) }
+    }
+  }
+}
+
+pub data OtherFrame {}
+
+// The largest errors in the areas that have each limit.
+pub data Comparison { limits: Limits, coarse_error: u16 = 0, fine_error: u16 = 0 }
+
+pub fn compare(scan: ScanFile, take reader: PlateReader) -> Comparison {
+  if scan.frame != reader.header.frame() { fail OtherFrame {} }
+  var found = Comparison { limits: reader.header.limits }
+  _ = reader.each_strip(strip => {
+    original = scan.band(strip.band.rows)
+    each_run(strip, (y, run) => {
+      (start, end) = (run.columns.start, run.columns.end)
+      edit worst = if run.is_fine { found.fine_error } else { found.coarse_error }
+      worst = max(worst, largest_error(original.row(y)[start..end], strip.band.row(y)[start..end]))
+    })
+  })
+
+  found
+}
+
+simd fn largest_error(original: [u16], restored: [u16]) -> u16 {
+  require restored.size == original.size
+
+  var largest = u16(0)
+  for x in 0..original.size {
+    largest = max(largest, max(original[x], restored[x]) - min(original[x], restored[x]))
+  }
+
+  largest
+}
+
+pub fn Comparison.is_within_limits(self) -> Bool {
+  @coarse_error <= @limits.coarse and @fine_error <= @limits.fine
+}
+
+pub fn Comparison.text(self) -> Text {
+  """
+    coarse areas: largest error {@coarse_error}, limit {@limits.coarse}
+    fine areas: largest error {@fine_error}, limit {@limits.fine}
+    """
+}
