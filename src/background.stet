@@ -3,7 +3,7 @@
 import parallel
 import ./fog { Fog, Level, cell_at, cell_count, cell_side, max_level }
 import ./raster { Band, Frame, Side }
-import ./robust { deviation, median }
+import ./robust { deviation, median, nth }
 
 // Standard deviations, in gray levels. Grain often clumps, so that a sum of n pixels varies by more
 // than `pixel` * sqrt(n). It varies by `clumped` * sqrt(n).
@@ -31,6 +31,8 @@ fn middle(values: [F32]) -> F32 { values.sorted_by(value => value)[values.size /
 const block_side = 4
 const blocks = cell_side / block_side
 
+type Grid = [i32; blocks * blocks]
+
 // Measures one row of cells.
 pub fn measure(band: Band) -> List<Cell> {
   width = band.frame.width
@@ -51,10 +53,6 @@ fn repeated_to_fill_a_cell(band: Band) -> Band {
   Band { frame, rows: frame.rows(), pixels }
 }
 
-// Noise is measured across the corners of a square, which cancels any slope in the fog. The result
-// varies twice as much as one corner does.
-inline fn twist(a: i32, b: i32, c: i32, d: i32) -> i32 { i32((a - b - c + d).abs()) }
-
 simd fn measure_cell(band: Band, left: Int) -> Cell {
   var sums = [i32(0); blocks * blocks], corners = [i32(0); blocks * blocks]
   for row in 0..blocks {
@@ -73,24 +71,45 @@ simd fn measure_cell(band: Band, left: Int) -> Cell {
     }
   }
 
+  level = median(sums)
+  is_clear = clear_blocks(sums, level)
   Cell {
-    level: median(sums),
-    pixel_grain: to_units(noise(corners)),
-    clumped_grain: to_units(noise(sums) / F32(block_side)),
+    level,
+    pixel_grain: to_units(noise(corners, is_clear)),
+    clumped_grain: to_units(noise(sums, is_clear) / F32(block_side)),
   }
 }
 
-simd fn noise(grid: [i32; blocks * blocks]) -> F32 {
-  var twists = [i32(0); (blocks - 1) * (blocks - 1)]
+// Has a 1 for each block that holds no star. Stars all fall on one side of the level, so the other
+// side shows how far the sky alone spreads. A sixth of the blocks lie beyond one deviation.
+simd fn clear_blocks(sums: Grid, level: i32) -> Grid {
+  spread = min(level - nth(sums, sums.size / 6), nth(sums, sums.size * 5 / 6) - level)
+  reach = u32(3 * spread + block_side)
+  var is_clear = [i32(0); blocks * blocks]
+  for at in 0..sums.size { is_clear[at] = i32((sums[at] - level).abs() <= reach) }
+  is_clear
+}
+
+// Noise is measured across the corners of each clear square, which cancels any slope in the fog.
+// That twist varies twice as much as one corner does.
+simd fn noise(grid: Grid, is_clear: Grid) -> F32 {
+  var twists = [i32(0); blocks * blocks], is_usable = [i32(0); blocks * blocks]
+  for at in 0..blocks * (blocks - 1) - 1 {
+    twists[at] = i32((grid[at] - grid[at + 1] - grid[at + blocks] + grid[at + blocks + 1]).abs())
+    is_usable[at] =
+      is_clear[at] & is_clear[at + 1] & is_clear[at + blocks] & is_clear[at + blocks + 1]
+  }
+
+  var count = 0
   for row in 0..blocks - 1 {
-    for column in 0..blocks - 1 {
-      at = row * blocks + column
-      twists[row * (blocks - 1) + column] =
-        twist(grid[at], grid[at + 1], grid[at + blocks], grid[at + blocks + 1])
+    for at in row * blocks..(row + 1) * blocks - 1 {
+      twists[count] = twists[at]
+      count += is_usable[at]
     }
   }
 
-  deviation(twists) / 2.0
+  // With no clear sky, nothing can be excused as grain.
+  if count == 0 { 0.0 } else { deviation(twists[..count]) / 2.0 }
 }
 
 fn to_units(gray_levels: F32) -> i32 {

@@ -1,4 +1,5 @@
-import ./skies { Blot, Sky, background_of }
+import random
+import ./skies { Blot, Sky, Spot, background_of }
 
 fn worst_fog_error(sky: Sky, widest_patch: Side = usual_widest_patch, rim: Int = 0) -> F64 {
   scan = sky.scan()
@@ -42,6 +43,20 @@ test "grain is measured, and so is its clumping" {
   grain = background_of(Sky { width: 256, height: 256, clump }.scan()).grain_at(255, 255)
   expect grain.pixel.is_near(100.0, 8.0)
   expect (grain.clumped / F32(clump)).is_near(100.0, 8.0)
+}
+
+test "crowded stars aren't taken for grain, which would hide faint smudges" {
+  var rng = random.new(1)
+  spots = List.filled_by(220, _ => Spot {
+    x: 256.0 * rng.float(),
+    y: 256.0 * rng.float(),
+    height: 900.0 / (1.0 - rng.float()),
+  })
+
+  sky = Sky { width: 256, height: 256, spots, tilt: 0.5, is_negative: each(false, true) }
+  grain = background_of(sky.scan()).grain_at(0, 0)
+  expect grain.pixel.is_near(100.0, 10.0)
+  expect grain.clumped.is_near(100.0, 20.0)
 }
 
 test "a scan may be smaller than a cell" {

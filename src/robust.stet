@@ -1,8 +1,12 @@
 // Statistics that a minority of wild values, such as stars, can't move far.
 
-// The lower median. Halving the range of values needs only counts, which vectors do quickly.
-pub simd fn median(values: [i32]) -> i32 {
-  require 0 < values.size < 1 << 31
+// The lower median.
+pub fn median(values: [i32]) -> i32 { nth(values, (values.size - 1) / 2) }
+
+// What a sort would put at this index. Halving the range of values needs only counts, which vectors
+// do quickly.
+pub simd fn nth(values: [i32], index: Int) -> i32 {
+  require 0 <= index < values.size < 1 << 31
 
   var low = values[0], high = values[0]
   for value in values {
@@ -14,7 +18,7 @@ pub simd fn median(values: [i32]) -> i32 {
     middle = i32((Int(low) + high) >> 1)
     var count = u32(0)
     for value in values { count += u32(value <= middle) }
-    (low, high) = if 2 * Int(count) >= values.size { (low, middle) } else { (middle + 1, high) }
+    (low, high) = if count > index { (low, middle) } else { (middle + 1, high) }
   }
 
   low
