@@ -59,6 +59,9 @@ pub fn Exposure.peaks(
   radius: Size,
   deviations: F32,
 ) -> List<Peak> {
+  // A box's sum then fits in an i32, so the loops that add it up can do without overflow checks.
+  require radius <= stars.max_radius
+
   frame = @scan.frame
   var columns = List.filled(frame.width + 2 * radius, i32(0))
   for y in rows.start - 1 - radius..rows.start - 1 + radius {
@@ -114,14 +117,14 @@ simd fn Exposure.add_light(self, y: Int, sign: i32, edit columns: [i32]) {
 simd fn add_differences(plus: [u16], minus: [u16], edit sums: [i32]) {
   require minus.size == plus.size, sums.size >= plus.size
 
-  for x in 0..plus.size { sums[x] += i32(plus[x]) - i32(minus[x]) }
+  for x in 0..plus.size { sums[x] = sums[x] +% (i32(plus[x]) - i32(minus[x])) }
 }
 
 simd fn sum_across(columns: [i32], edit sums: [i32]) {
   sums.copy_from(columns[..sums.size])
   for shift in 1..=columns.size - sums.size {
     shifted = columns[shift..][..sums.size]
-    for x in 0..sums.size { sums[x] += shifted[x] }
+    for x in 0..sums.size { sums[x] = sums[x] +% shifted[x] }
   }
 }
 

@@ -36,7 +36,7 @@ inline fn between(first: Level, second: Level, offset: Int) -> Level {
   require 0 <= offset < 3 * cell_side
 
   half_pixels = 2 * i32(offset) - (cell_side - 1)
-  (first + (second - first) * half_pixels / (2 * cell_side)).clamp(0, max_level)
+  (first + ((second - first) * half_pixels).floor_div(2 * cell_side)).clamp(0, max_level)
 }
 
 simd fn draw_row(levels: [Level], white: u16, edit row: [u16]) {
@@ -59,6 +59,6 @@ inline fn draw_ramp(first: Level, second: Level, white: u16, start: Size, edit p
   require pixels.size <= 3 * cell_side
 
   for x in start..pixels.size {
-    pixels[x] = min(u16((between(first, second, x) + level_units / 2) / level_units), white)
+    pixels[x] = min(u16((u32(between(first, second, x)) + level_units / 2) / level_units), white)
   }
 }

@@ -27,7 +27,8 @@ inline fn nearest_steps(distance: u16, limit: u16, inverse: u32) -> u32 {
 
   step = 2 * u32(limit) + 1
   estimate = (u32(distance) * inverse) >> 16
-  left = u32(distance) - estimate * step
+  left = u32(distance) -% estimate * step  // The estimate is never over, so this doesn't wrap.
+  prove estimate * step <= distance
 
   // Rounding the inverse down loses less than one step, and so does the shift.
   prove inverse * step + step > 65536
@@ -43,7 +44,7 @@ pub simd fn round(pixels: [u16], model: [u16], limit: u16, edit corrections: [i3
 
   inverse = u32(65536 / step_for(limit))
   for x in 0..pixels.size {
-    distance = max(pixels[x], model[x]) - min(pixels[x], model[x])
+    distance = u16((i32(pixels[x]) - i32(model[x])).abs())
     steps = i32(nearest_steps(distance, limit, inverse))
     corrections[x] = if pixels[x] < model[x] { -steps } else { steps }
   }

@@ -128,10 +128,13 @@ fn Tier.sum_quarters(edit self) {
   swap(edit @upper, edit @lower)
 }
 
+// A window has at most 256 pixels of 16 bits, so these sums never wrap.
 simd fn sum_squares(upper: [i32], lower: [i32], edit sums: [i32]) {
   require upper.size == sums.size + 1, lower.size == upper.size
 
-  for x in 0..sums.size { sums[x] = upper[x] + upper[x + 1] + lower[x] + lower[x + 1] }
+  for x in 0..sums.size {
+    sums[x] = upper[x] +% upper[x + 1] +% lower[x] +% lower[x + 1]
+  }
 }
 
 simd fn every_other(sums: [i32], edit picked: [i32]) {
