@@ -80,6 +80,96 @@ test "any picture comes back within any limits" (
   expect restored.limits == limits and restored.is_within_limits_of(scan)
 }
 
+type Smudge = speck | scratch | haze | galaxy | streak
+
+fn with_smudge(take sky: Sky, smudge: Smudge, edit rng: random.Rng) -> Sky {
+  sign = if rng.chance(0.5) { 1.0 } else { -1.0 }
+  (x, y) = (F64(sky.width) * rng.float(), F64(sky.height) * rng.float())
+  height = 300.0 * (6.0 * rng.float()).exp2()
+  match smudge {
+    :speck => sky.blots.push(blot_in(sky, 1, 1, sign * 1200.0, edit rng))
+    :scratch => sky.blots.push(blot_in(sky, 2, 90, sign * 500.0, edit rng))
+    :haze =>
+      sky.blots.push(blot_in(sky, rng.between(24, 70), rng.between(24, 70), sign * 100.0, edit rng))
+    :galaxy => sky.spots.push(Spot { x, y, height, width: 9.0 + 20.0 * rng.float() })
+    :streak => sky.spots.push(Spot { x, y, height: 2.0 * height, stretch: 5.0 })
+  }
+
+  sky
+}
+
+fn blot_in(sky: Sky, columns: Int, rows: Int, height: F64, edit rng: random.Rng) -> Blot {
+  Blot {
+    left: rng.between(0, sky.width - columns),
+    top: rng.between(0, sky.height - rows),
+    columns,
+    rows,
+    height,
+  }
+}
+
+test "wherever a smudge is as strong as the grain, it comes back within the fine limit" (
+  smudge: Smudge,
+  is_negative: Bool,
+  seed: Int,
+) {
+  var rng = random.new(seed)
+  spots = grid_of(Spot { x: 25.0, y: 25.0, height: 3000.0 }, 4, 55.0)
+  clean = Sky { width: 256, height: 200, tilt: 1.0, spots, is_negative, seed }
+  scan = with_smudge(clean, smudge, edit rng).scan()
+  restored = round_trip(scan, Options { coarse: 2000, fine: 3, strip_rows: 24 })
+  for at, pixel in clean.scan().pixels {
+    if (Int(pixel) - scan.pixels[at]).abs() >= 100 {
+      expect restored.is_fine[at] and (Int(restored.pixels[at]) - scan.pixels[at]).abs() <= 3
+    }
+  }
+}
+
+test "stars that cross strips are each listed once, and need no fine limit" {
+  spots = grid_of(Spot { x: 14.0, y: 14.0, height: 2000.0, stretch: 1.3 }, 8, 21.0)
+  sky = Sky { width: 192, height: 192, spots, is_negative: each(false, true) }
+  restored = round_trip(sky.scan(), Options { strip_rows: each(8, 16, 64) })
+  expect restored.listed.size == 64 and not restored.is_fine.has(true)
+  for spot in spots {
+    expect restored.listed.count(
+      star => (F64(star.x) / 16.0 - spot.x).hypot(F64(star.y) / 16.0 - spot.y) < 0.3
+    ) == 1
+  }
+}
+
+test "a forged plate with good checksums is read or refused, without a panic" (
+  section: u8,
+  edits: List<(u16, u8)>,
+) {
+  spots = [
+    Spot { x: 9.0, y: 30.0, height: 5000.0 },
+    Spot { x: 4.0, y: 4.0, height: 50000.0, width: 12.0 },
+  ]
+  _ = round_trip(Sky { width: 20, height: 40, spots }.scan(), Options { strip_rows: 24 })
+  var input = sections.SectionReader.new(io.reader("plate")), writer = SectionWriter {}
+  var forged = copy sections.signature.bytes
+  for index in 0..5 {
+    var contents = input.next()
+    if index == section % 5 {
+      for (position, byte) in edits {
+        at = Int(position) % (contents.size + 1)
+        if at < contents.size { contents[at] = byte } else { contents.push(byte) }
+      }
+    }
+
+    writer.write(contents, piece => forged.extend(piece))
+  }
+
+  io.save("plate", forged)
+  {
+    var reader = PlateReader.new(io.reader("plate"))
+    size = reader.each_strip(strip => { _ = pgm.encode(strip.band) })
+    expect size == forged.size
+  } catch sections.BadPlate(_) {
+    expect not edits.is_empty()
+  }
+}
+
 test "a limit that isn't given follows from the grain, and from the other limit" {
   expect Options {}.limits(100.0) == Limits { coarse: 150, fine: 25 }
   expect Options {}.limits(0.3) == Limits { coarse: 1, fine: 0 }
