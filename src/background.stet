@@ -156,7 +156,8 @@ fn for_each_jury<T>(
   })
 }
 
-// The median of a value over these cells, or 0 if there are none.
+// The median of a value over these cells. An even split goes to the side that's nearer 0, or one
+// smudged cell in four would set the slope.
 inline fn vote(columns: Seats, rows: Seats, value: fn(Int, Int) -> i32) -> i32 {
   var votes = [i32(0); jury_side * jury_side], count = 0
   for row in 0..rows.count {
@@ -166,7 +167,7 @@ inline fn vote(columns: Seats, rows: Seats, value: fn(Int, Int) -> i32) -> i32 {
     }
   }
 
-  if count == 0 { 0 } else { median(votes[..count]) }
+  median(votes[..count | 1])
 }
 
 // Votes on the slope first, and then on the level that each juror's implies at the judged cell.

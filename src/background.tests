@@ -27,6 +27,18 @@ test "a wide patch isn't taken for fog, even in a corner" {
   expect worst_fog_error(Sky { width: 512, height: 512, blots: [blot] }) < 50.0
 }
 
+test "a patch on a quarter of a small plate isn't taken for fog" {
+  blot = Blot {
+    left: each(0, 64),
+    top: each(0, 64),
+    columns: 64,
+    rows: 64,
+    height: each(-900.0, 900.0),
+  }
+
+  expect worst_fog_error(Sky { tilt: 0.0, blots: [blot] }) < 20.0
+}
+
 test "a wider patch can be kept out of the fog too" {
   sky = Sky {
     width: 900,
