@@ -23,8 +23,9 @@ const least_combined = 9
 const greatest_assumed_width = 7.0
 const assumed_width = 3.5
 
-// `light` is a square of this radius, around the brightest pixel.
-pub type Specimen { width: F64, height: F32, radius: Size, light: List<F32> }
+// `light` is a square of this radius, around the brightest pixel. `votes` counts the specimen, and
+// its share of the fainter ones that weren't kept.
+pub type Specimen { width: F64, height: F32, radius: Size, light: List<F32>, votes: Size = 1 }
 
 // Leaves room for the shape of any star that's alike, and for centering it.
 fn specimen_radius(width: F64) -> Size { radius_for(width / (1.0 - width_spread)) + centering_room }
@@ -37,7 +38,10 @@ pub const margin = max_radius + centering_room + 1
 pub fn specimens_in(rows: Span, exposure: Exposure, background: Background) -> List<Specimen> {
   peaks = exposure.peaks(background, rows, 1, specimen_deviations)
   tips = Set.of(peaks.map(peak => brightest_around(exposure, peak, 1)))
-  brightest_alike(tips.filter_map(tip => specimen_at(exposure, tip)), most_from_a_band)
+  var alike = brightest_alike(tips.filter_map(tip => specimen_at(exposure, tip)))
+  for at in most_from_a_band..alike.size { alike[at % most_from_a_band].votes += 1 }
+  alike.truncate(most_from_a_band)
+  alike
 }
 
 fn brightest_around(exposure: Exposure, peak: Peak, radius: Size) -> Peak {
@@ -80,11 +84,11 @@ fn median_width(specimens: [Specimen]) -> F64? {
   specimens.map(specimen => specimen.width).sorted_by(width => width).get((specimens.size - 1) / 2)
 }
 
-fn brightest_alike(take specimens: List<Specimen>, most: Size) -> List<Specimen> {
+// Those of about the median width, from the brightest down.
+fn brightest_alike(take specimens: List<Specimen>) -> List<Specimen> {
   typical = median_width(specimens) else return []
   specimens.retain(specimen => specimen.width.is_near(typical, width_spread * typical))
   specimens.sort_by(specimen => -specimen.height)
-  specimens.truncate(most)
   specimens
 }
 
@@ -92,14 +96,16 @@ fn brightest_alike(take specimens: List<Specimen>, most: Size) -> List<Specimen>
 pub data Lesson { shape: Shape, votes: Size }
 
 pub fn learn(specimens: [Specimen]) -> Lesson {
-  alike = brightest_alike(specimens, specimens.size)
+  alike = brightest_alike(specimens)
   if combine(alike.first_items(most_combined)) is some(shape) {
-    return Lesson { shape, votes: alike.size }
+    return Lesson { shape, votes: votes_of(alike) }
   }
 
   narrow = specimens.filter(specimen => specimen.width <= greatest_assumed_width)
-  Lesson { shape: Shape.round(median_width(narrow) else assumed_width), votes: narrow.size }
+  Lesson { shape: Shape.round(median_width(narrow) else assumed_width), votes: votes_of(narrow) }
 }
+
+fn votes_of(specimens: [Specimen]) -> Size { specimens.sum(specimen => specimen.votes) }
 
 fn combine(specimens: [Specimen]) -> Shape? {
   radius = radius_for(try median_width(specimens))

@@ -52,6 +52,11 @@ test "a negative's stars get votes only as dark ones" {
   expect lesson_from(sky, :positive).votes == 0
 }
 
+test "every star votes, so that many pinholes can't tie with far more stars" {
+  spots = grid_of(Spot { x: 24.0, y: 24.0, height: 6000.0 }, 10, 22.0)
+  expect lesson_from(Sky { width: 256, height: 256, spots }).votes == 100
+}
+
 test "a few smudges on an empty plate don't become the typical star" {
   smudges = grid_of(Spot { x: 80.0, y: 80.0, height: 1500.0, width: 12.0 }, 2, 90.0)
   expect lesson_from(Sky { width: 256, height: 256, spots: smudges })
