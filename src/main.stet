@@ -12,11 +12,10 @@ import ./stars { subpixels }
 // or an output may be -, for standard input or output.
 type Command =
   | pack(scan: cli.File, plate: cli.FileOrDash, packing.Options)  // pack a scan
-  | restore(plate: cli.FileOrDash, output: cli.FileOrDash)        // restore the scan
-  | stars(plate: cli.FileOrDash)                                  // list the stars as CSV
-  // draw the areas with the fine limit in white
-  | map(plate: cli.FileOrDash, output: cli.FileOrDash)
-  | info(plate: cli.FileOrDash)                    // describe a plate
+  | restore(plate: cli.FileOrDash, output: cli.FileOrDash)  // restore the scan
+  | stars(plate: cli.FileOrDash)  // list the stars as CSV
+  | map(plate: cli.FileOrDash, output: cli.FileOrDash)  // draw the fine areas in white
+  | info(plate: cli.FileOrDash)  // describe a plate
   | verify(scan: cli.File, plate: cli.FileOrDash)  // check every pixel against its limit
 
 Command is cli.Cli
@@ -52,14 +51,13 @@ fn run(command: Command) {
 }
 
 fn pack(scan: Path, plate: Path?, options: packing.Options) {
-  refuse_to_overwrite(scan, plate)
+  if plate is some(target) and io.is_same_file(scan, target) { fail OutputIsInput {} }
   opened = ScanFile.open(scan)
   io.save_or_print(plate, add => packing.pack(opened, options, add))
 }
 
 fn restore(plate: Path?, output: Path?) {
-  refuse_to_overwrite(plate, output)
-  var reader = open_plate(plate)
+  var reader = open_plate(plate, output)
   io.save_or_print(output, add => {
     add(pgm.header_text(reader.header.frame()))
     _ = reader.each_strip(strip => add(pgm.encode(strip.band)))
@@ -77,8 +75,7 @@ fn list_stars(plate: Path?) {
 fn in_pixels(position: Int) -> Text { (F64(position) / F64(subpixels)).to_fixed(4) }
 
 fn draw_map(plate: Path?, output: Path?) {
-  refuse_to_overwrite(plate, output)
-  var reader = open_plate(plate)
+  var reader = open_plate(plate, output)
   io.save_or_print(output, add => {
     add(pgm.header_text(reports.map_frame(reader.header.frame())))
     _ = reader.each_strip(strip => add(pgm.encode(reports.map_of(strip))))
@@ -91,10 +88,15 @@ fn verify(scan: Path, plate: Path?) {
   if not comparison.is_within_limits() { fail OutsideLimits {} }
 }
 
-fn open_plate(plate: Path?) -> PlateReader { PlateReader.new(io.reader_or_stdin(plate)) }
-
-fn refuse_to_overwrite(input: Path?, output: Path?) {
-  if input is some(source) and output is some(target) and io.is_same_file(source, target) {
+// Standard input may be redirected from the very file that `output` names, so it's checked too.
+fn open_plate(plate: Path?, output: Path? = none) -> PlateReader {
+  opened = if plate is some(path) { io.open(path) } else { io.open_stdin() }
+  file = take opened else return PlateReader.new(io.stdin())
+  if output is some(target)
+      and io.stat(target) is some(existing)
+      and existing.is_same_file(file.stat()) {
     fail OutputIsInput {}
   }
+
+  PlateReader.new(file.into_reader())
 }

@@ -18,3 +18,11 @@ for cores in 1 3; do
 done
 
 "$PROGRAM" pack --coarse 0 sky.pgm - | "$PROGRAM" restore - - | cmp - sky.pgm
+
+# A plate isn't overwritten, even if it arrives as standard input.
+cp sky.plate copy.plate
+code=0
+"$PROGRAM" restore - copy.plate < copy.plate || code=$?
+test "$code" = 2
+cmp copy.plate sky.plate
+"$PROGRAM" verify sky.pgm - < copy.plate
