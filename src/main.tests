@@ -1,3 +1,4 @@
+import crc
 import server/scenarios {
   CommandResult, check_all_or_nothing, check_concurrent, read_file_bytes, run_command, write_file,
 }
@@ -129,4 +130,14 @@ test "whatever fails, a file is the old one or the new one" with scenarios {
 test "two commands at once act as if one ran after the other" (first: Writer, second: Writer)
     with scenarios {
   with_tool(() => check_concurrent(first.arguments, second.arguments))
+}
+
+const first_plate: [u8] = embed "golden/first.plate"
+
+// A round trip can't notice a change to the format, or to how the fog and the stars are drawn.
+test "a plate that the first version packed still restores to the same pixels" with scenarios {
+  with_tool(() => {
+    expect run_command("restore - back", input: first_plate) == CommandResult {}
+    expect crc.crc32(0, read_file_bytes("back") else []) == 0xd2e44c93
+  })
 }
