@@ -1,7 +1,9 @@
 # Notes
 
 ## Open questions
-- **How wide can a patch be before it's fog?** The spec doesn't say. Something broad and smooth enough has to count as fog.
+- **How wide can a patch be before it's fog?** The spec doesn't say, and something broad enough has to count as fog. The line is at about 256 pixels each way, or half the plate's side if that's less, and `--widest-patch` moves it. A band right across the plate may be half as wide. The inside of anything larger can get the coarse limit.
+- **How faint a patch "stands out"?** Five deviations of the grain, as defined below.
+- **Should stars that don't fit the typical shape be listed?** They aren't: close pairs, stars that flatten below the scan's white or black, and those whose whole core is saturated. They get the fine limit like any smudge, so the picture keeps them, but the list isn't a complete catalog.
 - **Which format are the scans in?** The spec says only "grayscale". They're binary PGM, of 8 or 16 bits.
 - **Who assigns the two limits?** The user may. Otherwise they follow from the plate's grain.
 
@@ -11,4 +13,16 @@
 3. A star that crosses two strips is listed once.
 4. A tall scan needs hardly more memory than a short one.
 5. A damaged plate is refused, and never restored as a wrong picture.
-6. A run never harms its input, and one that fails leaves no half-written file.
+6. A run never harms its input, and one that fails leaves no half-written output file.
+
+## Other rules
+- An area is 8 by 8 pixels, counted from the top left.
+- A patch stands out if what's left after the fog and the stars, summed over a square of 1, 2, 4, 8 or 16 pixels, is further from zero than five deviations of the local grain plus half a gray level for each pixel. The squares overlap by half. The areas that such a square touches are fine, and so are their neighbors.
+- That goes for what a listed star leaves behind too, so a very bright one usually has fine areas.
+- A star has to stand six deviations above the grain. Stars may be from about 1.5 to 21 pixels wide at half their height.
+- The shape is learned from at least nine bright stars that are alike. With fewer, it's a round Gaussian of at most 7 pixels, so that a few smudges can't pass for the typical star.
+- A star's position is in pixels from the center of the top left pixel, to a sixteenth. Its brightness is its peak's distance from the fog in gray levels, which may exceed white if it's saturated. Stars are printed from top to bottom.
+- The fine limit may equal the coarse one, and can't exceed it. Given only `--coarse`, it's at most a sixth of that. Given only `--fine`, the coarse limit is at least as large.
+- A plate's bytes don't depend on the number of cores.
+- A PGM's comments aren't kept. One with bytes after its last row, or a pixel above its white level, is refused.
+- An existing output file is replaced. Output to a pipe stops where damage is found, and the exit code says so.

@@ -167,7 +167,7 @@ inline fn vote(columns: Seats, rows: Seats, value: fn(Int, Int) -> i32) -> i32 {
     }
   }
 
-  median(votes[..count | 1])
+  median(votes[..count | 1])  // An even count takes in one unused vote, which is 0.
 }
 
 // Votes on the slope first, and then on the level that each juror's implies at the judged cell.
