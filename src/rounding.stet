@@ -30,10 +30,10 @@ inline fn nearest_steps(distance: u16, limit: u16, inverse: u32) -> u32 {
   left = u32(distance) -% estimate * step  // The estimate is never over, so this doesn't wrap.
   prove estimate * step <= distance
 
-  // Rounding the inverse down loses less than one step, and so does the shift.
+  // Rounding the inverse down loses less than one step.
   prove inverse * step + step > 65536
-  prove distance * (inverse * step + step) >= distance * 65536
-  prove (estimate + 1) * 65536 * step > distance * inverse * step
+
+  // The shift loses less than another.
   prove left < 2 * step
   estimate + u32(left > u32(limit)) + u32(left > u32(limit) + step)
 }
