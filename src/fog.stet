@@ -1,7 +1,9 @@
 // The smooth background. It has a level at the center of each whole cell of the plate, and runs
 // straight between those centers and on past the outer ones. It's drawn with integers alone, so
 // that packing and restoring draw the same.
+import ./areas { area_side }
 import ./raster { Band, Frame, Side, Span }
+import ./tiles { Tile, tile_width }
 
 pub const cell_side = 64
 
@@ -60,5 +62,79 @@ inline fn draw_ramp(first: Level, second: Level, white: u16, start: Size, edit p
 
   for x in start..pixels.size {
     pixels[x] = min(u16((u32(between(first, second, x)) + level_units / 2) / level_units), white)
+  }
+}
+
+// A segment is the columns from one cell's center to the next. The first starts left of the plate.
+pub fn segment_at(x: Int) -> Int { (x + cell_side / 2).floor_div(cell_side) }
+
+type Step = Int where 0 <= it < cell_side
+
+// How far a column is into its segment.
+pub fn step_at(x: Int) -> Step { (x + cell_side / 2).floor_mod(cell_side) }
+
+// The two cells whose centers a segment's fog is drawn through, and how many half pixels the
+// segment starts past the first of those.
+data Anchors { first: Int, second: Int, half_pixels: HalfPixels }
+type HalfPixels = i32 where -2 * cell_side < it <= 4 * cell_side + 1
+
+inline fn Anchors.of(segment: Int, cells: Size) -> Anchors {
+  first = (segment - 1).clamp(0, max(cells - 2, 0))
+  Anchors {
+    first,
+    second: min(first + 1, cells - 1),
+    half_pixels: i32(2 * cell_side * (segment - 1 - first) + 1),
+  }
+}
+
+// Along a segment, each row's fog is a straight line. These count 1024ths of a gray level, which
+// holds a level's fraction exactly, and they include the half that rounds it.
+const ramp_bits = 10
+type Start = i32 where -(1 << 29) < it < 1 << 29
+type Slope = i32 where -max_level <= it <= max_level
+
+// The lines for the rows of a shelf.
+pub data Ramps { starts: [Start; area_side], slopes: [Slope; area_side] }
+
+pub inline fn Fog.ramps(self, segment: Int, top: Int) -> Ramps {
+  down = Anchors.of(segment_at(top), @levels.size)
+  above = @levels[down.first][..]
+  below = @levels[down.second][..]
+  across = Anchors.of(segment, above.size)
+  (above_left, above_right) = (above[across.first], above[across.second])
+  (below_left, below_right) = (below[across.first], below[across.second])
+  at_top = down.half_pixels + 2 * i32(step_at(top))
+
+  var starts: [Start; area_side] = [0; area_side], slopes: [Slope; area_side] = [0; area_side]
+  for y in 0..area_side {
+    left = level_between(above_left, below_left, at_top + 2 * i32(y))
+    right = level_between(above_right, below_right, at_top + 2 * i32(y))
+    slopes[y] = right - left
+    starts[y] = start_between(left, right, across.half_pixels)
+  }
+
+  Ramps { starts, slopes }
+}
+
+inline fn level_between(first: Level, second: Level, half_pixels: i32) -> Level {
+  require -512 < half_pixels < 512
+
+  (first + (((second - first) * half_pixels) >> 7)).clamp(0, max_level)
+}
+
+inline fn start_between(left: Level, right: Level, half_pixels: HalfPixels) -> Start {
+  cell_side * (left + level_units / 2) + (((right - left) * half_pixels) >> 1)
+}
+
+pub inline fn gray_on(start: Start, slope: Slope, step: Step, white: u16) -> u16 {
+  min(u16(((start + slope * i32(step)) >> ramp_bits).clamp(0, 65535)), white)
+}
+
+// Draws the tile that starts at this column, which is in the ramps' segment.
+pub inline fn Ramps.draw(self, left: Int, white: u16, edit tile: Tile) {
+  first_step = step_at(left) / tile_width * tile_width
+  for y in 0..area_side {
+    (start, slope) = (@starts[y], @slopes[y])
+    for x in 0..tile_width { tile[y][x] = gray_on(start, slope, first_step + x, white) }
   }
 }

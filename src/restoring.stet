@@ -4,6 +4,7 @@ import io
 import parallel
 import ./areas { Areas, Run, area_side }
 import ./corrections
+import ./model { Model }
 import ./plate { Header }
 import ./raster { Band, Span }
 import ./rounding
@@ -46,6 +47,7 @@ pub fn PlateReader.each_strip<E>(edit self, visit: fn(Strip) fails E) -> Int {
     packed = batch.map(index => @next_strip(index))
     layout.forget_passed(batch[0], edit known)
     for strip in packed { known.extend(strip.listed) }
+    known.sort_by_int(star => star.x)
     for strip in parallel.map(packed, strip => restore(strip, @header, stamps, known)) {
       visit(strip)
     }
@@ -63,19 +65,18 @@ fn restore(strip: PackedStrip, header: Header, stamps: Stamps, known: [Star]) ->
     fail BadPlate.malformed
   }
 
-  var band = header.fog.draw(strip.rows)
-  for star in known { stamps.draw(star, header.polarity, edit band) }
+  var band = Model { fog: header.fog, stamps, polarity: header.polarity }.draw(strip.rows, known)
 
-  var model = List.filled(frame.width, u16(0)), runs = List<Run>()
+  var drawn = List.filled(frame.width, u16(0)), runs = List<Run>()
   assigned = corrections.decode(strip.coded, frame.width, strip.rows, (y, shelf, row) => {
     if y % area_side == 0 { runs = areas.runs(shelf, frame.width) }
     edit pixels = band.row(y)
-    model.copy_from(pixels)
+    drawn.copy_from(pixels)
     for run in runs {
       Span { start, end } = run.columns
       limit = header.limits.of_area(run.is_fine)
       rounding.restore(
-        model[start..end],
+        drawn[start..end],
         row[start..end],
         limit,
         frame.white,

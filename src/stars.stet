@@ -1,6 +1,8 @@
 // Stars, and the shape that they share. They're drawn with integers alone, so that packing and
 // restoring draw the same.
+import ./areas { area_side }
 import ./raster { Band, Span }
+import ./tiles { Tile, tile_width }
 
 // Whether stars are brighter than the sky, as on a print, or darker, as on the glass itself.
 pub table Polarity | sign: i32 {
@@ -44,25 +46,37 @@ pub fn phase_at(x: Int, y: Int) -> Int {
   (y + subpixels / 2).floor_mod(subpixels) * subpixels + (x + subpixels / 2).floor_mod(subpixels)
 }
 
-// A shape, moved to every phase.
-pub type Stamps { pub readonly radius: Radius, by_phase: List<List<u16>> }
+// A shape, moved to every phase. The stamps follow one another, with a tile's width to spare at
+// each end, so that a whole vector can be loaded wherever it overlaps one.
+pub type Stamps { pub readonly radius: Radius, samples: List<u16> }
 
 pub fn Stamps.of(shape: Shape) -> Stamps {
   side = 2 * shape.radius + 1
   samples = shape.samples.map(sample => Int(sample))
   across = List.filled_by(subpixels, x => slide_and_transpose(samples, side, x - subpixels / 2))
-  by_phase = List.filled_by(phases, phase => {
-    moved = slide_and_transpose(across[phase % subpixels], side, phase / subpixels - subpixels / 2)
-    moved.map(sample => u16(sample.clamp(0, 65535)))
-  })
+  var stamped = List.filled(phases * side * side + 2 * tile_width, u16(0))
+  stamped[tile_width..][..phases * side * side].parallel_chunks(
+    side * side,
+    (first, edit stamp) => {
+      phase = first / (side * side)
+      moved =
+        slide_and_transpose(across[phase % subpixels], side, phase / subpixels - subpixels / 2)
+      for at, sample in moved { stamp[at] = u16(sample.clamp(0, 65535)) }
+    },
+  )
 
-  Stamps { radius: shape.radius, by_phase }
+  Stamps { radius: shape.radius, samples: stamped }
 }
 
-// One row of a stamp, `down` rows below its middle one.
+fn Stamps.side(self) -> Size { 2 * @radius + 1 }
+
+// Where a row of a stamp starts, `down` rows below its middle one.
+fn Stamps.row_start(self, phase: Int, down: Int) -> Int {
+  tile_width + (phase * @side() + @radius + down) * @side()
+}
+
 pub fn Stamps.row(self, phase: Int, down: Int) -> [u16] {
-  side = 2 * @radius + 1
-  @by_phase[phase][(down + @radius) * side..][..side]
+  @samples[@row_start(phase, down)..][..@side()]
 }
 
 // Moves a square picture right and down, by sixteenths of a pixel.
@@ -125,6 +139,81 @@ pub simd fn Stamps.draw(self, star: Star, polarity: Polarity, edit band: Band) {
       pixels[x] = u16((pixels[x] + sign * light).clamp(0, white))
     }
   }
+}
+
+// The part of a star that falls on a shelf. Its first sample goes at `left`, in row `first_row`.
+pub data Imprint {
+  left: Position,
+  first_row: ShelfRow,
+  end_row: ShelfRow,
+  first_sample: Size,
+  brightness: Brightness,
+}
+
+type Position = Int where -(1 << 32) < it < 1 << 32
+type ShelfRow = Int where 0 <= it <= area_side
+
+pub inline fn Stamps.imprint(self, star: Star, top: Int) -> Imprint? {
+  down = star.row() - top
+  if not (-@radius <= down < area_side + @radius) { return none }
+  first_row = max(down - @radius, 0)
+  Imprint {
+    left: star.column() - @radius,
+    first_row,
+    end_row: min(down + @radius + 1, area_side),
+    first_sample: @row_start(phase_at(star.x, star.y), first_row - down),
+    brightness: star.brightness,
+  }
+}
+
+// Adds an imprint to the tile that starts at column `left`, which it has to overlap.
+pub inline fn Stamps.stamp(
+  self,
+  imprint: Imprint,
+  left: Position,
+  polarity: Polarity,
+  white: u16,
+  edit tile: Tile,
+) {
+  side = @side()
+  shift = left - imprint.left
+  if not (-tile_width < shift < side) { panic("the imprint overlaps the tile") }
+
+  // Lanes that are beside the stamp get no light.
+  var is_covered = [u16(0); tile_width]
+  for x in 0..tile_width {
+    is_covered[x] = if 0 <= i16(shift) + i16(x) < i16(side) { 0xffff } else { 0 }
+  }
+
+  for y in imprint.first_row..imprint.end_row {
+    samples =
+      @samples[imprint.first_sample + (y - imprint.first_row) * side + shift..][..tile_width]
+    var light = [u16(0); tile_width]
+    if u16.of(imprint.brightness) is some(brightness) {
+      for x in 0..tile_width { light[x] = light_of(brightness, samples[x] & is_covered[x]) }
+    } else {
+      for x in 0..tile_width {
+        exact = (imprint.brightness * (samples[x] & is_covered[x]) + shape_peak / 2) / shape_peak
+        light[x] = u16(min(exact, 65535))
+      }
+    }
+
+    edit pixels = tile[y]
+    if polarity is :positive {
+      for x in 0..tile_width { pixels[x] = min(pixels[x].saturating_add(light[x]), white) }
+    } else {
+      for x in 0..tile_width { pixels[x] = pixels[x].saturating_sub(light[x]) }
+    }
+  }
+}
+
+// Rounds a product from its two halves, so that it never needs wider lanes.
+inline fn light_of(brightness: u16, sample: u16) -> u16 {
+  claim result == min((Int(brightness) * sample + shape_peak / 2) / shape_peak, 65535) by bits
+
+  high = u16((u32(brightness) * sample) >> 16)
+  low = brightness *% sample
+  high.saturating_add(high).saturating_add(((low >> 14) + 1) >> 1)
 }
 
 // How far a shape has to reach, for a star that's this wide at half its height.

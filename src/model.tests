@@ -1,0 +1,42 @@
+import random
+import ./fog { Level, cell_count, max_level }
+import ./raster { Frame, White }
+import ./stars { Shape }
+
+test "tiles match the plain drawing of any fog and any stars" (
+  seed: Int,
+  white: White,
+  polarity: Polarity,
+) {
+  var rng = random.new(seed)
+  frame = Frame { width: rng.between(1, 260), height: rng.between(1, 200), white }
+  roughness = 1 << rng.below(22)
+  levels = List.filled_by(cell_count(frame.height), _ => {
+    List.filled_by(cell_count(frame.width), _ => {
+      Level(i32((8 * Int(white) + rng.between(-roughness, roughness)).clamp(0, max_level)))
+    })
+  })
+
+  fog = Fog { frame, levels }
+  stamps = Stamps.of(Shape { radius: 4, samples: List.filled_by(81, _ => u16(rng.below(65536))) })
+  listed = List.filled_by(rng.below(30), _ => Star {
+    x: rng.below(16 * frame.width) - 8,
+    y: rng.below(16 * frame.height) - 8,
+    brightness: rng.between(1, (2 << rng.below(32)) - 1),
+  })
+
+  var expected = fog.draw(frame.rows())
+  for star in listed { stamps.draw(star, polarity, edit expected) }
+  expect Model { fog, stamps, polarity }.draw(frame.rows(), listed.sorted_by(star => star.x))
+    == expected
+}
+
+test "a star may be wider than several tiles" {
+  frame = Frame { width: 130, height: 20, white: 65535 }
+  fog = Fog { frame, levels: [[900, 1000]] }
+  stamps = Stamps.of(Shape.round(15.0))
+  star = Star { x: 1001, y: 77, brightness: 60000 }
+  var expected = fog.draw(frame.rows())
+  stamps.draw(star, :positive, edit expected)
+  expect Model { fog, stamps, polarity: :positive }.draw(frame.rows(), [star]) == expected
+}

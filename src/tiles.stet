@@ -1,0 +1,13 @@
+// The hot loops work on tiles. A tile is four areas of a shelf, so each of its rows fills a vector.
+import ./areas { area_side }
+import ./raster { Side }
+
+pub const tile_width = 32
+pub const areas_per_tile = tile_width / area_side
+
+pub type Tile = [[u16; tile_width]; area_side]
+
+pub fn blank() -> Tile { [[u16(0); tile_width]; area_side] }
+
+// The last tile may hang over the plate's edge.
+pub fn count(width: Side) -> Side { width.ceil_div(tile_width) }
