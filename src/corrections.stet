@@ -1,15 +1,15 @@
 // Stores a strip's areas and corrections, and loses nothing. FORMAT.md gives the layout.
 //
-// An area's corrections become 64 codes, which count 0, -1, 1, -2… as 0, 1, 2, 3… The number of
-// bits in the largest says how they're grouped into symbols. On empty sky four share a symbol,
-// which is quick, and lets a pixel cost less than a bit.
+// The number of bits in an area's largest code says how its codes are grouped into symbols. On
+// empty sky four share a symbol, which is quick, and lets a pixel cost less than a bit.
 import cursor
-import cursor/low_bits { Reader, Writer }
+import cpu/simd512
+import cursor/low_bits { Writer }
 import ./areas { Areas, area_side }
 import ./huffman { BadCode, Code }
 import ./raster { Side, Span }
+import ./shelves { Block, Border, Shelf, area_pixels, from_code, small_size, to_code }
 
-const area_pixels = area_side * area_side
 const max_correction = 65535
 
 // Enough for the code of a difference between two corrections.
@@ -34,6 +34,9 @@ const alphabets = 2 * (max_bits + 1)
 
 fn Kind.alphabet(self) -> Int { 2 * @bits + Int(@is_fine) }
 
+// Empty sky.
+const usual = Kind { bits: 2, is_fine: false, is_predicted: false }
+
 table alphabet_size(bits: Bits) -> Size {
   0     => 4 * (max_bits + 1)
   1..=4 => 256
@@ -49,35 +52,27 @@ table symbols_per_area(bits: Bits) -> Size {
 
 // The corrections of a shelf, with the row above it and a column of zeros on its left. Areas that
 // hang over the plate's edge are filled out with zeros.
-type Shelf { stride: Size, values: List<i32> }
+type Grid { stride: Size, values: List<i32> }
 
-fn Shelf.new(width: Side) -> Shelf {
+fn Grid.new(width: Side) -> Grid {
   stride = width.round_up(area_side) + 1
-  Shelf { stride, values: List.filled(stride * (area_side + 1), i32(0)) }
+  Grid { stride, values: List.filled(stride * (area_side + 1), i32(0)) }
 }
 
-fn Shelf.position(self, x: Int, y: Int) -> Int { (y + 1) * @stride + x + 1 }
+fn Grid.position(self, x: Int, y: Int) -> Int { (y + 1) * @stride + x + 1 }
 
-fn Shelf.cells(self, x: Int, y: Int, count: Size) -> edit [i32] {
+fn Grid.cells(self, x: Int, y: Int, count: Size) -> edit [i32] {
   start = @position(x, y)
   @values[start..start + count]
 }
 
-fn Shelf.move_down(edit self) { @values.copy_items(area_side * @stride, 0, @stride) }
+fn Grid.move_down(edit self) { @values.copy_items(area_side * @stride, 0, @stride) }
 
 inline fn prediction(left: i32, above: i32) -> i32 { (left + above) >> 1 }
 
-inline fn to_code(value: i32) -> u32 {
-  claim from_code(result) == value by bits
-
-  (u32.wrap(value) <<% 1) ^ u32.wrap(value >> 31)
-}
-
-inline fn from_code(code: u32) -> i32 { i32(code >> 1) ^ -i32(code & 1) }
-
 // `fill_row` gives the corrections of each row in turn.
 pub fn encode(width: Side, rows: Span, limits: Areas, fill_row: fn(Int, edit [i32])) -> List<u8> {
-  var shelf = Shelf.new(width), draft = Draft {}
+  var shelf = Grid.new(width), draft = Draft {}
   for index, shelf_rows in rows.pieces(area_side) {
     for y in 0..area_side {
       edit row = shelf.cells(0, y, width)
@@ -99,7 +94,7 @@ type Draft {
   was_fine: Bool = false,
 }
 
-simd fn Draft.add_shelf(edit self, shelf: Shelf, are_fine: [Bool]) {
+simd fn Draft.add_shelf(edit self, shelf: Grid, are_fine: [Bool]) {
   var codes = [u32(0); area_pixels], symbols = [u8(0); area_pixels]
   for index, is_fine in are_fine {
     left = index * area_side
@@ -129,7 +124,7 @@ inline fn bits_needed(codes: [u32; area_pixels]) -> Bits {
   u64(all_bits).bit_width()
 }
 
-simd fn predict_if_smaller(shelf: Shelf, left: Int, edit codes: [u32; area_pixels]) -> Bool {
+simd fn predict_if_smaller(shelf: Grid, left: Int, edit codes: [u32; area_pixels]) -> Bool {
   var predicted = [u32(0); area_pixels]
   for y in 0..area_side {
     values = shelf.cells(left - 1, y, area_side + 1)
@@ -170,7 +165,8 @@ inline fn group(
 inline fn ungroup(
   symbols: [u8; area_pixels],
   bits: Bits,
-  edit raw: Reader,
+  raw: [u8],
+  edit raw_position: Size,
   edit codes: [u32; area_pixels],
 ) {
   if bits == 0 {
@@ -189,7 +185,14 @@ inline fn ungroup(
     raw_bits = max(bits - top_bits, 0)
     for at in 0..area_pixels { codes[at] = u32(symbols[at]) << raw_bits }
     if raw_bits > 0 {
-      for edit code in codes { code |= u32(raw.unsigned(raw_bits)) }
+      for first in 0..area_pixels by 4 {
+        four = low_bits.peek_at(raw, raw_position)
+        for at in 0..4 {
+          codes[first + at] |= u32((four >> (at * raw_bits)) & ((1 << raw_bits) - 1))
+        }
+
+        raw_position += 4 * raw_bits
+      }
     }
   }
 }
@@ -223,66 +226,118 @@ fn Draft.finish(take self) -> List<u8> {
   out.finish()
 }
 
-// Passes `use_row` each row's number, its shelf of areas and its corrections.
-pub fn decode(bytes: [u8], width: Side, rows: Span, use_row: fn(Int, [Bool], [i32])) -> Areas {
-  var source = Source.new(bytes), shelf = Shelf.new(width), limits = Areas.all_coarse(width, rows)
-  for index, shelf_rows in rows.pieces(area_side) {
-    source.read_shelf(edit shelf, edit limits.shelves[index])
-    for y in 0..shelf_rows.size() {
-      use_row(shelf_rows.start + y, limits.shelves[index], shelf.cells(0, y, width))
-    }
-
-    shelf.move_down()
-  }
-
-  if source.coded.remaining() >= 8 or source.raw.remaining() >= 8 { fail BadCode {} }
-  limits
+// Reads a strip's shelves in turn. The positions count bits.
+pub type Decoder {
+  bytes: List<u8>,
+  raw: Span,
+  raw_position: Size = 0,
+  position: Size,
+  decoders: List<huffman.Decoder?>,
+  usual_runs: UsualRuns?,
+  was_fine: Bool = false,
+  pub readonly shelf: Shelf,
+  shelf_above: Shelf,
 }
 
-type Source { raw: Reader, coded: Reader, decoders: List<huffman.Decoder>, was_fine: Bool = false }
+// The word for the usual kind after a coarse area, and the code of its symbols.
+data UsualRuns { kind: huffman.Word, decoder: huffman.RunDecoder }
 
-fn Source.new(bytes: [u8]) -> Source {
+fn UsualRuns.of(codes: [Code?]) -> UsualRuns? {
+  kind = (try codes[0]).encoder().word(usual.symbol())
+  if kind.length == 0 { return none }
+  UsualRuns { kind, decoder: (try codes[usual.alphabet()]).decoder().for_runs() }
+}
+
+pub fn Decoder.new(take bytes: List<u8>, width: Side) -> Decoder {
   var input = cursor.new(bytes)
-  raw = low_bits.reader(input.length_prefixed())
-  var coded = low_bits.reader(input.rest), decoders = List<huffman.Decoder>()
+  raw_size = input.length_prefixed().size
+  raw_end = bytes.size - input.rest.size
+  var coded = low_bits.reader(input.rest), codes = List<Code?>()
   for alphabet in 0..alphabets {
-    size = if coded.unsigned(1) == 1 { alphabet_size(alphabet / 2) } else { 0 }
-    decoders.push(Code.parse(edit coded, size).decoder())
+    is_used = coded.unsigned(1) == 1
+    codes.push(if is_used { Code.parse(edit coded, alphabet_size(alphabet / 2)) } else { none })
   }
 
-  Source { raw, coded, decoders }
-}
-
-simd fn Source.read_shelf(edit self, edit shelf: Shelf, edit are_fine: [Bool]) {
-  var codes = [u32(0); area_pixels], symbols = [u8(0); area_pixels]
-  for index in 0..are_fine.size {
-    @decoders[Int(@was_fine)].read_into(edit @coded, edit symbols[..1])
-    kind = Kind.of_symbol(symbols[0])
-    are_fine[index] = kind.is_fine
-    @was_fine = kind.is_fine
-
-    decoder = @decoders[kind.alphabet()]
-    for at in 0..symbols_per_area(kind.bits) by 4 {
-      decoder.read_into(edit @coded, edit symbols[at..at + 4])
-    }
-
-    ungroup(symbols, kind.bits, edit @raw, edit codes)
-    left = index * area_side
-    for y in 0..area_side {
-      edit values = shelf.cells(left, y, area_side)
-      for x in 0..area_side { values[x] = from_code(codes[y * area_side + x]) }
-    }
-
-    if kind.is_predicted { add_predictions(edit shelf, left) }
+  position = 8 * raw_end + coded.position
+  Decoder {
+    bytes,
+    raw: Span { start: raw_end - raw_size, end: raw_end },
+    position,
+    decoders: codes.map(code => code?.decoder()),
+    usual_runs: UsualRuns.of(codes),
+    shelf: Shelf.new(width),
+    shelf_above: Shelf.new(width),
   }
 }
 
-fn add_predictions(edit shelf: Shelf, left: Int) {
+// Reads the next shelf into `shelf`.
+pub simd fn Decoder.advance(edit self) {
+  simd512.enable()
+  swap(edit @shelf, edit @shelf_above)
+  @shelf.forget_large()
+  var area = 0
+  while area < @shelf.are_fine.size {
+    if not @was_fine { area = @read_usual_areas(area) }
+    if area < @shelf.are_fine.size { @read_area(area) }
+    area += 1
+  }
+
+  if @position > 8 * @bytes.size or @raw_position > 8 * @raw.size() { fail BadCode {} }
+}
+
+// Fails if there are bytes left over.
+pub fn Decoder.finish(self) {
+  if 8 * @bytes.size - @position >= 8 or 8 * @raw.size() - @raw_position >= 8 { fail BadCode {} }
+}
+
+// Returns the first area from `first` on that's of another kind.
+inline fn Decoder.read_usual_areas(edit self, first: Size) -> Size {
+  runs = @usual_runs else return first
+  edit small = @shelf.small[first * small_size..@shelf.are_fine.size * small_size + 3]
+  end = first + runs.decoder.read_groups(runs.kind, @bytes, edit @position, edit small)
+  @shelf.are_fine[first..end].fill(false)
+  end
+}
+
+inline fn Decoder.read_symbols(edit self, alphabet: Int, edit symbols: [u8]) {
+  if symbols.is_empty() { return }
+  decoder = @decoders[alphabet] else fail BadCode {}
+  decoder.read_into(@bytes, edit @position, edit symbols)
+}
+
+inline fn Decoder.read_area(edit self, area: Size) {
+  var symbols = [u8(0); area_pixels]
+  @read_symbols(Int(@was_fine), edit symbols[..1])
+  kind = Kind.of_symbol(symbols[0])
+  @shelf.are_fine[area] = kind.is_fine
+  @was_fine = kind.is_fine
+
+  symbols[0] = 0
+  @read_symbols(kind.alphabet(), edit symbols[..symbols_per_area(kind.bits)])
+  if kind.bits <= 2 and not kind.is_fine and not kind.is_predicted {
+    @shelf.small[area * small_size..][..small_size].copy_from(symbols[..small_size])
+    return
+  }
+
+  var codes = [u32(0); area_pixels], block = [i32(0); area_pixels]
+  ungroup(symbols, kind.bits, @bytes[@raw.start..@raw.end], edit @raw_position, edit codes)
+  for at in 0..area_pixels { block[at] = from_code(codes[at]) }
+  if kind.is_predicted {
+    add_predictions(Border.of(area, @shelf, @shelf_above), edit block)
+  }
+
+  @shelf.set_large(area, block)
+}
+
+fn add_predictions(border: Border, edit block: Block) {
+  var above = border.above
   for y in 0..area_side {
-    start = shelf.position(left, y)
-    for at in start..start + area_side {
-      shelf.values[at] += prediction(shelf.values[at - 1], shelf.values[at - shelf.stride])
-      if shelf.values[at].abs() > max_correction { fail BadCode {} }
+    var left = border.left[y]
+    for x in 0..area_side {
+      left = block[y * area_side + x] + prediction(left, above[x])
+      if not (-max_correction <= left <= max_correction) { fail BadCode {} }
+      block[y * area_side + x] = left
+      above[x] = left
     }
   }
 }

@@ -9,6 +9,22 @@ fn encoded(rows: [List<i32>], limits: Areas) -> List<u8> {
   )
 }
 
+// Passes `use_row` each row's number and its corrections.
+fn decode(bytes: [u8], width: Side, rows: Span, use_row: fn(Int, [i32])) -> Areas {
+  var decoder = Decoder.new(bytes, width), limits = Areas { top: rows.start, shelves: [] }
+  for shelf_rows in rows.pieces(8) {
+    decoder.advance()
+    limits.shelves.push(decoder.shelf.are_fine)
+    for y in 0..shelf_rows.size() {
+      row = List.filled_by(width, x => decoder.shelf.correction(x / 8, 8 * y + x % 8))
+      use_row(shelf_rows.start + y, row)
+    }
+  }
+
+  decoder.finish()
+  limits
+}
+
 fn all_coarse(width: Side, height: Side) -> Areas {
   Areas.all_coarse(width, Span { start: 16, end: 16 + height })
 }
@@ -29,7 +45,7 @@ test "corrections of every size read back, with their areas" (seed: Int) {
 
     var decoded = List<List<i32>>()
     span = Span { start: 16, end: 16 + height }
-    expect decode(encoded(rows, limits), width, span, (_, _, row) => decoded.push(row)) == limits
+    expect decode(encoded(rows, limits), width, span, (_, row) => decoded.push(row)) == limits
     expect decoded == rows
   }
 }
@@ -39,7 +55,7 @@ test "the greatest jump inside a predicted area reads back" {
     8,
     y => List.filled_by(8, x => i32(if x == 4 and y == 4 { -65535 } else { 65535 })),
   )
-  _ = decode(encoded(rows, all_coarse(8, 8)), 8, Span { start: 0, end: 8 }, (y, _, row) => {
+  _ = decode(encoded(rows, all_coarse(8, 8)), 8, Span { start: 0, end: 8 }, (y, row) => {
     expect row == rows[y]
   })
 }
@@ -60,7 +76,7 @@ test "bytes that are cut short or left over are refused" {
     encoded(List.filled_by(9, y => List.filled_by(9, x => i32(x * x * y * y))), all_coarse(9, 9))
   for size in 0..bytes.size + 2 {
     is_refused = {
-      _ = decode((bytes + [0])[..size], 9, Span { start: 0, end: 9 }, (_, _, _) => {})
+      _ = decode((bytes + [0])[..size], 9, Span { start: 0, end: 9 }, (_, _) => {})
       false
     } catch _ {
       true

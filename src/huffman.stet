@@ -72,24 +72,26 @@ pub fn Code.parse(edit input: Reader, symbols: Size) -> Code {
   Code { lengths }
 }
 
-data Word { bits: u16, length: Length }
+pub data Word { bits: u16, length: Length }
 
 pub type Encoder { words: [Word; 256] }
 
 pub fn Code.encoder(self) -> Encoder {
-  var words = [Word { bits: 0, length: 0 }; 256], next = 0
-  for length in 1..=max_length {
-    for symbol, each_length in @lengths {
-      if each_length != length { continue }
-      words[symbol] = Word { bits: u16(next).reverse_bits() >> (16 - length), length: each_length }
-      next += 1
-    }
+  var counts = [0; max_length + 1], next = [0; max_length + 1]
+  for length in @lengths { counts[length] += 1 }
+  for length in 2..=max_length { next[length] = 2 * (next[length - 1] + counts[length - 1]) }
 
-    next *= 2
+  var words = [Word { bits: 0, length: 0 }; 256]
+  for symbol, length in @lengths {
+    if length == 0 { continue }
+    words[symbol] = Word { bits: u16(next[length]).reverse_bits() >> (16 - length), length }
+    next[length] += 1
   }
 
   Encoder { words }
 }
+
+pub fn Encoder.word(self, symbol: u8) -> Word { @words[symbol] }
 
 pub inline fn Encoder.put(self, symbol: u8, edit out: Writer) {
   word = @words[symbol]
@@ -101,7 +103,8 @@ pub inline fn Encoder.put_pair(self, first: u8, second: u8, edit out: Writer) {
   out.put(Int(low.bits) | (Int(high.bits) << low.length), low.length + high.length)
 }
 
-data Entry { symbol: u8, length: Length }
+// Bits that start no word have a length of 0.
+pub data Entry { symbol: u8, length: Length }
 
 // There's an entry for each value of the next `max_length` bits.
 pub type Decoder { entries: Box<[Entry; 1 << max_length]> }
@@ -118,18 +121,111 @@ pub fn Code.decoder(self) -> Decoder {
   Decoder { entries }
 }
 
-// Reads several symbols from one load, which has enough bits for five.
-pub inline fn Decoder.read_into(self, edit input: Reader, edit symbols: [u8]) {
-  require symbols.size <= 5
+pub inline fn Decoder.entry_for(self, bits: u64) -> Entry { @entries[table_index(bits)] }
 
-  var bits = input.peek(), used = 0
-  for edit symbol in symbols {
-    entry = @entries[Int(bits & ((1 << max_length) - 1))]
-    if entry.length == 0 { fail BadCode {} }
-    symbol = entry.symbol
-    bits >>= entry.length
-    used += entry.length
+inline fn table_index(bits: u64) -> Int { Int(bits & ((1 << max_length) - 1)) }
+
+// One load has enough bits for this many words.
+const words_per_load = 5
+
+// Past the end of the bytes it reads zeros, so the caller has to check where `position` ends up.
+pub inline fn Decoder.read_into(self, bytes: [u8], edit position: Size, edit symbols: [u8]) {
+  var at = position
+  for first in 0..symbols.size by words_per_load {
+    var bits = low_bits.peek_at(bytes, at)
+    for edit symbol in symbols[first..min(first + words_per_load, symbols.size)] {
+      entry = @entry_for(bits)
+      if entry.length == 0 { fail BadCode {} }
+      symbol = entry.symbol
+      bits >>= entry.length
+      at += entry.length
+    }
   }
 
-  input.skip(used)
+  position = at
+}
+
+// The words that fit in `max_length` bits together, up to four of them. There's a byte of `symbols`
+// for each, and four bits of `ends` to say where it ends.
+data Run { length: Length, count: RunCount, ends: u16, symbols: u32 }
+type RunCount = u8 where it <= 4
+
+// Where words are short, this reads several with each lookup.
+pub type RunDecoder { runs: Box<[Run; 1 << max_length]> }
+
+pub fn Decoder.for_runs(self) -> RunDecoder {
+  var runs = Box.of([Run { length: 0, count: 0, ends: 0, symbols: 0 }; 1 << max_length])
+  for bits in 0..1 << max_length {
+    edit run = runs[bits]
+    for index in 0..4 {
+      entry = @entries[bits >> run.length]
+      if entry.length == 0 or run.length + entry.length > max_length { break }
+      run.length += entry.length
+      run.count = u8(index + 1)
+      run.ends |= u16(run.length) << (4 * index)
+      run.symbols |= u32(entry.symbol) << (8 * index)
+    }
+  }
+
+  RunDecoder { runs }
+}
+
+pub const group_size = 16
+
+// Reads groups of 16 symbols for as long as each follows the word `lead`, and there's room for it
+// and three bytes more. It returns how many it read, and treats the end as `read_into` does.
+pub simd fn RunDecoder.read_groups(
+  self,
+  lead: Word,
+  bytes: [u8],
+  edit position: Size,
+  edit symbols: [u8],
+) -> Size {
+  lead_mask = (u64(1) << lead.length) - 1
+  var next = position / 8, bits = u64(0), count = 0, filled = 0
+  low_bits.refill_padded(bytes, edit next, edit bits, edit count)
+  bits >>= position % 8
+  count -= position % 8
+  while filled + group_size + 3 <= symbols.size and bits & lead_mask == lead.bits {
+    bits >>= lead.length
+    count -= lead.length
+    @read_group(bytes, edit next, edit bits, edit count, edit symbols[filled..][..group_size + 3])
+    filled += group_size
+  }
+
+  position = 8 * next - count
+  filled / group_size
+}
+
+// Four lookups take at most 44 of the 56 bits that a refill gives, which leaves enough for a lead.
+inline fn RunDecoder.read_group(
+  self,
+  bytes: [u8],
+  edit next: Int,
+  edit bits: u64,
+  edit count: Int,
+  edit symbols: [u8],
+) {
+  require symbols.size == group_size + 3
+
+  var done = 0
+  loop {
+    low_bits.refill_padded(bytes, edit next, edit bits, edit count)
+    for _ in 0..4 {
+      run = @runs[table_index(bits)]
+      symbols.store_le32(done, run.symbols)
+      if done + run.count >= group_size {
+        length = (run.ends >> (4 * (group_size - 1 - done))) & 15
+        bits >>= length
+        count -= length
+        return
+      }
+
+      done += run.count
+      bits >>= run.length
+      count -= run.length
+    }
+
+    if @runs[table_index(bits)].count == 0 { fail BadCode {} }
+  }
 }

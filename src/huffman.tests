@@ -8,11 +8,9 @@ test "a code and its symbols read back" (symbols: List<u8>) {
 
   var input = low_bits.reader(bytes), decoded = List.filled(symbols.size, u8(0))
   decoder = Code.parse(edit input, 256).decoder()
-  for at in 0..symbols.size by 5 {
-    decoder.read_into(edit input, edit decoded[at..min(at + 5, symbols.size)])
-  }
-
-  expect decoded == symbols and input.remaining() < 8
+  var position = Size(input.position)
+  decoder.read_into(bytes, edit position, edit decoded)
+  expect decoded == symbols and position.ceil_div(8) == bytes.size
 }
 
 test "commoner symbols get shorter words" {
@@ -29,6 +27,30 @@ test "an impossible code is refused, and so is a word that isn't in the code" {
   var three_single_bits = low_bits.reader([0b011_00011, 0b0_00011_00])
   expect Code.parse(edit three_single_bits, 3) fails BadCode {}
 
-  var ones = low_bits.reader([255]), symbols = [u8(0)]
-  expect Code.for_counts([5]).decoder().read_into(edit ones, edit symbols) fails BadCode {}
+  decoder = Code.for_counts([5]).decoder()
+  var position: Size = 0, symbols = [u8(0); 19]
+  expect decoder.read_into([255], edit position, edit symbols[..1]) fails BadCode {}
+  expect decoder.for_runs().read_groups(
+    Word { bits: 0, length: 1 },
+    [0, 128],
+    edit position,
+    edit symbols,
+  ) fails BadCode {}
+}
+
+test "groups read as single words do" (weights: [u8; 20], bytes: List<u8>, lead_length: Length) {
+  decoder = Code.for_counts(weights.map(weight => 1 << (weight % 12))).decoder()
+  var position: Size = 3, symbols = [u8(0); 99]
+  lead = Word { bits: 0, length: lead_length }
+  groups = decoder.for_runs().read_groups(lead, bytes, edit position, edit symbols)
+
+  var expected_position: Size = 3, expected = List<u8>(), group = [u8(0); 16]
+  while expected.size < 96
+      and low_bits.peek_at(bytes, expected_position) % (1 << lead_length) == 0 {
+    expected_position += lead_length
+    decoder.read_into(bytes, edit expected_position, edit group)
+    expected.extend(group)
+  }
+
+  expect symbols[..16 * groups] == expected[..] and position == expected_position
 }

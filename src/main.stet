@@ -60,7 +60,7 @@ fn restore(plate: Path?, output: Path?) {
   var reader = open_plate(plate, output)
   io.save_or_print(output, add => {
     add(pgm.header_text(reader.header.frame()))
-    _ = reader.each_strip(strip => add(pgm.encode(strip.band)))
+    _ = reader.each_strip(strip => add(strip.pixels))
   })
 }
 
@@ -77,8 +77,9 @@ fn in_pixels(position: Int) -> Text { (F64(position) / F64(subpixels)).to_fixed(
 fn draw_map(plate: Path?, output: Path?) {
   var reader = open_plate(plate, output)
   io.save_or_print(output, add => {
-    add(pgm.header_text(reports.map_frame(reader.header.frame())))
-    _ = reader.each_strip(strip => add(pgm.encode(reports.map_of(strip))))
+    frame = reports.map_frame(reader.header.frame())
+    add(pgm.header_text(frame))
+    _ = reader.each_strip(strip => add(reports.map_of(strip, frame.width)))
   })
 }
 

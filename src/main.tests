@@ -16,7 +16,7 @@ fn small_scan() -> List<u8> {
     blots: [Blot { left: 36, top: 2, columns: 2, rows: 2, height: 11.0 }],
   }.scan()
 
-  concat([pgm.header_text(scan.frame), pgm.encode(scan)])
+  skies.pgm_of(scan)
 }
 
 // The machine starts with a scan, and its packed plate.

@@ -3,7 +3,6 @@
 import cpu/simd512
 import ./areas { area_side }
 import ./fog { Fog, Ramps, segment_at }
-import ./raster { Band, Span }
 import ./stars { Imprint, Polarity, Stamps, Star }
 import ./tiles { Tile, tile_width }
 
@@ -15,17 +14,17 @@ pub type Sketch { ramps: List<Ramps> = [], imprints: List<Imprint> = [], passed:
 
 pub fn Sketch.new() -> Sketch { Sketch {} }
 
-// The stars run from left to right, and include all that reach the shelf.
+// The stars run from top to bottom, and include all that reach the shelf.
 pub simd fn Model.sketch(self, top: Int, stars: [Star], edit sketch: Sketch) {
   simd512.enable()
   sketch.ramps.clear()
   for segment in 0..=segment_at(@fog.frame.width) { sketch.ramps.push(@fog.ramps(segment, top)) }
 
+  first = stars.partition_point(star => star.row() < top - @stamps.radius)
+  end = stars.partition_point(star => star.row() < top + area_side + @stamps.radius)
   sketch.imprints.clear()
-  for star in stars {
-    if @stamps.imprint(star, top) is some(imprint) { sketch.imprints.push(imprint) }
-  }
-
+  for star in stars[first..end] { sketch.imprints.push(@stamps.imprint(star, top)) }
+  sketch.imprints.sort_by_int(imprint => imprint.left)
   sketch.rewind()
 }
 
@@ -43,22 +42,4 @@ pub inline fn Model.draw_tile(self, edit sketch: Sketch, left: Int, edit tile: T
       @stamps.stamp(imprint, left, @polarity, white, edit tile)
     }
   }
-}
-
-// The rows start at the top of a shelf.
-pub simd fn Model.draw(self, rows: Span, stars: [Star]) -> Band {
-  simd512.enable()
-  var band = Band.blank(@fog.frame, rows), sketch = Sketch.new(), tile = tiles.blank()
-  for shelf in rows.pieces(area_side) {
-    @sketch(shelf.start, stars, edit sketch)
-    for left in 0..band.frame.width by tile_width {
-      @draw_tile(edit sketch, left, edit tile)
-      columns = min(tile_width, band.frame.width - left)
-      for y in 0..shelf.size() {
-        band.row(shelf.start + y)[left..left + columns].copy_from(tile[y][..columns])
-      }
-    }
-  }
-
-  band
 }

@@ -1,7 +1,24 @@
 import random
 import ./fog { Level, cell_count, max_level }
-import ./raster { Frame, White }
+import ./raster { Band, Frame, Span, White }
 import ./stars { Shape }
+
+// The rows start at the top of a shelf.
+fn Model.draw(self, rows: Span, stars: [Star]) -> Band {
+  var band = Band.blank(@fog.frame, rows), sketch = Sketch.new(), tile = tiles.blank()
+  for shelf in rows.pieces(area_side) {
+    @sketch(shelf.start, stars, edit sketch)
+    for left in 0..band.frame.width by tile_width {
+      @draw_tile(edit sketch, left, edit tile)
+      columns = min(tile_width, band.frame.width - left)
+      for y in 0..shelf.size() {
+        band.row(shelf.start + y)[left..left + columns].copy_from(tile[y][..columns])
+      }
+    }
+  }
+
+  band
+}
 
 test "tiles match the plain drawing of any fog and any stars" (
   seed: Int,
@@ -27,7 +44,7 @@ test "tiles match the plain drawing of any fog and any stars" (
 
   var expected = fog.draw(frame.rows())
   for star in listed { stamps.draw(star, polarity, edit expected) }
-  expect Model { fog, stamps, polarity }.draw(frame.rows(), listed.sorted_by(star => star.x))
+  expect Model { fog, stamps, polarity }.draw(frame.rows(), listed.sorted_by(star => star.y))
     == expected
 }
 

@@ -12,14 +12,16 @@ with Fs, Disk, FileInfo, FileControl = FakeDisk.new()
 data Restored { limits: Limits, pixels: List<u16>, is_fine: List<Bool>, listed: List<Star> }
 
 fn round_trip(scan: Band, options: Options = Options {}) -> Restored {
-  io.save("scan", concat([pgm.header_text(scan.frame), pgm.encode(scan)]))
+  io.save("scan", skies.pgm_of(scan))
   io.save_with("plate", add => pack(ScanFile.open("scan"), options, add))
 
   var reader = PlateReader.new(io.reader("plate"))
   var restored = Restored { limits: reader.header.limits, pixels: [], is_fine: [], listed: [] }
   _ = reader.each_strip(strip => {
-    restored.pixels.extend(strip.band.pixels)
-    for y in strip.band.rows.start..strip.band.rows.end {
+    var band = Band.blank(scan.frame, strip.rows)
+    pgm.decode(strip.pixels, scan.frame.white, edit band.pixels)
+    restored.pixels.extend(band.pixels)
+    for y in strip.rows.start..strip.rows.end {
       for x in 0..scan.frame.width { restored.is_fine.push(strip.areas.is_fine(x, y)) }
     }
   })
@@ -163,7 +165,7 @@ test "a forged plate with good checksums is read or refused, without a panic" (
   io.save("plate", forged)
   {
     var reader = PlateReader.new(io.reader("plate"))
-    size = reader.each_strip(strip => { _ = pgm.encode(strip.band) })
+    size = reader.each_strip(_ => {})
     expect size == forged.size
   } catch sections.BadPlate(_) {
     expect not edits.is_empty()

@@ -1,6 +1,6 @@
 // Binary PGM: "P5", the width, the height and the white level in decimal, and then the rows. A
 // pixel takes one byte if white is below 256, and otherwise two, with the high byte first.
-import ./raster { Band, Frame, Side, White }
+import ./raster { Frame, Side, White }
 
 pub table BadScan | message: LogLine {
   not_pgm         | "it isn't a binary PGM (P5)"
@@ -71,11 +71,13 @@ pub simd fn decode(bytes: [u8], white: White, edit pixels: [u16]) {
   if brightest > white { fail BadScan.too_bright }
 }
 
-pub simd fn encode(band: Band) -> List<u8> {
-  pixels = band.pixels[..]
-  if pixel_size(band.frame.white) == 1 { return pixels.map(pixel => u8(pixel)) }
+// Writes the pixels at the start of `bytes`.
+pub inline fn encode(pixels: [u16], white: White, edit bytes: [u8]) {
+  require bytes.size >= pixels.size * pixel_size(white)
 
-  var bytes = List.filled(2 * pixels.size, u8(0))
-  for at in 0..pixels.size { bytes.store_be16(2 * at, pixels[at]) }
-  bytes
+  if pixel_size(white) == 1 {
+    for at in 0..pixels.size { bytes[at] = u8(pixels[at]) }
+  } else {
+    for at in 0..pixels.size { bytes.store_be16(2 * at, pixels[at]) }
+  }
 }

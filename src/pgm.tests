@@ -1,3 +1,6 @@
+import ./raster { Band }
+import ./skies
+
 fn header(width: Side, height: Side, white: White, size: Size) -> Header {
   Header { frame: Frame { width, height, white }, size }
 }
@@ -36,7 +39,7 @@ test "pixels read back" (levels: List<u16>, white: White) {
   pixels = levels.map(level => min(level, white)) + [white]
   frame = Frame { width: pixels.size, height: 1, white }
   var decoded = List.filled(pixels.size, u16(0))
-  decode(encode(Band { frame, rows: frame.rows(), pixels }), white, edit decoded)
+  decode(skies.bytes_of(Band { frame, rows: frame.rows(), pixels }), white, edit decoded)
   expect decoded == pixels
 }
 

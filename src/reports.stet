@@ -1,5 +1,6 @@
 // What the commands say about a packed plate.
-import ./raster { Band, Frame }
+import ./pgm
+import ./raster { Band, Frame, Side }
 import ./restoring { PlateReader, Strip }
 import ./rounding { Limits }
 import ./areas { area_side }
@@ -29,18 +30,19 @@ pub fn describe(take reader: PlateReader) -> Text {
 pub fn map_frame(frame: Frame) -> Frame { Frame { ..frame, white: 255 } }
 
 // A picture that's white where the limit is fine, and black where it's coarse.
-pub fn map_of(strip: Strip) -> Band {
-  var map = Band.blank(map_frame(strip.band.frame), strip.band.rows)
-  each_run(strip, (y, run) => {
-    if run.is_fine { map.row(y)[run.columns.start..run.columns.end].fill(255) }
+pub fn map_of(strip: Strip, width: Side) -> List<u8> {
+  var map = List.filled(strip.rows.size() * width, u8(0))
+  each_run(strip, width, (y, run) => {
+    edit row = map[(y - strip.rows.start) * width..]
+    if run.is_fine { row[run.columns.start..run.columns.end].fill(255) }
   })
 
   map
 }
 
-fn each_run(strip: Strip, visit: fn(Int, areas.Run)) {
-  for index, rows in strip.band.rows.pieces(area_side) {
-    runs = areas.runs(strip.areas.shelves[index], strip.band.frame.width)
+fn each_run(strip: Strip, width: Side, visit: fn(Int, areas.Run)) {
+  for index, rows in strip.rows.pieces(area_side) {
+    runs = areas.runs(strip.areas.shelves[index], width)
     for y in rows.start..rows.end {
       for run in runs { visit(y, run) }
     }
@@ -56,11 +58,13 @@ pub fn compare(scan: ScanFile, take reader: PlateReader) -> Comparison {
   if scan.frame != reader.header.frame() { fail OtherFrame {} }
   var found = Comparison { limits: reader.header.limits }
   _ = reader.each_strip(strip => {
-    original = scan.band(strip.band.rows)
-    each_run(strip, (y, run) => {
+    original = scan.band(strip.rows)
+    var restored = Band.blank(scan.frame, strip.rows)
+    pgm.decode(strip.pixels, scan.frame.white, edit restored.pixels)
+    each_run(strip, scan.frame.width, (y, run) => {
       (start, end) = (run.columns.start, run.columns.end)
       edit worst = if run.is_fine { found.fine_error } else { found.coarse_error }
-      worst = max(worst, largest_error(original.row(y)[start..end], strip.band.row(y)[start..end]))
+      worst = max(worst, largest_error(original.row(y)[start..end], restored.row(y)[start..end]))
     })
   })
 

@@ -2,12 +2,14 @@
 import cores
 import io
 import parallel
-import ./areas { Areas, Run, area_side }
-import ./corrections
-import ./model { Model }
+import ./areas { Areas, area_side }
+import ./corrections { Decoder }
+import ./developing
+import ./model { Model, Sketch }
+import ./pgm
 import ./plate { Header }
-import ./raster { Band, Span }
-import ./rounding
+import ./raster { Side, Span }
+import ./rounding { Limits }
 import ./sections { BadPlate, SectionReader }
 import ./stars { Stamps, Star }
 
@@ -36,7 +38,8 @@ pub fn PlateReader.each_star<E>(edit self, visit: fn(Star) fails E) {
   _ = @input.finish()
 }
 
-pub data Strip { band: Band, areas: Areas, star_count: Size }
+// The pixels are as a PGM file has them.
+pub data Strip { rows: Span, pixels: List<u8>, areas: Areas, star_count: Size }
 
 // Visits the restored strips from top to bottom, and returns the size of the plate in bytes.
 pub fn PlateReader.each_strip<E>(edit self, visit: fn(Strip) fails E) -> Int {
@@ -47,8 +50,9 @@ pub fn PlateReader.each_strip<E>(edit self, visit: fn(Strip) fails E) -> Int {
     packed = batch.map(index => @next_strip(index))
     layout.forget_passed(batch[0], edit known)
     for strip in packed { known.extend(strip.listed) }
-    known.sort_by_int(star => star.x)
-    for strip in parallel.map(packed, strip => restore(strip, @header, stamps, known)) {
+    known.sort_by_int(star => star.y)
+    model = Model { fog: @header.fog, stamps, polarity: @header.polarity }
+    for strip in parallel.map(packed, strip => restore(strip, model, @header.limits, known)) {
       visit(strip)
     }
   }
@@ -56,36 +60,29 @@ pub fn PlateReader.each_strip<E>(edit self, visit: fn(Strip) fails E) -> Int {
   @input.finish()
 }
 
-fn restore(strip: PackedStrip, header: Header, stamps: Stamps, known: [Star]) -> Strip {
-  frame = header.frame()
+fn restore(strip: PackedStrip, model: Model, limits: Limits, known: [Star]) -> Strip {
+  frame = model.fog.frame
+  row_size = pgm.row_size(frame)
+  var decoder = (copy strip).decoder(frame.width), sketch = Sketch.new()
+  var pixels = List.filled(strip.rows.size() * row_size, u8(0))
+  var assigned = Areas { top: strip.rows.start, shelves: [] }
+  for rows in strip.rows.pieces(area_side) {
+    decoder.advance() catch _ { fail BadPlate.malformed }
+    model.sketch(rows.start, known, edit sketch)
+    edit part = pixels[(rows.start - strip.rows.start) * row_size..][..rows.size() * row_size]
+    developing.develop(decoder.shelf, model, limits, edit sketch, edit part)
+    assigned.shelves.push(decoder.shelf.are_fine)
+  }
 
+  decoder.finish() catch _ { fail BadPlate.malformed }
+  Strip { rows: strip.rows, pixels, areas: assigned, star_count: strip.listed.size }
+}
+
+fn PackedStrip.decoder(take self, width: Side) -> Decoder {
   // Every area takes at least a bit, so a short strip can't ask for much memory.
-  if frame.width.ceil_div(area_side) * strip.rows.size().ceil_div(area_side)
-      > 8 * strip.coded.size {
+  if width.ceil_div(area_side) * @rows.size().ceil_div(area_side) > 8 * @coded.size {
     fail BadPlate.malformed
   }
 
-  var band = Model { fog: header.fog, stamps, polarity: header.polarity }.draw(strip.rows, known)
-
-  var drawn = List.filled(frame.width, u16(0)), runs = List<Run>()
-  assigned = corrections.decode(strip.coded, frame.width, strip.rows, (y, shelf, row) => {
-    if y % area_side == 0 { runs = areas.runs(shelf, frame.width) }
-    edit pixels = band.row(y)
-    drawn.copy_from(pixels)
-    for run in runs {
-      Span { start, end } = run.columns
-      limit = header.limits.of_area(run.is_fine)
-      rounding.restore(
-        drawn[start..end],
-        row[start..end],
-        limit,
-        frame.white,
-        edit pixels[start..end],
-      )
-    }
-  }) catch _ {
-    fail BadPlate.malformed
-  }
-
-  Strip { band, areas: assigned, star_count: strip.listed.size }
+  Decoder.new(take @coded, width) catch _ { fail BadPlate.malformed }
 }

@@ -57,10 +57,30 @@ pub simd fn restore(model: [u16], corrections: [i32], limit: u16, white: u16, ed
     pixels[x] == min(max(Int(model[x]) + Int(corrections[x]) * (2 * Int(limit) + 1), 0), Int(white))
   }
 
-  step = step_for(limit)
+  // This many steps cross all the gray levels, so more change nothing, and the sum fits in an i32.
+  step = i32(step_for(limit))
+  most = 65535 / step + 1
   for x in 0..pixels.size {
-    pixels[x] = u16((Int(model[x]) + Int(corrections[x]) * step).clamp(0, Int(white)))
+    moved = i32(model[x]) + corrections[x].clamp(-most, most) * step
+    pixels[x] = u16(moved.clamp(0, i32(white)))
   }
+}
+
+// The correction that a two-bit code stands for.
+spec fn small_correction(code: u16) -> Int {
+  if code == 0 { 0 } else if code == 1 { -1 } else if code == 2 { 1 } else { -2 }
+}
+
+// Restores one pixel as `restore` does, without leaving 16 bits.
+pub inline fn restore_small(model: u16, code: u16, limit: u16, white: u16) -> u16 {
+  require code < 4
+  claim result
+    == min(max(Int(model) + small_correction(code) * (2 * Int(limit) + 1), 0), Int(white))
+
+  step = limit.saturating_add(limit).saturating_add(1)
+  rise = if code == 2 { step } else { 0 }
+  fall = if code & 1 == 0 { 0 } else if code == 1 { step } else { step.saturating_add(step) }
+  min(model.saturating_add(rise).saturating_sub(fall), white)
 }
 
 // What a run of pixels comes back as. However poor the model is, each is within the limit.

@@ -1,4 +1,5 @@
 import system { FakeDisk }
+import ./skies
 
 with Fs, Disk, FileInfo, FileControl = FakeDisk.new()
 
@@ -16,7 +17,7 @@ test "any band can be read, after a header of any length" {
 test "a band may be longer than a chunk" {
   frame = Frame { width: 300, height: 250, white: 65535 }
   band = Band { frame, rows: frame.rows(), pixels: List.filled_by(75000, at => u16(at % 65521)) }
-  expect open_with(concat([pgm.header_text(frame), pgm.encode(band)])).band(frame.rows()) == band
+  expect open_with(skies.pgm_of(band)).band(frame.rows()) == band
 }
 
 test "a scan has to be just as long as its header says" {

@@ -2,6 +2,7 @@
 import random
 import ./background { Background }
 import ./fog
+import ./pgm
 import ./raster { Band, Frame, Side, White }
 
 // A Gaussian spot. `width` is across it at half its height, and it's `stretch` times as tall.
@@ -88,3 +89,13 @@ pub fn grid_of(spot: Spot, per_side: Int, spacing: F64) -> List<Spot> {
     height: spot.height * (1.0 + F64(at % 7) / 7.0),
   })
 }
+
+// A band's pixels as a PGM file has them.
+pub fn bytes_of(band: Band) -> List<u8> {
+  if band.frame.white < 256 { return band.pixels.map(pixel => u8(pixel)) }
+  var bytes = List<u8>()
+  for pixel in band.pixels { bytes.put_be16(pixel) }
+  bytes
+}
+
+pub fn pgm_of(scan: Band) -> List<u8> { concat([pgm.header_text(scan.frame), bytes_of(scan)]) }

@@ -153,9 +153,8 @@ pub data Imprint {
 type Position = Int where -(1 << 32) < it < 1 << 32
 type ShelfRow = Int where 0 <= it <= area_side
 
-pub inline fn Stamps.imprint(self, star: Star, top: Int) -> Imprint? {
+pub inline fn Stamps.imprint(self, star: Star, top: Int) -> Imprint {
   down = star.row() - top
-  if not (-@radius <= down < area_side + @radius) { return none }
   first_row = max(down - @radius, 0)
   Imprint {
     left: star.column() - @radius,
@@ -180,21 +179,22 @@ pub inline fn Stamps.stamp(
   if not (-tile_width < shift < side) { panic("the imprint overlaps the tile") }
 
   // Lanes that are beside the stamp get no light.
-  var is_covered = [u16(0); tile_width]
+  var heights = [u16(0); tile_width]
   for x in 0..tile_width {
-    is_covered[x] = if 0 <= i16(shift) + i16(x) < i16(side) { 0xffff } else { 0 }
+    is_covered = 0 <= i16(shift) + i16(x) < i16(side)
+    heights[x] = if is_covered { u16(min(imprint.brightness, 65535)) } else { 0 }
   }
 
   for y in imprint.first_row..imprint.end_row {
     samples =
       @samples[imprint.first_sample + (y - imprint.first_row) * side + shift..][..tile_width]
     var light = [u16(0); tile_width]
-    if u16.of(imprint.brightness) is some(brightness) {
-      for x in 0..tile_width { light[x] = light_of(brightness, samples[x] & is_covered[x]) }
+    if imprint.brightness <= 65535 {
+      for x in 0..tile_width { light[x] = light_of(heights[x], samples[x]) }
     } else {
       for x in 0..tile_width {
-        exact = (imprint.brightness * (samples[x] & is_covered[x]) + shape_peak / 2) / shape_peak
-        light[x] = u16(min(exact, 65535))
+        exact = (imprint.brightness * samples[x] + shape_peak / 2) / shape_peak
+        light[x] = min(u16(min(exact, 65535)), heights[x])
       }
     }
 
@@ -211,7 +211,7 @@ pub inline fn Stamps.stamp(
 inline fn light_of(brightness: u16, sample: u16) -> u16 {
   claim result == min((Int(brightness) * sample + shape_peak / 2) / shape_peak, 65535) by bits
 
-  high = u16((u32(brightness) * sample) >> 16)
+  high = u16((u32(brightness) * u32(sample)) >> 16)
   low = brightness *% sample
   high.saturating_add(high).saturating_add(((low >> 14) + 1) >> 1)
 }

@@ -11,3 +11,15 @@ pub fn blank() -> Tile { [[u16(0); tile_width]; area_side] }
 
 // The last tile may hang over the plate's edge.
 pub fn count(width: Side) -> Side { width.ceil_div(tile_width) }
+
+// One area's pixels, in reading order.
+pub inline fn area_of(tile: Tile, area: Int) -> [u16; area_side * area_side] {
+  require 0 <= area < areas_per_tile
+
+  var pixels = [u16(0); area_side * area_side]
+  for y in 0..area_side {
+    for x in 0..area_side { pixels[y * area_side + x] = tile[y][area * area_side + x] }
+  }
+
+  pixels
+}
