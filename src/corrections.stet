@@ -235,8 +235,7 @@ pub type Decoder {
   decoders: List<huffman.Decoder?>,
   usual_runs: UsualRuns?,
   was_fine: Bool = false,
-  pub readonly shelf: Shelf,
-  shelf_above: Shelf,
+  is_at_top: Bool = true,
 }
 
 // The word for the usual kind after a coarse area, and the code of its symbols.
@@ -248,7 +247,12 @@ fn UsualRuns.of(codes: [Code?]) -> UsualRuns? {
   UsualRuns { kind, decoder: (try codes[usual.alphabet()]).decoder().for_runs() }
 }
 
-pub fn Decoder.new(take bytes: List<u8>, width: Side) -> Decoder {
+pub fn Decoder.new(take bytes: List<u8>, width: Side, rows: Span) -> Decoder {
+  // Every area takes at least a bit, so a short strip can't ask for much memory.
+  if width.ceil_div(area_side) * rows.size().ceil_div(area_side) > 8 * bytes.size {
+    fail BadCode {}
+  }
+
   var input = cursor.new(bytes)
   raw_size = input.length_prefixed().size
   raw_end = bytes.size - input.rest.size
@@ -265,37 +269,36 @@ pub fn Decoder.new(take bytes: List<u8>, width: Side) -> Decoder {
     position,
     decoders: codes.map(code => code?.decoder()),
     usual_runs: UsualRuns.of(codes),
-    shelf: Shelf.new(width),
-    shelf_above: Shelf.new(width),
   }
 }
 
-// Reads the next shelf into `shelf`.
-pub simd fn Decoder.advance(edit self) {
+// Reads the next shelf. `previous` is the one before it, and is ignored at the top of the strip.
+pub simd fn Decoder.read(edit self, edit shelf: Shelf, previous: read Shelf?) {
   simd512.enable()
-  swap(edit @shelf, edit @shelf_above)
-  @shelf.forget_large()
+  above = if @is_at_top { none } else { previous }
+  @is_at_top = false
+  shelf.forget_large()
   var area = 0
-  while area < @shelf.are_fine.size {
-    if not @was_fine { area = @read_usual_areas(area) }
-    if area < @shelf.are_fine.size { @read_area(area) }
+  while area < shelf.are_fine.size {
+    if not @was_fine { area = @read_usual_areas(area, edit shelf) }
+    if area < shelf.are_fine.size { @read_area(area, edit shelf, above) }
     area += 1
   }
 
   if @position > 8 * @bytes.size or @raw_position > 8 * @raw.size() { fail BadCode {} }
 }
 
-// Fails if there are bytes left over.
-pub fn Decoder.finish(self) {
-  if 8 * @bytes.size - @position >= 8 or 8 * @raw.size() - @raw_position >= 8 { fail BadCode {} }
+// Whether only padding is left.
+pub fn Decoder.is_used_up(self) -> Bool {
+  8 * @bytes.size - @position < 8 and 8 * @raw.size() - @raw_position < 8
 }
 
 // Returns the first area from `first` on that's of another kind.
-inline fn Decoder.read_usual_areas(edit self, first: Size) -> Size {
+inline fn Decoder.read_usual_areas(edit self, first: Size, edit shelf: Shelf) -> Size {
   runs = @usual_runs else return first
-  edit small = @shelf.small[first * small_size..@shelf.are_fine.size * small_size + 3]
+  edit small = shelf.small[first * small_size..shelf.are_fine.size * small_size + 3]
   end = first + runs.decoder.read_groups(runs.kind, @bytes, edit @position, edit small)
-  @shelf.are_fine[first..end].fill(false)
+  shelf.are_fine[first..end].fill(false)
   end
 }
 
@@ -305,28 +308,26 @@ inline fn Decoder.read_symbols(edit self, alphabet: Int, edit symbols: [u8]) {
   decoder.read_into(@bytes, edit @position, edit symbols)
 }
 
-inline fn Decoder.read_area(edit self, area: Size) {
+inline fn Decoder.read_area(edit self, area: Size, edit shelf: Shelf, above: read Shelf?) {
   var symbols = [u8(0); area_pixels]
   @read_symbols(Int(@was_fine), edit symbols[..1])
   kind = Kind.of_symbol(symbols[0])
-  @shelf.are_fine[area] = kind.is_fine
+  shelf.are_fine[area] = kind.is_fine
   @was_fine = kind.is_fine
 
   symbols[0] = 0
   @read_symbols(kind.alphabet(), edit symbols[..symbols_per_area(kind.bits)])
   if kind.bits <= 2 and not kind.is_fine and not kind.is_predicted {
-    @shelf.small[area * small_size..][..small_size].copy_from(symbols[..small_size])
+    shelf.small[area * small_size..][..small_size].copy_from(symbols[..small_size])
     return
   }
 
   var codes = [u32(0); area_pixels], block = [i32(0); area_pixels]
   ungroup(symbols, kind.bits, @bytes[@raw.start..@raw.end], edit @raw_position, edit codes)
   for at in 0..area_pixels { block[at] = from_code(codes[at]) }
-  if kind.is_predicted {
-    add_predictions(Border.of(area, @shelf, @shelf_above), edit block)
-  }
+  if kind.is_predicted { add_predictions(Border.of(area, shelf, above), edit block) }
 
-  @shelf.set_large(area, block)
+  shelf.set_large(area, block)
 }
 
 fn add_predictions(border: Border, edit block: Block) {

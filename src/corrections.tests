@@ -11,17 +11,18 @@ fn encoded(rows: [List<i32>], limits: Areas) -> List<u8> {
 
 // Passes `use_row` each row's number and its corrections.
 fn decode(bytes: [u8], width: Side, rows: Span, use_row: fn(Int, [i32])) -> Areas {
-  var decoder = Decoder.new(bytes, width), limits = Areas { top: rows.start, shelves: [] }
+  var decoder = Decoder.new(bytes, width, rows), limits = Areas { top: rows.start, shelves: [] }
+  var shelf = Shelf.new(width)
   for shelf_rows in rows.pieces(8) {
-    decoder.advance()
-    limits.shelves.push(decoder.shelf.are_fine)
+    decoder.read(edit shelf, copy shelf)
+    limits.shelves.push(shelf.are_fine)
     for y in 0..shelf_rows.size() {
-      row = List.filled_by(width, x => decoder.shelf.correction(x / 8, 8 * y + x % 8))
+      row = List.filled_by(width, x => shelf.correction(x / 8, 8 * y + x % 8))
       use_row(shelf_rows.start + y, row)
     }
   }
 
-  decoder.finish()
+  if not decoder.is_used_up() { fail BadCode {} }
   limits
 }
 

@@ -1,4 +1,5 @@
 import cli
+import file_changes
 import io
 import ./packing
 import ./pgm { BadScan }
@@ -58,10 +59,28 @@ fn pack(scan: Path, plate: Path?, options: packing.Options) {
 
 fn restore(plate: Path?, output: Path?) {
   var reader = open_plate(plate, output)
+  if output is none {
+    return io.with_stdout(_ => reader.write_scan(bytes => Stdout.write(bytes)))
+  }
+
+  if output is some(path) and is_plain_file(path) {
+    return file_changes.save_by_writer(
+      path,
+      writer => reader.write_scan(bytes => writer.add(bytes)),
+    )
+  }
+
   io.save_or_print(output, add => {
     add(pgm.header_text(reader.header.frame()))
-    _ = reader.each_strip(strip => add(strip.pixels))
+    _ = reader.each_piece((_, pixels) => add(pixels))
   })
+}
+
+// Only a plain file has a writer that can work beside other cores. Anything else, such as a link, a
+// named pipe or a name that can't be looked up, is left to `save_or_print`.
+fn is_plain_file(path: Path) -> Bool {
+  found = io.stat_no_follow(path) catch _ { return false }
+  (found?.kind else :file) is :file
 }
 
 fn list_stars(plate: Path?) {
@@ -79,7 +98,7 @@ fn draw_map(plate: Path?, output: Path?) {
   io.save_or_print(output, add => {
     frame = reports.map_frame(reader.header.frame())
     add(pgm.header_text(frame))
-    _ = reader.each_strip(strip => add(reports.map_of(strip, frame.width)))
+    _ = reader.each_piece((piece, _) => add(reports.map_of(piece, frame.width)))
   })
 }
 

@@ -1,6 +1,5 @@
 // The model is the fog with the stars drawn on it. It's drawn a tile at a time, just where it's
 // needed, so it never leaves the processor's nearest cache.
-import cpu/simd512
 import ./areas { area_side }
 import ./fog { Fog, Ramps, segment_at }
 import ./stars { Imprint, Polarity, Stamps, Star }
@@ -10,22 +9,16 @@ pub data Model { fog: read Fog, stamps: read Stamps, polarity: Polarity }
 
 // What it takes to draw one shelf. Tiles are drawn from left to right, and `passed` counts the
 // imprints that have been left behind.
-pub type Sketch { ramps: List<Ramps> = [], imprints: List<Imprint> = [], passed: Size = 0 }
-
-pub fn Sketch.new() -> Sketch { Sketch {} }
+pub type Sketch { ramps: List<Ramps>, imprints: List<Imprint>, passed: Size = 0 }
 
 // The stars run from top to bottom, and include all that reach the shelf.
-pub simd fn Model.sketch(self, top: Int, stars: [Star], edit sketch: Sketch) {
-  simd512.enable()
-  sketch.ramps.clear()
-  for segment in 0..=segment_at(@fog.frame.width) { sketch.ramps.push(@fog.ramps(segment, top)) }
-
+pub simd fn Model.sketch(self, top: Int, stars: [Star]) -> Sketch {
   first = stars.partition_point(star => star.row() < top - @stamps.radius)
   end = stars.partition_point(star => star.row() < top + area_side + @stamps.radius)
-  sketch.imprints.clear()
-  for star in stars[first..end] { sketch.imprints.push(@stamps.imprint(star, top)) }
-  sketch.imprints.sort_by_int(imprint => imprint.left)
-  sketch.rewind()
+  var imprints = stars[first..end].map(star => @stamps.imprint(star, top))
+  imprints.sort_by_int(imprint => imprint.left)
+  ramps = List.filled_by(segment_at(@fog.frame.width) + 1, segment => @fog.ramps(segment, top))
+  Sketch { ramps, imprints }
 }
 
 pub fn Sketch.rewind(edit self) { @passed = 0 }

@@ -5,9 +5,9 @@ import ./stars { Shape }
 
 // The rows start at the top of a shelf.
 fn Model.draw(self, rows: Span, stars: [Star]) -> Band {
-  var band = Band.blank(@fog.frame, rows), sketch = Sketch.new(), tile = tiles.blank()
+  var band = Band.blank(@fog.frame, rows), tile = tiles.blank()
   for shelf in rows.pieces(area_side) {
-    @sketch(shelf.start, stars, edit sketch)
+    var sketch = @sketch(shelf.start, stars)
     for left in 0..band.frame.width by tile_width {
       @draw_tile(edit sketch, left, edit tile)
       columns = min(tile_width, band.frame.width - left)

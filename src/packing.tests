@@ -17,12 +17,12 @@ fn round_trip(scan: Band, options: Options = Options {}) -> Restored {
 
   var reader = PlateReader.new(io.reader("plate"))
   var restored = Restored { limits: reader.header.limits, pixels: [], is_fine: [], listed: [] }
-  _ = reader.each_strip(strip => {
-    var band = Band.blank(scan.frame, strip.rows)
-    pgm.decode(strip.pixels, scan.frame.white, edit band.pixels)
+  _ = reader.each_piece((piece, pixels) => {
+    var band = Band.blank(scan.frame, piece.rows)
+    pgm.decode(pixels, scan.frame.white, edit band.pixels)
     restored.pixels.extend(band.pixels)
-    for y in strip.rows.start..strip.rows.end {
-      for x in 0..scan.frame.width { restored.is_fine.push(strip.areas.is_fine(x, y)) }
+    for y in piece.rows.start..piece.rows.end {
+      for x in 0..scan.frame.width { restored.is_fine.push(piece.areas.is_fine(x, y)) }
     }
   })
 
@@ -165,8 +165,8 @@ test "a forged plate with good checksums is read or refused, without a panic" (
   io.save("plate", forged)
   {
     var reader = PlateReader.new(io.reader("plate"))
-    size = reader.each_strip(_ => {})
-    expect size == forged.size
+    totals = reader.each_piece((_, _) => {})
+    expect totals.plate_size == forged.size
   } catch sections.BadPlate(_) {
     expect not edits.is_empty()
   }

@@ -1,17 +1,11 @@
-// Reads a packed plate from start to end, with one strip in memory for each core.
-import cores
+// Reads a packed plate from start to end, with only a few rows of pixels in memory.
 import io
 import parallel
-import ./areas { Areas, area_side }
-import ./corrections { Decoder }
-import ./developing
-import ./model { Model, Sketch }
 import ./pgm
+import ./pipeline { PackedStrip, Piece, Pipeline, block_size }
 import ./plate { Header }
-import ./raster { Side, Span }
-import ./rounding { Limits }
-import ./sections { BadPlate, SectionReader }
-import ./stars { Stamps, Star }
+import ./sections { SectionReader }
+import ./stars { Star }
 
 pub type PlateReader { pub readonly header: Header, input: SectionReader }
 
@@ -20,8 +14,6 @@ pub fn PlateReader.new(take source: io.Reader) -> PlateReader {
   header = Header.decode(input.next())
   PlateReader { header, input }
 }
-
-type PackedStrip { rows: Span, listed: List<Star>, coded: List<u8> }
 
 fn PlateReader.next_strip(edit self, index: Size) -> PackedStrip {
   layout = @header.strips()
@@ -38,51 +30,53 @@ pub fn PlateReader.each_star<E>(edit self, visit: fn(Star) fails E) {
   _ = @input.finish()
 }
 
-// The pixels are as a PGM file has them.
-pub data Strip { rows: Span, pixels: List<u8>, areas: Areas, star_count: Size }
+pub data Totals { star_count: Size, plate_size: Int }
 
-// Visits the restored strips from top to bottom, and returns the size of the plate in bytes.
-pub fn PlateReader.each_strip<E>(edit self, visit: fn(Strip) fails E) -> Int {
-  stamps = Stamps.of(@header.shape)
+// Visits the pieces from top to bottom, each with its pixels as a PGM file has them.
+pub fn PlateReader.each_piece<E>(edit self, visit: fn(Piece, [u8]) fails E) -> Totals {
+  var line = Pipeline.new(@header), pixels = List<u8>()
+  while @feed(edit line) {
+    piece = line.step(@header, edit pixels)
+    if piece.size > 0 { visit(piece, pixels[..piece.size]) }
+  }
+
+  Totals { star_count: line.star_count, plate_size: @input.finish() }
+}
+
+// Writes a PGM file. Writing is the slowest part, so each piece is written while the next is made.
+pub fn PlateReader.write_scan(edit self, write: nonblocking fn([u8]) fails io.Error) {
+  var line = Pipeline.new(@header), made = pgm.header_text(@header.frame()).into_bytes()
+  var making = List<u8>(), made_size = made.size, written = 0
+  while @feed(edit line) {
+    header = @header
+    (_, piece) = parallel.both_complete(
+      () => write_in_blocks(made[..made_size], written, write),
+      () => line.step(header, edit making),
+    )
+
+    swap(edit made, edit making)
+    written += made_size
+    made_size = piece.size
+  }
+
+  write(made[..made_size])
+  _ = @input.finish()
+}
+
+// A writer passes its bytes on once it has a block of them. The system stores them faster if those
+// blocks start at multiples of their size.
+fn write_in_blocks(bytes: [u8], position: Size, write: nonblocking fn([u8]) fails io.Error) {
+  to_boundary = min(block_size - position % block_size, bytes.size)
+  write(bytes[..to_boundary])
+  write(bytes[to_boundary..])
+}
+
+// Reads the strips that the pipeline is ready for. Returns false when all are restored.
+fn PlateReader.feed(edit self, edit line: Pipeline) -> Bool {
   layout = @header.strips()
-  var known = List<Star>()
-  for batch in layout.batches(cores.count()) {
-    packed = batch.map(index => @next_strip(index))
-    layout.forget_passed(batch[0], edit known)
-    for strip in packed { known.extend(strip.listed) }
-    known.sort_by_int(star => star.y)
-    model = Model { fog: @header.fog, stamps, polarity: @header.polarity }
-    for strip in parallel.map(packed, strip => restore(strip, model, @header.limits, known)) {
-      visit(strip)
-    }
+  while line.next_strip < layout.count() and line.wants_strip(layout) {
+    line.accept(@next_strip(line.next_strip), layout)
   }
 
-  @input.finish()
-}
-
-fn restore(strip: PackedStrip, model: Model, limits: Limits, known: [Star]) -> Strip {
-  frame = model.fog.frame
-  row_size = pgm.row_size(frame)
-  var decoder = (copy strip).decoder(frame.width), sketch = Sketch.new()
-  var pixels = List.filled(strip.rows.size() * row_size, u8(0))
-  var assigned = Areas { top: strip.rows.start, shelves: [] }
-  for rows in strip.rows.pieces(area_side) {
-    decoder.advance() catch _ { fail BadPlate.malformed }
-    model.sketch(rows.start, known, edit sketch)
-    edit part = pixels[(rows.start - strip.rows.start) * row_size..][..rows.size() * row_size]
-    developing.develop(decoder.shelf, model, limits, edit sketch, edit part)
-    assigned.shelves.push(decoder.shelf.are_fine)
-  }
-
-  decoder.finish() catch _ { fail BadPlate.malformed }
-  Strip { rows: strip.rows, pixels, areas: assigned, star_count: strip.listed.size }
-}
-
-fn PackedStrip.decoder(take self, width: Side) -> Decoder {
-  // Every area takes at least a bit, so a short strip can't ask for much memory.
-  if width.ceil_div(area_side) * @rows.size().ceil_div(area_side) > 8 * @coded.size {
-    fail BadPlate.malformed
-  }
-
-  Decoder.new(take @coded, width) catch _ { fail BadPlate.malformed }
+  line.next_row < layout.height
 }

@@ -63,10 +63,12 @@ pub type Line = [i32; area_side]
 // The corrections just above an area and just left of it. They're 0 outside the strip.
 pub data Border { above: Line, left: Line }
 
-pub inline fn Border.of(area: Int, shelf: Shelf, shelf_above: Shelf) -> Border {
+pub inline fn Border.of(area: Int, shelf: Shelf, shelf_above: read Shelf?) -> Border {
   var above = [i32(0); area_side], left = [i32(0); area_side]
-  for x in 0..area_side {
-    above[x] = shelf_above.correction(area, area_pixels - area_side + x)
+  if shelf_above is some(upper) {
+    for x in 0..area_side {
+      above[x] = upper.correction(area, area_pixels - area_side + x)
+    }
   }
 
   if area > 0 {

@@ -1,0 +1,146 @@
+// Turns packed strips into pixels on several cores, a few shelves at a step.
+//
+// A strip's words have to be decoded in order, so each core decodes a strip of its own. Its shelves
+// wait in their packed form until it's their turn, and then all the cores make their pixels.
+import cores
+import parallel
+import ./areas { Areas, area_side }
+import ./corrections { Decoder }
+import ./developing
+import ./model { Model }
+import ./pgm
+import ./plate { Header }
+import ./raster { Side, Span }
+import ./sections { BadPlate }
+import ./shelves { Shelf }
+import ./stars { Stamps, Star }
+import ./strips { Strips }
+
+pub data PackedStrip { rows: Span, listed: List<Star>, coded: List<u8> }
+
+// Some restored rows, which start at the top of a shelf. Their pixels take `size` bytes.
+pub data Piece { rows: Span, areas: Areas, size: Size }
+
+// In each step, a core makes at least this many bytes.
+pub const block_size = 1 << 18
+
+pub type Pipeline {
+  stamps: Stamps,
+  lanes: List<Lane>,
+  shelves_per_step: Size,
+  known: List<Star> = [],
+  pub readonly next_strip: Size = 0,
+  pub readonly next_row: Size = 0,
+  pub readonly star_count: Size = 0,
+}
+
+pub fn Pipeline.new(header: Header) -> Pipeline {
+  lane_count = (cores.count() - 1).clamp(1, header.strips().count())  // One core is left to write.
+  Pipeline {
+    stamps: Stamps.of(header.shape),
+    lanes: List.filled(lane_count, Lane {}),
+    shelves_per_step: block_size.ceil_div(area_side * pgm.row_size(header.frame())),
+  }
+}
+
+// The lanes take strips in turn. Their starts are staggered, so that fewer shelves have to wait.
+pub fn Pipeline.wants_strip(self, layout: Strips) -> Bool {
+  count = @lanes.size
+  previous = @lanes[(@next_strip + count - 1) % count]
+  rows_after_step = previous.rows_left.size() - @shelves_per_step * area_side
+  not @lanes[@next_strip % count].is_busy()
+    and rows_after_step <= layout.strip_rows * (count - 1) / count
+}
+
+pub fn Pipeline.accept(edit self, take strip: PackedStrip, layout: Strips) {
+  layout.forget_passed(@next_row / layout.strip_rows, edit @known)
+  strip.listed.sort_by_int(star => star.y)
+  @known.extend(strip.listed)
+  @star_count += strip.listed.size
+
+  edit lane = @lanes[@next_strip % @lanes.size]
+  lane.rows_left = strip.rows
+  lane.coded = take strip.coded
+  @next_strip += 1
+}
+
+// Decodes a little more of each strip, and makes the next piece, which may have no rows. Its pixels
+// go at the start of the list, which grows to hold them.
+pub fn Pipeline.step(edit self, header: Header, edit bytes: List<u8>) -> Piece {
+  frame = header.frame()
+  top = @next_row
+  ready = @take_ready(header.strips())
+  per_lane = @shelves_per_step
+  row_size = pgm.row_size(frame)
+  part_size = min(per_lane * area_side, frame.height) * row_size
+  bytes.grow_to(@lanes.size * part_size, 0)
+
+  model = Model { fog: header.fog, stamps: @stamps, polarity: header.polarity }
+  known = @known[..]
+  edit lanes = @lanes[..]
+  edit pixels = bytes[..]
+  parallel.each_index(lanes.size, index => {
+    edit part = pixels.chunk(index, part_size)
+    own = Span { start: 0, end: ready.size }.piece(index, per_lane)
+    for at, decoded in ready[own.start..own.end] {
+      var sketch = model.sketch(decoded.rows.start, known)
+      edit rows = part[at * area_side * row_size..][..decoded.rows.size() * row_size]
+      developing.develop(decoded.shelf, model, header.limits, edit sketch, edit rows)
+    }
+
+    lanes[index].decode(per_lane, frame.width) catch _ { fail BadPlate.malformed }
+  })
+
+  assigned = Areas { top, shelves: ready.map(decoded => decoded.shelf.are_fine) }
+  for decoded in take ready {
+    edit lane = @lanes.min_by(lane => lane.spares.size) else panic("there's at least one lane")
+    lane.spares.push(take decoded.shelf)
+  }
+
+  Piece {
+    rows: Span { start: top, end: @next_row },
+    areas: assigned,
+    size: (@next_row - top) * row_size,
+  }
+}
+
+// A busy lane keeps its latest shelf, since the next is predicted from it.
+fn Pipeline.take_ready(edit self, layout: Strips) -> List<Decoded> {
+  var ready = List<Decoded>()
+  while ready.size < @shelves_per_step * @lanes.size {
+    edit lane = @lanes[@next_row / layout.strip_rows % @lanes.size]
+    if lane.is_busy() and lane.decoded.size == 1 { break }
+    decoded = lane.decoded.pop_front() else break
+    @next_row = decoded.rows.end
+    ready.push(decoded)
+  }
+
+  ready
+}
+
+type Decoded { rows: Span, shelf: Shelf }
+
+// What one core is decoding. A strip's first step moves `coded` into a decoder.
+type Lane {
+  rows_left: Span = Span { start: 0, end: 0 },
+  coded: List<u8> = [],
+  decoder: Decoder? = none,
+  decoded: Deque<Decoded> = Deque(),
+  spares: List<Shelf> = [],
+}
+
+fn Lane.is_busy(self) -> Bool { @rows_left.size() > 0 }
+
+fn Lane.decode(edit self, shelves: Size, width: Side) {
+  if not @is_busy() { return }
+  var decoder = @decoder.take() else Decoder.new(replace(edit @coded, []), width, @rows_left)
+  for _ in 0..min(shelves, @rows_left.size().ceil_div(area_side)) {
+    var shelf = @spares.pop() else Shelf.new(width)
+    decoder.read(edit shelf, @decoded.last()?.shelf)
+    rows = @rows_left.piece(0, area_side)
+    @rows_left = Span { start: rows.end, end: @rows_left.end }
+    @decoded.push_back(Decoded { rows, shelf })
+  }
+
+  if @is_busy() { @decoder = decoder } else if not decoder.is_used_up() { fail BadPlate.malformed }
+}
