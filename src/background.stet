@@ -1,9 +1,10 @@
 // Estimates the fog behind the stars, and the emulsion's grain. Each cell is measured alone, and
 // then outvoted by the cells around it, so that a smudge is taken for neither fog nor grain.
 import parallel
-import ./fog { Fog, Level, cell_at, cell_count, cell_side, max_level }
-import ./raster { Band, Frame, Side }
-import ./robust { deviation, median, nth }
+import ./cells { Cell }
+import ./fog { Fog, Level, cell_at, cell_count, max_level }
+import ./raster { Frame, Side }
+import ./robust { median }
 
 // Standard deviations, in gray levels. Grain often clumps, so that a sum of n pixels varies by more
 // than `pixel` * sqrt(n). It varies by `clumped` * sqrt(n).
@@ -11,9 +12,6 @@ pub data Grain { pixel: F32, clumped: F32 }
 
 // Even a flawless scan has been rounded to whole gray levels.
 const least_grain: F32 = 0.3
-
-// What one cell looks like, in the fog's units.
-pub type Cell { level: i32, pixel_grain: i32, clumped_grain: i32 }
 
 pub type Background { pub readonly fog: Fog, grain: List<List<Grain>> }
 
@@ -26,95 +24,6 @@ pub fn Background.typical_grain(self) -> F32 {
 }
 
 fn middle(values: [F32]) -> F32 { values.sorted_by(value => value)[values.size / 2] }
-
-// A cell is summed in blocks of 16 pixels, so a block's sum is its level in the fog's units.
-const block_side = 4
-const blocks = cell_side / block_side
-
-type Grid = [i32; blocks * blocks]
-
-// Measures one row of cells.
-pub fn measure(band: Band) -> List<Cell> {
-  width = band.frame.width
-  if width < cell_side or band.rows.size() < cell_side {
-    return measure(repeated_to_fill_a_cell(band))
-  }
-
-  List.filled_by(cell_count(width), column => measure_cell(band, column * cell_side))
-}
-
-fn repeated_to_fill_a_cell(band: Band) -> Band {
-  frame = Frame { ..band.frame, width: max(band.frame.width, cell_side), height: cell_side }
-  pixels = List.filled_by(frame.width * cell_side, at => {
-    y = band.rows.start + at / frame.width % band.rows.size()
-    band.row(y)[at % frame.width % band.frame.width]
-  })
-
-  Band { frame, rows: frame.rows(), pixels }
-}
-
-simd fn measure_cell(band: Band, left: Int) -> Cell {
-  var sums = [i32(0); blocks * blocks], corners = [i32(0); blocks * blocks]
-  for row in 0..blocks {
-    top = band.rows.start + row * block_side
-    var columns = [i32(0); cell_side]
-    for y in top..top + block_side {
-      pixels = band.row(y)[left..left + cell_side]
-      for x in 0..cell_side { columns[x] += pixels[x] }
-    }
-
-    first_row = band.row(top)[left..left + cell_side]
-    for column in 0..blocks {
-      x = column * block_side
-      sums[row * blocks + column] = columns[x] + columns[x + 1] + columns[x + 2] + columns[x + 3]
-      corners[row * blocks + column] = first_row[x]
-    }
-  }
-
-  level = median(sums)
-  is_clear = clear_blocks(sums, level)
-  Cell {
-    level,
-    pixel_grain: to_units(noise(corners, is_clear)),
-    clumped_grain: to_units(noise(sums, is_clear) / F32(block_side)),
-  }
-}
-
-// Has a 1 for each block that holds no star. Stars all fall on one side of the level, so the other
-// side shows how far the sky alone spreads. A sixth of the blocks lie beyond one deviation.
-simd fn clear_blocks(sums: Grid, level: i32) -> Grid {
-  spread = min(level - nth(sums, sums.size / 6), nth(sums, sums.size * 5 / 6) - level)
-  reach = u32(3 * spread + block_side)
-  var is_clear = [i32(0); blocks * blocks]
-  for at in 0..sums.size { is_clear[at] = i32((sums[at] - level).abs() <= reach) }
-  is_clear
-}
-
-// Noise is measured across the corners of each clear square, which cancels any slope in the fog.
-// That twist varies twice as much as one corner does.
-simd fn noise(grid: Grid, is_clear: Grid) -> F32 {
-  var twists = [i32(0); blocks * blocks], is_usable = [i32(0); blocks * blocks]
-  for at in 0..blocks * (blocks - 1) - 1 {
-    twists[at] = i32((grid[at] - grid[at + 1] - grid[at + blocks] + grid[at + blocks + 1]).abs())
-    is_usable[at] =
-      is_clear[at] & is_clear[at + 1] & is_clear[at + blocks] & is_clear[at + blocks + 1]
-  }
-
-  var count = 0
-  for row in 0..blocks - 1 {
-    for at in row * blocks..(row + 1) * blocks - 1 {
-      twists[count] = twists[at]
-      count += is_usable[at]
-    }
-  }
-
-  // With no clear sky, nothing can be excused as grain.
-  if count == 0 { 0.0 } else { deviation(twists[..count]) / 2.0 }
-}
-
-fn to_units(gray_levels: F32) -> i32 {
-  i32((gray_levels * F32(fog.level_units)).round().to_int() else panic("grain is finite"))
-}
 
 fn to_grain(units: i32) -> F32 { max(F32(units) / F32(fog.level_units), least_grain) }
 
@@ -129,10 +38,11 @@ data Seats { first: Int, count: Int, spacing: Int }
 fn Seats.at(self, seat: Int) -> Int { @first + seat * @spacing }
 
 // Near an edge the jury moves inward and doesn't shrink, so a patch in a corner is outvoted too.
-fn Seats.around(cell: Int, cells: Int, widest_patch: Side) -> Seats {
-  count = min(jury_side, cells)
-  spacing = min(widest_patch.ceil_div(usual_widest_patch), max((cells - 1) / (jury_side - 1), 1))
-  first = (cell - count / 2 * spacing).clamp(0, cells - 1 - (count - 1) * spacing)
+fn Seats.around(cell: Int, cell_total: Int, widest_patch: Side) -> Seats {
+  count = min(jury_side, cell_total)
+  spacing =
+    min(widest_patch.ceil_div(usual_widest_patch), max((cell_total - 1) / (jury_side - 1), 1))
+  first = (cell - count / 2 * spacing).clamp(0, cell_total - 1 - (count - 1) * spacing)
   Seats { first, count, spacing }
 }
 
@@ -190,8 +100,8 @@ fn Jury.level(self, levels: [List<i32>]) -> i32 {
   })
 }
 
-pub fn Background.of(frame: Frame, cells: [List<Cell>], widest_patch: Side) -> Background {
-  measured = cells.map(row => row.map(cell => cell.level))
+pub fn Background.of(frame: Frame, measures: [List<Cell>], widest_patch: Side) -> Background {
+  measured = measures.map(row => row.map(cell => cell.level))
 
   // A vote flattens the fog's curves, so a second vote on what the first left out puts them back.
   left_out = for_each_jury(
@@ -205,8 +115,8 @@ pub fn Background.of(frame: Frame, cells: [List<Cell>], widest_patch: Side) -> B
   })
 
   grain = for_each_jury(frame, widest_patch, jury => Grain {
-    pixel: to_grain(vote(jury.columns, jury.rows, (x, y) => cells[y][x].pixel_grain)),
-    clumped: to_grain(vote(jury.columns, jury.rows, (x, y) => cells[y][x].clumped_grain)),
+    pixel: to_grain(vote(jury.columns, jury.rows, (x, y) => measures[y][x].pixel_grain)),
+    clumped: to_grain(vote(jury.columns, jury.rows, (x, y) => measures[y][x].clumped_grain)),
   })
 
   Background { fog: Fog { frame, levels }, grain }

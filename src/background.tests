@@ -1,4 +1,5 @@
 import random
+import ./fog { cell_side }
 import ./skies { Blot, Sky, Spot, background_of }
 
 fn worst_fog_error(sky: Sky, widest_patch: Side = usual_widest_patch, rim: Int = 0) -> F64 {

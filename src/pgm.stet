@@ -57,6 +57,25 @@ pub fn pixel_size(white: White) -> Int {
 
 pub fn row_size(frame: Frame) -> Int { frame.width * pixel_size(frame.white) }
 
+// Checks pixels that were read into the end of `bytes`, and makes each of them two bytes.
+pub simd fn widen(white: White, edit bytes: [u8]) {
+  count = bytes.size / 2
+  if pixel_size(white) == 1 {
+    var piece = [u8(0); 512]
+    for first in 0..count by piece.size {
+      size = min(piece.size, count - first)
+      piece[..size].copy_from(bytes[count + first..][..size])
+      edit wide = bytes[2 * first..][..2 * size]
+      for at in 0..size { wide.store_be16(2 * at, piece[at]) }
+    }
+  }
+
+  if white == 255 or white == 65535 { return }
+  var brightest = u16(0)
+  for at in 0..count { brightest = max(brightest, bytes.load_be16(2 * at)) }
+  if brightest > white { fail BadScan.too_bright }
+}
+
 pub simd fn decode(bytes: [u8], white: White, edit pixels: [u16]) {
   require bytes.size == pixels.size * pixel_size(white)
 

@@ -23,16 +23,3 @@ pub simd fn nth(values: [i32], index: Int) -> i32 {
 
   low
 }
-
-// The standard deviation of noise around zero, from the sizes of some samples of it.
-pub simd fn deviation(sizes: [i32]) -> F32 {
-  // This is about four deviations. The 1 keeps it above zero where most samples round to nothing.
-  cutoff = 6 * (median(sizes) + 1)
-  var squares = 0, count = 0
-  for size in sizes {
-    squares += if size <= cutoff { Int(size) * size } else { 0 }
-    count += Int(size <= cutoff)
-  }
-
-  (F32(squares) / F32(count)).sqrt()
-}

@@ -2,6 +2,7 @@
 import io
 import ./pgm { BadScan }
 import ./raster { Band, Frame, Span }
+import ./window { Window }
 
 pub type ScanFile { file: io.File, pub readonly frame: Frame, header_size: Size }
 
@@ -47,4 +48,23 @@ pub fn ScanFile.band(self, rows: Span) -> Band {
   }
 
   band
+}
+
+// Slides a window down until it has the rows above `end`.
+pub fn ScanFile.read_to(self, end: Int, edit window: Window) {
+  window.slide_to(end, (rows, edit bytes) => {
+    row_size = pgm.row_size(@frame)
+    edit stored = bytes[bytes.size - rows.size() * row_size..]
+    if @file.read_at(@header_size + rows.start * row_size, edit stored) < stored.size {
+      fail BadScan.cut_short
+    }
+
+    pgm.widen(@frame.white, edit bytes)
+  })
+}
+
+// How many rows to read at a time: a multiple of `unit` that's worth a call to the system, and
+// stays in the processor's cache.
+pub fn ScanFile.rows_per_read(self, unit: Size) -> Size {
+  ((1 << 15).ceil_div(@frame.width)).round_up(unit)
 }

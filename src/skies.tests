@@ -1,9 +1,11 @@
 // Made-up photographs for the tests, whose fog, stars and smudges are known exactly.
 import random
 import ./background { Background }
+import ./cells { Cell, Tally }
 import ./fog
 import ./pgm
-import ./raster { Band, Frame, Side, White }
+import ./raster { Band, Frame, Side, Span, White }
+import ./window { Window }
 
 // A Gaussian spot. `width` is across it at half its height, and it's `stretch` times as tall.
 pub data Spot { x: F64, y: F64, height: F64, width: F64 = 3.5, stretch: F64 = 1.0 }
@@ -66,18 +68,29 @@ pub fn whole(number: F64) -> Int {
   number.round().to_int() else panic("a test's numbers are finite")
 }
 
-pub fn background_of(scan: Band, widest_patch: Side = background.usual_widest_patch) -> Background {
-  width = scan.frame.width
-  cells = List.filled_by(fog.cell_count(scan.frame.height), index => {
-    rows = scan.rows.piece(index, fog.cell_side)
-    background.measure(Band {
-      frame: scan.frame,
-      rows,
-      pixels: scan.pixels[rows.start * width..rows.end * width],
-    })
+// Holds just these rows.
+pub fn window_of(scan: Band, rows: Span? = none) -> Window {
+  held = rows else scan.rows
+  var window = Window.new(scan.frame, held.start, held.size())
+  window.slide_to(held.end, (added, edit bytes) => {
+    first = (added.start - scan.rows.start) * scan.frame.width
+    for at in 0..bytes.size / 2 { bytes.store_be16(2 * at, scan.pixels[first + at]) }
   })
 
-  Background.of(scan.frame, cells, widest_patch)
+  window
+}
+
+pub fn cells_of(scan: Band) -> List<List<Cell>> {
+  window = window_of(scan)
+  var tally = Tally.new(scan.frame.width)
+  List.filled_by(fog.cell_count(scan.frame.height), index => {
+    for top in 0..fog.cell_side by 4 { tally.add(window, index * fog.cell_side + top) }
+    tally.measure()
+  })
+}
+
+pub fn background_of(scan: Band, widest_patch: Side = background.usual_widest_patch) -> Background {
+  Background.of(scan.frame, cells_of(scan), widest_patch)
 }
 
 // Copies of a spot on a square grid, each at another place inside its pixel and of another height.

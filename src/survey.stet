@@ -1,28 +1,51 @@
 // What has to be known about a whole scan before its first strip can be packed.
 import cores
 import ./background { Background }
+import ./cells { Cell, Tally, block_side }
 import ./exposure { Exposure }
 import ./fog { cell_count, cell_side }
 import ./learning { Specimen }
 import ./raster { Side, Span }
 import ./scan_file { ScanFile }
 import ./stars { Polarity, Shape }
+import ./window { Window }
 
 pub data Survey { background: Background, polarity: Polarity, shape: Shape }
 
 // Without a polarity, it takes the one that shows more stars.
 pub fn Survey.of(scan: ScanFile, given_polarity: Polarity?, widest_patch: Side) -> Survey {
-  cell_rows = scan.frame.rows().pieces(cell_side)
-  cells = cores.map(
-    cell_rows[..cell_count(scan.frame.height)],
-    rows => background.measure(scan.band(rows)),
-  )
-  measured = Background.of(scan.frame, cells, widest_patch)
+  measured = Background.of(scan.frame, measure_cells(scan), widest_patch)
 
   polarities = Polarity.all.filter(polarity => polarity == (given_polarity else polarity))
   lessons = gather_specimens(scan, measured, polarities).map(specimens => learning.learn(specimens))
   best = lessons.find_max_by(lesson => lesson.votes) else panic("at least one polarity is tried")
   Survey { background: measured, polarity: polarities[best], shape: lessons[best].shape }
+}
+
+// A core takes about this many pixels at a time.
+const job_pixels = 1 << 22
+
+fn measure_cells(scan: ScanFile) -> List<List<Cell>> {
+  all_rows = Span { start: 0, end: cell_count(scan.frame.height) }
+  per_job =
+    min(job_pixels.ceil_div(cell_side * scan.frame.width), all_rows.size().ceil_div(cores.count()))
+  cores.map(all_rows.pieces(per_job), cell_rows => measure_rows(scan, cell_rows)).flatten()
+}
+
+fn measure_rows(scan: ScanFile, cell_rows: Span) -> List<List<Cell>> {
+  // A scan that's shorter than a cell is read whole, since its rows are used more than once.
+  per_read = if scan.frame.height < cell_side { cell_side } else { scan.rows_per_read(block_side) }
+  var window = Window.new(scan.frame, cell_rows.start * cell_side, per_read)
+  var tally = Tally.new(scan.frame.width)
+  List.filled_by(cell_rows.size(), index => {
+    first = (cell_rows.start + index) * cell_side
+    for top in first..first + cell_side by block_side {
+      if top >= window.rows.end { scan.read_to(top + per_read, edit window) }
+      tally.add(window, top)
+    }
+
+    tally.measure()
+  })
 }
 
 const band_rows = 128

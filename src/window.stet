@@ -1,0 +1,57 @@
+// The latest rows of a scan, in a ring that slides down it. Pixels are two bytes each with the high
+// one first, as a 16-bit file has them, so that the system can read straight into place.
+import ./raster { Frame, Span }
+
+// Loads may run this many pixels past either end of a row, and get pixels that mean nothing.
+pub const overhang = 128
+
+// `origin` is the row that was last put in the first slot.
+pub type Window {
+  pub readonly frame: Frame,
+  pub readonly rows: Span,
+  capacity: Size,
+  origin: Int,
+  bytes: List<u8>,
+}
+
+// It has no rows yet.
+pub fn Window.new(frame: Frame, first_row: Int, most_rows: Size) -> Window {
+  capacity = min(most_rows, frame.height)
+  Window {
+    frame,
+    rows: Span { start: first_row, end: first_row },
+    capacity,
+    origin: first_row,
+    bytes: List.filled(2 * (capacity * frame.width + 2 * overhang), u8(0)),
+  }
+}
+
+// Takes in the plate's rows above `end`, in place of the oldest. `fill` gets some at a time.
+pub fn Window.slide_to<E>(edit self, end: Int, fill: fn(Span, edit [u8]) fails E) {
+  row_size = 2 * @frame.width
+  while @rows.end < min(end, @frame.height) {
+    if @rows.end == @origin + @capacity { @origin = @rows.end }
+    added = Span { start: @rows.end, end: min(min(end, @frame.height), @origin + @capacity) }
+    at = 2 * overhang + (added.start - @origin) * row_size
+    fill(added, edit @bytes[at..at + added.size() * row_size])
+    @rows = Span { start: max(@rows.start, added.end - @capacity), end: added.end }
+  }
+}
+
+// The bytes from a pixel on.
+pub inline fn Window.from(self, x: Int, y: Int) -> [u8] {
+  require @rows.start <= y < @rows.end
+
+  slot = y - @origin + if y < @origin { @capacity } else { 0 }
+  @bytes[2 * (overhang + slot * @frame.width + x)..]
+}
+
+pub fn Window.pixel(self, x: Int, y: Int) -> u16 { @from(x, y).load_be16(0) }
+
+pub inline fn load<n>(bytes: [u8]) -> [u16; n] {
+  require bytes.size >= 2 * n
+
+  var pixels = [u16(0); n]
+  for x in 0..n { pixels[x] = bytes.load_be16(2 * x) }
+  pixels
+}
