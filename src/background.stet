@@ -1,10 +1,12 @@
 // Estimates the fog behind the stars, and the emulsion's grain. Each cell is measured alone, and
 // then outvoted by the cells around it, so that a smudge is taken for neither fog nor grain.
+import masks
 import parallel
+import cpu/simd512
 import ./cells { Cell }
 import ./fog { Fog, Level, cell_at, cell_count, max_level }
 import ./raster { Frame, Side }
-import ./robust { median }
+import ./robust
 
 // Standard deviations, in gray levels. Grain often clumps, so that a sum of n pixels varies by more
 // than `pixel` * sqrt(n). It varies by `clumped` * sqrt(n).
@@ -20,10 +22,13 @@ pub fn Background.grain_at(self, x: Int, y: Int) -> Grain {
 }
 
 pub fn Background.typical_grain(self) -> F32 {
-  middle(@grain.map(row => middle(row.map(grain => grain.pixel))))
+  middle(parallel.map(@grain, row => middle(row.map(grain => grain.pixel))))
 }
 
-fn middle(values: [F32]) -> F32 { values.sorted_by(value => value)[values.size / 2] }
+// Positive floats are in the same order as their bits.
+fn middle(values: [F32]) -> F32 {
+  F32.from_bits(u32(robust.nth(values.map(value => i32(value.bits())), values.size / 2)))
+}
 
 fn to_grain(units: i32) -> F32 { max(F32(units) / F32(fog.level_units), least_grain) }
 
@@ -42,82 +47,214 @@ fn Seats.around(cell: Int, cell_total: Int, widest_patch: Side) -> Seats {
   count = min(jury_side, cell_total)
   spacing =
     min(widest_patch.ceil_div(usual_widest_patch), max((cell_total - 1) / (jury_side - 1), 1))
-  first = (cell - count / 2 * spacing).clamp(0, cell_total - 1 - (count - 1) * spacing)
-  Seats { first, count, spacing }
+  spaced = Seats { first: 0, count, spacing }
+  Seats { ..spaced, first: spaced.first_for(cell, cell_total) }
 }
 
-data Jury { column: Int, row: Int, columns: Seats, rows: Seats }
+fn Seats.first_for(self, cell: Int, cell_total: Int) -> Int {
+  (cell - @count / 2 * @spacing).clamp(0, cell_total - 1 - (@count - 1) * @spacing)
+}
 
-fn for_each_jury<T>(
+// Cells are judged this many at a time, one in each lane of a vector.
+const lanes = 16
+type Lanes = [i32; lanes]
+
+// The juries of some neighboring cells in a row. They differ only in their first columns, and away
+// from the edges those follow one another.
+data Juries {
+  column: Int,
+  row: Int,
+  firsts: [Int; lanes],
+  are_in_step: Bool,
+  columns: Seats,
+  rows: Seats,
+}
+
+fn Juries.of(column: Int, row: Int, frame: Frame, widest_patch: Side) -> Juries {
+  (across, down) = (cell_count(frame.width), cell_count(frame.height))
+  columns = Seats.around(column, across, widest_patch)
+  var firsts = [0; lanes]
+  for lane in 0..lanes { firsts[lane] = columns.first_for(column + lane, across) }
+  Juries {
+    column,
+    row,
+    firsts,
+    are_in_step: firsts[lanes - 1] == firsts[0] + lanes - 1,
+    columns,
+    rows: Seats.around(row, down, widest_patch),
+  }
+}
+
+// Gives each cell a result, from the verdicts on the group that it's in.
+inline fn for_each_cell<V, T: Plain>(
   frame: Frame,
   widest_patch: Side,
-  verdict: pure fn(Jury) -> T,
+  verdicts: pure fn(Juries) -> V,
+  result: pure fn(V, Juries, Int) -> T,
 ) -> List<List<T>> {
+  across = cell_count(frame.width)
   parallel.filled_by(cell_count(frame.height), row => {
-    rows = Seats.around(row, cell_count(frame.height), widest_patch)
-    List.filled_by(cell_count(frame.width), column => {
-      verdict(Jury {
-        column,
-        row,
-        columns: Seats.around(column, cell_count(frame.width), widest_patch),
-        rows,
-      })
-    })
+    var results = List<T>()
+    results.reserve(across)
+    for column in 0..across by lanes {
+      juries = Juries.of(column, row, frame, widest_patch)
+      found = verdicts(juries)
+      for lane in 0..min(lanes, across - column) { results.push(result(found, juries, lane)) }
+    }
+
+    results
   })
 }
 
-// The median of a value over these cells. An even split goes to the side that's nearer 0, or one
-// smudged cell in four would set the slope.
-inline fn vote(columns: Seats, rows: Seats, value: fn(Int, Int) -> i32) -> i32 {
-  var votes = [i32(0); jury_side * jury_side], count = 0
-  for row in 0..rows.count {
-    for column in 0..columns.count {
-      votes[count] = value(columns.at(column), rows.at(row))
-      count += 1
+type Jurors = [[Lanes; jury_side]; jury_side]
+
+inline fn Juries.seat<T>(self, grid: [List<T>], value: fn(T) -> i32) -> Jurors {
+  var jurors = [[[i32(0); lanes]; jury_side]; jury_side]
+  for y in 0..@rows.count {
+    row = grid[@rows.at(y)][..]
+    for x in 0..@columns.count {
+      edit juror = jurors[y][x]
+      if @are_in_step {
+        seated = row[@columns.at(x)..][..lanes]
+        for lane in 0..lanes { juror[lane] = value(seated[lane]) }
+      } else {
+        for lane in 0..lanes {
+          juror[lane] = value(row[@firsts[lane] + x * @columns.spacing])
+        }
+      }
     }
   }
 
-  median(votes[..count | 1])  // An even count takes in one unused vote, which is 0.
+  jurors
+}
+
+// The median of a value over some seats. An even split goes to the side that's nearer 0, or one
+// smudged cell in four would set the slope.
+inline fn vote(columns: Int, rows: Int, value: fn(Int, Int, Int) -> i32) -> Lanes {
+  var votes = [[i32(0); lanes]; jury_side * jury_side]
+  for y in 0..rows {
+    for x in 0..columns {
+      edit cast = votes[y * columns + x]
+      for lane in 0..lanes { cast[lane] = value(x, y, lane) }
+    }
+  }
+
+  medians(votes[..(columns * rows) | 1])  // An even count takes in one unused vote, which is 0.
+}
+
+// Halves each lane's range of values until one is left.
+simd fn medians(votes: [Lanes]) -> Lanes {
+  require 0 < votes.size <= jury_side * jury_side
+
+  simd512.enable()
+  var low = votes[0], high = votes[0]
+  for cast in votes {
+    for lane in 0..lanes { low[lane] = min(low[lane], cast[lane]) }
+    for lane in 0..lanes { high[lane] = max(high[lane], cast[lane]) }
+  }
+
+  half = u32(votes.size / 2)
+  while masks.bitmask_x16(lane => low[lane] < high[lane]) != 0 {
+    var middle = [i32(0); lanes], counts = [u32(0); lanes]
+    for lane in 0..lanes { middle[lane] = (low[lane] + high[lane]) >> 1 }
+    for cast in votes {
+      // There are at most 49 votes, so the counts never wrap.
+      for lane in 0..lanes {
+        counts[lane] = counts[lane] +% u32(cast[lane] <= middle[lane])
+      }
+    }
+
+    for lane in 0..lanes {
+      high[lane] = if counts[lane] > half { middle[lane] } else { high[lane] }
+    }
+
+    for lane in 0..lanes {
+      low[lane] = if counts[lane] > half { low[lane] } else { middle[lane] + 1 }
+    }
+  }
+
+  low
 }
 
 // Votes on the slope first, and then on the level that each juror's implies at the judged cell.
-fn Jury.level(self, levels: [List<i32>]) -> i32 {
-  (across, down) = (@columns.spacing, @rows.spacing)
-  rise_across = vote(
-    Seats { ..@columns, count: @columns.count - 1 },
-    @rows,
-    (x, y) => levels[y][x + across] - levels[y][x],
+simd fn Juries.levels(self, levels: [List<i32>]) -> Lanes {
+  simd512.enable()
+  jurors = @seat(levels, level => level)
+  (columns, rows) = (@columns.count, @rows.count)
+  rise_across = vote(columns - 1, rows, (x, y, lane) => jurors[y][x + 1][lane] - jurors[y][x][lane])
+  rise_down = vote(columns, rows - 1, (x, y, lane) => jurors[y + 1][x][lane] - jurors[y][x][lane])
+
+  var across = [[i32(0); lanes]; jury_side], down = [[i32(0); lanes]; jury_side]
+  var from_first = [i32(0); lanes]
+  for lane in 0..lanes { from_first[lane] = i32(@column + lane - @firsts[lane]) }
+  for seat in 0..columns {
+    for lane in 0..lanes {
+      // A lane that's past the last cell has no use, and might overflow.
+      distance = if @column + lane < levels[0].size {
+        from_first[lane] - i32(seat * @columns.spacing)
+      } else {
+        0
+      }
+
+      across[seat][lane] = rise_across[lane] * distance
+    }
+
+    divide(edit across[seat], @columns.spacing)
+  }
+
+  for seat in 0..rows {
+    distance = i32(@row - @rows.at(seat))
+    for lane in 0..lanes { down[seat][lane] = rise_down[lane] * distance }
+    divide(edit down[seat], @rows.spacing)
+  }
+
+  vote(columns, rows, (x, y, lane) => jurors[y][x][lane] + across[x][lane] + down[y][lane])
+}
+
+inline fn divide(edit rises: Lanes, spacing: Int) {
+  if spacing == 1 { return }
+  for edit rise in rises { rise /= i32(spacing) }
+}
+
+simd fn Juries.grains(self, measures: [List<Cell>]) -> (Lanes, Lanes) {
+  simd512.enable()
+  pixel = @seat(measures, cell => cell.pixel_grain)
+  clumped = @seat(measures, cell => cell.clumped_grain)
+  (
+    vote(@columns.count, @rows.count, (x, y, lane) => pixel[y][x][lane]),
+    vote(@columns.count, @rows.count, (x, y, lane) => clumped[y][x][lane]),
   )
-  rise_down = vote(
-    @columns,
-    Seats { ..@rows, count: @rows.count - 1 },
-    (x, y) => levels[y + down][x] - levels[y][x],
-  )
-  vote(@columns, @rows, (x, y) => {
-    levels[y][x]
-      + rise_across * i32(@column - x) / i32(across)
-      + rise_down * i32(@row - y) / i32(down)
-  })
 }
 
 pub fn Background.of(frame: Frame, measures: [List<Cell>], widest_patch: Side) -> Background {
-  measured = measures.map(row => row.map(cell => cell.level))
+  measured = parallel.map(measures, row => row.map(cell => cell.level))
 
   // A vote flattens the fog's curves, so a second vote on what the first left out puts them back.
-  left_out = for_each_jury(
+  left_out = for_each_cell(
     frame,
     widest_patch,
-    jury => measured[jury.row][jury.column] - jury.level(measured),
+    juries => juries.levels(measured),
+    (voted, juries, lane) => measured[juries.row][juries.column + lane] - voted[lane],
   )
-  levels = for_each_jury(frame, widest_patch, jury => {
-    flattened = measured[jury.row][jury.column] - left_out[jury.row][jury.column]
-    Level((flattened + jury.level(left_out)).clamp(0, max_level))
-  })
+  levels = for_each_cell(
+    frame,
+    widest_patch,
+    juries => juries.levels(left_out),
+    (voted, juries, lane) => {
+      (x, y) = (juries.column + lane, juries.row)
+      Level((measured[y][x] - left_out[y][x] + voted[lane]).clamp(0, max_level))
+    },
+  )
 
-  grain = for_each_jury(frame, widest_patch, jury => Grain {
-    pixel: to_grain(vote(jury.columns, jury.rows, (x, y) => measures[y][x].pixel_grain)),
-    clumped: to_grain(vote(jury.columns, jury.rows, (x, y) => measures[y][x].clumped_grain)),
-  })
+  grain = for_each_cell(
+    frame,
+    widest_patch,
+    juries => juries.grains(measures),
+    ((pixel, clumped), _, lane) => Grain {
+      pixel: to_grain(pixel[lane]),
+      clumped: to_grain(clumped[lane]),
+    },
+  )
 
   Background { fog: Fog { frame, levels }, grain }
 }

@@ -76,3 +76,97 @@ test "a scan may be smaller than a cell" {
   sky = Sky { width: each(1, 5, 130), height: each(1, 63, 130), grain: 0.0, tilt: 0.0 }
   expect worst_fog_error(sky) == 0.0
 }
+
+// The plain version judges one cell at a time.
+data Jury { column: Int, row: Int, columns: Seats, rows: Seats }
+
+fn for_each_jury<T>(frame: Frame, widest_patch: Side, verdict: fn(Jury) -> T) -> List<List<T>> {
+  List.filled_by(cell_count(frame.height), row => {
+    rows = Seats.around(row, cell_count(frame.height), widest_patch)
+    List.filled_by(cell_count(frame.width), column => {
+      verdict(Jury {
+        column,
+        row,
+        columns: Seats.around(column, cell_count(frame.width), widest_patch),
+        rows,
+      })
+    })
+  })
+}
+
+// The median of a value over these cells. An even split goes to the side that's nearer 0, or one
+// smudged cell in four would set the slope.
+fn plain_vote(columns: Seats, rows: Seats, value: fn(Int, Int) -> i32) -> i32 {
+  var votes = [i32(0); jury_side * jury_side], count = 0
+  for row in 0..rows.count {
+    for column in 0..columns.count {
+      votes[count] = value(columns.at(column), rows.at(row))
+      count += 1
+    }
+  }
+
+  robust.median(votes[..count | 1])  // An even count takes in one unused vote, which is 0.
+}
+
+// Votes on the slope first, and then on the level that each juror's implies at the judged cell.
+fn Jury.level(self, levels: [List<i32>]) -> i32 {
+  (across, down) = (@columns.spacing, @rows.spacing)
+  rise_across = plain_vote(
+    Seats { ..@columns, count: @columns.count - 1 },
+    @rows,
+    (x, y) => levels[y][x + across] - levels[y][x],
+  )
+  rise_down = plain_vote(
+    @columns,
+    Seats { ..@rows, count: @rows.count - 1 },
+    (x, y) => levels[y + down][x] - levels[y][x],
+  )
+  plain_vote(@columns, @rows, (x, y) => {
+    levels[y][x]
+      + rise_across * i32(@column - x) / i32(across)
+      + rise_down * i32(@row - y) / i32(down)
+  })
+}
+
+fn plain_background(frame: Frame, measures: [List<Cell>], widest_patch: Side) -> Background {
+  measured = measures.map(row => row.map(cell => cell.level))
+
+  // A vote flattens the fog's curves, so a second vote on what the first left out puts them back.
+  left_out = for_each_jury(
+    frame,
+    widest_patch,
+    jury => measured[jury.row][jury.column] - jury.level(measured),
+  )
+  levels = for_each_jury(frame, widest_patch, jury => {
+    flattened = measured[jury.row][jury.column] - left_out[jury.row][jury.column]
+    Level((flattened + jury.level(left_out)).clamp(0, max_level))
+  })
+
+  grain = for_each_jury(frame, widest_patch, jury => Grain {
+    pixel: to_grain(plain_vote(jury.columns, jury.rows, (x, y) => measures[y][x].pixel_grain)),
+    clumped: to_grain(plain_vote(jury.columns, jury.rows, (x, y) => measures[y][x].clumped_grain)),
+  })
+
+  Background { fog: Fog { frame, levels }, grain }
+}
+
+test "juries side by side match the plain ones" (seed: Int) {
+  var rng = random.new(seed)
+  frame = Frame { width: rng.between(1, 64 * 45), height: rng.between(1, 64 * 15), white: 65535 }
+  spread = 1 << rng.below(20)
+  measures = List.filled_by(cell_count(frame.height), _ => {
+    List.filled_by(cell_count(frame.width), _ => Cell {
+      level: i32(max_level / 2 + rng.between(-spread, spread) / 2),
+      pixel_grain: i32(rng.below(spread)),
+      clumped_grain: i32(rng.below(spread)),
+    })
+  })
+
+  widest_patch = rng.between(1, 900)
+  found = Background.of(frame, measures, widest_patch)
+  expected = plain_background(frame, measures, widest_patch)
+  expect found.fog == expected.fog and found.grain == expected.grain
+
+  middles = expected.grain.map(row => row.sorted_by(grain => grain.pixel)[row.size / 2].pixel)
+  expect found.typical_grain() == middles.sorted_by(pixel => pixel)[middles.size / 2]
+}

@@ -181,13 +181,21 @@ type Fall = i32 where -fog.max_level <= it <= fog.max_level
 inline fn deviation(sizes: [Twist; grid_size], median: i32) -> F32 {
   // This is about four deviations. The 1 keeps it above zero where most samples round to nothing.
   cutoff = 6 * (median + 1)
-  var squares = u64(0), count = u32(0)
-  for size in sizes {
-    kept = u32(if size <= cutoff { size } else { 0 })
-    squares += u64(kept) * u64(kept)
-    count += u32(size <= cutoff)
+
+  // A twist has at most 22 bits, so 256 squares never wrap.
+  var partial = [u64(0); blocks], count = 0
+  for y in 0..blocks {
+    var kept = [u32(0); blocks]
+    for x in 0..blocks {
+      kept[x] = if sizes[y * blocks + x] <= cutoff { u32(sizes[y * blocks + x]) } else { 0 }
+    }
+
+    for x in 0..blocks { partial[x] = partial[x] +% u64(kept[x]) * u64(kept[x]) }
+    count += masks.bitmask_x16(x => sizes[y * blocks + x] <= cutoff).count_ones()
   }
 
+  var squares = u64(0)
+  for square in partial { squares = squares +% square }
   (F32(Int(squares)) / F32(count)).sqrt()
 }
 
