@@ -1,135 +1,110 @@
-// A band of a scan together with its fog. The difference between them is called light, and is
-// positive on a star whichever the polarity.
-import ./background { Background }
-import ./fog { cell_side }
-import ./raster { Band, Span }
+// Some rows of a scan together with the fog. The difference between them is called light, and is
+// positive on a star whichever the polarity. It's worked out only where it's asked for.
+import masks
+import cpu/simd512
+import ./areas { area_side }
+import ./fog { Fog, cell_side, gray_on, segment_at, step_at }
+import ./raster { Span }
 import ./stars { Polarity }
+import ./window { Window }
 
-pub data Exposure { scan: Band, fog: Band, polarity: Polarity }
+pub data Exposure { scan: read Window, fog: read Fog, polarity: Polarity }
 
-pub fn Exposure.of(take scan: Band, background: Background, polarity: Polarity) -> Exposure {
-  rows = scan.rows
-  Exposure { scan, fog: background.fog.draw(rows), polarity }
-}
+pub type Light = i32 where -65535 <= it <= 65535
+
+// Light is read this many columns at a time.
+pub const lanes = 16
 
 // Returns none off the plate.
 pub fn Exposure.light_at(self, x: Int, y: Int) -> i32? {
   if not @scan.frame.columns().has(x) or not @scan.frame.rows().has(y) { return none }
-  @polarity.sign * (i32(@scan.row(y)[x]) - i32(@fog.row(y)[x]))
+  @polarity.sign * (i32(@scan.pixel(x, y)) - i32(@fog.gray_at(x, y)))
 }
+
+// Passes `visit` each row's number and its light from column `left` on, which is 0 off the plate.
+// The mask has a bit for each pixel that's saturated or off the plate.
+pub inline fn Exposure.each_row(self, left: Int, rows: Span, visit: fn(Int, [Light; lanes], u16)) {
+  frame = @scan.frame
+  on_plate = rows.inside(frame.rows())
+  for y in rows.start..min(on_plate.start, rows.end) { visit(y, [0; lanes], 0xffff) }
+
+  columns = Span { start: left, end: left + lanes }.inside(frame.columns())
+  (first, end) = (i32(columns.start - left), i32(columns.end - left))
+  (near, far) = (segment_at(columns.start), segment_at(columns.end))
+  first_step = i32(step_at(left))
+  var steps: [fog.Step; lanes] = [0; lanes]
+  var is_far = [false; lanes]
+  var signs: [Sign; lanes] = [0; lanes]
+  for x in 0..lanes {
+    steps[x] = (first_step + i32(x)) % cell_side
+    is_far[x] = first_step + i32(x) >= cell_side
+    signs[x] = if first <= i32(x) and i32(x) < end { Sign(@polarity.sign) } else { 0 }
+  }
+
+  is_off = masks.bitmask_x16(x => signs[x] == 0)
+  saturated = i32(@polarity.saturated(frame.white))
+  for top in on_plate.start.round_down(area_side)..on_plate.end by area_side {
+    near_ramps = @fog.ramps(near, top)
+    far_ramps = if far == near { near_ramps } else { @fog.ramps(far, top) }
+    for y in max(top, on_plate.start)..min(top + area_side, on_plate.end) {
+      pixels = window.load<lanes>(@scan.from(left, y))
+      row = y % area_side
+      (near_start, near_slope) = (near_ramps.starts[row], near_ramps.slopes[row])
+      (far_start, far_slope) = (far_ramps.starts[row], far_ramps.slopes[row])
+      var light: [Light; lanes] = [0; lanes]
+      for x in 0..lanes {
+        start = if is_far[x] { far_start } else { near_start }
+        slope = if is_far[x] { far_slope } else { near_slope }
+        light[x] = signs[x] * (i32(pixels[x]) - gray_on(start, slope, steps[x], frame.white))
+      }
+
+      visit(y, light, is_off | masks.bitmask_x16(x => i32(pixels[x]) == saturated))
+    }
+  }
+
+  for y in max(on_plate.end, rows.start)..rows.end { visit(y, [0; lanes], 0xffff) }
+}
+
+type Sign = i32 where -1 <= it <= 1
 
 // A square of light, in reading order. It's unknown, and left at 0, where a pixel is saturated or
-// off the plate.
-pub data Cutout { light: List<F32>, unknown: List<Int> }
+// off the plate. `values` has room after the square for a vector to run over.
+pub type Cutout { radius: Size, values: List<F32>, pub readonly unknown: List<Int> = [] }
+
+pub fn Cutout.new(radius: Size) -> Cutout {
+  Cutout { radius, values: List.filled((2 * radius + 1) * (2 * radius + 1) + lanes, F32(0)) }
+}
+
+pub fn Cutout.light(self) -> [F32] { @values[..@values.size - lanes] }
+
+// Fills it from around this pixel.
+pub simd fn Cutout.cut(edit self, exposure: Exposure, x: Int, y: Int) {
+  simd512.enable()
+  side = 2 * @radius + 1
+  rows = Span.around(y, @radius)
+  @unknown.clear()
+
+  // What runs over the end of a row lands where something is written later.
+  for first in reverse 0..side.ceil_div(lanes) {
+    column = first * lanes
+    is_inside = u16((1 << min(side - column, lanes)) - 1)
+    exposure.each_row(x - @radius + column, rows, (row, light, is_unknown) => {
+      at = (row - rows.start) * side + column
+      edit values = @values[at..][..lanes]
+      for lane in 0..lanes { values[lane] = F32(light[lane]) }
+
+      var left = u64(is_unknown & is_inside)
+      while left != 0 {
+        values[masks.first_set_bit(left)] = 0.0
+        @unknown.push(at + masks.first_set_bit(left))
+        left = masks.clear_first_set_bit(left)
+      }
+    })
+  }
+}
 
 pub fn Exposure.cutout(self, x: Int, y: Int, radius: Size) -> Cutout {
-  side = 2 * radius + 1
-  saturated = @polarity.saturated(@scan.frame.white)
-  var light = List.filled(side * side, F32(0)), unknown = List<Int>()
-  for row in 0..side {
-    if not @scan.frame.rows().has(y - radius + row) {
-      for column in 0..side { unknown.push(row * side + column) }
-      continue
-    }
-
-    pixels = @scan.row(y - radius + row)
-    levels = @fog.row(y - radius + row)
-    for column in 0..side {
-      at = x - radius + column
-      if 0 <= at < pixels.size and pixels[at] != saturated {
-        light[row * side + column] = F32(@polarity.sign * (i32(pixels[at]) - i32(levels[at])))
-      } else {
-        unknown.push(row * side + column)
-      }
-    }
-  }
-
-  Cutout { light, unknown }
-}
-
-pub data Peak { x: Int, y: Int }
-
-// Finds where the light in a box of this radius is at a local maximum, and more than `deviations`
-// above the grain. It reads `radius` + 1 rows past `rows`. The sums are exact, so a peak doesn't
-// depend on which band it's sought in.
-pub fn Exposure.peaks(
-  self,
-  background: Background,
-  rows: Span,
-  radius: Size,
-  deviations: F32,
-) -> List<Peak> {
-  // A box's sum then fits in an i32, so the loops that add it up can do without overflow checks.
-  require radius <= stars.max_radius
-
-  frame = @scan.frame
-  var columns = List.filled(frame.width + 2 * radius, i32(0))
-  for y in rows.start - 1 - radius..rows.start - 1 + radius {
-    @add_light(y, 1, edit columns[radius..])
-  }
-
-  // These have a zero at each end, so that every pixel has eight neighbors.
-  var above = List.filled(frame.width + 2, i32(0)), middle = copy above, below = copy above
-  var found = List<Peak>()
-  for y in rows.start - 2..rows.end {
-    swap(edit above, edit middle)
-    swap(edit middle, edit below)
-    @add_light(y + 1 + radius, 1, edit columns[radius..])
-    sum_across(columns, edit below[1..frame.width + 1])
-    @add_light(y + 1 - radius, -1, edit columns[radius..])
-    if y < rows.start { continue }
-
-    for left in 0..frame.width by cell_side {
-      noise = background.grain_at(left, y).clumped * F32(2 * radius + 1)
-      threshold = (deviations * noise).to_int_clamped()
-      sums = middle[left + 1..min(left + cell_side, frame.width) + 1]
-      if largest(sums) <= threshold { continue }
-      for at, sum in sums {
-        x = left + at
-        if sum > threshold and is_summit(above[x..], middle[x..], below[x..]) {
-          found.push(Peak { x, y })
-        }
-      }
-    }
-  }
-
-  found
-}
-
-// Of equal neighbors, the first in reading order wins.
-fn is_summit(above: [i32], middle: [i32], below: [i32]) -> Bool {
-  sum = middle[1]
-  above[..3].all(other => other < sum)
-    and middle[0] < sum
-    and middle[2] <= sum
-    and below[..3].all(other => other <= sum)
-}
-
-simd fn Exposure.add_light(self, y: Int, sign: i32, edit columns: [i32]) {
-  if not @scan.frame.rows().has(y) { return }
-  if sign == @polarity.sign {
-    add_differences(@scan.row(y), @fog.row(y), edit columns)
-  } else {
-    add_differences(@fog.row(y), @scan.row(y), edit columns)
-  }
-}
-
-simd fn add_differences(plus: [u16], minus: [u16], edit sums: [i32]) {
-  require minus.size == plus.size, sums.size >= plus.size
-
-  for x in 0..plus.size { sums[x] = sums[x] +% (i32(plus[x]) - i32(minus[x])) }
-}
-
-simd fn sum_across(columns: [i32], edit sums: [i32]) {
-  sums.copy_from(columns[..sums.size])
-  for shift in 1..=columns.size - sums.size {
-    shifted = columns[shift..][..sums.size]
-    for x in 0..sums.size { sums[x] = sums[x] +% shifted[x] }
-  }
-}
-
-simd fn largest(sums: [i32]) -> i32 {
-  var most = i32(0)
-  for sum in sums { most = max(most, sum) }
-  most
+  var cutout = Cutout.new(radius)
+  cutout.cut(self, x, y)
+  cutout
 }

@@ -1,52 +1,5 @@
-import ./skies { Blot, Sky, Spot, background_of }
-
-fn plain_peaks(
-  exposure: Exposure,
-  background: Background,
-  radius: Size,
-  deviations: F32,
-) -> List<Peak> {
-  var found = List<Peak>()
-  for y in 0..exposure.scan.frame.height {
-    for x in 0..exposure.scan.frame.width {
-      around = List.filled_by(9, at => plain_sum(exposure, x + at % 3 - 1, y + at / 3 - 1, radius))
-      noise = background.grain_at(x, y).clumped * F32(2 * radius + 1)
-      if around.find_max_by(sum => sum) == 4 and F32(around[4]) > deviations * noise {
-        found.push(Peak { x, y })
-      }
-    }
-  }
-
-  found
-}
-
-fn plain_sum(exposure: Exposure, x: Int, y: Int, radius: Size) -> Int {
-  frame = exposure.scan.frame
-  if not (0 <= x < frame.width) { return 0 }
-  var sum = 0
-  for row in max(y - radius, 0)..min(y + radius + 1, frame.height) {
-    for column in max(x - radius, 0)..min(x + radius + 1, frame.width) {
-      sum += Int(exposure.scan.row(row)[column]) - exposure.fog.row(row)[column]
-    }
-  }
-
-  sum * exposure.polarity.sign
-}
-
-test "peaks match a plain search" (seed: Int, radius: u8, polarity: Polarity) {
-  scan = Sky { width: 70, height: 12, grain: 2.0, tilt: 0.0, seed }.scan()
-  background = background_of(scan)
-  exposure = Exposure.of(scan, background, polarity)
-  expect exposure.peaks(background, scan.rows, radius % 3, 1.0)
-    == plain_peaks(exposure, background, radius % 3, 1.0)
-}
-
-test "a star that's centered between four pixels has one peak" {
-  scan = Sky { grain: 0.0, tilt: 0.0, spots: [Spot { x: 40.5, y: 63.5, height: 5000.0 }] }.scan()
-  background = background_of(scan)
-  expect Exposure.of(scan, background, :positive).peaks(background, scan.rows, 2, 4.0)
-    == [Peak { x: 40, y: 63 }]
-}
+import random
+import ./skies { Blot, Sky, background_of, window_of }
 
 test "a cutout knows nothing of saturated pixels, or of those off the plate" {
   blots = [
@@ -55,6 +8,42 @@ test "a cutout knows nothing of saturated pixels, or of those off the plate" {
   ]
 
   scan = Sky { grain: 0.0, tilt: 0.0, blots, is_negative: true }.scan()
-  cutout = Exposure.of(scan, background_of(scan), :negative).cutout(0, 0, 1)
-  expect cutout.unknown == [0, 1, 2, 3, 4, 6] and cutout.light[8] == 7.0
+  (window, background) = (window_of(scan), background_of(scan))
+  cutout = Exposure { scan: window, fog: background.fog, polarity: :negative }.cutout(0, 0, 1)
+  expect cutout.unknown == [0, 1, 2, 3, 4, 6] and cutout.light()[8] == 7.0
+}
+
+test "a cutout matches the plain difference of the scan and the fog" (
+  seed: Int,
+  polarity: Polarity,
+) {
+  var rng = random.new(seed)
+  (width, height) = (rng.between(1, 200), rng.between(1, 140))
+  scan = Sky { width, height, white: 9999, tilt: 60.0, grain: 3000.0, seed }.scan()
+  (window, background) = (window_of(scan), background_of(scan))
+  fog = background.fog.draw(scan.rows)
+  exposure = Exposure { scan: window, fog: background.fog, polarity }
+  for _ in 0..8 {
+    (x, y, radius) = (rng.below(width), rng.below(height), rng.below(53) >> rng.below(4))
+    var light = List<F32>(), unknown = List<Int>()
+    for row in y - radius..=y + radius {
+      for column in x - radius..=x + radius {
+        is_known = 0 <= row < height
+          and 0 <= column < width
+          and scan.row(row)[column] != polarity.saturated(9999)
+        if not is_known { unknown.push(light.size) }
+        light.push(
+          if is_known {
+            F32(polarity.sign * (Int(scan.row(row)[column]) - fog.row(row)[column]))
+          } else {
+            0.0
+          }
+        )
+      }
+    }
+
+    cutout = exposure.cutout(x, y, radius)
+    expect cutout.light() == light[..] and cutout.unknown.sorted() == unknown
+    expect exposure.light_at(x, y) == polarity.sign * (i32(scan.row(y)[x]) - i32(fog.row(y)[x]))
+  }
 }

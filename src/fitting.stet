@@ -2,7 +2,8 @@
 import math
 import parallel
 import ./background { Grain }
-import ./exposure { Exposure, Peak }
+import ./exposure { Cutout, Exposure }
+import ./peaks { Peak }
 import ./raster { Span }
 import ./stars { Brightness, Shape, Stamps, Star, nearest_pixel, phase_at, shape_peak, subpixels }
 
@@ -103,15 +104,24 @@ pub fn Fitter.of(shape: Shape) -> Fitter {
 // The radius of the square that's fitted. A fit also ends no further than this from its peak.
 pub fn Fitter.core(self) -> Size { @stamps.radius / 2 }
 
-// Moves the shape from the peak toward its best fit, and returns none unless that's a star.
-pub fn Fitter.fit(self, exposure: Exposure, peak: Peak, grain: Grain) -> Star? {
+// Moves the shape from the peak toward its best fit, and returns none unless that's a star. The
+// cutout is room to work in, and has the core's radius.
+pub fn Fitter.fit(
+  self,
+  exposure: Exposure,
+  peak: Peak,
+  grain: Grain,
+  edit cutout: Cutout,
+) -> Star? {
   columns = Span.around(peak.x, @core()).inside(exposure.scan.frame.columns())
   rows = Span.around(peak.y, @core()).inside(exposure.scan.frame.rows())
-  var x = peak.x * subpixels, y = peak.y * subpixels, moves = 0
+  var x = peak.x * subpixels, y = peak.y * subpixels, moves = 0, cut_at: Peak? = none
   while columns.has(nearest_pixel(x)) and rows.has(nearest_pixel(y)) {
-    cutout = exposure.cutout(nearest_pixel(x), nearest_pixel(y), @core())
-    known_pixels = cutout.light.size - cutout.unknown.size
-    if 4 * known_pixels < cutout.light.size { return none }
+    center = Peak { x: nearest_pixel(x), y: nearest_pixel(y) }
+    if cut_at != center { cutout.cut(exposure, center.x, center.y) }
+    cut_at = center
+    known_pixels = cutout.light().size - cutout.unknown.size
+    if 4 * known_pixels < cutout.light().size { return none }
 
     partial = if cutout.unknown.is_empty() {
       none
@@ -120,12 +130,12 @@ pub fn Fitter.fit(self, exposure: Exposure, peak: Peak, grain: Grain) -> Star? {
     }
 
     basis = partial else @by_phase[phase_at(x, y)]
-    height = basis.multiple(:star, cutout.light)
+    height = basis.multiple(:star, cutout.light())
     brightness = try Brightness.of(try height.round().to_int())
-    right = @move_for(basis.multiple(:right, cutout.light) / height)
-    down = @move_for(basis.multiple(:down, cutout.light) / height)
+    right = @move_for(basis.multiple(:right, cutout.light()) / height)
+    down = @move_for(basis.multiple(:down, cutout.light()) / height)
     if (right == 0 and down == 0) or moves == max_moves {
-      return if basis.is_star(cutout.light, known_pixels, grain) {
+      return if basis.is_star(cutout.light(), known_pixels, grain) {
         Star { x, y, brightness }
       } else {
         none

@@ -1,6 +1,7 @@
 // The smooth background. It has a level at the center of each whole cell of the plate, and runs
 // straight between those centers and on past the outer ones. It's drawn with integers alone, so
 // that packing and restoring draw the same.
+import cpu/simd512
 import ./areas { area_side }
 import ./raster { Band, Frame, Side, Span }
 import ./tiles { Tile, tile_width }
@@ -68,10 +69,10 @@ inline fn draw_ramp(first: Level, second: Level, white: u16, start: Size, edit p
 // A segment is the columns from one cell's center to the next. The first starts left of the plate.
 pub fn segment_at(x: Int) -> Int { (x + cell_side / 2).floor_div(cell_side) }
 
-type Step = Int where 0 <= it < cell_side
+pub type Step = i32 where 0 <= it < cell_side
 
 // How far a column is into its segment.
-pub fn step_at(x: Int) -> Step { (x + cell_side / 2).floor_mod(cell_side) }
+pub fn step_at(x: Int) -> Step { i32((x + cell_side / 2).floor_mod(cell_side)) }
 
 // The two cells whose centers a segment's fog is drawn through, and how many half pixels the
 // segment starts past the first of those.
@@ -103,7 +104,7 @@ pub inline fn Fog.ramps(self, segment: Int, top: Int) -> Ramps {
   across = Anchors.of(segment, above.size)
   (above_left, above_right) = (above[across.first], above[across.second])
   (below_left, below_right) = (below[across.first], below[across.second])
-  at_top = down.half_pixels + 2 * i32(step_at(top))
+  at_top = down.half_pixels + 2 * step_at(top)
 
   var starts: [Start; area_side] = [0; area_side], slopes: [Slope; area_side] = [0; area_side]
   for y in 0..area_side {
@@ -126,8 +127,20 @@ inline fn start_between(left: Level, right: Level, half_pixels: HalfPixels) -> S
   cell_side * (left + level_units / 2) + (((right - left) * half_pixels) >> 1)
 }
 
-pub inline fn gray_on(start: Start, slope: Slope, step: Step, white: u16) -> u16 {
-  min(u16(((start + slope * i32(step)) >> ramp_bits).clamp(0, 65535)), white)
+pub inline fn gray_on(start: Start, slope: Slope, step: Step, white: u16) -> Gray {
+  ((start + slope * step) >> ramp_bits).clamp(0, i32(white))
+}
+
+type Gray = i32 where 0 <= it <= 65535
+
+// The same, in the form that vectors narrow in one step.
+inline fn narrow_gray_on(start: Start, slope: Slope, step: Step, white: u16) -> u16 {
+  min(u16(gray_on(start, slope, step, 65535)), white)
+}
+
+pub fn Fog.gray_at(self, x: Int, y: Int) -> Gray {
+  ramps = @ramps(segment_at(x), y.round_down(area_side))
+  gray_on(ramps.starts[y % area_side], ramps.slopes[y % area_side], step_at(x), @frame.white)
 }
 
 // Draws the tile that starts at this column, which is in the ramps' segment.
@@ -135,6 +148,53 @@ pub inline fn Ramps.draw(self, left: Int, white: u16, edit tile: Tile) {
   first_step = step_at(left) / tile_width * tile_width
   for y in 0..area_side {
     (start, slope) = (@starts[y], @slopes[y])
-    for x in 0..tile_width { tile[y][x] = gray_on(start, slope, first_step + x, white) }
+    for x in 0..tile_width {
+      tile[y][x] = narrow_gray_on(start, slope, first_step + i32(x), white)
+    }
+  }
+}
+
+// Draws a row that's nowhere above the fog in any of these rows, or else nowhere below it. The row
+// starts with the first segment, left of the plate.
+pub simd fn Fog.draw_bound(self, rows: Span, is_lower: Bool, edit row: [u16]) {
+  require 0 < rows.size() <= cell_side
+
+  simd512.enable()
+
+  // A cell's level runs straight down each segment, so it's most extreme at the end of one.
+  bend = max(rows.end - 1 - step_at(rows.end - 1), rows.start)
+  cells = @levels[0].size
+  var lows = List.filled(cells, Level(max_level)), highs = List.filled(cells, Level(0))
+  for y in [rows.start, max(bend - 1, rows.start), bend, rows.end - 1] {
+    down = Anchors.of(segment_at(y), @levels.size)
+    (above, below) = (@levels[down.first][..cells], @levels[down.second][..cells])
+    half_pixels = down.half_pixels + 2 * step_at(y)
+    for cell in 0..cells {
+      level = level_between(above[cell], below[cell], half_pixels)
+      lows[cell] = min(lows[cell], level)
+      highs[cell] = max(highs[cell], level)
+    }
+  }
+
+  // Past the outer centers, the line runs the other way from the cell that it's leaving behind.
+  (outer, inner) = if is_lower { (lows[..], highs[..]) } else { (highs[..], lows[..]) }
+  white = @frame.white
+  for segment in 0..=segment_at(@frame.width) {
+    across = Anchors.of(segment, cells)
+    left = if across.half_pixels > 2 * cell_side {
+      inner[across.first]
+    } else {
+      outer[across.first]
+    }
+
+    right = if across.half_pixels < 0 { inner[across.second] } else { outer[across.second] }
+    start = start_between(left, right, across.half_pixels)
+    edit pixels = row[segment * cell_side..][..cell_side]
+    var drawn = [u16(0); cell_side]
+    for x in 0..cell_side {
+      drawn[x] = narrow_gray_on(start, right - left, i32(x), white)
+    }
+
+    for x in 0..cell_side { pixels[x] = drawn[x] }
   }
 }

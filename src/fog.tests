@@ -1,3 +1,5 @@
+import random
+
 test "a single cell is flat" (width: u8, height: u8) {
   frame = Frame { width: width % 127 + 1, height: height % 127 + 1, white: 255 }
   expect Fog { frame, levels: [[40 * 16]] }.draw(frame.rows()).pixels.all(pixel => pixel == 40)
@@ -22,4 +24,22 @@ test "a slope stops at black and at white" {
   frame = Frame { width: 191, height: 1, white: 255 }
   pixels = Fog { frame, levels: [[0, 255 * 16]] }.draw(frame.rows()).pixels
   expect pixels[0] == 0 and pixels[190] == 255 and pixels.is_sorted()
+}
+
+test "a bound is never crossed by the fog in its rows" (seed: Int, is_lower: Bool) {
+  var rng = random.new(seed)
+  frame = Frame { width: rng.between(1, 260), height: rng.between(1, 260), white: 60000 }
+  levels = List.filled_by(cell_count(frame.height), _ => {
+    List.filled_by(cell_count(frame.width), _ => Level(i32(rng.below(max_level))))
+  })
+
+  fog = Fog { frame, levels }
+  top = rng.below(frame.height)
+  rows = Span { start: top, end: top + rng.between(1, 32) }.inside(frame.rows())
+  var bound = List.filled(frame.width + 2 * cell_side, u16(0))
+  fog.draw_bound(rows, is_lower, edit bound)
+  for at, gray in fog.draw(rows).pixels {
+    drawn = bound[cell_side / 2 + at % frame.width]
+    expect if is_lower { drawn <= gray } else { drawn >= gray }
+  }
 }

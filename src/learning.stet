@@ -1,7 +1,8 @@
 // Learns the typical star from bright specimens: it's their median, once they're centered and
 // scaled alike. Galaxies, specks and close pairs are outvoted.
 import ./background { Background }
-import ./exposure { Exposure, Peak }
+import ./exposure { Exposure }
+import ./peaks { Peak, PeakFinder }
 import ./raster { Span }
 import ./robust { median }
 import ./stars { Radius, Shape, max_radius, radius_for, shape_peak, subpixels }
@@ -36,8 +37,9 @@ const centering_room = 4
 pub const margin = max_radius + centering_room + 1
 
 pub fn specimens_in(rows: Span, exposure: Exposure, background: Background) -> List<Specimen> {
-  peaks = exposure.peaks(background, rows, 1, specimen_deviations)
-  tips = Set.of(peaks.map(peak => brightest_around(exposure, peak, 1)))
+  var finder = PeakFinder.new(exposure.scan.frame.width, 1, specimen_deviations)
+  found = finder.find(exposure, background, rows).sorted_by(peak => (peak.y, peak.x))
+  tips = Set.of(found.map(peak => brightest_around(exposure, peak, 1)))
   var alike = brightest_alike(tips.filter_map(tip => specimen_at(exposure, tip)))
   for at in most_from_a_band..alike.size { alike[at % most_from_a_band].votes += 1 }
   alike.truncate(most_from_a_band)
@@ -46,7 +48,7 @@ pub fn specimens_in(rows: Span, exposure: Exposure, background: Background) -> L
 
 fn brightest_around(exposure: Exposure, peak: Peak, radius: Size) -> Peak {
   side = 2 * radius + 1
-  at = exposure.cutout(peak.x, peak.y, radius).light.find_max_by(light => light)
+  at = exposure.cutout(peak.x, peak.y, radius).light().find_max_by(light => light)
     else panic("a cutout has a center")
   Peak { x: peak.x + at % side - radius, y: peak.y + at / side - radius }
 }
@@ -63,7 +65,8 @@ fn specimen_at(exposure: Exposure, tip: Peak) -> Specimen? {
   radius = specimen_radius(width)
   cutout = exposure.cutout(tip.x, tip.y, radius)
   if not cutout.unknown.is_empty() { return none }
-  Specimen { width, height: cutout.light[cutout.light.size / 2], radius, light: cutout.light }
+  light = cutout.light()
+  Specimen { width, height: light[light.size / 2], radius, light }
 }
 
 // How far the light goes in one direction before it has fallen by half.

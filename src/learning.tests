@@ -4,7 +4,10 @@ import ./stars { Polarity }
 fn lesson_from(sky: Sky, polarity: Polarity = :positive) -> Lesson {
   scan = sky.scan()
   background = background_of(scan)
-  learn(specimens_in(scan.rows, Exposure.of(scan, background, polarity), background))
+  window = skies.window_of(scan)
+  learn(
+    specimens_in(scan.rows, Exposure { scan: window, fog: background.fog, polarity }, background)
+  )
 }
 
 // As a share of the peak.

@@ -2,8 +2,9 @@
 // fits the peaks in a margin around its rows too, from the same pixels as its neighbor does, so the
 // two agree on where a star is without talking to each other.
 import ./background { Background }
-import ./exposure { Exposure }
+import ./exposure { Cutout, Exposure }
 import ./fitting { Fitter }
+import ./peaks { PeakFinder }
 import ./raster { Span }
 import ./stars { Star, subpixels }
 
@@ -21,8 +22,11 @@ pub fn stars_in(
   claim every star in result { rows.start * 16 - 8 <= star.y < rows.end * 16 - 8 }
 
   searched = rows.widened(2 * fitter.core()).inside(exposure.scan.frame.rows())
-  peaks = exposure.peaks(background, searched, fitter.core() / 2, peak_deviations)
-  fits = peaks.filter_map(peak => fitter.fit(exposure, peak, background.grain_at(peak.x, peak.y)))
+  var finder = PeakFinder.new(exposure.scan.frame.width, fitter.core() / 2, peak_deviations)
+  var cutout = Cutout.new(fitter.core())
+  fits = finder.find(exposure, background, searched).filter_map(
+    peak => fitter.fit(exposure, peak, background.grain_at(peak.x, peak.y), edit cutout)
+  )
   without_repeats(fits, fitter.core() * subpixels).filter(star => rows.has(star.row()))
 }
 

@@ -1,6 +1,5 @@
-import ./raster { Band }
 import ./skies { Blot, Sky, Spot, background_of }
-import ./stars { Shape }
+import ./stars { Polarity, Shape }
 
 // Gives each strip only the rows that it's meant to need.
 fn list_in_strips(sky: Sky, strip_rows: Size) -> List<Star> {
@@ -9,13 +8,9 @@ fn list_in_strips(sky: Sky, strip_rows: Size) -> List<Star> {
   fitter = Fitter.of(Shape.round(3.5))
   found = scan.rows.pieces(strip_rows).flat_map(strip => {
     rows = strip.widened(margin(fitter)).inside(scan.rows)
-    band = Band {
-      frame: scan.frame,
-      rows,
-      pixels: scan.pixels[rows.start * sky.width..rows.end * sky.width],
-    }
-
-    exposure = Exposure.of(band, background, if sky.is_negative { :negative } else { :positive })
+    window = skies.window_of(scan, rows)
+    polarity = if sky.is_negative { Polarity.negative } else { :positive }
+    exposure = Exposure { scan: window, fog: background.fog, polarity }
     stars_in(strip, exposure, background, fitter)
   })
 

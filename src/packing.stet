@@ -62,15 +62,10 @@ pub fn pack<E>(scan: ScanFile, options: Options, add: fn([u8]) fails E) {
 
     // The model is drawn from the very stars that are written, as restoring will draw it.
     drafts.parallel_each((_, edit draft) => {
-      edit model = draft.exposure.fog
+      var model = header.fog.draw(draft.scan.rows)
       for star in known { fitter.stamps.draw(star, header.polarity, edit model) }
-      draft.coded = correct(
-        layout.rows(draft.index),
-        draft.exposure.scan,
-        model,
-        survey.background,
-        header.limits,
-      )
+      draft.coded =
+        correct(layout.rows(draft.index), draft.scan, model, survey.background, header.limits)
     })
 
     for draft in drafts {
@@ -80,7 +75,7 @@ pub fn pack<E>(scan: ScanFile, options: Options, add: fn([u8]) fails E) {
   }
 }
 
-type Draft { index: Size, exposure: Exposure, listed: List<Star>, coded: List<u8> = [] }
+type Draft { index: Size, scan: Band, listed: List<Star>, coded: List<u8> = [] }
 
 // Reads a strip with its margins, and lists its stars.
 fn Draft.start(
@@ -93,10 +88,10 @@ fn Draft.start(
   star_rows = header.strips().star_rows(index)
   searched = star_rows.widened(listing.margin(fitter))
   judged = header.strips().rows(index).widened(context_rows)
-  needed = Span { start: min(searched.start, judged.start), end: max(searched.end, judged.end) }
-  exposure = Exposure.of(scan.band(needed.inside(scan.frame.rows())), measured, header.polarity)
+  window = scan.window(searched.inside(scan.frame.rows()))
+  exposure = Exposure { scan: window, fog: header.fog, polarity: header.polarity }
   listed = listing.stars_in(star_rows, exposure, measured, fitter)
-  Draft { index, exposure, listed }
+  Draft { index, scan: scan.band(judged.inside(scan.frame.rows())), listed }
 }
 
 // Assigns a strip's limits, and encodes the corrections that bring the model within them.

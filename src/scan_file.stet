@@ -68,3 +68,9 @@ pub fn ScanFile.read_to(self, end: Int, edit window: Window) {
 pub fn ScanFile.rows_per_read(self, unit: Size) -> Size {
   ((1 << 15).ceil_div(@frame.width)).round_up(unit)
 }
+
+pub fn ScanFile.window(self, rows: Span) -> Window {
+  var window = Window.new(@frame, rows.start, rows.size())
+  @read_to(rows.end, edit window)
+  window
+}

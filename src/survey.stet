@@ -81,10 +81,8 @@ fn search_band(
   measured: Background,
   polarities: [Polarity],
 ) -> List<List<Specimen>> {
-  band = scan.band(rows.widened(learning.margin).inside(scan.frame.rows()))
-  var exposure = Exposure.of(band, measured, :positive)
+  window = scan.window(rows.widened(learning.margin).inside(scan.frame.rows()))
   polarities.map(polarity => {
-    exposure.polarity = polarity
-    learning.specimens_in(rows, exposure, measured)
+    learning.specimens_in(rows, Exposure { scan: window, fog: measured.fog, polarity }, measured)
   })
 }
