@@ -1,12 +1,13 @@
 // Packs a scan, with one strip in memory for each core.
 import cli
 import cores
-import ./areas { area_side }
+import ./areas { Areas, area_side }
 import ./background { Background, usual_widest_patch }
 import ./corrections
 import ./exposure { Exposure }
 import ./fitting { Fitter }
 import ./listing
+import ./model { Model }
 import ./plate { Header }
 import ./raster { Band, Side, Span }
 import ./rounding { Limits }
@@ -16,6 +17,7 @@ import ./smudges
 import ./stars { Polarity, Star }
 import ./strips { StripRows, context_rows }
 import ./survey { Survey }
+import ./window { Window }
 
 pub data Options {
   // the error limit on empty sky, in gray levels (default: 1.5 times the grain)
@@ -58,14 +60,20 @@ pub fn pack<E>(scan: ScanFile, options: Options, add: fn([u8]) fails E) {
     var drafts =
       cores.map(batch, index => Draft.start(index, scan, header, survey.background, fitter))
     layout.forget_passed(batch[0], edit known)
-    for draft in drafts { known.extend(draft.listed) }
+    for draft in drafts { known.extend(draft.listed.sorted_by(star => star.y)) }
 
     // The model is drawn from the very stars that are written, as restoring will draw it.
     drafts.parallel_each((_, edit draft) => {
       var model = header.fog.draw(draft.scan.rows)
       for star in known { fitter.stamps.draw(star, header.polarity, edit model) }
-      draft.coded =
-        correct(layout.rows(draft.index), draft.scan, model, survey.background, header.limits)
+      assigned = smudges.find(
+        layout.rows(draft.index),
+        draft.window,
+        Model { fog: header.fog, stamps: fitter.stamps, polarity: header.polarity },
+        known,
+        survey.background,
+      )
+      draft.coded = correct(layout.rows(draft.index), draft.scan, model, assigned, header.limits)
     })
 
     for draft in drafts {
@@ -75,7 +83,7 @@ pub fn pack<E>(scan: ScanFile, options: Options, add: fn([u8]) fails E) {
   }
 }
 
-type Draft { index: Size, scan: Band, listed: List<Star>, coded: List<u8> = [] }
+type Draft { index: Size, window: Window, scan: Band, listed: List<Star>, coded: List<u8> = [] }
 
 // Reads a strip with its margins, and lists its stars.
 fn Draft.start(
@@ -91,13 +99,17 @@ fn Draft.start(
   window = scan.window(searched.inside(scan.frame.rows()))
   exposure = Exposure { scan: window, fog: header.fog, polarity: header.polarity }
   listed = listing.stars_in(star_rows, exposure, measured, fitter)
-  Draft { index, scan: scan.band(judged.inside(scan.frame.rows())), listed }
+  Draft {
+    index,
+    window: scan.window(judged.inside(scan.frame.rows())),
+    scan: scan.band(judged.inside(scan.frame.rows())),
+    listed,
+  }
 }
 
 // Assigns a strip's limits, and encodes the corrections that bring the model within them.
-fn correct(rows: Span, scan: Band, model: Band, measured: Background, limits: Limits) -> List<u8> {
+fn correct(rows: Span, scan: Band, model: Band, assigned: Areas, limits: Limits) -> List<u8> {
   width = scan.frame.width
-  assigned = smudges.find(rows, scan, model, measured)
   runs = assigned.shelves.map(shelf => areas.runs(shelf, width))
   corrections.encode(width, rows, assigned, (y, edit row) => {
     for run in runs[(y - rows.start) / area_side] {

@@ -66,6 +66,13 @@ pub simd fn restore(model: [u16], corrections: [i32], limit: u16, white: u16, ed
   }
 }
 
+// A pixel less the model's value, or the nearest that fits in 16 bits.
+pub inline fn leftover(pixel: u16, model: u16) -> i16 {
+  claim result == min(max(Int(pixel) - Int(model), -32768), 32767) by bits
+
+  i16.wrap(pixel ^ 0x8000).saturating_sub(i16.wrap(model ^ 0x8000))
+}
+
 // The correction that a two-bit code stands for.
 spec fn small_correction(code: u16) -> Int {
   if code == 0 { 0 } else if code == 1 { -1 } else if code == 2 { 1 } else { -2 }

@@ -1,11 +1,22 @@
 // Finds what the fog and the stars leave unexplained. The leftover light is summed in square
 // windows of 1, 2, 4, 8 and 16 pixels, which overlap by half. A window whose sum is too large for
 // grain, whether bright or dark, makes the areas around it fine.
+//
+// The search goes down the plate a shelf at a time, and judges the windows that end in each.
+import arrays
+import hint
+import masks
+import cpu/simd512
 import ./areas { Areas, area_side }
 import ./background { Background }
 import ./fog { cell_side }
-import ./raster { Band, Span }
+import ./model { Model }
+import ./raster { Side, Span }
+import ./rounding
+import ./stars { Star }
 import ./strips { context_rows }
+import ./tiles { Tile, tile_width }
+import ./window { Window }
 
 const deviations: F32 = 5.0
 const widest_window = 16
@@ -13,138 +24,395 @@ const widest_window = 16
 // A window protects the areas next to those it touches, so it can matter from this far away.
 claim context_rows >= area_side + widest_window / 2
 
-// Reads `context_rows` past `rows` on each side.
-pub fn find(rows: Span, scan: Band, model: Band, background: Background) -> Areas {
-  require rows.start % area_side == 0
+fn threshold(background: Background, side: Int, x: Int, y: Int) -> u32 {
+  grain = background.grain_at(x, y)
+  noise = if side == 1 { grain.pixel } else { grain.clumped * F32(side) }
 
+  // The model is rounded to whole gray levels, which alone can leave half of one in each pixel.
+  u32((deviations * noise + F32(side * side) / 2.0).to_int() else panic("grain is finite"))
+}
+
+// The thresholds of one size of window in each column of cells. A window has the threshold of its
+// top left pixel, which for some is in the shelf above.
+type Thresholds { side: Int, above: List<u32> = [], here: List<u32> = [] }
+
+fn Thresholds.move_to(edit self, top: Int, background: Background) {
+  if @here.is_empty() or top % cell_side == 0 {
+    cells = padded(background.fog.frame.width) / cell_side
+    fresh = List.filled_by(cells, cell => threshold(background, @side, cell * cell_side, top))
+    @above = if @here.is_empty() { fresh } else { @here }
+    @here = fresh
+  } else if top % cell_side == area_side {
+    @above.copy_from(@here)
+  }
+}
+
+// The scan less the model, or the nearest that fits. It's 0 off the plate.
+pub type Leftover = [[i16; tile_width]; area_side]
+
+// `model_above` is the model's last row in the shelf before, after a tile's width of nothing.
+pub type Search {
+  model_above: List<u16>,
+  model_below: List<u16>,
+  pixels: Thresholds = Thresholds { side: 1 },
+  pairs: Thresholds = Thresholds { side: 2 },
+  fours: Tier,
+  eights: Tier,
+  sixteens: Tier,
+}
+
+// A window of 2 pixels belongs to the tile that has its bottom right one, which may be off the
+// plate.
+pub fn tile_count(width: Side) -> Side { width / tile_width + 1 }
+
+pub fn Search.new(width: Side) -> Search {
+  row = List.filled((tile_count(width) + 1) * tile_width, u16(0))
+  Search {
+    model_above: row,
+    model_below: row,
+    fours: Tier.new(4, width),
+    eights: Tier.new(8, width),
+    sixteens: Tier.new(widest_window, width),
+  }
+}
+
+// Judges the shelf that starts at `top`, which comes after the last. An area is settled once the
+// shelves from two above it to two below it have been judged, apart from any above the plate.
+// `draw` draws the model's tile that starts at a column.
+pub inline fn Search.add_shelf(
+  edit self,
+  top: Int,
+  scan: Window,
+  background: Background,
+  edit found: Areas,
+  draw: fn(Int, edit Tile),
+) {
+  @move_to(top, background)
   frame = scan.frame
-  var found = Areas.all_coarse(frame.width, rows)
+  held = Span { start: top - 1, end: top + area_side }.inside(scan.rows)
+  var rows = [scan.from(0, scan.rows.start); area_side + 1]
+  for y in held.start..held.end { rows[y - top + 1] = scan.from(0, y) }
 
-  // Windows hang over the right and bottom edges, where there's no leftover light.
-  padded_width = frame.width.round_up(widest_window)
-  searched = rows.widened(context_rows).inside(Span { start: 0, end: frame.height + widest_window })
-  var pixels = Windows.new(1, padded_width)
-  var tiers = [2, 4, 8, widest_window].map(side => Tier.new(side, padded_width))
-  for y in searched.start..searched.end {
-    if y < frame.height {
-      subtract(scan.row(y), model.row(y), edit pixels.sums)
+  var models = [tiles.blank(); 2], carried = [[i16(0); tile_width]; area_side], was_loud = false
+  for index in 0..tile_count(frame.width) {
+    left = index * tile_width
+    edit model = models[index % 2]
+    draw(left, edit model)
+    @model_below[left + tile_width..][..tile_width].copy_from(model[area_side - 1])
+
+    var leftover = [[i16(0); tile_width]; area_side]
+    var above = subtract(rows[0][2 * left..], @model_above[left + tile_width..][..tile_width])
+    for y in 0..area_side { leftover[y] = subtract(rows[y + 1][2 * left..], model[y]) }
+    if held.size() <= area_side or left + tile_width > frame.width {
+      columns = min(frame.width - left, tile_width)
+      clear_from(if held.has(top - 1) { columns } else { 0 }, edit above)
+      for y in 0..area_side {
+        clear_from(if held.has(top + y) { columns } else { 0 }, edit leftover[y])
+      }
+    }
+
+    // While each pixel is within its threshold, no leftover or sum of two has saturated.
+    (cell, left_cell) = (left / cell_side, max(left - 1, 0) / cell_side)
+    pixel_limit = u16(min(@pixels.here[cell], 16383))
+    pair_limit = u16(
+      min(
+        min(
+          min(@pairs.here[cell], @pairs.here[left_cell]),
+          min(@pairs.above[cell], @pairs.above[left_cell]),
+        ),
+        32766,
+      )
+    )
+    loud = louder_than(pixel_limit, above, leftover)
+    if (loud | pairs_louder_than(pair_limit, above, leftover, edit carried)) == 0 and not was_loud {
+      for y in 0..area_side / 2 {
+        (upper, lower) = (leftover[2 * y], leftover[2 * y + 1])
+        var sums = [i16(0); tile_width], blocks = [i32(0); half_group]
+        for x in 0..tile_width { sums[x] = upper[x].saturating_add(lower[x]) }
+        for x in 0..half_group { blocks[x] = i32(sums[2 * x]) + i32(sums[2 * x + 1]) }
+        @fours.put(y, left / 2, blocks)
+      }
     } else {
-      pixels.sums.fill(0)
+      @judge_exactly(left, top, scan, models[(index + 1) % 2], models[index % 2], edit found)
     }
 
-    pixels.judge(y, background, edit found)
-    tiers[0].lower[..padded_width].copy_from(pixels.sums)
-    for level in 0..tiers.size {
-      edit tier = tiers[level]
-      tier.sum_quarters()
-      top = y + 1 - tier.windows.side
-      if searched.start <= top < frame.height { tier.windows.judge(top, background, edit found) }
-      if top % tier.windows.side != 0 or level + 1 == tiers.size { break }
-      every_other(tiers[level].windows.sums, edit tiers[level + 1].lower)
+    was_loud = loud >> (tile_width - 1) != 0
+  }
+
+  swap(edit @model_above, edit @model_below)
+  @judge_tiers(top, edit found)
+}
+
+fn Search.move_to(edit self, top: Int, background: Background) {
+  @pixels.move_to(top, background)
+  @pairs.move_to(top, background)
+  @fours.thresholds.move_to(top, background)
+  @eights.thresholds.move_to(top, background)
+  @sixteens.thresholds.move_to(top, background)
+}
+
+inline fn subtract(bytes: [u8], model: [u16]) -> [i16; tile_width] {
+  require model.size == tile_width
+
+  pixels = window.load<tile_width>(bytes)
+  var leftover = [i16(0); tile_width]
+  for x in 0..tile_width { leftover[x] = rounding.leftover(pixels[x], model[x]) }
+  leftover
+}
+
+inline fn clear_from(column: Int, edit row: [i16; tile_width]) {
+  end = i16(column)
+  for x in 0..tile_width {
+    row[x] = if i16(x) < end { row[x] } else { 0 }
+  }
+}
+
+// Has a bit for each column with a pixel beyond the limit.
+inline fn louder_than(limit: u16, above: [i16; tile_width], leftover: Leftover) -> u32 {
+  var low = above, high = above
+  for y in 0..area_side {
+    for x in 0..tile_width {
+      (low[x], high[x]) = (min(low[x], leftover[y][x]), max(high[x], leftover[y][x]))
     }
+  }
+
+  masks.bitmask_x32(x => max(low[x].abs(), high[x].abs()) > limit)
+}
+
+// The same for the windows of 2 pixels that end in each column. `carried` has the sums of each two
+// rows in the tile before, and is left with this one's.
+inline fn pairs_louder_than(
+  limit: u16,
+  above: [i16; tile_width],
+  leftover: Leftover,
+  edit carried: Leftover,
+) -> u32 {
+  var loudest = [u16(0); tile_width]
+  for y in 0..area_side {
+    upper = if y == 0 { above } else { leftover[y - 1] }
+    var sums = [i16(0); tile_width], shifted = [i16(0); tile_width]
+    for x in 0..tile_width { sums[x] = upper[x].saturating_add(leftover[y][x]) }
+    for x in 0..tile_width {
+      shifted[x] = if x == 0 { carried[y][tile_width - 1] } else { sums[x - 1] }
+    }
+
+    for x in 0..tile_width {
+      loudest[x] = max(loudest[x], sums[x].saturating_add(shifted[x]).abs())
+    }
+
+    carried[y] = sums
+  }
+
+  masks.bitmask_x32(x => loudest[x] > limit)
+}
+
+type Exact = i32 where -65535 <= it <= 65535
+
+// A row of leftover light, and the same moved one column to the right.
+data ExactRow { own: [Exact; tile_width], moved: [Exact; tile_width] }
+
+// Judges a tile's windows of 1 and 2 pixels in 32 bits, and sums its blocks.
+simd fn Search.judge_exactly(
+  edit self,
+  left: Int,
+  top: Int,
+  scan: Window,
+  before: Tile,
+  model: Tile,
+  edit found: Areas,
+) {
+  hint.no_inline()
+  simd512.enable()
+  (cell, left_cell) = (left / cell_side, max(left - 1, 0) / cell_side)
+  above = @model_above[left + tile_width - 1..][..tile_width + 1]
+  var upper = exact_row(scan, left, top - 1, above[0], above[1..])
+  var loud_pixels = u32(0), loud_pairs = [u32(0); 2]
+  for y in 0..area_side {
+    lower = exact_row(scan, left, top + y, before[y][tile_width - 1], model[y])
+    pixel_limit = @pixels.here[cell]
+    loud_pixels |= masks.bitmask_x32(x => lower.own[x].abs() > pixel_limit)
+
+    limits = if y == 0 { @pairs.above[..] } else { @pairs.here[..] }
+    var sums = [i32(0); tile_width]
+    for x in 0..tile_width {
+      sums[x] = upper.own[x] + upper.moved[x] + lower.own[x] + lower.moved[x]
+    }
+
+    limit = limits[cell]
+    is_first_loud = left > 0 and sums[0].abs() > limits[left_cell]
+    loud_pairs[min(y, 1)] |= (masks.bitmask_x32(x => sums[x].abs() > limit) & ~1)
+      | u32(is_first_loud)
+    if y % 2 == 1 {
+      var blocks = [i32(0); half_group]
+      for x in 0..half_group { blocks[x] = sums[2 * x + 1] }
+      @fours.put(y / 2, left / 2, blocks)
+    }
+
+    upper = lower
+  }
+
+  // These count columns from the area before the tile.
+  pair_columns =
+    arrays.map(loud_pairs, mask => (u64(mask) << area_side) | (u64(mask) << (area_side - 1)))
+  if top > 0 {
+    protect_columns(pair_columns[0], left, Span { start: top - 1, end: top + 1 }, edit found)
+  }
+
+  protect_columns(
+    pair_columns[1] | (u64(loud_pixels) << area_side),
+    left,
+    Span { start: top, end: top + 1 },
+    edit found,
+  )
+}
+
+inline fn exact_row(scan: Window, left: Int, y: Int, model_before: u16, model: [u16]) -> ExactRow {
+  require model.size == tile_width
+
+  var own: [Exact; tile_width] = [0; tile_width], moved: [Exact; tile_width] = [0; tile_width]
+  if not scan.rows.has(y) { return ExactRow { own, moved } }
+  bytes = scan.from(left - 1, y)
+  pixels = window.load<tile_width>(bytes[2..])
+  end = i32(min(scan.frame.width - left, tile_width))
+  for x in 0..tile_width {
+    own[x] = if i32(x) < end { i32(pixels[x]) - i32(model[x]) } else { 0 }
+  }
+
+  first: Exact = i32(bytes.load_be16(0)) - i32(model_before)
+  for x in 0..tile_width {
+    moved[x] = if x == 0 { first } else { own[x - 1] }
+  }
+
+  ExactRow { own, moved }
+}
+
+inline fn protect_columns(columns: u64, left: Int, rows: Span, edit found: Areas) {
+  var rest = columns
+  while rest != 0 {
+    area = masks.first_set_bit(rest) / area_side % 8
+    start = left + (area - 1) * area_side
+    found.protect(Span { start, end: start + area_side }, rows)
+    rest &= ~(u64(0xff) << (area * area_side))
+  }
+}
+
+// The windows of one size from 4 up. Their quarters are windows of the size below, of which
+// `quarters` has the rows that end in this shelf. `carried` sums each two in the row before those.
+type Tier { thresholds: Thresholds, stride: Size, quarters: List<i32>, carried: List<i32> }
+
+// Windows are judged this many at a time.
+const group = 32
+const half_group = group / 2
+
+// Windows hang over the right edge, where there's no leftover light, to fill out the last group.
+fn padded(width: Side) -> Size { (width + 1).round_up(group * widest_window / 2) }
+
+fn Tier.new(side: Int, width: Side) -> Tier {
+  stride = padded(width) / (side / 2)
+  Tier {
+    thresholds: Thresholds { side },
+    stride,
+    quarters: List.filled((stride + group) * (2 * area_side / side), i32(0)),
+    carried: List.filled(stride, i32(0)),
+  }
+}
+
+inline fn Tier.put(edit self, row: Int, column: Int, sums: [i32; half_group]) {
+  edit quarters = @quarters[row * (@stride + group) + column..][..half_group]
+  for x in 0..half_group { quarters[x] = sums[x] }
+}
+
+simd fn Search.judge_tiers(edit self, top: Int, edit found: Areas) {
+  hint.no_inline()
+  simd512.enable()
+  @fours.judge(4, top, edit found, (row, column, sums) => @eights.put(row, column, sums))
+  @eights.judge(8, top, edit found, (row, column, sums) => @sixteens.put(row, column, sums))
+  @sixteens.judge(widest_window, top, edit found, (_, _, _) => {})
+}
+
+// Passes `pass_on` the sums of the windows that don't overlap, with their row and first column.
+// A window has at most 256 pixels of 16 bits, so the sums never wrap.
+inline fn Tier.judge(
+  edit self,
+  side: Int,
+  top: Int,
+  edit found: Areas,
+  pass_on: fn(Int, Int, [i32; half_group]),
+) {
+  step = side / 2
+  for first in 0..@stride by group {
+    limits_above = limits_for(@thresholds.above, first, step)
+    limits_here = limits_for(@thresholds.here, first, step)
+    edit carried = @carried[first..][..group]
+    var upper = [i32(0); group]
+    for x in 0..group { upper[x] = carried[x] }
+
+    for row in 0..area_side / step {
+      quarters = @quarters[row * (@stride + group) + first..][..group + 1]
+      var lower = [i32(0); group], sums = [i32(0); group]
+      for x in 0..group { lower[x] = quarters[x] +% quarters[x + 1] }
+      for x in 0..group { sums[x] = upper[x] +% lower[x] }
+      upper = copy lower
+
+      limits = if row == 0 { limits_above } else { limits_here }
+      loud = masks.bitmask_x32(x => sums[x].abs() > limits[x])
+      if loud != 0 {
+        protect_windows(loud, first * step, top + (row - 1) * step, side, edit found)
+      }
+
+      if row % 2 == 1 {
+        var even = [i32(0); half_group]
+        for x in 0..half_group { even[x] = sums[2 * x] }
+        pass_on(row / 2, first / 2, even)
+      }
+    }
+
+    for x in 0..group { carried[x] = upper[x] }
+  }
+}
+
+inline fn limits_for(thresholds: [u32], first: Int, step: Int) -> [u32; group] {
+  per_cell = cell_side / step
+  cells = thresholds[first / per_cell..][..group / per_cell]
+  var limits = [u32(0); group]
+  for x in 0..group { limits[x] = cells[x / per_cell] }
+  limits
+}
+
+// Protects each run of the windows that have a bit.
+fn protect_windows(loud: u32, left: Int, top: Int, side: Int, edit found: Areas) {
+  hint.no_inline()
+  if top < 0 { return }
+  var rest = u64(loud)
+  while rest != 0 {
+    first = masks.first_set_bit(rest) % group
+    end = first + masks.first_set_bit(~(rest >> first)) % 64
+    columns = Span { start: left + first * (side / 2), end: left + (end + 1) * (side / 2) }
+    found.protect(columns, Span { start: top, end: top + side })
+    rest = rest >> end << end
+  }
+}
+
+// Reads `context_rows` past `rows` on each side.
+pub simd fn find(
+  rows: Span,
+  scan: Window,
+  model: Model,
+  stars: [Star],
+  background: Background,
+) -> Areas {
+  simd512.enable()
+  var found = Areas.all_coarse(scan.frame.width, rows), search = Search.new(scan.frame.width)
+  for top in max(rows.start - context_rows, 0)..rows.end + context_rows by area_side {
+    var sketch = model.sketch(min(top, scan.frame.height.round_down(area_side)), stars)
+    search.add_shelf(
+      top,
+      scan,
+      background,
+      edit found,
+      (left, edit tile) => model.draw_tile(edit sketch, left, edit tile),
+    )
   }
 
   found
-}
-
-// One row of windows of one size. The thresholds are for the row of cells at `cell_row`.
-type Windows {
-  side: Int,
-  stride: Int,
-  sums: List<i32>,
-  thresholds: List<u32>,
-  cell_row: Int? = none,
-}
-
-fn Windows.new(side: Int, width: Int) -> Windows {
-  stride = max(side / 2, 1)
-  Windows {
-    side,
-    stride,
-    sums: List.filled(width / stride, i32(0)),
-    thresholds: List.filled(width / stride, u32(0)),
-  }
-}
-
-fn Windows.set_thresholds(edit self, top: Int, background: Background) {
-  per_cell = cell_side / @stride
-  for first in 0..@thresholds.size by per_cell {
-    grain = background.grain_at(first * @stride, top)
-    noise = if @side == 1 { grain.pixel } else { grain.clumped * F32(@side) }
-
-    // The model is rounded to whole gray levels, which alone can leave half of one in each pixel.
-    threshold = deviations * noise + F32(@side * @side) / 2.0
-    end = min(first + per_cell, @thresholds.size)
-    @thresholds[first..end].fill(u32(threshold.floor().to_int() else panic("grain is finite")))
-  }
-
-  @cell_row = top / cell_side
-}
-
-// Nearly all windows hold only grain, so this many are tested at once.
-const batch = 64
-
-// Protects those of the windows that stand out. They start at the row `top`.
-simd fn Windows.judge(edit self, top: Int, background: Background, edit found: Areas) {
-  if @cell_row != top / cell_side { @set_thresholds(top, background) }
-  rows = Span { start: top, end: top + @side }
-  for first in 0..@sums.size by batch {
-    end = min(first + batch, @sums.size)
-    if not any_stands_out(@sums[first..end], @thresholds[first..end]) { continue }
-
-    var run_start = first
-    for at in first..=end {
-      if at < end and @sums[at].abs() > @thresholds[at] { continue }
-      if run_start < at {
-        found.protect(Span { start: run_start * @stride, end: (at - 1) * @stride + @side }, rows)
-      }
-
-      run_start = at + 1
-    }
-  }
-}
-
-inline fn any_stands_out(sums: [i32], thresholds: [u32]) -> Bool {
-  require thresholds.size == sums.size
-
-  var any_does = u32(0)
-  for at in 0..sums.size { any_does |= u32(sums[at].abs() > thresholds[at]) }
-  any_does != 0
-}
-
-// A window's quarters are windows of the size below. `upper` and `lower` are the latest two rows
-// of those, with a zero at the end.
-type Tier { windows: Windows, upper: List<i32>, lower: List<i32> }
-
-fn Tier.new(side: Int, width: Int) -> Tier {
-  windows = Windows.new(side, width)
-  quarters = List.filled(windows.sums.size + 1, i32(0))
-  Tier { windows, upper: quarters, lower: quarters }
-}
-
-// Leaves `lower` free for the next row.
-fn Tier.sum_quarters(edit self) {
-  sum_squares(@upper, @lower, edit @windows.sums)
-  swap(edit @upper, edit @lower)
-}
-
-// A window has at most 256 pixels of 16 bits, so these sums never wrap.
-simd fn sum_squares(upper: [i32], lower: [i32], edit sums: [i32]) {
-  require upper.size == sums.size + 1, lower.size == upper.size
-
-  for x in 0..sums.size {
-    sums[x] = upper[x] +% upper[x + 1] +% lower[x] +% lower[x + 1]
-  }
-}
-
-simd fn every_other(sums: [i32], edit picked: [i32]) {
-  require picked.size >= sums.size / 2
-
-  for x in 0..sums.size / 2 { picked[x] = sums[2 * x] }
-}
-
-simd fn subtract(pixels: [u16], model: [u16], edit leftover: [i32]) {
-  require model.size == pixels.size, leftover.size >= pixels.size
-
-  for x in 0..pixels.size { leftover[x] = i32(pixels[x]) - i32(model[x]) }
 }

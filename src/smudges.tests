@@ -1,5 +1,22 @@
 import random
-import ./skies { Blot, Sky, background_of }
+import ./raster { Band }
+import ./skies { Blot, Sky, background_of, window_of }
+
+// Searches a strip, with only the rows that it's meant to need.
+fn find_in(rows: Span, scan: Band, model: Band, background: Background) -> Areas {
+  (width, height) = (scan.frame.width, scan.frame.height)
+  window = window_of(scan, rows.widened(context_rows).inside(scan.rows))
+  var found = Areas.all_coarse(width, rows), search = Search.new(width)
+  for top in max(rows.start - context_rows, 0)..rows.end + context_rows by area_side {
+    search.add_shelf(top, window, background, edit found, (left, edit tile) => {
+      for y in 0..min(height - top, area_side) {
+        for x in 0..min(width - left, tile_width) { tile[y][x] = model.row(top + y)[left + x] }
+      }
+    })
+  }
+
+  found
+}
 
 // The areas of the whole plate that should be fine, from summing each window by itself.
 fn plain_find(scan: Band, model: Band, background: Background) -> Set<(Int, Int)> {
@@ -41,11 +58,37 @@ test "strips of any size match a plain search of the whole plate" (seed: Int) {
   scan = Sky { width, height, blots, seed }.scan()
   background = background_of(scan)
   model = Sky { width, height, grain: 0.0 }.scan()
+  expect_plain_areas(scan, model, background, 8 * rng.between(1, 6))
+}
+
+// Opposite errors that saturate would cancel in 16 bits, and so might grain that's loud enough.
+test "errors too large for 16 bits are found as the plain search finds them" (seed: Int) {
+  var rng = random.new(seed)
+  (width, height) = (rng.between(1, 140), rng.between(1, 140))
+  scan = Sky { width, height, fog: 32000.0, grain: (15.0 * rng.float()).exp2(), seed }.scan()
+  background = background_of(scan)
+  var spoiled = copy scan, model = background.fog.draw(scan.rows)
+  for _ in 0..6 {
+    (left, top) = (32 * rng.below(5) - rng.below(2), 8 * rng.below(18) - rng.below(2))
+    for _ in 0..3 {
+      (x, y) =
+        ((left + rng.below(2)).clamp(0, width - 1), (top + rng.below(2)).clamp(0, height - 1))
+      spoiled.row(y)[x] = u16(65535 * rng.below(2))
+      model.row(y)[x] = u16(rng.below(65536))
+    }
+  }
+
+  expect_plain_areas(spoiled, model, background, 64)
+}
+
+fn expect_plain_areas(scan: Band, model: Band, background: Background, strip_rows: Size) {
   expected = plain_find(scan, model, background)
-  for strip in scan.rows.pieces(8 * rng.between(1, 6)) {
-    found = find(strip, scan, model, background)
+  for strip in scan.rows.pieces(strip_rows) {
+    found = find_in(strip, scan, model, background)
     for y in strip.start..strip.end by 8 {
-      for x in 0..width by 8 { expect found.is_fine(x, y) == expected.has((x / 8, y / 8)) }
+      for x in 0..scan.frame.width by 8 {
+        expect found.is_fine(x, y) == expected.has((x / 8, y / 8))
+      }
     }
   }
 }
@@ -53,5 +96,5 @@ test "strips of any size match a plain search of the whole plate" (seed: Int) {
 test "grain alone is coarse, even if it clumps" {
   scan = Sky { clump: each(1, 2) }.scan()
   background = background_of(scan)
-  expect find(scan.rows, scan, background.fog.draw(scan.rows), background).fine_count() == 0
+  expect find_in(scan.rows, scan, background.fog.draw(scan.rows), background).fine_count() == 0
 }
