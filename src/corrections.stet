@@ -3,12 +3,14 @@
 // The number of bits in an area's largest code says how its codes are grouped into symbols. On
 // empty sky four share a symbol, which is quick, and lets a pixel cost less than a bit.
 import cursor
+import masks
 import cpu/simd512
 import cursor/low_bits { Writer }
-import ./areas { Areas, area_side }
+import ./areas { area_side }
 import ./huffman { BadCode, Code }
 import ./raster { Side, Span }
-import ./shelves { Block, Border, Shelf, area_pixels, from_code, small_size, to_code }
+import ./shelves { Block, Border, Shelf, area_pixels, from_code, small_size, tile_size, to_code }
+import ./tiles { areas_per_tile }
 
 const max_correction = 65535
 
@@ -50,72 +52,92 @@ table symbols_per_area(bits: Bits) -> Size {
   else  => area_pixels
 }
 
-// The corrections of a shelf, with the row above it and a column of zeros on its left. Areas that
-// hang over the plate's edge are filled out with zeros.
-type Grid { stride: Size, values: List<i32> }
-
-fn Grid.new(width: Side) -> Grid {
-  stride = width.round_up(area_side) + 1
-  Grid { stride, values: List.filled(stride * (area_side + 1), i32(0)) }
-}
-
-fn Grid.position(self, x: Int, y: Int) -> Int { (y + 1) * @stride + x + 1 }
-
-fn Grid.cells(self, x: Int, y: Int, count: Size) -> edit [i32] {
-  start = @position(x, y)
-  @values[start..start + count]
-}
-
-fn Grid.move_down(edit self) { @values.copy_items(area_side * @stride, 0, @stride) }
-
 inline fn prediction(left: i32, above: i32) -> i32 { (left + above) >> 1 }
 
-// `fill_row` gives the corrections of each row in turn.
-pub fn encode(width: Side, rows: Span, limits: Areas, fill_row: fn(Int, edit [i32])) -> List<u8> {
-  var shelf = Grid.new(width), draft = Draft {}
-  for index, shelf_rows in rows.pieces(area_side) {
-    for y in 0..area_side {
-      edit row = shelf.cells(0, y, width)
-      if y < shelf_rows.size() { fill_row(shelf_rows.start + y, edit row) } else { row.fill(0) }
-    }
-
-    draft.add_shelf(shelf, limits.shelves[index])
-    shelf.move_down()
-  }
-
-  draft.finish()
-}
-
-// The symbols wait here until they've all been counted. Each area's kind comes before its others.
-type Draft {
-  symbols: List<u8> = [],
+// Takes a strip's shelves in turn. The symbols wait here until they've all been counted.
+//
+// Runs of usual areas that follow a coarse one are most of a plate, and are kept apart to be coded
+// in bulk. `runs` has the length of the run before each other area, whose kind and symbols are in
+// `others`.
+pub type Encoder {
+  usual: List<u8> = [],
+  others: List<u8> = [],
+  runs: List<Size> = [],
+  run: Size = 0,
   counts: List<[Int; 256]> = List.filled(alphabets, [0; 256]),
   raw: Writer = Writer.new(),
   was_fine: Bool = false,
+  is_at_top: Bool = true,
 }
 
-simd fn Draft.add_shelf(edit self, shelf: Grid, are_fine: [Bool]) {
-  var codes = [u32(0); area_pixels], symbols = [u8(0); area_pixels]
-  for index, is_fine in are_fine {
-    left = index * area_side
-    for y in 0..area_side {
-      values = shelf.cells(left, y, area_side)
-      for x in 0..area_side { codes[y * area_side + x] = to_code(values[x]) }
+pub fn Encoder.new() -> Encoder { Encoder {} }
+
+// `previous` is the shelf before this one, and is ignored at the top of the strip.
+pub simd fn Encoder.add(edit self, shelf: Shelf, previous: read Shelf?) {
+  simd512.enable()
+  above = if @is_at_top { none } else { previous }
+  @is_at_top = false
+  var area = 0
+  while area < shelf.are_fine.size {
+    if not @was_fine {
+      end = end_of_usual(shelf, area)
+      @usual.extend(shelf.small[area * small_size..end * small_size])
+      @run += end - area
+      area = end
     }
 
-    // Prediction only makes grain louder, so it isn't tried on small corrections.
-    is_predicted = bits_needed(codes) > 3 and predict_if_smaller(shelf, left, edit codes)
-    kind = Kind { bits: bits_needed(codes), is_fine, is_predicted }
-    @symbols.push(kind.symbol())
-    @counts[Int(@was_fine)][kind.symbol()] += 1
-    @was_fine = is_fine
-
-    group(codes, kind.bits, edit symbols, edit @raw)
-    used = symbols[..symbols_per_area(kind.bits)]
-    @symbols.extend(used)
-    edit counts = @counts[kind.alphabet()]
-    for symbol in used { counts[symbol] += 1 }
+    if area < shelf.are_fine.size { @add_other(area, shelf, above) }
+    area += 1
   }
+}
+
+// An area is usual if its small bytes have a code of 2 or 3. A large area's are all 0.
+inline fn end_of_usual(shelf: Shelf, first: Size) -> Size {
+  var area = first
+  while area < shelf.are_fine.size {
+    bytes = shelf.small[area * small_size..][..tile_size]
+    has_high_bit = masks.bitmask_x64(at => bytes[at] & 0b1010_1010 != 0)
+
+    // The lowest bit that's set is at the top of the first 16 that are all 0.
+    empty = (has_high_bit -% 0x0001_0001_0001_0001) & ~has_high_bit & 0x8000_8000_8000_8000
+    if empty != 0 {
+      return min(area + empty.trailing_zeros() / small_size, shelf.are_fine.size)
+    }
+
+    area += areas_per_tile
+  }
+
+  shelf.are_fine.size
+}
+
+inline fn Encoder.add_other(edit self, area: Size, shelf: Shelf, above: read Shelf?) {
+  var symbols = [u8(0); area_pixels], kind = usual
+  if shelf.slots[area] == 0 {
+    small = shelf.small[area * small_size..][..small_size]
+    for at in 0..small_size { symbols[at] = small[at] }
+    all_bits = small.load_le64(0) | small.load_le64(8)
+    kind.bits = Int(all_bits != 0) + Int(all_bits & 0xaaaa_aaaa_aaaa_aaaa != 0)
+  } else {
+    block = shelf.large[shelf.slots[area] - 1]
+    var codes = [u32(0); area_pixels]
+    for at in 0..area_pixels { codes[at] = to_code(block[at]) }
+
+    // Prediction only makes grain louder, so it isn't tried on small corrections.
+    is_predicted = bits_needed(codes) > 3
+      and predict_if_smaller(block, Border.of(area, shelf, above), edit codes)
+    kind = Kind { bits: bits_needed(codes), is_fine: shelf.are_fine[area], is_predicted }
+    group(codes, kind.bits, edit symbols, edit @raw)
+  }
+
+  @runs.push(replace(edit @run, 0))
+  @others.push(kind.symbol())
+  @counts[Int(@was_fine)][kind.symbol()] += 1
+  @was_fine = kind.is_fine
+
+  used = symbols[..symbols_per_area(kind.bits)]
+  @others.extend(used)
+  edit counts = @counts[kind.alphabet()]
+  for symbol in used { counts[symbol] += 1 }
 }
 
 inline fn bits_needed(codes: [u32; area_pixels]) -> Bits {
@@ -124,18 +146,23 @@ inline fn bits_needed(codes: [u32; area_pixels]) -> Bits {
   u64(all_bits).bit_width()
 }
 
-simd fn predict_if_smaller(shelf: Grid, left: Int, edit codes: [u32; area_pixels]) -> Bool {
-  var predicted = [u32(0); area_pixels]
-  for y in 0..area_side {
-    values = shelf.cells(left - 1, y, area_side + 1)
-    above = shelf.cells(left, y - 1, area_side)
-    for x in 0..area_side {
-      predicted[y * area_side + x] = to_code(values[x + 1] - prediction(values[x], above[x]))
-    }
+// Corrections have at most 17 bits with their sign, so nothing here wraps.
+inline fn predict_if_smaller(block: Block, border: Border, edit codes: [u32; area_pixels]) -> Bool {
+  var lefts = [i32(0); area_pixels], aboves = [i32(0); area_pixels]
+  for at in 0..area_pixels {
+    lefts[at] = if at % area_side == 0 { border.left[at / area_side] } else { block[at - 1] }
   }
 
-  var saving = 0
-  for at in 0..area_pixels { saving += Int(codes[at]) - predicted[at] }
+  for at in 0..area_pixels {
+    aboves[at] = if at < area_side { border.above[at] } else { block[at - area_side] }
+  }
+
+  var predicted = [u32(0); area_pixels], saving = i32(0)
+  for at in 0..area_pixels {
+    predicted[at] = to_code(block[at] - prediction(lefts[at], aboves[at]))
+  }
+
+  for at in 0..area_pixels { saving = saving +% i32.wrap(codes[at] -% predicted[at]) }
   if saving > 0 { codes = predicted }
   saving > 0
 }
@@ -157,7 +184,10 @@ inline fn group(
     raw_bits = max(bits - top_bits, 0)
     for at in 0..area_pixels { symbols[at] = u8(codes[at] >> raw_bits) }
     if raw_bits > 0 {
-      for code in codes { raw.put(code, raw_bits) }
+      mask = (1 << raw_bits) - 1
+      for at in 0..area_pixels by 2 {
+        raw.put((codes[at] & mask) | ((codes[at + 1] & mask) << raw_bits), 2 * raw_bits)
+      }
     }
   }
 }
@@ -197,33 +227,50 @@ inline fn ungroup(
   }
 }
 
-fn Draft.finish(take self) -> List<u8> {
+// Returns the strip's bytes, and starts another strip.
+pub simd fn Encoder.finish(edit self) -> List<u8> {
+  simd512.enable()
+  huffman.count(@usual, edit @counts[usual.alphabet()])
+  @counts[0][usual.symbol()] += @usual.size / small_size
   var bytes = List<u8>()
-  cursor.put_length_prefixed(edit bytes, (take @raw).finish())
-  var out = Writer.append_to(bytes), encoders = List<huffman.Encoder>()
+  cursor.put_length_prefixed(edit bytes, replace(edit @raw, Writer.new()).finish())
+  var head = Writer.append_to(bytes), encoders = List<huffman.Encoder>(), total_bits = 0
   for alphabet, counts in @counts {
     is_used = counts.any(count => count > 0)
     code = Code.for_counts(counts[..if is_used { alphabet_size(alphabet / 2) } else { 0 }])
-    out.put(Int(is_used), 1)
-    code.write(edit out)
+    head.put(Int(is_used), 1)
+    code.write(edit head)
     encoders.push(code.encoder())
+    total_bits += code.bits_for(counts)
   }
 
-  var at = 0, was_fine = false
-  while at < @symbols.size {
-    kind = Kind.of_symbol(@symbols[at])
-    encoders[Int(was_fine)].put(@symbols[at], edit out)
+  var out = huffman.Output.after(head, total_bits), usual_at = 0, other_at = 0, was_fine = false
+  bulk = encoders[usual.alphabet()].for_groups(encoders[0].word(usual.symbol()))
+  @usual.grow_by(huffman.spare_symbols, 0)
+  for run in @runs {
+    bulk.put_groups(@usual[usual_at..], run, edit out)
+    usual_at += run * small_size
+
+    kind = Kind.of_symbol(@others[other_at])
+    encoders[Int(was_fine)].put(@others[other_at], edit out)
     was_fine = kind.is_fine
-    encoder = encoders[kind.alphabet()]
-    symbols = @symbols[at + 1..][..symbols_per_area(kind.bits)]
-    for pair in 0..symbols.size / 2 {
-      encoder.put_pair(symbols[2 * pair], symbols[2 * pair + 1], edit out)
-    }
-
-    at += 1 + symbols.size
+    symbols = @others[other_at + 1..][..symbols_per_area(kind.bits)]
+    encoders[kind.alphabet()].put_all(symbols, edit out)
+    other_at += 1 + symbols.size
   }
 
+  bulk.put_groups(@usual[usual_at..], @run, edit out)
+  @clear()
   out.finish()
+}
+
+// Keeps the lists' memory for the next strip.
+fn Encoder.clear(edit self) {
+  @usual.clear()
+  @others.clear()
+  @runs.clear()
+  @counts.fill([0; 256])
+  (@run, @was_fine, @is_at_top) = (0, false, true)
 }
 
 // Reads a strip's shelves in turn. The positions count bits.

@@ -1,4 +1,7 @@
 // Canonical Huffman codes for up to 256 symbols, written lowest bit first.
+import masks
+import cpu/filters
+import cpu/simd512
 import cursor/low_bits { Reader, Writer }
 
 pub const max_length = 11
@@ -59,6 +62,12 @@ pub fn Code.write(self, edit out: Writer) {
   }
 }
 
+pub fn Code.bits_for(self, counts: [Int]) -> Size {
+  var bits = 0
+  for symbol, length in @lengths { bits += counts[symbol] * length }
+  bits
+}
+
 pub fn Code.parse(edit input: Reader, symbols: Size) -> Code {
   var lengths = List<Length>(), room = 1 << max_length
   for _ in 0..symbols {
@@ -93,14 +102,178 @@ pub fn Code.encoder(self) -> Encoder {
 
 pub fn Encoder.word(self, symbol: u8) -> Word { @words[symbol] }
 
-pub inline fn Encoder.put(self, symbol: u8, edit out: Writer) {
+// Where words go. There's room in `bytes` for all of them, and for a whole `waiting` after those.
+pub type Output { bytes: List<u8>, at: Int, waiting: u64, count: Int }
+
+// Carries on where a writer left off, for this many more bits.
+pub fn Output.after(take head: Writer, bits: Size) -> Output {
+  count = head.pending % 8
+  var bytes = head.finish()
+  waiting = u64(if count > 0 { bytes.pop() else panic("the bits are in a byte") } else { 0 })
+  at = bytes.size
+  bytes.grow_by((count + bits) / 8 + 8, 0)
+  Output { bytes, at, waiting, count }
+}
+
+// The most bits that can be put at once.
+const most_bits = 56
+
+inline fn Output.put(edit self, bits: u64, length: Int) {
+  all = @waiting | (bits <<% (@count & 7))
+  total = @count + length
+  @bytes.store_le64(@at, all)
+  @at += total >> 3
+  @waiting = all >> (total & 56)
+  @count = total & 7
+}
+
+pub fn Output.finish(take self) -> List<u8> {
+  var bytes = take @bytes
+  bytes.truncate(@at + Int(@count > 0))
+  if @count > 0 { bytes[@at] = u8(@waiting) }
+  bytes
+}
+
+pub inline fn Encoder.put(self, symbol: u8, edit out: Output) {
   word = @words[symbol]
   out.put(word.bits, word.length)
 }
 
-pub inline fn Encoder.put_pair(self, first: u8, second: u8, edit out: Writer) {
-  (low, high) = (@words[first], @words[second])
-  out.put(Int(low.bits) | (Int(high.bits) << low.length), low.length + high.length)
+pub inline fn Encoder.put_all(self, symbols: [u8], edit out: Output) {
+  require symbols.size % 4 == 0
+
+  for first in 0..symbols.size by 4 {
+    var bits = u64(0), length = 0
+    for symbol in symbols[first..][..4] {
+      word = @words[symbol]
+      bits |= u64(word.bits) <<% length
+      length += word.length
+    }
+
+    out.put(bits, length)
+  }
+}
+
+// Writes groups of 16 symbols, each after the word `lead`. It looks up 64 symbols at once, in a
+// table of the low bytes of their words and another of the high bits with the lengths above them.
+pub type GroupEncoder { lead: Word, lows: ByteTable, highs: ByteTable }
+type ByteTable = [[u8; 64]; 4]
+
+pub const group_size = 16
+
+// The symbols have to run on for this many more, which aren't written.
+pub const spare_symbols = 64
+
+pub fn Encoder.for_groups(self, lead: Word) -> GroupEncoder {
+  var lows = [[u8(0); 64]; 4], highs = [[u8(0); 64]; 4]
+  for symbol, word in @words {
+    lows[symbol / 64][symbol % 64] = u8.wrap(word.bits)
+    highs[symbol / 64][symbol % 64] = u8(word.bits >> 8) | (word.length << (max_length - 8))
+  }
+
+  GroupEncoder { lead, lows, highs }
+}
+
+inline fn look_up(bytes: ByteTable, symbols: [u8; 64]) -> [u8; 64] {
+  var parts = [[u8(0); 64]; 4], found = [u8(0); 64]
+  for part in 0..4 {
+    for at in 0..64 { parts[part][at] = bytes[part][symbols[at] % 64] }
+  }
+
+  for at in 0..64 {
+    lower = if symbols[at] & 64 == 0 { parts[0][at] } else { parts[1][at] }
+    upper = if symbols[at] & 64 == 0 { parts[2][at] } else { parts[3][at] }
+    found[at] = if symbols[at] < 128 { lower } else { upper }
+  }
+
+  found
+}
+
+// Neighboring words are joined in twos, fours and eights, so that a group takes only two puts.
+pub inline fn GroupEncoder.put_groups(self, symbols: [u8], groups: Size, edit out: Output) {
+  for first in 0..groups by 4 {
+    source = symbols[first * group_size..][..64]
+    var block = [u8(0); 64], words = [u16(0); 64]
+    for at in 0..64 { block[at] = source[at] }
+    (lows, highs) = (look_up(@lows, block), look_up(@highs, block))
+    for at in 0..64 { words[at] = u16(lows[at]) | (u16(highs[at]) << 8) }
+
+    var twos = [u32(0); 32], two_lengths = [u32(0); 32]
+    for at in 0..32 {
+      (low, high) = (u32(words[2 * at]), u32(words[2 * at + 1]))
+      mask = u32((1 << max_length) - 1)
+      twos[at] = (low & mask) | ((high & mask) <<% (low >> max_length))
+      two_lengths[at] = (low >> max_length) + (high >> max_length)
+    }
+
+    var fours = [u64(0); 16], four_lengths = [u64(0); 16]
+    for at in 0..16 {
+      low_length = u64(two_lengths[2 * at]) & 63
+      fours[at] = u64(twos[2 * at]) | (u64(twos[2 * at + 1]) <<% low_length)
+      four_lengths[at] = low_length + u64(two_lengths[2 * at + 1])
+    }
+
+    var eights = [u64(0); 8], lengths = [u64(0); 8]
+    for at in 0..8 {
+      lead = if at % 2 == 0 { u64(@lead.bits) } else { 0 }
+      lead_length = if at % 2 == 0 { u64(@lead.length) } else { 0 }
+      low_length = four_lengths[2 * at] & 63
+      eights[at] = lead | ((fours[2 * at] | (fours[2 * at + 1] <<% low_length)) <<% lead_length)
+      lengths[at] = lead_length + low_length + (four_lengths[2 * at + 1] & 63)
+    }
+
+    var longest = u64(0)
+    for length in lengths { longest = max(longest, length) }
+    if groups - first >= 4 and longest <= most_bits {
+      for at in 0..8 { out.put(eights[at], Int(lengths[at])) }
+    } else {
+      for at in 0..4 * min(groups - first, 4) {
+        if at % 4 == 0 { out.put(@lead.bits, @lead.length) }
+        out.put(fours[at], Int(four_lengths[at]))
+      }
+    }
+  }
+}
+
+// Adds how often each symbol comes to `counts`. On empty sky most are 0, and most of the rest have
+// one bit set. Vectors count those and take them out, which leaves few to count one at a time.
+pub simd fn count(symbols: [u8], edit counts: [Int; 256]) {
+  simd512.enable()
+  var nonzero = [u8(0); piece_size + 64], rare = [u8(0); piece_size + 64]
+  for piece in symbols.chunks(piece_size) {
+    nonzero_size = count_out<1>(piece, [0], edit counts, edit nonzero)
+    rare_size =
+      count_out<8>(nonzero[..nonzero_size], [1, 2, 4, 8, 16, 32, 64, 128], edit counts, edit rare)
+    for symbol in rare[..rare_size] { counts[symbol] += 1 }
+  }
+}
+
+const piece_size = 1 << 13
+
+// Counts the common symbols, and copies the others to `rest`. Returns how many those are.
+inline fn count_out<n>(
+  symbols: [u8],
+  common: [u8; n],
+  edit counts: [Int; 256],
+  edit rest: [u8],
+) -> Size {
+  var totals = [0; n], size = 0
+  whole = symbols.size.round_down(64)
+  for first in 0..whole by 64 {
+    var block = [u8(0); 64], are_common = u64(0)
+    for at in 0..64 { block[at] = symbols[first + at] }
+    for which in 0..n {
+      matches = masks.bitmask_x64(at => block[at] == common[which])
+      totals[which] += matches.count_ones()
+      are_common |= matches
+    }
+
+    size = filters.append_selected_u8(block, ~are_common, edit rest, size)
+  }
+
+  for which in 0..n { counts[common[which]] += totals[which] }
+  for symbol in symbols[whole..] { counts[symbol] += 1 }
+  size
 }
 
 // Bits that start no word have a length of 0.
@@ -169,8 +342,6 @@ pub fn Decoder.for_runs(self) -> RunDecoder {
 
   RunDecoder { runs }
 }
-
-pub const group_size = 16
 
 // Reads groups of 16 symbols for as long as each follows the word `lead`, and there's room for it
 // and three bytes more. It returns how many it read, and treats the end as `read_into` does.

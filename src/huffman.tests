@@ -1,8 +1,9 @@
 test "a code and its symbols read back" (symbols: List<u8>) {
   code = Code.for_counts(List.filled_by(256, symbol => symbols.count(other => other == symbol)))
   encoder = code.encoder()
-  var out = Writer.new()
-  code.write(edit out)
+  var head = Writer.new()
+  code.write(edit head)
+  var out = Output.after(head, symbols.sum(symbol => Int(encoder.word(symbol).length)))
   for symbol in symbols { encoder.put(symbol, edit out) }
   bytes = out.finish()
 
@@ -53,4 +54,13 @@ test "groups read as single words do" (weights: [u8; 20], bytes: List<u8>, lead_
   }
 
   expect symbols[..16 * groups] == expected[..] and position == expected_position
+}
+
+test "counts match a plain count" (some_symbols: List<u8>, repeats: u8) {
+  palette = some_symbols + [0, 0, 1, 128]
+  symbols = List.filled_by(70 * Int(repeats), at => palette[at * at % palette.size])
+  var counts = [0; 256], expected = [0; 256]
+  count(symbols, edit counts)
+  for symbol in symbols { expected[symbol] += 1 }
+  expect counts == expected
 }

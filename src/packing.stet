@@ -1,19 +1,18 @@
 // Packs a scan, with one strip in memory for each core.
 import cli
 import cores
-import ./areas { Areas, area_side }
+import ./areas { area_side }
 import ./background { Background, usual_widest_patch }
-import ./corrections
+import ./correcting { Corrector }
 import ./exposure { Exposure }
 import ./fitting { Fitter }
 import ./listing
 import ./model { Model }
 import ./plate { Header }
-import ./raster { Band, Side, Span }
+import ./raster { Side }
 import ./rounding { Limits }
 import ./scan_file { ScanFile }
 import ./sections { SectionWriter }
-import ./smudges
 import ./stars { Polarity, Star }
 import ./strips { StripRows, context_rows }
 import ./survey { Survey }
@@ -63,17 +62,15 @@ pub fn pack<E>(scan: ScanFile, options: Options, add: fn([u8]) fails E) {
     for draft in drafts { known.extend(draft.listed.sorted_by(star => star.y)) }
 
     // The model is drawn from the very stars that are written, as restoring will draw it.
+    model = Model { fog: header.fog, stamps: fitter.stamps, polarity: header.polarity }
     drafts.parallel_each((_, edit draft) => {
-      var model = header.fog.draw(draft.scan.rows)
-      for star in known { fitter.stamps.draw(star, header.polarity, edit model) }
-      assigned = smudges.find(
-        layout.rows(draft.index),
-        draft.window,
-        Model { fog: header.fog, stamps: fitter.stamps, polarity: header.polarity },
-        known,
-        survey.background,
-      )
-      draft.coded = correct(layout.rows(draft.index), draft.scan, model, assigned, header.limits)
+      var corrector = Corrector.new(layout.rows(draft.index), header)
+      judged = corrector.judged()
+      for top in judged.start..judged.end by area_side {
+        corrector.add_shelf(top, draft.window, model, known, survey.background)
+      }
+
+      draft.coded = corrector.coded.pop() else panic("the strip is finished")
     })
 
     for draft in drafts {
@@ -83,7 +80,7 @@ pub fn pack<E>(scan: ScanFile, options: Options, add: fn([u8]) fails E) {
   }
 }
 
-type Draft { index: Size, window: Window, scan: Band, listed: List<Star>, coded: List<u8> = [] }
+type Draft { index: Size, window: Window, listed: List<Star>, coded: List<u8> = [] }
 
 // Reads a strip with its margins, and lists its stars.
 fn Draft.start(
@@ -99,27 +96,5 @@ fn Draft.start(
   window = scan.window(searched.inside(scan.frame.rows()))
   exposure = Exposure { scan: window, fog: header.fog, polarity: header.polarity }
   listed = listing.stars_in(star_rows, exposure, measured, fitter)
-  Draft {
-    index,
-    window: scan.window(judged.inside(scan.frame.rows())),
-    scan: scan.band(judged.inside(scan.frame.rows())),
-    listed,
-  }
-}
-
-// Assigns a strip's limits, and encodes the corrections that bring the model within them.
-fn correct(rows: Span, scan: Band, model: Band, assigned: Areas, limits: Limits) -> List<u8> {
-  width = scan.frame.width
-  runs = assigned.shelves.map(shelf => areas.runs(shelf, width))
-  corrections.encode(width, rows, assigned, (y, edit row) => {
-    for run in runs[(y - rows.start) / area_side] {
-      Span { start, end } = run.columns
-      rounding.round(
-        scan.row(y)[start..end],
-        model.row(y)[start..end],
-        limits.of_area(run.is_fine),
-        edit row[start..end],
-      )
-    }
-  })
+  Draft { index, window: scan.window(judged.inside(scan.frame.rows())), listed }
 }

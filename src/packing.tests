@@ -2,7 +2,7 @@ import io
 import random
 import system { FakeDisk }
 import ./pgm
-import ./raster { Frame, White }
+import ./raster { Band, Frame, White }
 import ./restoring { PlateReader }
 import ./skies { Blot, Sky, Spot, grid_of }
 

@@ -67,7 +67,7 @@ pub simd fn restore(model: [u16], corrections: [i32], limit: u16, white: u16, ed
 }
 
 // A pixel less the model's value, or the nearest that fits in 16 bits.
-pub inline fn leftover(pixel: u16, model: u16) -> i16 {
+pub inline fn subtract(pixel: u16, model: u16) -> i16 {
   claim result == min(max(Int(pixel) - Int(model), -32768), 32767) by bits
 
   i16.wrap(pixel ^ 0x8000).saturating_sub(i16.wrap(model ^ 0x8000))
@@ -76,6 +76,46 @@ pub inline fn leftover(pixel: u16, model: u16) -> i16 {
 // The correction that a two-bit code stands for.
 spec fn small_correction(code: u16) -> Int {
   if code == 0 { 0 } else if code == 1 { -1 } else if code == 2 { 1 } else { -2 }
+}
+
+// The leftovers at which a correction becomes 1, 2 and -3 are just beyond these. They stop short of
+// a leftover that may have saturated.
+pub data Reaches { zero: Reach, one: Reach, two: Reach }
+type Reach = i16 where 0 <= it < 32767
+
+spec fn Reaches.are_for(self, limit: u16) -> Bool {
+  @zero == min(Int(limit), 32766)
+    and @one == min(3 * Int(limit) + 1, 32766)
+    and @two == min(5 * Int(limit) + 2, 32766)
+}
+
+pub fn Reaches.of(limit: u16) -> Reaches {
+  claim result.are_for(limit)
+
+  Reaches {
+    zero: i16(min(Int(limit), 32766)),
+    one: i16(min(3 * Int(limit) + 1, 32766)),
+    two: i16(min(5 * Int(limit) + 2, 32766)),
+  }
+}
+
+// Whether all the leftovers from `lowest` to `highest` have two-bit codes.
+pub inline fn Reaches.are_small(self, lowest: i16, highest: i16) -> Bool {
+  (-@two <= lowest) & (highest <= @one)
+}
+
+pub inline fn Reaches.small_code(self, leftover: i16) -> u16 {
+  claim result < 4
+
+  if leftover > @zero {
+    2
+  } else if leftover < -@one {
+    3
+  } else if leftover < -@zero {
+    1
+  } else {
+    0
+  }
 }
 
 // Restores one pixel as `restore` does, without leaving 16 bits.
@@ -102,4 +142,19 @@ pub fn round_trip(pixels: [u16], model: [u16], limit: u16, white: u16) -> List<u
   round(pixels, model, limit, edit corrections)
   restore(model, corrections, limit, white, edit restored)
   restored
+}
+
+// What a pixel of empty sky comes back as, or none if it needs more than two bits.
+pub fn small_round_trip(pixel: u16, model: u16, limit: u16, white: u16) -> u16? {
+  require pixel <= white
+  claim if result is some(back) {
+    back <= white and -Int(limit) <= Int(back) - Int(pixel) <= Int(limit)
+  }
+
+  claim if (Int(pixel) - Int(model)).abs() <= min(3 * Int(limit) + 1, 32766) { result is not none }
+
+  bounds = Reaches.of(limit)
+  leftover = subtract(pixel, model)
+  if not bounds.are_small(leftover, leftover) { return none }
+  restore_small(model, bounds.small_code(leftover), limit, white)
 }

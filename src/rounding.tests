@@ -12,3 +12,16 @@ test "rounding matches plain division" (pairs: List<(u16, u16)>, limit: u16) {
     ((pixel, model)) => i32((Int(pixel) - model + limit).floor_div(2 * Int(limit) + 1))
   )
 }
+
+test "a small code restores as its correction does" (
+  model: u16,
+  nearby: i16,
+  limit: u16,
+  shift: u8,
+) {
+  small_limit = limit >> (shift % 16)
+  pixel = u16((Int(model) + (Int(nearby) >> (shift % 16)) * 4).clamp(0, 65535))
+  if small_round_trip(pixel, model, small_limit, 65535) is some(back) {
+    expect round_trip([pixel], [model], small_limit, 65535) == [back]
+  }
+}

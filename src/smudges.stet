@@ -10,10 +10,8 @@ import cpu/simd512
 import ./areas { Areas, area_side }
 import ./background { Background }
 import ./fog { cell_side }
-import ./model { Model }
 import ./raster { Side, Span }
 import ./rounding
-import ./stars { Star }
 import ./strips { context_rows }
 import ./tiles { Tile, tile_width }
 import ./window { Window }
@@ -48,7 +46,8 @@ fn Thresholds.move_to(edit self, top: Int, background: Background) {
 }
 
 // The scan less the model, or the nearest that fits. It's 0 off the plate.
-pub type Leftover = [[i16; tile_width]; area_side]
+pub type Leftover = [Row; area_side]
+pub type Row = [i16; tile_width]
 
 // `model_above` is the model's last row in the shelf before, after a tile's width of nothing.
 pub type Search {
@@ -78,7 +77,8 @@ pub fn Search.new(width: Side) -> Search {
 
 // Judges the shelf that starts at `top`, which comes after the last. An area is settled once the
 // shelves from two above it to two below it have been judged, apart from any above the plate.
-// `draw` draws the model's tile that starts at a column.
+// `draw` draws the model's tile that starts at a column, and `use` gets its leftover light,
+// with the lowest and the highest in each column.
 pub inline fn Search.add_shelf(
   edit self,
   top: Int,
@@ -86,6 +86,7 @@ pub inline fn Search.add_shelf(
   background: Background,
   edit found: Areas,
   draw: fn(Int, edit Tile),
+  use: fn(Int, Leftover, Row, Row),
 ) {
   @move_to(top, background)
   frame = scan.frame
@@ -111,6 +112,9 @@ pub inline fn Search.add_shelf(
       }
     }
 
+    (lowest, highest) = extremes(leftover)
+    use(left, leftover, lowest, highest)
+
     // While each pixel is within its threshold, no leftover or sum of two has saturated.
     (cell, left_cell) = (left / cell_side, max(left - 1, 0) / cell_side)
     pixel_limit = u16(min(@pixels.here[cell], 16383))
@@ -123,7 +127,7 @@ pub inline fn Search.add_shelf(
         32766,
       )
     )
-    loud = louder_than(pixel_limit, above, leftover)
+    loud = louder_than(pixel_limit, above, lowest, highest)
     if (loud | pairs_louder_than(pair_limit, above, leftover, edit carried)) == 0 and not was_loud {
       for y in 0..area_side / 2 {
         (upper, lower) = (leftover[2 * y], leftover[2 * y + 1])
@@ -151,39 +155,42 @@ fn Search.move_to(edit self, top: Int, background: Background) {
   @sixteens.thresholds.move_to(top, background)
 }
 
-inline fn subtract(bytes: [u8], model: [u16]) -> [i16; tile_width] {
+inline fn subtract(bytes: [u8], model: [u16]) -> Row {
   require model.size == tile_width
 
   pixels = window.load<tile_width>(bytes)
   var leftover = [i16(0); tile_width]
-  for x in 0..tile_width { leftover[x] = rounding.leftover(pixels[x], model[x]) }
+  for x in 0..tile_width { leftover[x] = rounding.subtract(pixels[x], model[x]) }
   leftover
 }
 
-inline fn clear_from(column: Int, edit row: [i16; tile_width]) {
+inline fn clear_from(column: Int, edit row: Row) {
   end = i16(column)
   for x in 0..tile_width {
     row[x] = if i16(x) < end { row[x] } else { 0 }
   }
 }
 
-// Has a bit for each column with a pixel beyond the limit.
-inline fn louder_than(limit: u16, above: [i16; tile_width], leftover: Leftover) -> u32 {
-  var low = above, high = above
-  for y in 0..area_side {
-    for x in 0..tile_width {
-      (low[x], high[x]) = (min(low[x], leftover[y][x]), max(high[x], leftover[y][x]))
-    }
+inline fn extremes(leftover: Leftover) -> (Row, Row) {
+  var lowest = leftover[0], highest = leftover[0]
+  for y in 1..area_side {
+    for x in 0..tile_width { lowest[x] = min(lowest[x], leftover[y][x]) }
+    for x in 0..tile_width { highest[x] = max(highest[x], leftover[y][x]) }
   }
 
-  masks.bitmask_x32(x => max(low[x].abs(), high[x].abs()) > limit)
+  (lowest, highest)
+}
+
+// Has a bit for each column with a pixel beyond the limit.
+inline fn louder_than(limit: u16, above: Row, lowest: Row, highest: Row) -> u32 {
+  masks.bitmask_x32(x => max(above[x].abs(), max(lowest[x].abs(), highest[x].abs())) > limit)
 }
 
 // The same for the windows of 2 pixels that end in each column. `carried` has the sums of each two
 // rows in the tile before, and is left with this one's.
 inline fn pairs_louder_than(
   limit: u16,
-  above: [i16; tile_width],
+  above: Row,
   leftover: Leftover,
   edit carried: Leftover,
 ) -> u32 {
@@ -391,28 +398,4 @@ fn protect_windows(loud: u32, left: Int, top: Int, side: Int, edit found: Areas)
     found.protect(columns, Span { start: top, end: top + side })
     rest = rest >> end << end
   }
-}
-
-// Reads `context_rows` past `rows` on each side.
-pub simd fn find(
-  rows: Span,
-  scan: Window,
-  model: Model,
-  stars: [Star],
-  background: Background,
-) -> Areas {
-  simd512.enable()
-  var found = Areas.all_coarse(scan.frame.width, rows), search = Search.new(scan.frame.width)
-  for top in max(rows.start - context_rows, 0)..rows.end + context_rows by area_side {
-    var sketch = model.sketch(min(top, scan.frame.height.round_down(area_side)), stars)
-    search.add_shelf(
-      top,
-      scan,
-      background,
-      edit found,
-      (left, edit tile) => model.draw_tile(edit sketch, left, edit tile),
-    )
-  }
-
-  found
 }
