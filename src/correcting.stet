@@ -29,13 +29,12 @@ pub type Corrector {
   previous: Shelf? = none,
   spare: Shelf? = none,
   encoder: Encoder = Encoder.new(),
-  pub coded: List<List<u8>> = [],
 }
 
 // `too_large` has a byte for each area, which isn't 0 if a code needs more than two bits.
 type Draft { top: Int, sketch: Sketch, shelf: Shelf, too_large: List<u8> }
 
-// The rows are whole strips. Each one's bytes are added to `coded` when it's finished.
+// The rows are whole strips.
 pub fn Corrector.new(rows: Span, header: Header) -> Corrector {
   Corrector {
     rows,
@@ -52,6 +51,7 @@ pub fn Corrector.judged(self) -> Span {
 }
 
 // It reads the shelf's rows, and `context_rows` above them. The stars run from top to bottom.
+// Returns a strip's bytes if this shelf settles its last.
 pub fn Corrector.add_shelf(
   edit self,
   top: Int,
@@ -59,7 +59,7 @@ pub fn Corrector.add_shelf(
   model: Model,
   stars: [Star],
   background: Background,
-) {
+) -> List<u8>? {
   width = scan.frame.width
   var draft = Draft {
     top,
@@ -70,17 +70,17 @@ pub fn Corrector.add_shelf(
 
   draft.round_coarsely(scan, model, background, @limits.coarse, edit @search, edit @assigned)
   if @rows.has(top) { @unsettled.push_back(draft) } else { @spare = take draft.shelf }
-  if @rows.has(top - context_rows) { @settle(scan, model) }
+  if @rows.has(top - context_rows) { @settle(scan, model) } else { none }
 }
 
-fn Corrector.settle(edit self, scan: Window, model: Model) {
+fn Corrector.settle(edit self, scan: Window, model: Model) -> List<u8>? {
   var draft = @unsettled.pop_front() else panic("each shelf was drafted two before")
   draft.shelf.are_fine.copy_from(@assigned.shelves[(draft.top - @rows.start) / area_side])
   draft.round_the_rest(scan, model, @limits)
   @encoder.add(draft.shelf, @previous)
   end = draft.top + area_side
-  if end % @strip_rows == 0 or end >= @rows.end { @coded.push(@encoder.finish()) }
   @spare = replace(edit @previous, take draft.shelf)
+  if end % @strip_rows == 0 or end >= @rows.end { @encoder.finish() } else { none }
 }
 
 simd fn Draft.round_coarsely(

@@ -7,11 +7,14 @@ fn list_in_strips(sky: Sky, strip_rows: Size) -> List<Star> {
   background = background_of(scan)
   fitter = Fitter.of(Shape.round(3.5))
   found = scan.rows.pieces(strip_rows).flat_map(strip => {
-    rows = strip.widened(margin(fitter)).inside(scan.rows)
+    searched = strip.widened(margin(fitter))
+    rows = searched.widened(margin(fitter)).inside(scan.rows)
     window = skies.window_of(scan, rows)
     polarity = if sky.is_negative { Polarity.negative } else { :positive }
     exposure = Exposure { scan: window, fog: background.fog, polarity }
-    stars_in(strip, exposure, background, fitter)
+    var lister = Lister.new(sky.width, fitter)
+    lister.search(searched, exposure, background, fitter)
+    lister.stars_in(strip, fitter)
   })
 
   found.sorted_by(star => (star.x, star.y))
@@ -86,5 +89,6 @@ test "dropping repeats matches a plain version" (places: List<(u8, u8)>) {
     }
   }
 
-  expect without_repeats(fits.reversed(), 9) == expected
+  var reversed = fits.reversed()
+  expect without_repeats(edit reversed, 9) == expected
 }

@@ -54,6 +54,13 @@ fn run(command: Command) {
 fn pack(scan: Path, plate: Path?, options: packing.Options) {
   if plate is some(target) and io.is_same_file(scan, target) { fail OutputIsInput {} }
   opened = ScanFile.open(scan)
+  if plate is some(path) and is_plain_file(path) {
+    return file_changes.save_by_writer(
+      path,
+      writer => packing.pack_to_file(opened, options, edit writer),
+    )
+  }
+
   io.save_or_print(plate, add => packing.pack(opened, options, add))
 }
 

@@ -1,15 +1,16 @@
-// Packs a scan, with one strip in memory for each core.
+// Packs a scan, with a few dozen of its rows in memory for each core.
 import cli
 import cores
+import file_changes { Writer }
 import ./areas { area_side }
 import ./background { Background, usual_widest_patch }
 import ./correcting { Corrector }
 import ./exposure { Exposure }
 import ./fitting { Fitter }
-import ./listing
+import ./listing { Lister }
 import ./model { Model }
 import ./plate { Header }
-import ./raster { Side }
+import ./raster { Side, Span }
 import ./rounding { Limits }
 import ./scan_file { ScanFile }
 import ./sections { SectionWriter }
@@ -38,63 +39,114 @@ fn Options.limits(self, grain: F32) -> Limits {
   Limits { coarse, fine: @fine else (min(coarse, usual_coarse) / 6) }
 }
 
+// Gives `add` the plate, after each batch of parts.
 pub fn pack<E>(scan: ScanFile, options: Options, add: fn([u8]) fails E) {
-  survey = Survey.of(scan, options.polarity, options.widest_patch)
-  header = Header {
-    limits: options.limits(survey.background.typical_grain()),
-    polarity: survey.polarity,
-    strip_rows: options.strip_rows,
-    shape: survey.shape,
-    fog: survey.background.fog,
-  }
-
-  var writer = SectionWriter {}
-  add(sections.signature)
-  writer.write(header.encode(), add)
-
-  fitter = Fitter.of(header.shape)
-  layout = header.strips()
-  var known = List<Star>()
-  for batch in layout.batches(cores.count()) {
-    var drafts =
-      cores.map(batch, index => Draft.start(index, scan, header, survey.background, fitter))
-    layout.forget_passed(batch[0], edit known)
-    for draft in drafts { known.extend(draft.listed.sorted_by(star => star.y)) }
-
-    // The model is drawn from the very stars that are written, as restoring will draw it.
-    model = Model { fog: header.fog, stamps: fitter.stamps, polarity: header.polarity }
-    drafts.parallel_each((_, edit draft) => {
-      var corrector = Corrector.new(layout.rows(draft.index), header)
-      judged = corrector.judged()
-      for top in judged.start..judged.end by area_side {
-        corrector.add_shelf(top, draft.window, model, known, survey.background)
-      }
-
-      draft.coded = corrector.coded.pop() else panic("the strip is finished")
-    })
-
-    for draft in drafts {
-      writer.write(plate.encode_stars(draft.listed, layout.star_rows(draft.index)), add)
-      writer.write(draft.coded, add)
+  plan = Plan.of(scan, options)
+  var writer = plan.start(add)
+  for batch in plan.parts.chunks(cores.count()) {
+    for part in cores.map(batch, strips => plan.pack_part(scan, strips)) {
+      for contents in part { writer.write(contents, add) }
     }
   }
 }
 
-type Draft { index: Size, window: Window, listed: List<Star>, coded: List<u8> = [] }
+// A file can be written from any core, so here no core waits for the others.
+pub fn pack_to_file(scan: ScanFile, options: Options, edit file: Writer) {
+  plan = Plan.of(scan, options)
+  writer = plan.start(bytes => file.add(bytes))
+  (_, filled) = cores.fold(
+    plan.parts,
+    :in_order,
+    (writer, file.take()),
+    strips => plan.pack_part(scan, strips),
+    (edit output, take part) => {
+      edit out = output.1
+      for contents in part { output.0.write(contents, bytes => out.add(bytes)) }
+    },
+  )
+  file = filled
+}
 
-// Reads a strip with its margins, and lists its stars.
-fn Draft.start(
-  index: Size,
-  scan: ScanFile,
-  header: Header,
-  measured: Background,
-  fitter: Fitter,
-) -> Draft {
-  star_rows = header.strips().star_rows(index)
-  searched = star_rows.widened(listing.margin(fitter))
-  judged = header.strips().rows(index).widened(context_rows)
-  window = scan.window(searched.inside(scan.frame.rows()))
-  exposure = Exposure { scan: window, fog: header.fog, polarity: header.polarity }
-  listed = listing.stars_in(star_rows, exposure, measured, fitter)
-  Draft { index, window: scan.window(judged.inside(scan.frame.rows())), listed }
+// A part is the indexes of some strips that one core packs in a row.
+type Plan { header: Header, background: Background, fitter: Fitter, parts: List<Span> }
+
+fn Plan.of(scan: ScanFile, options: Options) -> Plan {
+  Survey { background, polarity, shape } =
+    take Survey.of(scan, options.polarity, options.widest_patch)
+  grain = background.typical_grain()
+  header = Header {
+    limits: options.limits(grain),
+    polarity,
+    strip_rows: options.strip_rows,
+    shape,
+    fog: background.fog,
+  }
+
+  // A part starts by going over some 90 rows of the one before, so it should be long. But its bytes
+  // wait in memory until it's finished, and there are many more of those if grain is kept.
+  rows = if F32(header.limits.coarse) < grain { 256 } else { 768 }
+  strips = max(rows, (1 << 20) / scan.frame.width).ceil_div(header.strip_rows)
+  Plan {
+    header,
+    background,
+    fitter: Fitter.of(shape),
+    parts: header.strips().parts(strips, cores.count()),
+  }
+}
+
+fn Plan.start<E>(self, add: fn([u8]) fails E) -> SectionWriter {
+  var writer = SectionWriter {}
+  add(sections.signature)
+  writer.write(@header.encode(), add)
+  writer
+}
+
+// Returns the contents of the strips' sections. The scan passes through a window, with the search
+// for stars at its bottom, and the corrections as far above that as a star can make a difference.
+fn Plan.pack_part(self, scan: ScanFile, strips: Span) -> List<List<u8>> {
+  layout = @header.strips()
+  rows = Span { start: layout.rows(strips.start).start, end: layout.rows(strips.end - 1).end }
+  var corrector = Corrector.new(rows, @header), lister = Lister.new(scan.frame.width, @fitter)
+  judged = corrector.judged()
+  margin = listing.margin(@fitter)
+  lead = (@header.shape.radius + margin).round_up(area_side)
+  per_read = scan.rows_per_read(area_side)
+  var window = Window.new(
+    scan.frame,
+    max(judged.start - lead - margin, 0),
+    context_rows + lead + margin + per_read,
+  )
+
+  // The model is drawn from the very stars that are written, as restoring will draw it.
+  model = Model { fog: @header.fog, stamps: @fitter.stamps, polarity: @header.polarity }
+  var known = List<Star>(), contents = List<List<u8>>()
+  for top in judged.start - 2 * lead..judged.end by area_side {
+    searched = Span { start: top + lead, end: top + lead + area_side }
+    if window.rows.end < searched.end + margin {
+      scan.read_to(searched.start + margin + per_read, edit window)
+    }
+
+    lister.search(
+      searched,
+      Exposure { scan: window, fog: @header.fog, polarity: @header.polarity },
+      @background,
+      @fitter,
+    )
+    settled = Span { start: searched.start - margin, end: searched.end - margin }
+    var listed = lister.stars_in(settled, @fitter)
+    listed.sort_by_int(star => star.y)
+    known.extend(listed)
+    if top < judged.start { continue }
+
+    if corrector.add_shelf(top, window, model, known, @background) is some(coded) {
+      index = strips.start + contents.size / 2
+      var own = known.filter(star => layout.star_rows(index).has(star.row()))
+      listing.sort_across(edit own)
+      contents.push(plate.encode_stars(own, layout.star_rows(index)))
+      contents.push(coded)
+      layout.forget_passed(index + 1, edit known)
+    }
+  }
+
+  contents
 }

@@ -49,6 +49,7 @@ pub fn PeakFinder.find(
   background: Background,
   rows: Span,
 ) -> List<Peak> {
+  if rows.size() == 0 { return [] }
   var found = List<Peak>(), boxes = Boxes {}
   for top in rows.start.round_down(area_side)..rows.end by area_side {
     wanted = Span { start: top, end: top + area_side }.inside(rows)

@@ -13,10 +13,17 @@ pub data Strips { height: Side, strip_rows: StripRows, star_radius: Radius }
 
 pub fn Strips.count(self) -> Size { @height.ceil_div(@strip_rows) }
 
-// The strips' indexes, in groups that are worked on side by side.
-pub fn Strips.batches(self, size: Size) -> List<List<Size>> {
-  Span { start: 0, end: @count() }.pieces(size)
-    .map(batch => List.filled_by(batch.size(), at => Size(batch.start + at)))
+// Cuts the strips' indexes into parts of at most this many, for some cores to take in turn. The
+// last parts are shorter, so that the cores finish together.
+pub fn Strips.parts(self, longest: Size, cores: Size) -> List<Span> {
+  var parts = List<Span>(), start = 0
+  while start < @count() {
+    end = start + (@count() - start).ceil_div(cores).clamp(1, longest)
+    parts.push(Span { start, end })
+    start = end
+  }
+
+  parts
 }
 
 fn Strips.all_rows(self) -> Span { Span { start: 0, end: @height } }

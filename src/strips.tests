@@ -20,3 +20,11 @@ test "a star is known to every strip that it reaches, and is listed by just one"
 
   expect listings == 1
 }
+
+test "parts take each strip once, in order" (height: u8, longest: u8, cores: u8) {
+  strips = Strips { height: 8 * Int(height) + 1, strip_rows: 8, star_radius: 4 }
+  parts = strips.parts(Int(longest) + 1, Int(cores) + 1)
+  expect parts.all(part => 0 < part.size() <= Int(longest) + 1)
+  expect parts.flat_map(part => List.filled_by(part.size(), at => part.start + at))
+    == List.filled_by(strips.count(), index => index)
+}
