@@ -1,11 +1,12 @@
 import random
+import ./bands { draw_fog }
 import ./fog { cell_side }
 import ./skies { Blot, Sky, Spot, background_of }
 
 fn worst_fog_error(sky: Sky, widest_patch: Side = usual_widest_patch, rim: Int = 0) -> F64 {
   scan = sky.scan()
   var worst = 0.0
-  for at, level in background_of(scan, widest_patch).fog.draw(scan.rows).pixels {
+  for at, level in draw_fog(background_of(scan, widest_patch).fog, scan.rows).pixels {
     (x, y) = (at % sky.width, at / sky.width)
     if rim <= x < sky.width - rim and rim <= y < sky.height - rim {
       worst = max(worst, (F64(level) - sky.fog_at(x, y)).abs())

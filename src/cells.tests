@@ -1,5 +1,6 @@
 import random
-import ./raster { Band, Frame }
+import ./bands { Band }
+import ./raster { Frame }
 import ./robust { median, nth }
 import ./skies { Sky, Spot, cells_of }
 

@@ -1,4 +1,5 @@
 import random
+import ./bands { draw_fog }
 import ./skies { Blot, Sky, background_of, window_of }
 
 test "a cutout knows nothing of saturated pixels, or of those off the plate" {
@@ -21,7 +22,7 @@ test "a cutout matches the plain difference of the scan and the fog" (
   (width, height) = (rng.between(1, 200), rng.between(1, 140))
   scan = Sky { width, height, white: 9999, tilt: 60.0, grain: 3000.0, seed }.scan()
   (window, background) = (window_of(scan), background_of(scan))
-  fog = background.fog.draw(scan.rows)
+  fog = draw_fog(background.fog, scan.rows)
   exposure = Exposure { scan: window, fog: background.fog, polarity }
   for _ in 0..8 {
     (x, y, radius) = (rng.below(width), rng.below(height), rng.below(53) >> rng.below(4))

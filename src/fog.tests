@@ -1,8 +1,9 @@
 import random
+import ./bands { draw_fog }
 
 test "a single cell is flat" (width: u8, height: u8) {
   frame = Frame { width: width % 127 + 1, height: height % 127 + 1, white: 255 }
-  expect Fog { frame, levels: [[40 * 16]] }.draw(frame.rows()).pixels.all(pixel => pixel == 40)
+  expect draw_fog(Fog { frame, levels: [[40 * 16]] }, frame.rows()).pixels.all(pixel => pixel == 40)
 }
 
 test "a slope is drawn exactly, out to every edge" {
@@ -14,7 +15,7 @@ test "a slope is drawn exactly, out to every edge" {
     )
   })
 
-  expect Fog { frame, levels }.draw(frame.rows()).pixels == List.filled_by(
+  expect draw_fog(Fog { frame, levels }, frame.rows()).pixels == List.filled_by(
     frame.width * frame.height,
     at => u16(2 * (at % frame.width) + 4 * (at / frame.width)),
   )
@@ -22,7 +23,7 @@ test "a slope is drawn exactly, out to every edge" {
 
 test "a slope stops at black and at white" {
   frame = Frame { width: 191, height: 1, white: 255 }
-  pixels = Fog { frame, levels: [[0, 255 * 16]] }.draw(frame.rows()).pixels
+  pixels = draw_fog(Fog { frame, levels: [[0, 255 * 16]] }, frame.rows()).pixels
   expect pixels[0] == 0 and pixels[190] == 255 and pixels.is_sorted()
 }
 
@@ -38,7 +39,7 @@ test "a bound is never crossed by the fog in its rows" (seed: Int, is_lower: Boo
   rows = Span { start: top, end: top + rng.between(1, 32) }.inside(frame.rows())
   var bound = List.filled(frame.width + 2 * cell_side, u16(0))
   fog.draw_bound(rows, is_lower, edit bound)
-  for at, gray in fog.draw(rows).pixels {
+  for at, gray in draw_fog(fog, rows).pixels {
     drawn = bound[cell_side / 2 + at % frame.width]
     expect if is_lower { drawn <= gray } else { drawn >= gray }
   }

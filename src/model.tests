@@ -1,6 +1,7 @@
 import random
+import ./bands { Band, draw_fog, draw_star }
 import ./fog { Level, cell_count, max_level }
-import ./raster { Band, Frame, Span, White }
+import ./raster { Frame, Span, White }
 import ./stars { Shape }
 
 // The rows start at the top of a shelf.
@@ -42,8 +43,8 @@ test "tiles match the plain drawing of any fog and any stars" (
     brightness: rng.between(1, (2 << rng.below(32)) - 1),
   })
 
-  var expected = fog.draw(frame.rows())
-  for star in listed { stamps.draw(star, polarity, edit expected) }
+  var expected = draw_fog(fog, frame.rows())
+  for star in listed { draw_star(stamps, star, polarity, edit expected) }
   expect Model { fog, stamps, polarity }.draw(frame.rows(), listed.sorted_by(star => star.y))
     == expected
 }
@@ -53,7 +54,7 @@ test "a star may be wider than several tiles" {
   fog = Fog { frame, levels: [[900, 1000]] }
   stamps = Stamps.of(Shape.round(15.0))
   star = Star { x: 1001, y: 77, brightness: 60000 }
-  var expected = fog.draw(frame.rows())
-  stamps.draw(star, :positive, edit expected)
+  var expected = draw_fog(fog, frame.rows())
+  draw_star(stamps, star, :positive, edit expected)
   expect Model { fog, stamps, polarity: :positive }.draw(frame.rows(), [star]) == expected
 }

@@ -1,8 +1,8 @@
 import io
 import random
 import system { FakeDisk }
-import ./pgm
-import ./raster { Band, Frame, White }
+import ./bands { Band }
+import ./raster { Frame, White }
 import ./restoring { PlateReader }
 import ./skies { Blot, Sky, Spot, grid_of }
 
@@ -18,9 +18,7 @@ fn round_trip(scan: Band, options: Options = Options {}) -> Restored {
   var reader = PlateReader.new(io.reader("plate"))
   var restored = Restored { limits: reader.header.limits, pixels: [], is_fine: [], listed: [] }
   _ = reader.each_piece((piece, pixels) => {
-    var band = Band.blank(scan.frame, piece.rows)
-    pgm.decode(pixels, scan.frame.white, edit band.pixels)
-    restored.pixels.extend(band.pixels)
+    restored.pixels.extend(Band.of_bytes(scan.frame, piece.rows, pixels).pixels)
     for y in piece.rows.start..piece.rows.end {
       for x in 0..scan.frame.width { restored.is_fine.push(piece.areas.is_fine(x, y)) }
     }

@@ -1,5 +1,5 @@
 import random
-import ./raster { Band }
+import ./bands { Band, draw_fog }
 import ./skies { Sky, Spot, background_of, window_of }
 import ./stars { Polarity }
 
@@ -23,7 +23,7 @@ fn plain_peaks(
   radius: Size,
   deviations: F32,
 ) -> List<Peak> {
-  fog = background.fog.draw(scan.rows)
+  fog = draw_fog(background.fog, scan.rows)
   (width, height) = (scan.frame.width, scan.frame.height)
   sums = List.filled_by(height + 2, y => {
     List.filled_by(width + 2, x => polarity.sign * plain_sum(scan, fog, x - 1, y - 1, radius))

@@ -76,20 +76,6 @@ pub simd fn widen(white: White, edit bytes: [u8]) {
   if brightest > white { fail BadScan.too_bright }
 }
 
-pub simd fn decode(bytes: [u8], white: White, edit pixels: [u16]) {
-  require bytes.size == pixels.size * pixel_size(white)
-
-  if pixel_size(white) == 1 {
-    for at in 0..pixels.size { pixels[at] = bytes[at] }
-  } else {
-    for at in 0..pixels.size { pixels[at] = bytes.load_be16(2 * at) }
-  }
-
-  var brightest = u16(0)
-  for pixel in pixels { brightest = max(brightest, pixel) }
-  if brightest > white { fail BadScan.too_bright }
-}
-
 // Writes the pixels at the start of `bytes`.
 pub inline fn encode(pixels: [u16], white: White, edit bytes: [u8]) {
   require bytes.size >= pixels.size * pixel_size(white)

@@ -1,6 +1,3 @@
-import ./raster { Band }
-import ./skies
-
 fn header(width: Side, height: Side, white: White, size: Size) -> Header {
   Header { frame: Frame { width, height, white }, size }
 }
@@ -35,17 +32,24 @@ test "a header reads back" (frame: Frame) {
   expect parse_header(text) == Header { frame, size: text.size }
 }
 
-test "pixels read back" (levels: List<u16>, white: White) {
-  pixels = levels.map(level => min(level, white)) + [white]
-  frame = Frame { width: pixels.size, height: 1, white }
-  var decoded = List.filled(pixels.size, u16(0))
-  decode(skies.bytes_of(Band { frame, rows: frame.rows(), pixels }), white, edit decoded)
-  expect decoded == pixels
+// Reads pixels as a window does, from the end of the room that they'll fill.
+fn widened(bytes: [u8], white: White) -> List<u16> {
+  var room = List.filled(if white < 256 { bytes.size } else { 0 }, u8(0))
+  room.extend(bytes)
+  widen(white, edit room)
+  List.filled_by(room.size / 2, at => room.load_be16(2 * at))
+}
+
+test "pixels read back" (levels: List<u16>, white: White, repeats: u8) {
+  palette = levels.map(level => min(level, white)) + [white]
+  pixels = List.filled_by(palette.size + 5 * Int(repeats), at => palette[at % palette.size])
+  var bytes = List.filled(pixels.size * pixel_size(white), u8(0))
+  encode(pixels, white, edit bytes)
+  expect widened(bytes, white) == pixels
 }
 
 test "the high byte comes first, and no pixel may be above white" {
-  var pixels = [u16(0)]
-  decode([1, 2], 258, edit pixels)
-  expect pixels == [258]
-  expect decode([1, 3], 258, edit pixels) fails :too_bright
+  expect widened([1, 2], 258) == [258]
+  expect widened([1, 3], 258) fails :too_bright
+  expect widened([9, 10], 9) fails :too_bright
 }

@@ -1,4 +1,4 @@
-// A scan's size, and the bands of rows that stand in for it in memory.
+// A scan's size, and spans of its rows and columns.
 
 // PGM's own tools keep a side in a 32-bit int.
 pub const max_side = (1 << 31) - 1
@@ -43,15 +43,3 @@ pub fn Span.pieces(self, size: Size) -> List<Span> {
 
 pub fn Frame.rows(self) -> Span { Span { start: 0, end: @height } }
 pub fn Frame.columns(self) -> Span { Span { start: 0, end: @width } }
-
-// Some whole rows of a picture. They keep the numbers that they have in the picture.
-pub data Band { frame: Frame, rows: Span, pixels: List<u16> }
-
-pub fn Band.blank(frame: Frame, rows: Span) -> Band {
-  Band { frame, rows, pixels: List.filled(rows.size() * frame.width, u16(0)) }
-}
-
-pub fn Band.row(self, y: Int) -> edit [u16] {
-  start = (y - @rows.start) * @frame.width
-  @pixels[start..start + @frame.width]
-}

@@ -1,7 +1,7 @@
 // What the commands say about a packed plate.
 import ./pgm
 import ./pipeline { Piece }
-import ./raster { Band, Frame, Side }
+import ./raster { Frame, Side }
 import ./restoring { PlateReader }
 import ./rounding { Limits }
 import ./areas { area_side }
@@ -57,26 +57,27 @@ pub data Comparison { limits: Limits, coarse_error: u16 = 0, fine_error: u16 = 0
 pub fn compare(scan: ScanFile, take reader: PlateReader) -> Comparison {
   if scan.frame != reader.header.frame() { fail OtherFrame {} }
   var found = Comparison { limits: reader.header.limits }
+  (width, pixel_size) = (scan.frame.width, pgm.pixel_size(scan.frame.white))
   _ = reader.each_piece((piece, pixels) => {
-    original = scan.band(piece.rows)
-    var restored = Band.blank(scan.frame, piece.rows)
-    pgm.decode(pixels, scan.frame.white, edit restored.pixels)
-    each_run(piece, scan.frame.width, (y, run) => {
-      (start, end) = (run.columns.start, run.columns.end)
+    original = scan.window(piece.rows)
+    each_run(piece, width, (y, run) => {
+      first = (y - piece.rows.start) * width + run.columns.start
+      restored = pixels[first * pixel_size..][..run.columns.size() * pixel_size]
       edit worst = if run.is_fine { found.fine_error } else { found.coarse_error }
-      worst = max(worst, largest_error(original.row(y)[start..end], restored.row(y)[start..end]))
+      worst = max(worst, largest_error(original.from(run.columns.start, y), restored, pixel_size))
     })
   })
 
   found
 }
 
-simd fn largest_error(original: [u16], restored: [u16]) -> u16 {
-  require restored.size == original.size
-
+// The original has two bytes to a pixel, as any window does.
+simd fn largest_error(original: [u8], restored: [u8], pixel_size: Size) -> u16 {
   var largest = u16(0)
-  for x in 0..original.size {
-    largest = max(largest, max(original[x], restored[x]) - min(original[x], restored[x]))
+  for x in 0..restored.size / pixel_size {
+    before = original.load_be16(2 * x)
+    after = if pixel_size == 1 { u16(restored[x]) } else { restored.load_be16(2 * x) }
+    largest = max(largest, max(before, after) - min(before, after))
   }
 
   largest

@@ -1,7 +1,7 @@
-// A scan on disk, which is read a band at a time.
+// A scan on disk, which is read a few rows at a time.
 import io
 import ./pgm { BadScan }
-import ./raster { Band, Frame, Span }
+import ./raster { Frame, Span }
 import ./window { Window }
 
 pub type ScanFile { file: io.File, pub readonly frame: Frame, header_size: Size }
@@ -27,27 +27,6 @@ fn read_header(file: io.File) -> pgm.Header {
       continue
     }
   }
-}
-
-// Small enough that a chunk is still in the processor's cache when it's decoded.
-const chunk_pixels = 1 << 16
-
-pub fn ScanFile.band(self, rows: Span) -> Band {
-  var band = Band.blank(@frame, rows)
-  pixel_size = pgm.pixel_size(@frame.white)
-  first_byte = @header_size + rows.start * pgm.row_size(@frame)
-  var buffer = List.filled(min(band.pixels.size, chunk_pixels) * pixel_size, u8(0))
-  for start in 0..band.pixels.size by chunk_pixels {
-    end = min(start + chunk_pixels, band.pixels.size)
-    edit bytes = buffer[..(end - start) * pixel_size]
-    if @file.read_at(first_byte + start * pixel_size, edit bytes) < bytes.size {
-      fail BadScan.cut_short
-    }
-
-    pgm.decode(bytes, @frame.white, edit band.pixels[start..end])
-  }
-
-  band
 }
 
 // Slides a window down until it has the rows above `end`.

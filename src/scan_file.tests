@@ -1,4 +1,5 @@
 import system { FakeDisk }
+import ./bands { Band }
 import ./skies
 
 with Fs, Disk, FileInfo, FileControl = FakeDisk.new()
@@ -8,16 +9,18 @@ fn open_with(contents: [u8]) -> ScanFile {
   ScanFile.open("scan.pgm")
 }
 
-test "any band can be read, after a header of any length" {
+test "any rows can be read, after a header of any length" {
   comment = "x".repeat(each(0, 245, 5000))
   scan = open_with("P5 #{comment}\n2 3 255\nabcdef")
-  expect scan.band(Span { start: 1, end: 3 }).row(2) == [101, 102]
+  window = scan.window(Span { start: 1, end: 3 })
+  expect window.pixel(0, 2) == 101 and window.pixel(1, 2) == 102
 }
 
-test "a band may be longer than a chunk" {
+test "a window may hold a whole scan" {
   frame = Frame { width: 300, height: 250, white: 65535 }
   band = Band { frame, rows: frame.rows(), pixels: List.filled_by(75000, at => u16(at % 65521)) }
-  expect open_with(skies.pgm_of(band)).band(frame.rows()) == band
+  window = open_with(skies.pgm_of(band)).window(frame.rows())
+  expect Band.of_bytes(frame, frame.rows(), window.from(0, 0)) == band
 }
 
 test "a scan has to be just as long as its header says" {

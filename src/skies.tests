@@ -1,10 +1,11 @@
 // Made-up photographs for the tests, whose fog, stars and smudges are known exactly.
 import random
+import ./bands { Band }
 import ./background { Background }
 import ./cells { Cell, Tally }
 import ./fog
 import ./pgm
-import ./raster { Band, Frame, Side, Span, White }
+import ./raster { Frame, Side, Span, White }
 import ./window { Window }
 
 // A Gaussian spot. `width` is across it at half its height, and it's `stretch` times as tall.

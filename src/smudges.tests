@@ -1,5 +1,5 @@
 import random
-import ./raster { Band }
+import ./bands { Band, draw_fog }
 import ./skies { Blot, Sky, background_of, window_of }
 
 // Searches a strip, with only the rows that it's meant to need.
@@ -74,7 +74,7 @@ test "errors too large for 16 bits are found as the plain search finds them" (se
   (width, height) = (rng.between(1, 140), rng.between(1, 140))
   scan = Sky { width, height, fog: 32000.0, grain: (15.0 * rng.float()).exp2(), seed }.scan()
   background = background_of(scan)
-  var spoiled = copy scan, model = background.fog.draw(scan.rows)
+  var spoiled = copy scan, model = draw_fog(background.fog, scan.rows)
   for _ in 0..6 {
     (left, top) = (32 * rng.below(5) - rng.below(2), 8 * rng.below(18) - rng.below(2))
     for _ in 0..3 {
@@ -103,5 +103,5 @@ fn expect_plain_areas(scan: Band, model: Band, background: Background, strip_row
 test "grain alone is coarse, even if it clumps" {
   scan = Sky { clump: each(1, 2) }.scan()
   background = background_of(scan)
-  expect find_in(scan.rows, scan, background.fog.draw(scan.rows), background).fine_count() == 0
+  expect find_in(scan.rows, scan, draw_fog(background.fog, scan.rows), background).fine_count() == 0
 }

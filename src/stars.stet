@@ -1,7 +1,6 @@
 // Stars, and the shape that they share. They're drawn with integers alone, so that packing and
 // restoring draw the same.
 import ./areas { area_side }
-import ./raster { Band, Span }
 import ./tiles { Tile, tile_width }
 
 // Whether stars are brighter than the sky, as on a print, or darker, as on the glass itself.
@@ -121,24 +120,6 @@ fn lagrange_weight(tap: Int, position: Int) -> Int {
   }
 
   numerator / denominator
-}
-
-// Adds the part of a star that falls inside the band.
-pub simd fn Stamps.draw(self, star: Star, polarity: Polarity, edit band: Band) {
-  rows = Span.around(star.row(), @radius).inside(band.rows)
-  reach = Span.around(star.column(), @radius)
-  columns = reach.inside(band.frame.columns())
-  white = Int(band.frame.white)
-  sign = Int(polarity.sign)
-  for y in rows.start..rows.end {
-    samples = @row(phase_at(star.x, star.y), y - star.row())[columns.start
-      - reach.start..][..columns.size()]
-    edit pixels = band.row(y)[columns.start..][..samples.size]
-    for x, sample in samples {
-      light = (star.brightness * sample + shape_peak / 2) / shape_peak
-      pixels[x] = u16((pixels[x] + sign * light).clamp(0, white))
-    }
-  }
 }
 
 // The part of a star that falls on a shelf. Its first sample goes at `left`, in row `first_row`.
