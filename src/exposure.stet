@@ -2,7 +2,6 @@
 // positive on a star whichever the polarity. It's worked out only where it's asked for.
 import masks
 import cpu/simd512
-import ./areas { area_side }
 import ./fog { Fog, cell_side, gray_on, segment_at, step_at }
 import ./raster { Span }
 import ./stars { Polarity }
@@ -43,12 +42,11 @@ pub inline fn Exposure.each_row(self, left: Int, rows: Span, visit: fn(Int, [Lig
 
   is_off = masks.bitmask_x16(x => signs[x] == 0)
   saturated = i32(@polarity.saturated(frame.white))
-  for top in on_plate.start.round_down(area_side)..on_plate.end by area_side {
-    near_ramps = @fog.ramps(near, top)
-    far_ramps = if far == near { near_ramps } else { @fog.ramps(far, top) }
-    for y in max(top, on_plate.start)..min(top + area_side, on_plate.end) {
-      pixels = window.load<lanes>(@scan.from(left, y))
-      row = y % area_side
+  var top = on_plate.start
+  while top < on_plate.end {
+    bottom = min(min(top + lanes, top + cell_side - step_at(top)), on_plate.end)
+    (near_ramps, far_ramps) = (@fog.ramps<lanes>(near, top), @fog.ramps<lanes>(far, top))
+    @scan.each_row<lanes>(left, Span { start: top, end: bottom }, (row, pixels) => {
       (near_start, near_slope) = (near_ramps.starts[row], near_ramps.slopes[row])
       (far_start, far_slope) = (far_ramps.starts[row], far_ramps.slopes[row])
       var light: [Light; lanes] = [0; lanes]
@@ -58,8 +56,10 @@ pub inline fn Exposure.each_row(self, left: Int, rows: Span, visit: fn(Int, [Lig
         light[x] = signs[x] * (i32(pixels[x]) - gray_on(start, slope, steps[x], frame.white))
       }
 
-      visit(y, light, is_off | masks.bitmask_x16(x => i32(pixels[x]) == saturated))
-    }
+      visit(top + row, light, is_off | masks.bitmask_x16(x => i32(pixels[x]) == saturated))
+    })
+
+    top = bottom
   }
 
   for y in max(on_plate.end, rows.start)..rows.end { visit(y, [0; lanes], 0xffff) }

@@ -1,6 +1,6 @@
 // Fits the typical star to a peak by least squares, and decides whether it really is one.
 import math
-import parallel
+import cpu/simd512
 import ./background { Grain }
 import ./exposure { Cutout, Exposure }
 import ./peaks { Peak }
@@ -20,126 +20,169 @@ const max_moves = 12
 // fitting one takes a single dot product. A star needs the first four, and none of the others.
 type Term = floor | star | right | down | wider | taller | slanted
 
-// `lengths` are from before the vectors were scaled down to 1.
-type Basis { vectors: List<List<F32>>, lengths: List<F32> }
+// The vectors follow one another. Each is padded to whole cache lines, and its last item is its
+// length from before it was scaled down to 1.
+type Basis { items: [F32], size: Size }
 
-fn Basis.new(stamps: Stamps, phase: Int, unknown: [Int]) -> Basis {
+const line_items = 16
+
+fn stride_for(size: Size) -> Size { (size + 1).round_up(line_items) }
+fn basis_items(size: Size) -> Size { Term.all.size * stride_for(size) }
+
+inline fn Basis.vector(self, term: Term) -> [F32] {
+  @items[Int(term) * stride_for(@size)..][..@size]
+}
+
+inline fn Basis.length(self, term: Term) -> F32 { @items[(Int(term) + 1) * stride_for(@size) - 1] }
+
+inline fn Basis.prefetch(self, first: Term, last: Term) {
+  stride = stride_for(@size)
+  for at in Int(first) * stride..(Int(last) + 1) * stride by line_items { @items.prefetch(at) }
+}
+
+simd fn build_basis(stamps: Stamps, phase: Int, unknown: [Int], edit items: [F32]) {
+  simd512.enable()
   core = stamps.radius / 2
   side = 2 * core + 1
-  var basis = Basis { vectors: [], lengths: [] }
-  for term in Term.all {
-    var vector = List<F32>()
-    vector.reserve(side * side)
-    for y in -core..=core {
-      for x in -core..=core { vector.push(term_at(term, stamps, phase, x, y)) }
+  (size, stride) = (side * side, stride_for(side * side))
+  for y in -core..=core {
+    (above, row, below) = (stamps.row(phase, y - 1), stamps.row(phase, y), stamps.row(phase, y + 1))
+    for x in -core..=core {
+      (at, column) = ((y + core) * side + x + core, stamps.radius + x)
+      star = share(row[column])
+      items[Int(Term.floor) * stride + at] = 1.0
+      items[Int(Term.star) * stride + at] = star
+      items[Int(Term.right) * stride + at] = (share(row[column - 1]) - share(row[column + 1])) / 2.0
+      items[Int(Term.down) * stride + at] = (share(above[column]) - share(below[column])) / 2.0
+      items[Int(Term.wider) * stride + at] = star * F32(x * x)
+      items[Int(Term.taller) * stride + at] = star * F32(y * y)
+      items[Int(Term.slanted) * stride + at] = star * F32(x * y)
     }
-
-    for at in unknown { vector[at] = 0.0 }
-    for earlier in basis.vectors { subtract(earlier, math.dot(earlier, vector), edit vector) }
-    length = math.dot(vector, vector).sqrt()
-    for edit value in vector { value /= length }
-    basis.vectors.push(vector)
-    basis.lengths.push(length)
   }
 
-  basis
-}
-
-inline fn term_at(term: Term, stamps: Stamps, phase: Int, x: Int, y: Int) -> F32 {
-  match term {
-    :floor => 1.0
-    :star => sample(stamps, phase, x, y)
-    :right => (sample(stamps, phase, x - 1, y) - sample(stamps, phase, x + 1, y)) / 2.0
-    :down => (sample(stamps, phase, x, y - 1) - sample(stamps, phase, x, y + 1)) / 2.0
-    :wider => sample(stamps, phase, x, y) * F32(x * x)
-    :taller => sample(stamps, phase, x, y) * F32(y * y)
-    :slanted => sample(stamps, phase, x, y) * F32(x * y)
+  for term in 0..Term.all.size {
+    make_unit(items[..term * stride], unknown, size, edit items[term * stride..(term + 1) * stride])
   }
 }
 
-inline fn sample(stamps: Stamps, phase: Int, x: Int, y: Int) -> F32 {
-  F32(stamps.row(phase, y)[stamps.radius + x]) / F32(shape_peak)
+inline fn share(sample: u16) -> F32 { F32(sample) / F32(shape_peak) }
+
+// Turns a padded vector at right angles to the earlier ones, and scales it down to 1.
+inline fn make_unit(earlier: [F32], unknown: [Int], size: Size, edit padded: [F32]) {
+  edit vector = padded[..size]
+  for at in unknown { vector[at] = 0.0 }
+  for start in 0..earlier.size by stride_for(size) {
+    other = earlier[start..][..size]
+    subtract(other, math.dot(other, vector), edit vector)
+  }
+
+  length = math.dot(vector, vector).sqrt()
+  for edit value in vector { value /= length }
+  padded[padded.size - 1] = length
 }
 
-simd fn subtract(vector: [F32], amount: F32, edit light: [F32]) {
+inline fn subtract(vector: [F32], amount: F32, edit light: [F32]) {
   require vector.size == light.size
 
   for at in 0..light.size { light[at] -= amount * vector[at] }
 }
 
 // How much of the light lies along a term. Grain alone gives about one deviation of it.
-fn Basis.strength(self, term: Term, light: [F32]) -> F32 { math.dot(@vectors[Int(term)], light) }
+inline fn Basis.strength(self, term: Term, light: [F32]) -> F32 { math.dot(@vector(term), light) }
 
-// The multiple of a term that fits the light best.
-fn Basis.multiple(self, term: Term, light: [F32]) -> F32 {
-  @strength(term, light) / @lengths[Int(term)]
-}
+// `signal` is the light's strength along the star.
+inline fn Basis.is_star(
+  self,
+  light: [F32],
+  signal: F32,
+  known_pixels: Int,
+  grain: Grain,
+  edit rest: [F32],
+) -> Bool {
+  if not (signal >= least_significance * grain.clumped) { return false }
 
-fn Basis.is_star(self, light: [F32], known_pixels: Int, grain: Grain) -> Bool {
-  signal = @strength(:star, light)
+  @prefetch(:wider, :slanted)
+  rest.copy_from(light)
+  subtract(@vector(:floor), @strength(:floor, light), edit rest)
+  subtract(@vector(:star), signal, edit rest)
+
   slack = (misfit_share * signal).powi(2)
   distortion = [Term.wider, :taller, :slanted].sum(term => @strength(term, light).powi(2))
-
-  var rest = copy light
-  for term in [Term.floor, :star] {
-    subtract(@vectors[Int(term)], @strength(term, light), edit rest)
-  }
-
   usual_misfit = F32(known_pixels) * grain.pixel.powi(2)
   misfit_deviation = F32(2 * known_pixels).sqrt() * grain.pixel * grain.clumped
 
-  signal >= least_significance * grain.clumped
-    and distortion <= (misfit_deviations * grain.clumped).powi(2) + slack
+  distortion <= (misfit_deviations * grain.clumped).powi(2) + slack
     and math.dot(rest, rest) <= usual_misfit + misfit_deviations * misfit_deviation + slack
 }
 
-pub type Fitter { pub readonly stamps: Stamps, by_phase: List<Basis> }
+// `bases` has the basis for each phase in turn, for a cutout whose pixels are all known.
+pub type Fitter { pub readonly stamps: Stamps, bases: List<F32> }
 
 pub fn Fitter.of(shape: Shape) -> Fitter {
   stamps = Stamps.of(shape)
-  by_phase = parallel.filled_by(stars.phases, phase => Basis.new(stamps, phase, []))
-  Fitter { stamps, by_phase }
+  each_basis = basis_items(cutout_size(shape.radius / 2))
+  var bases = List.filled(stars.phases * each_basis, F32(0))
+  bases.parallel_chunks(
+    each_basis,
+    (start, edit items) => build_basis(stamps, start / each_basis, [], edit items),
+  )
+  Fitter { stamps, bases }
 }
+
+fn cutout_size(core: Size) -> Size { (2 * core + 1) * (2 * core + 1) }
 
 // The radius of the square that's fitted. A fit also ends no further than this from its peak.
 pub fn Fitter.core(self) -> Size { @stamps.radius / 2 }
 
-// Moves the shape from the peak toward its best fit, and returns none unless that's a star. The
-// cutout is room to work in, and has the core's radius.
-pub fn Fitter.fit(
+// Room for fitting, which is used again for each peak.
+pub type Bench { cutout: Cutout, partial: List<F32>, rest: List<F32> }
+
+pub fn Fitter.bench(self) -> Bench {
+  size = cutout_size(@core())
+  Bench {
+    cutout: Cutout.new(@core()),
+    partial: List.filled(basis_items(size), F32(0)),
+    rest: List.filled(size, F32(0)),
+  }
+}
+
+// Moves the shape from the peak toward its best fit, and returns none unless that's a star.
+pub simd fn Fitter.fit(
   self,
   exposure: Exposure,
   peak: Peak,
   grain: Grain,
-  edit cutout: Cutout,
+  edit bench: Bench,
 ) -> Star? {
+  simd512.enable()
+  size = cutout_size(@core())
   columns = Span.around(peak.x, @core()).inside(exposure.scan.frame.columns())
   rows = Span.around(peak.y, @core()).inside(exposure.scan.frame.rows())
   var x = peak.x * subpixels, y = peak.y * subpixels, moves = 0, cut_at: Peak? = none
   while columns.has(nearest_pixel(x)) and rows.has(nearest_pixel(y)) {
+    whole = @bases[phase_at(x, y) * basis_items(size)..][..basis_items(size)]
+    Basis { items: whole, size }.prefetch(:star, :down)
     center = Peak { x: nearest_pixel(x), y: nearest_pixel(y) }
-    if cut_at != center { cutout.cut(exposure, center.x, center.y) }
+    if cut_at != center { bench.cutout.cut(exposure, center.x, center.y) }
     cut_at = center
-    known_pixels = cutout.light().size - cutout.unknown.size
-    if 4 * known_pixels < cutout.light().size { return none }
+    (light, unknown) = (bench.cutout.light(), bench.cutout.unknown[..])
+    known_pixels = size - unknown.size
+    if 4 * known_pixels < size { return none }
 
-    partial = if cutout.unknown.is_empty() {
-      none
-    } else {
-      Basis.new(@stamps, phase_at(x, y), cutout.unknown)
+    if not unknown.is_empty() {
+      build_basis(@stamps, phase_at(x, y), unknown, edit bench.partial)
     }
 
-    basis = partial else @by_phase[phase_at(x, y)]
-    height = basis.multiple(:star, cutout.light())
+    basis = Basis { items: if unknown.is_empty() { whole } else { bench.partial[..] }, size }
+    signal = basis.strength(:star, light)
+    (rightward, downward) = (basis.strength(:right, light), basis.strength(:down, light))
+    height = signal / basis.length(:star)
     brightness = try Brightness.of(try height.round().to_int())
-    right = @move_for(basis.multiple(:right, cutout.light()) / height)
-    down = @move_for(basis.multiple(:down, cutout.light()) / height)
+    right = @move_for(rightward / basis.length(:right) / height)
+    down = @move_for(downward / basis.length(:down) / height)
     if (right == 0 and down == 0) or moves == max_moves {
-      return if basis.is_star(cutout.light(), known_pixels, grain) {
-        Star { x, y, brightness }
-      } else {
-        none
-      }
+      is_star = basis.is_star(light, signal, known_pixels, grain, edit bench.rest)
+      return if is_star { Star { x, y, brightness } } else { none }
     }
 
     x += right

@@ -49,10 +49,11 @@ const ramp_bits = 10
 type Start = i32 where -(1 << 29) < it < 1 << 29
 type Slope = i32 where -max_level <= it <= max_level
 
-// The lines for the rows of a shelf.
-pub data Ramps { starts: [Start; area_side], slopes: [Slope; area_side] }
+// The lines for some rows.
+pub data Ramps<n> { starts: [Start; n], slopes: [Slope; n] }
 
-pub inline fn Fog.ramps(self, segment: Int, top: Int) -> Ramps {
+// Only the rows that are in the same segment down the plate as `top` mean anything. A shelf's are.
+pub inline fn Fog.ramps<n>(self, segment: Int, top: Int) -> Ramps<n> {
   down = Anchors.of(segment_at(top), @levels.size)
   above = @levels[down.first][..]
   below = @levels[down.second][..]
@@ -61,8 +62,8 @@ pub inline fn Fog.ramps(self, segment: Int, top: Int) -> Ramps {
   (below_left, below_right) = (below[across.first], below[across.second])
   at_top = down.half_pixels + 2 * step_at(top)
 
-  var starts: [Start; area_side] = [0; area_side], slopes: [Slope; area_side] = [0; area_side]
-  for y in 0..area_side {
+  var starts: [Start; n] = [0; n], slopes: [Slope; n] = [0; n]
+  for y in 0..n {
     left = level_between(above_left, below_left, at_top + 2 * i32(y))
     right = level_between(above_right, below_right, at_top + 2 * i32(y))
     slopes[y] = right - left
@@ -94,15 +95,15 @@ inline fn narrow_gray_on(start: Start, slope: Slope, step: Step, white: u16) -> 
 }
 
 pub fn Fog.gray_at(self, x: Int, y: Int) -> Gray {
-  ramps = @ramps(segment_at(x), y.round_down(area_side))
-  gray_on(ramps.starts[y % area_side], ramps.slopes[y % area_side], step_at(x), @frame.white)
+  ramps = @ramps<1>(segment_at(x), y)
+  gray_on(ramps.starts[0], ramps.slopes[0], step_at(x), @frame.white)
 }
 
 // Draws the tile that starts at this column, which is in the ramps' segment.
-pub inline fn Ramps.draw(self, left: Int, white: u16, edit tile: Tile) {
+pub inline fn draw_tile(ramps: Ramps<area_side>, left: Int, white: u16, edit tile: Tile) {
   first_step = step_at(left) / tile_width * tile_width
   for y in 0..area_side {
-    (start, slope) = (@starts[y], @slopes[y])
+    (start, slope) = (ramps.starts[y], ramps.slopes[y])
     for x in 0..tile_width {
       tile[y][x] = narrow_gray_on(start, slope, first_step + i32(x), white)
     }

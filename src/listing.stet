@@ -2,8 +2,8 @@
 // lists some rows fits the peaks in a margin around them too, from the same pixels as whoever lists
 // the next, so the two agree on where a star is without talking to each other.
 import ./background { Background }
-import ./exposure { Cutout, Exposure }
-import ./fitting { Fitter }
+import ./exposure { Exposure }
+import ./fitting { Bench, Fitter }
 import ./peaks { PeakFinder }
 import ./raster { Side, Span }
 import ./stars { Star, subpixels }
@@ -17,12 +17,12 @@ pub fn margin(fitter: Fitter) -> Size { 2 * fitter.core() }
 const peak_deviations: F32 = 4.5
 
 // `fits` are those that may still be listed, or be a rival of one that is.
-pub type Lister { finder: PeakFinder, cutout: Cutout, fits: List<Star> = [] }
+pub type Lister { finder: PeakFinder, bench: Bench, fits: List<Star> = [] }
 
 pub fn Lister.new(width: Side, fitter: Fitter) -> Lister {
   Lister {
     finder: PeakFinder.new(width, fitter.core() / 2, peak_deviations),
-    cutout: Cutout.new(fitter.core()),
+    bench: fitter.bench(),
   }
 }
 
@@ -35,7 +35,7 @@ pub fn Lister.search(
   fitter: Fitter,
 ) {
   for peak in @finder.find(exposure, background, rows.inside(exposure.scan.frame.rows())) {
-    if fitter.fit(exposure, peak, background.grain_at(peak.x, peak.y), edit @cutout) is some(star) {
+    if fitter.fit(exposure, peak, background.grain_at(peak.x, peak.y), edit @bench) is some(star) {
       @fits.push(star)
     }
   }

@@ -146,6 +146,10 @@ pub inline fn Stamps.imprint(self, star: Star, top: Int) -> Imprint {
   }
 }
 
+pub inline fn Stamps.prefetch(self, imprint: Imprint) {
+  for line in 0..6 { @samples.prefetch(imprint.first_sample + line * tile_width) }
+}
+
 // Adds an imprint to the tile that starts at column `left`, which it has to overlap.
 pub inline fn Stamps.stamp(
   self,

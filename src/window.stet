@@ -38,12 +38,32 @@ pub fn Window.slide_to<E>(edit self, end: Int, fill: fn(Span, edit [u8]) fails E
   }
 }
 
+inline fn Window.slot(self, y: Int) -> Int {
+  y - @origin + if y < @origin { @capacity } else { 0 }
+}
+
 // The bytes from a pixel on.
 pub inline fn Window.from(self, x: Int, y: Int) -> [u8] {
   require @rows.start <= y < @rows.end
 
-  slot = y - @origin + if y < @origin { @capacity } else { 0 }
-  @bytes[2 * (overhang + slot * @frame.width + x)..]
+  @bytes[2 * (overhang + @slot(y) * @frame.width + x)..]
+}
+
+// Passes `visit` some pixels from column `x` on in each row, counting the rows from 0.
+pub inline fn Window.each_row<n>(self, x: Int, rows: Span, visit: fn(Int, [u16; n])) {
+  require @rows.start <= rows.start, rows.end <= @rows.end
+
+  (row_size, ring_size) = (2 * @frame.width, 2 * @frame.width * @capacity)
+  bytes = @bytes[2 * (overhang + x)..]
+  var at = @slot(rows.start) * row_size
+  for row in 0..rows.size() {
+    visit(row, load<n>(bytes[at..]))
+    at = if at == ring_size - row_size { 0 } else { at + row_size }
+  }
+}
+
+pub inline fn Window.prefetch(self, x: Int, y: Int) {
+  @bytes.prefetch(2 * (overhang + @slot(y) * @frame.width + x))
 }
 
 pub fn Window.pixel(self, x: Int, y: Int) -> u16 { @from(x, y).load_be16(0) }
