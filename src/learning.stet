@@ -3,7 +3,7 @@
 import ./background { Background }
 import ./exposure { Exposure }
 import ./peaks { Peak, PeakFinder }
-import ./raster { Span }
+import ./raster { Side, Span }
 import ./robust { median }
 import ./stars { Radius, Shape, max_radius, radius_for, shape_peak, subpixels }
 
@@ -33,14 +33,25 @@ fn specimen_radius(width: F64) -> Size { radius_for(width / (1.0 - width_spread)
 
 const centering_room = 4
 
-// How many rows `specimens_in` reads on each side.
+// How many rows a search reads on each side.
 pub const margin = max_radius + centering_room + 1
 
-pub fn specimens_in(rows: Span, exposure: Exposure, background: Background) -> List<Specimen> {
-  var finder = PeakFinder.new(exposure.scan.frame.width, 1, specimen_deviations)
-  found = finder.find(exposure, background, rows).sorted_by(peak => (peak.y, peak.x))
-  tips = Set.of(found.map(peak => brightest_around(exposure, peak, 1)))
-  var alike = brightest_alike(tips.filter_map(tip => specimen_at(exposure, tip)))
+// Gathers the specimens in a band, which is searched from the top down.
+pub type Collector { finder: PeakFinder, tips: Set<Peak> = Set(), found: List<Specimen> = [] }
+
+pub fn Collector.new(width: Side) -> Collector {
+  Collector { finder: PeakFinder.new(width, 1, specimen_deviations) }
+}
+
+pub fn Collector.search(edit self, rows: Span, exposure: Exposure, background: Background) {
+  for peak in @finder.find(exposure, background, rows).sorted_by(peak => (peak.y, peak.x)) {
+    tip = brightest_around(exposure, peak, 1)
+    if @tips.add(tip) and specimen_at(exposure, tip) is some(specimen) { @found.push(specimen) }
+  }
+}
+
+pub fn Collector.chosen(self) -> List<Specimen> {
+  var alike = brightest_alike(@found)
   for at in most_from_a_band..alike.size { alike[at % most_from_a_band].votes += 1 }
   alike.truncate(most_from_a_band)
   alike

@@ -5,9 +5,9 @@ fn lesson_from(sky: Sky, polarity: Polarity = :positive) -> Lesson {
   scan = sky.scan()
   background = background_of(scan)
   window = skies.window_of(scan)
-  learn(
-    specimens_in(scan.rows, Exposure { scan: window, fog: background.fog, polarity }, background)
-  )
+  var collector = Collector.new(scan.frame.width)
+  collector.search(scan.rows, Exposure { scan: window, fog: background.fog, polarity }, background)
+  learn(collector.chosen())
 }
 
 // As a share of the peak.

@@ -1,10 +1,11 @@
 // What has to be known about a whole scan before its first strip can be packed.
 import cores
+import ./areas { area_side }
 import ./background { Background }
 import ./cells { Cell, Tally, block_side }
 import ./exposure { Exposure }
 import ./fog { cell_count, cell_side }
-import ./learning { Specimen }
+import ./learning { Collector, Specimen }
 import ./raster { Side, Span }
 import ./scan_file { ScanFile }
 import ./stars { Polarity, Shape }
@@ -81,8 +82,15 @@ fn search_band(
   measured: Background,
   polarities: [Polarity],
 ) -> List<List<Specimen>> {
-  window = scan.window(rows.widened(learning.margin).inside(scan.frame.rows()))
-  polarities.map(polarity => {
-    learning.specimens_in(rows, Exposure { scan: window, fog: measured.fog, polarity }, measured)
-  })
+  (margin, per_read) = (learning.margin, scan.rows_per_read(area_side))
+  var window = Window.new(scan.frame, max(rows.start - margin, 0), 2 * margin + per_read)
+  var collectors = polarities.map(_ => Collector.new(scan.frame.width))
+  for piece in rows.pieces(per_read) {
+    scan.read_to(piece.end + margin, edit window)
+    for at, polarity in polarities {
+      collectors[at].search(piece, Exposure { scan: window, fog: measured.fog, polarity }, measured)
+    }
+  }
+
+  collectors.map(collector => collector.chosen())
 }
