@@ -156,8 +156,15 @@ simd fn Draft.round_the_rest(edit self, scan: Window, model: Model, limits: Limi
       area = first + masks.first_set_bit(wanted)
       wanted = masks.clear_first_set_bit(wanted)
       left = area / areas_per_tile * tile_width
-      if drawn_left != left { model.draw_tile(edit @sketch, left, edit tile) }
-      drawn_left = left
+      if drawn_left != left {
+        for y in @top..min(@top + area_side, scan.rows.end) {
+          scan.prefetch(left, y)
+          scan.prefetch(left + tile_width, y)
+        }
+
+        model.draw_tile(edit @sketch, left, edit tile)
+        drawn_left = left
+      }
 
       drawn = tiles.area_of(tile, area % areas_per_tile)
       var block = [i32(0); area_pixels]

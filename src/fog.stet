@@ -62,12 +62,19 @@ pub inline fn Fog.ramps<n>(self, segment: Int, top: Int) -> Ramps<n> {
   (below_left, below_right) = (below[across.first], below[across.second])
   at_top = down.half_pixels + 2 * step_at(top)
 
-  var starts: [Start; n] = [0; n], slopes: [Slope; n] = [0; n]
+  var lefts: [Level; n] = [0; n], rights: [Level; n] = [0; n]
   for y in 0..n {
-    left = level_between(above_left, below_left, at_top + 2 * i32(y))
-    right = level_between(above_right, below_right, at_top + 2 * i32(y))
-    slopes[y] = right - left
-    starts[y] = start_between(left, right, across.half_pixels)
+    lefts[y] = level_between(above_left, below_left, at_top + 2 * i32(y))
+  }
+
+  for y in 0..n {
+    rights[y] = level_between(above_right, below_right, at_top + 2 * i32(y))
+  }
+
+  var starts: [Start; n] = [0; n], slopes: [Slope; n] = [0; n]
+  for y in 0..n { slopes[y] = rights[y] - lefts[y] }
+  for y in 0..n {
+    starts[y] = start_between(lefts[y], rights[y], across.half_pixels)
   }
 
   Ramps { starts, slopes }

@@ -126,6 +126,9 @@ const panel_tiles = 24
 const panel_width = panel_tiles * tile_width
 const half_tile = tile_width / 2
 
+// One sum stands for a box and the one below it.
+const row_pairs = area_side / 2
+
 simd fn PeakFinder.sift_shelf(self, exposure: Exposure, top: Int) -> List<Suspect> {
   simd512.enable()
 
@@ -140,7 +143,7 @@ inline fn PeakFinder.sift_panels(
   radius: BoxRadius,
 ) -> List<Suspect> {
   width = exposure.scan.frame.width
-  var suspects = List<Suspect>(), columns = [[u16(0); panel_width]; area_side]
+  var suspects = List<Suspect>(), columns = [[u16(0); panel_width]; row_pairs]
   var light = [[u16(0); tile_width]; area_side + 2 * max_box_radius]
   flip = u16(if exposure.polarity is :positive { 0 } else { 0xffff })
   for first in 0..width + half_tile by panel_width - tile_width {
@@ -160,40 +163,53 @@ inline fn PeakFinder.sift_panels(
       }
 
       for y in 0..area_side + 2 * radius {
+        rows[y].prefetch(2 * (tile + 4) * tile_width)
         pixels = window.load<tile_width>(rows[y][2 * tile * tile_width..])
         for x in 0..tile_width {
           light[y][x] = (pixels[x] ^ flip).saturating_sub(bottoms[x]) >> @scale
         }
       }
 
-      var start = lifts
-      for _ in 0..2 * radius { add_to(edit start, lifts) }
-      var sums = [start; area_side]
-      for down in 0..=2 * radius {
-        for y in 0..area_side { add_to(edit sums[y], light[y + down]) }
-      }
+      var lift = copy lifts
+      for _ in 0..2 * radius { add_to(edit lift, lifts) }
+      for pair in 0..row_pairs {
+        // Two boxes, one above the other, share all their rows but one each.
+        (upper, lower) = (light[2 * pair], light[2 * (pair + radius) + 1])
+        var sums = copy lift, unshared = [u16(0); tile_width]
+        for x in 0..tile_width { unshared[x] = max(upper[x], lower[x]) }
+        add_to(edit sums, unshared)
+        for y in pair..pair + radius {
+          var both = copy light[2 * y + 1]
+          add_to(edit both, light[2 * y + 2])
+          add_to(edit sums, both)
+        }
 
-      for y in 0..area_side {
-        for x in 0..tile_width { columns[y][tile * tile_width + x] = sums[y][x] }
+        for x in 0..tile_width { columns[pair][tile * tile_width + x] = sums[x] }
       }
     }
 
     for tile in 0..count - 1 {
       at = half_tile + tile * tile_width
-      var sums = [[u16(0); tile_width]; area_side], most = [u16(0); tile_width]
+      var sums = [[u16(0); tile_width]; row_pairs], most = [u16(0); tile_width]
       for right in -radius..=radius {
-        for y in 0..area_side { add_to(edit sums[y], columns[y][at + right..][..tile_width]) }
+        for y in 0..row_pairs { add_to(edit sums[y], columns[y][at + right..][..tile_width]) }
       }
 
-      for y in 0..area_side {
+      for y in 0..row_pairs {
         for x in 0..tile_width { most[x] = max(most[x], sums[y][x]) }
       }
 
       limits = @limits[first + at..][..tile_width]
-      if masks.bitmask_x32(x => most[x] >= limits[x]) == 0 { continue }
-      var passed = [u32(0); area_side]
-      for y in 0..area_side { passed[y] = masks.bitmask_x32(x => sums[y][x] >= limits[x]) }
-      add_suspects(passed, left + at, top, width, edit suspects)
+      any_row = masks.bitmask_x32(x => most[x] >= limits[x])
+      if any_row == 0 { continue }
+      add_suspects(
+        any_row,
+        y => masks.bitmask_x32(x => sums[y][x] >= limits[x]),
+        left + at,
+        top,
+        width,
+        edit suspects,
+      )
     }
   }
 
@@ -209,14 +225,13 @@ inline fn add_to(edit sums: [u16; tile_width], more: [u16]) {
 
 // Makes a suspect of each run of columns in which something passed.
 inline fn add_suspects(
-  passed: [u32; area_side],
+  any_row: u32,
+  passed: fn(Int) -> u32,
   left: Int,
   top: Int,
   width: Side,
   edit suspects: List<Suspect>,
 ) {
-  var any_row = u32(0)
-  for mask in passed { any_row |= mask }
   var rest = u64(any_row)
   while rest != 0 {
     first = masks.first_set_bit(rest) % 32
@@ -225,7 +240,7 @@ inline fn add_suspects(
     rest &= ~run
 
     var rows = u32(0)
-    for y in 0..area_side { rows |= u32(passed[y] & u32.wrap(run) != 0) << y }
+    for y in 0..row_pairs { rows |= (3 * u32(passed(y) & u32.wrap(run) != 0)) << (2 * y) }
     columns =
       Span { start: left + first, end: left + first + size }.inside(Span { start: 0, end: width })
     suspects.push(Suspect {

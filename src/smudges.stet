@@ -75,6 +75,9 @@ pub fn Search.new(width: Side) -> Search {
   }
 }
 
+// The rows have left the nearer caches by now, so they're fetched this many columns ahead.
+const look_ahead = 4 * tile_width
+
 // Judges the shelf that starts at `top`, which comes after the last. An area is settled once the
 // shelves from two above it to two below it have been judged, apart from any above the plate.
 // `draw` draws the model's tile that starts at a column, and `use` gets its leftover light,
@@ -103,6 +106,7 @@ pub inline fn Search.add_shelf(
 
     var leftover = [[i16(0); tile_width]; area_side]
     var above = subtract(rows[0][2 * left..], @model_above[left + tile_width..][..tile_width])
+    for row in rows { row.prefetch(2 * (left + look_ahead)) }
     for y in 0..area_side { leftover[y] = subtract(rows[y + 1][2 * left..], model[y]) }
     if held.size() <= area_side or left + tile_width > frame.width {
       columns = min(frame.width - left, tile_width)
@@ -194,23 +198,27 @@ inline fn pairs_louder_than(
   leftover: Leftover,
   edit carried: Leftover,
 ) -> u32 {
-  var loudest = [u16(0); tile_width]
+  var lowest = [i16(0); tile_width], highest = [i16(0); tile_width]
   for y in 0..area_side {
     upper = if y == 0 { above } else { leftover[y - 1] }
-    var sums = [i16(0); tile_width], shifted = [i16(0); tile_width]
+    var sums = [i16(0); tile_width]
+    var joined = [i16(0); 2 * tile_width]
+    var windows = [i16(0); tile_width]
     for x in 0..tile_width { sums[x] = upper[x].saturating_add(leftover[y][x]) }
-    for x in 0..tile_width {
-      shifted[x] = if x == 0 { carried[y][tile_width - 1] } else { sums[x - 1] }
+    for x in 0..2 * tile_width {
+      joined[x] = if x < tile_width { carried[y][x] } else { sums[x - tile_width] }
     }
 
     for x in 0..tile_width {
-      loudest[x] = max(loudest[x], sums[x].saturating_add(shifted[x]).abs())
+      windows[x] = sums[x].saturating_add(joined[tile_width - 1 + x])
     }
 
+    for x in 0..tile_width { lowest[x] = min(lowest[x], windows[x]) }
+    for x in 0..tile_width { highest[x] = max(highest[x], windows[x]) }
     carried[y] = sums
   }
 
-  masks.bitmask_x32(x => loudest[x] > limit)
+  masks.bitmask_x32(x => max(lowest[x].abs(), highest[x].abs()) > limit)
 }
 
 type Exact = i32 where -65535 <= it <= 65535
