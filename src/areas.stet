@@ -11,10 +11,6 @@ pub fn Areas.all_coarse(width: Side, rows: Span) -> Areas {
   Areas { top: rows.start, shelves: List.filled(rows.size().ceil_div(area_side), shelf) }
 }
 
-pub fn Areas.is_fine(self, x: Int, y: Int) -> Bool {
-  @shelves[(y - @top) / area_side][x / area_side]
-}
-
 pub fn Areas.count(self) -> Int { @shelves.sum(shelf => shelf.size) }
 pub fn Areas.fine_count(self) -> Int { @shelves.sum(shelf => shelf.count(is_fine => is_fine)) }
 

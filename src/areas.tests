@@ -1,3 +1,7 @@
+pub fn is_fine_at(areas: Areas, x: Int, y: Int) -> Bool {
+  areas.shelves[(y - areas.top) / area_side][x / area_side]
+}
+
 test "runs give each column its area's limit" (first: Bool, others: List<Bool>, missing: u8) {
   shelf = others + [first]
   width = 8 * shelf.size - missing % 8

@@ -20,7 +20,7 @@ fn round_trip(scan: Band, options: Options = Options {}) -> Restored {
   _ = reader.each_piece((piece, pixels) => {
     restored.pixels.extend(Band.of_bytes(scan.frame, piece.rows, pixels).pixels)
     for y in piece.rows.start..piece.rows.end {
-      for x in 0..scan.frame.width { restored.is_fine.push(piece.areas.is_fine(x, y)) }
+      for x in 0..scan.frame.width { restored.is_fine.push(areas.is_fine_at(piece.areas, x, y)) }
     }
   })
 

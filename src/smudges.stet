@@ -3,8 +3,6 @@
 // grain, whether bright or dark, makes the areas around it fine.
 //
 // The search goes down the plate a shelf at a time, and judges the windows that end in each.
-import arrays
-import hint
 import masks
 import cpu/simd512
 import ./areas { Areas, area_side }
@@ -236,7 +234,6 @@ simd fn Search.judge_exactly(
   model: Tile,
   edit found: Areas,
 ) {
-  hint.no_inline()
   simd512.enable()
   (cell, left_cell) = (left / cell_side, max(left - 1, 0) / cell_side)
   above = @model_above[left + tile_width - 1..][..tile_width + 1]
@@ -266,19 +263,26 @@ simd fn Search.judge_exactly(
     upper = lower
   }
 
-  // These count columns from the area before the tile.
-  pair_columns =
-    arrays.map(loud_pairs, mask => (u64(mask) << area_side) | (u64(mask) << (area_side - 1)))
   if top > 0 {
-    protect_columns(pair_columns[0], left, Span { start: top - 1, end: top + 1 }, edit found)
+    protect_columns(
+      pair_columns(loud_pairs[0]),
+      left,
+      Span { start: top - 1, end: top + 1 },
+      edit found,
+    )
   }
 
   protect_columns(
-    pair_columns[1] | (u64(loud_pixels) << area_side),
+    pair_columns(loud_pairs[1]) | (u64(loud_pixels) << area_side),
     left,
     Span { start: top, end: top + 1 },
     edit found,
   )
+}
+
+// The columns of the windows that end in these, counted from the area before the tile.
+inline fn pair_columns(ends: u32) -> u64 {
+  (u64(ends) << area_side) | (u64(ends) << (area_side - 1))
 }
 
 inline fn exact_row(scan: Window, left: Int, y: Int, model_before: u16, model: [u16]) -> ExactRow {
@@ -338,7 +342,6 @@ inline fn Tier.put(edit self, row: Int, column: Int, sums: [i32; half_group]) {
 }
 
 simd fn Search.judge_tiers(edit self, top: Int, edit found: Areas) {
-  hint.no_inline()
   simd512.enable()
   @fours.judge(4, top, edit found, (row, column, sums) => @eights.put(row, column, sums))
   @eights.judge(8, top, edit found, (row, column, sums) => @sixteens.put(row, column, sums))
@@ -396,7 +399,6 @@ inline fn limits_for(thresholds: [u32], first: Int, step: Int) -> [u32; group] {
 
 // Protects each run of the windows that have a bit.
 fn protect_windows(loud: u32, left: Int, top: Int, side: Int, edit found: Areas) {
-  hint.no_inline()
   if top < 0 { return }
   var rest = u64(loud)
   while rest != 0 {

@@ -94,7 +94,7 @@ fn expect_plain_areas(scan: Band, model: Band, background: Background, strip_row
     found = find_in(strip, scan, model, background)
     for y in strip.start..strip.end by 8 {
       for x in 0..scan.frame.width by 8 {
-        expect found.is_fine(x, y) == expected.has((x / 8, y / 8))
+        expect areas.is_fine_at(found, x, y) == expected.has((x / 8, y / 8))
       }
     }
   }
