@@ -1,3 +1,4 @@
+import crc
 import io
 import random
 import system { FakeDisk }
@@ -176,4 +177,17 @@ test "a limit that isn't given follows from the grain, and from the other limit"
   expect Options { coarse: 12 }.limits(100.0) == Limits { coarse: 12, fine: 2 }
   expect Options { coarse: 900 }.limits(100.0) == Limits { coarse: 900, fine: 25 }
   expect Options { fine: 200 }.limits(100.0) == Limits { coarse: 200, fine: 200 }
+}
+
+// The checksums were taken from the first version, which packed in plain loops over whole strips.
+test "the plates are the very ones that the first version packed" {
+  checksums = List.filled_by(12, seed => {
+    _ = round_trip(busy_sky(seed).scan(), Options { strip_rows: 8 * (seed + 1) })
+    crc.crc32(0, io.read("plate"))
+  })
+
+  expect checksums == [
+    3504110003, 2991247506, 2137248678, 1486274274, 684222586, 1641447092, 1713365459, 1507525334,
+    269978314, 3924711358, 1662114709, 237609903,
+  ]
 }

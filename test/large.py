@@ -6,9 +6,15 @@ import subprocess
 import sys
 
 
-def run(*arguments):
+def run(*arguments, cores=None):
     command = [os.environ["PROGRAM"], *arguments]
-    return subprocess.run(command, check=True, stdout=subprocess.PIPE).stdout
+    environment = dict(os.environ, STET_CORES=str(cores)) if cores else None
+    return subprocess.run(command, check=True, stdout=subprocess.PIPE, env=environment).stdout
+
+
+def contents(name):
+    with open(name, "rb") as file:
+        return file.read()
 
 
 def body(pgm):
@@ -47,3 +53,9 @@ run("pack", "large.pgm", "thin.plate", "--strip-rows", "40")
 stars = run("stars", "large.plate").splitlines()
 assert stars == run("stars", "thin.plate").splitlines()
 assert len(set(stars)) == len(stars) > 80 * REPEATS**2
+
+# Files and pipes are written by different code, and the cores decide how the work is cut up.
+run("restore", "large.plate", "restored.pgm")
+assert run("pack", "large.pgm", "-", cores=7) == contents("large.plate")
+assert run("restore", "large.plate", "-", cores=7) == contents("restored.pgm")
+assert run("restore", "thin.plate", "-", cores=2) == contents("restored.pgm")
