@@ -158,10 +158,7 @@ simd fn medians(votes: [Lanes]) -> Lanes {
     var middle = [i32(0); lanes], counts = [u32(0); lanes]
     for lane in 0..lanes { middle[lane] = (low[lane] + high[lane]) >> 1 }
     for cast in votes {
-      // There are at most 49 votes, so the counts never wrap.
-      for lane in 0..lanes {
-        counts[lane] = counts[lane] +% u32(cast[lane] <= middle[lane])
-      }
+      for lane in 0..lanes { counts[lane] += u32(cast[lane] <= middle[lane]) }
     }
 
     for lane in 0..lanes {

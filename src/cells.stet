@@ -182,7 +182,6 @@ inline fn deviation(sizes: [Twist; grid_size], median: i32) -> F32 {
   // This is about four deviations. The 1 keeps it above zero where most samples round to nothing.
   cutoff = 6 * (median + 1)
 
-  // A twist has at most 22 bits, so 256 squares never wrap.
   var partial = [u64(0); blocks], count = 0
   for y in 0..blocks {
     var kept = [u32(0); blocks]
@@ -190,12 +189,12 @@ inline fn deviation(sizes: [Twist; grid_size], median: i32) -> F32 {
       kept[x] = if sizes[y * blocks + x] <= cutoff { u32(sizes[y * blocks + x]) } else { 0 }
     }
 
-    for x in 0..blocks { partial[x] = partial[x] +% u64(kept[x]) * u64(kept[x]) }
+    for x in 0..blocks { partial[x] += u64(kept[x]) * u64(kept[x]) }
     count += masks.bitmask_x16(x => sizes[y * blocks + x] <= cutoff).count_ones()
   }
 
   var squares = u64(0)
-  for square in partial { squares = squares +% square }
+  for square in partial { squares += square }
   (F32(Int(squares)) / F32(count)).sqrt()
 }
 
@@ -214,7 +213,7 @@ inline fn select<n>(
 ) -> [Twist; n] {
   var found: [Twist; n] = [low; n], digits = [[u8(0); grid_size]; n]
   for byte in reverse 0..u32(high - low).bit_width().ceil_div(8) {
-    shift = 8 * (byte & 3)
+    shift = 8 * byte
     for which in 0..n {
       base = found[which]
       for at in 0..grid_size {

@@ -126,7 +126,7 @@ inline fn round_small(leftover: Leftover, reaches: Reaches, edit small: [u8]) {
     }
   }
 
-  for at in 0..tile_size { both[at] = u8.wrap(planes[at / tile_width][at % tile_width]) }
+  for at in 0..tile_size { both[at] = u8(planes[at / tile_width][at % tile_width]) }
   var bytes = [u8(0); tile_size]
   for at in 0..tile_size {
     bytes[at] = both[at / area_side % 2 * tile_width + at / small_size * area_side + at % area_side]

@@ -146,7 +146,6 @@ inline fn bits_needed(codes: [u32; area_pixels]) -> Bits {
   u64(all_bits).bit_width()
 }
 
-// Corrections have at most 17 bits with their sign, so nothing here wraps.
 inline fn predict_if_smaller(block: Block, border: Border, edit codes: [u32; area_pixels]) -> Bool {
   var lefts = [i32(0); area_pixels], aboves = [i32(0); area_pixels]
   for at in 0..area_pixels {
@@ -162,7 +161,7 @@ inline fn predict_if_smaller(block: Block, border: Border, edit codes: [u32; are
     predicted[at] = to_code(block[at] - prediction(lefts[at], aboves[at]))
   }
 
-  for at in 0..area_pixels { saving = saving +% i32.wrap(codes[at] -% predicted[at]) }
+  for at in 0..area_pixels { saving += i32(codes[at]) - i32(predicted[at]) }
   if saving > 0 { codes = predicted }
   saving > 0
 }

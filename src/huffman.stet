@@ -103,7 +103,8 @@ pub fn Code.encoder(self) -> Encoder {
 pub fn Encoder.word(self, symbol: u8) -> Word { @words[symbol] }
 
 // Where words go. There's room in `bytes` for all of them, and for a whole `waiting` after those.
-pub type Output { bytes: List<u8>, at: Int, waiting: u64, count: Int }
+pub type Output { bytes: List<u8>, at: Int, waiting: u64, count: BitCount }
+type BitCount = Int where 0 <= it < 8
 
 // Carries on where a writer left off, for this many more bits.
 pub fn Output.after(take head: Writer, bits: Size) -> Output {
@@ -119,7 +120,7 @@ pub fn Output.after(take head: Writer, bits: Size) -> Output {
 const most_bits = 56
 
 inline fn Output.put(edit self, bits: u64, length: Int) {
-  all = @waiting | (bits <<% (@count & 7))
+  all = @waiting | (bits << @count)
   total = @count + length
   @bytes.store_le64(@at, all)
   @at += total >> 3
@@ -146,7 +147,7 @@ pub inline fn Encoder.put_all(self, symbols: [u8], edit out: Output) {
     var bits = u64(0), length = 0
     for symbol in symbols[first..][..4] {
       word = @words[symbol]
-      bits |= u64(word.bits) <<% length
+      bits |= u64(word.bits) << length
       length += word.length
     }
 
@@ -158,6 +159,7 @@ pub inline fn Encoder.put_all(self, symbols: [u8], edit out: Output) {
 // table of the low bytes of their words and another of the high bits with the lengths above them.
 pub type GroupEncoder { lead: Word, lows: ByteTable, highs: ByteTable }
 type ByteTable = [[u8; 64]; 4]
+const length_place = 12
 
 pub const group_size = 16
 
@@ -168,7 +170,7 @@ pub fn Encoder.for_groups(self, lead: Word) -> GroupEncoder {
   var lows = [[u8(0); 64]; 4], highs = [[u8(0); 64]; 4]
   for symbol, word in @words {
     lows[symbol / 64][symbol % 64] = u8.wrap(word.bits)
-    highs[symbol / 64][symbol % 64] = u8(word.bits >> 8) | (word.length << (max_length - 8))
+    highs[symbol / 64][symbol % 64] = u8(word.bits >> 8) | (word.length << (length_place - 8))
   }
 
   GroupEncoder { lead, lows, highs }
@@ -189,6 +191,9 @@ inline fn look_up(bytes: ByteTable, symbols: [u8; 64]) -> [u8; 64] {
   found
 }
 
+type TwoLength = u32 where it < 32
+type FourLength = u64 where it < 64
+
 // Neighboring words are joined in twos, fours and eights, so that a group takes only two puts.
 pub inline fn GroupEncoder.put_groups(self, symbols: [u8], groups: Size, edit out: Output) {
   for first in 0..groups by 4 {
@@ -198,28 +203,29 @@ pub inline fn GroupEncoder.put_groups(self, symbols: [u8], groups: Size, edit ou
     (lows, highs) = (look_up(@lows, block), look_up(@highs, block))
     for at in 0..64 { words[at] = u16(lows[at]) | (u16(highs[at]) << 8) }
 
-    var twos = [u32(0); 32], two_lengths = [u32(0); 32]
+    var twos = [u32(0); 32], two_lengths: [TwoLength; 32] = [0; 32]
     for at in 0..32 {
       (low, high) = (u32(words[2 * at]), u32(words[2 * at + 1]))
       mask = u32((1 << max_length) - 1)
-      twos[at] = (low & mask) | ((high & mask) <<% (low >> max_length))
-      two_lengths[at] = (low >> max_length) + (high >> max_length)
+      twos[at] = (low & mask) | ((high & mask) << (low >> length_place))
+      two_lengths[at] = (low >> length_place) + (high >> length_place)
     }
 
-    var fours = [u64(0); 16], four_lengths = [u64(0); 16]
+    var fours = [u64(0); 16], four_lengths: [FourLength; 16] = [0; 16]
     for at in 0..16 {
-      low_length = u64(two_lengths[2 * at]) & 63
-      fours[at] = u64(twos[2 * at]) | (u64(twos[2 * at + 1]) <<% low_length)
+      low_length = u64(two_lengths[2 * at])
+      fours[at] = u64(twos[2 * at]) | (u64(twos[2 * at + 1]) << low_length)
       four_lengths[at] = low_length + u64(two_lengths[2 * at + 1])
     }
 
+    // Eight words may not fit, and then they go four at a time instead.
     var eights = [u64(0); 8], lengths = [u64(0); 8]
     for at in 0..8 {
       lead = if at % 2 == 0 { u64(@lead.bits) } else { 0 }
       lead_length = if at % 2 == 0 { u64(@lead.length) } else { 0 }
-      low_length = four_lengths[2 * at] & 63
+      low_length = four_lengths[2 * at]
       eights[at] = lead | ((fours[2 * at] | (fours[2 * at + 1] <<% low_length)) <<% lead_length)
-      lengths[at] = lead_length + low_length + (four_lengths[2 * at + 1] & 63)
+      lengths[at] = lead_length + low_length + four_lengths[2 * at + 1]
     }
 
     var longest = u64(0)

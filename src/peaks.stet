@@ -7,7 +7,7 @@ import masks
 import cpu/simd512
 import ./areas { area_side }
 import ./background { Background }
-import ./exposure { Exposure, lanes }
+import ./exposure { Exposure, Light, lanes }
 import ./fog { cell_side }
 import ./raster { Side, Span }
 import ./stars { max_radius }
@@ -234,13 +234,13 @@ inline fn add_suspects(
 ) {
   var rest = u64(any_row)
   while rest != 0 {
-    first = masks.first_set_bit(rest) % 32
+    first = masks.first_set_bit(rest)
     size = min(masks.first_set_bit(~(rest >> first)), widest_suspect)
     run = ((u64(1) << size) - 1) << first
     rest &= ~run
 
     var rows = u32(0)
-    for y in 0..row_pairs { rows |= (3 * u32(passed(y) & u32.wrap(run) != 0)) << (2 * y) }
+    for y in 0..row_pairs { rows |= (3 * u32(u64(passed(y)) & run != 0)) << (2 * y) }
     columns =
       Span { start: left + first, end: left + first + size }.inside(Span { start: 0, end: width })
     suspects.push(Suspect {
@@ -250,13 +250,16 @@ inline fn add_suspects(
   }
 }
 
-// Room for the exact sums around a suspect. A box has at most 625 pixels, so they never wrap.
+// Room for the exact sums around a suspect.
 type Boxes {
-  light: [[i32; lanes]; area_side + 2 + 2 * max_box_radius] =
+  light: [[Light; lanes]; area_side + 2 + 2 * max_box_radius] =
     [[0; lanes]; area_side + 2 + 2 * max_box_radius],
-  columns: [[i32; 3 * lanes]; area_side + 2] = [[0; 3 * lanes]; area_side + 2],
+  columns: [[Column; 3 * lanes]; area_side + 2] = [[0; 3 * lanes]; area_side + 2],
   sums: [[i32; lanes]; area_side + 2] = [[0; lanes]; area_side + 2],
 }
+
+const max_column = (2 * max_box_radius + 1) * 65535
+type Column = i32 where -max_column <= it <= max_column
 
 // Passes `visit` each pixel whose box has more light than its eight neighbors', with that sum. Of
 // equal neighbors, the first in reading order wins.
@@ -272,37 +275,7 @@ simd fn Boxes.find_summits(
 
   simd512.enable()
   if rows.size() == 0 or columns.size() == 0 { return }
-  summed = rows.widened(radius + 1)
-  for part in 0..(columns.size() + 2 * radius + 2).ceil_div(lanes) {
-    exposure.each_row(columns.start - radius - 1 + part * lanes, summed, (y, light, _) => {
-      for x in 0..lanes { @light[y - summed.start][x] = light[x] }
-    })
-
-    var running = [i32(0); lanes]
-    for y in 0..2 * radius {
-      for x in 0..lanes { running[x] = running[x] +% @light[y][x] }
-    }
-
-    for y in 0..rows.size() + 2 {
-      for x in 0..lanes { running[x] = running[x] +% @light[y + 2 * radius][x] }
-      for x in 0..lanes { @columns[y][part * lanes + x] = running[x] }
-      for x in 0..lanes { running[x] = running[x] -% @light[y][x] }
-    }
-  }
-
-  // A neighbor that's left or right of the plate counts as 0.
-  first_on = i32(columns.start == 0)
-  end_on = i32(min(exposure.scan.frame.width - columns.start + 1, lanes))
-  for y in 0..rows.size() + 2 {
-    var sums = [i32(0); lanes]
-    for right in 0..=2 * radius {
-      for x in 0..lanes { sums[x] = sums[x] +% @columns[y][right + x] }
-    }
-
-    for x in 0..lanes {
-      @sums[y][x] = if first_on <= i32(x) and i32(x) < end_on { sums[x] } else { 0 }
-    }
-  }
+  if radius == 2 { @sum(exposure, columns, rows, 2) } else { @sum(exposure, columns, rows, radius) }
 
   is_inside = u16((2 << columns.size()) - 2)
   for y in 0..rows.size() {
@@ -320,6 +293,39 @@ simd fn Boxes.find_summits(
       x = masks.first_set_bit(summits)
       visit(Peak { x: columns.start - 1 + x, y: rows.start + y }, @sums[y + 1][x])
       summits = masks.clear_first_set_bit(summits)
+    }
+  }
+}
+
+// Sums the boxes of a rectangle, and of the pixels next to it.
+inline fn Boxes.sum(edit self, exposure: Exposure, columns: Span, rows: Span, radius: BoxRadius) {
+  summed = rows.widened(radius + 1)
+  for part in 0..(columns.size() + 2 * radius + 2).ceil_div(lanes) {
+    exposure.each_row(columns.start - radius - 1 + part * lanes, summed, (y, light, _) => {
+      for x in 0..lanes { @light[y - summed.start][x] = light[x] }
+    })
+
+    for y in 0..rows.size() + 2 {
+      var sums = [i32(0); lanes]
+      for down in 0..=2 * radius {
+        for x in 0..lanes { sums[x] += @light[y + down][x] }
+      }
+
+      for x in 0..lanes { @columns[y][part * lanes + x] = sums[x] }
+    }
+  }
+
+  // A neighbor that's left or right of the plate counts as 0.
+  first_on = i32(columns.start == 0)
+  end_on = i32(min(exposure.scan.frame.width - columns.start + 1, lanes))
+  for y in 0..rows.size() + 2 {
+    var sums = [i32(0); lanes]
+    for right in 0..=2 * radius {
+      for x in 0..lanes { sums[x] += @columns[y][right + x] }
+    }
+
+    for x in 0..lanes {
+      @sums[y][x] = if first_on <= i32(x) and i32(x) < end_on { sums[x] } else { 0 }
     }
   }
 }

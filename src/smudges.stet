@@ -308,7 +308,7 @@ inline fn exact_row(scan: Window, left: Int, y: Int, model_before: u16, model: [
 inline fn protect_columns(columns: u64, left: Int, rows: Span, edit found: Areas) {
   var rest = columns
   while rest != 0 {
-    area = masks.first_set_bit(rest) / area_side % 8
+    area = masks.first_set_bit(rest) / area_side
     start = left + (area - 1) * area_side
     found.protect(Span { start, end: start + area_side }, rows)
     rest &= ~(u64(0xff) << (area * area_side))
@@ -317,7 +317,11 @@ inline fn protect_columns(columns: u64, left: Int, rows: Span, edit found: Areas
 
 // The windows of one size from 4 up. Their quarters are windows of the size below, of which
 // `quarters` has the rows that end in this shelf. `carried` sums each two in the row before those.
-type Tier { thresholds: Thresholds, stride: Size, quarters: List<i32>, carried: List<i32> }
+type Tier { thresholds: Thresholds, stride: Size, quarters: List<Quarter>, carried: List<Half> }
+
+const max_quarter = widest_window * widest_window / 4 * 65535
+type Quarter = i32 where -max_quarter <= it <= max_quarter
+type Half = i32 where -2 * max_quarter <= it <= 2 * max_quarter
 
 // Windows are judged this many at a time.
 const group = 32
@@ -331,8 +335,8 @@ fn Tier.new(side: Int, width: Side) -> Tier {
   Tier {
     thresholds: Thresholds { side },
     stride,
-    quarters: List.filled((stride + group) * (2 * area_side / side), i32(0)),
-    carried: List.filled(stride, i32(0)),
+    quarters: List.filled((stride + group) * (2 * area_side / side), Quarter(0)),
+    carried: List.filled(stride, Half(0)),
   }
 }
 
@@ -349,7 +353,6 @@ simd fn Search.judge_tiers(edit self, top: Int, edit found: Areas) {
 }
 
 // Passes `pass_on` the sums of the windows that don't overlap, with their row and first column.
-// A window has at most 256 pixels of 16 bits, so the sums never wrap.
 inline fn Tier.judge(
   edit self,
   side: Int,
@@ -362,14 +365,14 @@ inline fn Tier.judge(
     limits_above = limits_for(@thresholds.above, first, step)
     limits_here = limits_for(@thresholds.here, first, step)
     edit carried = @carried[first..][..group]
-    var upper = [i32(0); group]
+    var upper: [Half; group] = [0; group]
     for x in 0..group { upper[x] = carried[x] }
 
     for row in 0..area_side / step {
       quarters = @quarters[row * (@stride + group) + first..][..group + 1]
-      var lower = [i32(0); group], sums = [i32(0); group]
-      for x in 0..group { lower[x] = quarters[x] +% quarters[x + 1] }
-      for x in 0..group { sums[x] = upper[x] +% lower[x] }
+      var lower: [Half; group] = [0; group], sums = [i32(0); group]
+      for x in 0..group { lower[x] = quarters[x] + quarters[x + 1] }
+      for x in 0..group { sums[x] = upper[x] + lower[x] }
       upper = copy lower
 
       limits = if row == 0 { limits_above } else { limits_here }
