@@ -85,7 +85,7 @@ fn Plan.of(scan: ScanFile, options: Options) -> Plan {
   // A part starts by going over some 90 rows of the one before, so it should be long. But its bytes
   // wait in memory until it's finished, and there are many more of those if grain is kept.
   rows = if F32(header.limits.coarse) < grain { 256 } else { 768 }
-  strips = max(rows, (1 << 20) / scan.frame.width).ceil_div(header.strip_rows)
+  strips = ((1 << 20) / scan.frame.width).clamp(rows, 4096).ceil_div(header.strip_rows)
   Plan {
     header,
     background,
