@@ -3,7 +3,7 @@ A plate is the eight bytes `STARPLT1` and then its sections: the header, and for
 
 A section is its size in 8 bytes, its contents, and a CRC-32 in 4 bytes, with low bytes first. The CRC covers the sizes and contents of all sections so far.
 
-A pixel is restored as `model + correction * (2 * limit + 1)`, clamped to black and white, where the limit is its area's. The model is the fog with the stars drawn on it. src/fog.stet and src/stars.stet define that drawing exactly, in integers, so a change to their arithmetic needs a new signature.
+A pixel is restored as `model + correction * (2 * limit + 1)`, clamped to black and white, where the limit is its area's. The model is the fog with the stars drawn on it. src/bands.tests defines that drawing exactly, in plain loops over integers, from the stamps that src/stars.stet makes. A change to their arithmetic needs a new signature.
 
 ## Header
 These are all LEB128 numbers:

@@ -28,18 +28,20 @@ Scans are binary PGM files of 8 or 16 bits, either positives or negatives.
 
 A plate or an output may be `-`, for a pipe. A scan has to be a file, since it's read more than once. The exit code is 1 for a bad scan, a bad plate or a failed `verify`, and 2 for a wrong command line or a file that can't be read or written.
 
-On four cores, a made-up scan of 30,000 by 30,000 pixels (1.8 GB) packed to 94 MB in 3 seconds and 140 MB of memory, and was restored in 2 seconds and 50 MB. Memory grows with the width and the cores, which `STET_CORES` sets, and hardly with the height. No real plate has been tried yet.
+On four cores with AVX-512, a made-up negative of 24,000 by 24,000 pixels (1.15 GB) packs to 63 MB in about 1 second and 55 MB of memory. It's restored in about 1 second and 17 MB, which is hardly longer than the disk takes to store it. `bench/run.sh` makes three such plates and times them. Memory grows with the width and the cores, which `STET_CORES` sets, and hardly with the height. No real plate has been tried yet.
 
 FORMAT.md describes the file, and NOTES.md says just what counts as a star or a smudge. To read the code, start at src/packing.stet.
 
 ## What's proved
-- A run of pixels that's rounded and then restored, with the same model and limit, comes back within that limit, however poor the model is.
+- A run of pixels that's rounded and then restored, with the same model and limit, comes back within that limit, however poor the model is. So does a pixel that takes the 16-bit shortcut for empty sky, which is open to any within three limits of the model, up to 32,766 gray levels.
 - Protecting a patch makes the areas under it and next to it fine, and never makes a fine area coarse.
 - The stars of each row are listed by exactly one strip, and a strip lists no star from any other row.
 - No bytes can crash the parsing of a scan's header or a plate's.
 
 ## What's only tested
 - That restoring gets the same model, limits and corrections that packing used. `verify` checks the whole promise for any one plate.
+- That an area takes the shortcut only if all its pixels may, and that its codes are packed and unpacked in the right places.
+- That the vector code gives just what plain loops do. The tests keep plain versions of the drawing, the measuring, the searches, the fitting and the encoding, and the checksums of some plates that the first version packed.
 - Estimating the fog and the grain, and finding the patches that stand out.
 - Learning and fitting stars, and that neighboring strips agree on where a star is.
 - That a damaged plate is refused, that inputs aren't overwritten, and that a crash or a failing disk leaves the old output or the new one. Checksums are checked on every read.
