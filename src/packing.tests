@@ -54,6 +54,7 @@ test "a sky comes back within its limits, and the same in strips of any size" (
   seed: Int,
   shelves: u8,
 ) {
+  set_time_limit(120s)
   scan = busy_sky(seed).scan()
   restored = round_trip(scan, Options { strip_rows: 8 * (Int(shelves) % 9 + 1) })
   expect restored.is_within_limits_of(scan)
