@@ -46,8 +46,17 @@ fn run(command: Command) {
     :restore(plate, output) => restore(plate.path(), output.path())
     :stars(plate) => list_stars(plate.path())
     :map(plate, output) => draw_map(plate.path(), output.path())
-    :info(plate) => Console.print(reports.describe(open_plate(plate.path())))
+    :info(plate) => print("{reports.describe(open_plate(plate.path()))}\n")
     :verify(scan, plate) => verify(scan.path(), plate.path())
+  }
+}
+
+// The runtime exits with 101 if output is lost unnoticed, or as soon as 64 MB of it is. So this
+// looks after each block. Unlike `io.write_stdout`, it can work beside other cores.
+fn print(bytes: [u8]) {
+  for block in bytes.chunks(1 << 20) {
+    Stdout.write(block)
+    if Stdout.flush() is :failed(reason) { fail io.Error { path: "standard output", reason } }
   }
 }
 
@@ -66,10 +75,7 @@ fn pack(scan: Path, plate: Path?, options: packing.Options) {
 
 fn restore(plate: Path?, output: Path?) {
   var reader = open_plate(plate, output)
-  if output is none {
-    return io.with_stdout(_ => reader.write_scan(bytes => Stdout.write(bytes)))
-  }
-
+  if output is none { return reader.write_scan(bytes => print(bytes)) }
   if output is some(path) and is_plain_file(path) {
     return file_changes.save_by_writer(
       path,
@@ -111,7 +117,7 @@ fn draw_map(plate: Path?, output: Path?) {
 
 fn verify(scan: Path, plate: Path?) {
   comparison = reports.compare(ScanFile.open(scan), open_plate(plate))
-  Console.print(comparison.text())
+  print("{comparison.text()}\n")
   if not comparison.is_within_limits() { fail OutsideLimits {} }
 }
 

@@ -1,0 +1,56 @@
+#!/usr/bin/env python3
+"""Gives each command an output that's full, closed or slow, on a small scan and a large one."""
+import os
+import signal
+import subprocess
+import sys
+import time
+
+PROGRAM = os.environ["PROGRAM"]
+
+if not os.path.exists("/dev/full"):
+    with open(os.environ["SKIP_FILE"], "w") as file:
+        file.write("there's no /dev/full")
+    sys.exit()
+
+
+def expect_full(*arguments):
+    with open("/dev/full", "wb") as full:
+        outcome = subprocess.run([PROGRAM, *arguments], stdout=full, stderr=subprocess.PIPE)
+    expected = (2, b'starplate: "standard output": the disk is full\n')
+    assert (outcome.returncode, outcome.stderr) == expected, (arguments, outcome)
+
+
+# The runtime stops a program that has lost 64 MB of output, so two of these are larger. The last
+# is so wide that one shelf is.
+for width, height in [(40, 40), (8192, 8192), (4_400_000, 8)]:
+    scan = f"P5\n{width} {height}\n65535\n".encode() + b"\x12\x34" * (width * height)
+    with open("scan", "wb") as file:
+        file.write(scan)
+    subprocess.run([PROGRAM, "pack", "scan", "plate"], check=True)
+
+    expect_full("pack", "scan", "-")
+    expect_full("restore", "plate", "-")
+    expect_full("stars", "plate")
+    expect_full("map", "plate", "-")
+    expect_full("info", "plate")
+    expect_full("verify", "scan", "plate")
+
+    # A reader that's late loses nothing, even through a pipe that doesn't block.
+    read_end, write_end = os.pipe()
+    os.set_blocking(write_end, False)
+    restore = subprocess.Popen([PROGRAM, "restore", "plate", "-"], stdout=write_end)
+    os.close(write_end)
+    time.sleep(0.2)
+    with open(read_end, "rb") as pipe:
+        assert pipe.read() == scan
+    assert restore.wait() == 0
+
+    # A reader that has left ends it quietly, as it does any tool.
+    read_end, write_end = os.pipe()
+    os.close(read_end)
+    outcome = subprocess.run(
+        [PROGRAM, "restore", "plate", "-"], stdout=write_end, stderr=subprocess.PIPE
+    )
+    os.close(write_end)
+    assert (outcome.returncode, outcome.stderr) == (-signal.SIGPIPE, b""), outcome
