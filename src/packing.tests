@@ -1,20 +1,30 @@
 import crc
+import file_changes
 import io
 import random
 import system { FakeDisk }
-import ./bands { Band }
+import ./bands { Band, draw_fog, draw_star }
+import ./pgm
 import ./raster { Frame, White }
 import ./restoring { PlateReader }
 import ./skies { Blot, Sky, Spot, grid_of }
+import ./smudges
+import ./stars { Stamps }
 
 with Fs, Disk, FileInfo, FileControl = FakeDisk.new()
 
 // Everything that a plate gives back, with `pixels` and `is_fine` in reading order.
 data Restored { limits: Limits, pixels: List<u16>, is_fine: List<Bool>, listed: List<Star> }
 
+// Packs and restores as main does for plain files. The pieces, which go to anything else and to
+// `verify`, have to hold the same pixels.
 fn round_trip(scan: Band, options: Options = Options {}) -> Restored {
   io.save("scan", skies.pgm_of(scan))
-  io.save_with("plate", add => pack(ScanFile.open("scan"), options, add))
+  file_changes.save_by_writer(
+    "plate",
+    file => pack_to_file(ScanFile.open("scan"), options, edit file),
+  )
+  written = written_scan()
 
   var reader = PlateReader.new(io.reader("plate"))
   var restored = Restored { limits: reader.header.limits, pixels: [], is_fine: [], listed: [] }
@@ -25,9 +35,23 @@ fn round_trip(scan: Band, options: Options = Options {}) -> Restored {
     }
   })
 
+  expect written == skies.pgm_of(Band { ..scan, pixels: restored.pixels })
   reader = PlateReader.new(io.reader("plate"))
   reader.each_star(star => restored.listed.push(star))
   restored
+}
+
+fn written_scan() -> List<u8> {
+  var reader = PlateReader.new(io.reader("plate"))
+  file_changes.save_by_writer("restored", file => reader.write_scan(bytes => file.add(bytes)))
+  io.read("restored")
+}
+
+// Packs the last round trip's scan as main does for a pipe.
+fn piped_plate(options: Options) -> List<u8> {
+  var plate = List<u8>()
+  pack(ScanFile.open("scan"), options, bytes => plate.extend(bytes))
+  plate
 }
 
 fn Restored.is_within_limits_of(self, scan: Band) -> Bool {
@@ -36,9 +60,9 @@ fn Restored.is_within_limits_of(self, scan: Band) -> Bool {
   }
 }
 
-fn busy_sky(seed: Int) -> Sky {
+fn busy_sky(seed: Int, columns: Int? = none, rows: Int? = none) -> Sky {
   var rng = random.new(seed)
-  (width, height) = (rng.between(40, 200), rng.between(40, 200))
+  (width, height) = (columns else rng.between(40, 200), rows else rng.between(40, 200))
   star_width = 2.0 + 4.0 * rng.float()
   spots = List.filled_by(rng.below(60), _ => Spot {
     x: F64(width) * rng.float(),
@@ -56,8 +80,10 @@ test "a sky comes back within its limits, and the same in strips of any size" (
 ) {
   set_time_limit(120s)
   scan = busy_sky(seed).scan()
-  restored = round_trip(scan, Options { strip_rows: 8 * (Int(shelves) % 9 + 1) })
+  options = Options { strip_rows: 8 * (Int(shelves) % 9 + 1) }
+  restored = round_trip(scan, options)
   expect restored.is_within_limits_of(scan)
+  expect piped_plate(options) == io.read("plate")
   expect restored == round_trip(scan, Options { strip_rows: 256 })
 }
 
@@ -78,8 +104,42 @@ test "any picture comes back within any limits" (
     pixels: List.filled_by(frame.width * frame.height, _ => palette[rng.below(palette.size)]),
   }
 
-  restored = round_trip(scan, Options { coarse: limits.coarse, fine: limits.fine, strip_rows: 16 })
+  options = Options { coarse: limits.coarse, fine: limits.fine, strip_rows: 16 }
+  restored = round_trip(scan, options)
   expect restored.limits == limits and restored.is_within_limits_of(scan)
+  expect piped_plate(options) == io.read("plate")
+}
+
+// A shelf of over 512 pixels takes paths that a narrower one doesn't. The model is drawn from the
+// plate's own fog and stars, so this also fails if any part packed against other stars than those.
+test "a wide plate has just the limits and pixels that plain loops over its whole model give" (
+  seed: Int,
+) {
+  set_time_limit(120s)
+  var rng = random.new(seed)
+  var sky = busy_sky(seed, rng.between(505, 620), rng.between(17, 60))
+  sky.blots = List.filled_by(6, _ => {
+    side = 1 << rng.below(5)
+    blot_in(sky, side, side, 700.0 * rng.normal() / F64(side), edit rng)
+  })
+
+  scan = sky.scan()
+  restored = round_trip(scan, Options { coarse: u16(rng.between(60, 200)), strip_rows: 8 })
+  reader = PlateReader.new(io.reader("plate"))
+  header = reader.header
+  stamps = Stamps.of(header.shape)
+  var model = draw_fog(header.fog, scan.rows)
+  for star in restored.listed { draw_star(stamps, star, header.polarity, edit model) }
+
+  fine = smudges.plain_find(scan, model, skies.background_of(scan))
+  for at, pixel in scan.pixels {
+    is_fine = fine.has((at % sky.width / 8, at / sky.width / 8))
+    limit = Int(if is_fine { header.limits.fine } else { header.limits.coarse })
+    (drawn, step) = (Int(model.pixels[at]), 2 * limit + 1)
+    expect restored.is_fine[at] == is_fine
+    expect restored.pixels[at]
+      == (drawn + (pixel - drawn + limit).floor_div(step) * step).clamp(0, 65535)
+  }
 }
 
 type Smudge = speck | scratch | haze | galaxy | streak
@@ -139,7 +199,7 @@ test "stars that cross strips are each listed once, and need no fine limit" {
   }
 }
 
-test "a forged plate with good checksums is read or refused, without a panic" (
+test "a forged plate with good checksums is read or refused, alike by both readers" (
   section: u8,
   edits: List<(u16, u8)>,
 ) {
@@ -163,13 +223,19 @@ test "a forged plate with good checksums is read or refused, without a panic" (
   }
 
   io.save("plate", forged)
-  {
+  by_pieces: List<u8>? = {
     var reader = PlateReader.new(io.reader("plate"))
-    totals = reader.each_piece((_, _) => {})
+    var scan = pgm.header_text(reader.header.frame()).into_bytes()
+    totals = reader.each_piece((_, pixels) => scan.extend(pixels))
     expect totals.plate_size == forged.size
+    some(scan)
   } catch sections.BadPlate(_) {
     expect not edits.is_empty()
+    none
   }
+
+  written: List<u8>? = some(written_scan()) catch sections.BadPlate(_) { none }
+  expect written == by_pieces
 }
 
 test "a limit that isn't given follows from the grain, and from the other limit" {

@@ -26,7 +26,7 @@ fn find_in(rows: Span, scan: Band, model: Band, background: Background) -> Areas
 }
 
 // The areas of the whole plate that should be fine, from summing each window by itself.
-fn plain_find(scan: Band, model: Band, background: Background) -> Set<(Int, Int)> {
+pub fn plain_find(scan: Band, model: Band, background: Background) -> Set<(Int, Int)> {
   (width, height) = (scan.frame.width, scan.frame.height)
   var fine = Set<(Int, Int)>()
   for side in [1, 2, 4, 8, 16] {
