@@ -44,7 +44,7 @@ pub fn pack<E>(scan: ScanFile, options: Options, add: fn([u8]) fails E) {
   plan = Plan.of(scan, options)
   var writer = plan.start(add)
   for batch in plan.parts.chunks(cores.count()) {
-    for part in cores.map(batch, strips => plan.pack_part(scan, strips)) {
+    for part in plan.pack_batch(scan, batch) {
       for contents in part { writer.write(contents, add) }
     }
   }
@@ -69,6 +69,9 @@ pub fn pack_to_file(scan: ScanFile, options: Options, edit file: Writer) {
 
 // A part is the indexes of some strips that one core packs in a row.
 type Plan { header: Header, background: Background, fitter: Fitter, parts: List<Span> }
+  claim @header.strips().are_cut_into(@parts)
+  // What a core holds for a part doesn't grow with the scan's height.
+  claim every part in @parts { (part.size() - 1) * @header.strip_rows < 4096 }
 
 fn Plan.of(scan: ScanFile, options: Options) -> Plan {
   Survey { background, polarity, shape } =
@@ -99,6 +102,13 @@ fn Plan.start<E>(self, add: fn([u8]) fails E) -> SectionWriter {
   add(sections.signature)
   writer.write(@header.encode(), add)
   writer
+}
+
+// A batch waits in memory until it's finished, so it has at most a part for each possible core.
+fn Plan.pack_batch(self, scan: ScanFile, batch: [Span]) -> List<List<List<u8>>> {
+  proved require batch.size <= 256
+
+  cores.map(batch, strips => @pack_part(scan, strips))
 }
 
 // Returns the contents of the strips' sections. The scan passes through a window, with the search

@@ -13,11 +13,25 @@ pub data Strips { height: Side, strip_rows: StripRows, star_radius: Radius }
 
 pub fn Strips.count(self) -> Size { @height.ceil_div(@strip_rows) }
 
+// Whether the parts have each strip's index once, in order.
+pub spec fn Strips.are_cut_into(self, parts: [Span]) -> Bool {
+  parts.size > 0
+    and parts[0].start == 0
+    and parts[parts.size - 1].end == @count()
+    and (every part in parts { 0 <= part.start < part.end <= @count() })
+    and (every at in 1..parts.size { parts[at].start == parts[at - 1].end })
+}
+
 // Cuts the strips' indexes into parts of at most this many, for some cores to take in turn. The
 // last parts are shorter, so that the cores finish together.
 pub fn Strips.parts(self, longest: Size, cores: Size) -> List<Span> {
+  claim @are_cut_into(result)
+  claim every part in result { part.size() <= longest }
+
   var parts = List<Span>(), start = 0
   while start < @count() {
+    invariant if parts.size == 0 { start == 0 } else { parts[0].start == 0 }
+
     end = start + (@count() - start).ceil_div(cores).clamp(1, longest)
     parts.push(Span { start, end })
     start = end
@@ -47,7 +61,7 @@ pub fn Strips.forget_passed(self, index: Size, edit stars: List<Star>) {
 }
 
 pub proof fn no_row_is_listed_twice(strips: Strips, row: Int, first: Size, second: Size) {
-  require first < second
+  require first < second < strips.count()
   claim not (strips.star_rows(first).has(row) and strips.star_rows(second).has(row))
 }
 

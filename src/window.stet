@@ -28,6 +28,8 @@ pub fn Window.new(frame: Frame, first_row: Int, most_rows: Size) -> Window {
 
 // Takes in the plate's rows above `end`, in place of the oldest. `fill` gets some at a time.
 pub fn Window.slide_to<E>(edit self, end: Int, fill: fn(Span, edit [u8]) fails E) {
+  claim @bytes.size == (old @bytes).size
+
   row_size = 2 * @frame.width
   while @rows.end < min(end, @frame.height) {
     if @rows.end == @origin + @capacity { @origin = @rows.end }
