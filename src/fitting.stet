@@ -154,6 +154,8 @@ pub simd fn Fitter.fit(
   grain: Grain,
   edit bench: Bench,
 ) -> Star? {
+  claim if result is some(star) { (star.row() - peak.y).abs() <= @core() }
+
   simd512.enable()
   size = cutout_size(@core())
   columns = Span.around(peak.x, @core()).inside(exposure.scan.frame.columns())

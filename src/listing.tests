@@ -84,11 +84,11 @@ test "dropping repeats matches a plain version" (places: List<(u8, u8)>) {
   fits = places.sorted().map(((x, y)) => Star { x, y, brightness: 1 })
   var expected = List<Star>()
   for at, star in fits {
-    if fits[..at].all(other => (other.x - star.x).abs() >= 9 or (other.y - star.y).abs() >= 9) {
+    if fits[..at].all(other => (other.x - star.x).abs() >= 16 or (other.y - star.y).abs() >= 16) {
       expected.push(star)
     }
   }
 
   var reversed = fits.reversed()
-  expect without_repeats(edit reversed, 9) == expected
+  expect without_repeats(edit reversed, 1) == expected
 }

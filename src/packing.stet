@@ -131,21 +131,15 @@ fn Plan.pack_part(self, scan: ScanFile, strips: Span) -> List<List<u8>> {
   model = Model { fog: @header.fog, stamps: @fitter.stamps, polarity: @header.polarity }
   var known = List<Star>(), contents = List<List<u8>>()
   for top in judged.start - 2 * lead..judged.end by area_side {
+    invariant lister.has_listed(known, top + lead - margin, @fitter.core())
+
     searched = Span { start: top + lead, end: top + lead + area_side }
     if window.rows.end < searched.end + margin {
       scan.read_to(searched.start + margin + per_read, edit window)
     }
 
-    lister.search(
-      searched,
-      Exposure { scan: window, fog: @header.fog, polarity: @header.polarity },
-      @background,
-      @fitter,
-    )
-    settled = Span { start: searched.start - margin, end: searched.end - margin }
-    var listed = lister.stars_in(settled, @fitter)
-    listed.sort_by_int(star => star.y)
-    known.extend(listed)
+    exposure = Exposure { scan: window, fog: @header.fog, polarity: @header.polarity }
+    lister.advance(searched, exposure, @background, @fitter, edit known)
     if top < judged.start { continue }
 
     if corrector.add_shelf(top, window, model, known, @background) is some(coded) {

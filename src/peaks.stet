@@ -49,6 +49,8 @@ pub fn PeakFinder.find(
   background: Background,
   rows: Span,
 ) -> List<Peak> {
+  claim every peak in result { rows.has(peak.y) }
+
   if rows.size() == 0 { return [] }
   var found = List<Peak>(), boxes = Boxes {}
   for top in rows.start.round_down(area_side)..rows.end by area_side {

@@ -28,6 +28,13 @@ pub data Star { x: Int, y: Int, brightness: Brightness }
 pub fn Star.column(self) -> Int { nearest_pixel(@x) }
 pub fn Star.row(self) -> Int { nearest_pixel(@y) }
 
+// Whether the stars are in order from top to bottom.
+pub spec fn run_down(listed: [Star]) -> Bool {
+  every later in 0..listed.size {
+    every earlier in 0..later { listed[earlier].y <= listed[later].y }
+  }
+}
+
 pub const max_radius = 48
 pub type Radius = Int where 4 <= it <= max_radius
 
