@@ -7,8 +7,9 @@ import ./background { Background, usual_widest_patch }
 import ./correcting { Corrector }
 import ./exposure { Exposure }
 import ./fitting { Fitter }
-import ./listing { Lister }
+import ./listing { Lister, are_apart }
 import ./model { Model }
+import ./pgm { BadScan }
 import ./plate { Header }
 import ./raster { Side, Span }
 import ./rounding { Limits }
@@ -41,17 +42,19 @@ fn Options.limits(self, grain: F32) -> Limits {
 
 // Gives `add` the plate, after each batch of parts.
 pub fn pack<E>(scan: ScanFile, options: Options, add: fn([u8]) fails E) {
+  claim never uses SectionWriter.write except [Plan.start, PartWriter.write]
+
   plan = Plan.of(scan, options)
   var writer = plan.start(add)
   for batch in plan.parts.chunks(cores.count()) {
-    for part in plan.pack_batch(scan, batch) {
-      for contents in part { writer.write(contents, add) }
-    }
+    for part in plan.pack_batch(scan, batch) { writer.write(part, add) }
   }
 }
 
 // A file can be written from any core, so here no core waits for the others.
 pub fn pack_to_file(scan: ScanFile, options: Options, edit file: Writer) {
+  claim never uses SectionWriter.write except [Plan.start, PartWriter.write]
+
   plan = Plan.of(scan, options)
   writer = plan.start(bytes => file.add(bytes))
   (_, filled) = cores.fold(
@@ -61,7 +64,7 @@ pub fn pack_to_file(scan: ScanFile, options: Options, edit file: Writer) {
     strips => plan.pack_part(scan, strips),
     (edit output, take part) => {
       edit out = output.1
-      for contents in part { output.0.write(contents, bytes => out.add(bytes)) }
+      output.0.write(part, bytes => out.add(bytes))
     },
   )
   file = filled
@@ -69,6 +72,7 @@ pub fn pack_to_file(scan: ScanFile, options: Options, edit file: Writer) {
 
 // A part is the indexes of some strips that one core packs in a row.
 type Plan { header: Header, background: Background, fitter: Fitter, parts: List<Span> }
+  claim @fitter.stamps.radius == @header.shape.radius
   claim @header.strips().are_cut_into(@parts)
   // What a core holds for a part doesn't grow with the scan's height.
   claim every part in @parts { (part.size() - 1) * @header.strip_rows < 4096 }
@@ -97,23 +101,41 @@ fn Plan.of(scan: ScanFile, options: Options) -> Plan {
   }
 }
 
-fn Plan.start<E>(self, add: fn([u8]) fails E) -> SectionWriter {
+fn Plan.start<E>(self, add: fn([u8]) fails E) -> PartWriter {
   var writer = SectionWriter {}
   add(sections.signature)
   writer.write(@header.encode(), add)
-  writer
+  PartWriter { sections: writer }
+}
+
+// A part's sections, with the stars that it took the parts above to have listed, and those that the
+// next part has to.
+data PackedPart { sections: List<List<u8>>, inherited: List<Star>, passed_on: List<Star> }
+
+type PartWriter { sections: SectionWriter, passed_on: List<Star> = [] }
+
+// Parts that differed over a star might list it twice, and the lower one's corrections would be for
+// another model than is restored. They fit it from the same pixels, so only a bug or a scan that's
+// being rewritten can cause that.
+fn PartWriter.write<E>(edit self, part: PackedPart, add: fn([u8]) fails E) {
+  claim before SectionWriter.write(_, _, _) { part.inherited == old @passed_on }
+  claim if succeeds { @passed_on == part.passed_on }
+
+  if part.inherited != @passed_on { fail BadScan.unsteady }
+  for contents in part.sections { @sections.write(contents, add) }
+  @passed_on = part.passed_on
 }
 
 // A batch waits in memory until it's finished, so it has at most a part for each possible core.
-fn Plan.pack_batch(self, scan: ScanFile, batch: [Span]) -> List<List<List<u8>>> {
+fn Plan.pack_batch(self, scan: ScanFile, batch: [Span]) -> List<PackedPart> {
   proved require batch.size <= 256
 
   cores.map(batch, strips => @pack_part(scan, strips))
 }
 
-// Returns the contents of the strips' sections. The scan passes through a window, with the search
+// The scan passes through a window, with the search
 // for stars at its bottom, and the corrections as far above that as a star can make a difference.
-fn Plan.pack_part(self, scan: ScanFile, strips: Span) -> List<List<u8>> {
+fn Plan.pack_part(self, scan: ScanFile, strips: Span) -> PackedPart {
   layout = @header.strips()
   rows = Span { start: layout.rows(strips.start).start, end: layout.rows(strips.end - 1).end }
   var corrector = Corrector.new(rows, @header), lister = Lister.new(scan.frame.width, @fitter)
@@ -129,7 +151,7 @@ fn Plan.pack_part(self, scan: ScanFile, strips: Span) -> List<List<u8>> {
 
   // The model is drawn from the very stars that are written, as restoring will draw it.
   model = Model { fog: @header.fog, stamps: @fitter.stamps, polarity: @header.polarity }
-  var known = List<Star>(), contents = List<List<u8>>()
+  var known = List<Star>(), contents = List<List<u8>>(), inherited = List<Star>()
   for top in judged.start - 2 * lead..judged.end by area_side {
     invariant lister.has_listed(known, top + lead - margin, @fitter.core())
 
@@ -144,13 +166,19 @@ fn Plan.pack_part(self, scan: ScanFile, strips: Span) -> List<List<u8>> {
 
     if corrector.add_shelf(top, window, model, known, @background) is some(coded) {
       index = strips.start + contents.size / 2
-      var own = known.filter(star => layout.star_rows(index).has(star.row()))
-      listing.sort_across(edit own)
-      contents.push(plate.encode_stars(own, layout.star_rows(index)))
+      if index == strips.start { inherited = layout.inherited_stars(index, known) }
+      contents.push(@star_section(index, layout.own_stars(index, known)))
       contents.push(coded)
       layout.forget_passed(index + 1, edit known)
     }
   }
 
-  contents
+  PackedPart { sections: contents, inherited, passed_on: layout.inherited_stars(strips.end, known) }
+}
+
+fn Plan.star_section(self, index: Size, own: [Star]) -> List<u8> {
+  proved require are_apart(own, @fitter.core())
+  proved require every star in own { @header.strips().star_rows(index).has(star.row()) }
+
+  plate.encode_stars(own, @header.strips().star_rows(index))
 }

@@ -199,6 +199,38 @@ test "stars that cross strips are each listed once, and need no fine limit" {
   }
 }
 
+test "a part isn't written unless it has the stars that the one above passed on" {
+  star = Star { x: 100, y: 503, brightness: 900 }
+  var writer = PartWriter { sections: SectionWriter {} }, written = 0
+  writer.write(PackedPart { sections: [], inherited: [], passed_on: [star] }, _ => {})
+
+  part = PackedPart { sections: [[1]], inherited: [star], passed_on: [] }
+  others: List<List<Star>> = [[], [Star { ..star, y: 504 }], [Star { ..star, brightness: 901 }]]
+  for inherited in others {
+    expect writer.write(
+      PackedPart { ..part, inherited },
+      bytes => written += bytes.size,
+    ) fails BadScan.unsteady
+  }
+
+  writer.write(part, bytes => written += bytes.size)
+  expect written == 13
+}
+
+test "a scan whose star moves between two parts is refused" {
+  sky = Sky { width: 40, height: 64, spots: [Spot { x: 20.0, y: 33.0, height: 5000.0 }] }
+  io.save("before", skies.pgm_of(sky.scan()))
+  io.save("after", skies.pgm_of(Sky { ..sky, spots: [Spot { ..sky.spots[0], y: 34.0 }] }.scan()))
+  (before, after) = (ScanFile.open("before"), ScanFile.open("after"))
+  plan = Plan.of(before, Options { strip_rows: 32 })
+  var writer = plan.start(_ => {})
+  writer.write(plan.pack_part(before, Span { start: 0, end: 1 }), _ => {})
+
+  lower = Span { start: 1, end: 2 }
+  expect writer.write(plan.pack_part(after, lower), _ => {}) fails BadScan.unsteady
+  expect writer.write(plan.pack_part(before, lower), _ => {}) succeeds
+}
+
 test "a forged plate with good checksums is read or refused, alike by both readers" (
   section: u8,
   edits: List<(u16, u8)>,

@@ -90,6 +90,8 @@ fn first_position(pixel: Int) -> Int { pixel * subpixels - subpixels / 2 }
 
 // The stars are from left to right, and their centers are in `rows`.
 pub fn encode_stars(listed: [Star], rows: Span) -> List<u8> {
+  proved require every star in listed { rows.has(star.row()) }
+
   var out = List<u8>(), x = first_position(0)
   for star in listed {
     put_all([star.x - x, star.y - first_position(rows.start), star.brightness], edit out)
@@ -100,6 +102,10 @@ pub fn encode_stars(listed: [Star], rows: Span) -> List<u8> {
 }
 
 pub fn decode_stars(bytes: [u8], rows: Span, width: Side) -> List<Star> {
+  claim if succeeds {
+    every star in result { rows.has(star.row()) and 0 <= star.column() < width }
+  }
+
   var numbers = Numbers { bytes }, listed = List<Star>(), x = first_position(0)
   while not numbers.is_finished() {
     x += numbers.next_below(first_position(width) - x)

@@ -1,5 +1,6 @@
 // How a plate is cut into strips, and which of them lists each star.
 import ./areas { area_side }
+import ./listing { are_apart, are_near }
 import ./raster { Side, Span, max_side }
 import ./stars { Radius, Star }
 
@@ -54,6 +55,35 @@ pub fn Strips.star_rows(self, index: Size) -> Span {
   Span { start, end: (index + 1) * @strip_rows + @reach() }.inside(@all_rows())
 }
 
+// The stars that a strip lists, from left to right.
+pub fn Strips.own_stars(self, index: Size, known: [Star]) -> List<Star> {
+  claim every star in result { known.has(star) and @star_rows(index).has(star.row()) }
+  claim every star in known {
+    if @star_rows(index).has(star.row()) { result.has(star) }
+  }
+
+  claim if are_apart(known, @star_radius / 2) { are_apart(result, @star_radius / 2) }
+
+  stars_between(@star_rows(index), known)
+}
+
+// The stars that matter to a strip, but that earlier ones list. Where two parts meet, each finds
+// these by itself.
+pub fn Strips.inherited_stars(self, index: Size, known: [Star]) -> List<Star> {
+  claim every star in result { known.has(star) }
+  claim every star in known {
+    result.has(star) == (@rows(index).start - @reach() <= star.row() < @star_rows(index).start)
+  }
+
+  stars_between(Span { start: @rows(index).start - @reach(), end: @star_rows(index).start }, known)
+}
+
+fn stars_between(rows: Span, known: [Star]) -> List<Star> {
+  var between = known.filter(star => rows.has(star.row()))
+  listing.sort_across(edit between)
+  between
+}
+
 // Forgets the stars that matter only to strips before this one.
 pub fn Strips.forget_passed(self, index: Size, edit stars: List<Star>) {
   first_row = @rows(index).start - @reach()
@@ -72,4 +102,30 @@ spec fn lister(strips: Strips, row: Int) -> Int {
 pub proof fn every_row_is_listed(strips: Strips, row: Size) {
   require row < strips.height
   claim lister(strips, row) < strips.count() and strips.star_rows(lister(strips, row)).has(row)
+}
+
+// Two parts meet above the strip at `index`, and know the stars `upper` and `lower`. If they agree
+// on what that strip inherits, they put each star near the seam at the very same place, and so list
+// it neither twice nor never.
+pub proof fn parts_that_agree_list_a_star_once(
+  strips: Strips,
+  index: Size,
+  upper: [Star],
+  lower: [Star],
+) {
+  require 0 < index < strips.count(), are_apart(lower, strips.star_radius / 2)
+  require strips.inherited_stars(index, upper) == strips.inherited_stars(index, lower)
+  claim every first in upper {
+    every second in lower {
+      if first.row() < strips.star_rows(index).start and strips.star_rows(index).has(second.row()) {
+        not are_near(first, second, strips.star_radius / 2)
+      }
+    }
+  }
+
+  claim every star in lower {
+    if strips.rows(index).start - strips.star_radius <= star.row() < strips.star_rows(index).start {
+      upper.has(star)
+    }
+  }
 }
