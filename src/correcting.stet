@@ -14,7 +14,7 @@ import ./raster { Span }
 import ./rounding { Limits, Reaches }
 import ./shelves { Shelf, area_pixels, small_size, tile_size }
 import ./smudges { Leftover, Search }
-import ./stars { Star }
+import ./stars { Star, run_down }
 import ./strips { StripRows, context_rows }
 import ./tiles { areas_per_tile, tile_width }
 import ./window { Window }
@@ -50,7 +50,7 @@ pub fn Corrector.judged(self) -> Span {
   Span { start: max(@rows.start - context_rows, 0), end: @rows.end + context_rows }
 }
 
-// It reads the shelf's rows, and `context_rows` above them. The stars run from top to bottom.
+// It reads the shelf's rows, and `context_rows` above them.
 // Returns a strip's bytes if this shelf settles its last.
 pub fn Corrector.add_shelf(
   edit self,
@@ -60,6 +60,8 @@ pub fn Corrector.add_shelf(
   stars: [Star],
   background: Background,
 ) -> List<u8>? {
+  proved require run_down(stars)
+
   width = scan.frame.width
   var draft = Draft {
     top,
@@ -92,6 +94,8 @@ simd fn Draft.round_coarsely(
   edit search: Search,
   edit assigned: Areas,
 ) {
+  proved require model.can_draw(@sketch, 0)
+
   simd512.enable()
   reaches = Reaches.of(limit)
   edit sketch = @sketch
@@ -102,7 +106,11 @@ simd fn Draft.round_coarsely(
     scan,
     background,
     edit assigned,
-    (left, edit tile) => model.draw_tile(edit sketch, left, edit tile),
+    (left, edit tile) => {
+      invariant model.can_draw(sketch, left)
+
+      model.draw_tile(edit sketch, left, edit tile)
+    },
     (left, leftover, lowest, highest) => {
       index = left / tile_width
       round_small(leftover, reaches, edit small[index * tile_size..][..tile_size])
@@ -143,6 +151,8 @@ simd fn Draft.round_the_rest(edit self, scan: Window, model: Model, limits: Limi
   var tile = tiles.blank(), drawn_left: Int? = none
   count = @shelf.are_fine.size
   for first in 0..count by 64 {
+    invariant model.can_draw(@sketch, first * area_side)
+
     var wanted = u64(0)
     are_fine = @shelf.are_fine[first..min(first + 64, count)]
     too_large = @too_large[first..][..are_fine.size]
@@ -153,6 +163,11 @@ simd fn Draft.round_the_rest(edit self, scan: Window, model: Model, limits: Limi
     }
 
     while wanted != 0 {
+      invariant model.can_draw(
+        @sketch,
+        (first + masks.first_set_bit(wanted)) / areas_per_tile * tile_width,
+      )
+
       area = first + masks.first_set_bit(wanted)
       wanted = masks.clear_first_set_bit(wanted)
       left = area / areas_per_tile * tile_width

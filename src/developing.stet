@@ -15,12 +15,16 @@ pub simd fn develop(
   edit sketch: Sketch,
   edit bytes: [u8],
 ) {
+  proved require model.can_draw(sketch, 0)
+
   simd512.enable()
   frame = model.fog.frame
   row_size = pgm.row_size(frame)
   is_whole = pgm.pixel_size(frame.white) == 2 and bytes.size == area_side * row_size
   var tile = tiles.blank()
   for index in 0..tiles.count(frame.width) {
+    invariant model.can_draw(sketch, index * tile_width)
+
     left = index * tile_width
     model.draw_tile(edit sketch, left, edit tile)
     slots = shelf.slots[index * areas_per_tile..][..areas_per_tile]

@@ -106,8 +106,24 @@ pub fn Fog.gray_at(self, x: Int, y: Int) -> Gray {
   gray_on(ramps.starts[0], ramps.slopes[0], step_at(x), @frame.white)
 }
 
+// The fog's gray level at column `x`, in one of the ramps' rows.
+pub spec fn gray_of(ramps: Ramps<area_side>, x: Int, row: Int, white: u16) -> Int {
+  require 0 <= row < area_side
+  claim 0 <= result <= white
+
+  min(
+    max((ramps.starts[row] + ramps.slopes[row] * (x + 32).floor_mod(64)).floor_div(1024), 0),
+    Int(white),
+  )
+}
+
 // Draws the tile that starts at this column, which is in the ramps' segment.
 pub inline fn draw_tile(ramps: Ramps<area_side>, left: Int, white: u16, edit tile: Tile) {
+  proved require left % tile_width == 0
+  claim every y in 0..area_side {
+    every x in 0..tile_width { tile[y][x] == gray_of(ramps, left + x, y, white) }
+  }
+
   first_step = step_at(left) / tile_width * tile_width
   for y in 0..area_side {
     (start, slope) = (ramps.starts[y], ramps.slopes[y])

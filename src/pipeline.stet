@@ -13,7 +13,7 @@ import ./plate { Header }
 import ./raster { Side, Span }
 import ./sections { BadPlate }
 import ./shelves { Shelf }
-import ./stars { Stamps, Star }
+import ./stars { Stamps, Star, run_down }
 import ./strips { Strips }
 
 pub data PackedStrip { rows: Span, listed: List<Star>, coded: List<u8> }
@@ -33,8 +33,16 @@ pub type Pipeline {
   pub readonly next_row: Size = 0,
   pub readonly star_count: Size = 0,
 }
+  claim run_down(@known)
+
+// Whether the stars so far are all above those that the next strip lists.
+pub spec fn Pipeline.follows(self, layout: Strips) -> Bool {
+  every star in @known { star.y < layout.listed_to(@next_strip) }
+}
 
 pub fn Pipeline.new(header: Header) -> Pipeline {
+  claim every layout: Strips { result.follows(layout) }
+
   lane_count = (cores.count() - 1).clamp(1, header.strips().count())  // One core is left to write.
   Pipeline {
     stamps: Stamps.of(header.shape),
@@ -53,6 +61,20 @@ pub fn Pipeline.wants_strip(self, layout: Strips) -> Bool {
 }
 
 pub fn Pipeline.accept(edit self, take strip: PackedStrip, layout: Strips) {
+  proved require @follows(layout)
+  proved require every star in strip.listed {
+    layout.listed_to(@next_strip) <= star.y < layout.listed_to(@next_strip + 1)
+  }
+
+  claim @follows(layout)
+
+  // Of all the stars so far, it forgets only those that can't reach a row that's still to be made.
+  claim every star: Star {
+    if star.y >= 16 * (@next_row - layout.star_radius) - 8 {
+      @known.count_of(star) == (old @known).count_of(star) + (old strip.listed).count_of(star)
+    }
+  }
+
   layout.forget_passed(@next_row / layout.strip_rows, edit @known)
   strip.listed.sort_by_int(star => star.y)
   @known.extend(strip.listed)

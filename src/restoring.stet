@@ -73,6 +73,9 @@ fn write_in_blocks(bytes: [u8], position: Size, write: nonblocking fn([u8]) fail
 
 // Reads the strips that the pipeline is ready for. Returns false when all are restored.
 fn PlateReader.feed(edit self, edit line: Pipeline) -> Bool {
+  proved require line.follows(@header.strips())
+  claim if succeeds { line.follows(@header.strips()) }
+
   layout = @header.strips()
   while line.next_strip < layout.count() and line.wants_strip(layout) {
     line.accept(@next_strip(line.next_strip), layout)

@@ -141,7 +141,45 @@ pub data Imprint {
 type Position = Int where -(1 << 32) < it < 1 << 32
 type ShelfRow = Int where 0 <= it <= area_side
 
+// The light of one sample of a star. More than 65,535 would change no pixel.
+spec fn Stamps.light(self, brightness: Int, sample: Int) -> Int {
+  opaque
+
+  claim result >= 0
+
+  min(max((brightness * (@samples.get(sample) else 0) + shape_peak / 2) / shape_peak, 0), 65535)
+}
+
+// The light that a star adds to a pixel of the plate.
+pub spec fn Stamps.star_light(self, star: Star, x: Int, y: Int) -> Int {
+  (right, down) = (x - (star.x + 8).floor_div(16), y - (star.y + 8).floor_div(16))
+  if right.abs() > @radius or down.abs() > @radius { return 0 }
+  phase = (star.y + 8).floor_mod(16) * 16 + (star.x + 8).floor_mod(16)
+  side = 2 * @radius + 1
+  @light(star.brightness, tile_width + (phase * side + @radius + down) * side + @radius + right)
+}
+
+// The light that an imprint adds to column `x`, in a row of its shelf.
+pub spec fn Stamps.imprint_light(self, imprint: Imprint, x: Int, row: Int) -> Int {
+  claim result >= 0
+
+  (right, down) = (x - imprint.left, row - imprint.first_row)
+  if right < 0 or right > 2 * @radius or down < 0 or row >= imprint.end_row { return 0 }
+  @light(imprint.brightness, imprint.first_sample + down * (2 * @radius + 1) + right)
+}
+
+// A gray level with some light on it.
+pub spec fn Polarity.lit(self, gray: Int, light: Int, white: u16) -> Int {
+  if self is :positive { min(gray + light, Int(white)) } else { max(gray - light, 0) }
+}
+
 pub inline fn Stamps.imprint(self, star: Star, top: Int) -> Imprint {
+  claim every x: Int {
+    every row in 0..area_side {
+      @imprint_light(result, x, row) == @star_light(star, x, top + row)
+    }
+  }
+
   down = star.row() - top
   first_row = max(down - @radius, 0)
   Imprint {
@@ -166,6 +204,16 @@ pub inline fn Stamps.stamp(
   white: u16,
   edit tile: Tile,
 ) {
+  proved require every y in 0..area_side {
+    every x in 0..tile_width { tile[y][x] <= white }
+  }
+
+  claim every y in 0..area_side {
+    every x in 0..tile_width {
+      tile[y][x] == polarity.lit((old tile)[y][x], @imprint_light(imprint, left + x, y), white)
+    }
+  }
+
   side = @side()
   shift = left - imprint.left
   if not (-tile_width < shift < side) { panic("the imprint overlaps the tile") }
@@ -178,6 +226,17 @@ pub inline fn Stamps.stamp(
   }
 
   for y in imprint.first_row..imprint.end_row {
+    invariant every row in 0..area_side {
+      every x in 0..tile_width {
+        tile[row][x]
+          == if row < y {
+            polarity.lit((old tile)[row][x], @imprint_light(imprint, left + x, row), white)
+          } else {
+            Int((old tile)[row][x])
+          }
+      }
+    }
+
     samples =
       @samples[imprint.first_sample + (y - imprint.first_row) * side + shift..][..tile_width]
     var light = [u16(0); tile_width]
@@ -190,12 +249,23 @@ pub inline fn Stamps.stamp(
       }
     }
 
-    edit pixels = tile[y]
-    if polarity is :positive {
-      for x in 0..tile_width { pixels[x] = min(pixels[x].saturating_add(light[x]), white) }
-    } else {
-      for x in 0..tile_width { pixels[x] = pixels[x].saturating_sub(light[x]) }
-    }
+    prove every x in 0..tile_width { light[x] == @imprint_light(imprint, left + x, y) }
+    add_light(light, polarity, white, edit tile[y])
+  }
+}
+
+inline fn add_light(
+  light: [u16; tile_width],
+  polarity: Polarity,
+  white: u16,
+  edit pixels: [u16; tile_width],
+) {
+  claim every x in 0..tile_width { pixels[x] == polarity.lit((old pixels)[x], light[x], white) }
+
+  if polarity is :positive {
+    for x in 0..tile_width { pixels[x] = min(pixels[x].saturating_add(light[x]), white) }
+  } else {
+    for x in 0..tile_width { pixels[x] = pixels[x].saturating_sub(light[x]) }
   }
 }
 

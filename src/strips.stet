@@ -48,9 +48,17 @@ pub fn Strips.rows(self, index: Size) -> Span { @all_rows().piece(index, @strip_
 // A star matters to a strip if its center is within this many rows of it.
 fn Strips.reach(self) -> Size { @star_radius + context_rows }
 
+// The strips before this one list the stars above this position.
+pub spec fn Strips.listed_to(self, index: Int) -> Int {
+  row = if index == 0 { 0 } else { min(index * @strip_rows + @star_radius + 16, @height) }
+  16 * row - 8
+}
+
 // The rows whose stars a strip lists. A star is listed by the first strip that it matters to, so
 // that no strip has to wait for a later one.
 pub fn Strips.star_rows(self, index: Size) -> Span {
+  claim 16 * result.start - 8 == @listed_to(index) and 16 * result.end - 8 == @listed_to(index + 1)
+
   start = if index == 0 { 0 } else { index * @strip_rows + @reach() }
   Span { start, end: (index + 1) * @strip_rows + @reach() }.inside(@all_rows())
 }
