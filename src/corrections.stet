@@ -320,18 +320,28 @@ pub fn Decoder.new(take bytes: List<u8>, width: Side, rows: Span) -> Decoder {
 
 // Reads the next shelf. `previous` is the one before it, and is ignored at the top of the strip.
 pub simd fn Decoder.read(edit self, edit shelf: Shelf, previous: read Shelf?) {
+  // Whatever the bytes are, no fine area is left to the coarse shortcut.
+  claim if succeeds { shelf.is_sound() }
+
   simd512.enable()
   above = if @is_at_top { none } else { previous }
   @is_at_top = false
   shelf.forget_large()
   var area = 0
   while area < shelf.are_fine.size {
+    invariant area >= 0 and is_read_to(shelf, area)
+
     if not @was_fine { area = @read_usual_areas(area, edit shelf) }
     if area < shelf.are_fine.size { @read_area(area, edit shelf, above) }
     area += 1
   }
 
   if @position > 8 * @bytes.size or @raw_position > 8 * @raw.size() { fail BadCode {} }
+}
+
+spec fn is_read_to(shelf: Shelf, end: Int) -> Bool {
+  (every area in 0..end { shelf.is_sound_at(area) })
+    and every area in max(end, 0)..shelf.slots.size { shelf.slots[area] == 0 }
 }
 
 // Whether only padding is left.
@@ -341,6 +351,9 @@ pub fn Decoder.is_used_up(self) -> Bool {
 
 // Returns the first area from `first` on that's of another kind.
 inline fn Decoder.read_usual_areas(edit self, first: Size, edit shelf: Shelf) -> Size {
+  proved require is_read_to(shelf, first)
+  claim if succeeds { is_read_to(shelf, result) }
+
   runs = @usual_runs else return first
   edit small = shelf.small[first * small_size..shelf.are_fine.size * small_size + 3]
   end = first + runs.decoder.read_groups(runs.kind, @bytes, edit @position, edit small)
@@ -355,6 +368,9 @@ inline fn Decoder.read_symbols(edit self, alphabet: Int, edit symbols: [u8]) {
 }
 
 inline fn Decoder.read_area(edit self, area: Size, edit shelf: Shelf, above: read Shelf?) {
+  proved require is_read_to(shelf, area)
+  claim if succeeds { is_read_to(shelf, area + 1) }
+
   var symbols = [u8(0); area_pixels]
   @read_symbols(Int(@was_fine), edit symbols[..1])
   kind = Kind.of_symbol(symbols[0])

@@ -77,9 +77,23 @@ pub simd fn widen(white: White, edit bytes: [u8]) {
   if brightest > white { fail BadScan.too_bright }
 }
 
+// The pixel that starts at this byte of a file.
+pub spec fn pixel_at(bytes: [u8], at: Int, white: u16) -> Int {
+  first = Int(bytes.get(at) else 0)
+  if white < 256 { first } else { 256 * first + (bytes.get(at + 1) else 0) }
+}
+
 // Writes the pixels at the start of `bytes`.
 pub inline fn encode(pixels: [u16], white: White, edit bytes: [u8]) {
   require bytes.size >= pixels.size * pixel_size(white)
+  claim bytes.size == (old bytes).size
+  claim every at, pixel in pixels {
+    pixel_at(bytes, if white < 256 { at } else { 2 * at }, white) == pixel
+  }
+
+  claim every at in (if white < 256 { pixels.size } else { 2 * pixels.size })..bytes.size {
+    bytes[at] == (old bytes)[at]
+  }
 
   if pixel_size(white) == 1 {
     for at in 0..pixels.size { bytes[at] = u8(pixels[at]) }

@@ -141,6 +141,7 @@ fn Pipeline.take_ready(edit self, layout: Strips) -> List<Decoded> {
 }
 
 type Decoded { rows: Span, shelf: Shelf }
+  claim @shelf.is_sound()
 
 // What one core is decoding. A strip's first step moves `coded` into a decoder.
 type Lane {

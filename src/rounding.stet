@@ -18,6 +18,11 @@ spec fn reaches(model: u16, correction: i32, pixel: u16, limit: u16) -> Bool {
   -Int(limit) <= Int(model) + Int(correction) * (2 * Int(limit) + 1) - Int(pixel) <= Int(limit)
 }
 
+// What a pixel is restored as.
+pub spec fn corrected(model: Int, correction: Int, limit: u16, white: u16) -> Int {
+  min(max(model + correction * (2 * Int(limit) + 1), 0), Int(white))
+}
+
 // Divides a distance by the step, to the nearest whole number. Vectors can't divide integers, so
 // this multiplies by the step's inverse, which may fall up to two short, and then mends the answer.
 inline fn nearest_steps(distance: u16, limit: u16, inverse: u32) -> u32 {
@@ -54,7 +59,7 @@ pub simd fn round(pixels: [u16], model: [u16], limit: u16, edit corrections: [i3
 pub simd fn restore(model: [u16], corrections: [i32], limit: u16, white: u16, edit pixels: [u16]) {
   require model.size == pixels.size, corrections.size == pixels.size
   claim every x in 0..pixels.size {
-    pixels[x] == min(max(Int(model[x]) + Int(corrections[x]) * (2 * Int(limit) + 1), 0), Int(white))
+    pixels[x] == corrected(model[x], corrections[x], limit, white)
   }
 
   // This many steps cross all the gray levels, so more change nothing, and the sum fits in an i32.
@@ -74,7 +79,7 @@ pub inline fn subtract(pixel: u16, model: u16) -> i16 {
 }
 
 // The correction that a two-bit code stands for.
-spec fn small_correction(code: u16) -> Int {
+pub spec fn small_correction(code: Int) -> Int {
   if code == 0 { 0 } else if code == 1 { -1 } else if code == 2 { 1 } else { -2 }
 }
 
@@ -121,8 +126,7 @@ pub inline fn Reaches.small_code(self, leftover: i16) -> u16 {
 // Restores one pixel as `restore` does, without leaving 16 bits.
 pub inline fn restore_small(model: u16, code: u16, limit: u16, white: u16) -> u16 {
   require code < 4
-  claim result
-    == min(max(Int(model) + small_correction(code) * (2 * Int(limit) + 1), 0), Int(white))
+  claim result == corrected(model, small_correction(code), limit, white)
 
   step = limit.saturating_add(limit).saturating_add(1)
   rise = if code == 2 { step } else { 0 }

@@ -5,6 +5,7 @@
 // of which byte `i` has the codes of pixels `i`, `i + 16`, `i + 32` and `i + 48`.
 import ./areas { area_side }
 import ./raster { Side }
+import ./rounding { Limits, small_correction }
 import ./tiles { areas_per_tile }
 
 pub const area_pixels = area_side * area_side
@@ -17,6 +18,44 @@ pub type Block = [i32; area_pixels]
 // An area's slot is 0 if it's small, and otherwise counts its place in `large` from 1. Both `small`
 // and `slots` run on for a tile past the plate's edge.
 pub data Shelf { are_fine: List<Bool>, small: List<u8>, slots: List<u32>, large: List<Block> }
+
+// The code of a small area's pixel, which is counted in reading order.
+pub spec fn small_code(small: [u8], area: Int, at: Int) -> Int {
+  byte = Int(small.get(16 * area + at % 16) else 0)
+  (if at < 16 {
+    byte
+  } else if at < 32 {
+    byte / 4
+  } else if at < 48 {
+    byte / 16
+  } else {
+    byte / 64
+  }) % 4
+}
+
+// The correction that a shelf holds for column `x`, in one of its rows.
+pub spec fn Shelf.steps(self, x: Int, row: Int) -> Int {
+  (area, at) = (x / 8, 8 * row + x % 8)
+  block = @large.get((@slots.get(area) else 0) - 1)
+    else return small_correction(small_code(@small, area, at))
+  block[..].get(at) else 0
+}
+
+// The limit of the area that column `x` is in.
+pub spec fn Shelf.limit(self, x: Int, limits: Limits) -> u16 {
+  if @are_fine.get(x / 8) == true { limits.fine } else { limits.coarse }
+}
+
+// Whether this area can be restored. A fine one isn't small, and a large one has no small codes.
+pub spec fn Shelf.is_sound_at(self, area: Int) -> Bool {
+  slot = @slots.get(area) else 0
+  if slot == 0 { return @are_fine.get(area) != true }
+  slot <= @large.size and every at in 16 * area..16 * area + 16 { @small.get(at) == 0 }
+}
+
+pub spec fn Shelf.is_sound(self) -> Bool {
+  every area in 0..@are_fine.size { @is_sound_at(area) }
+}
 
 // All of its corrections are 0.
 pub fn Shelf.new(width: Side) -> Shelf {
@@ -36,6 +75,13 @@ pub fn Shelf.forget_large(edit self) {
 
 // Leaves zeros in the area's small bytes, so that whole tiles can be treated as small.
 pub inline fn Shelf.set_large(edit self, area: Int, block: Block) {
+  claim @are_fine == old @are_fine and @large == old @large + [block]
+  claim @slots == (old @slots).with_item_at(area, u32(@large.size))
+  claim @small.size == (old @small).size and 0 <= area and 16 * area + 16 <= @small.size
+  claim every at in 0..@small.size {
+    @small[at] == if at / 16 == area { 0 } else { (old @small)[at] }
+  }
+
   @large.push(block)
   @slots[area] = u32(@large.size)
   @small[area * small_size..][..small_size].fill(0)

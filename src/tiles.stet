@@ -15,6 +15,7 @@ pub fn count(width: Side) -> Side { width.ceil_div(tile_width) }
 // One area's pixels, in reading order.
 pub inline fn area_of(tile: Tile, area: Int) -> [u16; area_side * area_side] {
   require 0 <= area < areas_per_tile
+  claim every at in 0..64 { result[at] == tile[at / 8][8 * area + at % 8] }
 
   var pixels = [u16(0); area_side * area_side]
   for y in 0..area_side {
