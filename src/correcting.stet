@@ -98,28 +98,24 @@ simd fn Draft.round_coarsely(
 
   simd512.enable()
   reaches = Reaches.of(limit)
-  edit sketch = @sketch
-  edit small = @shelf.small[..]
-  edit too_large = @too_large[..]
-  search.add_shelf(
-    @top,
-    scan,
-    background,
-    edit assigned,
-    (left, edit tile) => {
-      invariant model.can_draw(sketch, left)
+  var sweep = search.start_shelf(@top, scan, background), models = [tiles.blank(); 2]
+  for index in 0..smudges.tile_count(scan.frame.width) {
+    invariant model.can_draw(@sketch, index * tile_width)
+    invariant sweep.top == @top and sweep.is_over(scan)
 
-      model.draw_tile(edit sketch, left, edit tile)
-    },
-    (left, leftover, lowest, highest) => {
-      index = left / tile_width
-      round_small(leftover, reaches, edit small[index * tile_size..][..tile_size])
-      too_large.store_le32(
-        index * areas_per_tile,
-        masks.bitmask_x32(x => not reaches.are_small(lowest[x], highest[x])),
-      )
-    },
-  )
+    left = index * tile_width
+    model.draw_tile(edit @sketch, left, edit models[index % 2])
+    (before, drawn) = (models[(index + 1) % 2], models[index % 2])
+    light = search.subtract_tile(sweep, left, scan, drawn)
+    round_small(light.leftover, reaches, edit @shelf.small[index * tile_size..][..tile_size])
+    @too_large.store_le32(
+      index * areas_per_tile,
+      masks.bitmask_x32(x => not reaches.are_small(light.lowest[x], light.highest[x])),
+    )
+    search.judge_tile(edit sweep, left, light, scan, before, drawn, edit assigned)
+  }
+
+  search.finish_shelf(@top, edit assigned)
 }
 
 // A small byte has the codes of four even rows, or of four odd ones.

@@ -13,9 +13,9 @@ pub fn Limits.of_area(self, is_fine: Bool) -> u16 {
 
 fn step_for(limit: u16) -> Int { 2 * Int(limit) + 1 }
 
-// Whether the correction takes the model's value to within the limit of the pixel.
-spec fn reaches(model: u16, correction: i32, pixel: u16, limit: u16) -> Bool {
-  -Int(limit) <= Int(model) + Int(correction) * (2 * Int(limit) + 1) - Int(pixel) <= Int(limit)
+// Whether the correction comes within the limit of `excess`, which is the pixel less the model.
+pub spec fn reaches(correction: Int, excess: Int, limit: u16) -> Bool {
+  -Int(limit) <= correction * (2 * Int(limit) + 1) - excess <= Int(limit)
 }
 
 // What a pixel is restored as.
@@ -45,7 +45,7 @@ inline fn nearest_steps(distance: u16, limit: u16, inverse: u32) -> u32 {
 
 pub simd fn round(pixels: [u16], model: [u16], limit: u16, edit corrections: [i32]) {
   require model.size == pixels.size, corrections.size == pixels.size
-  claim every x in 0..pixels.size { reaches(model[x], corrections[x], pixels[x], limit) }
+  claim every x in 0..pixels.size { reaches(corrections[x], Int(pixels[x]) - model[x], limit) }
 
   inverse = u32(65536 / step_for(limit))
   for x in 0..pixels.size {
@@ -71,9 +71,11 @@ pub simd fn restore(model: [u16], corrections: [i32], limit: u16, white: u16, ed
   }
 }
 
+pub spec fn saturated(number: Int) -> Int { min(max(number, -32768), 32767) }
+
 // A pixel less the model's value, or the nearest that fits in 16 bits.
 pub inline fn subtract(pixel: u16, model: u16) -> i16 {
-  claim result == min(max(Int(pixel) - Int(model), -32768), 32767) by bits
+  claim result == saturated(Int(pixel) - Int(model)) by bits
 
   i16.wrap(pixel ^ 0x8000).saturating_sub(i16.wrap(model ^ 0x8000))
 }
@@ -88,7 +90,7 @@ pub spec fn small_correction(code: Int) -> Int {
 pub data Reaches { zero: Reach, one: Reach, two: Reach }
 type Reach = i16 where 0 <= it < 32767
 
-spec fn Reaches.are_for(self, limit: u16) -> Bool {
+pub spec fn Reaches.are_for(self, limit: u16) -> Bool {
   @zero == min(Int(limit), 32766)
     and @one == min(3 * Int(limit) + 1, 32766)
     and @two == min(5 * Int(limit) + 2, 32766)
@@ -120,6 +122,13 @@ pub inline fn Reaches.small_code(self, leftover: i16) -> u16 {
     1
   } else {
     0
+  }
+}
+
+pub proof fn a_small_code_reaches(bounds: Reaches, limit: u16, excess: Int, leftover: i16) {
+  require bounds.are_for(limit), leftover == saturated(excess)
+  claim if bounds.are_small(leftover, leftover) {
+    reaches(small_correction(bounds.small_code(leftover)), excess, limit)
   }
 }
 

@@ -31,6 +31,11 @@ fn read_header(file: io.File) -> pgm.Header {
 
 // Slides a window down until it has the rows above `end`.
 pub fn ScanFile.read_to(self, end: Int, edit window: Window) {
+  claim if succeeds {
+    window.follows(old window)
+      and window.rows.end == max(old window.rows.end, min(end, window.frame.height))
+  }
+
   window.slide_to(end, (rows, edit bytes) => {
     row_size = pgm.row_size(@frame)
     edit stored = bytes[bytes.size - rows.size() * row_size..]

@@ -9,7 +9,8 @@ import ./areas { Areas, area_side }
 import ./background { Background }
 import ./fog { cell_side }
 import ./raster { Side, Span }
-import ./rounding
+import ./pgm { pixel_at }
+import ./rounding { saturated }
 import ./strips { context_rows }
 import ./tiles { Tile, tile_width }
 import ./window { Window }
@@ -76,75 +77,137 @@ pub fn Search.new(width: Side) -> Search {
 // The rows have left the nearer caches by now, so they're fetched this many columns ahead.
 const look_ahead = 4 * tile_width
 
-// Judges the shelf that starts at `top`, which comes after the last. An area is settled once the
-// shelves from two above it to two below it have been judged, apart from any above the plate.
-// `draw` draws the model's tile that starts at a column, and `use` gets its leftover light,
-// with the lowest and the highest in each column.
-pub inline fn Search.add_shelf(
+// One pass along a shelf. `rows` start with the last of the shelf above, and `held` are those that
+// the window has. `carried` and `was_loud` are about the tile before.
+pub type Sweep {
+  pub readonly top: Int,
+  held: Span,
+  rows: [[u8]; area_side + 1],
+  carried: Leftover = [[0; tile_width]; area_side],
+  was_loud: Bool = false,
+}
+
+pub spec fn Sweep.is_over(self, scan: Window) -> Bool {
+  @held.end - @held.start <= 9
+    and (@held.end - @held.start < 9 or @held.start == @top - 1)
+    and every row in 0..9 {
+      (@held.start <= @top - 1 + row < @held.end)
+          == (scan.rows.start <= @top - 1 + row < scan.rows.end)
+        and if @held.start <= @top - 1 + row < @held.end {
+          every x in 0..scan.frame.width {
+            pixel_at(@rows[row], 2 * x, 65535) == scan.gray(x, @top - 1 + row)
+          }
+        }
+    }
+}
+
+// Starts the shelf at `top`, which comes after the last. Each of its tiles is then subtracted and
+// judged, from left to right, and the shelf is finished.
+pub inline fn Search.start_shelf(
   edit self,
   top: Int,
   scan: Window,
   background: Background,
-  edit found: Areas,
-  draw: fn(Int, edit Tile),
-  use: fn(Int, Leftover, Row, Row),
-) {
+) -> Sweep {
+  claim result.top == top and result.is_over(scan)
+
   @move_to(top, background)
-  frame = scan.frame
   held = Span { start: top - 1, end: top + area_side }.inside(scan.rows)
   var rows = [scan.from(0, scan.rows.start); area_side + 1]
   for y in held.start..held.end { rows[y - top + 1] = scan.from(0, y) }
+  Sweep { top, held, rows }
+}
 
-  var models = [tiles.blank(); 2], carried = [[i16(0); tile_width]; area_side], was_loud = false
-  for index in 0..tile_count(frame.width) {
-    left = index * tile_width
-    edit model = models[index % 2]
-    draw(left, edit model)
-    @model_below[left + tile_width..][..tile_width].copy_from(model[area_side - 1])
+// A tile's leftover light, with the row above it, and the lowest and the highest in each column.
+pub data TileLight { above: Row, leftover: Leftover, lowest: Row, highest: Row }
 
-    var leftover = [[i16(0); tile_width]; area_side]
-    var above = subtract(rows[0][2 * left..], @model_above[left + tile_width..][..tile_width])
-    for row in rows { row.prefetch(2 * (left + look_ahead)) }
-    for y in 0..area_side { leftover[y] = subtract(rows[y + 1][2 * left..], model[y]) }
-    if held.size() <= area_side or left + tile_width > frame.width {
-      columns = min(frame.width - left, tile_width)
-      clear_from(if held.has(top - 1) { columns } else { 0 }, edit above)
-      for y in 0..area_side {
-        clear_from(if held.has(top + y) { columns } else { 0 }, edit leftover[y])
-      }
+pub spec fn TileLight.is_of(self, scan: Window, left: Int, top: Int, model: Tile) -> Bool {
+  every y in 0..area_side {
+    every x in 0..tile_width {
+      @leftover[y][x] == saturated(scan.excess(left + x, top + y, model[y][x]))
+        and @lowest[x] <= @leftover[y][x] <= @highest[x]
     }
+  }
+}
 
-    (lowest, highest) = extremes(leftover)
-    use(left, leftover, lowest, highest)
+pub inline fn Search.subtract_tile(
+  edit self,
+  sweep: Sweep,
+  left: Size,
+  scan: Window,
+  model: Tile,
+) -> TileLight {
+  proved require sweep.is_over(scan), left <= scan.frame.width
+  claim result.is_of(scan, left, sweep.top, model)
 
-    // While each pixel is within its threshold, no leftover or sum of two has saturated.
-    (cell, left_cell) = (left / cell_side, max(left - 1, 0) / cell_side)
-    pixel_limit = u16(min(@pixels.here[cell], 16383))
-    pair_limit = u16(
-      min(
-        min(
-          min(@pairs.here[cell], @pairs.here[left_cell]),
-          min(@pairs.above[cell], @pairs.above[left_cell]),
-        ),
-        32766,
-      )
-    )
-    loud = louder_than(pixel_limit, above, lowest, highest)
-    if (loud | pairs_louder_than(pair_limit, above, leftover, edit carried)) == 0 and not was_loud {
-      for y in 0..area_side / 2 {
-        (upper, lower) = (leftover[2 * y], leftover[2 * y + 1])
-        var sums = [i16(0); tile_width], blocks = [i32(0); half_group]
-        for x in 0..tile_width { sums[x] = upper[x].saturating_add(lower[x]) }
-        for x in 0..half_group { blocks[x] = i32(sums[2 * x]) + i32(sums[2 * x + 1]) }
-        @fours.put(y, left / 2, blocks)
-      }
-    } else {
-      @judge_exactly(left, top, scan, models[(index + 1) % 2], models[index % 2], edit found)
-    }
+  (top, width) = (sweep.top, scan.frame.width)
+  @model_below[left + tile_width..][..tile_width].copy_from(model[area_side - 1])
 
-    was_loud = loud >> (tile_width - 1) != 0
+  var leftover = [[i16(0); tile_width]; area_side]
+  var above = subtract(sweep.rows[0][2 * left..], @model_above[left + tile_width..][..tile_width])
+  for row in sweep.rows { row.prefetch(2 * (left + look_ahead)) }
+  for y in 0..area_side {
+    leftover[y] = subtract(sweep.rows[y + 1][2 * left..], model[y])
   }
 
+  if sweep.held.size() <= area_side or left + tile_width > width {
+    columns = min(width - left, tile_width)
+    clear_from(if sweep.held.has(top - 1) { columns } else { 0 }, edit above)
+    for y in 0..area_side {
+      clear_from(if sweep.held.has(top + y) { columns } else { 0 }, edit leftover[y])
+    }
+  }
+
+  (lowest, highest) = extremes(leftover)
+  TileLight { above, leftover, lowest, highest }
+}
+
+// Judges the windows of 1 and 2 pixels that end in a tile. `before` is the model's tile on its
+// left.
+pub inline fn Search.judge_tile(
+  edit self,
+  edit sweep: Sweep,
+  left: Size,
+  light: TileLight,
+  scan: Window,
+  before: Tile,
+  model: Tile,
+  edit found: Areas,
+) {
+  claim sweep.top == old sweep.top and if (old sweep).is_over(scan) { sweep.is_over(scan) }
+
+  // While each pixel is within its threshold, no leftover or sum of two has saturated.
+  (cell, left_cell) = (left / cell_side, max(left - 1, 0) / cell_side)
+  pixel_limit = u16(min(@pixels.here[cell], 16383))
+  pair_limit = u16(
+    min(
+      min(
+        min(@pairs.here[cell], @pairs.here[left_cell]),
+        min(@pairs.above[cell], @pairs.above[left_cell]),
+      ),
+      32766,
+    )
+  )
+  loud = louder_than(pixel_limit, light.above, light.lowest, light.highest)
+  loud_pairs = pairs_louder_than(pair_limit, light.above, light.leftover, edit sweep.carried)
+  if (loud | loud_pairs) == 0 and not sweep.was_loud {
+    for y in 0..area_side / 2 {
+      (upper, lower) = (light.leftover[2 * y], light.leftover[2 * y + 1])
+      var sums = [i16(0); tile_width], blocks = [i32(0); half_group]
+      for x in 0..tile_width { sums[x] = upper[x].saturating_add(lower[x]) }
+      for x in 0..half_group { blocks[x] = i32(sums[2 * x]) + i32(sums[2 * x + 1]) }
+      @fours.put(y, left / 2, blocks)
+    }
+  } else {
+    @judge_exactly(left, sweep.top, scan, before, model, edit found)
+  }
+
+  sweep.was_loud = loud >> (tile_width - 1) != 0
+}
+
+// Judges the larger windows that end in the shelf. An area is settled once the shelves from two
+// above it to two below it have been finished, apart from any above the plate.
+pub inline fn Search.finish_shelf(edit self, top: Int, edit found: Areas) {
   swap(edit @model_above, edit @model_below)
   @judge_tiers(top, edit found)
 }
@@ -159,6 +222,9 @@ fn Search.move_to(edit self, top: Int, background: Background) {
 
 inline fn subtract(bytes: [u8], model: [u16]) -> Row {
   require model.size == tile_width
+  claim every x in 0..tile_width {
+    result[x] == saturated(pixel_at(bytes, 2 * x, 65535) - model[x])
+  }
 
   pixels = window.load<tile_width>(bytes)
   var leftover = [i16(0); tile_width]
@@ -167,6 +233,10 @@ inline fn subtract(bytes: [u8], model: [u16]) -> Row {
 }
 
 inline fn clear_from(column: Int, edit row: Row) {
+  claim every x in 0..tile_width {
+    row[x] == if x < column { (old row)[x] } else { 0 }
+  }
+
   end = i16(column)
   for x in 0..tile_width {
     row[x] = if i16(x) < end { row[x] } else { 0 }
@@ -174,6 +244,10 @@ inline fn clear_from(column: Int, edit row: Row) {
 }
 
 inline fn extremes(leftover: Leftover) -> (Row, Row) {
+  claim every y in 0..area_side {
+    every x in 0..tile_width { result.0[x] <= leftover[y][x] <= result.1[x] }
+  }
+
   var lowest = leftover[0], highest = leftover[0]
   for y in 1..area_side {
     for x in 0..tile_width { lowest[x] = min(lowest[x], leftover[y][x]) }

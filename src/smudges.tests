@@ -8,18 +8,18 @@ fn find_in(rows: Span, scan: Band, model: Band, background: Background) -> Areas
   window = window_of(scan, rows.widened(context_rows).inside(scan.rows))
   var found = Areas.all_coarse(width, rows), search = Search.new(width)
   for top in max(rows.start - context_rows, 0)..rows.end + context_rows by area_side {
-    search.add_shelf(
-      top,
-      window,
-      background,
-      edit found,
-      (left, edit tile) => {
-        for y in 0..min(height - top, area_side) {
-          for x in 0..min(width - left, tile_width) { tile[y][x] = model.row(top + y)[left + x] }
-        }
-      },
-      (_, _, _, _) => {},
-    )
+    var sweep = search.start_shelf(top, window, background), tile = tiles.blank()
+    for left in 0..=width by tile_width {
+      before = copy tile
+      for y in 0..min(height - top, area_side) {
+        for x in 0..min(width - left, tile_width) { tile[y][x] = model.row(top + y)[left + x] }
+      }
+
+      light = search.subtract_tile(sweep, left, window, tile)
+      search.judge_tile(edit sweep, left, light, window, before, tile, edit found)
+    }
+
+    search.finish_shelf(top, edit found)
   }
 
   found
