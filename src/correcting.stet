@@ -3,6 +3,8 @@
 // An area's limit isn't settled until the search for smudges is two shelves further down. Nearly
 // all areas end up coarse and small, so each is rounded that way while its pixels are at hand, and
 // the few that turn out otherwise are drawn and rounded again.
+part proofs/correcting
+
 import masks
 import cpu/simd512
 import ./areas { Areas, area_side }
@@ -11,18 +13,19 @@ import ./corrections { Encoder }
 import ./model { Model, Sketch }
 import ./plate { Header }
 import ./raster { Span }
-import ./rounding { Limits, Reaches }
-import ./shelves { Shelf, area_pixels, small_size, tile_size }
-import ./smudges { Leftover, Search }
+import ./developing
+import ./rounding { Limits, Reaches, reaches, small_correction }
+import ./shelves { Block, Shelf, area_pixels, small_code, small_size, tile_size }
+import ./smudges { Leftover, Search, TileLight }
 import ./stars { Star, run_down }
 import ./strips { StripRows, context_rows }
-import ./tiles { areas_per_tile, tile_width }
+import ./tiles { Tile, areas_per_tile, tile_width }
 import ./window { Window }
 
 pub type Corrector {
-  rows: Span,
+  pub readonly rows: Span,
   strip_rows: StripRows,
-  limits: Limits,
+  pub readonly limits: Limits,
   search: Search,
   assigned: Areas,
   unsettled: Deque<Draft> = Deque(),
@@ -34,8 +37,54 @@ pub type Corrector {
 // `too_large` has a byte for each area, which isn't 0 if a code needs more than two bits.
 type Draft { top: Int, sketch: Sketch, shelf: Shelf, too_large: List<u8> }
 
+// The promise that packing makes for a shelf: each pixel's correction takes the model to within the
+// limit of its area.
+pub spec fn is_within_limits(
+  shelf: Shelf,
+  top: Int,
+  scan: Window,
+  model: Model,
+  sketch: Sketch,
+  limits: Limits,
+) -> Bool {
+  shelf.is_sound()
+    and scan.covers(top, top + area_side)
+    and every row in 0..min(area_side, scan.frame.height - top) {
+      every x in 0..scan.frame.width {
+        reaches(
+          shelf.steps(x, row),
+          scan.gray(x, top + row) - model.gray(sketch, x, row),
+          shelf.limit(x, limits),
+        )
+      }
+    }
+}
+
+// Restoring such a shelf over the same model brings each pixel back within its limit.
+pub proof fn pixels_come_back(
+  shelf: Shelf,
+  top: Int,
+  scan: Window,
+  model: Model,
+  packed: Sketch,
+  restored: Sketch,
+  limits: Limits,
+  x: Int,
+  row: Int,
+) {
+  require is_within_limits(shelf, top, scan, model, packed, limits)
+  require 0 <= x < scan.frame.width, 0 <= row < min(area_side, scan.frame.height - top)
+  require model.gray(restored, x, row) == model.gray(packed, x, row)
+  require scan.gray(x, top + row) <= model.fog.frame.white
+  claim (
+    developing.developed(shelf, model, restored, limits, x, row) - scan.gray(x, top + row)
+  ).abs() <= if shelf.are_fine.get(x / 8) == true { limits.fine } else { limits.coarse }
+}
+
 // The rows are whole strips.
 pub fn Corrector.new(rows: Span, header: Header) -> Corrector {
+  claim result.rows == rows and result.limits == header.limits
+
   Corrector {
     rows,
     strip_rows: header.strip_rows,
@@ -61,6 +110,14 @@ pub fn Corrector.add_shelf(
   background: Background,
 ) -> List<u8>? {
   proved require run_down(stars)
+  proved require @is_at(top, scan, model),
+    scan.covers(max(top, @rows.start) - context_rows, top + area_side)
+  claim @is_at(top + area_side, scan, model) and @rows == old @rows and @limits == old @limits
+  claim if @rows.has(top) {
+    @unsettled.items().last() is some(draft)
+      and draft.top == top
+      and model.has_sketched(draft.sketch, top, stars)
+  }
 
   width = scan.frame.width
   var draft = Draft {
@@ -76,6 +133,18 @@ pub fn Corrector.add_shelf(
 }
 
 fn Corrector.settle(edit self, scan: Window, model: Model) -> List<u8>? {
+  claim before Encoder.add(_, shelf, _) {
+    (old @unsettled).items().first() is some(draft)
+      and is_within_limits(shelf, draft.top, scan, model, draft.sketch, old @limits)
+  }
+
+  proved require @unsettled.items().first() is some(draft)
+    and draft.top >= 0
+    and scan.covers(draft.top, draft.top + area_side)
+    and draft.is_rounded_to(scan.frame.width, scan, model, @limits.coarse)
+  proved require every shelf in @assigned.shelves { shelf.size == (scan.frame.width + 7) / 8 }
+  claim @unsettled.items() == (old @unsettled).items()[1..]
+
   var draft = @unsettled.pop_front() else panic("each shelf was drafted two before")
   draft.shelf.are_fine.copy_from(@assigned.shelves[(draft.top - @rows.start) / area_side])
   draft.round_the_rest(scan, model, @limits)
@@ -95,38 +164,87 @@ simd fn Draft.round_coarsely(
   edit assigned: Areas,
 ) {
   proved require model.can_draw(@sketch, 0)
+  claim @is_rounded_to(scan.frame.width, scan, model, limit)
+  claim @top == old @top and @sketch.is_like(old @sketch)
 
   simd512.enable()
-  reaches = Reaches.of(limit)
+  bounds = Reaches.of(limit)
   var sweep = search.start_shelf(@top, scan, background), models = [tiles.blank(); 2]
   for index in 0..smudges.tile_count(scan.frame.width) {
-    invariant model.can_draw(@sketch, index * tile_width)
+    invariant @sketch.is_like(old @sketch) and model.can_draw(@sketch, index * tile_width)
+    invariant @is_rounded_to(index * tile_width, scan, model, limit)
     invariant sweep.top == @top and sweep.is_over(scan)
 
     left = index * tile_width
     model.draw_tile(edit @sketch, left, edit models[index % 2])
     (before, drawn) = (models[(index + 1) % 2], models[index % 2])
     light = search.subtract_tile(sweep, left, scan, drawn)
-    round_small(light.leftover, reaches, edit @shelf.small[index * tile_size..][..tile_size])
-    @too_large.store_le32(
-      index * areas_per_tile,
-      masks.bitmask_x32(x => not reaches.are_small(light.lowest[x], light.highest[x])),
-    )
+    spec earlier = self
+    round_small(light.leftover, bounds, edit @shelf.small[index * tile_size..][..tile_size])
+    mark_too_large(light, bounds, edit @too_large[index * areas_per_tile..][..areas_per_tile])
+    prove every row in 0..area_side {
+      every x in 0..left + tile_width {
+        if @too_large.get(x / 8) == 0 {
+          reaches(
+            small_correction(small_code(@shelf.small, x / 8, 8 * row + x % 8)),
+            scan.excess(x, @top + row, model.gray(@sketch, x, row)),
+            limit,
+          )
+        }
+      }
+    } by {
+      prove model.gray(@sketch, x, row) == model.gray(earlier.sketch, x, row)
+      if x < left {
+        prove small_code(@shelf.small, x / 8, 8 * row + x % 8)
+          == small_code(earlier.shelf.small, x / 8, 8 * row + x % 8)
+      } else {
+        prove small_code(@shelf.small, x / 8, 8 * row + x % 8) == small_code(
+          @shelf.small[index * tile_size..][..tile_size],
+          (x - left) / 8,
+          8 * row + (x - left) % 8,
+        )
+        rounding.a_small_code_reaches(
+          bounds,
+          limit,
+          scan.excess(x, @top + row, drawn[row][x - left]),
+          light.leftover[row][x - left],
+        )
+      }
+    }
+
     search.judge_tile(edit sweep, left, light, scan, before, drawn, edit assigned)
   }
 
   search.finish_shelf(@top, edit assigned)
 }
 
+inline fn mark_too_large(light: TileLight, bounds: Reaches, edit too_large: [u8]) {
+  require too_large.size == areas_per_tile
+  claim every x in 0..tile_width {
+    if too_large[x / 8] == 0 { bounds.are_small(light.lowest[x], light.highest[x]) }
+  }
+
+  columns = masks.bitmask_x32(x => not bounds.are_small(light.lowest[x], light.highest[x]))
+  too_large.store_le32(0, columns)
+  prove every x in 0..tile_width {
+    if too_large[x / 8] == 0 { (u64(columns) >> x) & 1 == 0 }
+  }
+}
+
 // A small byte has the codes of four even rows, or of four odd ones.
-inline fn round_small(leftover: Leftover, reaches: Reaches, edit small: [u8]) {
+inline fn round_small(leftover: Leftover, bounds: Reaches, edit small: [u8]) {
   require small.size == tile_size
+  claim every y in 0..area_side {
+    every x in 0..tile_width {
+      small_code(small, x / 8, 8 * y + x % 8) == bounds.small_code(leftover[y][x])
+    }
+  }
 
   var planes = [[u16(0); tile_width]; 2], both = [u8(0); tile_size]
   for y in 0..area_side {
     edit plane = planes[y % 2]
     for x in 0..tile_width {
-      plane[x] |= reaches.small_code(leftover[y][x]) << (2 * (y / 2))
+      plane[x] |= bounds.small_code(leftover[y][x]) << (2 * (y / 2))
     }
   }
 
@@ -141,31 +259,44 @@ inline fn round_small(leftover: Leftover, reaches: Reaches, edit small: [u8]) {
 
 // Rounds the areas that are fine, or too large to be small.
 simd fn Draft.round_the_rest(edit self, scan: Window, model: Model, limits: Limits) {
+  proved require @shelf.are_fine.size == (scan.frame.width + 7) / 8
+  proved require scan.covers(@top, @top + area_side), 0 <= @top
+  proved require @is_rounded_to(scan.frame.width, scan, model, limits.coarse)
+  claim is_within_limits(@shelf, @top, scan, model, old @sketch, limits)
+  claim @top == old @top and @shelf.are_fine == old @shelf.are_fine
+
   simd512.enable()
   @shelf.forget_large()
   @sketch.rewind()
   var tile = tiles.blank(), drawn_left: Int? = none
   count = @shelf.are_fine.size
   for first in 0..count by 64 {
-    invariant model.can_draw(@sketch, first * area_side)
+    invariant model.can_draw(@sketch, first * area_side) and @sketch.is_like(old @sketch)
+    invariant @is_finished_to(first, old self, scan, model, limits)
+    invariant if drawn_left is some(left) { is_drawn(tile, left, model, old @sketch) }
 
-    var wanted = u64(0)
     are_fine = @shelf.are_fine[first..min(first + 64, count)]
-    too_large = @too_large[first..][..are_fine.size]
-    if are_fine.size == 64 {
-      wanted = masks.bitmask_x64(at => are_fine[at] | (too_large[at] != 0))
-    } else {
-      for at, is_fine in are_fine { wanted |= u64(is_fine or too_large[at] != 0) << at }
-    }
-
+    var wanted = either(are_fine, @too_large[first..][..are_fine.size])
+    spec var done = first
     while wanted != 0 {
-      invariant model.can_draw(
-        @sketch,
-        (first + masks.first_set_bit(wanted)) / areas_per_tile * tile_width,
-      )
+      invariant first <= done <= min(first + 64, count)
+      invariant every at in 0..64 {
+        has_bit(wanted, at) == (done <= first + at < count and (old self).needs_more(first + at))
+      }
+
+      invariant model.can_draw(@sketch, done / areas_per_tile * tile_width)
+        and @sketch.is_like(old @sketch)
+      invariant @is_finished_to(done, old self, scan, model, limits)
+      invariant if drawn_left is some(left) { is_drawn(tile, left, model, old @sketch) }
 
       area = first + masks.first_set_bit(wanted)
       wanted = masks.clear_first_set_bit(wanted)
+      prove every skipped in done..area { not (old self).needs_more(skipped) } by {
+        prove not has_bit(wanted, skipped - first)
+      }
+
+      proof skipping(self, done, area, old self, scan, model, limits)
+      spec done = area + 1
       left = area / areas_per_tile * tile_width
       if drawn_left != left {
         for y in @top..min(@top + area_side, scan.rows.end) {
@@ -177,6 +308,7 @@ simd fn Draft.round_the_rest(edit self, scan: Window, model: Model, limits: Limi
         drawn_left = left
       }
 
+      spec earlier = self
       drawn = tiles.area_of(tile, area % areas_per_tile)
       var block = [i32(0); area_pixels]
       rounding.round(
@@ -186,8 +318,31 @@ simd fn Draft.round_the_rest(edit self, scan: Window, model: Model, limits: Limi
         edit block,
       )
       @shelf.set_large(area, block)
+      proof one_more_area(self, earlier, area, block, old self, scan, model, limits)
     }
+
+    prove every skipped in done..min(first + 64, count) { not (old self).needs_more(skipped) } by {
+      prove not has_bit(wanted, skipped - first)
+    }
+
+    proof skipping(self, done, first + 64, old self, scan, model, limits)
   }
+}
+
+// Has a bit for each area that's fine or too large.
+inline fn either(are_fine: [Bool], too_large: [u8]) -> u64 {
+  require are_fine.size <= 64, too_large.size == are_fine.size
+  claim every at in 0..64 {
+    has_bit(result, at) == (at < are_fine.size and (are_fine[at] or too_large[at] != 0))
+  }
+
+  if are_fine.size == 64 {
+    return masks.bitmask_x64(at => are_fine[at] | (too_large[at] != 0))
+  }
+
+  var wanted = u64(0)
+  for at, is_fine in are_fine { wanted |= u64(is_fine or too_large[at] != 0) << at }
+  wanted
 }
 
 // Off the plate it takes the model's values, which need no correction.
@@ -197,6 +352,12 @@ inline fn pixels_of(
   top: Int,
   drawn: [u16; area_pixels],
 ) -> [u16; area_pixels] {
+  claim every y in 0..min(area_side, scan.frame.height - top) {
+    every x in 0..min(area_side, scan.frame.width - left) {
+      result[8 * y + x] == scan.gray(left + x, top + y)
+    }
+  }
+
   var pixels = drawn
   (columns, rows) = (scan.frame.width - left, scan.frame.height - top)
   if columns >= area_side and rows >= area_side {

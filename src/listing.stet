@@ -54,6 +54,8 @@ spec fn wins(star: Star, fits: [Star], core: Int) -> Bool {
 // Whether the stars are apart and in order, all above `row`, and beat any rival that's still to be
 // judged.
 pub spec fn Lister.has_listed(self, known: [Star], row: Int, core: Int) -> Bool {
+  opaque
+
   are_apart(known, core) and stars.run_down(known) and every star in known {
     star.y < 16 * row - 8 and every fit in @fits {
       if fit.y >= 16 * row - 8 and are_near(star, fit, core) {
@@ -61,6 +63,18 @@ pub spec fn Lister.has_listed(self, known: [Star], row: Int, core: Int) -> Bool 
       }
     }
   }
+}
+
+pub proof fn forgetting_is_harmless(
+  lister: Lister,
+  known: [Star],
+  kept: [Star],
+  first: Int,
+  row: Int,
+  core: Int,
+) {
+  require lister.has_listed(known, row, core), kept == known.filter(star => star.y >= first)
+  claim lister.has_listed(kept, row, core)
 }
 
 // Searches the next rows, and adds the stars that this settles, which are a margin further up.
@@ -74,6 +88,7 @@ pub fn Lister.advance(
 ) {
   proved require @has_listed(known, rows.start - margin(fitter), fitter.core())
   claim @has_listed(known, rows.end - margin(fitter), fitter.core())
+  claim are_apart(known, fitter.core()) and stars.run_down(known)
 
   @search(rows, exposure, background, fitter)
   settled = Span { start: rows.start - margin(fitter), end: rows.end - margin(fitter) }

@@ -5,6 +5,7 @@ import file_changes { Writer }
 import ./areas { area_side }
 import ./background { Background, usual_widest_patch }
 import ./correcting { Corrector }
+import ./corrections
 import ./exposure { Exposure }
 import ./fitting { Fitter }
 import ./listing { Lister, are_apart }
@@ -110,7 +111,11 @@ fn Plan.start<E>(self, add: fn([u8]) fails E) -> PartWriter {
 
 // A part's sections, with the stars that it took the parts above to have listed, and those that the
 // next part has to.
-data PackedPart { sections: List<List<u8>>, inherited: List<Star>, passed_on: List<Star> }
+data PackedPart {
+  sections: List<List<u8>> = [],
+  inherited: List<Star> = [],
+  passed_on: List<Star> = [],
+}
 
 type PartWriter { sections: SectionWriter, passed_on: List<Star> = [] }
 
@@ -133,12 +138,14 @@ fn Plan.pack_batch(self, scan: ScanFile, batch: [Span]) -> List<PackedPart> {
   cores.map(batch, strips => @pack_part(scan, strips))
 }
 
-// The scan passes through a window, with the search
-// for stars at its bottom, and the corrections as far above that as a star can make a difference.
+// The scan passes through a window, with the search for stars at its bottom, and the corrections as
+// far above that as a star can make a difference.
 fn Plan.pack_part(self, scan: ScanFile, strips: Span) -> PackedPart {
-  layout = @header.strips()
-  rows = Span { start: layout.rows(strips.start).start, end: layout.rows(strips.end - 1).end }
-  var corrector = Corrector.new(rows, @header), lister = Lister.new(scan.frame.width, @fitter)
+  require scan.frame == @header.frame()
+  claim never uses corrections.Encoder.add except [Corrector.settle]
+
+  var corrector = Corrector.new(@header.strips().rows_of(strips), @header)
+  var lister = Lister.new(scan.frame.width, @fitter)
   judged = corrector.judged()
   margin = listing.margin(@fitter)
   lead = (@header.shape.radius + margin).round_up(area_side)
@@ -151,29 +158,65 @@ fn Plan.pack_part(self, scan: ScanFile, strips: Span) -> PackedPart {
 
   // The model is drawn from the very stars that are written, as restoring will draw it.
   model = Model { fog: @header.fog, stamps: @fitter.stamps, polarity: @header.polarity }
-  var known = List<Star>(), contents = List<List<u8>>(), inherited = List<Star>()
+  var known = List<Star>(), part = PackedPart {}
+  prove judged.start % 8 == 0 and 0 <= judged.start < scan.frame.height
+  prove lead % 8 == 0 and lead >= 8 and margin >= 0 and per_read >= 8
+  prove window.rows.start == window.rows.end == max(judged.start - lead - margin, 0)
   for top in judged.start - 2 * lead..judged.end by area_side {
+    invariant top % 8 == 0
     invariant lister.has_listed(known, top + lead - margin, @fitter.core())
+    invariant corrector.limits == @header.limits
+      and judged.start == max(corrector.rows.start - 16, 0)
+    invariant corrector.is_at(max(top, judged.start), window, model)
+    invariant window.frame == scan.frame and window.covers(max(top - context_rows, judged.start), 0)
+    invariant window.capacity == min(context_rows + lead + margin + per_read, scan.frame.height)
 
+    spec earlier = window
     searched = Span { start: top + lead, end: top + lead + area_side }
     if window.rows.end < searched.end + margin {
       scan.read_to(searched.start + margin + per_read, edit window)
+      proof correcting.sliding_keeps_the_drafts(
+        corrector,
+        max(top, judged.start),
+        earlier,
+        window,
+        model,
+      )
     }
 
     exposure = Exposure { scan: window, fog: @header.fog, polarity: @header.polarity }
     lister.advance(searched, exposure, @background, @fitter, edit known)
-    if top < judged.start { continue }
+    if top < judged.start {
+      prove max(top + 8, judged.start) == judged.start
+      continue
+    }
 
     if corrector.add_shelf(top, window, model, known, @background) is some(coded) {
-      index = strips.start + contents.size / 2
-      if index == strips.start { inherited = layout.inherited_stars(index, known) }
-      contents.push(@star_section(index, layout.own_stars(index, known)))
-      contents.push(coded)
-      layout.forget_passed(index + 1, edit known)
+      @add_strip(strips.start + part.sections.size / 2, coded, known, edit part)
+      spec before = known
+      @header.strips().forget_passed(strips.start + part.sections.size / 2, edit known)
+      proof listing.forgetting_is_harmless(
+        lister,
+        before,
+        known,
+        @header.strips().needed_from(strips.start + part.sections.size / 2),
+        top + 8 + lead - margin,
+        @fitter.core(),
+      )
     }
   }
 
-  PackedPart { sections: contents, inherited, passed_on: layout.inherited_stars(strips.end, known) }
+  part
+}
+
+fn Plan.add_strip(self, index: Size, take coded: List<u8>, known: [Star], edit part: PackedPart) {
+  proved require are_apart(known, @fitter.core())
+
+  layout = @header.strips()
+  if part.sections.is_empty() { part.inherited = layout.inherited_stars(index, known) }
+  part.passed_on = layout.inherited_stars(index + 1, known)
+  part.sections.push(@star_section(index, layout.own_stars(index, known)))
+  part.sections.push(coded)
 }
 
 fn Plan.star_section(self, index: Size, own: [Star]) -> List<u8> {

@@ -50,6 +50,8 @@ pub fn ScanFile.read_to(self, end: Int, edit window: Window) {
 // How many rows to read at a time: a multiple of `unit` that's worth a call to the system, and
 // stays in the processor's cache.
 pub fn ScanFile.rows_per_read(self, unit: Size) -> Size {
+  claim result >= unit
+
   ((1 << 15).ceil_div(@frame.width)).round_up(unit)
 }
 

@@ -73,14 +73,24 @@ pub fn Shelf.forget_large(edit self) {
   @large.clear()
 }
 
+pub spec fn Shelf.is_with_large(self, earlier: Shelf, area: Int, block: Block) -> Bool {
+  @are_fine == earlier.are_fine
+    and @large == earlier.large + [block]
+    and @slots.size == earlier.slots.size
+    and @small.size == earlier.small.size
+    and 0 <= area < @slots.size
+    and 16 * area + 16 <= @small.size
+    and (every at, slot in @slots {
+      slot == if at == area { @large.size } else { Int(earlier.slots[at]) }
+    })
+    and every at, byte in @small {
+      byte == if at / 16 == area { 0 } else { earlier.small[at] }
+    }
+}
+
 // Leaves zeros in the area's small bytes, so that whole tiles can be treated as small.
 pub inline fn Shelf.set_large(edit self, area: Int, block: Block) {
-  claim @are_fine == old @are_fine and @large == old @large + [block]
-  claim @slots == (old @slots).with_item_at(area, u32(@large.size))
-  claim @small.size == (old @small).size and 0 <= area and 16 * area + 16 <= @small.size
-  claim every at in 0..@small.size {
-    @small[at] == if at / 16 == area { 0 } else { (old @small)[at] }
-  }
+  claim @is_with_large(old self, area, block)
 
   @large.push(block)
   @slots[area] = u32(@large.size)

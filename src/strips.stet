@@ -45,6 +45,16 @@ fn Strips.all_rows(self) -> Span { Span { start: 0, end: @height } }
 
 pub fn Strips.rows(self, index: Size) -> Span { @all_rows().piece(index, @strip_rows) }
 
+// The rows of some strips.
+pub fn Strips.rows_of(self, indexes: Span) -> Span {
+  require 0 <= indexes.start < indexes.end <= @count()
+  claim result.start == indexes.start * @strip_rows
+    and result.end == min(indexes.end * @strip_rows, @height)
+  claim result.start % area_side == 0 and 0 <= result.start < result.end
+
+  Span { start: @rows(indexes.start).start, end: @rows(indexes.end - 1).end }
+}
+
 // A star matters to a strip if its center is within this many rows of it.
 fn Strips.reach(self) -> Size { @star_radius + context_rows }
 
@@ -92,8 +102,15 @@ fn stars_between(rows: Span, known: [Star]) -> List<Star> {
   between
 }
 
+// The stars above this position matter only to strips before this one.
+pub spec fn Strips.needed_from(self, index: Int) -> Int {
+  16 * (min(index * @strip_rows, @height) - @star_radius - 16) - 8
+}
+
 // Forgets the stars that matter only to strips before this one.
 pub fn Strips.forget_passed(self, index: Size, edit stars: List<Star>) {
+  claim stars == (old stars).filter(star => star.y >= @needed_from(index))
+
   first_row = @rows(index).start - @reach()
   stars.retain(star => star.row() >= first_row)
 }

@@ -121,7 +121,11 @@ pub inline fn Window.prefetch(self, x: Int, y: Int) {
   @bytes.prefetch(2 * (overhang + @slot(y) * @frame.width + x))
 }
 
-pub fn Window.pixel(self, x: Int, y: Int) -> u16 { @from(x, y).load_be16(0) }
+pub fn Window.pixel(self, x: Int, y: Int) -> u16 {
+  claim if x < @frame.width { result == @gray(x, y) }
+
+  @from(x, y).load_be16(0)
+}
 
 pub inline fn load<n>(bytes: [u8]) -> [u16; n] {
   require bytes.size >= 2 * n
