@@ -4,7 +4,7 @@ import ./raster { Side, Span }
 pub const area_side = 8
 
 // A shelf is one row of areas, and says whether each is fine. The first starts at row `top`.
-pub data Areas { top: Int, shelves: List<List<Bool>> }
+pub data Areas { top: Int, shelves: List<List<Bool>> } where top % area_side == 0
 
 pub fn Areas.all_coarse(width: Side, rows: Span) -> Areas {
   shelf = List.filled(width.ceil_div(area_side), false)
@@ -19,6 +19,51 @@ spec fn is_beside(start: Int, span: Span) -> Bool {
   span.start - 8 <= start + 7 and start <= span.end - 1 + 8
 }
 
+// Whether an area and its eight neighbors are fine, as far as they're in these shelves. It's
+// counted from the plate's top left.
+pub spec fn Areas.surrounds(self, across: Int, down: Int) -> Bool {
+  opaque
+
+  every index, shelf in @shelves {
+    every at, is_fine in shelf {
+      if (at - across).abs() <= 1 and (@top / 8 + index - down).abs() <= 1 { is_fine }
+    }
+  }
+}
+
+// Whether the areas that a square of pixels touches are fine, and their neighbors too.
+pub spec fn Areas.protects(self, x: Int, y: Int, side: Int) -> Bool {
+  every down in y / 8..(y + side + 7) / 8 {
+    every across in x / 8..(x + side + 7) / 8 { @surrounds(across, down) }
+  }
+}
+
+// Whether these are the same areas, and all that were fine still are.
+pub spec fn Areas.keeps(self, earlier: Areas) -> Bool {
+  opaque
+
+  claim if result { @top == earlier.top }
+
+  @top == earlier.top
+    and @shelves.size == earlier.shelves.size
+    and every index, shelf in earlier.shelves {
+      @shelves[index].size == shelf.size
+        and every at, was_fine in shelf { not was_fine or @shelves[index][at] }
+    }
+}
+
+pub proof fn what_is_surrounded_stays_so(later: Areas, earlier: Areas, across: Int, down: Int) {
+  about later.keeps(earlier), earlier.surrounds(across, down)
+  claim if later.keeps(earlier) and earlier.surrounds(across, down) {
+    later.surrounds(across, down)
+  }
+}
+
+pub proof fn keeping_carries_on(last: Areas, middle: Areas, first: Areas) {
+  about last.keeps(middle), middle.keeps(first)
+  claim if last.keeps(middle) and middle.keeps(first) { last.keeps(first) }
+}
+
 // Gives the fine limit to the areas that a rectangle touches, and to those next to them.
 pub fn Areas.protect(edit self, columns: Span, rows: Span) {
   claim @top == old @top and @shelves.size == (old @shelves).size
@@ -26,6 +71,13 @@ pub fn Areas.protect(edit self, columns: Span, rows: Span) {
     @shelves[down].size == shelf.size and every across, was_fine in shelf {
       @shelves[down][across]
         == (was_fine or (is_beside(8 * across, columns) and is_beside(@top + 8 * down, rows)))
+    }
+  }
+
+  claim @keeps(old self)
+  claim every down in rows.start.floor_div(8)..(rows.end + 7).floor_div(8) {
+    every across in columns.start.floor_div(8)..(columns.end + 7).floor_div(8) {
+      @surrounds(across, down)
     }
   }
 

@@ -16,6 +16,8 @@ pub data Grain { pixel: F32, clumped: F32 }
 const least_grain: F32 = 0.3
 
 pub type Background { pub readonly fog: Fog, grain: List<List<Grain>> }
+  where grain.size == cell_count(fog.frame.height)
+    and every row in grain { row.size == cell_count(fog.frame.width) }
 
 pub fn Background.grain_at(self, x: Int, y: Int) -> Grain {
   @grain[cell_at(y, @fog.frame.height)][cell_at(x, @fog.frame.width)]

@@ -11,32 +11,51 @@ import ./fog { cell_side }
 import ./raster { Side, Span }
 import ./pgm { pixel_at }
 import ./rounding { saturated }
+import ./squares { Excess, View, is_threshold, threshold }
 import ./strips { context_rows }
 import ./tiles { Tile, tile_width }
 import ./window { Window }
 
-const deviations: F32 = 5.0
 const widest_window = 16
 
 // A window protects the areas next to those it touches, so it can matter from this far away.
 claim context_rows >= area_side + widest_window / 2
 
-fn threshold(background: Background, side: Int, x: Int, y: Int) -> u32 {
-  grain = background.grain_at(x, y)
-  noise = if side == 1 { grain.pixel } else { grain.clumped * F32(side) }
-
-  // The model is rounded to whole gray levels, which alone can leave half of one in each pixel.
-  u32((deviations * noise + F32(side * side) / 2.0).to_int() else panic("grain is finite"))
-}
-
 // The thresholds of one size of window in each column of cells. A window has the threshold of its
 // top left pixel, which for some is in the shelf above.
 type Thresholds { side: Int, above: List<u32> = [], here: List<u32> = [] }
 
+spec fn are_thresholds(limits: [u32], background: Background, side: Int, down: Int) -> Bool {
+  every across, limit in limits { is_threshold(limit, background, side, across, down) }
+}
+
+// Whether they're as the shelf at `top` left them.
+spec fn Thresholds.are_at(self, top: Int, background: Background) -> Bool {
+  @here.size > 0
+    and are_thresholds(@here, background, @side, top / 64)
+    and (top % 64 == 0 or are_thresholds(@above, background, @side, top / 64))
+}
+
+spec fn Thresholds.are_ready_for(self, top: Int, background: Background) -> Bool {
+  0 <= top < 1 << 32
+    and top % 8 == 0
+    and 0 <= @side <= 16
+    and (@here.size == 0 or (top > 0 and @are_at(top - 8, background)))
+}
+
 fn Thresholds.move_to(edit self, top: Int, background: Background) {
+  claim @side == old @side
+  claim if (old self).are_ready_for(top, background) {
+    @are_at(top, background)
+      and (old @here.size == 0 or are_thresholds(@above, background, @side, (top - 8) / 64))
+  }
+
   if @here.is_empty() or top % cell_side == 0 {
     cells = padded(background.fog.frame.width) / cell_side
-    fresh = List.filled_by(cells, cell => threshold(background, @side, cell * cell_side, top))
+    fresh = List.filled_by(cells, cell => {
+      threshold(background, @side, cell, top / cell_side) else panic("grain is finite")
+    })
+
     @above = if @here.is_empty() { fresh } else { @here }
     @here = fresh
   } else if top % cell_side == area_side {
@@ -380,12 +399,38 @@ inline fn exact_row(scan: Window, left: Int, y: Int, model_before: u16, model: [
 }
 
 inline fn protect_columns(columns: u64, left: Int, rows: Span, edit found: Areas) {
+  claim found.keeps(old found)
+  claim if left % 8 == 0 {
+    every bit in 0..64 {
+      if has_bit(columns, bit) { surrounds_rows(found, left / 8 - 1 + bit / 8, rows) }
+    }
+  }
+
   var rest = columns
   while rest != 0 {
+    invariant found.keeps(old found)
+    invariant if left % 8 == 0 {
+      every bit in 0..64 {
+        if has_bit(columns, bit) {
+          has_bit(rest, bit) or surrounds_rows(found, left / 8 - 1 + bit / 8, rows)
+        }
+      }
+    }
+
+    spec before = rest
     area = masks.first_set_bit(rest) / area_side
     start = left + (area - 1) * area_side
     found.protect(Span { start, end: start + area_side }, rows)
     rest &= ~(u64(0xff) << (area * area_side))
+    prove every bit in 0..64 {
+      has_bit(rest, bit) == (has_bit(before, bit) and bit / 8 != area)
+    }
+  }
+}
+
+spec fn surrounds_rows(found: Areas, across: Int, rows: Span) -> Bool {
+  every down in rows.start.floor_div(8)..(rows.end + 7).floor_div(8) {
+    found.surrounds(across, down)
   }
 }
 
@@ -476,13 +521,35 @@ inline fn limits_for(thresholds: [u32], first: Int, step: Int) -> [u32; group] {
 
 // Protects each run of the windows that have a bit.
 fn protect_windows(loud: u32, left: Int, top: Int, side: Int, edit found: Areas) {
+  spec is_valid = left >= 0 and top >= 0 and (side == 4 or side == 8 or side == 16)
+  claim found.keeps(old found)
+  claim if is_valid {
+    every bit in 0..32 {
+      if has_bit(u64(loud), bit) { found.protects(left + bit * (side / 2), top, side) }
+    }
+  }
+
   if top < 0 { return }
   var rest = u64(loud)
   while rest != 0 {
+    invariant found.keeps(old found) and rest < 1 << 32
+    invariant if is_valid {
+      every bit in 0..32 {
+        if has_bit(u64(loud), bit) {
+          has_bit(rest, bit) or found.protects(left + bit * (side / 2), top, side)
+        }
+      }
+    }
+
+    spec before = rest
     first = masks.first_set_bit(rest) % group
     end = first + masks.first_set_bit(~(rest >> first)) % 64
     columns = Span { start: left + first * (side / 2), end: left + (end + 1) * (side / 2) }
     found.protect(columns, Span { start: top, end: top + side })
     rest = rest >> end << end
+    prove every bit in 0..32 { has_bit(rest, bit) == (has_bit(before, bit) and bit >= end) }
+    prove every bit in first..end {
+      if is_valid { found.protects(left + bit * (side / 2), top, side) }
+    }
   }
 }
