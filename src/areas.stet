@@ -33,6 +33,8 @@ pub spec fn Areas.surrounds(self, across: Int, down: Int) -> Bool {
 
 // Whether the areas that a square of pixels touches are fine, and their neighbors too.
 pub spec fn Areas.protects(self, x: Int, y: Int, side: Int) -> Bool {
+  opaque
+
   every down in y / 8..(y + side + 7) / 8 {
     every across in x / 8..(x + side + 7) / 8 { @surrounds(across, down) }
   }
@@ -57,6 +59,11 @@ pub proof fn what_is_surrounded_stays_so(later: Areas, earlier: Areas, across: I
   claim if later.keeps(earlier) and earlier.surrounds(across, down) {
     later.surrounds(across, down)
   }
+}
+
+pub proof fn what_is_protected_stays_so(later: Areas, earlier: Areas, x: Int, y: Int, side: Int) {
+  about later.keeps(earlier), earlier.protects(x, y, side)
+  claim if later.keeps(earlier) and earlier.protects(x, y, side) { later.protects(x, y, side) }
 }
 
 pub proof fn keeping_carries_on(last: Areas, middle: Areas, first: Areas) {

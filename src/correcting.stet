@@ -17,6 +17,7 @@ import ./developing
 import ./rounding { Limits, Reaches, reaches, small_correction }
 import ./shelves { Block, Shelf, area_pixels, small_code, small_size, tile_size }
 import ./smudges { Leftover, Search, TileLight }
+import ./squares { Excess, View }
 import ./stars { Star, run_down }
 import ./strips { StripRows, context_rows }
 import ./tiles { Tile, areas_per_tile, tile_width }
@@ -32,10 +33,28 @@ pub type Corrector {
   previous: Shelf? = none,
   spare: Shelf? = none,
   encoder: Encoder = Encoder.new(),
+  views: ProofOnly<List<View>> = proof_only([]),
 }
 
 // `too_large` has a byte for each area, which isn't 0 if a code needs more than two bits.
 type Draft { top: Int, sketch: Sketch, shelf: Shelf, too_large: List<u8> }
+
+// The scan less the model in a shelf.
+spec fn excess_of(scan: Window, model: Model, sketch: Sketch, top: Int) -> Excess {
+  opaque
+
+  claim result.width == scan.frame.width
+  claim every row in 0..area_side {
+    every x in 0..scan.frame.width {
+      result.at(x, row) == scan.excess(x, top + row, model.gray(sketch, x, row))
+    }
+  }
+
+  columns = range_list(0, scan.frame.width)
+  rows = range_list(0, area_side)
+    .map(row => columns.map(x => scan.excess(x, top + row, model.gray(sketch, x, row))))
+  Excess { width: scan.frame.width, rows }
+}
 
 // The promise that packing makes for a shelf: each pixel's correction takes the model to within the
 // limit of its area.
@@ -127,7 +146,22 @@ pub fn Corrector.add_shelf(
     too_large: List.filled(smudges.tile_count(width) * areas_per_tile, u8(0)),
   }
 
-  draft.round_coarsely(scan, model, background, @limits.coarse, edit @search, edit @assigned)
+  spec view = View {
+    top,
+    here: excess_of(scan, model, draft.sketch, top),
+    above: @views.last()?.here,
+    background,
+  }
+
+  draft.round_coarsely(
+    scan,
+    model,
+    background,
+    @limits.coarse,
+    edit @search,
+    edit @assigned,
+    proof_only(view),
+  )
   if @rows.has(top) { @unsettled.push_back(draft) } else { @spare = take draft.shelf }
   if @rows.has(top - context_rows) { @settle(scan, model) } else { none }
 }
@@ -162,6 +196,7 @@ simd fn Draft.round_coarsely(
   limit: u16,
   edit search: Search,
   edit assigned: Areas,
+  view: ProofOnly<View>,
 ) {
   proved require model.can_draw(@sketch, 0)
   claim @is_rounded_to(scan.frame.width, scan, model, limit)
@@ -215,7 +250,7 @@ simd fn Draft.round_coarsely(
     search.judge_tile(edit sweep, left, light, scan, before, drawn, edit assigned)
   }
 
-  search.finish_shelf(@top, edit assigned)
+  search.finish_shelf(@top, edit assigned, view)
 }
 
 inline fn mark_too_large(light: TileLight, bounds: Reaches, edit too_large: [u8]) {

@@ -3,6 +3,8 @@
 // grain, whether bright or dark, makes the areas around it fine.
 //
 // The search goes down the plate a shelf at a time, and judges the windows that end in each.
+part proofs/smudges
+
 import masks
 import cpu/simd512
 import ./areas { Areas, area_side }
@@ -24,24 +26,6 @@ claim context_rows >= area_side + widest_window / 2
 // The thresholds of one size of window in each column of cells. A window has the threshold of its
 // top left pixel, which for some is in the shelf above.
 type Thresholds { side: Int, above: List<u32> = [], here: List<u32> = [] }
-
-spec fn are_thresholds(limits: [u32], background: Background, side: Int, down: Int) -> Bool {
-  every across, limit in limits { is_threshold(limit, background, side, across, down) }
-}
-
-// Whether they're as the shelf at `top` left them.
-spec fn Thresholds.are_at(self, top: Int, background: Background) -> Bool {
-  @here.size > 0
-    and are_thresholds(@here, background, @side, top / 64)
-    and (top % 64 == 0 or are_thresholds(@above, background, @side, top / 64))
-}
-
-spec fn Thresholds.are_ready_for(self, top: Int, background: Background) -> Bool {
-  0 <= top < 1 << 32
-    and top % 8 == 0
-    and 0 <= @side <= 16
-    and (@here.size == 0 or (top > 0 and @are_at(top - 8, background)))
-}
 
 fn Thresholds.move_to(edit self, top: Int, background: Background) {
   claim @side == old @side
@@ -215,7 +199,7 @@ pub inline fn Search.judge_tile(
       var sums = [i16(0); tile_width], blocks = [i32(0); half_group]
       for x in 0..tile_width { sums[x] = upper[x].saturating_add(lower[x]) }
       for x in 0..half_group { blocks[x] = i32(sums[2 * x]) + i32(sums[2 * x + 1]) }
-      @fours.put(y, left / 2, blocks)
+      put(blocks, y, left / 2, @fours.stride, edit @fours.quarters)
     }
   } else {
     @judge_exactly(left, sweep.top, scan, before, model, edit found)
@@ -226,9 +210,11 @@ pub inline fn Search.judge_tile(
 
 // Judges the larger windows that end in the shelf. An area is settled once the shelves from two
 // above it to two below it have been finished, apart from any above the plate.
-pub inline fn Search.finish_shelf(edit self, top: Int, edit found: Areas) {
+pub inline fn Search.finish_shelf(edit self, top: Int, edit found: Areas, view: ProofOnly<View>) {
+  proved require @can_judge_tiers(view), top == view.top
+
   swap(edit @model_above, edit @model_below)
-  @judge_tiers(top, edit found)
+  @judge_tiers(top, edit found, view)
 }
 
 fn Search.move_to(edit self, top: Int, background: Background) {
@@ -350,7 +336,7 @@ simd fn Search.judge_exactly(
     if y % 2 == 1 {
       var blocks = [i32(0); half_group]
       for x in 0..half_group { blocks[x] = sums[2 * x + 1] }
-      @fours.put(y / 2, left / 2, blocks)
+      put(blocks, y / 2, left / 2, @fours.stride, edit @fours.quarters)
     }
 
     upper = lower
@@ -428,12 +414,6 @@ inline fn protect_columns(columns: u64, left: Int, rows: Span, edit found: Areas
   }
 }
 
-spec fn surrounds_rows(found: Areas, across: Int, rows: Span) -> Bool {
-  every down in rows.start.floor_div(8)..(rows.end + 7).floor_div(8) {
-    found.surrounds(across, down)
-  }
-}
-
 // The windows of one size from 4 up. Their quarters are windows of the size below, of which
 // `quarters` has the rows that end in this shelf. `carried` sums each two in the row before those.
 type Tier { thresholds: Thresholds, stride: Size, quarters: List<Quarter>, carried: List<Half> }
@@ -459,59 +439,194 @@ fn Tier.new(side: Int, width: Side) -> Tier {
   }
 }
 
-inline fn Tier.put(edit self, row: Int, column: Int, sums: [i32; half_group]) {
-  edit quarters = @quarters[row * (@stride + group) + column..][..half_group]
-  for x in 0..half_group { quarters[x] = sums[x] }
+// A row of quarters runs on for a group past `stride`.
+inline fn put(
+  sums: [i32; half_group],
+  row: Int,
+  column: Int,
+  stride: Size,
+  edit quarters: [Quarter],
+) {
+  claim if 0 <= row < 4 and 0 <= column <= stride {
+    every y in 0..4 {
+      every x in 0..stride + group {
+        quarter(quarters, stride, y, x)
+          == if y == row and column <= x < column + half_group {
+            Int(sums[x - column])
+          } else {
+            quarter(old quarters, stride, y, x)
+          }
+      }
+    }
+  }
+
+  edit own = quarters[row * (stride + group) + column..][..half_group]
+  for x in 0..half_group { own[x] = sums[x] }
 }
 
-simd fn Search.judge_tiers(edit self, top: Int, edit found: Areas) {
+simd fn Search.judge_tiers(edit self, top: Int, edit found: Areas, view: ProofOnly<View>) {
+  proved require @can_judge_tiers(view), top == view.top
+  claim found.keeps(old found)
+  claim view.is_protected_to(view.here.width, 4, found)
+    and carries(@fours.carried, 4, view.here, 0, @fours.stride)
+  claim view.is_protected_to(view.here.width, 8, found)
+    and carries(@eights.carried, 8, view.here, 0, @eights.stride)
+  claim view.is_protected_to(view.here.width, 16, found)
+    and carries(@sixteens.carried, 16, view.here, 0, @sixteens.stride)
+  claim are_quarters(@eights.quarters, @eights.stride, 8, view.here, 0, @eights.stride)
+  claim are_quarters(@sixteens.quarters, @sixteens.stride, 16, view.here, 0, @sixteens.stride)
+
   simd512.enable()
-  @fours.judge(4, top, edit found, (row, column, sums) => @eights.put(row, column, sums))
-  @eights.judge(8, top, edit found, (row, column, sums) => @sixteens.put(row, column, sums))
-  @sixteens.judge(widest_window, top, edit found, (_, _, _) => {})
+  var no_quarters = List<Quarter>()
+  @fours.judge(4, top, edit found, edit @eights.quarters, view)
+  @eights.judge(8, top, edit found, edit @sixteens.quarters, view)
+  @sixteens.judge(widest_window, top, edit found, edit no_quarters, view)
 }
 
-// Passes `pass_on` the sums of the windows that don't overlap, with their row and first column.
+// The windows that don't overlap are the quarters of the next size, and their sums go in `next`.
 inline fn Tier.judge(
   edit self,
   side: Int,
   top: Int,
   edit found: Areas,
-  pass_on: fn(Int, Int, [i32; half_group]),
+  edit next: [Quarter],
+  view: ProofOnly<View>,
 ) {
-  step = side / 2
+  proved require @can_judge(side, view, 0), top == view.top
+  proved require are_quarters(next, @stride / 2, 2 * side, view.here, 0, @stride / 2)
+  claim found.keeps(old found) and view.is_protected_to(view.here.width, side, found)
+  claim carries(@carried, side, view.here, 0, @stride)
+  claim are_quarters(next, @stride / 2, 2 * side, view.here, @stride / 2 + group, @stride / 2)
+
   for first in 0..@stride by group {
-    limits_above = limits_for(@thresholds.above, first, step)
-    limits_here = limits_for(@thresholds.here, first, step)
-    edit carried = @carried[first..][..group]
-    var upper: [Half; group] = [0; group]
-    for x in 0..group { upper[x] = carried[x] }
+    invariant first % group == 0 and first <= @stride
+    invariant found.keeps(old found) and view.is_protected_to(start_of(first, side), side, found)
+    invariant @is_ready(side, view, first) and carries(@carried, side, view.here, 0, first)
+    invariant are_quarters(next, @stride / 2, 2 * side, view.here, first / 2, @stride / 2)
 
-    for row in 0..area_side / step {
-      quarters = @quarters[row * (@stride + group) + first..][..group + 1]
-      var lower: [Half; group] = [0; group], sums = [i32(0); group]
-      for x in 0..group { lower[x] = quarters[x] + quarters[x + 1] }
-      for x in 0..group { sums[x] = upper[x] + lower[x] }
-      upper = copy lower
-
-      limits = if row == 0 { limits_above } else { limits_here }
-      loud = masks.bitmask_x32(x => sums[x].abs() > limits[x])
-      if loud != 0 {
-        protect_windows(loud, first * step, top + (row - 1) * step, side, edit found)
-      }
-
-      if row % 2 == 1 {
-        var even = [i32(0); half_group]
-        for x in 0..half_group { even[x] = sums[2 * x] }
-        pass_on(row / 2, first / 2, even)
-      }
-    }
-
-    for x in 0..group { carried[x] = upper[x] }
+    spec earlier = found
+    @judge_group(first, side, top, edit found, edit next, view)
+    proof one_more_group(view, side, first, found, earlier)
   }
 }
 
+inline fn Tier.judge_group(
+  edit self,
+  first: Size,
+  side: Int,
+  top: Int,
+  edit found: Areas,
+  edit next: [Quarter],
+  view: ProofOnly<View>,
+) {
+  proved require @can_judge(side, view, first), top == view.top, first % group == 0, first < @stride
+  proved require are_quarters(next, @stride / 2, 2 * side, view.here, first / 2, @stride / 2)
+  claim found.keeps(old found)
+  claim every row in 0..rows_of(side) { is_row_protected(view, side, row, first, found) }
+  claim carries(@carried, side, view.here, first, first + group)
+  claim every column in 0..@stride {
+    first <= column < first + group or @carried.get(column) == (old @carried).get(column)
+  }
+
+  claim are_quarters(next, @stride / 2, 2 * side, view.here, first / 2 + half_group, @stride / 2)
+
+  step = side / 2
+  limits_above = limits_for(@thresholds.above, first, step)
+  limits_here = limits_for(@thresholds.here, first, step)
+  edit carried = @carried[first..][..group]
+  var upper: [Half; group] = [0; group]
+  for x in 0..group { upper[x] = carried[x] }
+
+  for row in 0..area_side / step {
+    invariant row <= rows_of(side) and found.keeps(old found)
+    invariant every done in 0..row { is_row_protected(view, side, done, first, found) }
+    invariant every x in 0..group {
+      if row > 0 {
+        upper[x] == view.here.half(start_of(first + x, side), start_of(row - 1, side), step)
+      } else if view.above is some(above) {
+        upper[x] == above.half(start_of(first + x, side), 8 - step, step)
+      }
+    }
+
+    invariant are_quarters(next, @stride / 2, 2 * side, view.here, first / 2, @stride / 2)
+    invariant every done in 0..row / 2 {
+      every x in first / 2..first / 2 + half_group {
+        quarter(next, @stride / 2, done, x)
+          == view.here.total(start_of(x, 2 * side), start_of(done, 2 * side), side)
+      }
+    }
+
+    quarters = @quarters[row * (@stride + group) + first..][..group + 1]
+    prove row < rows_of(side) by { cases side }
+    prove every x in 0..group + 1 {
+      quarters[x] == quarter(@quarters, @stride, row, first + x)
+    } by {
+      cases row
+    }
+
+    var lower: [Half; group] = [0; group], sums = [i32(0); group]
+    for x in 0..group { lower[x] = quarters[x] + quarters[x + 1] }
+    prove every x in 0..group {
+      lower[x] == view.here.half(start_of(first + x, side), start_of(row, side), step)
+    }
+
+    for x in 0..group { sums[x] = upper[x] + lower[x] }
+    prove every x in 0..group {
+      if row > 0 or view.above is not none {
+        sums[x] == view.sum(start_of(first + x, side), start_of(row - 1, side), side)
+      }
+    }
+
+    upper = copy lower
+
+    limits = if row == 0 { limits_above } else { limits_here }
+    loud = masks.bitmask_x32(x => sums[x].abs() > limits[x])
+    prove every x in 0..group {
+      if view.stands_out(start_of(first + x, side), start_of(row - 1, side), side) {
+        has_bit(u64(loud), x) and top + start_of(row - 1, side) >= 0
+      }
+    } by {
+      squares.within_a_threshold(
+        view,
+        start_of(first + x, side),
+        start_of(row - 1, side),
+        side,
+        limits[x],
+      )
+    }
+
+    prove first * step == start_of(first, side) and (row - 1) * step == start_of(row - 1, side) by {
+      cases side
+    }
+
+    if loud != 0 {
+      protect_windows(loud, first * step, top + (row - 1) * step, side, edit found)
+    }
+
+    prove is_row_protected(view, side, row, first, found)
+    if row % 2 == 1 {
+      var even = [i32(0); half_group]
+      for x in 0..half_group { even[x] = sums[2 * x] }
+      prove every x in 0..half_group {
+        even[x]
+          == view.here.total(start_of(first / 2 + x, 2 * side), start_of(row / 2, 2 * side), side)
+      }
+
+      put(even, row / 2, first / 2, @stride / 2, edit next)
+    }
+  }
+
+  for x in 0..group { carried[x] = upper[x] }
+}
+
 inline fn limits_for(thresholds: [u32], first: Int, step: Int) -> [u32; group] {
+  proved require first % group == 0, first >= 0, step == 2 or step == 4 or step == 8
+  claim every x in 0..group {
+    thresholds.get(start_of(first + x, 2 * step) / 64) == result[x]
+  } by {
+    cases step
+  }
+
   per_cell = cell_side / step
   cells = thresholds[first / per_cell..][..group / per_cell]
   var limits = [u32(0); group]
@@ -525,7 +640,7 @@ fn protect_windows(loud: u32, left: Int, top: Int, side: Int, edit found: Areas)
   claim found.keeps(old found)
   claim if is_valid {
     every bit in 0..32 {
-      if has_bit(u64(loud), bit) { found.protects(left + bit * (side / 2), top, side) }
+      if has_bit(u64(loud), bit) { found.protects(left + start_of(bit, side), top, side) }
     }
   }
 
@@ -536,7 +651,7 @@ fn protect_windows(loud: u32, left: Int, top: Int, side: Int, edit found: Areas)
     invariant if is_valid {
       every bit in 0..32 {
         if has_bit(u64(loud), bit) {
-          has_bit(rest, bit) or found.protects(left + bit * (side / 2), top, side)
+          has_bit(rest, bit) or found.protects(left + start_of(bit, side), top, side)
         }
       }
     }
@@ -549,7 +664,7 @@ fn protect_windows(loud: u32, left: Int, top: Int, side: Int, edit found: Areas)
     rest = rest >> end << end
     prove every bit in 0..32 { has_bit(rest, bit) == (has_bit(before, bit) and bit >= end) }
     prove every bit in first..end {
-      if is_valid { found.protects(left + bit * (side / 2), top, side) }
+      if is_valid { found.protects(left + start_of(bit, side), top, side) }
     }
   }
 }

@@ -8,6 +8,8 @@ fn find_in(rows: Span, scan: Band, model: Band, background: Background) -> Areas
   window = window_of(scan, rows.widened(context_rows).inside(scan.rows))
   var found = Areas.all_coarse(width, rows), search = Search.new(width)
   for top in max(rows.start - context_rows, 0)..rows.end + context_rows by area_side {
+    // Only proofs look at a view, so this one is left empty.
+    spec view = View { top, here: Excess { width, rows: [] }, above: none, background }
     var sweep = search.start_shelf(top, window, background), tile = tiles.blank()
     for left in 0..=width by tile_width {
       before = copy tile
@@ -19,7 +21,7 @@ fn find_in(rows: Span, scan: Band, model: Band, background: Background) -> Areas
       search.judge_tile(edit sweep, left, light, window, before, tile, edit found)
     }
 
-    search.finish_shelf(top, edit found)
+    search.finish_shelf(top, edit found, proof_only(view))
   }
 
   found
