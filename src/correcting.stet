@@ -128,7 +128,8 @@ pub fn Corrector.add_shelf(
   stars: [Star],
   background: Background,
 ) -> List<u8>? {
-  proved require run_down(stars)
+  proved require run_down(stars), @has_searched_to(top, scan, background), top < 1 << 32
+  claim @has_searched_to(top + area_side, scan, background)
   proved require @is_at(top, scan, model),
     scan.covers(max(top, @rows.start) - context_rows, top + area_side)
   claim @is_at(top + area_side, scan, model) and @rows == old @rows and @limits == old @limits
@@ -161,7 +162,17 @@ pub fn Corrector.add_shelf(
     edit @search,
     edit @assigned,
     proof_only(view),
+    proof_only(@views.last()),
   )
+  proof squares.one_more_view(
+    @views,
+    view,
+    @assigned,
+    old @assigned,
+    max(@rows.start - context_rows, 0),
+    background,
+  )
+  @views = proof_only(@views + [view])
   if @rows.has(top) { @unsettled.push_back(draft) } else { @spare = take draft.shelf }
   if @rows.has(top - context_rows) { @settle(scan, model) } else { none }
 }
@@ -172,6 +183,18 @@ fn Corrector.settle(edit self, scan: Window, model: Model) -> List<u8>? {
       and is_within_limits(shelf, draft.top, scan, model, draft.sketch, old @limits)
   }
 
+  claim before Encoder.add(_, shelf, _) {
+    (old @unsettled).items().first() is some(draft)
+      and squares.is_fine_where_needed(shelf.are_fine, draft.top, old @views)
+  }
+
+  proved require @unsettled.items().first() is some(draft)
+    and draft.top % 8 == 0
+    and draft.top >= @rows.start
+    and @assigned.top == @rows.start
+    and squares.reach_around(@views, draft.top)
+  proved require every view in @views { view.is_protected(@assigned) }
+
   proved require @unsettled.items().first() is some(draft)
     and draft.top >= 0
     and scan.covers(draft.top, draft.top + area_side)
@@ -181,6 +204,7 @@ fn Corrector.settle(edit self, scan: Window, model: Model) -> List<u8>? {
 
   var draft = @unsettled.pop_front() else panic("each shelf was drafted two before")
   draft.shelf.are_fine.copy_from(@assigned.shelves[(draft.top - @rows.start) / area_side])
+  proof squares.settling(@views, @assigned, (draft.top - @rows.start) / area_side, draft.top)
   draft.round_the_rest(scan, model, @limits)
   @encoder.add(draft.shelf, @previous)
   end = draft.top + area_side
@@ -197,23 +221,37 @@ simd fn Draft.round_coarsely(
   edit search: Search,
   edit assigned: Areas,
   view: ProofOnly<View>,
+  previous: ProofOnly<View?>,
 ) {
   proved require model.can_draw(@sketch, 0)
+  proved require view.is_next(previous, @top, background),
+    view.here == excess_of(scan, model, @sketch, @top)
+  proved require search.is_after(previous, scan)
+  claim search.has_finished(view, scan)
+    and assigned.keeps(old assigned)
+    and view.is_protected(assigned)
   claim @is_rounded_to(scan.frame.width, scan, model, limit)
   claim @top == old @top and @sketch.is_like(old @sketch)
 
   simd512.enable()
   bounds = Reaches.of(limit)
-  var sweep = search.start_shelf(@top, scan, background), models = [tiles.blank(); 2]
+  var sweep = search.start_shelf(@top, scan, background, view, previous)
+  var models = [tiles.blank(); 2]
   for index in 0..smudges.tile_count(scan.frame.width) {
     invariant @sketch.is_like(old @sketch) and model.can_draw(@sketch, index * tile_width)
     invariant @is_rounded_to(index * tile_width, scan, model, limit)
-    invariant sweep.top == @top and sweep.is_over(scan)
+    invariant sweep.top == @top and sweep.is_over(scan) and sweep.is_at(view, index * tile_width)
+    invariant search.has_swept(view, scan, index * tile_width, index * tile_width)
+    invariant assigned.keeps(old assigned)
+      and smudges.are_small_ones_protected(view, index * tile_width, assigned)
+    invariant index == 0
+      or smudges.agrees(view, scan, (index - 1) * tile_width, models[(index + 1) % 2])
 
     left = index * tile_width
     model.draw_tile(edit @sketch, left, edit models[index % 2])
     (before, drawn) = (models[(index + 1) % 2], models[index % 2])
-    light = search.subtract_tile(sweep, left, scan, drawn)
+    prove smudges.agrees(view, scan, left, drawn)
+    light = search.subtract_tile(sweep, left, scan, drawn, view)
     spec earlier = self
     round_small(light.leftover, bounds, edit @shelf.small[index * tile_size..][..tile_size])
     mark_too_large(light, bounds, edit @too_large[index * areas_per_tile..][..areas_per_tile])
@@ -247,10 +285,10 @@ simd fn Draft.round_coarsely(
       }
     }
 
-    search.judge_tile(edit sweep, left, light, scan, before, drawn, edit assigned)
+    search.judge_tile(edit sweep, left, light, scan, before, drawn, edit assigned, view)
   }
 
-  search.finish_shelf(@top, edit assigned, view)
+  search.finish_shelf(@top, edit assigned, view, proof_only(scan))
 }
 
 inline fn mark_too_large(light: TileLight, bounds: Reaches, edit too_large: [u8]) {

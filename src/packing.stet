@@ -169,12 +169,20 @@ fn Plan.pack_part(self, scan: ScanFile, strips: Span) -> PackedPart {
       and judged.start == max(corrector.rows.start - 16, 0)
     invariant corrector.is_at(max(top, judged.start), window, model)
     invariant window.frame == scan.frame and window.covers(max(top - context_rows, judged.start), 0)
+    invariant corrector.has_searched_to(max(top, judged.start), window, @background)
     invariant window.capacity == min(context_rows + lead + margin + per_read, scan.frame.height)
 
     spec earlier = window
     searched = Span { start: top + lead, end: top + lead + area_side }
     if window.rows.end < searched.end + margin {
       scan.read_to(searched.start + margin + per_read, edit window)
+      proof correcting.sliding_keeps_the_search(
+        corrector,
+        max(top, judged.start),
+        earlier,
+        window,
+        @background,
+      )
       proof correcting.sliding_keeps_the_drafts(
         corrector,
         max(top, judged.start),

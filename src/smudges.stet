@@ -67,6 +67,8 @@ pub type Search {
 pub fn tile_count(width: Side) -> Side { width / tile_width + 1 }
 
 pub fn Search.new(width: Side) -> Search {
+  claim result.is_new(width)
+
   row = List.filled((tile_count(width) + 1) * tile_width, u16(0))
   Search {
     model_above: row,
@@ -111,8 +113,13 @@ pub inline fn Search.start_shelf(
   top: Int,
   scan: Window,
   background: Background,
+  view: ProofOnly<View>,
+  previous: ProofOnly<View?>,
 ) -> Sweep {
+  proved require view.is_next(previous, top, background), view.here.width == scan.frame.width
+  proved require @is_after(previous, scan)
   claim result.top == top and result.is_over(scan)
+  claim @has_swept(view, scan, 0, 0)
 
   @move_to(top, background)
   held = Span { start: top - 1, end: top + area_side }.inside(scan.rows)
@@ -139,9 +146,14 @@ pub inline fn Search.subtract_tile(
   left: Size,
   scan: Window,
   model: Tile,
+  view: ProofOnly<View>,
 ) -> TileLight {
   proved require sweep.is_over(scan), left <= scan.frame.width
-  claim result.is_of(scan, left, sweep.top, model)
+  proved require view.top == sweep.top,
+    agrees(view, scan, left, model),
+    @has_swept(view, scan, left, left)
+  claim result.is_of(scan, left, sweep.top, model) and result.shows(view, left)
+  claim @has_swept(view, scan, left, left + tile_width)
 
   (top, width) = (sweep.top, scan.frame.width)
   @model_below[left + tile_width..][..tile_width].copy_from(model[area_side - 1])
@@ -162,6 +174,20 @@ pub inline fn Search.subtract_tile(
   }
 
   (lowest, highest) = extremes(leftover)
+  prove every x in 0..tile_width {
+    above[x] == saturated(scan.excess(left + x, top - 1, @model_above[left + tile_width + x]))
+  }
+
+  prove ends_with(view.here, scan, top + 7, @model_below, left + tile_width) by {
+    prove every x in 0..left + tile_width {
+      view.here.at(x, 7) == scan.excess(x, top + 7, @model_below.get(tile_width + x) else 0)
+    } by {
+      prove if x >= left {
+        view.here.at(left + (x - left), 7) == scan.excess(x, top + 7, model[7][x - left])
+      }
+    }
+  }
+
   TileLight { above, leftover, lowest, highest }
 }
 
@@ -176,10 +202,52 @@ pub inline fn Search.judge_tile(
   before: Tile,
   model: Tile,
   edit found: Areas,
+  view: ProofOnly<View>,
 ) {
+  proved require view.top == sweep.top, left % tile_width == 0, left <= scan.frame.width
+  proved require light.shows(view, left),
+    agrees(view, scan, left, model),
+    left == 0 or agrees(view, scan, left - tile_width, before)
+  proved require @has_swept(view, scan, left, left + tile_width), sweep.is_at(view, left)
+  proved require are_small_ones_protected(view, left, found)
   claim sweep.top == old sweep.top and if (old sweep).is_over(scan) { sweep.is_over(scan) }
+  claim @has_swept(view, scan, left + tile_width, left + tile_width)
+    and sweep.is_at(view, left + tile_width)
+  claim found.keeps(old found) and are_small_ones_protected(view, left + tile_width, found)
 
-  // While each pixel is within its threshold, no leftover or sum of two has saturated.
+  prove @can_judge_tile(view, left)
+  if @is_quiet(edit sweep, left, light, view) {
+    put_blocks(light.leftover, left, @fours.stride, edit @fours.quarters, view)
+  } else {
+    @judge_exactly(left, sweep.top, scan, before, model, edit found, view)
+  }
+
+  prove has_blocks(@fours.quarters, old @fours.quarters, @fours.stride, view, left, 4)
+  proof one_more_tile(view, left, found, old found)
+}
+
+// Looks at a tile in 16 bits. While each pixel is within its threshold, no leftover or sum of two
+// has saturated.
+inline fn Search.is_quiet(
+  self,
+  edit sweep: Sweep,
+  left: Size,
+  light: TileLight,
+  view: ProofOnly<View>,
+) -> Bool {
+  proved require @can_judge_tile(view, left), light.shows(view, left), sweep.is_at(view, left)
+  claim sweep.is_at(view, left + tile_width)
+  claim if result {
+    every row in 0..area_side {
+      every x in 0..tile_width {
+        light.leftover[row][x] == view.here.at(left + x, row)
+          and light.leftover[row][x].abs() <= 16383
+          and not view.stands_out(left + x, row, 1)
+          and not view.stands_out(left + x - 1, row - 1, 2)
+      }
+    }
+  }
+
   (cell, left_cell) = (left / cell_side, max(left - 1, 0) / cell_side)
   pixel_limit = u16(min(@pixels.here[cell], 16383))
   pair_limit = u16(
@@ -193,25 +261,91 @@ pub inline fn Search.judge_tile(
   )
   loud = louder_than(pixel_limit, light.above, light.lowest, light.highest)
   loud_pairs = pairs_louder_than(pair_limit, light.above, light.leftover, edit sweep.carried)
-  if (loud | loud_pairs) == 0 and not sweep.was_loud {
-    for y in 0..area_side / 2 {
-      (upper, lower) = (light.leftover[2 * y], light.leftover[2 * y + 1])
-      var sums = [i16(0); tile_width], blocks = [i32(0); half_group]
-      for x in 0..tile_width { sums[x] = upper[x].saturating_add(lower[x]) }
-      for x in 0..half_group { blocks[x] = i32(sums[2 * x]) + i32(sums[2 * x + 1]) }
-      put(blocks, y, left / 2, @fours.stride, edit @fours.quarters)
+  is_quiet = (loud | loud_pairs) == 0 and not sweep.was_loud
+  sweep.was_loud = loud >> (tile_width - 1) != 0
+  prove every row in 0..area_side {
+    every x in 0..tile_width {
+      if not has_bit(u64(loud), x) {
+        light.leftover[row][x] == view.at(left + x, row)
+          and light.leftover[row][x].abs() <= pixel_limit
+          and if row > 0 or view.above is not none {
+            sweep.carried[row][x] == view.at(left + x, row - 1) + view.at(left + x, row)
+          }
+      }
     }
-  } else {
-    @judge_exactly(left, sweep.top, scan, before, model, edit found)
   }
 
-  sweep.was_loud = loud >> (tile_width - 1) != 0
+  prove sweep.was_loud == has_bit(u64(loud), 31)
+  prove every row in 0..area_side {
+    every x in 0..tile_width {
+      if is_quiet {
+        not view.stands_out(left + x, row, 1) and not view.stands_out(left + x - 1, row - 1, 2)
+      }
+    }
+  } by {
+    prove not has_bit(u64(loud), x) and not has_bit(u64(loud), max(x - 1, 0))
+    squares.within_a_threshold(view, left + x, row, 1, @pixels.here[cell])
+    squares.the_sum_of_a_pair(view, left + x - 1, row - 1)
+    spec limits = if row == 0 { @pairs.above[..] } else { @pairs.here[..] }
+    squares.within_a_threshold(
+      view,
+      left + x - 1,
+      row - 1,
+      2,
+      limits[if x == 0 { left_cell } else { cell }],
+    )
+    prove if view.has_square(left + x - 1, row - 1, 2) {
+      view.sum(left + x - 1, row - 1, 2).abs() <= pair_limit
+    }
+  }
+
+  is_quiet
+}
+
+// Sums a quiet tile in blocks of 2 by 2.
+inline fn put_blocks(
+  leftover: Leftover,
+  left: Size,
+  stride: Size,
+  edit quarters: [Quarter],
+  view: ProofOnly<View>,
+) {
+  proved require left % tile_width == 0, left / 2 <= stride
+  proved require every row in 0..area_side {
+    every x in 0..tile_width {
+      leftover[row][x] == view.here.at(left + x, row) and leftover[row][x].abs() <= 16383
+    }
+  }
+
+  claim has_blocks(quarters, old quarters, stride, view, left, 4)
+
+  for y in 0..area_side / 2 {
+    invariant has_blocks(quarters, old quarters, stride, view, left, y)
+
+    (upper, lower) = (leftover[2 * y], leftover[2 * y + 1])
+    var sums = [i16(0); tile_width], blocks = [i32(0); half_group]
+    for x in 0..tile_width { sums[x] = upper[x].saturating_add(lower[x]) }
+    for x in 0..half_group { blocks[x] = i32(sums[2 * x]) + i32(sums[2 * x + 1]) }
+    prove every x in 0..half_group { blocks[x] == view.here.total(left + 2 * x, 2 * y, 2) }
+    put(blocks, y, left / 2, stride, edit quarters)
+  }
 }
 
 // Judges the larger windows that end in the shelf. An area is settled once the shelves from two
 // above it to two below it have been finished, apart from any above the plate.
-pub inline fn Search.finish_shelf(edit self, top: Int, edit found: Areas, view: ProofOnly<View>) {
-  proved require @can_judge_tiers(view), top == view.top
+pub inline fn Search.finish_shelf(
+  edit self,
+  top: Int,
+  edit found: Areas,
+  view: ProofOnly<View>,
+  scan: ProofOnly<Window>,
+) {
+  spec end = tile_width * (scan.frame.width / tile_width + 1)
+  proved require top == view.top,
+    @has_swept(view, scan, end, end),
+    are_small_ones_protected(view, end, found)
+  claim found.keeps(old found) and view.is_protected(found)
+  claim @has_finished(view, scan)
 
   swap(edit @model_above, edit @model_below)
   @judge_tiers(top, edit found, view)
@@ -264,6 +398,11 @@ inline fn extremes(leftover: Leftover) -> (Row, Row) {
 
 // Has a bit for each column with a pixel beyond the limit.
 inline fn louder_than(limit: u16, above: Row, lowest: Row, highest: Row) -> u32 {
+  claim every x in 0..tile_width {
+    has_bit(u64(result), x)
+      or (above[x].abs() <= limit and -Int(limit) <= lowest[x] and highest[x] <= limit)
+  }
+
   masks.bitmask_x32(x => max(above[x].abs(), max(lowest[x].abs(), highest[x].abs())) > limit)
 }
 
@@ -275,8 +414,25 @@ inline fn pairs_louder_than(
   leftover: Leftover,
   edit carried: Leftover,
 ) -> u32 {
+  claim every y in 0..area_side {
+    every x in 0..tile_width {
+      carried[y][x]
+          == saturated(Int(if y == 0 { above[x] } else { leftover[y - 1][x] }) + leftover[y][x])
+        and (result != 0 or pair_sum(carried, old carried, x, y).abs() <= limit)
+    }
+  }
+
   var lowest = [i16(0); tile_width], highest = [i16(0); tile_width]
   for y in 0..area_side {
+    invariant every row in y..area_side { carried[row] == (old carried)[row] }
+    invariant every row in 0..y {
+      every x in 0..tile_width {
+        carried[row][x] == saturated(
+          Int(if row == 0 { above[x] } else { leftover[row - 1][x] }) + leftover[row][x]
+        ) and lowest[x] <= pair_sum(carried, old carried, x, row) <= highest[x]
+      }
+    }
+
     upper = if y == 0 { above } else { leftover[y - 1] }
     var sums = [i16(0); tile_width]
     var joined = [i16(0); 2 * tile_width]
@@ -298,6 +454,12 @@ inline fn pairs_louder_than(
   masks.bitmask_x32(x => max(lowest[x].abs(), highest[x].abs()) > limit)
 }
 
+spec fn pair_sum(sums: Leftover, before: Leftover, x: Int, y: Int) -> Int {
+  require 0 <= x < tile_width, 0 <= y < area_side
+
+  saturated(Int(sums[y][x]) + if x == 0 { before[y][tile_width - 1] } else { sums[y][x - 1] })
+}
+
 type Exact = i32 where -65535 <= it <= 65535
 
 // A row of leftover light, and the same moved one column to the right.
@@ -312,16 +474,38 @@ simd fn Search.judge_exactly(
   before: Tile,
   model: Tile,
   edit found: Areas,
+  view: ProofOnly<View>,
 ) {
+  proved require @can_judge_tile(view, left), top == view.top, left <= scan.frame.width
+  proved require agrees(view, scan, left, model),
+    left == 0 or agrees(view, scan, left - tile_width, before)
+  proved require if view.above is some(above) {
+    ends_with(above, scan, top - 1, @model_above, scan.frame.width)
+  }
+
+  claim found.keeps(old found) and is_tile_protected(view, left, found)
+  claim has_blocks(@fours.quarters, old @fours.quarters, @fours.stride, view, left, 4)
+
   simd512.enable()
   (cell, left_cell) = (left / cell_side, max(left - 1, 0) / cell_side)
   above = @model_above[left + tile_width - 1..][..tile_width + 1]
   var upper = exact_row(scan, left, top - 1, above[0], above[1..])
   var loud_pixels = u32(0), loud_pairs = [u32(0); 2]
   for y in 0..area_side {
+    invariant (y == 0 and view.above is none) or upper.shows(view, left, y - 1)
+    invariant has_blocks(@fours.quarters, old @fours.quarters, @fours.stride, view, left, y / 2)
+    invariant are_noted(view, left, y, loud_pixels, loud_pairs)
+
+    spec (earlier_pixels, earlier_pairs) = (loud_pixels, loud_pairs)
     lower = exact_row(scan, left, top + y, before[y][tile_width - 1], model[y])
+    prove lower.shows(view, left, y)
     pixel_limit = @pixels.here[cell]
-    loud_pixels |= masks.bitmask_x32(x => lower.own[x].abs() > pixel_limit)
+    pixels = masks.bitmask_x32(x => lower.own[x].abs() > pixel_limit)
+    prove every x in 0..tile_width {
+      if view.stands_out(left + x, y, 1) { has_bit(u64(pixels), x) }
+    } by {
+      squares.within_a_threshold(view, left + x, y, 1, pixel_limit)
+    }
 
     limits = if y == 0 { @pairs.above[..] } else { @pairs.here[..] }
     var sums = [i32(0); tile_width]
@@ -329,43 +513,123 @@ simd fn Search.judge_exactly(
       sums[x] = upper.own[x] + upper.moved[x] + lower.own[x] + lower.moved[x]
     }
 
-    limit = limits[cell]
-    is_first_loud = left > 0 and sums[0].abs() > limits[left_cell]
-    loud_pairs[min(y, 1)] |= (masks.bitmask_x32(x => sums[x].abs() > limit) & ~1)
-      | u32(is_first_loud)
+    prove every x in 0..tile_width {
+      if left + x > 0 and (y > 0 or view.above is not none) {
+        sums[x] == view.sum(left + x - 1, y - 1, 2)
+      }
+    } by {
+      squares.the_sum_of_a_pair(view, left + x - 1, y - 1)
+    }
+
+    pairs = beyond(sums, limits[cell], left > 0 and sums[0].abs() > limits[left_cell])
+    prove every x in 0..tile_width {
+      if view.stands_out(left + x - 1, y - 1, 2) { has_bit(u64(pairs), x) }
+    } by {
+      squares.within_a_threshold(
+        view,
+        left + x - 1,
+        y - 1,
+        2,
+        limits.get(if x == 0 { left_cell } else { cell }) else 0,
+      )
+    }
+
+    loud_pixels |= pixels
+    loud_pairs[min(y, 1)] |= pairs
+    proof one_more_row(
+      view, left, y, loud_pixels, loud_pairs, earlier_pixels, earlier_pairs, pixels, pairs,
+    )
     if y % 2 == 1 {
       var blocks = [i32(0); half_group]
       for x in 0..half_group { blocks[x] = sums[2 * x + 1] }
+      prove every x in 0..half_group { blocks[x] == view.here.total(left + 2 * x, y - 1, 2) }
       put(blocks, y / 2, left / 2, @fours.stride, edit @fours.quarters)
     }
 
     upper = lower
   }
 
-  if top > 0 {
-    protect_columns(
-      pair_columns(loud_pairs[0]),
-      left,
-      Span { start: top - 1, end: top + 1 },
-      edit found,
-    )
+  protect_loud(loud_pixels, loud_pairs, left, top, edit found, view)
+}
+
+// Has a bit for each sum that's beyond the limit. The first has a limit of its own.
+inline fn beyond(sums: [i32; tile_width], limit: u32, is_first_loud: Bool) -> u32 {
+  claim every x in 0..tile_width {
+    has_bit(u64(result), x) == if x == 0 { is_first_loud } else { sums[x].abs() > limit }
   }
 
-  protect_columns(
-    pair_columns(loud_pairs[1]) | (u64(loud_pixels) << area_side),
-    left,
-    Span { start: top, end: top + 1 },
-    edit found,
-  )
+  (masks.bitmask_x32(x => sums[x].abs() > limit) & ~1) | u32(is_first_loud)
+}
+
+// The first of `pairs` is for those that start in the shelf above.
+inline fn protect_loud(
+  pixels: u32,
+  pairs: [u32; 2],
+  left: Int,
+  top: Int,
+  edit found: Areas,
+  view: ProofOnly<View>,
+) {
+  proved require are_noted(view, left, area_side, pixels, pairs), top == view.top
+  proved require left >= 0,
+    left % tile_width == 0,
+    top >= 0,
+    top % 8 == 0,
+    view.above is none or top > 0
+  claim found.keeps(old found) and is_tile_protected(view, left, found)
+
+  straddling = pair_columns(pairs[0])
+  inside = pair_columns(pairs[1]) | (u64(pixels) << area_side)
+  if top > 0 {
+    protect_columns(straddling, left, Span { start: top - 1, end: top + 1 }, edit found)
+  }
+
+  protect_columns(inside, left, Span { start: top, end: top + 1 }, edit found)
+  prove every row in 0..area_side {
+    every x in 0..tile_width {
+      if view.stands_out(left + x, row, 1) { found.protects(left + x, top + row, 1) }
+    }
+  } by {
+    prove has_bit(inside, x + 8)
+    prove found.surrounds((left + x) / 8, top / 8)
+  }
+
+  prove every row in 0..area_side {
+    every x in 0..tile_width {
+      if view.stands_out(left + x - 1, row - 1, 2) {
+        found.protects(left + x - 1, top + row - 1, 2)
+      }
+    }
+  } by {
+    prove view.has_square(left + x - 1, row - 1, 2)
+    spec columns = if row == 0 { straddling } else { inside }
+    prove has_bit(columns, x + 7) and has_bit(columns, x + 8)
+    prove found.surrounds((left + x - 1) / 8, top / 8) and found.surrounds((left + x) / 8, top / 8)
+    prove if row == 0 {
+      found.surrounds((left + x - 1) / 8, top / 8 - 1)
+        and found.surrounds((left + x) / 8, top / 8 - 1)
+    }
+  }
 }
 
 // The columns of the windows that end in these, counted from the area before the tile.
 inline fn pair_columns(ends: u32) -> u64 {
+  claim every x in 0..tile_width {
+    if has_bit(u64(ends), x) { has_bit(result, x + 7) and has_bit(result, x + 8) }
+  }
+
   (u64(ends) << area_side) | (u64(ends) << (area_side - 1))
 }
 
 inline fn exact_row(scan: Window, left: Int, y: Int, model_before: u16, model: [u16]) -> ExactRow {
   require model.size == tile_width
+  proved require 0 <= left <= scan.frame.width
+  claim every x in 0..tile_width {
+    result.own[x] == scan.excess(left + x, y, model[x])
+      and if x > 0 { result.moved[x] == result.own[x - 1] }
+  }
+
+  claim if left > 0 { result.moved[0] == scan.excess(left - 1, y, model_before) }
 
   var own: [Exact; tile_width] = [0; tile_width], moved: [Exact; tile_width] = [0; tile_width]
   if not scan.rows.has(y) { return ExactRow { own, moved } }

@@ -10,18 +10,19 @@ fn find_in(rows: Span, scan: Band, model: Band, background: Background) -> Areas
   for top in max(rows.start - context_rows, 0)..rows.end + context_rows by area_side {
     // Only proofs look at a view, so this one is left empty.
     spec view = View { top, here: Excess { width, rows: [] }, above: none, background }
-    var sweep = search.start_shelf(top, window, background), tile = tiles.blank()
+    var sweep = search.start_shelf(top, window, background, proof_only(view), proof_only(none))
+    var tile = tiles.blank()
     for left in 0..=width by tile_width {
       before = copy tile
       for y in 0..min(height - top, area_side) {
         for x in 0..min(width - left, tile_width) { tile[y][x] = model.row(top + y)[left + x] }
       }
 
-      light = search.subtract_tile(sweep, left, window, tile)
-      search.judge_tile(edit sweep, left, light, window, before, tile, edit found)
+      light = search.subtract_tile(sweep, left, window, tile, proof_only(view))
+      search.judge_tile(edit sweep, left, light, window, before, tile, edit found, proof_only(view))
     }
 
-    search.finish_shelf(top, edit found, proof_only(view))
+    search.finish_shelf(top, edit found, proof_only(view), proof_only(window))
   }
 
   found

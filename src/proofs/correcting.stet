@@ -133,3 +133,37 @@ proof fn one_more_area(
     }
   }
 }
+
+// Whether every shelf above `top` has been searched, and what stands out in those is protected.
+pub spec fn Corrector.has_searched_to(
+  self,
+  top: Int,
+  scan: Window,
+  background: Background,
+) -> Bool {
+  first = max(@rows.start - context_rows, 0)
+  top == first + 8 * @views.size
+    and @assigned.top == @rows.start
+    and squares.are_searched(@views, @assigned, first, background)
+    and @search.is_after(@views.last(), scan)
+    and if @views.last() is some(last) {
+      last.top == top - 8 and min(top, scan.frame.height) <= scan.rows.end
+    }
+}
+
+pub proof fn sliding_keeps_the_search(
+  corrector: Corrector,
+  top: Int,
+  before: Window,
+  after: Window,
+  background: Background,
+) {
+  require corrector.has_searched_to(top, before, background), after.follows(before)
+  require before.rows.start >= 0, before.rows.end <= after.rows.end <= after.frame.height
+  require after.rows.start <= max(max(top, corrector.rows.start) - context_rows, 0)
+  claim corrector.has_searched_to(top, after, background)
+
+  if corrector.views.last() is some(last) {
+    smudges.sliding_keeps_the_search(corrector.search, last, before, after)
+  }
+}

@@ -131,3 +131,254 @@ proof fn one_more_group(view: View, side: Int, first: Int, found: Areas, earlier
     prove is_row_protected(view, side, row, first, found)
   }
 }
+
+// Whether a tile of the model is the one that the excess was taken from.
+pub spec fn agrees(view: View, scan: Window, left: Int, model: Tile) -> Bool {
+  every row in 0..area_side {
+    every x in 0..tile_width {
+      view.here.at(left + x, row) == scan.excess(left + x, view.top + row, model[row][x])
+    }
+  }
+}
+
+// The same for a shelf's last row, which is row `y` of the plate, up to column `end`.
+spec fn ends_with(excess: Excess, scan: Window, y: Int, model: [u16], end: Int) -> Bool {
+  excess.width == scan.frame.width and every x in 0..end {
+    excess.at(x, 7) == scan.excess(x, y, model.get(tile_width + x) else 0)
+  }
+}
+
+spec fn are_clear(quarters: [Quarter], stride: Int, side: Int, clear: Int) -> Bool {
+  every row in 0..rows_of(side) {
+    every column in clear..stride + group { quarter(quarters, stride, row, column) == 0 }
+  }
+}
+
+spec fn Search.fits(self, width: Int) -> Bool {
+  @fours.stride % 128 == 0
+    and 2 * @fours.stride > width
+    and @eights.stride == @fours.stride / 2
+    and @sixteens.stride == @eights.stride / 2
+    and @pixels.side == 1
+    and @pairs.side == 2
+    and @fours.thresholds.side == 4
+    and @eights.thresholds.side == 8
+    and @sixteens.thresholds.side == 16
+    and are_clear(@fours.quarters, @fours.stride, 4, 16 * (width / 32 + 1))
+    and are_clear(@eights.quarters, @eights.stride, 8, @eights.stride)
+    and are_clear(@sixteens.quarters, @sixteens.stride, 16, @sixteens.stride)
+}
+
+spec fn Search.has_thresholds(self, top: Int, background: Background) -> Bool {
+  @pixels.are_at(top, background)
+    and @pairs.are_at(top, background)
+    and @fours.thresholds.are_at(top, background)
+    and @eights.thresholds.are_at(top, background)
+    and @sixteens.thresholds.are_at(top, background)
+}
+
+// Whether no shelf has been started.
+pub spec fn Search.is_new(self, width: Int) -> Bool {
+  opaque
+
+  @fits(width)
+    and @pixels.here.size == 0
+    and @pairs.here.size == 0
+    and @fours.thresholds.here.size == 0
+    and @eights.thresholds.here.size == 0
+    and @sixteens.thresholds.here.size == 0
+}
+
+// Whether it carries all that the next shelf needs of this one.
+pub spec fn Search.has_finished(self, view: View, scan: Window) -> Bool {
+  opaque
+
+  @fits(scan.frame.width)
+    and view.top >= 0
+    and @has_thresholds(view.top, view.background)
+    and ends_with(view.here, scan, view.top + 7, @model_above, scan.frame.width)
+    and carries(@fours.carried, 4, view.here, 0, @fours.stride)
+    and carries(@eights.carried, 8, view.here, 0, @eights.stride)
+    and carries(@sixteens.carried, 16, view.here, 0, @sixteens.stride)
+}
+
+pub spec fn Search.is_after(self, previous: View?, scan: Window) -> Bool {
+  if previous is some(last) { @has_finished(last, scan) } else { @is_new(scan.frame.width) }
+}
+
+pub proof fn sliding_keeps_the_search(search: Search, view: View, before: Window, after: Window) {
+  require search.has_finished(view, before), after.follows(before)
+  require before.covers(view.top, view.top + 8), after.covers(view.top, view.top + 8)
+  claim search.has_finished(view, after)
+}
+
+// What stays the same along a shelf.
+spec fn Search.is_started(self, view: View, scan: Window) -> Bool {
+  view.here.width == scan.frame.width
+    and @fits(scan.frame.width)
+    and @has_thresholds(view.top, view.background)
+    and @pixels.are_for(1, view)
+    and @pairs.are_for(2, view)
+    and @fours.is_ready(4, view, 0)
+    and @eights.is_ready(8, view, 0)
+    and @sixteens.is_ready(16, view, 0)
+    and if view.above is some(above) {
+      ends_with(above, scan, view.top - 1, @model_above, scan.frame.width)
+    }
+}
+
+// Whether the tiles left of column `left` have been judged, and those left of `subtracted`
+// subtracted.
+pub spec fn Search.has_swept(self, view: View, scan: Window, left: Int, subtracted: Int) -> Bool {
+  opaque
+
+  @is_started(view, scan)
+    and ends_with(view.here, scan, view.top + 7, @model_below, subtracted)
+    and are_quarters(@fours.quarters, @fours.stride, 4, view.here, left / 2, @fours.stride + group)
+}
+
+// Whether it carries the exact sums of the column before `left`, unless that was loud.
+pub spec fn Sweep.is_at(self, view: View, left: Int) -> Bool {
+  opaque
+
+  left == 0 or @was_loud or every row in 0..area_side {
+    if row > 0 or view.above is not none {
+      @carried[row][31] == view.at(left - 1, row - 1) + view.at(left - 1, row)
+    }
+  }
+}
+
+pub spec fn TileLight.shows(self, view: View, left: Int) -> Bool {
+  (every row in 0..area_side {
+    every x in 0..tile_width {
+      @leftover[row][x] == saturated(view.here.at(left + x, row))
+        and @lowest[x] <= @leftover[row][x] <= @highest[x]
+    }
+  })
+    and if view.above is not none {
+      every x in 0..tile_width { @above[x] == saturated(view.at(left + x, -1)) }
+    }
+}
+
+// Whether the pixels and the pairs that end in a tile are protected, if they stand out.
+spec fn is_tile_protected(view: View, left: Int, found: Areas) -> Bool {
+  every row in 0..area_side {
+    every x in 0..tile_width {
+      (not view.stands_out(left + x, row, 1) or found.protects(left + x, view.top + row, 1))
+        and (not view.stands_out(left + x - 1, row - 1, 2)
+          or found.protects(left + x - 1, view.top + row - 1, 2))
+    }
+  }
+}
+
+pub spec fn are_small_ones_protected(view: View, left: Int, found: Areas) -> Bool {
+  opaque
+
+  view.is_protected_to(left, 1, found) and view.is_protected_to(left - 1, 2, found)
+}
+
+proof fn one_more_tile(view: View, left: Int, found: Areas, earlier: Areas) {
+  require found.keeps(earlier),
+    are_small_ones_protected(view, left, earlier),
+    is_tile_protected(view, left, found)
+  claim are_small_ones_protected(view, left + tile_width, found)
+
+  prove every row in -8..8 {
+    every x in 0..left + tile_width {
+      if view.stands_out(x, row, 1) { found.protects(x, view.top + row, 1) }
+    }
+  } by {
+    prove view.has_square(x, row, 1)
+    prove if x >= left { view.stands_out(left + (x - left), row, 1) }
+  }
+
+  prove every row in -8..8 {
+    every x in 0..left + tile_width - 1 {
+      if view.stands_out(x, row, 2) { found.protects(x, view.top + row, 2) }
+    }
+  } by {
+    prove view.has_square(x, row, 2)
+    if x >= left - 1 { pair_of_tile(view, left, found, x - left + 1, row + 1) }
+  }
+}
+
+proof fn pair_of_tile(view: View, left: Int, found: Areas, x: Int, row: Int) {
+  require is_tile_protected(view, left, found), 0 <= x < tile_width, 0 <= row < area_side
+  claim if view.stands_out(left + x - 1, row - 1, 2) {
+    found.protects(left + x - 1, view.top + row - 1, 2)
+  }
+}
+
+// Whether the quarters are as they were, but for a tile's blocks in its first `rows` rows.
+spec fn has_blocks(
+  quarters: [Quarter],
+  earlier: [Quarter],
+  stride: Int,
+  view: View,
+  left: Int,
+  rows: Int,
+) -> Bool {
+  every row in 0..4 {
+    every column in 0..stride + group {
+      quarter(quarters, stride, row, column)
+        == if row < rows and left / 2 <= column < left / 2 + half_group {
+          view.here.total(2 * column, 2 * row, 2)
+        } else {
+          quarter(earlier, stride, row, column)
+        }
+    }
+  }
+}
+
+spec fn Search.can_judge_tile(self, view: View, left: Int) -> Bool {
+  0 <= left
+    and left % tile_width == 0
+    and left / 2 <= @fours.stride
+    and view.top >= 0
+    and view.top % 8 == 0
+    and (view.above is none or view.top > 0)
+    and @pixels.are_for(1, view)
+    and @pairs.are_for(2, view)
+}
+
+spec fn ExactRow.shows(self, view: View, left: Int, row: Int) -> Bool {
+  every x in 0..tile_width {
+    @own[x] == view.at(left + x, row) and (left + x == 0 or @moved[x] == view.at(left + x - 1, row))
+  }
+}
+
+// Whether there's a bit for each pixel and pair that ends in a tile's first rows, and stands out.
+spec fn are_noted(view: View, left: Int, rows: Int, pixels: u32, pairs: [u32; 2]) -> Bool {
+  every row in 0..rows {
+    every x in 0..tile_width {
+      (not view.stands_out(left + x, row, 1) or has_bit(u64(pixels), x))
+        and (not view.stands_out(left + x - 1, row - 1, 2) or has_bit(u64(pairs[min(row, 1)]), x))
+    }
+  }
+}
+
+proof fn one_more_row(
+  view: View,
+  left: Int,
+  y: Int,
+  pixels: u32,
+  pairs: [u32; 2],
+  earlier_pixels: u32,
+  earlier_pairs: [u32; 2],
+  new_pixels: u32,
+  new_pairs: u32,
+) {
+  require 0 <= y < area_side, are_noted(view, left, y, earlier_pixels, earlier_pairs)
+  require pixels == earlier_pixels | new_pixels
+  require pairs[min(y, 1)] == earlier_pairs[min(y, 1)] | new_pairs,
+    pairs[1 - min(y, 1)] == earlier_pairs[1 - min(y, 1)]
+  require every x in 0..tile_width {
+    if view.stands_out(left + x, y, 1) { has_bit(u64(new_pixels), x) }
+  }
+
+  require every x in 0..tile_width {
+    if view.stands_out(left + x - 1, y - 1, 2) { has_bit(u64(new_pairs), x) }
+  }
+
+  claim are_noted(view, left, y + 1, pixels, pairs)
+}
