@@ -25,7 +25,7 @@ import ./window { Window }
 
 pub type Corrector {
   pub readonly rows: Span,
-  strip_rows: StripRows,
+  pub readonly strip_rows: StripRows,
   pub readonly limits: Limits,
   search: Search,
   assigned: Areas,
@@ -133,6 +133,7 @@ pub fn Corrector.add_shelf(
   proved require @is_at(top, scan, model),
     scan.covers(max(top, @rows.start) - context_rows, top + area_side)
   claim @is_at(top + area_side, scan, model) and @rows == old @rows and @limits == old @limits
+  claim (result is not none) == (old self).ends_a_strip(top) and @strip_rows == old @strip_rows
   claim if @rows.has(top) {
     @unsettled.items().last() is some(draft)
       and draft.top == top
@@ -201,6 +202,8 @@ fn Corrector.settle(edit self, scan: Window, model: Model) -> List<u8>? {
     and draft.is_rounded_to(scan.frame.width, scan, model, @limits.coarse)
   proved require every shelf in @assigned.shelves { shelf.size == (scan.frame.width + 7) / 8 }
   claim @unsettled.items() == (old @unsettled).items()[1..]
+  claim (old @unsettled).items().first() is some(draft)
+    and (result is not none) == ((draft.top + 8) % @strip_rows == 0 or draft.top + 8 >= @rows.end)
 
   var draft = @unsettled.pop_front() else panic("each shelf was drafted two before")
   draft.shelf.are_fine.copy_from(@assigned.shelves[(draft.top - @rows.start) / area_side])

@@ -24,7 +24,11 @@ const top_bits = 6
 // A predicted area holds each correction's difference from the mean of those above and left of it.
 data Kind { bits: Bits, is_fine: Bool, is_predicted: Bool }
 
-fn Kind.symbol(self) -> u8 { u8(4 * @bits + 2 * Int(@is_fine) + Int(@is_predicted)) }
+fn Kind.symbol(self) -> u8 {
+  claim Kind.of_symbol(result) == self
+
+  u8(4 * @bits + 2 * Int(@is_fine) + Int(@is_predicted))
+}
 
 fn Kind.of_symbol(symbol: u8) -> Kind {
   Kind { bits: symbol / 4, is_fine: symbol & 2 != 0, is_predicted: symbol & 1 != 0 }

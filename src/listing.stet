@@ -89,6 +89,8 @@ pub fn Lister.advance(
   proved require @has_listed(known, rows.start - margin(fitter), fitter.core())
   claim @has_listed(known, rows.end - margin(fitter), fitter.core())
   claim are_apart(known, fitter.core()) and stars.run_down(known)
+  claim (old known).is_prefix_of(known)
+  claim every star in known[(old known).size..] { star.y >= 16 * (rows.start - margin(fitter)) - 8 }
 
   @search(rows, exposure, background, fitter)
   settled = Span { start: rows.start - margin(fitter), end: rows.end - margin(fitter) }

@@ -102,10 +102,20 @@ fn Plan.of(scan: ScanFile, options: Options) -> Plan {
   }
 }
 
+// Reading it back costs next to nothing, and shows that restoring gets the same fog, shape and
+// limits.
+fn Plan.header_section(self) -> List<u8> {
+  claim if succeeds { Header.decode(result) == @header }
+
+  section = @header.encode()
+  if Header.decode(section) != @header { panic("the header reads back") }
+  section
+}
+
 fn Plan.start<E>(self, add: fn([u8]) fails E) -> PartWriter {
   var writer = SectionWriter {}
   add(sections.signature)
-  writer.write(@header.encode(), add)
+  writer.write(@header_section(), add)
   PartWriter { sections: writer }
 }
 
@@ -142,6 +152,7 @@ fn Plan.pack_batch(self, scan: ScanFile, batch: [Span]) -> List<PackedPart> {
 // far above that as a star can make a difference.
 fn Plan.pack_part(self, scan: ScanFile, strips: Span) -> PackedPart {
   require scan.frame == @header.frame()
+  claim if succeeds { result.sections.size == 2 * strips.size() }
   claim never uses corrections.Encoder.add except [Corrector.settle]
 
   var corrector = Corrector.new(@header.strips().rows_of(strips), @header)
@@ -170,6 +181,8 @@ fn Plan.pack_part(self, scan: ScanFile, strips: Span) -> PackedPart {
     invariant corrector.is_at(max(top, judged.start), window, model)
     invariant window.frame == scan.frame and window.covers(max(top - context_rows, judged.start), 0)
     invariant corrector.has_searched_to(max(top, judged.start), window, @background)
+    invariant corrector.strip_rows == @header.strip_rows and part.sections.size % 2 == 0
+    invariant corrector.has_written(top, strips.start + part.sections.size / 2, strips.end)
     invariant window.capacity == min(context_rows + lead + margin + per_read, scan.frame.height)
 
     spec earlier = window
@@ -199,7 +212,18 @@ fn Plan.pack_part(self, scan: ScanFile, strips: Span) -> PackedPart {
       continue
     }
 
+    // The shelf's stars are all known by now, and so are those of any strip that it settles.
+    prove top + area_side + @header.shape.radius <= searched.end - margin
+    proof correcting.one_more_shelf(
+      corrector,
+      top,
+      strips.start + part.sections.size / 2,
+      strips.end,
+    )
     if corrector.add_shelf(top, window, model, known, @background) is some(coded) {
+      // They go with the corrections of the strip that lists them.
+      prove @header.strips().listed_to(strips.start + part.sections.size / 2 + 1)
+        <= 16 * (searched.end - margin) - 8
       @add_strip(strips.start + part.sections.size / 2, coded, known, edit part)
       spec before = known
       @header.strips().forget_passed(strips.start + part.sections.size / 2, edit known)
@@ -219,6 +243,7 @@ fn Plan.pack_part(self, scan: ScanFile, strips: Span) -> PackedPart {
 
 fn Plan.add_strip(self, index: Size, take coded: List<u8>, known: [Star], edit part: PackedPart) {
   proved require are_apart(known, @fitter.core())
+  claim if succeeds { part.sections.size == (old part.sections).size + 2 }
 
   layout = @header.strips()
   if part.sections.is_empty() { part.inherited = layout.inherited_stars(index, known) }
@@ -230,6 +255,15 @@ fn Plan.add_strip(self, index: Size, take coded: List<u8>, known: [Star], edit p
 fn Plan.star_section(self, index: Size, own: [Star]) -> List<u8> {
   proved require are_apart(own, @fitter.core())
   proved require every star in own { @header.strips().star_rows(index).has(star.row()) }
+  claim if succeeds {
+    plate.decode_stars(result, @header.strips().star_rows(index), @header.frame().width) == own
+  }
 
-  plate.encode_stars(own, @header.strips().star_rows(index))
+  rows = @header.strips().star_rows(index)
+  section = plate.encode_stars(own, rows)
+  if plate.decode_stars(section, rows, @header.frame().width) != own {
+    panic("the stars read back")
+  }
+
+  section
 }

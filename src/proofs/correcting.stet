@@ -167,3 +167,39 @@ pub proof fn sliding_keeps_the_search(
     smudges.sliding_keeps_the_search(corrector.search, last, before, after)
   }
 }
+
+// Whether adding the shelf at `top` settles the last shelf of a strip.
+pub spec fn Corrector.ends_a_strip(self, top: Int) -> Bool {
+  @rows.start <= top - 16 < @rows.end and ((top - 8) % @strip_rows == 0 or top - 8 >= @rows.end)
+}
+
+// Whether the strips before `next` are just those that the shelves above `top` have settled.
+pub spec fn Corrector.has_written(self, top: Int, next: Int, end: Int) -> Bool {
+  settled = max(top - 16, @rows.start)
+  (end - 1) * @strip_rows < @rows.end <= end * @strip_rows
+    and if settled >= @rows.end {
+      next == end
+    } else {
+      next * @strip_rows <= settled < (next + 1) * @strip_rows
+    }
+}
+
+pub proof fn one_more_shelf(corrector: Corrector, top: Int, next: Int, end: Int) {
+  require top % 8 == 0,
+    corrector.rows.start % 8 == 0,
+    next >= 0,
+    corrector.has_written(top, next, end)
+  claim corrector.has_written(
+    top + 8,
+    if corrector.ends_a_strip(top) { next + 1 } else { next },
+    end,
+  )
+  claim if corrector.ends_a_strip(top) {
+    min((next + 1) * corrector.strip_rows, corrector.rows.end) <= top - 8
+  }
+
+  spec rows = corrector.strip_rows
+  prove (next + 1) * rows == 8 * ((next + 1) * (rows / 8))
+  prove if next * rows < top - 8 < (next + 1) * rows { (top - 8) % rows == top - 8 - next * rows }
+  prove ((next + 1) * rows) % rows == 0
+}
