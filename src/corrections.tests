@@ -206,6 +206,16 @@ test "the greatest jump inside a predicted area reads back" {
   })
 }
 
+test "a predicted correction that no pixel could need is refused" {
+  rows = List.filled(8, List.filled(8, i32(each(65536, -65536))))
+  expect decode(
+    encoded(rows, all_coarse(8, 8)),
+    8,
+    Span { start: 0, end: 8 },
+    (_, _) => {},
+  ) fails BadCode {}
+}
+
 test "empty sky takes less than a bit for each pixel, and a smooth slope less than two" {
   var rng = random.new(1)
   sky = List.filled_by(

@@ -6,7 +6,7 @@ import ./pgm { BadScan }
 import ./reports { OtherFrame }
 import ./restoring { PlateReader }
 import ./scan_file { ScanFile }
-import ./sections { BadPlate }
+import ./sections { BadPlate, SectionReader }
 import ./stars { subpixels }
 
 // Packs scans of sky photographs as fog, stars and corrections. Scans are binary PGM files. A plate
@@ -23,6 +23,14 @@ Command is cli.Cli
 
 data OutputIsInput {}
 data OutsideLimits {}
+
+// A file is changed only by saving it whole, which leaves the old one if anything fails.
+claim never uses files except [
+  files.read,
+  file_changes.save_by_writer,
+  file_changes.Writer.add,
+  io.save_or_print,
+]
 
 fn main() -> u8 {
   command = cli.read<Command>("starplate") catch e { return cli.report(e) }
@@ -61,6 +69,14 @@ fn print(bytes: [u8]) {
 }
 
 fn pack(scan: Path, plate: Path?, options: packing.Options) {
+  claim before file_changes.save_by_writer(path, _, _) {
+    io.is_same_file(scan, path) returned false
+  }
+
+  claim before io.save_or_print(output, _) {
+    if output is some(path) { io.is_same_file(scan, path) returned false }
+  }
+
   if plate is some(target) and io.is_same_file(scan, target) { fail OutputIsInput {} }
   opened = ScanFile.open(scan)
   if plate is some(path) and is_plain_file(path) {
@@ -74,6 +90,10 @@ fn pack(scan: Path, plate: Path?, options: packing.Options) {
 }
 
 fn restore(plate: Path?, output: Path?) {
+  claim before file_changes.save_by_writer(path, _, _) { open_plate(plate, some(path)) returned _ }
+  claim before io.save_or_print(target, _) { open_plate(plate, target) returned _ }
+  claim if succeeds { SectionReader.finish returned _ }
+
   var reader = open_plate(plate, output)
   if output is none { return reader.write_scan(bytes => print(bytes)) }
   if output is some(path) and is_plain_file(path) {
@@ -107,6 +127,8 @@ fn list_stars(plate: Path?) {
 fn in_pixels(position: Int) -> Text { (F64(position) / F64(subpixels)).to_fixed(4) }
 
 fn draw_map(plate: Path?, output: Path?) {
+  claim before io.save_or_print(target, _) { open_plate(plate, target) returned _ }
+
   var reader = open_plate(plate, output)
   io.save_or_print(output, add => {
     frame = reports.map_frame(reader.header.frame())

@@ -113,13 +113,44 @@ test "an input is never overwritten" with scenarios {
   with_tool(() => {
     expect run_command("pack scan ./scan") == refusal(2, "the output would overwrite the input")
     expect run_command("restore plate plate") == refusal(2, "the output would overwrite the input")
+    expect run_command("map plate ./plate") == refusal(2, "the output would overwrite the input")
     expect read_file_bytes("scan") == small_scan()
+  })
+}
+
+test "every command refuses a plate that's changed or cut anywhere, and leaves the old output"
+    with scenarios {
+  command = each("restore bad out", "map bad out", "stars bad", "info bad", "verify scan bad")
+  with_tool(() => {
+    whole = read_file_bytes("plate") else []
+    write_file("out", "old")
+    for at in 0..whole.size by 11 {
+      var changed = copy whole
+      changed[at] ^= u8(1 << (at % 8))
+      for bad in [changed, copy whole[..at], whole + changed[at..]] {
+        write_file("bad", bad)
+        outcome = run_command(command)
+        expect outcome.exit_code == 1
+          and outcome.stderr.starts_with("starplate: can't use the plate")
+        expect read_file_bytes("out") == "old".bytes
+      }
+    }
+  })
+}
+
+test "a polarity that's given is kept, even against the stars" with scenarios {
+  with_tool(() => {
+    expect run_command("pack scan plate --polarity negative") == CommandResult {}
+    expect run_command("info plate").stdout
+      .starts_with("scan: 40 by 32, negative, white at 255\nstars: 0\n")
+    expect run_command("verify scan plate").exit_code == 0
   })
 }
 
 table Writer | arguments: Str {
   pack       | "pack scan plate --coarse 0"
   restore    | "restore plate back"
+  map        | "map plate back"
 }
 
 test "whatever fails, a file is the old one or the new one" with scenarios {

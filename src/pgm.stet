@@ -60,10 +60,25 @@ pub fn row_size(frame: Frame) -> Int { frame.width * pixel_size(frame.white) }
 
 // Checks pixels that were read into the end of `bytes`, and makes each of them two bytes.
 pub simd fn widen(white: White, edit bytes: [u8]) {
+  claim if succeeds {
+    every at in 0..bytes.size / 2 { pixel_at(bytes, 2 * at, 65535) <= white }
+  }
+
+  claim every at in 0..bytes.size / 2 {
+    pixel_at(bytes, 2 * at, 65535)
+      == pixel_at(old bytes, if white < 256 { bytes.size / 2 + at } else { 2 * at }, white)
+  }
+
   count = bytes.size / 2
   if pixel_size(white) == 1 {
     var piece = [u8(0); 512]
     for first in 0..count by piece.size {
+      invariant every at in 0..min(first, count) {
+        pixel_at(bytes, 2 * at, 65535) == (old bytes)[count + at]
+      }
+
+      invariant every at in count + first..bytes.size { bytes[at] == (old bytes)[at] }
+
       size = min(piece.size, count - first)
       piece[..size].copy_from(bytes[count + first..][..size])
       edit wide = bytes[2 * first..][..2 * size]

@@ -21,8 +21,15 @@ fn PlateReader.next_strip(edit self, index: Size) -> PackedStrip {
   PackedStrip { rows: layout.rows(index), listed, coded: @input.next() }
 }
 
+// Whether every section that was read had the right checksum, and nothing came after the last.
+spec fn is_read_cleanly() -> Bool {
+  SectionReader.next never failed and SectionReader.finish returned _
+}
+
 // Visits the stars from top to bottom.
 pub fn PlateReader.each_star<E>(edit self, visit: fn(Star) fails E) {
+  claim if succeeds { is_read_cleanly() }
+
   for index in 0..@header.strips().count() {
     for star in @next_strip(index).listed.sorted_by(star => (star.y, star.x)) { visit(star) }
   }
@@ -34,6 +41,8 @@ pub data Totals { star_count: Size, plate_size: Int }
 
 // Visits the pieces from top to bottom, each with its pixels as a PGM file has them.
 pub fn PlateReader.each_piece<E>(edit self, visit: fn(Piece, [u8]) fails E) -> Totals {
+  claim if succeeds { is_read_cleanly() }
+
   var line = Pipeline.new(@header), pixels = List<u8>()
   while @feed(edit line) {
     piece = line.step(@header, edit pixels)
@@ -45,6 +54,8 @@ pub fn PlateReader.each_piece<E>(edit self, visit: fn(Piece, [u8]) fails E) -> T
 
 // Writes a PGM file. Writing is the slowest part, so each piece is written while the next is made.
 pub fn PlateReader.write_scan(edit self, write: nonblocking fn([u8]) fails io.Error) {
+  claim if succeeds { is_read_cleanly() }
+
   var line = Pipeline.new(@header), made = pgm.header_text(@header.frame()).into_bytes()
   var making = List<u8>(), made_size = made.size, written = 0
   while @feed(edit line) {

@@ -28,3 +28,10 @@ test "a scan has to be just as long as its header says" {
   expect open_with("P5 2147483647 2147483647 65535\n") fails BadScan.cut_short
   expect open_with("P5 2 2 255\nabcde") fails BadScan.extra_bytes
 }
+
+test "a scan that's cut after it was opened is refused" {
+  scan = open_with("P5 2 2 255\nabcd")
+  var file = io.open_to_write("scan.pgm")
+  file.resize(14)
+  expect scan.window(Span { start: 0, end: 2 }) fails BadScan.cut_short
+}

@@ -26,3 +26,19 @@ code=0
 test "$code" = 2
 cmp copy.plate sky.plate
 "$PROGRAM" verify sky.pgm - < copy.plate
+
+# Nor is an input that the output is a link to.
+cp sky.pgm copy.pgm
+ln -s copy.pgm soft.pgm
+ln copy.pgm hard.pgm
+ln -s copy.plate soft.plate
+ln copy.plate hard.plate
+for link in soft hard; do
+  for command in "pack copy.pgm $link.pgm" "restore copy.plate $link.plate" "map $link.plate copy.plate"; do
+    code=0
+    "$PROGRAM" $command || code=$?
+    test "$code" = 2
+  done
+done
+cmp copy.pgm sky.pgm
+cmp copy.plate sky.plate
