@@ -1,4 +1,6 @@
 // The plate is divided into square areas, and each has either the coarse limit or the fine one.
+part proofs/areas
+
 import ./raster { Side, Span }
 
 pub const area_side = 8
@@ -52,23 +54,6 @@ pub spec fn Areas.keeps(self, earlier: Areas) -> Bool {
       @shelves[index].size == shelf.size
         and every at, was_fine in shelf { not was_fine or @shelves[index][at] }
     }
-}
-
-pub proof fn what_is_surrounded_stays_so(later: Areas, earlier: Areas, across: Int, down: Int) {
-  about later.keeps(earlier), earlier.surrounds(across, down)
-  claim if later.keeps(earlier) and earlier.surrounds(across, down) {
-    later.surrounds(across, down)
-  }
-}
-
-pub proof fn what_is_protected_stays_so(later: Areas, earlier: Areas, x: Int, y: Int, side: Int) {
-  about later.keeps(earlier), earlier.protects(x, y, side)
-  claim if later.keeps(earlier) and earlier.protects(x, y, side) { later.protects(x, y, side) }
-}
-
-pub proof fn keeping_carries_on(last: Areas, middle: Areas, first: Areas) {
-  about last.keeps(middle), middle.keeps(first)
-  claim if last.keeps(middle) and middle.keeps(first) { last.keeps(first) }
 }
 
 // Gives the fine limit to the areas that a rectangle touches, and to those next to them.

@@ -23,6 +23,7 @@ import ./strips { StripRows, context_rows }
 import ./tiles { Tile, areas_per_tile, tile_width }
 import ./window { Window }
 
+// `views` are only for proofs, and have what the search saw in each shelf so far.
 pub type Corrector {
   pub readonly rows: Span,
   pub readonly strip_rows: StripRows,
@@ -128,12 +129,12 @@ pub fn Corrector.add_shelf(
   stars: [Star],
   background: Background,
 ) -> List<u8>? {
-  proved require run_down(stars), @has_searched_to(top, scan, background), top < 1 << 32
-  claim @has_searched_to(top + area_side, scan, background)
-  proved require @is_at(top, scan, model),
-    scan.covers(max(top, @rows.start) - context_rows, top + area_side)
-  claim @is_at(top + area_side, scan, model) and @rows == old @rows and @limits == old @limits
-  claim (result is not none) == (old self).ends_a_strip(top) and @strip_rows == old @strip_rows
+  proved require run_down(stars), top < 1 << 32
+  proved require @is_at(top, scan, model), @has_searched_to(top, scan, background)
+  proved require scan.covers(max(top, @rows.start) - context_rows, top + area_side)
+  claim @is_at(top + area_side, scan, model) and @has_searched_to(top + area_side, scan, background)
+  claim @rows == old @rows and @strip_rows == old @strip_rows and @limits == old @limits
+  claim (result is not none) == (old self).ends_a_strip(top)
   claim if @rows.has(top) {
     @unsettled.items().last() is some(draft)
       and draft.top == top
@@ -178,29 +179,15 @@ pub fn Corrector.add_shelf(
   if @rows.has(top - context_rows) { @settle(scan, model) } else { none }
 }
 
+// Every shelf of a plate is encoded here, so this is where the two promises are claimed.
 fn Corrector.settle(edit self, scan: Window, model: Model) -> List<u8>? {
+  proved require @can_settle(scan, model)
   claim before Encoder.add(_, shelf, _) {
     (old @unsettled).items().first() is some(draft)
       and is_within_limits(shelf, draft.top, scan, model, draft.sketch, old @limits)
-  }
-
-  claim before Encoder.add(_, shelf, _) {
-    (old @unsettled).items().first() is some(draft)
       and squares.is_fine_where_needed(shelf.are_fine, draft.top, old @views)
   }
 
-  proved require @unsettled.items().first() is some(draft)
-    and draft.top % 8 == 0
-    and draft.top >= @rows.start
-    and @assigned.top == @rows.start
-    and squares.reach_around(@views, draft.top)
-  proved require every view in @views { view.is_protected(@assigned) }
-
-  proved require @unsettled.items().first() is some(draft)
-    and draft.top >= 0
-    and scan.covers(draft.top, draft.top + area_side)
-    and draft.is_rounded_to(scan.frame.width, scan, model, @limits.coarse)
-  proved require every shelf in @assigned.shelves { shelf.size == (scan.frame.width + 7) / 8 }
   claim @unsettled.items() == (old @unsettled).items()[1..]
   claim (old @unsettled).items().first() is some(draft)
     and (result is not none) == ((draft.top + 8) % @strip_rows == 0 or draft.top + 8 >= @rows.end)
@@ -241,53 +228,16 @@ simd fn Draft.round_coarsely(
   var sweep = search.start_shelf(@top, scan, background, view, previous)
   var models = [tiles.blank(); 2]
   for index in 0..smudges.tile_count(scan.frame.width) {
-    invariant @sketch.is_like(old @sketch) and model.can_draw(@sketch, index * tile_width)
     invariant @is_rounded_to(index * tile_width, scan, model, limit)
-    invariant sweep.top == @top and sweep.is_over(scan) and sweep.is_at(view, index * tile_width)
-    invariant search.has_swept(view, scan, index * tile_width, index * tile_width)
-    invariant assigned.keeps(old assigned)
-      and smudges.are_small_ones_protected(view, index * tile_width, assigned)
-    invariant index == 0
-      or smudges.agrees(view, scan, (index - 1) * tile_width, models[(index + 1) % 2])
 
     left = index * tile_width
     model.draw_tile(edit @sketch, left, edit models[index % 2])
     (before, drawn) = (models[(index + 1) % 2], models[index % 2])
-    prove smudges.agrees(view, scan, left, drawn)
     light = search.subtract_tile(sweep, left, scan, drawn, view)
     spec earlier = self
     round_small(light.leftover, bounds, edit @shelf.small[index * tile_size..][..tile_size])
     mark_too_large(light, bounds, edit @too_large[index * areas_per_tile..][..areas_per_tile])
-    prove every row in 0..area_side {
-      every x in 0..left + tile_width {
-        if @too_large.get(x / 8) == 0 {
-          reaches(
-            small_correction(small_code(@shelf.small, x / 8, 8 * row + x % 8)),
-            scan.excess(x, @top + row, model.gray(@sketch, x, row)),
-            limit,
-          )
-        }
-      }
-    } by {
-      prove model.gray(@sketch, x, row) == model.gray(earlier.sketch, x, row)
-      if x < left {
-        prove small_code(@shelf.small, x / 8, 8 * row + x % 8)
-          == small_code(earlier.shelf.small, x / 8, 8 * row + x % 8)
-      } else {
-        prove small_code(@shelf.small, x / 8, 8 * row + x % 8) == small_code(
-          @shelf.small[index * tile_size..][..tile_size],
-          (x - left) / 8,
-          8 * row + (x - left) % 8,
-        )
-        rounding.a_small_code_reaches(
-          bounds,
-          limit,
-          scan.excess(x, @top + row, drawn[row][x - left]),
-          light.leftover[row][x - left],
-        )
-      }
-    }
-
+    proof one_more_tile(self, earlier, index, light, drawn, bounds, scan, model, limit)
     search.judge_tile(edit sweep, left, light, scan, before, drawn, edit assigned, view)
   }
 
@@ -302,9 +252,6 @@ inline fn mark_too_large(light: TileLight, bounds: Reaches, edit too_large: [u8]
 
   columns = masks.bitmask_x32(x => not bounds.are_small(light.lowest[x], light.highest[x]))
   too_large.store_le32(0, columns)
-  prove every x in 0..tile_width {
-    if too_large[x / 8] == 0 { (u64(columns) >> x) & 1 == 0 }
-  }
 }
 
 // A small byte has the codes of four even rows, or of four odd ones.
@@ -347,10 +294,6 @@ simd fn Draft.round_the_rest(edit self, scan: Window, model: Model, limits: Limi
   var tile = tiles.blank(), drawn_left: Int? = none
   count = @shelf.are_fine.size
   for first in 0..count by 64 {
-    invariant model.can_draw(@sketch, first * area_side) and @sketch.is_like(old @sketch)
-    invariant @is_finished_to(first, old self, scan, model, limits)
-    invariant if drawn_left is some(left) { is_drawn(tile, left, model, old @sketch) }
-
     are_fine = @shelf.are_fine[first..min(first + 64, count)]
     var wanted = either(are_fine, @too_large[first..][..are_fine.size])
     spec var done = first
@@ -362,14 +305,10 @@ simd fn Draft.round_the_rest(edit self, scan: Window, model: Model, limits: Limi
 
       invariant model.can_draw(@sketch, done / areas_per_tile * tile_width)
         and @sketch.is_like(old @sketch)
-      invariant @is_finished_to(done, old self, scan, model, limits)
       invariant if drawn_left is some(left) { is_drawn(tile, left, model, old @sketch) }
 
       area = first + masks.first_set_bit(wanted)
       wanted = masks.clear_first_set_bit(wanted)
-      prove every skipped in done..area { not (old self).needs_more(skipped) } by {
-        prove not has_bit(wanted, skipped - first)
-      }
 
       proof skipping(self, done, area, old self, scan, model, limits)
       spec done = area + 1
@@ -395,10 +334,6 @@ simd fn Draft.round_the_rest(edit self, scan: Window, model: Model, limits: Limi
       )
       @shelf.set_large(area, block)
       proof one_more_area(self, earlier, area, block, old self, scan, model, limits)
-    }
-
-    prove every skipped in done..min(first + 64, count) { not (old self).needs_more(skipped) } by {
-      prove not has_bit(wanted, skipped - first)
     }
 
     proof skipping(self, done, first + 64, old self, scan, model, limits)

@@ -333,8 +333,6 @@ pub simd fn Decoder.read(edit self, edit shelf: Shelf, previous: read Shelf?) {
   shelf.forget_large()
   var area = 0
   while area < shelf.are_fine.size {
-    invariant area >= 0 and is_read_to(shelf, area)
-
     if not @was_fine { area = @read_usual_areas(area, edit shelf) }
     if area < shelf.are_fine.size { @read_area(area, edit shelf, above) }
     area += 1

@@ -57,7 +57,6 @@ pub simd fn develop(
   frame = model.fog.frame
   var tile = tiles.blank()
   for index in 0..tiles.count(frame.width) {
-    invariant sketch.is_like(old sketch) and model.can_draw(sketch, index * tile_width)
     invariant every row in 0..min(row_count(bytes, frame), area_side) {
       every x in 0..min(index * tile_width, frame.width) {
         stored(bytes, frame, x, row) == developed(shelf, model, old sketch, limits, x, row)
@@ -66,12 +65,6 @@ pub simd fn develop(
 
     model.draw_tile(edit sketch, index * tile_width, edit tile)
     correct(shelf, index, limits, frame.white, edit tile)
-    prove every row in 0..area_side {
-      every x in 0..min(tile_width, frame.width - index * tile_width) {
-        tile[row][x] == developed(shelf, model, old sketch, limits, index * tile_width + x, row)
-      }
-    }
-
     store(tile, index * tile_width, frame, edit bytes)
   }
 }
@@ -131,8 +124,6 @@ inline fn store(tile: Tile, left: Size, frame: Frame, edit bytes: [u8]) {
   is_whole = pgm.pixel_size(frame.white) == 2 and bytes.size == area_side * row_size
   if is_whole and left + tile_width <= frame.width {
     for y in 0..area_side {
-      invariant is_stored_to(y, bytes, old bytes, tile, left, frame)
-
       spec before = bytes
       edit row = bytes[y * row_size + 2 * left..][..2 * tile_width]
       for x in 0..tile_width { row.store_be16(2 * x, tile[y][x]) }
@@ -143,10 +134,8 @@ inline fn store(tile: Tile, left: Size, frame: Frame, edit bytes: [u8]) {
     for y in 0..bytes.size / row_size {
       invariant is_stored_to(y, bytes, old bytes, tile, left, frame)
 
-      spec before = bytes
       edit row = bytes[y * row_size + left * pgm.pixel_size(frame.white)..]
       pgm.encode(tile[y][..columns], frame.white, edit row)
-      proof one_more_row(y, bytes, before, old bytes, tile, left, frame)
     }
   }
 }

@@ -101,12 +101,7 @@ pub fn Lister.advance(
   }
 
   listed.sort_by_int(star => star.y)
-  prove are_apart(listed, fitter.core())
-  prove every star in known {
-    every added in listed { not are_near(star, added, fitter.core()) }
-  }
 
-  prove every star in listed { wins(star, @fits, fitter.core()) and settled.has(star.row()) }
   known.extend(listed)
 }
 
@@ -167,12 +162,8 @@ fn without_repeats(edit fits: List<Star>, core: Size) -> List<Star> {
   var kept = List<Star>(), first_rival = 0
   for at, star in fits {
     invariant 0 <= first_rival <= at
-    invariant every passed in 0..first_rival {
-      every next in at..fits.size { fits[next].x - fits[passed].x >= distance }
-    }
 
     invariant every listed in kept { fits[..at].has(listed) and wins(listed, fits, core) }
-    invariant are_apart(kept, core)
     invariant every done in 0..at {
       if wins(fits[done], fits, core) { kept.has(fits[done]) }
     }
@@ -184,11 +175,8 @@ fn without_repeats(edit fits: List<Star>, core: Size) -> List<Star> {
     }
 
     if fits[first_rival..at].all(rival => (rival.y - star.y).abs() >= distance) {
-      prove every earlier in 0..at { not are_near(fits[earlier], star, core) }
       kept.push(star)
-    } else {
-      prove any earlier in 0..at { are_near(fits[earlier], star, core) }
-    }
+    } else {}
   }
 
   kept

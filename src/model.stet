@@ -67,8 +67,6 @@ pub simd fn Model.sketch(self, top: Int, stars: [Star]) -> Sketch {
   spec unsorted = imprints
   imprints.sort_by_int(imprint => imprint.left)
   prove @has_light(imprints, top, stars) by {
-    prove every star in stars[..first] { star.y < 16 * (top - @stamps.radius) - 8 }
-    prove every star in stars[end..] { star.y >= 16 * (top + 8 + @stamps.radius) - 8 }
     far_stars_add_nothing(self, top, stars, first, end, unsorted, imprints)
   }
 
@@ -137,7 +135,6 @@ pub proof fn the_same_stars_give_the_same_model(
     every row in 0..area_side { model.gray(packed, x, row) == model.gray(restored, x, row) }
   } by {
     only_reaching_stars_count(model, top, packed_stars, x, row)
-    only_reaching_stars_count(model, top, restored_stars, x, row)
   }
 }
 

@@ -16,7 +16,7 @@ import ./raster { Side, Span }
 import ./rounding { Limits }
 import ./scan_file { ScanFile }
 import ./sections { SectionWriter }
-import ./stars { Polarity, Star }
+import ./stars { Polarity, Stamps, Star }
 import ./strips { StripRows, context_rows }
 import ./survey { Survey }
 import ./window { Window }
@@ -73,7 +73,8 @@ pub fn pack_to_file(scan: ScanFile, options: Options, edit file: Writer) {
 
 // A part is the indexes of some strips that one core packs in a row.
 type Plan { header: Header, background: Background, fitter: Fitter, parts: List<Span> }
-  claim @fitter.stamps.radius == @header.shape.radius
+  // Restoring makes its stamps from the header's shape too.
+  claim @fitter.stamps == Stamps.of(@header.shape) and @fitter.stamps.radius == @header.shape.radius
   claim @header.strips().are_cut_into(@parts)
   // What a core holds for a part doesn't grow with the scan's height.
   claim every part in @parts { (part.size() - 1) * @header.strip_rows < 4096 }
@@ -170,20 +171,17 @@ fn Plan.pack_part(self, scan: ScanFile, strips: Span) -> PackedPart {
   // The model is drawn from the very stars that are written, as restoring will draw it.
   model = Model { fog: @header.fog, stamps: @fitter.stamps, polarity: @header.polarity }
   var known = List<Star>(), part = PackedPart {}
-  prove judged.start % 8 == 0 and 0 <= judged.start < scan.frame.height
   prove lead % 8 == 0 and lead >= 8 and margin >= 0 and per_read >= 8
-  prove window.rows.start == window.rows.end == max(judged.start - lead - margin, 0)
   for top in judged.start - 2 * lead..judged.end by area_side {
-    invariant top % 8 == 0
+    // No star is known twice, and the limits are the header's.
     invariant lister.has_listed(known, top + lead - margin, @fitter.core())
-    invariant corrector.limits == @header.limits
-      and judged.start == max(corrector.rows.start - 16, 0)
+      and corrector.limits == @header.limits
+    invariant top % 8 == 0
     invariant corrector.is_at(max(top, judged.start), window, model)
     invariant window.frame == scan.frame and window.covers(max(top - context_rows, judged.start), 0)
     invariant corrector.has_searched_to(max(top, judged.start), window, @background)
     invariant corrector.strip_rows == @header.strip_rows and part.sections.size % 2 == 0
     invariant corrector.has_written(top, strips.start + part.sections.size / 2, strips.end)
-    invariant window.capacity == min(context_rows + lead + margin + per_read, scan.frame.height)
 
     spec earlier = window
     searched = Span { start: top + lead, end: top + lead + area_side }
@@ -196,13 +194,6 @@ fn Plan.pack_part(self, scan: ScanFile, strips: Span) -> PackedPart {
         window,
         @background,
       )
-      proof correcting.sliding_keeps_the_drafts(
-        corrector,
-        max(top, judged.start),
-        earlier,
-        window,
-        model,
-      )
     }
 
     exposure = Exposure { scan: window, fog: @header.fog, polarity: @header.polarity }
@@ -214,25 +205,21 @@ fn Plan.pack_part(self, scan: ScanFile, strips: Span) -> PackedPart {
 
     // The shelf's stars are all known by now, and so are those of any strip that it settles.
     prove top + area_side + @header.shape.radius <= searched.end - margin
-    proof correcting.one_more_shelf(
-      corrector,
-      top,
-      strips.start + part.sections.size / 2,
-      strips.end,
-    )
+    index = strips.start + part.sections.size / 2
+    proof correcting.one_more_shelf(corrector, top, index, strips.end)
     if corrector.add_shelf(top, window, model, known, @background) is some(coded) {
       // They go with the corrections of the strip that lists them.
-      prove @header.strips().listed_to(strips.start + part.sections.size / 2 + 1)
-        <= 16 * (searched.end - margin) - 8
-      @add_strip(strips.start + part.sections.size / 2, coded, known, edit part)
-      spec before = known
-      @header.strips().forget_passed(strips.start + part.sections.size / 2, edit known)
+      prove @header.strips().listed_to(index + 1) <= 16 * (searched.end - margin) - 8
+      @add_strip(index, coded, known, edit part)
+
+      spec (before, needed) = (known, @header.strips().needed_from(index + 1))
+      @header.strips().forget_passed(index + 1, edit known)
       proof listing.forgetting_is_harmless(
         lister,
         before,
         known,
-        @header.strips().needed_from(strips.start + part.sections.size / 2),
-        top + 8 + lead - margin,
+        needed,
+        searched.end - margin,
         @fitter.core(),
       )
     }

@@ -77,8 +77,6 @@ pub simd fn widen(white: White, edit bytes: [u8]) {
         pixel_at(bytes, 2 * at, 65535) == (old bytes)[count + at]
       }
 
-      invariant every at in count + first..bytes.size { bytes[at] == (old bytes)[at] }
-
       size = min(piece.size, count - first)
       piece[..size].copy_from(bytes[count + first..][..size])
       edit wide = bytes[2 * first..][..2 * size]

@@ -41,6 +41,7 @@ pub spec fn Pipeline.follows(self, layout: Strips) -> Bool {
 }
 
 pub fn Pipeline.new(header: Header) -> Pipeline {
+  claim result.stamps == Stamps.of(header.shape)
   claim every layout: Strips { result.follows(layout) }
 
   lane_count = (cores.count() - 1).clamp(1, header.strips().count())  // One core is left to write.

@@ -2,7 +2,8 @@
 // windows of 1, 2, 4, 8 and 16 pixels, which overlap by half. A window whose sum is too large for
 // grain, whether bright or dark, makes the areas around it fine.
 //
-// The search goes down the plate a shelf at a time, and judges the windows that end in each.
+// The search goes down the plate a shelf at a time, and judges the windows that end in each. It's
+// proved against squares.stet, and each `view` is the exact light that the proof speaks of.
 part proofs/smudges
 
 import masks
@@ -10,8 +11,8 @@ import cpu/simd512
 import ./areas { Areas, area_side }
 import ./background { Background }
 import ./fog { cell_side }
-import ./raster { Side, Span }
 import ./pgm { pixel_at }
+import ./raster { Side, Span }
 import ./rounding { saturated }
 import ./squares { Excess, View, is_threshold, threshold }
 import ./strips { context_rows }
@@ -92,20 +93,6 @@ pub type Sweep {
   was_loud: Bool = false,
 }
 
-pub spec fn Sweep.is_over(self, scan: Window) -> Bool {
-  @held.end - @held.start <= 9
-    and (@held.end - @held.start < 9 or @held.start == @top - 1)
-    and every row in 0..9 {
-      (@held.start <= @top - 1 + row < @held.end)
-          == (scan.rows.start <= @top - 1 + row < scan.rows.end)
-        and if @held.start <= @top - 1 + row < @held.end {
-          every x in 0..scan.frame.width {
-            pixel_at(@rows[row], 2 * x, 65535) == scan.gray(x, @top - 1 + row)
-          }
-        }
-    }
-}
-
 // Starts the shelf at `top`, which comes after the last. Each of its tiles is then subtracted and
 // judged, from left to right, and the shelf is finished.
 pub inline fn Search.start_shelf(
@@ -130,15 +117,6 @@ pub inline fn Search.start_shelf(
 
 // A tile's leftover light, with the row above it, and the lowest and the highest in each column.
 pub data TileLight { above: Row, leftover: Leftover, lowest: Row, highest: Row }
-
-pub spec fn TileLight.is_of(self, scan: Window, left: Int, top: Int, model: Tile) -> Bool {
-  every y in 0..area_side {
-    every x in 0..tile_width {
-      @leftover[y][x] == saturated(scan.excess(left + x, top + y, model[y][x]))
-        and @lowest[x] <= @leftover[y][x] <= @highest[x]
-    }
-  }
-}
 
 pub inline fn Search.subtract_tile(
   edit self,
@@ -181,10 +159,6 @@ pub inline fn Search.subtract_tile(
   prove ends_with(view.here, scan, top + 7, @model_below, left + tile_width) by {
     prove every x in 0..left + tile_width {
       view.here.at(x, 7) == scan.excess(x, top + 7, @model_below.get(tile_width + x) else 0)
-    } by {
-      prove if x >= left {
-        view.here.at(left + (x - left), 7) == scan.excess(x, top + 7, model[7][x - left])
-      }
     }
   }
 
@@ -215,15 +189,11 @@ pub inline fn Search.judge_tile(
     and sweep.is_at(view, left + tile_width)
   claim found.keeps(old found) and are_small_ones_protected(view, left + tile_width, found)
 
-  prove @can_judge_tile(view, left)
   if @is_quiet(edit sweep, left, light, view) {
     put_blocks(light.leftover, left, @fours.stride, edit @fours.quarters, view)
   } else {
     @judge_exactly(left, sweep.top, scan, before, model, edit found, view)
   }
-
-  prove has_blocks(@fours.quarters, old @fours.quarters, @fours.stride, view, left, 4)
-  proof one_more_tile(view, left, found, old found)
 }
 
 // Looks at a tile in 16 bits. While each pixel is within its threshold, no leftover or sum of two
@@ -275,7 +245,6 @@ inline fn Search.is_quiet(
     }
   }
 
-  prove sweep.was_loud == has_bit(u64(loud), 31)
   prove every row in 0..area_side {
     every x in 0..tile_width {
       if is_quiet {
@@ -284,7 +253,6 @@ inline fn Search.is_quiet(
     }
   } by {
     prove not has_bit(u64(loud), x) and not has_bit(u64(loud), max(x - 1, 0))
-    squares.within_a_threshold(view, left + x, row, 1, @pixels.here[cell])
     squares.the_sum_of_a_pair(view, left + x - 1, row - 1)
     spec limits = if row == 0 { @pairs.above[..] } else { @pairs.here[..] }
     squares.within_a_threshold(
@@ -320,13 +288,10 @@ inline fn put_blocks(
   claim has_blocks(quarters, old quarters, stride, view, left, 4)
 
   for y in 0..area_side / 2 {
-    invariant has_blocks(quarters, old quarters, stride, view, left, y)
-
     (upper, lower) = (leftover[2 * y], leftover[2 * y + 1])
     var sums = [i16(0); tile_width], blocks = [i32(0); half_group]
     for x in 0..tile_width { sums[x] = upper[x].saturating_add(lower[x]) }
     for x in 0..half_group { blocks[x] = i32(sums[2 * x]) + i32(sums[2 * x + 1]) }
-    prove every x in 0..half_group { blocks[x] == view.here.total(left + 2 * x, 2 * y, 2) }
     put(blocks, y, left / 2, stride, edit quarters)
   }
 }
@@ -454,12 +419,6 @@ inline fn pairs_louder_than(
   masks.bitmask_x32(x => max(lowest[x].abs(), highest[x].abs()) > limit)
 }
 
-spec fn pair_sum(sums: Leftover, before: Leftover, x: Int, y: Int) -> Int {
-  require 0 <= x < tile_width, 0 <= y < area_side
-
-  saturated(Int(sums[y][x]) + if x == 0 { before[y][tile_width - 1] } else { sums[y][x - 1] })
-}
-
 type Exact = i32 where -65535 <= it <= 65535
 
 // A row of leftover light, and the same moved one column to the right.
@@ -494,17 +453,13 @@ simd fn Search.judge_exactly(
   for y in 0..area_side {
     invariant (y == 0 and view.above is none) or upper.shows(view, left, y - 1)
     invariant has_blocks(@fours.quarters, old @fours.quarters, @fours.stride, view, left, y / 2)
-    invariant are_noted(view, left, y, loud_pixels, loud_pairs)
 
-    spec (earlier_pixels, earlier_pairs) = (loud_pixels, loud_pairs)
     lower = exact_row(scan, left, top + y, before[y][tile_width - 1], model[y])
     prove lower.shows(view, left, y)
     pixel_limit = @pixels.here[cell]
     pixels = masks.bitmask_x32(x => lower.own[x].abs() > pixel_limit)
     prove every x in 0..tile_width {
       if view.stands_out(left + x, y, 1) { has_bit(u64(pixels), x) }
-    } by {
-      squares.within_a_threshold(view, left + x, y, 1, pixel_limit)
     }
 
     limits = if y == 0 { @pairs.above[..] } else { @pairs.here[..] }
@@ -517,8 +472,6 @@ simd fn Search.judge_exactly(
       if left + x > 0 and (y > 0 or view.above is not none) {
         sums[x] == view.sum(left + x - 1, y - 1, 2)
       }
-    } by {
-      squares.the_sum_of_a_pair(view, left + x - 1, y - 1)
     }
 
     pairs = beyond(sums, limits[cell], left > 0 and sums[0].abs() > limits[left_cell])
@@ -536,13 +489,9 @@ simd fn Search.judge_exactly(
 
     loud_pixels |= pixels
     loud_pairs[min(y, 1)] |= pairs
-    proof one_more_row(
-      view, left, y, loud_pixels, loud_pairs, earlier_pixels, earlier_pairs, pixels, pairs,
-    )
     if y % 2 == 1 {
       var blocks = [i32(0); half_group]
       for x in 0..half_group { blocks[x] = sums[2 * x + 1] }
-      prove every x in 0..half_group { blocks[x] == view.here.total(left + 2 * x, y - 1, 2) }
       put(blocks, y / 2, left / 2, @fours.stride, edit @fours.quarters)
     }
 
@@ -658,7 +607,6 @@ inline fn protect_columns(columns: u64, left: Int, rows: Span, edit found: Areas
 
   var rest = columns
   while rest != 0 {
-    invariant found.keeps(old found)
     invariant if left % 8 == 0 {
       every bit in 0..64 {
         if has_bit(columns, bit) {
@@ -667,14 +615,10 @@ inline fn protect_columns(columns: u64, left: Int, rows: Span, edit found: Areas
       }
     }
 
-    spec before = rest
     area = masks.first_set_bit(rest) / area_side
     start = left + (area - 1) * area_side
     found.protect(Span { start, end: start + area_side }, rows)
     rest &= ~(u64(0xff) << (area * area_side))
-    prove every bit in 0..64 {
-      has_bit(rest, bit) == (has_bit(before, bit) and bit / 8 != area)
-    }
   }
 }
 
@@ -763,11 +707,6 @@ inline fn Tier.judge(
   claim are_quarters(next, @stride / 2, 2 * side, view.here, @stride / 2 + group, @stride / 2)
 
   for first in 0..@stride by group {
-    invariant first % group == 0 and first <= @stride
-    invariant found.keeps(old found) and view.is_protected_to(start_of(first, side), side, found)
-    invariant @is_ready(side, view, first) and carries(@carried, side, view.here, 0, first)
-    invariant are_quarters(next, @stride / 2, 2 * side, view.here, first / 2, @stride / 2)
-
     spec earlier = found
     @judge_group(first, side, top, edit found, edit next, view)
     proof one_more_group(view, side, first, found, earlier)
@@ -821,12 +760,8 @@ inline fn Tier.judge_group(
     }
 
     quarters = @quarters[row * (@stride + group) + first..][..group + 1]
-    prove row < rows_of(side) by { cases side }
-    prove every x in 0..group + 1 {
-      quarters[x] == quarter(@quarters, @stride, row, first + x)
-    } by {
-      cases row
-    }
+    prove row < rows_of(side)
+    prove every x in 0..group + 1 { quarters[x] == quarter(@quarters, @stride, row, first + x) }
 
     var lower: [Half; group] = [0; group], sums = [i32(0); group]
     for x in 0..group { lower[x] = quarters[x] + quarters[x + 1] }
@@ -859,15 +794,12 @@ inline fn Tier.judge_group(
       )
     }
 
-    prove first * step == start_of(first, side) and (row - 1) * step == start_of(row - 1, side) by {
-      cases side
-    }
+    prove first * step == start_of(first, side) and (row - 1) * step == start_of(row - 1, side)
 
     if loud != 0 {
       protect_windows(loud, first * step, top + (row - 1) * step, side, edit found)
     }
 
-    prove is_row_protected(view, side, row, first, found)
     if row % 2 == 1 {
       var even = [i32(0); half_group]
       for x in 0..half_group { even[x] = sums[2 * x] }
@@ -887,8 +819,6 @@ inline fn limits_for(thresholds: [u32], first: Int, step: Int) -> [u32; group] {
   proved require first % group == 0, first >= 0, step == 2 or step == 4 or step == 8
   claim every x in 0..group {
     thresholds.get(start_of(first + x, 2 * step) / 64) == result[x]
-  } by {
-    cases step
   }
 
   per_cell = cell_side / step
@@ -920,13 +850,11 @@ fn protect_windows(loud: u32, left: Int, top: Int, side: Int, edit found: Areas)
       }
     }
 
-    spec before = rest
     first = masks.first_set_bit(rest) % group
     end = first + masks.first_set_bit(~(rest >> first)) % 64
     columns = Span { start: left + first * (side / 2), end: left + (end + 1) * (side / 2) }
     found.protect(columns, Span { start: top, end: top + side })
     rest = rest >> end << end
-    prove every bit in 0..32 { has_bit(rest, bit) == (has_bit(before, bit) and bit >= end) }
     prove every bit in first..end {
       if is_valid { found.protects(left + start_of(bit, side), top, side) }
     }

@@ -249,7 +249,6 @@ pub inline fn Stamps.stamp(
       }
     }
 
-    prove every x in 0..tile_width { light[x] == @imprint_light(imprint, left + x, y) }
     add_light(light, polarity, white, edit tile[y])
   }
 }

@@ -76,16 +76,6 @@ pub fn Window.slide_to<E>(edit self, end: Int, fill: fn(Span, edit [u8]) fails E
     @rows = Span { start: max(@rows.start, added.end - @capacity), end: added.end }
     prove every y in @rows.start..before.rows.end {
       every x in 0..@frame.width { @gray(x, y) == before.gray(x, y) }
-    } by {
-      spec slot = y - @origin + if y < @origin { @capacity } else { 0 }
-      prove slot < added.start - @origin or slot >= added.end - @origin
-      prove if slot < added.start - @origin {
-        slot * @frame.width + @frame.width <= (added.start - @origin) * @frame.width
-      }
-
-      prove if slot >= added.end - @origin {
-        slot * @frame.width >= (added.end - @origin) * @frame.width
-      }
     }
   }
 }

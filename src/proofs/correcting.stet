@@ -126,12 +126,6 @@ proof fn one_more_area(
   }
 
   claim draft.is_finished_to(area + 1, drafted, scan, model, limits)
-
-  prove every row in 0..area_side {
-    every x in 0..min(8 * area, 8 * earlier.shelf.are_fine.size) {
-      draft.shelf.steps(x, row) == earlier.shelf.steps(x, row)
-    }
-  }
 }
 
 // Whether every shelf above `top` has been searched, and what stands out in those is protected.
@@ -197,9 +191,76 @@ pub proof fn one_more_shelf(corrector: Corrector, top: Int, next: Int, end: Int)
   claim if corrector.ends_a_strip(top) {
     min((next + 1) * corrector.strip_rows, corrector.rows.end) <= top - 8
   }
+}
 
-  spec rows = corrector.strip_rows
-  prove (next + 1) * rows == 8 * ((next + 1) * (rows / 8))
-  prove if next * rows < top - 8 < (next + 1) * rows { (top - 8) % rows == top - 8 - next * rows }
-  prove ((next + 1) * rows) % rows == 0
+spec fn Corrector.can_settle(self, scan: Window, model: Model) -> Bool {
+  @unsettled.items().first() is some(draft)
+    and draft.top % 8 == 0
+    and draft.top >= max(@rows.start, 0)
+    and @assigned.top == @rows.start
+    and scan.covers(draft.top, draft.top + area_side)
+    and draft.is_rounded_to(scan.frame.width, scan, model, @limits.coarse)
+    and squares.reach_around(@views, draft.top)
+    and (every view in @views { view.is_protected(@assigned) })
+    and every shelf in @assigned.shelves { shelf.size == (scan.frame.width + 7) / 8 }
+}
+
+proof fn one_more_tile(
+  draft: Draft,
+  earlier: Draft,
+  index: Int,
+  light: TileLight,
+  drawn: Tile,
+  bounds: Reaches,
+  scan: Window,
+  model: Model,
+  limit: u16,
+) {
+  spec left = index * tile_width
+
+  require index >= 0, bounds.are_for(limit), earlier.is_rounded_to(left, scan, model, limit)
+  require draft.top == earlier.top, draft.sketch == earlier.sketch
+  require is_drawn(drawn, left, model, draft.sketch), light.is_of(scan, left, draft.top, drawn)
+  require (index + 1) * tile_size <= draft.shelf.small.size, 4 * index + 4 <= draft.too_large.size
+  require every at in 0..index * tile_size {
+    draft.shelf.small.get(at) == earlier.shelf.small.get(at)
+  }
+
+  require every at in 0..4 * index { draft.too_large.get(at) == earlier.too_large.get(at) }
+  require every x in 0..tile_width {
+    if draft.too_large[4 * index + x / 8] == 0 {
+      bounds.are_small(light.lowest[x], light.highest[x])
+    }
+  }
+
+  spec small = draft.shelf.small[index * tile_size..][..tile_size]
+
+  require every y in 0..area_side {
+    every x in 0..tile_width {
+      small_code(small, x / 8, 8 * y + x % 8) == bounds.small_code(light.leftover[y][x])
+    }
+  }
+
+  claim draft.is_rounded_to(left + tile_width, scan, model, limit)
+
+  prove every row in 0..area_side {
+    every x in 0..left + tile_width {
+      if draft.too_large.get(x / 8) == 0 {
+        reaches(
+          small_correction(small_code(draft.shelf.small, x / 8, 8 * row + x % 8)),
+          scan.excess(x, draft.top + row, model.gray(draft.sketch, x, row)),
+          limit,
+        )
+      }
+    }
+  } by {
+    spec code = small_code(draft.shelf.small, x / 8, 8 * row + x % 8)
+    if x < left {
+      prove code == small_code(earlier.shelf.small, x / 8, 8 * row + x % 8)
+    } else {
+      prove code == small_code(small, (x - left) / 8, 8 * row + (x - left) % 8)
+      spec excess = scan.excess(x, draft.top + row, drawn[row][x - left])
+      rounding.a_small_code_reaches(bounds, limit, excess, light.leftover[row][x - left])
+    }
+  }
 }

@@ -41,13 +41,4 @@ proof fn one_more_row(
   require every x in 0..columns { stored(bytes, frame, left + x, y) == tile[y][x] }
 
   claim is_stored_to(y + 1, bytes, first, tile, left, frame)
-
-  prove every row in 0..area_side {
-    every x in 0..min(left + tile_width, frame.width) {
-      (row == y and x >= left) or stored(bytes, frame, x, row) == stored(before, frame, x, row)
-    }
-  } by {
-    prove if row < y { row * frame.width + frame.width <= y * frame.width }
-    prove if row > y { y * frame.width + frame.width <= row * frame.width }
-  }
 }

@@ -31,7 +31,6 @@ proof fn far_stars_add_nothing(
     }
   } by {
     prove stars[..first].sum(star => stamps.star_light(star, x, top + row)) == 0
-    prove stars[end..].sum(star => stamps.star_light(star, x, top + row)) == 0
     prove near.sum(imprint => stamps.imprint_light(imprint, x, row))
       == stars[first..end].sum(star => stamps.star_light(star, x, top + row))
   }

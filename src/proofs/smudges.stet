@@ -126,9 +126,7 @@ proof fn one_more_group(view: View, side: Int, first: Int, found: Areas, earlier
   } by {
     spec column = if side == 4 { x / 2 } else if side == 8 { x / 4 } else { x / 8 }
     spec row = if side == 4 { (y + 2) / 2 } else if side == 8 { (y + 4) / 4 } else { 0 }
-    prove view.has_square(x, y, side)
     prove x == start_of(column, side) and y == start_of(row - 1, side) and 0 <= row < rows_of(side)
-    prove is_row_protected(view, side, row, first, found)
   }
 }
 
@@ -277,38 +275,6 @@ pub spec fn are_small_ones_protected(view: View, left: Int, found: Areas) -> Boo
   view.is_protected_to(left, 1, found) and view.is_protected_to(left - 1, 2, found)
 }
 
-proof fn one_more_tile(view: View, left: Int, found: Areas, earlier: Areas) {
-  require found.keeps(earlier),
-    are_small_ones_protected(view, left, earlier),
-    is_tile_protected(view, left, found)
-  claim are_small_ones_protected(view, left + tile_width, found)
-
-  prove every row in -8..8 {
-    every x in 0..left + tile_width {
-      if view.stands_out(x, row, 1) { found.protects(x, view.top + row, 1) }
-    }
-  } by {
-    prove view.has_square(x, row, 1)
-    prove if x >= left { view.stands_out(left + (x - left), row, 1) }
-  }
-
-  prove every row in -8..8 {
-    every x in 0..left + tile_width - 1 {
-      if view.stands_out(x, row, 2) { found.protects(x, view.top + row, 2) }
-    }
-  } by {
-    prove view.has_square(x, row, 2)
-    if x >= left - 1 { pair_of_tile(view, left, found, x - left + 1, row + 1) }
-  }
-}
-
-proof fn pair_of_tile(view: View, left: Int, found: Areas, x: Int, row: Int) {
-  require is_tile_protected(view, left, found), 0 <= x < tile_width, 0 <= row < area_side
-  claim if view.stands_out(left + x - 1, row - 1, 2) {
-    found.protects(left + x - 1, view.top + row - 1, 2)
-  }
-}
-
 // Whether the quarters are as they were, but for a tile's blocks in its first `rows` rows.
 spec fn has_blocks(
   quarters: [Quarter],
@@ -357,28 +323,31 @@ spec fn are_noted(view: View, left: Int, rows: Int, pixels: u32, pairs: [u32; 2]
   }
 }
 
-proof fn one_more_row(
-  view: View,
-  left: Int,
-  y: Int,
-  pixels: u32,
-  pairs: [u32; 2],
-  earlier_pixels: u32,
-  earlier_pairs: [u32; 2],
-  new_pixels: u32,
-  new_pairs: u32,
-) {
-  require 0 <= y < area_side, are_noted(view, left, y, earlier_pixels, earlier_pairs)
-  require pixels == earlier_pixels | new_pixels
-  require pairs[min(y, 1)] == earlier_pairs[min(y, 1)] | new_pairs,
-    pairs[1 - min(y, 1)] == earlier_pairs[1 - min(y, 1)]
-  require every x in 0..tile_width {
-    if view.stands_out(left + x, y, 1) { has_bit(u64(new_pixels), x) }
-  }
+pub spec fn Sweep.is_over(self, scan: Window) -> Bool {
+  @held.end - @held.start <= 9
+    and (@held.end - @held.start < 9 or @held.start == @top - 1)
+    and every row in 0..9 {
+      (@held.start <= @top - 1 + row < @held.end)
+          == (scan.rows.start <= @top - 1 + row < scan.rows.end)
+        and if @held.start <= @top - 1 + row < @held.end {
+          every x in 0..scan.frame.width {
+            pixel_at(@rows[row], 2 * x, 65535) == scan.gray(x, @top - 1 + row)
+          }
+        }
+    }
+}
 
-  require every x in 0..tile_width {
-    if view.stands_out(left + x - 1, y - 1, 2) { has_bit(u64(new_pairs), x) }
+pub spec fn TileLight.is_of(self, scan: Window, left: Int, top: Int, model: Tile) -> Bool {
+  every y in 0..area_side {
+    every x in 0..tile_width {
+      @leftover[y][x] == saturated(scan.excess(left + x, top + y, model[y][x]))
+        and @lowest[x] <= @leftover[y][x] <= @highest[x]
+    }
   }
+}
 
-  claim are_noted(view, left, y + 1, pixels, pairs)
+spec fn pair_sum(sums: Leftover, before: Leftover, x: Int, y: Int) -> Int {
+  require 0 <= x < tile_width, 0 <= y < area_side
+
+  saturated(Int(sums[y][x]) + if x == 0 { before[y][tile_width - 1] } else { sums[y][x - 1] })
 }
