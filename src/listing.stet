@@ -90,6 +90,10 @@ pub fn Lister.advance(
   claim @has_listed(known, rows.end - margin(fitter), fitter.core())
   claim are_apart(known, fitter.core()) and stars.run_down(known)
   claim (old known).is_prefix_of(known)
+  claim every fit in @fits {
+    if rows.has(fit.row() + margin(fitter)) and wins(fit, @fits, fitter.core()) { known.has(fit) }
+  }
+
   claim every star in known[(old known).size..] { star.y >= 16 * (rows.start - margin(fitter)) - 8 }
 
   @search(rows, exposure, background, fitter)

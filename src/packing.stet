@@ -214,6 +214,10 @@ fn Plan.pack_part(self, scan: ScanFile, strips: Span) -> PackedPart {
 
       spec (before, needed) = (known, @header.strips().needed_from(index + 1))
       @header.strips().forget_passed(index + 1, edit known)
+
+      // What's forgotten has been listed, and reaches no shelf that's still to come.
+      prove needed
+        <= min(@header.strips().listed_to(index + 1), 16 * (top + 8 - @header.shape.radius) - 8)
       proof listing.forgetting_is_harmless(
         lister,
         before,
@@ -231,6 +235,13 @@ fn Plan.pack_part(self, scan: ScanFile, strips: Span) -> PackedPart {
 fn Plan.add_strip(self, index: Size, take coded: List<u8>, known: [Star], edit part: PackedPart) {
   proved require are_apart(known, @fitter.core())
   claim if succeeds { part.sections.size == (old part.sections).size + 2 }
+  claim if succeeds {
+    plate.decode_stars(
+      part.sections[part.sections.size - 2],
+      @header.strips().star_rows(index),
+      @header.frame().width,
+    ) == @header.strips().own_stars(index, known)
+  }
 
   layout = @header.strips()
   if part.sections.is_empty() { part.inherited = layout.inherited_stars(index, known) }
