@@ -23,6 +23,8 @@
 - The shape is learned from at least nine bright stars that are alike. With fewer, it's a round Gaussian of at most 7 pixels, so that a few smudges can't pass for the typical star.
 - A star's position is in pixels from the center of the top left pixel, to a sixteenth. Its brightness is its peak's distance from the fog in gray levels, which may exceed white if it's saturated. Stars are printed from top to bottom.
 - The fine limit may equal the coarse one, and can't exceed it. Given only `--coarse`, it's at most a sixth of that. Given only `--fine`, the coarse limit is at least as large.
+- The fog and the grain are held for the whole plate. That's what height adds to memory: under 1% of a 16-bit scan's size, but more for one that's only a few cells wide.
 - A plate's bytes don't depend on the number of cores.
 - A PGM's comments aren't kept. One with bytes after its last row, or a pixel above its white level, is refused.
+- A scan that's rewritten while it's being packed is refused with exit code 1, if two parts then differ over a star.
 - An existing output file is replaced. Output to a pipe stops where damage is found, and the exit code says so.

@@ -26,24 +26,49 @@ Scans are binary PGM files of 8 or 16 bits, either positives or negatives.
 | `--widest-patch N` | A patch up to N pixels each way isn't taken for fog. Raise it for a large nebula | 256 |
 | `--strip-rows N` | The rows in a strip, a multiple of 8. It changes no pixel or star | 128 |
 
-A plate or an output may be `-`, for a pipe. A scan has to be a file, since it's read more than once. The exit code is 1 for a bad scan, a bad plate or a failed `verify`, and 2 for a wrong command line or a file that can't be read or written.
+A plate or an output may be `-`, for a pipe. A scan has to be a file, since it's read more than once. The exit code is 1 for a bad scan, a bad plate or a failed `verify`, and 2 for a wrong command line or a file that can't be read or written, including standard output. Only `--help` exits with 101 if it can't be printed, and a pipe that's closed early ends a command quietly.
 
-On four cores with AVX-512, a made-up negative of 24,000 by 24,000 pixels (1.15 GB) packs to 63 MB in about 1 second and 55 MB of memory. It's restored in about 1 second and 17 MB, which is hardly longer than the disk takes to store it. `bench/run.sh` makes three such plates and times them. Memory grows with the width and the cores, which `STET_CORES` sets, and hardly with the height. No real plate has been tried yet.
+On four cores with AVX-512, a made-up negative of 24,000 by 24,000 pixels (1.15 GB) packs to 63 MB in about 1 second and 55 MB of memory. It's restored in about 1 second and 17 MB, which is hardly longer than the disk takes to store it. `bench/run.sh` makes three such plates and times them. Memory grows with the width and the cores, which `STET_CORES` sets, and hardly with the height, as `slow/memory.py` checks. No real plate has been tried yet.
 
-FORMAT.md describes the file, and NOTES.md says just what counts as a star or a smudge. To read the code, start at src/packing.stet.
+FORMAT.md describes the file, and NOTES.md says just what counts as a star or a smudge. To read the code, start at src/packing.stet. The lemmas in src/proofs/ can be skipped.
 
 ## What's proved
-- A run of pixels that's rounded and then restored, with the same model and limit, comes back within that limit, however poor the model is. So does a pixel that takes the 16-bit shortcut for empty sky, which is open to any within three limits of the model, up to 32,766 gray levels.
-- Protecting a patch makes the areas under it and next to it fine, and never makes a fine area coarse.
-- The stars of each row are listed by exactly one strip, and a strip lists no star from any other row.
+These cover the code that the commands run, for any input on which it doesn't panic.
+
+**Every pixel is within its limit** (`Corrector.settle`, `develop` and `pixels_come_back`).
+- In every shelf of areas that packing encodes, each pixel's correction takes the model to within its own area's limit, however poor the model is. An area keeps the shortcut for empty sky only if it's coarse and the shortcut suits all its pixels.
+- Restoring a shelf moves each pixel by its own correction and its own area's limit. Whatever a plate's bytes are, no fine area comes back through the coarse shortcut.
+- Both draw the same model from the same fog, shape and nearby stars, in whatever order they have those.
+- So a shelf that's restored as it was encoded, over the same stars, is within its limits. The proof stops at the encoder and starts again after the decoder. Storing the corrections between them is only tested.
+
+**What stands out is fine** (`Corrector.settle`, against src/squares.stet).
+- When a shelf is encoded, the search has passed all around it. Every square of 1, 2, 4, 8 or 16 pixels whose sum is beyond its threshold has made the areas under it and next to it fine.
+- The proof takes the fog, the grain and the formula for a threshold as given. It doesn't say that the other areas are coarse.
+
+**A star is listed once** (`Lister.advance` and src/strips.stet).
+- The stars of each row are listed by exactly one strip. A strip lists all that were found in its rows and none from any other row, and a plate's reader accepts no other.
+- A core packs a part, which is some strips in a row. Of the stars that it lists, no two are within half the shape's radius both across and down. Of fits that are so near, one is dropped only for another that comes before it.
+- Two neighboring parts that agree on the stars where they meet list none of those twice. That they agree is checked on every run.
+
+**The rest.**
+- A part has under 4,096 rows and one more strip, however tall the scan is, and the window of rows never grows.
+- No reader of a plate succeeds if reading any section failed, or without looking for the file's end.
+- A plain file is changed only by saving it whole, and only after the check that it isn't the input has passed.
 - No bytes can crash the parsing of a scan's header or a plate's.
 
-## What's only tested
-- That restoring gets the same model, limits and corrections that packing used. `verify` checks the whole promise for any one plate.
-- That an area takes the shortcut only if all its pixels may, and that its codes are packed and unpacked in the right places.
-- That the vector code gives just what plain loops do. The tests keep plain versions of the drawing, the measuring, the searches, the fitting and the encoding, and the checksums of some plates that the first version packed.
-- Estimating the fog and the grain, and finding the patches that stand out.
-- Learning and fitting stars, and that neighboring strips agree on where a star is.
-- That a damaged plate is refused, that inputs aren't overwritten, and that a crash or a failing disk leaves the old output or the new one. Checksums are checked on every read.
+## What's checked on every run
+- Packing reads back the header and each list of stars before it writes them.
+- It writes a part only if that has the very stars that the part above passed on.
+- Reading a plate tests each section's checksum. `verify` checks the limits of any one plate against its scan.
 
-Time and memory were measured by hand.
+## What's only tested
+- That the corrections, and which areas are fine, are decoded as they were encoded.
+- That a scan's rows reach the window, and that restoring gives each shelf the header's limits and its own stars, and puts its rows in their place. Whole plates are compared with plain loops, and the code for files with the code for pipes.
+- That the vector code gives just what plain loops do. The tests keep plain versions of the drawing, the measuring, the searches, the fitting and the encoding, and the checksums of some plates that the first version packed.
+- Estimating the fog and the grain, the thresholds that follow from them, and that empty sky stays coarse.
+- Learning, finding and fitting stars, and that the parts of an unchanging scan do agree.
+- That restoring a tall plate holds no more shelves, stars or pixels than a short one.
+- That damage shows in a checksum, that an output which is the input is recognized under any name, and that a crash or a failing disk leaves the old output or the new one.
+- The exit codes, including those for a full disk.
+
+Time and real memory are measured by hand, with `bench/run.sh` and `slow/memory.py`.
