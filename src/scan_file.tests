@@ -1,4 +1,5 @@
 import system { FakeDisk }
+import tasks
 import ./bands { Band }
 import ./skies
 
@@ -34,4 +35,13 @@ test "a scan that's cut after it was opened is refused" {
   var file = io.open_to_write("scan.pgm")
   file.resize(14)
   expect scan.window(Span { start: 0, end: 2 }) fails BadScan.cut_short
+}
+
+test "a scan that's written over after it was opened is refused" {
+  scan = open_with("P5 2 2 255\nabcd")
+  _ = scan.window(Span { start: 0, end: 1 })
+  _ = tasks.sleep(1s)
+  var file = io.open_to_write("scan.pgm")
+  file.write_at(11, "wxyz")
+  expect scan.window(Span { start: 1, end: 2 }) fails BadScan(_)
 }
