@@ -3,6 +3,7 @@ import file_changes
 import io
 import random
 import system { FakeDisk }
+import tasks
 import ./bands { Band, draw_fog, draw_star }
 import ./pgm
 import ./raster { Frame, White }
@@ -229,6 +230,47 @@ test "a scan whose star moves between two parts is refused" {
   lower = Span { start: 1, end: 2 }
   expect writer.write(plan.pack_part(after, lower), _ => {}) fails BadScan.unsteady
   expect writer.write(plan.pack_part(before, lower), _ => {}) succeeds
+}
+
+type Tampering = overwrite | extend | cut | replace
+
+fn tamper(how: Tampering, whole: [u8], at: Int) {
+  _ = tasks.sleep(1s)
+  var file = io.open_to_write("scan")
+  match how {
+    :overwrite => file.write_at(at, [~whole[at]])
+    :extend => file.add(whole[at..])
+    :cut => file.resize(at)
+    :replace => io.save("scan", whole[at..])
+  }
+}
+
+test "whenever and however a scan changes, its plate is of the scan as it was opened, or refused" (
+  how: Tampering,
+  position: u16,
+  moment: u8,
+) {
+  scan = Sky { width: 24, height: 64 }.scan()
+  (whole, options) = (skies.pgm_of(scan), Options { coarse: 0, strip_rows: 16 })
+  io.save("scan", whole)
+  undisturbed = piped_plate(options)
+
+  // The moments are before the survey, and then at each of the first writes.
+  (opened, at) = (ScanFile.open("scan"), Int(position) % whole.size)
+  var plate = List<u8>(), writes = 0
+  if moment % 12 == 0 { tamper(how, whole, at) }
+  pack(opened, options, bytes => {
+    plate.extend(bytes)
+    writes += 1
+    if moment % 12 == writes {
+      tamper(how, whole, at) catch _ { panic("the fake disk works") }
+    }
+  }) catch BadScan(_) {
+    expect how is not :replace  // That leaves the open file as it was.
+    return
+  }
+
+  expect crc.crc32(0, plate) == crc.crc32(0, undisturbed)
 }
 
 test "a forged plate with good checksums is read or refused, alike by both readers" (
