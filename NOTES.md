@@ -26,5 +26,5 @@
 - The fog and the grain are held for the whole plate. That's what height adds to memory: under 1% of a 16-bit scan's size, but more for one that's only a few cells wide.
 - A plate's bytes don't depend on the number of cores.
 - A PGM's comments aren't kept. One with bytes after its last row, or a pixel above its white level, is refused.
-- A scan that's rewritten while it's being packed is refused with exit code 1, if two parts then differ over a star.
+- A scan whose size or modification time changes while it's being packed or verified is refused with exit code 1, even after a mere `touch`. A change that keeps both may go unnoticed.
 - An existing output file is replaced. Output to a pipe stops where damage is found, and the exit code says so.

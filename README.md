@@ -59,6 +59,7 @@ These cover the code that the commands run, for any input on which it doesn't pa
 ## What's checked on every run
 - Packing reads back the header and each list of stars before it writes them.
 - It writes a part only if that has the very stars that the part above passed on.
+- Each read of a scan tests that its size and modification time are as they were when it was opened.
 - Reading a plate tests each section's checksum. `verify` checks the limits of any one plate against its scan.
 
 ## What's only tested

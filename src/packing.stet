@@ -131,8 +131,8 @@ data PackedPart {
 type PartWriter { sections: SectionWriter, passed_on: List<Star> = [] }
 
 // Parts that differed over a star might list it twice, and the lower one's corrections would be for
-// another model than is restored. They fit it from the same pixels, so only a bug or a scan that's
-// being rewritten can cause that.
+// another model than is restored. They fit it from the same pixels, so only a bug or a change to
+// the scan that kept its size and time can cause that.
 fn PartWriter.write<E>(edit self, part: PackedPart, add: fn([u8]) fails E) {
   claim before SectionWriter.write(_, _, _) { part.inherited == old @passed_on }
   claim if succeeds { @passed_on == part.passed_on }

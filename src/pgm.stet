@@ -8,6 +8,7 @@ pub table BadScan | message: LogLine {
   cut_short       | "it's cut short"
   extra_bytes     | "it has more bytes after its last row"
   too_bright      | "it has a pixel above its white level"
+  changed         | "it changed while it was being read"
   unsteady        | "two readings of it gave different stars"
 }
 

@@ -4,16 +4,21 @@ import ./pgm { BadScan }
 import ./raster { Frame, Span }
 import ./window { Window }
 
-pub type ScanFile { file: io.File, pub readonly frame: Frame, header_size: Size }
+pub type ScanFile {
+  file: io.File,
+  when_opened: io.Stat,
+  pub readonly frame: Frame,
+  header_size: Size,
+}
 
 pub fn ScanFile.open(path: Path) -> ScanFile {
   file = io.open(path)
+  when_opened = file.stat()
   header = read_header(file)
   expected_size = header.size + pgm.row_size(header.frame) * header.frame.height
-  size = file.size()
-  if size < expected_size { fail BadScan.cut_short }
-  if size > expected_size { fail BadScan.extra_bytes }
-  ScanFile { file, frame: header.frame, header_size: header.size }
+  if when_opened.size < expected_size { fail BadScan.cut_short }
+  if when_opened.size > expected_size { fail BadScan.extra_bytes }
+  ScanFile { file, when_opened, frame: header.frame, header_size: header.size }
 }
 
 // Comments can make a header any length, so this reads more until it has the whole of it.
@@ -43,8 +48,16 @@ pub fn ScanFile.read_to(self, end: Int, edit window: Window) {
       fail BadScan.cut_short
     }
 
+    @check_unchanged()
     pgm.widen(@frame.white, edit bytes)
   })
+}
+
+// Each row is read several times, and rows from before and after a change would make a picture that
+// never existed.
+fn ScanFile.check_unchanged(self) {
+  now = @file.stat()
+  if (now.size, now.modified) != (@when_opened.size, @when_opened.modified) { fail BadScan.changed }
 }
 
 // How many rows to read at a time: a multiple of `unit` that's worth a call to the system, and

@@ -43,5 +43,5 @@ test "a scan that's written over after it was opened is refused" {
   _ = tasks.sleep(1s)
   var file = io.open_to_write("scan.pgm")
   file.write_at(11, "wxyz")
-  expect scan.window(Span { start: 1, end: 2 }) fails BadScan(_)
+  expect scan.window(Span { start: 1, end: 2 }) fails BadScan.changed
 }
