@@ -52,6 +52,11 @@ test "a wider patch can be kept out of the fog too" {
   expect worst_fog_error(sky, 500) < 150.0
 }
 
+test "a patch of half the plate's side can be kept out of the fog" {
+  blot = Blot { left: 0, top: 0, columns: 400, rows: 400, height: 500.0 }
+  expect worst_fog_error(Sky { width: 800, height: 800, tilt: 0.0, blots: [blot] }, 400) < 20.0
+}
+
 test "grain is measured, and so is its clumping" {
   clump = each(1, 2)
   grain = background_of(Sky { width: 256, height: 256, clump }.scan()).grain_at(255, 255)
