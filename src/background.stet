@@ -46,6 +46,16 @@ fn Seats.at(self, seat: Int) -> Int { @first + seat * @spacing }
 
 // Near an edge the jury moves inward and doesn't shrink, so a patch in a corner is outvoted too.
 fn Seats.around(cell: Int, cell_total: Int, widest_patch: Side) -> Seats {
+  require cell_total >= 1
+
+  // No patch of that size, up to half the plate's side, reaches five of seven seats. So it sways at
+  // most 16 of the 49 jurors.
+  claim if cell_total >= 7 {
+    result.count == 7 and every seat in 0..3 {
+      64 * (result.at(seat + 4) - result.at(seat)) >= min(widest_patch, 32 * (cell_total + 1))
+    }
+  }
+
   count = min(jury_side, cell_total)
   spacing =
     min(widest_patch.ceil_div(usual_widest_patch), max((cell_total - 1) / (jury_side - 1), 1))

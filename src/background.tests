@@ -57,6 +57,36 @@ test "a patch of half the plate's side can be kept out of the fog" {
   expect worst_fog_error(Sky { width: 800, height: 800, tilt: 0.0, blots: [blot] }, 400) < 20.0
 }
 
+// A patch sways the cells whose centers it covers. It starts this far into the room that it has.
+fn swayed_cells(side: Side, patch: Int, share: F64) -> Set<Int> {
+  start = skies.whole(share * F64(side - patch))
+  Set.of(
+    List
+      .filled_by(cell_count(side), cell => cell)
+      .filter(cell => start <= cell * cell_side + cell_side / 2 < start + patch)
+  )
+}
+
+test "no patch of the promised size moves a sloping fog, wherever it is" {
+  var rng = random.new(each(0..200))
+  frame = Frame { width: rng.between(448, 2400), height: rng.between(448, 2400), white: 65535 }
+  widest_patch = rng.between(1, 1300)
+  columns = swayed_cells(frame.width, min(widest_patch, frame.width / 2), rng.float())
+  rows = swayed_cells(frame.height, min(widest_patch, frame.height / 2), rng.float())
+  (across, down) = (rng.between(-900, 900), rng.between(-900, 900))
+  height = rng.between(-90_000, 90_000)
+  measures = List.filled_by(cell_count(frame.height), y => {
+    List.filled_by(cell_count(frame.width), x => {
+      level = 500_000 + across * x + down * y + height * Int(columns.has(x) and rows.has(y))
+      Cell { level: i32(level), pixel_grain: 0, clumped_grain: 0 }
+    })
+  })
+
+  for y, row in Background.of(frame, measures, widest_patch).fog.levels {
+    for x, level in row { expect level == 500_000 + across * x + down * y }
+  }
+}
+
 test "grain is measured, and so is its clumping" {
   clump = each(1, 2)
   grain = background_of(Sky { width: 256, height: 256, clump }.scan()).grain_at(255, 255)
