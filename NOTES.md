@@ -1,7 +1,8 @@
 # Notes
 
 ## Open questions
-- **How wide can a patch be before it's fog?** The spec doesn't say, and something broad enough has to count as fog. The line is at about 256 pixels each way, or half the plate's side if that's less, and `--widest-patch` moves it. A band right across the plate may be half as wide. The inside of anything larger can get the coarse limit.
+- **How wide can a patch be before it's fog?** The spec doesn't say, and something broad enough has to count as fog. The line is at about 256 pixels each way, or half the plate's side if that's less, and `--widest-patch` moves it. A band right across the plate may be half as wide. The inside of anything larger can get the coarse limit, and so can that of patches that touch and together are larger.
+- **Do scans under 448 pixels wide or high matter?** The fog is measured in whole cells of 64 pixels, and such a scan has too few to outvote a patch. One that covers most of a cell can then be taken for fog, as 55 by 55 pixels in the corner of 127 by 127 are. Smaller cells would need a new format. Until then, `--coarse` can be set as low as `--fine`.
 - **How faint a patch "stands out"?** Five deviations of the grain, as defined below.
 - **Should stars that don't fit the typical shape be listed?** They aren't: close pairs, stars that flatten below the scan's white or black, and those whose whole core is saturated. They get the fine limit like any smudge, so the picture keeps them, but the list isn't a complete catalog.
 - **Which format are the scans in?** The spec says only "grayscale". They're binary PGM, of 8 or 16 bits.

@@ -39,10 +39,18 @@ fn to_grain(units: i32) -> F32 { max(F32(units) / F32(fog.level_units), least_gr
 const jury_side = 7
 pub const usual_widest_patch = 256
 
-// The rows or the columns of a jury's cells.
-data Seats { first: Int, count: Int, spacing: Int }
+// The rows or the columns of a jury's cells. `reach` is from the first of seven seats to the last,
+// and is shared out as evenly as whole cells allow.
+data Seats { first: Int, count: Int, reach: Int }
 
-fn Seats.at(self, seat: Int) -> Int { @first + seat * @spacing }
+const gaps = jury_side - 1
+
+fn Seats.offset(self, seat: Int) -> Int { (seat * @reach + gaps / 2) / gaps }
+fn Seats.at(self, seat: Int) -> Int { @first + @offset(seat) }
+fn Seats.gap_after(self, seat: Int) -> Int { @offset(seat + 1) - @offset(seat) }
+
+// The widest gap. A slope is held as its rise over this many cells.
+fn Seats.spacing(self) -> Int { @reach.ceil_div(gaps) }
 
 // Near an edge the jury moves inward and doesn't shrink, so a patch in a corner is outvoted too.
 fn Seats.around(cell: Int, cell_total: Int, widest_patch: Side) -> Seats {
@@ -57,14 +65,13 @@ fn Seats.around(cell: Int, cell_total: Int, widest_patch: Side) -> Seats {
   }
 
   count = min(jury_side, cell_total)
-  spacing =
-    min(widest_patch.ceil_div(usual_widest_patch), max((cell_total - 1) / (jury_side - 1), 1))
-  spaced = Seats { first: 0, count, spacing }
+  reach = min(gaps * widest_patch.ceil_div(usual_widest_patch), max(cell_total - 1, gaps))
+  spaced = Seats { first: 0, count, reach }
   Seats { ..spaced, first: spaced.first_for(cell, cell_total) }
 }
 
 fn Seats.first_for(self, cell: Int, cell_total: Int) -> Int {
-  (cell - @count / 2 * @spacing).clamp(0, cell_total - 1 - (@count - 1) * @spacing)
+  (cell - @offset(@count / 2)).clamp(0, cell_total - 1 - @offset(@count - 1))
 }
 
 // Cells are judged this many at a time, one in each lane of a vector.
@@ -130,9 +137,7 @@ inline fn Juries.seat<T>(self, grid: [List<T>], value: fn(T) -> i32) -> Jurors {
         seated = row[@columns.at(x)..][..lanes]
         for lane in 0..lanes { juror[lane] = value(seated[lane]) }
       } else {
-        for lane in 0..lanes {
-          juror[lane] = value(row[@firsts[lane] + x * @columns.spacing])
-        }
+        for lane in 0..lanes { juror[lane] = value(row[@firsts[lane] + @columns.offset(x)]) }
       }
     }
   }
@@ -190,8 +195,13 @@ simd fn Juries.levels(self, levels: [List<i32>]) -> Lanes {
   simd512.enable()
   jurors = @seat(levels, level => level)
   (columns, rows) = (@columns.count, @rows.count)
-  rise_across = vote(columns - 1, rows, (x, y, lane) => jurors[y][x + 1][lane] - jurors[y][x][lane])
-  rise_down = vote(columns, rows - 1, (x, y, lane) => jurors[y + 1][x][lane] - jurors[y][x][lane])
+  rise_across = vote(columns - 1, rows, (x, y, lane) => {
+    rescaled(jurors[y][x + 1][lane] - jurors[y][x][lane], @columns.gap_after(x), @columns.spacing())
+  })
+
+  rise_down = vote(columns, rows - 1, (x, y, lane) => {
+    rescaled(jurors[y + 1][x][lane] - jurors[y][x][lane], @rows.gap_after(y), @rows.spacing())
+  })
 
   var across = [[i32(0); lanes]; jury_side], down = [[i32(0); lanes]; jury_side]
   var from_first = [i32(0); lanes]
@@ -200,7 +210,7 @@ simd fn Juries.levels(self, levels: [List<i32>]) -> Lanes {
     for lane in 0..lanes {
       // A lane that's past the last cell has no use, and might overflow.
       distance = if @column + lane < levels[0].size {
-        from_first[lane] - i32(seat * @columns.spacing)
+        from_first[lane] - i32(@columns.offset(seat))
       } else {
         0
       }
@@ -208,16 +218,21 @@ simd fn Juries.levels(self, levels: [List<i32>]) -> Lanes {
       across[seat][lane] = rise_across[lane] * distance
     }
 
-    divide(edit across[seat], @columns.spacing)
+    divide(edit across[seat], @columns.spacing())
   }
 
   for seat in 0..rows {
     distance = i32(@row - @rows.at(seat))
     for lane in 0..lanes { down[seat][lane] = rise_down[lane] * distance }
-    divide(edit down[seat], @rows.spacing)
+    divide(edit down[seat], @rows.spacing())
   }
 
   vote(columns, rows, (x, y, lane) => jurors[y][x][lane] + across[x][lane] + down[y][lane])
+}
+
+// What a slope that rises this much over `cells` rises over `wanted`.
+inline fn rescaled(rise: i32, cells: Int, wanted: Int) -> i32 {
+  if cells == wanted { rise } else { i32(rise * wanted / cells) }
 }
 
 inline fn divide(edit rises: Lanes, spacing: Int) {

@@ -144,19 +144,25 @@ fn plain_vote(columns: Seats, rows: Seats, value: fn(Int, Int) -> i32) -> i32 {
   robust.median(votes[..count | 1])  // An even count takes in one unused vote, which is 0.
 }
 
+fn Seats.after(self, cell: Int) -> Int {
+  var seat = 0
+  while @at(seat) <= cell { seat += 1 }
+  @at(seat)
+}
+
 // Votes on the slope first, and then on the level that each juror's implies at the judged cell.
 fn Jury.level(self, levels: [List<i32>]) -> i32 {
-  (across, down) = (@columns.spacing, @rows.spacing)
-  rise_across = plain_vote(
-    Seats { ..@columns, count: @columns.count - 1 },
-    @rows,
-    (x, y) => levels[y][x + across] - levels[y][x],
-  )
-  rise_down = plain_vote(
-    @columns,
-    Seats { ..@rows, count: @rows.count - 1 },
-    (x, y) => levels[y + down][x] - levels[y][x],
-  )
+  (across, down) = (@columns.spacing(), @rows.spacing())
+  rise_across = plain_vote(Seats { ..@columns, count: @columns.count - 1 }, @rows, (x, y) => {
+    next = @columns.after(x)
+    i32((levels[y][next] - levels[y][x]) * across / (next - x))
+  })
+
+  rise_down = plain_vote(@columns, Seats { ..@rows, count: @rows.count - 1 }, (x, y) => {
+    next = @rows.after(y)
+    i32((levels[next][x] - levels[y][x]) * down / (next - y))
+  })
+
   plain_vote(@columns, @rows, (x, y) => {
     levels[y][x]
       + rise_across * i32(@column - x) / i32(across)
