@@ -212,3 +212,12 @@ test "juries side by side match the plain ones" (seed: Int) {
   middles = expected.grain.map(row => row.sorted_by(grain => grain.pixel)[row.size / 2].pixel)
   expect found.typical_grain() == middles.sorted_by(pixel => pixel)[middles.size / 2]
 }
+
+test "a steep fog on a very long plate can be judged from far apart" {
+  frame = Frame { width: 64 * 36_001, height: 1, white: 65535 }
+  row = List.filled_by(36_001, x => {
+    Cell { level: i32(x / 6000 % 3 * max_level / 2), pixel_grain: 0, clumped_grain: 0 }
+  })
+
+  expect Background.of(frame, [row], 2_000_000).fog.levels[0].size == 36_001
+}
