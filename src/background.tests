@@ -164,9 +164,7 @@ fn Jury.level(self, levels: [List<i32>]) -> i32 {
   })
 
   plain_vote(@columns, @rows, (x, y) => {
-    levels[y][x]
-      + rise_across * i32(@column - x) / i32(across)
-      + rise_down * i32(@row - y) / i32(down)
+    levels[y][x] + i32(rise_across * (@column - x) / across) + i32(rise_down * (@row - y) / down)
   })
 }
 
@@ -220,4 +218,24 @@ test "a steep fog on a very long plate can be judged from far apart" {
   })
 
   expect Background.of(frame, [row], 2_000_000).fog.levels[0].size == 36_001
+}
+
+test "fog from black to white is judged as whole numbers would, however long the plate is" {
+  (cells, widest_patch) = (each(8, 900, 15_001), each(300, raster.max_side))
+  (is_tall, is_falling) = (each(false, true), each(false, true))
+  var rng = random.new(cells)
+  line = List.filled_by(cells, at => {
+    level = if rng.chance(0.05) { rng.below(2) * max_level } else { at * max_level / cells }
+    Cell {
+      level: i32(if is_falling { max_level - level } else { level }),
+      pixel_grain: 0,
+      clumped_grain: 0,
+    }
+  })
+
+  (width, height) = if is_tall { (1, 64 * cells) } else { (64 * cells, 1) }
+  measures: List<List<Cell>> = if is_tall { line.map(cell => [cell]) } else { [line] }
+  frame = Frame { width, height, white: 65535 }
+  expect Background.of(frame, measures, widest_patch).fog
+    == plain_background(frame, measures, widest_patch).fog
 }
