@@ -190,9 +190,18 @@ simd fn medians(votes: [Lanes]) -> Lanes {
   low
 }
 
-// Votes on the slope first, and then on the level that each juror's implies at the judged cell.
 simd fn Juries.levels(self, levels: [List<i32>]) -> Lanes {
-  simd512.enable()
+  // The usual seats are side by side, and then no slope has to be divided.
+  if @columns.reach == gaps and @rows.reach == gaps {
+    (columns, rows) = (Seats { ..@columns, reach: gaps }, Seats { ..@rows, reach: gaps })
+    return Juries { ..self, columns, rows }.vote_on_levels(levels)
+  }
+
+  @vote_on_levels(levels)
+}
+
+// Votes on the slope first, and then on the level that each juror's implies at the judged cell.
+inline fn Juries.vote_on_levels(self, levels: [List<i32>]) -> Lanes {
   jurors = @seat(levels, level => level)
   (columns, rows) = (@columns.count, @rows.count)
   rise_across = vote(columns - 1, rows, (x, y, lane) => {
@@ -215,16 +224,15 @@ simd fn Juries.levels(self, levels: [List<i32>]) -> Lanes {
         0
       }
 
-      across[seat][lane] = rise_across[lane] * distance
+      across[seat][lane] = rescaled(rise_across[lane], @columns.spacing(), distance)
     }
-
-    divide(edit across[seat], @columns.spacing())
   }
 
   for seat in 0..rows {
     distance = i32(@row - @rows.at(seat))
-    for lane in 0..lanes { down[seat][lane] = rise_down[lane] * distance }
-    divide(edit down[seat], @rows.spacing())
+    for lane in 0..lanes {
+      down[seat][lane] = rescaled(rise_down[lane], @rows.spacing(), distance)
+    }
   }
 
   vote(columns, rows, (x, y, lane) => jurors[y][x][lane] + across[x][lane] + down[y][lane])
@@ -232,12 +240,7 @@ simd fn Juries.levels(self, levels: [List<i32>]) -> Lanes {
 
 // What a slope that rises this much over `cells` rises over `wanted`.
 inline fn rescaled(rise: i32, cells: Int, wanted: Int) -> i32 {
-  if cells == wanted { rise } else { i32(rise * wanted / cells) }
-}
-
-inline fn divide(edit rises: Lanes, spacing: Int) {
-  if spacing == 1 { return }
-  for edit rise in rises { rise /= i32(spacing) }
+  if cells == 1 { rise * i32(wanted) } else { i32(rise * wanted / cells) }
 }
 
 simd fn Juries.grains(self, measures: [List<Cell>]) -> (Lanes, Lanes) {
