@@ -200,6 +200,12 @@ test "stars that cross strips are each listed once, and need no fine limit" {
   }
 }
 
+test "a negative whose stars are all faint has them listed" {
+  spots = grid_of(Spot { x: 20.0, y: 20.0, height: 400.0 }, 3, 40.0)
+    .map(spot => Spot { ..spot, height: 420.0 })
+  expect round_trip(Sky { spots, is_negative: true }.scan()).listed.size == 9
+}
+
 test "a part isn't written unless it has the stars that the one above passed on" {
   star = Star { x: 100, y: 503, brightness: 900 }
   var writer = PartWriter { sections: SectionWriter {} }, written = 0
