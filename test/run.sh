@@ -42,3 +42,9 @@ for link in soft hard; do
 done
 cmp copy.pgm sky.pgm
 cmp copy.plate sky.plate
+
+# Nor one that standard output leads to.
+code=0
+"$PROGRAM" pack copy.pgm - 1<> copy.pgm || code=$?
+cmp copy.pgm sky.pgm
+test "$code" = 2
