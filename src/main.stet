@@ -54,7 +54,7 @@ fn run(command: Command) {
     :restore(plate, output) => restore(plate.path(), output.path())
     :stars(plate) => list_stars(plate.path())
     :map(plate, output) => draw_map(plate.path(), output.path())
-    :info(plate) => print("{reports.describe(open_plate(plate.path()))}\n")
+    :info(plate) => describe(plate.path())
     :verify(scan, plate) => verify(scan.path(), plate.path())
   }
 }
@@ -69,16 +69,10 @@ fn print(bytes: [u8]) {
 }
 
 fn pack(scan: Path, plate: Path?, options: packing.Options) {
-  claim before file_changes.save_by_writer(path, _, _) {
-    io.is_same_file(scan, path) returned false
-  }
+  claim before file_changes.save_by_writer(path, _, _) { open_scan(scan, some(path)) returned _ }
+  claim before io.save_or_print(target, _) { open_scan(scan, target) returned _ }
 
-  claim before io.save_or_print(output, _) {
-    if output is some(path) { io.is_same_file(scan, path) returned false }
-  }
-
-  if plate is some(target) and io.is_same_file(scan, target) { fail OutputIsInput {} }
-  opened = ScanFile.open(scan)
+  opened = open_scan(scan, plate)
   if plate is some(path) and is_plain_file(path) {
     return file_changes.save_by_writer(
       path,
@@ -117,7 +111,9 @@ fn is_plain_file(path: Path) -> Bool {
 }
 
 fn list_stars(plate: Path?) {
-  var reader = open_plate(plate)
+  claim before io.with_stdout(_) { open_plate(plate, none) returned _ }
+
+  var reader = open_plate(plate, none)
   io.with_stdout(add => {
     add("x,y,brightness\n")
     reader.each_star(star => add("{in_pixels(star.x)},{in_pixels(star.y)},{star.brightness}\n"))
@@ -137,21 +133,48 @@ fn draw_map(plate: Path?, output: Path?) {
   })
 }
 
+fn describe(plate: Path?) {
+  claim before print(_) { open_plate(plate, none) returned _ }
+
+  print("{reports.describe(open_plate(plate, none))}\n")
+}
+
 fn verify(scan: Path, plate: Path?) {
-  comparison = reports.compare(ScanFile.open(scan), open_plate(plate))
+  claim before print(_) {
+    open_scan(scan, none) returned _ and open_plate(plate, none) returned _
+  }
+
+  comparison = reports.compare(open_scan(scan, none), open_plate(plate, none))
   print("{comparison.text()}\n")
   if not comparison.is_within_limits() { fail OutsideLimits {} }
 }
 
-// Standard input may be redirected from the very file that `output` names, so it's checked too.
-fn open_plate(plate: Path?, output: Path? = none) -> PlateReader {
-  opened = if plate is some(path) { io.open(path) } else { io.open_stdin() }
-  file = take opened else return PlateReader.new(io.stdin())
-  if output is some(target)
-      and io.stat(target) is some(existing)
-      and existing.is_same_file(file.stat()) {
-    fail OutputIsInput {}
-  }
+fn open_scan(scan: Path, output: Path?) -> ScanFile {
+  claim if succeeds { is_overwritten(_, output) returned false }
 
+  if is_overwritten(io.stat(scan), output) { fail OutputIsInput {} }
+  ScanFile.open(scan)
+}
+
+fn open_plate(plate: Path?, output: Path?) -> PlateReader {
+  claim if succeeds { is_overwritten(_, output) returned false }
+
+  opened = if plate is some(path) { io.open(path) } else { io.open_stdin() }
+  found = if opened is some(file) { file.stat() } else { stream_stat("/dev/stdin") }
+  if is_overwritten(found, output) { fail OutputIsInput {} }
+  file = take opened else return PlateReader.new(io.stdin())
   PlateReader.new(file.into_reader())
+}
+
+// No name means standard output, which may have been redirected to the input. A terminal or a
+// socket can be read and written at once without harm.
+fn is_overwritten(input: io.Stat?, output: Path?) -> Bool {
+  target = if output is some(path) { io.stat(path) } else { stream_stat("/dev/stdout") }
+  (some(read_from), some(written_to)) = (input, target) else return false
+  read_from.is_same_file(written_to) and read_from.kind is not :char_device | :socket
+}
+
+// A stream that can't be looked up can often still be used.
+fn stream_stat(stream: Path) -> io.Stat? {
+  io.stat(stream) catch _ { none }
 }
