@@ -1,21 +1,57 @@
 #!/usr/bin/env python3
-"""Stops a command while it's saving, and looks at what's left in the output's folder."""
+"""Stops each command while it's saving, and looks at what's left in the output's folder."""
+import itertools
 import os
 import signal
 import subprocess
 import time
 
 PROGRAM = os.environ["PROGRAM"]
+SIGNALS = [signal.SIGINT, signal.SIGTERM, signal.SIGHUP]
+
+# Whoever runs this may have been ignoring some, and a child would inherit that.
+for number in SIGNALS:
+    signal.signal(number, signal.SIG_DFL)
 
 # This is a hole in the file, so it takes no room, but seconds to pack.
 with open("huge", "wb") as file:
     file.write(b"P5 65536 65536 255\n")
     file.truncate(file.tell() + 65536 * 65536)
 
+with open("small", "wb") as file:
+    file.write(b"P5 40 400 255\n" + bytes(range(40)) * 400)
+PLATE = subprocess.check_output([PROGRAM, "pack", "small", "-"])
+
 os.mkdir("out")
-pack = subprocess.Popen([PROGRAM, "pack", "huge", "out/plate"])
-while not os.listdir("out"):
-    time.sleep(0.001)
-pack.send_signal(signal.SIGINT)
-assert pack.wait() == -signal.SIGINT
-assert os.listdir("out") == [], os.listdir("out")
+os.symlink("out/old", "link")
+
+
+# A plate's last byte is held back, so that its reader can't finish.
+def start_saving(*arguments):
+    with open("out/old", "w") as file:
+        file.write("old")
+    child = subprocess.Popen([PROGRAM, *arguments], stdin=subprocess.PIPE, stderr=subprocess.PIPE)
+    child.stdin.write(PLATE[:-1])
+    child.stdin.flush()
+    while os.listdir("out") == ["old"]:
+        assert child.poll() is None, child.stderr.read()
+        time.sleep(0.001)
+    return child
+
+
+commands = [("pack", "huge"), ("restore", "-"), ("map", "-")]
+for case in itertools.product(commands, ["out/new", "out/old", "link"], SIGNALS):
+    command, output, number = case
+    with start_saving(*command, output) as child:
+        child.send_signal(number)
+        assert (child.wait(), child.stderr.read()) == (-number, b""), case
+    assert os.listdir("out") == ["old"], (case, os.listdir("out"))
+    with open("out/old") as file:
+        assert file.read() == "old", case
+
+# Under nohup, a run outlives its terminal.
+signal.signal(signal.SIGHUP, signal.SIG_IGN)
+child = start_saving("restore", "-", "out/new")
+child.send_signal(signal.SIGHUP)
+child.communicate(PLATE[-1:])
+assert (child.returncode, sorted(os.listdir("out"))) == (0, ["new", "old"])
