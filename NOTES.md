@@ -29,4 +29,5 @@
 - A PGM's comments aren't kept. One with bytes after its last row, or a pixel above its white level, is refused.
 - A scan whose size or modification time changes while it's being packed or verified is refused with exit code 1, even after a mere `touch`. A change that keeps both may go unnoticed.
 - An output that is the input is refused with exit code 2, even through a link or a redirection. That can't help with `> input`, which the shell has emptied by then, or with an input that another program pipes in.
+- Ctrl-C, SIGTERM or SIGHUP leaves the old output and nothing else. SIGKILL or a power cut can also leave a hidden `.saving~` file beside it.
 - An existing output file is replaced, even if it's another scan. Output to a pipe stops where damage is found, and the exit code says so.

@@ -1,6 +1,8 @@
 import cli
 import file_changes
 import io
+import sockets
+import tasks
 import ./packing
 import ./pgm { BadScan }
 import ./reports { OtherFrame }
@@ -34,7 +36,24 @@ claim never uses files except [
 
 fn main() -> u8 {
   command = cli.read<Command>("starplate") catch e { return cli.report(e) }
+  if not command.names_an_output() { return run_and_report(command) }
+
+  // A save that's canceled removes its temporary file, which one that's killed can't.
+  (code, received) = sockets.until_signal([:int, :term, :hup], 5s, () => run_and_report(command))
+  if received is some(signal) { Signals.exit_with_signal(signal) }
+  code
+}
+
+fn Command.names_an_output(self) -> Bool {
+  match self {
+    :pack(_, output, _) | :restore(_, output) | :map(_, output) => output.path() is not none
+    :stars(_) | :info(_) | :verify(_, _) => false
+  }
+}
+
+fn run_and_report(command: Command) -> u8 {
   run(command) catch failure {
+    if tasks.is_canceled() { return 2 }  // The signal says why.
     return match failure {
       BadScan(problem) => io.report(1, "starplate: can't use the scan: {problem.message}")
       BadPlate(problem) => io.report(1, "starplate: can't use the plate: {problem.message}")
