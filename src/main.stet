@@ -36,7 +36,7 @@ claim never uses files except [
 
 fn main() -> u8 {
   command = cli.read<Command>("starplate") catch e { return cli.report(e) }
-  if not command.names_an_output() { return run_and_report(command) }
+  if not command.saves_a_file() { return run_and_report(command) }
 
   // A save that's canceled removes its temporary file, which one that's killed can't.
   (code, received) = sockets.until_signal([:int, :term, :hup], 5s, () => run_and_report(command))
@@ -44,11 +44,16 @@ fn main() -> u8 {
   code
 }
 
-fn Command.names_an_output(self) -> Bool {
-  match self {
-    :pack(_, output, _) | :restore(_, output) | :map(_, output) => output.path() is not none
-    :stars(_) | :info(_) | :verify(_, _) => false
+// A pipe or a device has no temporary file, and waiting for one can't be canceled.
+fn Command.saves_a_file(self) -> Bool {
+  output = match self {
+    :pack(_, target, _) | :restore(_, target) | :map(_, target) => target.path()
+    :stars(_) | :info(_) | :verify(_, _) => none
   }
+
+  path = output else return false
+  found = io.stat(path) catch _ { return false }  // The command will report that.
+  (found?.kind else :file) is :file
 }
 
 fn run_and_report(command: Command) -> u8 {

@@ -49,6 +49,13 @@ for case in itertools.product(commands, ["out/new", "out/old", "link"], SIGNALS)
     with open("out/old") as file:
         assert file.read() == "old", case
 
+# A named pipe that nobody opens doesn't put a signal off.
+os.mkfifo("pipe")
+child = subprocess.Popen([PROGRAM, "pack", "small", "pipe"], stderr=subprocess.PIPE)
+time.sleep(0.3)
+child.terminate()
+assert (child.wait(), child.stderr.read()) == (-signal.SIGTERM, b"")
+
 # Under nohup, a run outlives its terminal.
 signal.signal(signal.SIGHUP, signal.SIG_IGN)
 child = start_saving("restore", "-", "out/new")

@@ -47,10 +47,11 @@ for width, height in [(40, 40), (8192, 8192), (4_400_000, 8)]:
     assert restore.wait() == 0
 
     # A reader that has left ends it quietly, as it does any tool.
-    read_end, write_end = os.pipe()
-    os.close(read_end)
-    outcome = subprocess.run(
-        [PROGRAM, "restore", "plate", "-"], stdout=write_end, stderr=subprocess.PIPE
-    )
-    os.close(write_end)
-    assert (outcome.returncode, outcome.stderr) == (-signal.SIGPIPE, b""), outcome
+    for output in ["-", "/dev/stdout"]:
+        read_end, write_end = os.pipe()
+        os.close(read_end)
+        outcome = subprocess.run(
+            [PROGRAM, "restore", "plate", output], stdout=write_end, stderr=subprocess.PIPE
+        )
+        os.close(write_end)
+        assert (outcome.returncode, outcome.stderr) == (-signal.SIGPIPE, b""), outcome
