@@ -110,6 +110,7 @@ fn pack(scan: Path, plate: Path?, options: packing.Options) {
 fn restore(plate: Path?, output: Path?) {
   claim before file_changes.save_by_writer(path, _, _) { open_plate(plate, some(path)) returned _ }
   claim before io.save_or_print(target, _) { open_plate(plate, target) returned _ }
+  claim before PlateReader.write_scan(_, _) { open_plate(plate, output) returned _ }
   claim if succeeds { SectionReader.finish returned _ }
 
   var reader = open_plate(plate, output)
