@@ -8,6 +8,9 @@ import time
 
 PROGRAM = os.environ["PROGRAM"]
 
+# These scans have no stars, so finding their polarity would search them all over several times.
+QUICKLY = ["--polarity", "positive"]
+
 if not os.path.exists("/dev/full"):
     with open(os.environ["SKIP_FILE"], "w") as file:
         file.write("there's no /dev/full")
@@ -27,9 +30,9 @@ for width, height in [(40, 40), (8192, 8192), (4_400_000, 8)]:
     scan = f"P5\n{width} {height}\n65535\n".encode() + b"\x12\x34" * (width * height)
     with open("scan", "wb") as file:
         file.write(scan)
-    subprocess.run([PROGRAM, "pack", "scan", "plate"], check=True)
+    subprocess.run([PROGRAM, "pack", "scan", "plate", *QUICKLY], check=True)
 
-    expect_full("pack", "scan", "-")
+    expect_full("pack", "scan", "-", *QUICKLY)
     expect_full("restore", "plate", "-")
     expect_full("stars", "plate")
     expect_full("map", "plate", "-")
