@@ -23,7 +23,7 @@ Scans are binary PGM files of 8 or 16 bits, either positives or negatives.
 | `--coarse N` | The largest error on empty sky, in gray levels. With 0, no pixel changes | 1.5 times the grain's standard deviation |
 | `--fine N` | The largest error around anything unexplained | A quarter of that deviation |
 | `--polarity NAME` | `positive` for bright stars, or `negative` for dark ones | Whichever shows more stars |
-| `--widest-patch N` | A patch up to N pixels each way isn't taken for fog. Raise it for a large nebula | 256 |
+| `--widest-patch N` | A patch up to N pixels each way isn't taken for fog, within the bounds in NOTES.md. Raise it for a large nebula | 256 |
 | `--strip-rows N` | The rows in a strip, a multiple of 8. It changes no pixel or star | 128 |
 
 A plate or an output may be `-`, for a pipe. A scan has to be a file, since it's read more than once. The exit code is 1 for a bad scan, a bad plate or a failed `verify`, and 2 for a wrong command line or a file that can't be read or written, including standard output. Only `--help` exits with 101 if it can't be printed, and a pipe that's closed early ends a command quietly.
@@ -44,6 +44,7 @@ These cover the code that the commands run, for any input on which it doesn't pa
 **What stands out is fine** (`Corrector.settle`, against src/squares.stet).
 - When a shelf is encoded, the search has passed all around it. Every square of 1, 2, 4, 8 or 16 pixels whose sum is beyond its threshold has made the areas under it and next to it fine.
 - The proof takes the fog, the grain and the formula for a threshold as given. It doesn't say that the other areas are coarse.
+- The fog is voted on by 7 by 7 cells. On a scan of at least 448 pixels each way, a patch within `--widest-patch` and half the scan's side covers the centers of at most 4 by 4 of them (`Seats.around`). That the rest then outvote it is only tested.
 
 **A star is listed once** (`Lister.advance` and src/strips.stet).
 - The stars of each row are listed by exactly one strip. A strip lists all that were found in its rows and none from any other row, and a plate's reader accepts no other.
@@ -53,7 +54,7 @@ These cover the code that the commands run, for any input on which it doesn't pa
 **The rest.**
 - A part has under 4,096 rows and one more strip, however tall the scan is, and the window of rows never grows.
 - No reader of a plate succeeds if reading any section failed, or without looking for the file's end.
-- A plain file is changed only by saving it whole, and only after the check that it isn't the input has passed.
+- An output file is changed only by saving it whole. Nothing is saved or printed until the check that the output isn't the input has passed.
 - No bytes can crash the parsing of a scan's header or a plate's.
 
 ## What's checked on every run
@@ -67,9 +68,9 @@ These cover the code that the commands run, for any input on which it doesn't pa
 - That a scan's rows reach the window, and that restoring gives each shelf the header's limits and its own stars, and puts its rows in their place. Whole plates are compared with plain loops, and the code for files with the code for pipes.
 - That the vector code gives just what plain loops do. The tests keep plain versions of the drawing, the measuring, the searches, the fitting and the encoding, and the checksums of some plates that the first version packed.
 - Estimating the fog and the grain, the thresholds that follow from them, and that empty sky stays coarse.
-- Learning, finding and fitting stars, and that the parts of an unchanging scan do agree.
+- Finding the polarity, learning, finding and fitting stars, and that the parts of an unchanging scan do agree.
 - That restoring a tall plate holds no more shelves, stars or pixels than a short one.
-- That damage shows in a checksum, that an output which is the input is recognized under any name, and that a crash or a failing disk leaves the old output or the new one.
+- That damage shows in a checksum, that an output which is the input is recognized under any name or redirection, that a crash or a failing disk leaves the old output or the new one, and that Ctrl-C leaves nothing else.
 - The exit codes, including those for a full disk.
 
 Time and real memory are measured by hand, with `bench/run.sh` and `slow/memory.py`.
