@@ -228,6 +228,7 @@ simd fn Draft.round_coarsely(
   var sweep = search.start_shelf(@top, scan, background, view, previous)
   var models = [tiles.blank(); 2]
   for index in 0..smudges.tile_count(scan.frame.width) {
+    // Each area so far is within the coarse limit, or is marked as too large.
     invariant @is_rounded_to(index * tile_width, scan, model, limit)
 
     left = index * tile_width

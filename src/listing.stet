@@ -165,8 +165,6 @@ fn without_repeats(edit fits: List<Star>, core: Size) -> List<Star> {
   distance = core * subpixels
   var kept = List<Star>(), first_rival = 0
   for at, star in fits {
-    invariant 0 <= first_rival <= at
-
     invariant every listed in kept { fits[..at].has(listed) and wins(listed, fits, core) }
     invariant every done in 0..at {
       if wins(fits[done], fits, core) { kept.has(fits[done]) }

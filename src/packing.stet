@@ -178,7 +178,11 @@ fn Plan.pack_part(self, scan: ScanFile, strips: Span) -> PackedPart {
       and corrector.limits == @header.limits
     invariant top % 8 == 0
     invariant corrector.is_at(max(top, judged.start), window, model)
+
+    // The window still has the rows that are unsettled.
     invariant window.frame == scan.frame and window.covers(max(top - context_rows, judged.start), 0)
+
+    // The search for smudges has skipped no shelf.
     invariant corrector.has_searched_to(max(top, judged.start), window, @background)
     invariant corrector.strip_rows == @header.strip_rows and part.sections.size % 2 == 0
     invariant corrector.has_written(top, strips.start + part.sections.size / 2, strips.end)

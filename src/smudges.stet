@@ -794,8 +794,6 @@ inline fn Tier.judge_group(
       )
     }
 
-    prove first * step == start_of(first, side) and (row - 1) * step == start_of(row - 1, side)
-
     if loud != 0 {
       protect_windows(loud, first * step, top + (row - 1) * step, side, edit found)
     }

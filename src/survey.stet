@@ -139,8 +139,6 @@ fn count_stars(
   var window = Window.new(scan.frame, max(first - margin, 0), 2 * margin + per_read)
   var lister = Lister.new(scan.frame.width, fitter), known = List<Star>(), top = first
   while top < rows.end + margin {
-    invariant lister.has_listed(known, top - margin, fitter.core())
-
     searched = Span { start: top, end: min(top + per_read, rows.end + margin) }
     scan.read_to(searched.end + margin, edit window)
     exposure = Exposure { scan: window, fog: measured.fog, polarity }

@@ -254,6 +254,7 @@ proof fn one_more_tile(
       }
     }
   } by {
+    // A code left of the tile is as it was, and one in the tile has just been rounded.
     spec code = small_code(draft.shelf.small, x / 8, 8 * row + x % 8)
     if x < left {
       prove code == small_code(earlier.shelf.small, x / 8, 8 * row + x % 8)
