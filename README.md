@@ -54,7 +54,7 @@ These cover the code that the commands run, for any input on which it doesn't pa
 **The rest.**
 - A part has under 4,096 rows and one more strip, however tall the scan is, and the window of rows never grows.
 - No reader of a plate succeeds if reading any section failed, or without looking for the file's end.
-- An output file is changed only by saving it whole. Nothing is saved or printed until the check that the output isn't the input has passed.
+- An output file is changed only by saving it whole. Each command saves or prints its answer only after the check that its output isn't its input has passed.
 - No bytes can crash the parsing of a scan's header or a plate's.
 
 ## What's checked on every run
