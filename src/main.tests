@@ -118,6 +118,17 @@ test "an input is never overwritten" with scenarios {
   })
 }
 
+test "packing one scan over another is refused" with scenarios {
+  with_tool(() => {
+    write_file("a.pgm", "P5\n4 2\n255\nAAAAAAAA")
+    write_file("b.pgm", "P5\n4 2\n255\nabcdefgh")
+    write_file("old.plate", "P5x is no scan\n")
+    expect run_command("pack a.pgm b.pgm") == refusal(2, "the output would overwrite a scan")
+    expect run_command("pack b.pgm old.plate --coarse 0") == CommandResult {}
+    expect run_command("restore old.plate -") == CommandResult { stdout: "P5\n4 2\n255\nabcdefgh" }
+  })
+}
+
 test "every command refuses a plate that's changed or cut anywhere, and leaves the old output"
     with scenarios {
   command = each("restore bad out", "map bad out", "stars bad", "info bad", "verify scan bad")
