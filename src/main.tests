@@ -1,7 +1,9 @@
 import crc
+import file_details
 import server/scenarios {
   CommandResult, check_all_or_nothing, check_concurrent, read_file_bytes, run_command, write_file,
 }
+import system { FakeDisk }
 import ./skies { Blot, Sky, Spot }
 
 fn small_scan() -> List<u8> {
@@ -127,6 +129,15 @@ test "packing one scan over another is refused" with scenarios {
     expect run_command("pack b.pgm old.plate --coarse 0") == CommandResult {}
     expect run_command("restore old.plate -") == CommandResult { stdout: "P5\n4 2\n255\nabcdefgh" }
   })
+}
+
+test "packing leaves a file that it can't read, which may be a scan"
+    with Fs, Disk, FileInfo, FileControl = FakeDisk.new() {
+  io.save("scan", small_scan())
+  io.save("other", small_scan())
+  file_details.chmod("other", 0o200)
+  expect pack("scan", "other", packing.Options {}) fails io.Error { reason: :denied, .. }
+  expect Fs.files.get("other") == small_scan()
 }
 
 test "every command refuses a plate that's changed or cut anywhere, and leaves the old output"
