@@ -16,6 +16,7 @@
 4. A tall scan needs hardly more memory than a short one.
 5. A damaged plate is refused, and never restored as a wrong picture.
 6. A run never harms its input, and one that fails leaves no half-written output file.
+7. Packing never replaces a scan.
 
 ## Other rules
 - An area is 8 by 8 pixels, counted from the top left.
@@ -32,4 +33,5 @@
 - A scan whose size or modification time changes while it's being packed or verified is refused with exit code 1, even after a mere `touch`. A change that keeps both may go unnoticed.
 - An output that is the input is refused with exit code 2, even through a link or a redirection. That can't help with `> input`, which the shell has emptied by then, or with an input that another program pipes in.
 - Ctrl-C, SIGTERM or SIGHUP leaves the old output and nothing else. SIGKILL or a power cut can also leave a hidden `.saving~` file beside it.
-- An existing output file is replaced, even if it's another scan. Output to a pipe stops where damage is found, and the exit code says so.
+- `pack` refuses with exit code 2 if its output leads, even through a link or a redirection, to a plain file that's a scan, or that isn't empty and can't be read. A scan is any file that begins with `P5` and white space, or whose header `pack` would accept. It looks once, before it starts, and never reads a pipe or a device for this.
+- Any other output file is replaced, and `restore` and `map` replace scans too. Output to a pipe stops where damage is found, and the exit code says so.

@@ -26,7 +26,7 @@ Scans are binary PGM files of 8 or 16 bits, either positives or negatives.
 | `--widest-patch N` | A patch up to N pixels each way isn't taken for fog, within the bounds in NOTES.md. Raise it for a large nebula | 256 |
 | `--strip-rows N` | The rows in a strip, a multiple of 8. It changes no pixel or star | 128 |
 
-A plate or an output may be `-`, for a pipe. A scan has to be a file, since it's read more than once. The exit code is 1 for a bad scan, a bad plate or a failed `verify`, and 2 for a wrong command line or a file that can't be read or written, including standard output. Only `--help` exits with 101 if it can't be printed, and a pipe that's closed early ends a command quietly.
+A plate or an output may be `-`, for a pipe. A scan has to be a file, since it's read more than once. `pack` won't write over a scan. The exit code is 1 for a bad scan, a bad plate or a failed `verify`, and 2 for a wrong command line, a refused output or a file that can't be read or written, including standard output. Only `--help` exits with 101 if it can't be printed, and a pipe that's closed early ends a command quietly.
 
 On four cores with AVX-512, a made-up negative of 24,000 by 24,000 pixels (1.15 GB) packs to 63 MB in about 1 second and 55 MB of memory. It's restored in about 1 second and 17 MB, which is hardly longer than the disk takes to store it. `bench/run.sh` makes three such plates and times them. Memory grows with the width and the cores, which `STET_CORES` sets, and hardly with the height, as `slow/memory.py` checks. No real plate has been tried yet.
 
@@ -54,7 +54,7 @@ These cover the code that the commands run, for any input on which it doesn't pa
 **The rest.**
 - A part has under 4,096 rows and one more strip, however tall the scan is, and the window of rows never grows.
 - No reader of a plate succeeds if reading any section failed, or without looking for the file's end.
-- An output file is changed only by saving it whole. Each command saves or prints its answer only after the check that its output isn't its input has passed.
+- An output file is changed only by saving it whole. Each command saves or prints its answer only after the check that its output isn't its input has passed, and `pack` only after the check that it isn't a scan.
 - No bytes can crash the parsing of a scan's header or a plate's.
 
 ## What's checked on every run
@@ -70,7 +70,7 @@ These cover the code that the commands run, for any input on which it doesn't pa
 - Estimating the fog and the grain, the thresholds that follow from them, and that empty sky stays coarse.
 - Finding the polarity, learning, finding and fitting stars, and that the parts of an unchanging scan do agree.
 - That restoring a tall plate holds no more shelves, stars or pixels than a short one.
-- That damage shows in a checksum, that an output which is the input is recognized under any name or redirection, that a crash or a failing disk leaves the old output or the new one, and that Ctrl-C leaves nothing else.
+- That damage shows in a checksum, that an output which is the input or a scan is recognized under any name or redirection, that a crash or a failing disk leaves the old output or the new one, and that Ctrl-C leaves nothing else.
 - The exit codes, including those for a full disk.
 
 Time and real memory are measured by hand, with `bench/run.sh` and `slow/memory.py`.

@@ -24,6 +24,7 @@ type Command =
 Command is cli.Cli
 
 data OutputIsInput {}
+data OutputIsScan {}
 data OutsideLimits {}
 
 // A file is changed only by saving it whole, which leaves the old one if anything fails.
@@ -65,6 +66,7 @@ fn run_and_report(command: Command) -> u8 {
       OtherFrame(_) => io.report(1, "starplate: the plate has another size or white level")
       OutsideLimits(_) => io.report(1, "starplate: the plate doesn't match the scan")
       OutputIsInput(_) => io.report(2, "starplate: the output would overwrite the input")
+      OutputIsScan(_) => io.report(2, "starplate: the output would overwrite a scan")
       io.Error(e) => io.report(2, "starplate: {e}")
     }
   }
@@ -93,8 +95,18 @@ fn print(bytes: [u8]) {
 }
 
 fn pack(scan: Path, plate: Path?, options: packing.Options) {
-  claim before file_changes.save_by_writer(path, _, _) { open_scan(scan, some(path)) returned _ }
-  claim before io.save_or_print(target, _) { open_scan(scan, target) returned _ }
+  claim before file_changes.save_by_writer(path, _, _) {
+    open_scan(scan, some(path)) returned _ and leads_to_a_scan(some(path)) returned false
+  }
+
+  claim before io.save_or_print(target, _) {
+    open_scan(scan, target) returned _ and leads_to_a_scan(target) returned false
+  }
+
+  if leads_to_a_scan(plate) {
+    if is_overwritten(io.stat(scan), plate) { fail OutputIsInput {} }
+    fail OutputIsScan {}
+  }
 
   opened = open_scan(scan, plate)
   if plate is some(path) and is_plain_file(path) {
@@ -191,12 +203,21 @@ fn open_plate(plate: Path?, output: Path?) -> PlateReader {
   PlateReader.new(file.into_reader())
 }
 
-// No name means standard output, which may have been redirected to the input. A terminal or a
-// socket can be read and written at once without harm.
+// A terminal or a socket can be read and written at once without harm.
 fn is_overwritten(input: io.Stat?, output: Path?) -> Bool {
-  target = if output is some(path) { io.stat(path) } else { stream_stat("/dev/stdout") }
-  (some(read_from), some(written_to)) = (input, target) else return false
+  (some(read_from), some(written_to)) = (input, output_stat(output)) else return false
   read_from.is_same_file(written_to) and read_from.kind is not :char_device | :socket
+}
+
+// Reading a pipe or a device could wait, or take what's meant for someone else.
+fn leads_to_a_scan(output: Path?) -> Bool {
+  found = output_stat(output) else return false
+  found.kind is :file and found.size > 0 and scan_file.is_scan(io.open(output else "/dev/stdout"))
+}
+
+// No name means standard output, which may have been redirected to a file.
+fn output_stat(output: Path?) -> io.Stat? {
+  if output is some(path) { io.stat(path) } else { stream_stat("/dev/stdout") }
 }
 
 // A stream that can't be looked up can often still be used.

@@ -34,6 +34,17 @@ fn read_header(file: io.File) -> pgm.Header {
   }
 }
 
+const white_space = ascii_set(" \t\n\u{b}\u{c}\r")
+
+// Whether a file begins as a scan does, however damaged the rest is. In a sound header, a comment
+// may come before the first white space.
+pub fn is_scan(file: io.File) -> Bool {
+  start = file.read_exact(0, 3) else return false
+  if start.starts_with("P5") and white_space.has(start[2]) { return true }
+  _ = read_header(file) catch BadScan(_) { return false }
+  true
+}
+
 // Slides a window down until it has the rows above `end`.
 pub fn ScanFile.read_to(self, end: Int, edit window: Window) {
   claim if succeeds {

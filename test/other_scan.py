@@ -47,13 +47,16 @@ for contents, output in itertools.product(SCANS, NAMES + STREAMS + ["hard"]):
     assert read("target") == contents, f"pack scan {output} changed {contents[:12]}"
     assert outcome == REFUSAL, (output, outcome)
 
+os.remove("hard")  # Replacing a file that has two names prints a warning.
+
 # Swapped operands get the same answer.
 assert run("pack plate scan") == REFUSAL
 
 for contents in OTHERS:
     for output in NAMES + ["- > target", "- >> target"]:
         write("target", contents)
-        assert run(f"pack scan {output}") == (0, b""), (contents, output)
+        outcome = run(f"pack scan {output}")
+        assert outcome == (0, b""), (contents, output, outcome)
         assert read("target") == (contents if ">>" in output else b"") + PLATE
 
 for command, output in itertools.product(["restore", "map"], NAMES):
