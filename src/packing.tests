@@ -61,6 +61,8 @@ fn Restored.is_within_limits_of(self, scan: Band) -> Bool {
   }
 }
 
+fn Restored.fine_share(self) -> F64 { F64(@is_fine.count(is_fine => is_fine)) / F64(@is_fine.size) }
+
 fn busy_sky(seed: Int, columns: Int? = none, rows: Int? = none) -> Sky {
   var rng = random.new(seed)
   (width, height) = (columns else rng.between(40, 200), rows else rng.between(40, 200))
@@ -186,6 +188,22 @@ test "wherever a smudge is as strong as the grain, it comes back within the fine
       expect restored.is_fine[at] and (Int(restored.pixels[at]) - scan.pixels[at]).abs() <= 3
     }
   }
+}
+
+test "empty sky whose grain is averaged over 8 pixels has no stars, and is coarse" {
+  sky = Sky {
+    width: 256,
+    height: 256,
+    white: 255,
+    fog: 80.0,
+    tilt: 0.0,
+    grain: 6.0,
+    blur: :square(8),
+  }
+
+  restored = round_trip(sky.scan())
+  expect restored.fine_share() < 0.05
+  expect restored.listed == [] and restored.limits == Limits { coarse: 9, fine: 1 }
 }
 
 test "stars that cross strips are each listed once, and need no fine limit" {

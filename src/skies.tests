@@ -1,4 +1,5 @@
 // Made-up photographs for the tests, whose fog, stars and smudges are known exactly.
+import math
 import random
 import ./bands { Band }
 import ./background { Background }
@@ -14,6 +15,40 @@ pub data Spot { x: F64, y: F64, height: F64, width: F64 = 3.5, stretch: F64 = 1.
 // A rectangle that's evenly brighter, or darker.
 pub data Blot { left: Int, top: Int, columns: Int, rows: Int, height: F64 }
 
+// How a scanner spreads each grain: over a sliding square, or a Gaussian that's this wide at half
+// its height.
+pub type Blur = square(Size) | gaussian(F64)
+
+// The weights along one side. They leave the grain's deviation as it was.
+fn Blur.weights(self) -> List<F64> {
+  weights = match self {
+    :square(side) => List.filled(side, 1.0)
+    :gaussian(width) => List.filled_by(17, at => (-4.0 * (F64(at - 8) / width).powi(2)).exp2())
+  }
+
+  length = math.dot(weights, weights).sqrt()
+  weights.map(weight => weight / length)
+}
+
+// Grain whose deviation is 1, in reading order.
+pub fn Blur.noise(self, width: Side, height: Side, seed: Int) -> List<F64> {
+  var rng = random.new(seed)
+  weights = @weights()
+  rows = List.filled_by(height + weights.size - 1, _ => {
+    sharp = List.filled_by(width + weights.size - 1, _ => rng.normal())
+    List.filled_by(width, x => math.dot(weights, sharp[x..][..weights.size]))
+  })
+
+  var noise = List.filled(width * height, 0.0)
+  for y in 0..height {
+    for down, weight in weights {
+      for x, value in rows[y + down] { noise[y * width + x] += weight * value }
+    }
+  }
+
+  noise
+}
+
 pub data Sky {
   width: Side = 128,
   height: Side = 128,
@@ -22,6 +57,7 @@ pub data Sky {
   tilt: F64 = 2.0,
   grain: F64 = 100.0,
   clump: Int = 1,  // Squares of this side share their grain.
+  blur: Blur = :square(1),
   spots: List<Spot> = [],
   blots: List<Blot> = [],
   is_negative: Bool = false,
@@ -33,8 +69,7 @@ pub fn Sky.fog_at(self, x: Int, y: Int) -> F64 {
 }
 
 pub fn Sky.scan(self) -> Band {
-  var rng = random.new(@seed)
-  noise = List.filled_by(@width * @height, _ => rng.normal())
+  noise = @blur.noise(@width, @height, @seed)
   var light = List.filled_by(noise.size, at => {
     (x, y) = (at % @width, at / @width)
     @fog_at(x, y) + @grain * noise[y / @clump * @width + x / @clump]
