@@ -63,6 +63,16 @@ fn Restored.is_within_limits_of(self, scan: Band) -> Bool {
 
 fn Restored.fine_share(self) -> F64 { F64(@is_fine.count(is_fine => is_fine)) / F64(@is_fine.size) }
 
+fn Restored.is_fine_all_over(self, blot: Blot, width: Side) -> Bool {
+  every y in blot.top..blot.top + blot.rows {
+    not @is_fine[y * width + blot.left..][..blot.columns].has(false)
+  }
+}
+
+fn Restored.count_near(self, spot: Spot, distance: F64) -> Size {
+  @listed.count(star => (F64(star.x) / 16.0 - spot.x).hypot(F64(star.y) / 16.0 - spot.y) < distance)
+}
+
 fn busy_sky(seed: Int, columns: Int? = none, rows: Int? = none) -> Sky {
   var rng = random.new(seed)
   (width, height) = (columns else rng.between(40, 200), rows else rng.between(40, 200))
@@ -206,16 +216,45 @@ test "empty sky whose grain is averaged over 8 pixels has no stars, and is coars
   expect restored.listed == [] and restored.limits == Limits { coarse: 9, fine: 1 }
 }
 
+test "however the grain clumps, it sets the limits, and is neither smudge nor star" {
+  set_time_limit(120s)
+  (blur, is_negative) = (each(skies.blurs), each(false, true))
+  spots = grid_of(Spot { x: 40.0, y: 40.0, height: 1200.0, width: 10.0 }, 4, 80.0)
+  blot = Blot { left: 370, top: 200, columns: 40, rows: 40, height: 300.0 }
+  sky = Sky { width: 448, height: 448, tilt: 0.5, blur, spots, blots: [blot], is_negative }
+  restored = round_trip(sky.scan())
+  expect F64(restored.limits.coarse).is_near(150.0, 15.0)
+  expect F64(restored.limits.fine).is_near(25.0, 3.0)
+  expect restored.is_fine_all_over(blot, sky.width) and restored.fine_share() < 0.05
+  expect spots.all(spot => restored.count_near(spot, 3.0) == 1)
+  expect restored.listed.size <= spots.size + 1
+}
+
+// The checksums were taken before clumps were looked for.
+test "on a large plate, crowded stars and nebulae aren't taken for clumps" {
+  set_time_limit(120s)
+  crowds = [(0, 3.5), (80, 3.5), (700, 3.5), (4000, 3.5), (6000, 2.0), (400, 10.0), (300, 30.0)]
+  checksums = crowds.map(((count, width)) => {
+    var rng = random.new(count)
+    spots = List.filled_by(count, _ => {
+      (x, y) = (450.0 * rng.float(), 460.0 * rng.float())
+      Spot { x, y, height: 300.0 / (1.0 - rng.float()), width }
+    })
+
+    _ = round_trip(Sky { width: 450, height: 460, spots, is_negative: count % 3 == 1 }.scan())
+    crc.crc32(0, io.read("plate"))
+  })
+
+  expect checksums
+    == [61231273, 1800164112, 2346638467, 1842062849, 3522621808, 3310471722, 1701152732]
+}
+
 test "stars that cross strips are each listed once, and need no fine limit" {
   spots = grid_of(Spot { x: 14.0, y: 14.0, height: 2000.0, stretch: 1.3 }, 8, 21.0)
   sky = Sky { width: 192, height: 192, spots, is_negative: each(false, true) }
   restored = round_trip(sky.scan(), Options { strip_rows: each(8, 16, 64) })
   expect restored.listed.size == 64 and not restored.is_fine.has(true)
-  for spot in spots {
-    expect restored.listed.count(
-      star => (F64(star.x) / 16.0 - spot.x).hypot(F64(star.y) / 16.0 - spot.y) < 0.3
-    ) == 1
-  }
+  for spot in spots { expect restored.count_near(spot, 0.3) == 1 }
 }
 
 test "a negative whose stars are all faint has them listed" {

@@ -19,6 +19,10 @@ pub data Blot { left: Int, top: Int, columns: Int, rows: Int, height: F64 }
 // its height.
 pub type Blur = square(Size) | gaussian(F64)
 
+// From no clumps to the widest that README.md allows.
+pub const blurs: List<Blur> =
+  List.filled_by(8, at => Blur.square(at + 1)) + List.filled_by(4, at => Blur.gaussian(F64(at + 2)))
+
 // The weights along one side. They leave the grain's deviation as it was.
 fn Blur.weights(self) -> List<F64> {
   weights = match self {

@@ -108,3 +108,19 @@ test "grain alone is coarse, even if it clumps" {
   background = background_of(scan)
   expect find_in(scan.rows, scan, draw_fog(background.fog, scan.rows), background).fine_count() == 0
 }
+
+test "however the grain clumps, a square may have five of the deviations that it really has" {
+  set_time_limit(120s)
+  scan = Sky { width: 512, height: 512, tilt: 0.0, blur: each(skies.blurs) }.scan()
+  background = background_of(scan)
+  for side in [1, 2, 4, 8, 16] {
+    var sums = List.filled(512 / side * 512 / side, 0.0)
+    for at, pixel in scan.pixels {
+      sums[at / 512 / side * 512 / side + at % 512 / side] += F64(pixel) - 9000.0
+    }
+
+    deviation = (sums.sum(sum => sum * sum) / F64(sums.size)).sqrt()
+    allowed = F64(threshold(background, side, 3, 3) else panic("grain is finite"))
+    expect ((allowed - F64(side * side) / 2.0) / deviation).is_near(5.0, 0.4)
+  }
+}
