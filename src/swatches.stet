@@ -1,0 +1,166 @@
+// Learns how the grain clumps, from swatches that are spread over the plate.
+//
+// A twist is two opposite corners of a rectangle less the other two, which cancels any slope in the
+// fog. Its variance grows with the rectangle until that's larger than a clump, and the clumps are
+// those whose twists would grow most nearly as the swatches' do.
+import parallel
+import ./clumps { Clumps, Spread, no_clumps, spreads, widest_clump }
+import ./raster { Side, Span }
+import ./robust { median }
+import ./window { Window }
+
+const swatch_side = 40
+const most_per_side = 8
+
+// The columns or the rows of the swatches. On a small scan they overlap.
+pub fn places(side: Side) -> List<Span> {
+  size = min(swatch_side, side)
+  count = min(side.ceil_div(swatch_side - widest_clump), most_per_side)
+  List.filled_by(count, at => {
+    start = (side * (2 * at + 1) / (2 * count) - size / 2).clamp(0, side - size)
+    Span { start, end: start + size }
+  })
+}
+
+// The pixels are in reading order, less their median.
+pub type Swatch { width: Size, height: Size, pixels: List<i32> }
+
+pub fn Swatch.cut(scan: Window, columns: Span, rows: Span) -> Swatch {
+  var pixels = List<i32>()
+  for y in rows.start..rows.end {
+    for x in columns.start..columns.end { pixels.push(scan.pixel(x, y)) }
+  }
+
+  middle = median(pixels)
+  for edit pixel in pixels { pixel -= middle }
+  Swatch { width: columns.size(), height: rows.size(), pixels }
+}
+
+// Stars all fall on one side of the sky's level. Grain twists alike whatever its corners add up to,
+// so the twists whose corners are on the other side show the grain alone.
+table Shade | sign: i32 {
+  dark      | -1
+  bright    | 1
+}
+
+fn twist_sizes(swatches: [Swatch], shade: Shade, right: Size, down: Size) -> List<i32> {
+  var sizes = List.filled(swatches.sum(swatch => swatch.pixels.size), i32(0)), count = 0
+  for swatch in swatches {
+    for y in 0..swatch.height - down {
+      upper = swatch.pixels[y * swatch.width..][..swatch.width]
+      lower = swatch.pixels[(y + down) * swatch.width..][..swatch.width]
+      for x in 0..swatch.width - right {
+        (first, second) = (upper[x] + lower[x + right], upper[x + right] + lower[x])
+        sizes[count] = i32((first - second).abs())
+        count += Int(shade.sign * (first + second) > 0)
+      }
+    }
+  }
+
+  sizes.truncate(count)
+  sizes
+}
+
+// The twists of one shade. Those beyond `cutoff` aren't grain, whatever the rectangle.
+type Twists { swatches: [Swatch], shade: Shade, cutoff: i32, count: Size, widest: F64 }
+
+fn Twists.of(swatches: [Swatch], shade: Shade) -> Twists {
+  sizes = twist_sizes(swatches, shade, widest_clump, widest_clump)
+  cutoff = cutoff_for(sizes)
+  Twists { swatches, shade, cutoff, count: sizes.size, widest: variance_within(sizes, cutoff) }
+}
+
+// This is about four deviations. The 1 keeps it above zero where most twists round to nothing.
+fn cutoff_for(sizes: [i32]) -> i32 {
+  6 * (1 + if sizes.is_empty() { 0 } else { median(sizes) })
+}
+
+// Of one corner, if the four were independent. It counts the rounding to whole gray levels as no
+// less than it is for any grain.
+fn variance_within(sizes: [i32], cutoff: i32) -> F64 {
+  var squares = 0, count = 0
+  for size in sizes {
+    squares += if size <= cutoff { Int(size) * size } else { 0 }
+    count += Int(size <= cutoff)
+  }
+
+  max(F64(squares) / F64(4 * max(count, 1)), rounding_variance)
+}
+
+const rounding_variance = 1.0 / 12.0
+
+fn Twists.variance(self, right: Size, down: Size) -> F64 {
+  sizes = twist_sizes(@swatches, @shade, right, down)
+
+  // Where pixels are repeated, most small twists are nothing, and say nothing of the others' size.
+  variance_within(sizes, min(@cutoff, cutoff_for(sizes.filter(size => size > 1))))
+}
+
+pub fn learn(swatches: [Swatch]) -> Clumps {
+  if swatches.any(swatch => min(swatch.width, swatch.height) < 2 * widest_clump) {
+    return no_clumps
+  }
+
+  (dark, bright) = (Twists.of(swatches, :dark), Twists.of(swatches, :bright))
+  (sky, starry) = if dark.widest <= bright.widest { (dark, bright) } else { (bright, dark) }
+  if sky.are_of_clumps(starry) { best_fit(sky) } else { no_clumps }
+}
+
+fn Twists.are_of_clumps(self, starry: Twists) -> Bool {
+  [one, two, six] = parallel.map([1, 2, 6], lag => @variance(lag, lag)) else panic("three lags")
+
+  // Under any stars or nebula, independent grain gives the smallest twists most of the variance of
+  // the next. Where the shades are alike there are no stars to speak of, and a smaller fall will
+  // do.
+  by_chance = 5.0 / F64(@count + 1).sqrt()
+  most_kept = if starry.widest < 1.25 * @widest { 0.9 - by_chance } else { 0.56 }
+
+  // A nebula's twists are still growing where the widest clump's stop.
+  one - rounding_variance < most_kept * (two - rounding_variance) and @widest < 2.4 * six
+}
+
+// The sides of the rectangles that are compared.
+const lags: List<Int> = [1, 2, 3, 4, 6, widest_clump]
+
+data Fit { clumps: Clumps, misfit: F64 }
+
+fn best_fit(twists: Twists) -> Clumps {
+  measured = parallel.map(lags, right => lags.map(down => twists.variance(right, down)))
+  fits = parallel.map(spreads, across => spreads.map(down => fit(across, down, measured))).flatten()
+  (fits.min_by(fit => fit.misfit) else panic("there are spreads")).clumps
+}
+
+// Finds the independent variance and the spread one by least squares. An error counts by its share
+// of what was measured, and for less in a large rectangle, where stars and chance do more.
+fn fit(across: Spread, down: Spread, measured: [List<F64>]) -> Fit {
+  var weights = 0.0, shapes = 0.0, shapes_squared = 0.0
+  var variances = 0.0, products = 0.0, variances_squared = 0.0
+  for x, right in lags {
+    for y, below in lags {
+      shape = F64((1.0 - across.correlation(right)) * (1.0 - down.correlation(below)))
+      variance = measured[x][y]
+      weight = 1.0 / (F64(right * below) * variance * variance)
+      weights += weight
+      shapes += weight * shape
+      shapes_squared += weight * shape * shape
+      variances += weight * variance
+      products += weight * shape * variance
+      variances_squared += weight * variance * variance
+    }
+  }
+
+  determinant = weights * shapes_squared - shapes * shapes
+  unbounded = if determinant > 0.0 {
+    (weights * products - shapes * variances) / determinant
+  } else {
+    0.0
+  }
+
+  // Neither variance can be negative.
+  spread = unbounded.clamp(0.0, products / shapes_squared)
+  independent = max(variances - spread * shapes, 0.0) / weights
+  Fit {
+    clumps: Clumps { share: F32(spread / (spread + independent)), across, down },
+    misfit: variances_squared - independent * variances - spread * products,
+  }
+}

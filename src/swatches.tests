@@ -1,0 +1,71 @@
+import random
+import ./bands { Band }
+import ./skies { Blur, Sky, Spot, window_of }
+
+fn learned_from(scan: Band) -> Clumps {
+  window = window_of(scan)
+  learn(places(scan.frame.height).flat_map(rows => {
+    places(scan.frame.width).map(columns => Swatch.cut(window, columns, rows))
+  }))
+}
+
+fn crowd(count: Size, width: F64) -> List<Spot> {
+  var rng = random.new(count)
+  List.filled_by(count, _ => {
+    Spot {
+      x: 256.0 * rng.float(),
+      y: 256.0 * rng.float(),
+      height: 500.0 / (1.0 - rng.float()),
+      width,
+    }
+  })
+}
+
+fn is_near(learned: Clumps, across: Spread, down: Spread, share: F32 = 1.0) -> Bool {
+  real = Clumps { share, across, down }
+  every side in [2, 4, 16] {
+    (learned.square_gain(side) / real.square_gain(side)).is_near(1.0, 0.1)
+  }
+}
+
+test "clumps are learned, under stars of either polarity too" {
+  (side, stars, is_negative) = (each(2, 5, 8), each(0, 100), each(false, true))
+  sky = Sky { width: 256, height: 256, blur: :square(side), spots: crowd(stars, 3.5), is_negative }
+  expect is_near(learned_from(sky.scan()), :even(F32(side)), :even(F32(side)))
+}
+
+test "round clumps are learned, even if the grain is hardly a gray level" {
+  width = each(2.0, 3.5, 5.0)
+  sky = Sky { width: 256, height: 256, blur: :gaussian(width), grain: each(1.5, 100.0), tilt: 0.0 }
+  expect is_near(
+    learned_from(sky.scan()),
+    :round(F32(width)),
+    :round(F32(width)),
+    F32(1.0 - 1.0 / (1.0 + 12.0 * sky.grain.powi(2))),
+  )
+}
+
+test "a scanner's own noise may lie over the clumps" {
+  var scan = Sky { width: 256, height: 256, blur: :square(4) }.scan(), rng = random.new(2)
+  for edit pixel in scan.pixels { pixel = u16(pixel + skies.whole(50.0 * rng.normal())) }
+  expect is_near(learned_from(scan), :even(4.0), :even(4.0), 0.8)
+}
+
+test "repeated pixels are clumps, even along one axis alone" {
+  (across, down) = (each(2, 4), each(1, 2))
+  sharp = Sky { width: 256, height: 256 }.scan()
+  pixels = List.filled_by(256 * 256, at => sharp.row(at / 256 / down)[at % 256 / across])
+  learned = learned_from(Band { ..sharp, pixels })
+  expect is_near(learned, :even(F32(across)), :even(F32(down)))
+}
+
+test "stars and nebulae aren't clumps, however crowded" {
+  (count, width) = each((0, 3.5), (200, 3.5), (1500, 3.5), (2000, 2.0), (150, 10.0), (80, 40.0))
+  sky = Sky { width: 256, height: 256, spots: crowd(count, width), is_negative: each(false, true) }
+  expect learned_from(sky.scan()) == no_clumps
+}
+
+test "a nebula with no grain over it isn't clumps" {
+  sky = Sky { width: 256, height: 256, grain: 0.0, spots: crowd(80, 40.0) }
+  expect learned_from(sky.scan()) == no_clumps
+}
