@@ -28,6 +28,8 @@ Scans are binary PGM files of 8 or 16 bits, either positives or negatives.
 
 A plate or an output may be `-`, for a pipe. A scan has to be a file, since it's read more than once. `pack` won't write over a scan. The exit code is 1 for a bad scan, a bad plate or a failed `verify`, and 2 for a wrong command line, a refused output or a file that can't be read or written, including standard output. Only `--help` exits with 101 if it can't be printed, and a pipe that's closed early ends a command quietly.
 
+The grain may clump, as it does in a fine scan, over up to a square of 8 pixels or a Gaussian that's 5 wide at half its height. Wider clumps are taken for smudges, and so is a scan that was enlarged by repeating each pixel more than 4 times each way.
+
 On four cores with AVX-512, a made-up negative of 24,000 by 24,000 pixels (1.15 GB) packs to 63 MB in about 1 second and 55 MB of memory. It's restored in about 1 second and 17 MB, which is hardly longer than the disk takes to store it. `bench/run.sh` makes three such plates and times them. Memory grows with the width and the cores, which `STET_CORES` sets, and hardly with the height, as `slow/memory.py` checks. No real plate has been tried yet.
 
 FORMAT.md describes the file, and NOTES.md says just what counts as a star or a smudge. To read the code, start at src/packing.stet. The lemmas in src/proofs/ can be skipped.
@@ -43,7 +45,7 @@ These cover the code that the commands run, for any input on which it doesn't pa
 
 **What stands out is fine** (`Corrector.settle`, against src/squares.stet).
 - When a shelf is encoded, the search has passed all around it. Every square of 1, 2, 4, 8 or 16 pixels whose sum is beyond its threshold has made the areas under it and next to it fine.
-- The proof takes the fog, the grain and the formula for a threshold as given. It doesn't say that the other areas are coarse.
+- The proof takes the fog, the grain, its clumps and the formula for a threshold as given. It doesn't say that the other areas are coarse.
 - The fog is voted on by 7 by 7 cells. On a scan of at least 448 pixels each way, a patch within `--widest-patch` and half the scan's side covers the centers of at most 4 by 4 of them (`Seats.around`). That the rest then outvote it is only tested.
 
 **A star is listed once** (`Lister.advance` and src/strips.stet).
@@ -67,7 +69,7 @@ These cover the code that the commands run, for any input on which it doesn't pa
 - That the corrections, and which areas are fine, are decoded as they were encoded.
 - That a scan's rows reach the window, and that restoring gives each shelf the header's limits and its own stars, and puts its rows in their place. Whole plates are compared with plain loops, and the code for files with the code for pipes.
 - That the vector code gives just what plain loops do. The tests keep plain versions of the drawing, the measuring, the searches, the fitting and the encoding, and the checksums of some plates that the first version packed.
-- Estimating the fog and the grain, the thresholds that follow from them, and that empty sky stays coarse.
+- Estimating the fog, the grain and its clumps, the thresholds that follow from them, and that empty sky stays coarse.
 - Finding the polarity, learning, finding and fitting stars, and that the parts of an unchanging scan do agree.
 - That restoring a tall plate holds no more shelves, stars or pixels than a short one.
 - That damage shows in a checksum, that an output which is the input or a scan is recognized under any name or redirection, that a crash or a failing disk leaves the old output or the new one, and that Ctrl-C leaves nothing else.

@@ -3,19 +3,24 @@
 import masks
 import parallel
 import cpu/simd512
-import ./cells { Cell }
+import ./cells { Cell, block_side }
+import ./clumps { Clumps, no_clumps }
 import ./fog { Fog, Level, cell_at, cell_count, max_level }
 import ./raster { Frame, Side }
 import ./robust
 
-// Standard deviations, in gray levels. Grain often clumps, so that a sum of n pixels varies by more
-// than `pixel` * sqrt(n). It varies by `clumped` * sqrt(n).
-pub data Grain { pixel: F32, clumped: F32 }
+// Standard deviations, in gray levels. A sum of n pixels varies by `summed` * sqrt(n), times the
+// clumps' gain. Where no clumps were learned, `summed` takes in any that are too slight for that.
+pub data Grain { pixel: F32, summed: F32 }
 
 // Even a flawless scan has been rounded to whole gray levels.
 const least_grain: F32 = 0.3
 
-pub type Background { pub readonly fog: Fog, grain: List<List<Grain>> }
+pub type Background {
+  pub readonly fog: Fog,
+  grain: List<List<Grain>>,
+  pub readonly clumps: Clumps = no_clumps,
+}
   where grain.size == cell_count(fog.frame.height)
     and every row in grain { row.size == cell_count(fog.frame.width) }
 
@@ -25,6 +30,24 @@ pub fn Background.grain_at(self, x: Int, y: Int) -> Grain {
 
 pub fn Background.typical_grain(self) -> F32 {
   middle(parallel.map(@grain, row => middle(row.map(grain => grain.pixel))))
+}
+
+// Clumps make blocks vary more than their pixels account for, and so do crowded stars.
+pub fn Background.may_clump(self) -> Bool {
+  middle(parallel.map(@grain, row => middle(row.map(grain => grain.summed / grain.pixel)))) > 1.08
+}
+
+// A cell's twists are a block wide, and miss the share of the grain that their corners have in
+// common.
+pub fn Background.add_clumps(edit self, clumps: Clumps) {
+  if clumps == no_clumps { return }
+  seen = clumps.twist_gain(block_side, block_side)
+  @grain = @grain.map(row => row.map(grain => Grain {
+    pixel: grain.pixel / seen,
+    summed: grain.pixel / seen,
+  }))
+
+  @clumps = clumps
 }
 
 // Positive floats are in the same order as their bits.
@@ -279,7 +302,7 @@ pub fn Background.of(frame: Frame, measures: [List<Cell>], widest_patch: Side) -
     juries => juries.grains(measures),
     ((pixel, clumped), _, lane) => Grain {
       pixel: to_grain(pixel[lane]),
-      clumped: to_grain(clumped[lane]),
+      summed: to_grain(clumped[lane]),
     },
   )
 

@@ -89,9 +89,10 @@ test "no patch of the promised size moves a sloping fog, wherever it is" {
 
 test "grain is measured, and so is its clumping" {
   clump = each(1, 2)
-  grain = background_of(Sky { width: 256, height: 256, clump }.scan()).grain_at(255, 255)
+  background = background_of(Sky { width: 256, height: 256, clump }.scan())
+  grain = background.grain_at(255, 255)
   expect grain.pixel.is_near(100.0, 8.0)
-  expect (grain.clumped / F32(clump)).is_near(100.0, 8.0)
+  expect (grain.summed * background.clumps.square_gain(16) / F32(clump)).is_near(100.0, 8.0)
 }
 
 test "crowded stars aren't taken for grain, which would hide faint smudges" {
@@ -105,7 +106,7 @@ test "crowded stars aren't taken for grain, which would hide faint smudges" {
   sky = Sky { width: 256, height: 256, spots, tilt: 0.5, is_negative: each(false, true) }
   grain = background_of(sky.scan()).grain_at(0, 0)
   expect grain.pixel.is_near(100.0, 10.0)
-  expect grain.clumped.is_near(100.0, 20.0)
+  expect grain.summed.is_near(100.0, 20.0)
 }
 
 test "a scan may be smaller than a cell" {
@@ -184,7 +185,7 @@ fn plain_background(frame: Frame, measures: [List<Cell>], widest_patch: Side) ->
 
   grain = for_each_jury(frame, widest_patch, jury => Grain {
     pixel: to_grain(plain_vote(jury.columns, jury.rows, (x, y) => measures[y][x].pixel_grain)),
-    clumped: to_grain(plain_vote(jury.columns, jury.rows, (x, y) => measures[y][x].clumped_grain)),
+    summed: to_grain(plain_vote(jury.columns, jury.rows, (x, y) => measures[y][x].clumped_grain)),
   })
 
   Background { fog: Fog { frame, levels }, grain }

@@ -102,14 +102,14 @@ pub proof fn pixels_come_back(
 }
 
 // The rows are whole strips.
-pub fn Corrector.new(rows: Span, header: Header) -> Corrector {
+pub fn Corrector.new(rows: Span, header: Header, background: Background) -> Corrector {
   claim result.rows == rows and result.limits == header.limits
 
   Corrector {
     rows,
     strip_rows: header.strip_rows,
     limits: header.limits,
-    search: Search.new(header.frame().width),
+    search: Search.new(header.frame().width, background.clumps),
     assigned: Areas.all_coarse(header.frame().width, rows),
   }
 }

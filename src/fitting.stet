@@ -2,6 +2,7 @@
 import math
 import cpu/simd512
 import ./background { Grain }
+import ./clumps { Clumps }
 import ./exposure { Cutout, Exposure }
 import ./peaks { Peak }
 import ./raster { Span }
@@ -87,8 +88,22 @@ inline fn subtract(vector: [F32], amount: F32, edit light: [F32]) {
   for at in 0..light.size { light[at] -= amount * vector[at] }
 }
 
-// How much of the light lies along a term. Grain alone gives about one deviation of it.
+// How much of the light lies along a term. Independent grain gives one deviation of it.
 inline fn Basis.strength(self, term: Term, light: [F32]) -> F32 { math.dot(@vector(term), light) }
+
+// The clumps' gains for the strength of the star, for those of its distortions, and for the misfit.
+data Gains { star: F32, distortion: F32, misfit: F32 }
+
+const distortions: List<Term> = [:wider, :taller, :slanted]
+
+fn Gains.of(clumps: Clumps, basis: Basis, side: Size) -> Gains {
+  squares = distortions.sum(term => clumps.weighted_gain(basis.vector(term), side).powi(2))
+  Gains {
+    star: clumps.weighted_gain(basis.vector(:star), side),
+    distortion: (squares / F32(distortions.size)).sqrt(),
+    misfit: clumps.power_gain(),
+  }
+}
 
 // `signal` is the light's strength along the star.
 inline fn Basis.is_star(
@@ -97,9 +112,10 @@ inline fn Basis.is_star(
   signal: F32,
   known_pixels: Int,
   grain: Grain,
+  gains: Gains,
   edit rest: [F32],
 ) -> Bool {
-  if not (signal >= least_significance * grain.clumped) { return false }
+  if not (signal >= least_significance * grain.summed * gains.star) { return false }
 
   @prefetch(:wider, :slanted)
   rest.copy_from(light)
@@ -107,18 +123,18 @@ inline fn Basis.is_star(
   subtract(@vector(:star), signal, edit rest)
 
   slack = (misfit_share * signal).powi(2)
-  distortion = [Term.wider, :taller, :slanted].sum(term => @strength(term, light).powi(2))
+  distortion = distortions.sum(term => @strength(term, light).powi(2))
   usual_misfit = F32(known_pixels) * grain.pixel.powi(2)
-  misfit_deviation = F32(2 * known_pixels).sqrt() * grain.pixel * grain.clumped
+  misfit_deviation = F32(2 * known_pixels).sqrt() * grain.pixel * grain.summed * gains.misfit
 
-  distortion <= (misfit_deviations * grain.clumped).powi(2) + slack
+  distortion <= (misfit_deviations * grain.summed * gains.distortion).powi(2) + slack
     and math.dot(rest, rest) <= usual_misfit + misfit_deviations * misfit_deviation + slack
 }
 
 // `bases` has the basis for each phase in turn, for a cutout whose pixels are all known.
-pub type Fitter { pub readonly stamps: Stamps, bases: List<F32> }
+pub type Fitter { pub readonly stamps: Stamps, bases: List<F32>, gains: Gains }
 
-pub fn Fitter.of(shape: Shape) -> Fitter {
+pub fn Fitter.of(shape: Shape, clumps: Clumps) -> Fitter {
   stamps = Stamps.of(shape)
   each_basis = basis_items(cutout_size(shape.radius / 2))
   var bases = List.filled(stars.phases * each_basis, F32(0))
@@ -126,7 +142,16 @@ pub fn Fitter.of(shape: Shape) -> Fitter {
     each_basis,
     (start, edit items) => build_basis(stamps, start / each_basis, [], edit items),
   )
-  Fitter { stamps, bases }
+
+  // The gains hardly differ between the phases.
+  core = shape.radius / 2
+  centered = Basis {
+    items: bases[phase_at(0, 0) * each_basis..][..each_basis],
+    size: cutout_size(core),
+  }
+
+  gains = Gains.of(clumps, centered, 2 * core + 1)
+  Fitter { stamps, bases, gains }
 }
 
 fn cutout_size(core: Size) -> Size { (2 * core + 1) * (2 * core + 1) }
@@ -183,7 +208,7 @@ pub simd fn Fitter.fit(
     right = @move_for(rightward / basis.length(:right) / height)
     down = @move_for(downward / basis.length(:down) / height)
     if (right == 0 and down == 0) or moves == max_moves {
-      is_star = basis.is_star(light, signal, known_pixels, grain, edit bench.rest)
+      is_star = basis.is_star(light, signal, known_pixels, grain, @gains, edit bench.rest)
       return if is_star { Star { x, y, brightness } } else { none }
     }
 

@@ -53,7 +53,7 @@ fn PlainBasis.multiple(self, term: Term, light: [F32]) -> F32 {
   @strength(term, light) / @lengths[Int(term)]
 }
 
-fn PlainBasis.is_star(self, light: [F32], known_pixels: Int, grain: Grain) -> Bool {
+fn PlainBasis.is_star(self, light: [F32], known_pixels: Int, grain: Grain, gains: Gains) -> Bool {
   signal = @strength(:star, light)
   slack = (misfit_share * signal).powi(2)
   distortion = [Term.wider, :taller, :slanted].sum(term => @strength(term, light).powi(2))
@@ -64,10 +64,10 @@ fn PlainBasis.is_star(self, light: [F32], known_pixels: Int, grain: Grain) -> Bo
   }
 
   usual_misfit = F32(known_pixels) * grain.pixel.powi(2)
-  misfit_deviation = F32(2 * known_pixels).sqrt() * grain.pixel * grain.clumped
+  misfit_deviation = F32(2 * known_pixels).sqrt() * grain.pixel * grain.summed * gains.misfit
 
-  signal >= least_significance * grain.clumped
-    and distortion <= (misfit_deviations * grain.clumped).powi(2) + slack
+  signal >= least_significance * grain.summed * gains.star
+    and distortion <= (misfit_deviations * grain.summed * gains.distortion).powi(2) + slack
     and math.dot(rest, rest) <= usual_misfit + misfit_deviations * misfit_deviation + slack
 }
 
@@ -88,7 +88,7 @@ fn plain_fit(fitter: Fitter, exposure: Exposure, peak: Peak, grain: Grain) -> St
     right = fitter.move_for(basis.multiple(:right, light) / height)
     down = fitter.move_for(basis.multiple(:down, light) / height)
     if (right == 0 and down == 0) or moves == max_moves {
-      return if basis.is_star(light, known_pixels, grain) {
+      return if basis.is_star(light, known_pixels, grain, fitter.gains) {
         Star { x, y, brightness }
       } else {
         none
@@ -115,14 +115,39 @@ test "fits match the plain ones, for stars of any brightness and for smudges" (
     width: if rng.chance(0.2) { 6.0 } else { 3.5 },
   })
 
-  scan = Sky { width: 100, height: 70, spots, is_negative: polarity is :negative, seed }.scan()
+  blur = skies.any_blur(edit rng)
+  scan =
+    Sky { width: 100, height: 70, blur, spots, is_negative: polarity is :negative, seed }.scan()
   (window, background) = (window_of(scan), background_of(scan))
   exposure = Exposure { scan: window, fog: background.fog, polarity }
-  fitter = Fitter.of(Shape.round(3.5))
+  fitter = Fitter.of(Shape.round(3.5), background.clumps)
   var bench = fitter.bench()
   for spot in spots {
     peak = Peak { x: min(skies.whole(spot.x) + rng.below(2), 99), y: min(skies.whole(spot.y), 69) }
     grain = background.grain_at(peak.x, peak.y)
     expect fitter.fit(exposure, peak, grain, edit bench) == plain_fit(fitter, exposure, peak, grain)
+  }
+}
+
+test "however the grain clumps, a star is judged by the deviations that it really has" {
+  set_time_limit(120s)
+  scan = Sky { width: 512, height: 512, tilt: 0.0, blur: each(skies.blurs) }.scan()
+  (window, background) = (window_of(scan), background_of(scan))
+  exposure = Exposure { scan: window, fog: background.fog, polarity: :positive }
+  for width in [3.5, 10.0] {
+    fitter = Fitter.of(Shape.round(width), background.clumps)
+    basis = PlainBasis.new(fitter.stamps, phase_at(5, 11), [])
+    var signal: F32 = 0.0, distortion: F32 = 0.0
+    for at in 0..3600 {
+      cutout = exposure.cutout(20 + at % 60 * 8, 20 + at / 60 * 8, fitter.core())
+      signal += basis.strength(:star, cutout.light()).powi(2) / 3600.0
+      for term in [Term.wider, :taller, :slanted] {
+        distortion += basis.strength(term, cutout.light()).powi(2) / 3.0 / 3600.0
+      }
+    }
+
+    grain = background.grain_at(256, 256).summed
+    expect (grain * fitter.gains.star / signal.sqrt()).is_near(1.0, 0.07)
+    expect (grain * fitter.gains.distortion / distortion.sqrt()).is_near(1.0, 0.07)
   }
 }

@@ -3,7 +3,7 @@
 import ./background { Background }
 import ./exposure { Exposure }
 import ./peaks { Peak, PeakFinder }
-import ./raster { Side, Span }
+import ./raster { Span }
 import ./robust { median }
 import ./stars { Radius, Shape, max_radius, radius_for, shape_peak, subpixels }
 
@@ -14,7 +14,11 @@ const greatest_width = 21
 // Specimens are alike if their widths are within this share of the median's.
 const width_spread = 0.25
 
+// A specimen's tip is this many deviations above independent grain. Over clumps it needn't be any
+// brighter, so long as no clump could pass for it.
 const specimen_deviations: F32 = 15.0
+const least_deviations: F32 = 7.0
+
 const most_from_a_band = 64
 const most_combined = 128
 
@@ -39,8 +43,9 @@ pub const margin = max_radius + centering_room + 1
 // Gathers the specimens in a band, which is searched from the top down.
 pub type Collector { finder: PeakFinder, tips: Set<Peak> = Set(), found: List<Specimen> = [] }
 
-pub fn Collector.new(width: Side) -> Collector {
-  Collector { finder: PeakFinder.new(width, 1, specimen_deviations) }
+pub fn Collector.new(background: Background) -> Collector {
+  deviations = max(specimen_deviations / background.clumps.square_gain(3), least_deviations)
+  Collector { finder: PeakFinder.new(background, 1, deviations) }
 }
 
 pub fn Collector.search(edit self, rows: Span, exposure: Exposure, background: Background) {

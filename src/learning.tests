@@ -5,7 +5,7 @@ fn lesson_from(sky: Sky, polarity: Polarity = :positive) -> Lesson {
   scan = sky.scan()
   background = background_of(scan)
   window = skies.window_of(scan)
-  var collector = Collector.new(scan.frame.width)
+  var collector = Collector.new(background)
   collector.search(scan.rows, Exposure { scan: window, fog: background.fog, polarity }, background)
   learn(collector.chosen())
 }

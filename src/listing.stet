@@ -5,7 +5,7 @@ import ./background { Background }
 import ./exposure { Exposure }
 import ./fitting { Bench, Fitter }
 import ./peaks { PeakFinder }
-import ./raster { Side, Span }
+import ./raster { Span }
 import ./stars { Star, subpixels }
 
 // How far from some rows their stars' peaks are sought, and how far from those rows are read. A
@@ -19,9 +19,9 @@ const peak_deviations: F32 = 4.5
 // `fits` are those that may still be listed, or be a rival of one that is.
 pub type Lister { finder: PeakFinder, bench: Bench, fits: List<Star> = [] }
 
-pub fn Lister.new(width: Side, fitter: Fitter) -> Lister {
+pub fn Lister.new(background: Background, fitter: Fitter) -> Lister {
   Lister {
-    finder: PeakFinder.new(width, fitter.core() / 2, peak_deviations),
+    finder: PeakFinder.new(background, fitter.core() / 2, peak_deviations),
     bench: fitter.bench(),
   }
 }

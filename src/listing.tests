@@ -5,14 +5,14 @@ import ./stars { Polarity, Shape }
 fn list_in_strips(sky: Sky, strip_rows: Size) -> List<Star> {
   scan = sky.scan()
   background = background_of(scan)
-  fitter = Fitter.of(Shape.round(3.5))
+  fitter = Fitter.of(Shape.round(3.5), background.clumps)
   found = scan.rows.pieces(strip_rows).flat_map(strip => {
     searched = strip.widened(margin(fitter))
     rows = searched.widened(margin(fitter)).inside(scan.rows)
     window = skies.window_of(scan, rows)
     polarity = if sky.is_negative { Polarity.negative } else { :positive }
     exposure = Exposure { scan: window, fog: background.fog, polarity }
-    var lister = Lister.new(sky.width, fitter)
+    var lister = Lister.new(background, fitter)
     lister.search(searched, exposure, background, fitter)
     lister.stars_in(strip, fitter)
   })

@@ -98,7 +98,7 @@ fn Plan.of(scan: ScanFile, options: Options) -> Plan {
   Plan {
     header,
     background,
-    fitter: Fitter.of(shape),
+    fitter: Fitter.of(shape, background.clumps),
     parts: header.strips().parts(strips, cores.count()),
   }
 }
@@ -156,8 +156,8 @@ fn Plan.pack_part(self, scan: ScanFile, strips: Span) -> PackedPart {
   claim if succeeds { result.sections.size == 2 * strips.size() }
   claim never uses corrections.Encoder.add except [Corrector.settle]
 
-  var corrector = Corrector.new(@header.strips().rows_of(strips), @header)
-  var lister = Lister.new(scan.frame.width, @fitter)
+  var corrector = Corrector.new(@header.strips().rows_of(strips), @header, @background)
+  var lister = Lister.new(@background, @fitter)
   judged = corrector.judged()
   margin = listing.margin(@fitter)
   lead = (@header.shape.radius + margin).round_up(area_side)

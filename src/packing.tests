@@ -230,6 +230,21 @@ test "however the grain clumps, it sets the limits, and is neither smudge nor st
   expect restored.listed.size <= spots.size + 1
 }
 
+test "among the widest clumps, a patch at three times the grain is fine out to its corners" {
+  set_time_limit(120s)
+  blots = List.filled_by(64, at => Blot {
+    left: 40 + 129 * (at % 8),
+    top: 40 + 129 * (at / 8),
+    columns: 40,
+    rows: 40,
+    height: if (at + at / 8) % 2 == 0 { 300.0 } else { -300.0 },
+  })
+
+  blur = each(skies.Blur.square(8), :gaussian(5.0))
+  restored = round_trip(Sky { width: 1024, height: 1024, tilt: 0.0, blur, blots }.scan())
+  expect blots.all(blot => restored.is_fine_all_over(blot, 1024))
+}
+
 // The checksums were taken before clumps were looked for.
 test "on a large plate, crowded stars and nebulae aren't taken for clumps" {
   set_time_limit(120s)

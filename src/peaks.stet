@@ -22,7 +22,8 @@ pub type BoxRadius = Int where 0 <= it <= max_box_radius
 // The sieve counts a pixel's light from `depth` below the fog, and anything darker as 0. It divides
 // by 2 to the power of `scale`, and lets a box through if the sum reaches its column's limit.
 //
-// `floors` and `limits` start `lead` columns left of the plate.
+// `deviations` includes the clumps' gain. `floors` and `limits` start `lead` columns left of the
+// plate.
 pub type PeakFinder {
   radius: BoxRadius,
   deviations: F32,
@@ -37,9 +38,10 @@ type Scale = Int where 0 <= it < 16
 const lead = cell_side / 2
 
 // A peak is more than `deviations` above the grain.
-pub fn PeakFinder.new(width: Side, radius: BoxRadius, deviations: F32) -> PeakFinder {
-  columns = List.filled(width.round_up(cell_side) + 3 * cell_side, u16(0))
-  PeakFinder { radius, deviations, floors: columns, limits: columns }
+pub fn PeakFinder.new(background: Background, radius: BoxRadius, deviations: F32) -> PeakFinder {
+  columns = List.filled(background.fog.frame.width.round_up(cell_side) + 3 * cell_side, u16(0))
+  gain = background.clumps.square_gain(2 * radius + 1)
+  PeakFinder { radius, deviations: gain * deviations, floors: columns, limits: columns }
 }
 
 // It reads `radius` + 1 rows past `rows`. The peaks are in no particular order.
@@ -72,7 +74,7 @@ pub fn PeakFinder.find(
 }
 
 fn PeakFinder.threshold(self, background: Background, x: Int, y: Int) -> Int {
-  (@deviations * (background.grain_at(x, y).clumped * F32(2 * @radius + 1))).to_int_clamped()
+  (@deviations * (background.grain_at(x, y).summed * F32(2 * @radius + 1))).to_int_clamped()
 }
 
 // A rectangle that may have a peak. It's at most `widest_suspect` across.

@@ -11,7 +11,7 @@ fn peaks_of(
   deviations: F32,
 ) -> List<Peak> {
   window = window_of(scan)
-  var finder = PeakFinder.new(scan.frame.width, radius, deviations)
+  var finder = PeakFinder.new(background, radius, deviations)
   finder.find(Exposure { scan: window, fog: background.fog, polarity }, background, scan.rows)
     .sorted_by(peak => (peak.y, peak.x))
 }
@@ -29,11 +29,12 @@ fn plain_peaks(
     List.filled_by(width + 2, x => polarity.sign * plain_sum(scan, fog, x - 1, y - 1, radius))
   })
 
+  gain = background.clumps.square_gain(2 * radius + 1)
   var found = List<Peak>()
   for y in 0..height {
     for x in 0..width {
-      noise = background.grain_at(x, y).clumped * F32(2 * radius + 1)
-      if F32(sums[y + 1][x + 1]) <= deviations * noise { continue }
+      noise = background.grain_at(x, y).summed * F32(2 * radius + 1)
+      if F32(sums[y + 1][x + 1]) <= gain * deviations * noise { continue }
       around = List.filled_by(9, at => sums[y + at / 3][x + at % 3])
       if around.find_max_by(sum => sum) == 4 { found.push(Peak { x, y }) }
     }
@@ -95,7 +96,7 @@ test "the sieve lets hardly any grain through" {
 
   (window, background) = (window_of(scan), background_of(scan))
   polarity = if scan.pixels[0] > 32768 { Polarity.negative } else { :positive }
-  var finder = PeakFinder.new(900, 2, 4.5)
+  var finder = PeakFinder.new(background, 2, 4.5)
   suspects = finder.sift(Exposure { scan: window, fog: background.fog, polarity }, background, 24)
   expect suspects.size < 12
 }

@@ -1,12 +1,16 @@
 // Made-up photographs for the tests, whose fog, stars and smudges are known exactly.
+import io
 import math
 import random
+import system { FakeDisk }
 import ./bands { Band }
 import ./background { Background }
 import ./cells { Cell, Tally }
 import ./fog
 import ./pgm
 import ./raster { Frame, Side, Span, White }
+import ./scan_file { ScanFile }
+import ./survey
 import ./window { Window }
 
 // A Gaussian spot. `width` is across it at half its height, and it's `stretch` times as tall.
@@ -22,6 +26,11 @@ pub type Blur = square(Size) | gaussian(F64)
 // From no clumps to the widest that README.md allows.
 pub const blurs: List<Blur> =
   List.filled_by(8, at => Blur.square(at + 1)) + List.filled_by(4, at => Blur.gaussian(F64(at + 2)))
+
+// Half of these have no clumps.
+pub fn any_blur(edit rng: random.Rng) -> Blur {
+  if rng.chance(0.5) { :square(1) } else { blurs[rng.below(blurs.size)] }
+}
 
 // The weights along one side. They leave the grain's deviation as it was.
 fn Blur.weights(self) -> List<F64> {
@@ -130,7 +139,14 @@ pub fn cells_of(scan: Band) -> List<List<Cell>> {
 }
 
 pub fn background_of(scan: Band, widest_patch: Side = background.usual_widest_patch) -> Background {
-  Background.of(scan.frame, cells_of(scan), widest_patch)
+  with Fs, Disk, FileInfo, FileControl = FakeDisk.new() {
+    {
+      io.save("scan", pgm_of(scan))
+      survey.measure_background(ScanFile.open("scan"), widest_patch)
+    } catch _ {
+      panic("a made-up scan can be read")
+    }
+  }
 }
 
 // Copies of a spot on a square grid, each at another place inside its pixel and of another height.

@@ -10,6 +10,7 @@ import masks
 import cpu/simd512
 import ./areas { Areas, area_side }
 import ./background { Background }
+import ./clumps { Clumps }
 import ./fog { cell_side }
 import ./pgm { pixel_at }
 import ./raster { Side, Span }
@@ -67,17 +68,24 @@ pub type Search {
 // plate.
 pub fn tile_count(width: Side) -> Side { width / tile_width + 1 }
 
-pub fn Search.new(width: Side) -> Search {
+pub fn Search.new(width: Side, clumps: Clumps) -> Search {
   claim result.is_new(width)
 
   row = List.filled((tile_count(width) + 1) * tile_width, u16(0))
   Search {
     model_above: row,
     model_below: row,
-    fours: Tier.new(4, width),
-    eights: Tier.new(8, width),
-    sixteens: Tier.new(widest_window, width),
+    fours: Tier.new(4, width, 0),
+    eights: Tier.new(8, width, 0),
+    sixteens: Tier.new(widest_window, width, margin_for(clumps)),
   }
+}
+
+// Among wide clumps, a patch at three times the grain stands out only in the widest windows that it
+// fills, and grain can hide the one at its corner. So those protect more columns on each side. The
+// rows that they may protect are bound by `context_rows`.
+fn margin_for(clumps: Clumps) -> Size {
+  area_side * (clumps.square_gain(widest_window) - 4.3).to_int_clamped(0, 2)
 }
 
 // The rows have left the nearer caches by now, so they're fetched this many columns ahead.
@@ -624,7 +632,14 @@ inline fn protect_columns(columns: u64, left: Int, rows: Span, edit found: Areas
 
 // The windows of one size from 4 up. Their quarters are windows of the size below, of which
 // `quarters` has the rows that end in this shelf. `carried` sums each two in the row before those.
-type Tier { thresholds: Thresholds, stride: Size, quarters: List<Quarter>, carried: List<Half> }
+// One that stands out is protected as if it were `margin` wider on each side.
+type Tier {
+  thresholds: Thresholds,
+  margin: Size,
+  stride: Size,
+  quarters: List<Quarter>,
+  carried: List<Half>,
+}
 
 const max_quarter = widest_window * widest_window / 4 * 65535
 type Quarter = i32 where -max_quarter <= it <= max_quarter
@@ -637,10 +652,11 @@ const half_group = group / 2
 // Windows hang over the right edge, where there's no leftover light, to fill out the last group.
 fn padded(width: Side) -> Size { (width + 1).round_up(group * widest_window / 2) }
 
-fn Tier.new(side: Int, width: Side) -> Tier {
+fn Tier.new(side: Int, width: Side, margin: Size) -> Tier {
   stride = padded(width) / (side / 2)
   Tier {
     thresholds: Thresholds { side },
+    margin,
     stride,
     quarters: List.filled((stride + group) * (2 * area_side / side), Quarter(0)),
     carried: List.filled(stride, Half(0)),
@@ -795,7 +811,7 @@ inline fn Tier.judge_group(
     }
 
     if loud != 0 {
-      protect_windows(loud, first * step, top + (row - 1) * step, side, edit found)
+      protect_windows(loud, first * step, top + (row - 1) * step, side, @margin, edit found)
     }
 
     if row % 2 == 1 {
@@ -827,7 +843,7 @@ inline fn limits_for(thresholds: [u32], first: Int, step: Int) -> [u32; group] {
 }
 
 // Protects each run of the windows that have a bit.
-fn protect_windows(loud: u32, left: Int, top: Int, side: Int, edit found: Areas) {
+fn protect_windows(loud: u32, left: Int, top: Int, side: Int, margin: Size, edit found: Areas) {
   spec is_valid = left >= 0 and top >= 0 and (side == 4 or side == 8 or side == 16)
   claim found.keeps(old found)
   claim if is_valid {
@@ -851,7 +867,7 @@ fn protect_windows(loud: u32, left: Int, top: Int, side: Int, edit found: Areas)
     first = masks.first_set_bit(rest) % group
     end = first + masks.first_set_bit(~(rest >> first)) % 64
     columns = Span { start: left + first * (side / 2), end: left + (end + 1) * (side / 2) }
-    found.protect(columns, Span { start: top, end: top + side })
+    found.protect(columns.widened(margin), Span { start: top, end: top + side })
     rest = rest >> end << end
     prove every bit in first..end {
       if is_valid { found.protects(left + start_of(bit, side), top, side) }

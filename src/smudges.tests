@@ -6,7 +6,7 @@ import ./skies { Blot, Sky, background_of, window_of }
 fn find_in(rows: Span, scan: Band, model: Band, background: Background) -> Areas {
   (width, height) = (scan.frame.width, scan.frame.height)
   window = window_of(scan, rows.widened(context_rows).inside(scan.rows))
-  var found = Areas.all_coarse(width, rows), search = Search.new(width)
+  var found = Areas.all_coarse(width, rows), search = Search.new(width, background.clumps)
   for top in max(rows.start - context_rows, 0)..rows.end + context_rows by area_side {
     // Only proofs look at a view, so this one is left empty.
     spec view = View { top, here: Excess { width, rows: [] }, above: none, background }
@@ -33,6 +33,7 @@ pub fn plain_find(scan: Band, model: Band, background: Background) -> Set<(Int, 
   (width, height) = (scan.frame.width, scan.frame.height)
   var fine = Set<(Int, Int)>()
   for side in [1, 2, 4, 8, 16] {
+    beside = 1 + if side == 16 { margin_for(background.clumps) / 8 } else { 0 }
     for top in 0..height by max(side / 2, 1) {
       for left in 0..width by max(side / 2, 1) {
         var sum = 0
@@ -41,10 +42,13 @@ pub fn plain_find(scan: Band, model: Band, background: Background) -> Set<(Int, 
         }
 
         grain = background.grain_at(left, top)
-        noise = F32(side) * if side == 1 { grain.pixel } else { grain.clumped }
+        var noise = F32(side) * if side == 1 { grain.pixel } else { grain.summed }
+        noise *= background.clumps.square_gain(side)
         if F32(sum.abs()) <= 5.0 * noise + 0.5 * F32(side * side) { continue }
         for down in top / 8 - 1..=(top + side - 1) / 8 + 1 {
-          for across in left / 8 - 1..=(left + side - 1) / 8 + 1 { fine.add((across, down)) }
+          for across in left / 8 - beside..=(left + side - 1) / 8 + beside {
+            fine.add((across, down))
+          }
         }
       }
     }
@@ -65,7 +69,8 @@ test "strips of any size match a plain search of the whole plate" (seed: Int) {
     Blot { left, top, columns, rows, height: 700.0 * rng.normal() / F64(size) }
   })
 
-  scan = Sky { width, height, blots, seed }.scan()
+  blur = skies.any_blur(edit rng)
+  scan = Sky { width, height, blur, blots, seed }.scan()
   background = background_of(scan)
   model = Sky { width, height, grain: 0.0 }.scan()
   expect_plain_areas(scan, model, background, 8 * rng.between(1, 6))

@@ -12,7 +12,11 @@ const deviations: F32 = 5.0
 // fog.
 pub fn threshold(background: Background, side: Int, across: Int, down: Int) -> u32? {
   grain = background.grain_at(across * fog.cell_side, down * fog.cell_side)
-  noise = if side == 1 { grain.pixel } else { grain.clumped * F32(side) }
+  noise = if side == 1 {
+    grain.pixel
+  } else {
+    grain.summed * F32(side) * background.clumps.square_gain(side)
+  }
 
   // The model is rounded to whole gray levels, which alone can leave half of one in each pixel.
   u32.of(try (deviations * noise + F32(side * side) / 2.0).to_int())

@@ -3,6 +3,7 @@ import cores
 import ./areas { area_side }
 import ./background { Background }
 import ./cells { Cell, Tally, block_side }
+import ./clumps { Clumps }
 import ./exposure { Exposure }
 import ./fitting { Fitter }
 import ./fog { cell_count, cell_side }
@@ -11,18 +12,34 @@ import ./listing { Lister }
 import ./raster { Frame, Side, Span }
 import ./scan_file { ScanFile }
 import ./stars { Polarity, Shape, Star }
+import ./swatches { Swatch }
 import ./window { Window }
 
 pub data Survey { background: Background, polarity: Polarity, shape: Shape }
 
 // Without a polarity, it takes the one that shows more stars.
 pub fn Survey.of(scan: ScanFile, given_polarity: Polarity?, widest_patch: Side) -> Survey {
-  measured = Background.of(scan.frame, measure_cells(scan), widest_patch)
+  measured = measure_background(scan, widest_patch)
 
   polarities = Polarity.all.filter(polarity => polarity == (given_polarity else polarity))
   lessons = gather_specimens(scan, measured, polarities).map(specimens => learning.learn(specimens))
   best = if polarities.size == 1 { 0 } else { richest(scan, measured, polarities, lessons) }
   Survey { background: measured, polarity: polarities[best], shape: lessons[best].shape }
+}
+
+pub fn measure_background(scan: ScanFile, widest_patch: Side) -> Background {
+  var measured = Background.of(scan.frame, measure_cells(scan), widest_patch)
+  if measured.may_clump() { measured.add_clumps(learn_clumps(scan)) }
+  measured
+}
+
+fn learn_clumps(scan: ScanFile) -> Clumps {
+  bands = cores.map(swatches.places(scan.frame.height), rows => {
+    window = scan.window(rows)
+    swatches.places(scan.frame.width).map(columns => Swatch.cut(window, columns, rows))
+  })
+
+  swatches.learn(bands.flatten())
 }
 
 // A core takes about this many pixels at a time.
@@ -91,7 +108,7 @@ fn search_band(
 ) -> List<List<Specimen>> {
   (margin, per_read) = (learning.margin, scan.rows_per_read(area_side))
   var window = Window.new(scan.frame, max(rows.start - margin, 0), 2 * margin + per_read)
-  var collectors = polarities.map(_ => Collector.new(scan.frame.width))
+  var collectors = polarities.map(_ => Collector.new(measured))
   for piece in rows.pieces(per_read) {
     scan.read_to(piece.end + margin, edit window)
     for at, polarity in polarities {
@@ -110,7 +127,7 @@ fn richest(
   polarities: [Polarity],
   lessons: [Lesson],
 ) -> Size {
-  fitters = lessons.map(lesson => Fitter.of(lesson.shape))
+  fitters = lessons.map(lesson => Fitter.of(lesson.shape, measured.clumps))
   var counts = polarities.map(_ => 0)
   for bands in rounds_of(scan.frame) {
     for at, polarity in polarities {
@@ -137,7 +154,7 @@ fn count_stars(
   (margin, per_read) = (listing.margin(fitter), scan.rows_per_read(area_side))
   first = max(rows.start - margin, 0).round_down(area_side)
   var window = Window.new(scan.frame, max(first - margin, 0), 2 * margin + per_read)
-  var lister = Lister.new(scan.frame.width, fitter), known = List<Star>(), top = first
+  var lister = Lister.new(measured, fitter), known = List<Star>(), top = first
   while top < rows.end + margin {
     searched = Span { start: top, end: min(top + per_read, rows.end + margin) }
     scan.read_to(searched.end + margin, edit window)

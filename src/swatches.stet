@@ -6,7 +6,7 @@
 import parallel
 import ./clumps { Clumps, Spread, no_clumps, spreads, widest_clump }
 import ./raster { Side, Span }
-import ./robust { median }
+import ./robust { median, nth }
 import ./window { Window }
 
 const swatch_side = 40
@@ -22,8 +22,9 @@ pub fn places(side: Side) -> List<Span> {
   })
 }
 
-// The pixels are in reading order, less their median.
-pub type Swatch { width: Size, height: Size, pixels: List<i32> }
+// The pixels are in reading order. `quartiles` are their lower one, their median and their upper
+// one.
+pub type Swatch { width: Size, height: Size, pixels: List<i32>, quartiles: List<i32> }
 
 pub fn Swatch.cut(scan: Window, columns: Span, rows: Span) -> Swatch {
   var pixels = List<i32>()
@@ -31,28 +32,30 @@ pub fn Swatch.cut(scan: Window, columns: Span, rows: Span) -> Swatch {
     for x in columns.start..columns.end { pixels.push(scan.pixel(x, y)) }
   }
 
-  middle = median(pixels)
-  for edit pixel in pixels { pixel -= middle }
-  Swatch { width: columns.size(), height: rows.size(), pixels }
+  quartiles = [1, 2, 3].map(quarters => nth(pixels, pixels.size * quarters / 4))
+  Swatch { width: columns.size(), height: rows.size(), pixels, quartiles }
 }
 
-// Stars all fall on one side of the sky's level. Grain twists alike whatever its corners add up to,
-// so the twists whose corners are on the other side show the grain alone.
-table Shade | sign: i32 {
-  dark      | -1
-  bright    | 1
+// A twist's shade is how the mean of its corners compares with a quartile. Grain twists alike in
+// every shade. Stars all fall on one side of the sky's level, so the other shows the grain alone.
+table Shade | sign: i32 | quartile: Size {
+  darkest   | -1        | 0
+  dark      | -1        | 1
+  bright    | 1         | 1
+  brightest | 1         | 2
 }
 
 fn twist_sizes(swatches: [Swatch], shade: Shade, right: Size, down: Size) -> List<i32> {
   var sizes = List.filled(swatches.sum(swatch => swatch.pixels.size), i32(0)), count = 0
   for swatch in swatches {
+    bound = 4 * swatch.quartiles[shade.quartile]
     for y in 0..swatch.height - down {
       upper = swatch.pixels[y * swatch.width..][..swatch.width]
       lower = swatch.pixels[(y + down) * swatch.width..][..swatch.width]
       for x in 0..swatch.width - right {
         (first, second) = (upper[x] + lower[x + right], upper[x + right] + lower[x])
         sizes[count] = i32((first - second).abs())
-        count += Int(shade.sign * (first + second) > 0)
+        count += Int(shade.sign * (first + second - bound) > 0)
       }
     }
   }
@@ -75,8 +78,7 @@ fn cutoff_for(sizes: [i32]) -> i32 {
   6 * (1 + if sizes.is_empty() { 0 } else { median(sizes) })
 }
 
-// Of one corner, if the four were independent. It counts the rounding to whole gray levels as no
-// less than it is for any grain.
+// Of one corner, if the four were independent. Rounding to whole gray levels sets the least.
 fn variance_within(sizes: [i32], cutoff: i32) -> F64 {
   var squares = 0, count = 0
   for size in sizes {
@@ -107,16 +109,20 @@ pub fn learn(swatches: [Swatch]) -> Clumps {
 }
 
 fn Twists.are_of_clumps(self, starry: Twists) -> Bool {
-  [one, two, six] = parallel.map([1, 2, 6], lag => @variance(lag, lag)) else panic("three lags")
+  (one, two) = (@variance(1, 1), @variance(2, 2))
 
-  // Under any stars or nebula, independent grain gives the smallest twists most of the variance of
-  // the next. Where the shades are alike there are no stars to speak of, and a smaller fall will
-  // do.
+  // Under stars or a nebula, independent grain still gives the smallest twists most of the variance
+  // of the next. Where the shades are alike there are no stars to speak of, and a slighter growth
+  // will do.
   by_chance = 5.0 / F64(@count + 1).sqrt()
   most_kept = if starry.widest < 1.25 * @widest { 0.9 - by_chance } else { 0.56 }
+  if one - rounding_variance >= most_kept * (two - rounding_variance) { return false }
 
-  // A nebula's twists are still growing where the widest clump's stop.
-  one - rounding_variance < most_kept * (two - rounding_variance) and @widest < 2.4 * six
+  // Where stars leave little sky, the gaps between them are quieter than the rest of the shade.
+  gaps = Twists { ..self, shade: if @shade is :dark { :darkest } else { :brightest } }
+
+  // And a nebula's twists are still growing where the widest clump's stop.
+  @variance(4, 4) < 1.8 * gaps.variance(4, 4) and @widest < 2.4 * @variance(6, 6)
 }
 
 // The sides of the rectangles that are compared.

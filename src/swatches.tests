@@ -60,7 +60,8 @@ test "repeated pixels are clumps, even along one axis alone" {
 }
 
 test "stars and nebulae aren't clumps, however crowded" {
-  (count, width) = each((0, 3.5), (200, 3.5), (1500, 3.5), (2000, 2.0), (150, 10.0), (80, 40.0))
+  (count, width) =
+    each((0, 3.5), (200, 3.5), (1500, 3.5), (4000, 3.5), (2000, 2.0), (150, 10.0), (80, 40.0))
   sky = Sky { width: 256, height: 256, spots: crowd(count, width), is_negative: each(false, true) }
   expect learned_from(sky.scan()) == no_clumps
 }
