@@ -200,6 +200,26 @@ test "wherever a smudge is as strong as the grain, it comes back within the fine
   }
 }
 
+test "a patch in the corner of a scan of one cell is fine" {
+  frame = Frame { width: 127, height: 127, white: 255 }
+  pixels = List.filled_by(127 * 127, at => {
+    u16(if at % 127 < 55 and at / 127 < 55 { 100 + (at % 127 + at / 127) % 2 } else { 65 })
+  })
+
+  restored = round_trip(Band { frame, rows: frame.rows(), pixels }, Options { coarse: 20, fine: 0 })
+  expect restored.is_fine_all_over(
+    Blot { left: 0, top: 0, columns: 55, rows: 55, height: 35.5 },
+    127,
+  )
+  expect restored.pixels == pixels
+}
+
+test "a patch along the edge of a narrow scan is fine" {
+  blot = Blot { left: 0, top: 208, columns: 58, rows: 201, height: -1000.0 }
+  sky = Sky { width: 120, height: 416, tilt: 0.0, blots: [blot] }
+  expect round_trip(sky.scan()).is_fine_all_over(blot, 120)
+}
+
 test "empty sky whose grain is averaged over 8 pixels has no stars, and is coarse" {
   sky = Sky {
     width: 256,
