@@ -220,6 +220,75 @@ test "a patch along the edge of a narrow scan is fine" {
   expect round_trip(sky.scan()).is_fine_all_over(blot, 120)
 }
 
+// Each doubling up to 512 is as likely as the next.
+fn any_side(least: Int, edit rng: random.Rng) -> Side {
+  skies.whole(F64(least) * (512.0 / F64(least)).pow(rng.float()))
+}
+
+// The largest patches, and those at the edges, do the most harm.
+fn any_run(side: Side, edit rng: random.Rng) -> (Int, Int) {
+  size = if rng.chance(0.5) { side / 2 } else { rng.between(side.ceil_div(4), side / 2) }
+  (rng.between(-side / 4, side).clamp(0, side - size), size)
+}
+
+test "a patch within half the side of a scan of any size is wholly fine, on any slope and grain" {
+  set_time_limit(120s)
+  seed = each(0..400)
+  var rng = random.new(seed)
+  (width, height) = (any_side(2, edit rng), any_side(2, edit rng))
+  ((left, columns), (top, rows)) = (any_run(width, edit rng), any_run(height, edit rng))
+  blur = skies.any_blur(edit rng)
+
+  // A wide patch stands out with less light, and may then cancel a slope.
+  least = if min(columns, rows) < 40 { 1200.0 } else if blur == :square(1) { 100.0 } else { 400.0 }
+  sign = if rng.chance(0.5) { 1.0 } else { -1.0 }
+  blot = Blot { left, top, columns, rows, height: sign * least * (2.0 * rng.float()).exp2() }
+  tilt = if rng.chance(0.5) { 0.0 } else { 12.0 * rng.float() }
+  restored = round_trip(Sky { width, height, fog: 30000.0, tilt, blur, blots: [blot], seed }.scan())
+  expect restored.is_fine_all_over(blot, width)
+}
+
+test "a patch isn't lost where it cancels a slope that one cell can't hold" {
+  (width, height) = each((127, 127), (100, 300), (120, 600))
+  blot = Blot {
+    left: width - 50,
+    top: 0,
+    columns: 50,
+    rows: 60,
+    height: -each(150.0, 250.0, 350.0),
+  }
+
+  sky = Sky { width, height, tilt: 4.0, blots: [blot] }
+  expect round_trip(sky.scan()).is_fine_all_over(blot, width)
+}
+
+test "a rough patch on a small scan isn't taken for grain" {
+  side = each(40, 127, 200)
+  var scan = Sky { width: side, height: side, tilt: 0.0 }.scan(), rng = random.new(2)
+  blot = Blot { left: 0, top: 0, columns: side / 2, rows: side / 2, height: 0.0 }
+  for y in 0..blot.rows {
+    for x in 0..blot.columns {
+      scan.row(y)[x] = u16(9000 + skies.whole(400.0 * rng.normal()))
+    }
+  }
+
+  expect round_trip(scan).is_fine_all_over(blot, side)
+}
+
+// One square that's out by chance would be over 5% of the smallest, so they're counted together.
+test "level, empty sky is coarse on a small scan, whether or not its grain clumps" {
+  set_time_limit(120s)
+  (least, blur) =
+    each((8, skies.Blur.square(1)), (32, :square(2)), (32, :square(8)), (32, :gaussian(5.0)))
+  shares = List.filled_by(60, seed => {
+    var rng = random.new(seed)
+    (width, height) = (any_side(least, edit rng), any_side(least, edit rng))
+    round_trip(Sky { width, height, tilt: 0.0, blur, seed }.scan()).fine_share()
+  })
+
+  expect shares.sum() / 60.0 < 0.02
+}
+
 test "empty sky whose grain is averaged over 8 pixels has no stars, and is coarse" {
   sky = Sky {
     width: 256,
