@@ -2,7 +2,6 @@
 
 ## Open questions
 - **How wide can a patch be before it's fog?** The spec doesn't say, and something broad enough has to count as fog. The line is at about 256 pixels each way, or half the plate's side if that's less, and `--widest-patch` moves it. A band right across the plate may be half as wide. The inside of anything larger can get the coarse limit, and so can that of patches that touch and together are larger.
-- **Do scans under 448 pixels wide or high matter?** The fog is measured in whole cells of 64 pixels, and such a scan has too few to outvote a patch. One that covers most of a cell can then be taken for fog, as 55 by 55 pixels in the corner of 127 by 127 are. Smaller cells would need a new format. Until then, `--coarse` can be set as low as `--fine`.
 - **How faint a patch "stands out"?** Five deviations of the grain, as defined below, in a square of at most 16 pixels. The eye adds up more than that. A hairline at twice the grain is about 80% coarse, however long it is, and so is a wide haze at a fifth of the grain. Larger squares, or a search for lines, would catch those.
 - **Should stars that don't fit the typical shape be listed?** They aren't: close pairs, stars that flatten below the scan's white or black, and those whose whole core is saturated. They get the fine limit like any smudge, so the picture keeps them, but the list isn't a complete catalog. It also misses about half the bright stars at the narrowest width, and most wide ones on a plate that has none bright enough to learn from. And it can have false ones: a faint meteor's trail gives a few dozen, though the trail stays fine.
 - **Which format are the scans in?** The spec says only "grayscale". They're binary PGM, of 8 or 16 bits.
@@ -25,6 +24,7 @@
 - A star has to stand six deviations above the grain. Stars may be from about 1.5 to 21 pixels wide at half their height.
 - The five and the six deviations are those that the grain has over the square or the star, clumps included. The clumps are taken to be alike all over a plate, though the grain's strength may vary.
 - Crowded stars and nebulae aren't taken for clumps. Where they leave too little sky to measure, or the scan is under 16 pixels wide or high, the grain is taken to have none, and clumps then make more areas fine. Faint stars that overlap everywhere can't be told from grain.
+- On a scan under 448 pixels wide or high, the fog is straight along each such side, and under 128 it's level. Where the sky has a slope that this can't hold, or mostly stands out from it, a patch could pass for fog, so whole cells of 64 pixels are fine. A scan of one row or column, or of hardly a dozen pixels, is taken to have no grain.
 - The polarity is the one that lists more stars, in bands spread over the plate, once either has 200 or the whole plate has been searched.
 - The shape is learned from at least nine bright stars that are alike. With fewer, it's a round Gaussian of at most 7 pixels, so that a few smudges can't pass for the typical star.
 - A star's position is in pixels from the center of the top left pixel, to a sixteenth. Its brightness is its peak's distance from the fog in gray levels, which may exceed white if it's saturated. Stars are printed from top to bottom.

@@ -5,8 +5,8 @@ import parallel
 import cpu/simd512
 import ./cells { Cell, block_side }
 import ./clumps { Clumps, no_clumps }
-import ./fog { Fog, Level, cell_at, cell_count, max_level }
-import ./raster { Frame, Side }
+import ./fog { Fog, Level, cell_at, cell_count, cell_span, max_level }
+import ./raster { Frame, Side, Span }
 import ./robust
 
 // Standard deviations, in gray levels. A sum of n pixels varies by `summed` * sqrt(n), times the
@@ -16,10 +16,12 @@ pub data Grain { pixel: F32, summed: F32 }
 // Even a flawless scan has been rounded to whole gray levels.
 const least_grain: F32 = 0.3
 
-pub type Background {
-  pub readonly fog: Fog,
+// `doubts` says of each cell whether a patch could pass for its fog. Only a small scan has any.
+pub data Background {
+  fog: Fog,
   grain: List<List<Grain>>,
-  pub readonly clumps: Clumps = no_clumps,
+  clumps: Clumps = no_clumps,
+  doubts: List<List<Bool>> = [],
 }
   where grain.size == cell_count(fog.frame.height)
     and every row in grain { row.size == cell_count(fog.frame.width) }
@@ -30,6 +32,21 @@ pub fn Background.grain_at(self, x: Int, y: Int) -> Grain {
 
 pub fn Background.typical_grain(self) -> F32 {
   middle(parallel.map(@grain, row => middle(row.map(grain => grain.pixel))))
+}
+
+// The columns and rows of the cells in doubt that these rows cross.
+pub fn Background.doubted_in(self, rows: Span) -> List<(Span, Span)> {
+  Frame { width, height, .. } = @fog.frame
+  var doubted = List<(Span, Span)>()
+  for down in cell_at(rows.start, height)..min(cell_at(rows.end - 1, height) + 1, @doubts.size) {
+    for across, is_doubted in @doubts[down] {
+      if is_doubted {
+        doubted.push((cell_span(across, width), cell_span(down, height)))
+      }
+    }
+  }
+
+  doubted
 }
 
 // Clumps make blocks vary more than their pixels account for, and so do crowded stars.
@@ -59,24 +76,24 @@ fn to_grain(units: i32) -> F32 { max(F32(units) / F32(fog.level_units), least_gr
 
 // A cell is judged by a jury of 7 by 7 cells. A patch of 256 pixels sways fewer than half of them,
 // and for wider patches they're spread further apart.
-const jury_side = 7
+pub const jury_side = 7
 pub const usual_widest_patch = 256
 
 // The rows or the columns of a jury's cells. `reach` is from the first of seven seats to the last,
 // and is shared out as evenly as whole cells allow.
-data Seats { first: Int, count: Int, reach: Int }
+pub data Seats { first: Int, count: Int, reach: Int }
 
 const gaps = jury_side - 1
 
 fn Seats.offset(self, seat: Int) -> Int { (seat * @reach + gaps / 2) / gaps }
-fn Seats.at(self, seat: Int) -> Int { @first + @offset(seat) }
+pub fn Seats.at(self, seat: Int) -> Int { @first + @offset(seat) }
 fn Seats.gap_after(self, seat: Int) -> Int { @offset(seat + 1) - @offset(seat) }
 
 // The widest gap. A slope is held as its rise over this many cells.
 fn Seats.spacing(self) -> Int { @reach.ceil_div(gaps) }
 
 // Near an edge the jury moves inward and doesn't shrink, so a patch in a corner is outvoted too.
-fn Seats.around(cell: Int, cell_total: Int, widest_patch: Side) -> Seats {
+pub fn Seats.around(cell: Int, cell_total: Int, widest_patch: Side) -> Seats {
   require cell_total >= 1
 
   // No patch of that size, up to half the plate's side, reaches five of seven seats. So it sways at

@@ -198,7 +198,7 @@ inline fn deviation(sizes: [Twist; grid_size], median: i32) -> F32 {
   (F32(Int(squares)) / F32(count)).sqrt()
 }
 
-fn to_units(gray_levels: F32) -> i32 {
+pub fn to_units(gray_levels: F32) -> i32 {
   i32((gray_levels * F32(fog.level_units)).round().to_int() else panic("grain is finite"))
 }
 

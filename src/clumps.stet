@@ -34,10 +34,12 @@ pub const no_clumps = Clumps { share: 0.0, across: :even(1.0), down: :even(1.0) 
 // From the ratio of the variances that there would be if all of the grain were spread.
 fn Clumps.gain(self, ratio: F32) -> F32 { (1.0 + @share * (ratio - 1.0)).sqrt() }
 
-// For the sum of a square.
-pub fn Clumps.square_gain(self, side: Size) -> F32 {
-  @gain(@across.ratio_for_run(side) * @down.ratio_for_run(side))
+// For the sum of a rectangle.
+pub fn Clumps.rectangle_gain(self, columns: Size, rows: Size) -> F32 {
+  @gain(@across.ratio_for_run(columns) * @down.ratio_for_run(rows))
 }
+
+pub fn Clumps.square_gain(self, side: Size) -> F32 { @rectangle_gain(side, side) }
 
 fn Spread.ratio_for_run(self, size: Size) -> F32 {
   var pairs: F32 = 0.0

@@ -105,12 +105,18 @@ pub proof fn pixels_come_back(
 pub fn Corrector.new(rows: Span, header: Header, background: Background) -> Corrector {
   claim result.rows == rows and result.limits == header.limits
 
+  // Where a patch can't be told from the fog, both are fine.
+  var assigned = Areas.all_coarse(header.frame().width, rows)
+  for (columns, cell_rows) in background.doubted_in(rows.widened(area_side)) {
+    assigned.protect(columns, cell_rows)
+  }
+
   Corrector {
     rows,
     strip_rows: header.strip_rows,
     limits: header.limits,
     search: Search.new(header.frame().width, background.clumps),
-    assigned: Areas.all_coarse(header.frame().width, rows),
+    assigned,
   }
 }
 

@@ -18,6 +18,13 @@ pub fn cell_count(side: Side) -> Side { max(side / cell_side, 1) }
 // The cell that a row or a column belongs to. The last cell takes in what's left over.
 pub fn cell_at(position: Int, side: Side) -> Int { min(position / cell_side, cell_count(side) - 1) }
 
+pub fn cell_span(cell: Int, side: Side) -> Span {
+  Span {
+    start: cell * cell_side,
+    end: if cell == cell_count(side) - 1 { side } else { (cell + 1) * cell_side },
+  }
+}
+
 // There's a list of levels for each row of cells.
 pub data Fog { frame: Frame, levels: List<List<Level>> }
 

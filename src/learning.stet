@@ -14,10 +14,10 @@ const greatest_width = 21
 // Specimens are alike if their widths are within this share of the median's.
 const width_spread = 0.25
 
-// A specimen's tip is this many deviations above independent grain. Over clumps it needn't be any
-// brighter, so long as no clump could pass for it.
+// A specimen's tip is this many deviations above the grain. Among wide clumps few stars would be,
+// so it's enough that its light is `specimen_height` times the grain.
 const specimen_deviations: F32 = 15.0
-const least_deviations: F32 = 7.0
+const specimen_height: F32 = 8.0
 
 const most_from_a_band = 64
 const most_combined = 128
@@ -44,7 +44,7 @@ pub const margin = max_radius + centering_room + 1
 pub type Collector { finder: PeakFinder, tips: Set<Peak> = Set(), found: List<Specimen> = [] }
 
 pub fn Collector.new(background: Background) -> Collector {
-  deviations = max(specimen_deviations / background.clumps.square_gain(3), least_deviations)
+  deviations = min(specimen_deviations, 3.0 * specimen_height / background.clumps.square_gain(3))
   Collector { finder: PeakFinder.new(background, 1, deviations) }
 }
 

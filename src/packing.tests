@@ -5,6 +5,7 @@ import random
 import system { FakeDisk }
 import tasks
 import ./bands { Band, draw_fog, draw_star }
+import ./fog
 import ./pgm
 import ./raster { Frame, White }
 import ./restoring { PlateReader }
@@ -144,7 +145,15 @@ test "a wide plate has just the limits and pixels that plain loops over its whol
   var model = draw_fog(header.fog, scan.rows)
   for star in restored.listed { draw_star(stamps, star, header.polarity, edit model) }
 
-  fine = smudges.plain_find(scan, model, skies.background_of(scan))
+  measured = skies.background_of(scan)
+  var fine = smudges.plain_find(scan, model, measured)
+  for y in 0..sky.height {
+    for x in 0..sky.width {
+      if not measured.doubts[0][fog.cell_at(x, sky.width)] { continue }
+      for across in x / 8 - 1..=x / 8 + 1 { fine.add((across, y / 8)) }
+    }
+  }
+
   for at, pixel in scan.pixels {
     is_fine = fine.has((at % sky.width / 8, at / sky.width / 8))
     limit = Int(if is_fine { header.limits.fine } else { header.limits.coarse })
@@ -273,6 +282,13 @@ test "a rough patch on a small scan isn't taken for grain" {
   }
 
   expect round_trip(scan).is_fine_all_over(blot, side)
+}
+
+test "a small patch leaves the rest of a small scan coarse, even on a slope" {
+  blot = Blot { left: 20, top: 20, columns: 16, rows: 16, height: 1000.0 }
+  (width, height, tilt) = each((127, 127, 0.0), (120, 416, 0.0), (128, 200, 8.0), (600, 140, 2.0))
+  restored = round_trip(Sky { width, height, tilt, blots: [blot] }.scan())
+  expect restored.is_fine.count(is_fine => is_fine) <= 64 * 64
 }
 
 // One square that's out by chance would be over 5% of the smallest, so they're counted together.
@@ -497,15 +513,18 @@ test "a limit that isn't given follows from the grain, and from the other limit"
   expect Options { fine: 200 }.limits(100.0) == Limits { coarse: 200, fine: 200 }
 }
 
-// The checksums were taken from the first version, which packed in plain loops over whole strips.
-test "the plates are the very ones that the first version packed" {
+// The checksums were taken from a version that still packed small plates just as the first one did,
+// in plain loops over whole strips.
+test "large plates are the very ones that earlier versions packed" {
+  set_time_limit(120s)
   checksums = List.filled_by(12, seed => {
-    _ = round_trip(busy_sky(seed).scan(), Options { strip_rows: 8 * (seed + 1) })
+    sky = busy_sky(seed, 448 + 9 * seed, 547 - 9 * seed)
+    _ = round_trip(sky.scan(), Options { strip_rows: 8 * (seed + 1) })
     crc.crc32(0, io.read("plate"))
   })
 
   expect checksums == [
-    3504110003, 2991247506, 2137248678, 1486274274, 684222586, 1641447092, 1713365459, 1507525334,
-    269978314, 3924711358, 1662114709, 237609903,
+    620176229, 4128914261, 3342832590, 3649603774, 384525088, 2619402512, 2156959683, 1150246169,
+    3790909102, 4112529676, 1827570943, 2265782567,
   ]
 }

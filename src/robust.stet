@@ -23,3 +23,20 @@ pub simd fn nth(values: [i32], index: Int) -> i32 {
 
   low
 }
+
+// From the sizes of some samples of noise around zero, this is about four deviations. The 1 keeps
+// it above zero where most samples round to nothing.
+pub fn cutoff_for(sizes: [i32]) -> i32 {
+  6 * (1 + if sizes.is_empty() { 0 } else { median(sizes) })
+}
+
+// Of the sizes that aren't beyond the cutoff, or 0 if there are none.
+pub fn mean_square(sizes: [i32], cutoff: i32) -> F64 {
+  var squares = 0, count = 0
+  for size in sizes {
+    squares += if size <= cutoff { Int(size) * size } else { 0 }
+    count += Int(size <= cutoff)
+  }
+
+  F64(squares) / F64(max(count, 1))
+}

@@ -9,6 +9,7 @@ import ./fitting { Fitter }
 import ./fog { cell_count, cell_side }
 import ./learning { Collector, Lesson, Specimen }
 import ./listing { Lister }
+import ./plots { Plots }
 import ./raster { Frame, Side, Span }
 import ./scan_file { ScanFile }
 import ./stars { Polarity, Shape, Star }
@@ -28,6 +29,11 @@ pub fn Survey.of(scan: ScanFile, given_polarity: Polarity?, widest_patch: Side) 
 }
 
 pub fn measure_background(scan: ScanFile, widest_patch: Side) -> Background {
+  if plots.is_small(scan.frame) {
+    layout = Plots.of(scan.frame, learn_clumps(scan))
+    return layout.background(scan.frame, measure_plots(scan, layout), widest_patch)
+  }
+
   var measured = Background.of(scan.frame, measure_cells(scan), widest_patch)
   if measured.may_clump() { measured.add_clumps(learn_clumps(scan)) }
   measured
@@ -66,6 +72,20 @@ fn measure_rows(scan: ScanFile, cell_rows: Span) -> List<List<Cell>> {
 
     tally.measure()
   })
+}
+
+// A job's rows are all held at once.
+fn measure_plots(scan: ScanFile, layout: Plots) -> List<List<Cell>> {
+  per_job = (1 << 17).ceil_div(scan.frame.width * layout.down.plot(0).size())
+  jobs = Span { start: 0, end: layout.down.count }.pieces(per_job)
+  measured = cores.map(jobs, plot_rows => {
+    window = scan.window(layout.rows_for(plot_rows))
+    List.filled_by(plot_rows.size(), y => {
+      List.filled_by(layout.across.count, x => layout.measure(window, x, plot_rows.start + y))
+    })
+  })
+
+  measured.flatten()
 }
 
 const band_rows = 128

@@ -6,7 +6,7 @@
 import parallel
 import ./clumps { Clumps, Spread, no_clumps, spreads, widest_clump }
 import ./raster { Side, Span }
-import ./robust { median, nth }
+import ./robust { cutoff_for, nth }
 import ./window { Window }
 
 const swatch_side = 40
@@ -73,20 +73,9 @@ fn Twists.of(swatches: [Swatch], shade: Shade) -> Twists {
   Twists { swatches, shade, cutoff, count: sizes.size, widest: variance_within(sizes, cutoff) }
 }
 
-// This is about four deviations. The 1 keeps it above zero where most twists round to nothing.
-fn cutoff_for(sizes: [i32]) -> i32 {
-  6 * (1 + if sizes.is_empty() { 0 } else { median(sizes) })
-}
-
 // Of one corner, if the four were independent. Rounding to whole gray levels sets the least.
 fn variance_within(sizes: [i32], cutoff: i32) -> F64 {
-  var squares = 0, count = 0
-  for size in sizes {
-    squares += if size <= cutoff { Int(size) * size } else { 0 }
-    count += Int(size <= cutoff)
-  }
-
-  max(F64(squares) / F64(4 * max(count, 1)), rounding_variance)
+  max(robust.mean_square(sizes, cutoff) / 4.0, rounding_variance)
 }
 
 const rounding_variance = 1.0 / 12.0

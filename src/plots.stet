@@ -1,0 +1,246 @@
+// Measures a small scan, which has too few cells to outvote a patch. It's cut into seven plots
+// along each short side, and those vote in place of cells. The fog is then stored as usual.
+import parallel
+import ./background { Background, Grain, Seats, jury_side }
+import ./cells { Cell, block_side }
+import ./clumps { Clumps, no_clumps }
+import ./fog { Fog, Level, cell_count, cell_side, level_units, max_level }
+import ./planes { Juror, Plane }
+import ./raster { Frame, Side, Span }
+import ./robust
+import ./window { Window }
+
+pub fn is_small(frame: Frame) -> Bool { is_short(frame.width) or is_short(frame.height) }
+
+fn is_short(side: Side) -> Bool { cell_count(side) < jury_side }
+
+// One side of a scan, whose first `covered` pixels are cut into `count` plots.
+pub data Axis { side: Side, covered: Side, count: Side }
+
+pub fn Axis.of(side: Side) -> Axis {
+  if not is_short(side) {
+    return Axis { side, covered: side.round_down(cell_side), count: cell_count(side) }
+  }
+
+  // Uneven plots would bend a slope, which matters once there are two cells to hold it.
+  covered = if cell_count(side) > 1 { side.round_down(jury_side) } else { side }
+  Axis { side, covered, count: min(jury_side, side) }
+}
+
+pub fn Axis.plot(self, index: Int) -> Span {
+  share_of(Span { start: 0, end: @covered }, index, @count)
+}
+
+fn share_of(whole: Span, index: Int, count: Int) -> Span {
+  Span {
+    start: whole.start + (index * whole.size() + count / 2) / count,
+    end: whole.start + ((index + 1) * whole.size() + count / 2) / count,
+  }
+}
+
+// Independent grain shows best between neighbors, where a patch's corners spoil the fewest twists.
+// Clumps show only further apart.
+fn Axis.lag(self, clumps: Clumps) -> Size {
+  min(if clumps == no_clumps { 1 } else { block_side }, @side / 2)
+}
+
+// A tiny plot has too few twists of its own.
+const least_twists = 6
+
+// Where the twists of a plot start. They end on the scan.
+fn Axis.twists(self, index: Int, clumps: Clumps) -> Span {
+  (plot, room) = (@plot(index), @side - @lag(clumps))
+  size = min(max(plot.size(), least_twists), room)
+  start = (plot.start - (size - plot.size()) / 2).clamp(0, room - size)
+  Span { start, end: start + size }
+}
+
+pub data Plots { across: Axis, down: Axis, clumps: Clumps }
+
+pub fn Plots.of(frame: Frame, clumps: Clumps) -> Plots {
+  Plots { across: Axis.of(frame.width), down: Axis.of(frame.height), clumps }
+}
+
+// The rows of the scan that some rows of plots are measured from.
+pub fn Plots.rows_for(self, plot_rows: Span) -> Span {
+  (first, last) = (@down.plot(plot_rows.start), @down.plot(plot_rows.end - 1))
+  rows = Span { start: first.start, end: last.end }.widened(least_twists + block_side)
+  rows.inside(Span { start: 0, end: @down.side })
+}
+
+pub fn Plots.measure(self, scan: Window, x: Int, y: Int) -> Cell {
+  level = level_of(scan, @across.plot(x), @down.plot(y))
+  grain = cells.to_units(@grain_of(scan, x, y, level))
+  Cell { level, pixel_grain: grain, clumped_grain: grain }
+}
+
+// Like a cell's, it's only as much of the grain as the twists see.
+fn Plots.grain_of(self, scan: Window, x: Int, y: Int, level: i32) -> F32 {
+  // A patch's four corners could spoil half of so few twists, so nothing can be excused as grain.
+  if (@across.side - 1) * (@down.side - 1) <= 8 { return 0.0 }
+
+  (right, down) = (@across.lag(@clumps), @down.lag(@clumps))
+  twists = twists_in(scan, @across.twists(x, @clumps), @down.twists(y, @clumps), right, down)
+
+  // Corners that add up to far more or less than the level are on a star. Grain twists alike
+  // whatever they add up to, and twice as much as one corner varies.
+  cutoff = robust.cutoff_for(twists.map(twist => twist.size))
+  usual_sum = 4 * level / level_units
+  clear = twists.filter(twist => 2 * (twist.sum - usual_sum).abs() <= cutoff)
+  F32(robust.mean_square(clear.map(twist => twist.size), cutoff).sqrt()) / 2.0
+}
+
+data Twist { size: i32, sum: i32 }
+
+// A large plot has more twists than it needs, so some of its rows are skipped.
+fn twists_in(scan: Window, columns: Span, rows: Span, right: Size, down: Size) -> List<Twist> {
+  var twists = List<Twist>()
+  for y in rows.start..rows.end by 1 + columns.size() * rows.size() / 512 {
+    (upper, lower) = (scan.from(columns.start, y), scan.from(columns.start, y + down))
+    for x in 0..columns.size() {
+      first = i32(upper.load_be16(2 * x)) + lower.load_be16(2 * (x + right))
+      second = i32(upper.load_be16(2 * (x + right))) + lower.load_be16(2 * x)
+      twists.push(Twist { size: i32((first - second).abs()), sum: first + second })
+    }
+  }
+
+  twists
+}
+
+// The median of a plot's blocks, in the fog's units.
+fn level_of(scan: Window, columns: Span, rows: Span) -> i32 {
+  (across, down) = (blocks_of(Span { start: 0, end: columns.size() }), blocks_of(rows))
+  var levels = List<i32>(), sums = List.filled(columns.size(), i32(0))
+  for block_rows in down {
+    sums.fill(0)
+    for y in block_rows.start..block_rows.end {
+      pixels = scan.from(columns.start, y)[..2 * sums.size]
+      for x in 0..sums.size { sums[x] += pixels.load_be16(2 * x) }
+    }
+
+    for block in across {
+      area = block.size() * block_rows.size()
+      levels.push(
+        i32((level_units * sums[block.start..block.end].sum(sum => Int(sum)) + area / 2) / area)
+      )
+    }
+  }
+
+  (robust.median(levels) + robust.nth(levels, levels.size / 2)) / 2
+}
+
+fn blocks_of(whole: Span) -> List<Span> {
+  count = max(whole.size() / block_side, 1)
+  List.filled_by(count, index => share_of(whole, index, count))
+}
+
+// The plot whose jury judges a cell.
+fn Axis.plot_for(self, cell: Int) -> Int {
+  if is_short(@side) { @count / 2 } else { cell }
+}
+
+// How many plots past that one the cell's level is taken. A lone cell stands for the whole side.
+fn Axis.center_of(self, cell: Int) -> F64 {
+  if not is_short(@side) { return 0.0 }
+  center = if cell_count(@side) == 1 {
+    F64(@side) / 2.0
+  } else {
+    F64(cell * cell_side + cell_side / 2)
+  }
+
+  center * F64(@count) / F64(@covered) - 0.5 - F64(@plot_for(cell))
+}
+
+// How much grain moves the mean of a rectangle, in the fog's units.
+fn Plots.deviation(self, grain: F32, columns: Size, rows: Size) -> F64 {
+  F64(grain * @clumps.rectangle_gain(columns, rows)) * F64(level_units) / F64(columns * rows).sqrt()
+}
+
+const half_gray = F64(level_units) / 2.0
+
+// A cell's fog and grain, and whether a patch could pass for that fog.
+data Verdict { level: Level, grain: Grain, is_doubted: Bool }
+
+fn Plots.judge(
+  self,
+  column: Int,
+  row: Int,
+  measures: [List<Cell>],
+  voted: Background,
+  widest_patch: Side,
+) -> Verdict {
+  (x, y) = (@across.plot_for(column), @down.plot_for(row))
+  columns = Seats.around(x, @across.count, widest_patch)
+  rows = Seats.around(y, @down.count, widest_patch)
+  levels = voted.fog.levels[..]
+  jurors = List.filled_by(columns.count * rows.count, at => {
+    (seat_x, seat_y) = (columns.at(at % columns.count), rows.at(at / columns.count))
+    excess = F64(measures[seat_y][seat_x].level - levels[seat_y][seat_x])
+    Juror { x: F64(seat_x - x), y: F64(seat_y - y), excess }
+  })
+
+  seen = voted.grain_at(x * cell_side, y * cell_side).pixel
+  grain = seen / @clumps.twist_gain(@across.lag(@clumps), @down.lag(@clumps))
+
+  // A plot's level is a median, which varies a quarter more than a mean.
+  of_plot = 1.25 * @deviation(grain, @across.plot(x).size(), @down.plot(y).size())
+  missed = planes.refine(jurors, columns.count, 3.5 * of_plot + half_gray)
+  plane = Plane {
+    level: missed.level + F64(levels[y][x]),
+    across: missed.across + @across.rise(at => levels[y][at]),
+    down: missed.down + @down.rise(at => levels[at][x]),
+  }
+
+  // Fog that most of the sky stands out from may be a patch's, or be curved where one could fill
+  // it.
+  of_square = @deviation(grain, 16, 16)
+  outliers = jurors.count(juror => {
+    (juror.excess - missed.at(juror.x, juror.y)).abs() > 5.0 * max(of_plot, of_square) + half_gray
+  })
+
+  // A patch could also cancel a slope that isn't stored. Grain alone tilts the jury by less.
+  most = jury_side * cell_side
+  of_jury = @deviation(grain, min(@across.side, most), min(@down.side, most))
+  lost = max(@across.lost_at_edge(plane.across), @down.lost_at_edge(plane.down))
+  level = plane.at(@across.center_of(column), @down.center_of(row))
+  Verdict {
+    level: Level(level.round().to_int_clamped(0, max_level)),
+    grain: Grain { pixel: grain, summed: grain },
+    is_doubted: 2 * outliers > jurors.size
+      or lost > max(2.0 * of_square, 9.0 * of_jury) + half_gray,
+  }
+}
+
+// Along a short side, every plot has the same jury, so the voted fog is straight.
+fn Axis.rise(self, level_at: fn(Int) -> Level) -> F64 {
+  if not is_short(@side) or @count == 1 { return 0.0 }
+  F64(level_at(@count - 1) - level_at(0)) / F64(@count - 1)
+}
+
+// A lone cell's fog is level.
+fn Axis.lost_at_edge(self, rise: F64) -> F64 {
+  if cell_count(@side) == 1 { rise.abs() * F64(@count) / 2.0 } else { 0.0 }
+}
+
+pub fn Plots.background(
+  self,
+  frame: Frame,
+  measures: [List<Cell>],
+  widest_patch: Side,
+) -> Background {
+  as_cells = Frame { ..frame, width: @across.count * cell_side, height: @down.count * cell_side }
+  voted = Background.of(as_cells, measures, widest_patch)
+  verdicts = parallel.filled_by(cell_count(frame.height), row => {
+    List.filled_by(
+      cell_count(frame.width),
+      column => @judge(column, row, measures, voted, widest_patch),
+    )
+  })
+
+  Background {
+    fog: Fog { frame, levels: verdicts.map(row => row.map(verdict => verdict.level)) },
+    grain: verdicts.map(row => row.map(verdict => verdict.grain)),
+    clumps: @clumps,
+    doubts: verdicts.map(row => row.map(verdict => verdict.is_doubted)),
+  }
+}
