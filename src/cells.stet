@@ -27,28 +27,14 @@ pub fn Tally.new(width: Side) -> Tally {
   Tally { cells: cell_count(width), rows: List.filled(blocks * cell_count(width), empty) }
 }
 
-// Sums the blocks that start at row `top`. A scan that's smaller than a cell is repeated to fill
-// one.
+// Sums the blocks that start at row `top`.
 pub simd fn Tally.add(edit self, scan: Window, top: Int) {
+  require scan.frame.width >= cell_side
+
   simd512.enable()
-  (width, height) = (scan.frame.width, scan.frame.height)
   edit row = @rows[top % cell_side / block_side * @cells..][..@cells]
-  if width < cell_side {
-    var repeated = [[u8(0); 2 * cell_side]; block_side]
-    for y in 0..block_side {
-      pixels = scan.from(0, (top + y) % height)[..2 * width]
-      for at in 0..2 * cell_side by pixels.size {
-        size = min(pixels.size, 2 * cell_side - at)
-        repeated[y][at..at + size].copy_from(pixels[..size])
-      }
-    }
-
-    row[0] = sum_blocks(repeated[0], repeated[1], repeated[2], repeated[3])
-    return
-  }
-
-  (first, second) = (scan.from(0, top % height), scan.from(0, (top + 1) % height))
-  (third, fourth) = (scan.from(0, (top + 2) % height), scan.from(0, (top + 3) % height))
+  (first, second) = (scan.from(0, top), scan.from(0, top + 1))
+  (third, fourth) = (scan.from(0, top + 2), scan.from(0, top + 3))
   for cell in 0..row.size {
     (start, end) = (2 * cell_side * cell, 2 * cell_side * (cell + 1))
     row[cell] =

@@ -8,22 +8,7 @@ type PlainGrid = [i32; blocks * blocks]
 
 // Measures one row of cells.
 fn plain_measure(band: Band) -> List<Cell> {
-  width = band.frame.width
-  if width < cell_side or band.rows.size() < cell_side {
-    return plain_measure(repeated_to_fill_a_cell(band))
-  }
-
-  List.filled_by(cell_count(width), column => plain_cell(band, column * cell_side))
-}
-
-fn repeated_to_fill_a_cell(band: Band) -> Band {
-  frame = Frame { ..band.frame, width: max(band.frame.width, cell_side), height: cell_side }
-  pixels = List.filled_by(frame.width * cell_side, at => {
-    y = band.rows.start + at / frame.width % band.rows.size()
-    band.row(y)[at % frame.width % band.frame.width]
-  })
-
-  Band { frame, rows: frame.rows(), pixels }
+  List.filled_by(cell_count(band.frame.width), column => plain_cell(band, column * cell_side))
 }
 
 fn plain_cell(band: Band, left: Int) -> Cell {
@@ -108,7 +93,7 @@ test "the deviation ignores a star, and sees noise that mostly rounds to nothing
 
 test "a sky's cells match the plain measures" (seed: Int) {
   var rng = random.new(seed)
-  (width, height) = (rng.between(1, 140), rng.between(1, 100))
+  (width, height) = (rng.between(64, 200), rng.between(64, 100))
   spots = List.filled_by(rng.below(40), _ => {
     Spot { x: 140.0 * rng.float(), y: 64.0 * rng.float(), height: (17.0 * rng.float()).exp2() }
   })

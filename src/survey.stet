@@ -59,8 +59,7 @@ fn measure_cells(scan: ScanFile) -> List<List<Cell>> {
 }
 
 fn measure_rows(scan: ScanFile, cell_rows: Span) -> List<List<Cell>> {
-  // A scan that's shorter than a cell is read whole, since its rows are used more than once.
-  per_read = if scan.frame.height < cell_side { cell_side } else { scan.rows_per_read(block_side) }
+  per_read = scan.rows_per_read(block_side)
   var window = Window.new(scan.frame, cell_rows.start * cell_side, per_read)
   var tally = Tally.new(scan.frame.width)
   List.filled_by(cell_rows.size(), index => {
