@@ -350,6 +350,17 @@ test "among the widest clumps, a patch at three times the grain is fine out to i
   expect blots.all(blot => restored.is_fine_all_over(blot, 1024))
 }
 
+test "among the widest clumps, the widest faint patch doesn't lift a large plate's fog" {
+  set_time_limit(120s)
+  blot = Blot { left: 281, top: 398, columns: 256, rows: 256, height: 300.0 }
+  lifts = List.filled_by(12, seed => {
+    sky = Sky { width: 589, height: 654, tilt: 0.0, blur: :square(8), blots: [blot], seed }
+    skies.background_of(sky.scan()).fog.gray_at(536, 653) - 9000
+  })
+
+  expect lifts.filter(lift => lift > 50) == []
+}
+
 // The checksums were taken before clumps were looked for.
 test "on a large plate, crowded stars and nebulae aren't taken for clumps" {
   set_time_limit(120s)
