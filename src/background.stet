@@ -3,7 +3,7 @@
 import masks
 import parallel
 import cpu/simd512
-import ./cells { Cell, block_side }
+import ./cells { Cell }
 import ./clumps { Clumps, no_clumps }
 import ./fog { Fog, Level, cell_at, cell_count, cell_span, max_level }
 import ./raster { Frame, Side, Span }
@@ -16,7 +16,8 @@ pub data Grain { pixel: F32, summed: F32 }
 // Even a flawless scan has been rounded to whole gray levels.
 const least_grain: F32 = 0.3
 
-// `doubts` says of each cell whether a patch could pass for its fog. Only a small scan has any.
+// `doubts` says of each cell whether a patch could pass for its fog. It's empty if none is
+// in doubt.
 pub data Background {
   fog: Fog,
   grain: List<List<Grain>>,
@@ -52,19 +53,6 @@ pub fn Background.doubted_in(self, rows: Span) -> List<(Span, Span)> {
 // Clumps make blocks vary more than their pixels account for, and so do crowded stars.
 pub fn Background.may_clump(self) -> Bool {
   middle(parallel.map(@grain, row => middle(row.map(grain => grain.summed / grain.pixel)))) > 1.08
-}
-
-// A cell's twists are a block wide, and miss the share of the grain that their corners have in
-// common.
-pub fn Background.add_clumps(edit self, clumps: Clumps) {
-  if clumps == no_clumps { return }
-  seen = clumps.twist_gain(block_side, block_side)
-  @grain = @grain.map(row => row.map(grain => Grain {
-    pixel: grain.pixel / seen,
-    summed: grain.pixel / seen,
-  }))
-
-  @clumps = clumps
 }
 
 // Positive floats are in the same order as their bits.

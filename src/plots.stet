@@ -1,11 +1,12 @@
-// Measures a small scan, which has too few cells to outvote a patch. It's cut into seven plots
-// along each short side, and those vote in place of cells. The fog is then stored as usual.
+// Finds the background where a vote among cells isn't enough. A small scan has too few to outvote a
+// patch, so it's cut into seven plots along each short side. Along a long side, the plots are the
+// cells. Small plots and clumped grain both make a vote noisy, so it's refined before it's stored.
 import parallel
 import ./background { Background, Grain, Seats, jury_side }
 import ./cells { Cell, block_side }
 import ./clumps { Clumps, no_clumps }
 import ./fog { Fog, Level, cell_count, cell_side, level_units, max_level }
-import ./planes { Juror, Plane }
+import ./planes { Jury }
 import ./raster { Frame, Side, Span }
 import ./robust
 import ./window { Window }
@@ -172,49 +173,33 @@ fn Plots.judge(
   (x, y) = (@across.plot_for(column), @down.plot_for(row))
   columns = Seats.around(x, @across.count, widest_patch)
   rows = Seats.around(y, @down.count, widest_patch)
-  levels = voted.fog.levels[..]
-  jurors = List.filled_by(columns.count * rows.count, at => {
-    (seat_x, seat_y) = (columns.at(at % columns.count), rows.at(at / columns.count))
-    excess = F64(measures[seat_y][seat_x].level - levels[seat_y][seat_x])
-    Juror { x: F64(seat_x - x), y: F64(seat_y - y), excess }
-  })
 
+  // Twists miss the share of the grain that their corners have in common.
   seen = voted.grain_at(x * cell_side, y * cell_side).pixel
   grain = seen / @clumps.twist_gain(@across.lag(@clumps), @down.lag(@clumps))
 
   // A plot's level is a median, which varies a quarter more than a mean.
   of_plot = 1.25 * @deviation(grain, @across.plot(x).size(), @down.plot(y).size())
-  missed = planes.refine(jurors, columns.count, 3.5 * of_plot + half_gray)
-  plane = Plane {
-    level: missed.level + F64(levels[y][x]),
-    across: missed.across + @across.rise(at => levels[y][at]),
-    down: missed.down + @down.rise(at => levels[at][x]),
-  }
+  jury = Jury { x, y, columns, rows }
+  fit = jury.fit(measures, voted.fog.levels, 3.5 * of_plot + half_gray)
 
   // Fog that most of the sky stands out from may be a patch's, or be curved where one could fill
   // it.
   of_square = @deviation(grain, 16, 16)
-  outliers = jurors.count(juror => {
-    (juror.excess - missed.at(juror.x, juror.y)).abs() > 5.0 * max(of_plot, of_square) + half_gray
-  })
+  outliers = fit.excesses.count(excess => excess.abs() > 5.0 * max(of_plot, of_square) + half_gray)
 
   // A patch could also cancel a slope that isn't stored. Grain alone tilts the jury by less.
   most = jury_side * cell_side
   of_jury = @deviation(grain, min(@across.side, most), min(@down.side, most))
-  lost = max(@across.lost_at_edge(plane.across), @down.lost_at_edge(plane.down))
-  level = plane.at(@across.center_of(column), @down.center_of(row))
+  lost = max(@across.lost_at_edge(fit.plane.across), @down.lost_at_edge(fit.plane.down))
+  is_tilted = lost > max(2.0 * of_square, 9.0 * of_jury) + half_gray
+
+  level = fit.plane.at(@across.center_of(column), @down.center_of(row))
   Verdict {
     level: Level(level.round().to_int_clamped(0, max_level)),
     grain: Grain { pixel: grain, summed: grain },
-    is_doubted: 2 * outliers > jurors.size
-      or lost > max(2.0 * of_square, 9.0 * of_jury) + half_gray,
+    is_doubted: is_tilted or 2 * outliers > fit.excesses.size,
   }
-}
-
-// Along a short side, every plot has the same jury, so the voted fog is straight.
-fn Axis.rise(self, level_at: fn(Int) -> Level) -> F64 {
-  if not is_short(@side) or @count == 1 { return 0.0 }
-  F64(level_at(@count - 1) - level_at(0)) / F64(@count - 1)
 }
 
 // A lone cell's fog is level.

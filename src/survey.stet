@@ -3,7 +3,7 @@ import cores
 import ./areas { area_side }
 import ./background { Background }
 import ./cells { Cell, Tally, block_side }
-import ./clumps { Clumps }
+import ./clumps { Clumps, no_clumps }
 import ./exposure { Exposure }
 import ./fitting { Fitter }
 import ./fog { cell_count, cell_side }
@@ -34,9 +34,11 @@ pub fn measure_background(scan: ScanFile, widest_patch: Side) -> Background {
     return layout.background(scan.frame, measure_plots(scan, layout), widest_patch)
   }
 
-  var measured = Background.of(scan.frame, measure_cells(scan), widest_patch)
-  if measured.may_clump() { measured.add_clumps(learn_clumps(scan)) }
-  measured
+  measures = measure_cells(scan)
+  voted = Background.of(scan.frame, measures, widest_patch)
+  learned = if voted.may_clump() { learn_clumps(scan) } else { no_clumps }
+  if learned == no_clumps { return voted }
+  Plots.of(scan.frame, learned).background(scan.frame, measures, widest_patch)
 }
 
 fn learn_clumps(scan: ScanFile) -> Clumps {
