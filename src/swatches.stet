@@ -45,7 +45,13 @@ table Shade | sign: i32 | quartile: Size {
   brightest | 1         | 2
 }
 
-fn twist_sizes(swatches: [Swatch], shade: Shade, right: Size, down: Size) -> List<i32> {
+// The swatches are all of one size, and a rectangle spans at most half of it.
+fn fitted(swatches: [Swatch], columns: Size, rows: Size) -> (Size, Size) {
+  (min(columns, swatches[0].width / 2), min(rows, swatches[0].height / 2))
+}
+
+fn twist_sizes(swatches: [Swatch], shade: Shade, columns: Size, rows: Size) -> List<i32> {
+  (right, down) = fitted(swatches, columns, rows)
   var sizes = List.filled(swatches.sum(swatch => swatch.pixels.size), i32(0)), count = 0
   for swatch in swatches {
     bound = 4 * swatch.quartiles[shade.quartile]
@@ -88,9 +94,9 @@ fn Twists.variance(self, right: Size, down: Size) -> F64 {
 }
 
 pub fn learn(swatches: [Swatch]) -> Clumps {
-  if swatches.any(swatch => min(swatch.width, swatch.height) < 2 * widest_clump) {
-    return no_clumps
-  }
+  // With less than this, clumps can't be told from a patch.
+  is_narrow = swatches.any(swatch => min(swatch.width, swatch.height) < widest_clump)
+  if is_narrow or swatches.sum(swatch => swatch.pixels.size) < 256 { return no_clumps }
 
   (dark, bright) = (Twists.of(swatches, :dark), Twists.of(swatches, :bright))
   (sky, starry) = if dark.widest <= bright.widest { (dark, bright) } else { (bright, dark) }
@@ -119,29 +125,33 @@ const lags: List<Int> = [1, 2, 3, 4, 6, widest_clump]
 
 data Fit { clumps: Clumps, misfit: F64 }
 
+data Measure { right: Size, down: Size, variance: F64 }
+
 fn best_fit(twists: Twists) -> Clumps {
-  measured = parallel.map(lags, right => lags.map(down => twists.variance(right, down)))
-  fits = parallel.map(spreads, across => spreads.map(down => fit(across, down, measured))).flatten()
+  measures = parallel.filled_by(lags.size * lags.size, at => {
+    (right, down) = fitted(twists.swatches, lags[at % lags.size], lags[at / lags.size])
+    Measure { right, down, variance: twists.variance(right, down) }
+  })
+
+  fits = parallel.map(spreads, across => spreads.map(down => fit(across, down, measures))).flatten()
   (fits.min_by(fit => fit.misfit) else panic("there are spreads")).clumps
 }
 
 // Finds the independent variance and the spread one by least squares. An error counts by its share
 // of what was measured, and for less in a large rectangle, where stars and chance do more.
-fn fit(across: Spread, down: Spread, measured: [List<F64>]) -> Fit {
+fn fit(across: Spread, down: Spread, measures: [Measure]) -> Fit {
   var weights = 0.0, shapes = 0.0, shapes_squared = 0.0
   var variances = 0.0, products = 0.0, variances_squared = 0.0
-  for x, right in lags {
-    for y, below in lags {
-      shape = F64((1.0 - across.correlation(right)) * (1.0 - down.correlation(below)))
-      variance = measured[x][y]
-      weight = 1.0 / (F64(right * below) * variance * variance)
-      weights += weight
-      shapes += weight * shape
-      shapes_squared += weight * shape * shape
-      variances += weight * variance
-      products += weight * shape * variance
-      variances_squared += weight * variance * variance
-    }
+  for measure in measures {
+    variance = measure.variance
+    shape = F64((1.0 - across.correlation(measure.right)) * (1.0 - down.correlation(measure.down)))
+    weight = 1.0 / (F64(measure.right * measure.down) * variance * variance)
+    weights += weight
+    shapes += weight * shape
+    shapes_squared += weight * shape * shape
+    variances += weight * variance
+    products += weight * shape * variance
+    variances_squared += weight * variance * variance
   }
 
   determinant = weights * shapes_squared - shapes * shapes

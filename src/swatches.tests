@@ -45,6 +45,12 @@ test "round clumps are learned, even if the grain is hardly a gray level" {
   )
 }
 
+test "small clumps are learned on a scan that's one area wide or high" {
+  (width, height) = each((8, 600), (600, 8))
+  learned = learned_from(Sky { width, height, blur: :square(2) }.scan())
+  expect is_near(learned, :even(2.0), :even(2.0))
+}
+
 test "a scanner's own noise may lie over the clumps" {
   var scan = Sky { width: 256, height: 256, blur: :square(4) }.scan(), rng = random.new(2)
   for edit pixel in scan.pixels { pixel = u16(pixel + skies.whole(50.0 * rng.normal())) }
