@@ -24,7 +24,7 @@
 - A star has to stand six deviations above the grain. Stars may be from about 1.5 to 21 pixels wide at half their height.
 - The five and the six deviations are those that the grain has over the square or the star, clumps included. The clumps are taken to be alike all over a plate, though the grain's strength may vary.
 - Crowded stars and nebulae aren't taken for clumps. Where they leave too little sky to measure, or the scan is under 8 pixels wide or high or 256 in all, the grain is taken to have none, and clumps then make more areas fine. Faint stars that overlap everywhere can't be told from grain.
-- On a scan under 448 pixels wide or high, the fog is straight along each such side, and under 128 it's level. Where the sky has a slope that this can't hold, or mostly stands out from it, a patch could pass for fog, so whole cells of 64 pixels are fine. A scan of one row or column, or of hardly a dozen pixels, is taken to have no grain.
+- On a scan under 448 pixels wide or high, the fog is straight along each such side, and under 128 it's level. Where the sky has a slope that this can't hold, or mostly stands out from it, a patch could pass for fog, so whole cells of 64 pixels are fine. A scan under 5 pixels wide or high is taken to have no grain.
 - The polarity is the one that lists more stars, in bands spread over the plate, once either has 200 or the whole plate has been searched.
 - The shape is learned from at least nine bright stars that are alike. With fewer, it's a round Gaussian of at most 7 pixels, so that a few smudges can't pass for the typical star.
 - A star's position is in pixels from the center of the top left pixel, to a sixteenth. Its brightness is its peak's distance from the fog in gray levels, which may exceed white if it's saturated. Stars are printed from top to bottom.

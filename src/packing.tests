@@ -284,6 +284,25 @@ test "a rough patch on a small scan isn't taken for grain" {
   expect round_trip(scan).is_fine_all_over(blot, side)
 }
 
+test "a bright, rough patch on a tiny scan isn't taken for clumped grain" {
+  (width, height) = each((6, 3), (3, 10), (21, 14), (41, 12))
+  var scan = Sky { width, height, tilt: 0.0, blur: :square(8), seed: each(0..20) }.scan()
+  var rng = random.new(2)
+  blot = Blot {
+    left: width / 3,
+    top: height / 3,
+    columns: width / 2,
+    rows: height / 2,
+    height: 0.0,
+  }
+
+  for y in blot.top..blot.top + blot.rows {
+    for x in blot.left..blot.left + blot.columns { scan.row(y)[x] += u16(rng.between(1000, 3000)) }
+  }
+
+  expect round_trip(scan).is_fine_all_over(blot, width)
+}
+
 test "a small patch leaves the rest of a small scan coarse, even on a slope" {
   blot = Blot { left: 20, top: 20, columns: 16, rows: 16, height: 1000.0 }
   (width, height, tilt) = each((127, 127, 0.0), (120, 416, 0.0), (128, 200, 8.0), (600, 140, 2.0))

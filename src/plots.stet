@@ -40,9 +40,9 @@ fn share_of(whole: Span, index: Int, count: Int) -> Span {
 }
 
 // Independent grain shows best between neighbors, where a patch's corners spoil the fewest twists.
-// Clumps show only further apart.
+// Clumps show better further apart, as far as there's room.
 fn Axis.lag(self, clumps: Clumps) -> Size {
-  min(if clumps == no_clumps { 1 } else { block_side }, @side / 2)
+  if clumps == no_clumps { 1 } else { min(block_side, @side / 8) }
 }
 
 // A tiny plot has too few twists of its own.
@@ -77,8 +77,8 @@ pub fn Plots.measure(self, scan: Window, x: Int, y: Int) -> Cell {
 
 // Like a cell's, it's only as much of the grain as the twists see.
 fn Plots.grain_of(self, scan: Window, x: Int, y: Int, level: i32) -> F32 {
-  // A patch's four corners could spoil half of so few twists, so nothing can be excused as grain.
-  if (@across.side - 1) * (@down.side - 1) <= 8 { return 0.0 }
+  // On so narrow a scan a patch can spoil half the twists, so nothing can be excused as grain.
+  if min(@across.side, @down.side) < 5 { return 0.0 }
 
   (right, down) = (@across.lag(@clumps), @down.lag(@clumps))
   twists = twists_in(scan, @across.twists(x, @clumps), @down.twists(y, @clumps), right, down)
