@@ -2,6 +2,7 @@
 // patch, so it's cut into seven plots along each short side. Along a long side, the plots are the
 // cells. Small plots and clumped grain both make a vote noisy, so it's refined before it's stored.
 import parallel
+import cpu/simd512
 import ./background { Background, Grain, Seats, jury_side }
 import ./cells { Cell, block_side }
 import ./clumps { Clumps, no_clumps }
@@ -19,6 +20,17 @@ fn is_short(side: Side) -> Bool { cell_count(side) < jury_side }
 pub data Axis { side: Side, covered: Side, count: Side }
 
 pub fn Axis.of(side: Side) -> Axis {
+  // No patch within half a short side reaches the centers of five of its seven plots.
+  claim if 7 <= side < 448 {
+    result.count == 7 and every index in 0..3 {
+      result.plot(index + 4).start
+          + result.plot(index + 4).end
+          - result.plot(index).start
+          - result.plot(index).end
+        >= side
+    }
+  }
+
   if not is_short(side) {
     return Axis { side, covered: side.round_down(cell_side), count: cell_count(side) }
   }
@@ -109,21 +121,24 @@ fn twists_in(scan: Window, columns: Span, rows: Span, right: Size, down: Size) -
 }
 
 // The median of a plot's blocks, in the fog's units.
-fn level_of(scan: Window, columns: Span, rows: Span) -> i32 {
+simd fn level_of(scan: Window, columns: Span, rows: Span) -> i32 {
+  require columns.size() <= cell_side
+
+  simd512.enable()
   (across, down) = (blocks_of(Span { start: 0, end: columns.size() }), blocks_of(rows))
-  var levels = List<i32>(), sums = List.filled(columns.size(), i32(0))
+  var levels = List<i32>()
+  levels.reserve(across.size * down.size)
   for block_rows in down {
-    sums.fill(0)
+    // What's past the plot is summed too, and never used.
+    var sums = [u32(0); cell_side]
     for y in block_rows.start..block_rows.end {
-      pixels = scan.from(columns.start, y)[..2 * sums.size]
-      for x in 0..sums.size { sums[x] += pixels.load_be16(2 * x) }
+      pixels = window.load<cell_side>(scan.from(columns.start, y))
+      for x in 0..cell_side { sums[x] += u32(pixels[x]) }
     }
 
     for block in across {
-      area = block.size() * block_rows.size()
-      levels.push(
-        i32((level_units * sums[block.start..block.end].sum(sum => Int(sum)) + area / 2) / area)
-      )
+      area = u32(block.size() * block_rows.size())
+      levels.push(i32((level_units * sums[block.start..block.end].sum() + area / 2) / area))
     }
   }
 
