@@ -1,30 +1,32 @@
 # Notes
 
 ## Open questions
-- **How wide can a patch be before it's fog?** The spec doesn't say, and something broad enough has to count as fog. The line is at about 256 pixels each way, or half the plate's side if that's less, and `--widest-patch` moves it. A band right across the plate may be half as wide. The inside of anything larger can get the coarse limit, and so can that of patches that touch and together are larger.
-- **How faint a patch "stands out"?** Five deviations of the grain, as defined below, in a square of at most 16 pixels. The eye adds up more than that. A hairline at twice the grain is about 80% coarse, however long it is, and so is a wide haze at a fifth of the grain. Larger squares, or a search for lines, would catch those.
-- **Should stars that don't fit the typical shape be listed?** They aren't: close pairs, stars that flatten below the scan's white or black, and those whose whole core is saturated. They get the fine limit like any smudge, so the picture keeps them, but the list isn't a complete catalog. It also misses about half the bright stars at the narrowest width, and most wide ones on a plate that has none bright enough to learn from. And it can have false ones: a faint meteor's trail gives a few dozen, though the trail stays fine.
-- **Which format are the scans in?** The spec says only "grayscale". They're binary PGM, of 8 or 16 bits.
-- **Who assigns the two limits?** The user may. Otherwise they follow from the plate's grain.
+- **May grain hide the edge of a faint patch?** Five deviations leave it that chance. Among the widest clumps, a patch at three times the grain is only about seven above the fog. One of 40 pixels on a large plate was wholly fine in all of 1,000 tries, but one of half a small scan's side kept some coarse areas in about 1 of 500. Ruling that out needs a lower threshold, and more empty sky would be fine.
+- **Should a patch be measured from fog that curves sharply?** The fog runs straight along a side under 448 pixels, and in the outer 200 or so of a longer one. A patch that just fills in the curve there leaves nothing over, so it may be coarse. That took fog which curves by about as much as the patch is high.
 
 ## Rules that always hold
 1. Every restored pixel is within the error limit of its area.
-2. A patch that stands out from the fog and fits no star always gets the finer limit.
+2. A patch that stands out from the fog and fits no star always gets the finer limit. That's so on a scan of any size, whether or not its grain clumps, if the patch is within `--widest-patch` and half the scan's side each way.
 3. A star that crosses two strips is listed once.
 4. A tall scan needs hardly more memory than a short one.
 5. A damaged plate is refused, and never restored as a wrong picture.
 6. A run never harms its input, and one that fails leaves no half-written output file.
 7. Packing never replaces a scan.
+8. A plate that an earlier version packed restores to the same pixels.
 
 ## Other rules
+- Scans are binary PGM, of 8 or 16 bits. The user may set the two limits, and otherwise they follow from the plate's grain.
 - An area is 8 by 8 pixels, counted from the top left.
 - A patch stands out if what's left after the fog and the stars, summed over a square of 1, 2, 4, 8 or 16 pixels, is further from zero than five deviations of the local grain plus half a gray level for each pixel. The squares overlap by half. The areas that such a square touches are fine, and so are their neighbors.
 - That goes for what a listed star leaves behind too, so a very bright one usually has fine areas.
-- Among clumps wider than a square of 6 pixels or a Gaussian of 4, a square of 16 also makes one or two more areas fine on its left and right, so that grain doesn't hide a faint patch's corner.
-- A star has to stand six deviations above the grain. Stars may be from about 1.5 to 21 pixels wide at half their height.
+- Squares end at 16 pixels, so a hairline or a haze that's too faint for those may be coarse, however long or wide it is.
+- A patch beyond rule 2's bounds may be taken for fog, and so may patches that touch and together are beyond them.
+- Among clumps from about a square of 6 pixels or a Gaussian of 4, a square of 16 also makes one or two more areas fine on its left and right, so that grain doesn't hide a faint patch's corner.
+- A star has to stand six deviations above the grain. Stars may be from 2 to about 21 pixels wide at half their height.
+- Stars that don't fit the typical shape go unlisted, such as close pairs and those whose whole core is saturated. They get the fine limit like any smudge. A faint trail may give false stars, though it stays fine.
 - The five and the six deviations are those that the grain has over the square or the star, clumps included. The clumps are taken to be alike all over a plate, though the grain's strength may vary.
 - Crowded stars and nebulae aren't taken for clumps. Where they leave too little sky to measure, or the scan is under 8 pixels wide or high or 256 in all, the grain is taken to have none, and clumps then make more areas fine. Faint stars that overlap everywhere can't be told from grain.
-- On a scan under 448 pixels wide or high, the fog is straight along each such side, and under 128 it's level. Where the sky has a slope that this can't hold, or mostly stands out from it, a patch could pass for fog, so whole cells of 64 pixels are fine. A scan under 5 pixels wide or high is taken to have no grain.
+- Along a side under 448 pixels the fog is straight, and under 128 it's level. Where the sky has a slope that this can't hold, a patch could pass for fog, so whole cells of the fog are fine. So they are where most of the sky stands out from the fog, on such a scan or one whose grain clumps. A scan under 5 pixels wide or high is taken to have no grain.
 - The polarity is the one that lists more stars, in bands spread over the plate, once either has 200 or the whole plate has been searched.
 - The shape is learned from at least nine bright stars that are alike. With fewer, it's a round Gaussian of at most 7 pixels, so that a few smudges can't pass for the typical star.
 - A star's position is in pixels from the center of the top left pixel, to a sixteenth. Its brightness is its peak's distance from the fog in gray levels, which may exceed white if it's saturated. Stars are printed from top to bottom.

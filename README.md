@@ -46,7 +46,7 @@ These cover the code that the commands run, for any input on which it doesn't pa
 **What stands out is fine** (`Corrector.settle`, against src/squares.stet).
 - When a shelf is encoded, the search has passed all around it. Every square of 1, 2, 4, 8 or 16 pixels whose sum is beyond its threshold has made the areas under it and next to it fine.
 - The proof takes the fog, the grain, its clumps and the formula for a threshold as given. It doesn't say that the other areas are coarse.
-- The fog is voted on by 7 by 7 cells. On a scan of at least 448 pixels each way, a patch within `--widest-patch` and half the scan's side covers the centers of at most 4 by 4 of them (`Seats.around`). That the rest then outvote it is only tested.
+- The fog is voted on by 7 by 7 cells, or by smaller plots along a side under 448 pixels. Along any side of 7 pixels or more, a patch within `--widest-patch` and half that side covers the centers of at most 4 of the 7 (`Seats.around` and `Axis.of`). That the rest then outvote it is only tested, and so is that cells in doubt are made fine.
 
 **A star is listed once** (`Lister.advance` and src/strips.stet).
 - The stars of each row are listed by exactly one strip. A strip lists all that were found in its rows and none from any other row, and a plate's reader accepts no other.
@@ -68,8 +68,8 @@ These cover the code that the commands run, for any input on which it doesn't pa
 ## What's only tested
 - That the corrections, and which areas are fine, are decoded as they were encoded.
 - That a scan's rows reach the window, and that restoring gives each shelf the header's limits and its own stars, and puts its rows in their place. Whole plates are compared with plain loops, and the code for files with the code for pipes.
-- That the vector code gives just what plain loops do. The tests keep plain versions of the drawing, the measuring, the searches, the fitting and the encoding, and the checksums of some plates that the first version packed.
-- Estimating the fog, the grain and its clumps, the thresholds that follow from them, and that empty sky stays coarse.
+- That the vector code gives just what plain loops do. The tests keep plain versions of the drawing, the measuring, the searches, the fitting and the encoding, and the checksums of some large plates that earlier versions packed.
+- Estimating the fog, the grain and its clumps, the thresholds that follow from them, that a patch within the bounds is wholly fine, and that empty sky stays coarse.
 - Finding the polarity, learning, finding and fitting stars, and that the parts of an unchanging scan do agree.
 - That restoring a tall plate holds no more shelves, stars or pixels than a short one.
 - That damage shows in a checksum, that an output which is the input or a scan is recognized under any name or redirection, that a crash or a failing disk leaves the old output or the new one, and that Ctrl-C leaves nothing else.
