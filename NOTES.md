@@ -1,7 +1,7 @@
 # Notes
 
 ## Open questions
-- **May grain hide the edge of a faint patch?** Five deviations leave it that chance. Among the widest clumps, a patch at three times the grain is only about seven above the fog. One of 40 pixels on a large plate was wholly fine in all of 1,000 tries, but one of half a small scan's side kept some coarse areas in about 1 of 500. Ruling that out needs a lower threshold, and more empty sky would be fine.
+- **May grain hide the edge of a faint patch?** Five deviations leave it that chance. Among the widest clumps, a patch at three times the grain stands only about seven of them above the fog. One of 40 pixels on a large plate kept some coarse areas in about 1 of 1,000 tries, and one of up to half a small scan's side in about 1 of 500. Ruling that out needs a lower threshold, and more empty sky would be fine.
 - **Should a patch be measured from fog that curves sharply?** The fog runs straight along a side under 448 pixels, and in the outer 200 or so of a longer one. A patch that just fills in the curve there leaves nothing over, so it may be coarse. That took fog which curves by about as much as the patch is high.
 
 ## Rules that always hold
