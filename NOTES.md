@@ -1,18 +1,21 @@
 # Notes
 
 ## Open questions
-- **May grain hide the edge of a faint patch?** Five deviations leave it that chance. Among the widest clumps, a patch at three times the grain stands only about seven of them above the fog. One of 40 pixels on a large plate kept some coarse areas in about 1 of 1,000 tries, and one of up to half a small scan's side in about 1 of 500. Ruling that out needs a lower threshold, and more empty sky would be fine.
-- **Should a patch be measured from fog that curves sharply?** The fog runs straight along a side under 448 pixels, and in the outer 200 or so of a longer one. A patch that just fills in the curve there leaves nothing over, so it may be coarse. That took fog which curves by about as much as the patch is high.
+- **Is a checksum enough, far from every region?** Every checksum and every list of stars is tested, wherever it is. But corrections are decoded only in the strips that a region touches, since decoding them all takes far more than a fifth of a restore. So impossible corrections under a *right* checksum, which only a forger or a faulty packer could write, aren't noticed elsewhere. `stars` has never noticed them, and `info` does.
+- **Must a region be cheap on a plate with very tall strips?** A strip can only be decoded from its top, and is known to be sound only at its end. So a region costs as much as the strips that it touches, and a large `--strip-rows` makes that more than a fifth. Mending it needs another format.
 
 ## Rules that always hold
 1. Every restored pixel is within the error limit of its area.
-2. A patch that stands out from the fog and fits no star always gets the finer limit. That's so on a scan of any size, whether or not its grain clumps, if the patch is within `--widest-patch` and half the scan's side each way.
+2. A patch that stands out from the fog and fits no star always gets the finer limit. That's so on a scan of any size, whether or not its grain clumps, if the patch is within `--widest-patch` and half the scan's side each way. Grain and sharply curved fog can keep a faint patch from standing out, as the rules below say.
 3. A star that crosses two strips is listed once.
 4. A tall scan needs hardly more memory than a short one.
-5. A damaged plate is refused, and never restored as a wrong picture.
+5. A damaged plate is refused, even if the damage is far from every region, and never restored as a wrong picture.
 6. A run never harms its input, and one that fails leaves no half-written output file.
 7. Packing never replaces a scan.
 8. A plate that an earlier version packed restores to the same pixels.
+9. A region has exactly the pixels, the map and the stars that the whole plate has there.
+10. Regions that tile a plate list each of its stars exactly once.
+11. `cut` leaves a complete folder, or none if it fails or Ctrl-C stops it.
 
 ## Other rules
 - Scans are binary PGM, of 8 or 16 bits. The user may set the two limits, and otherwise they follow from the plate's grain.
@@ -20,6 +23,8 @@
 - A patch stands out if what's left after the fog and the stars, summed over a square of 1, 2, 4, 8 or 16 pixels, is further from zero than five deviations of the local grain plus half a gray level for each pixel. The squares overlap by half. The areas that such a square touches are fine, and so are their neighbors.
 - That goes for what a listed star leaves behind too, so a very bright one usually has fine areas.
 - Squares end at 16 pixels, so a hairline or a haze that's too faint for those may be coarse, however long or wide it is.
+- Grain may hide a faint patch's edge, since five deviations leave it that chance. Among the widest clumps, a patch at three times the grain keeps some coarse areas in about 1 of 1,000 tries if it's 40 pixels on a large plate, and about 1 of 500 if it's up to half a small scan's side.
+- A patch that just fills in sharply curved fog may be coarse. The fog runs straight along a side under 448 pixels, and in the outer 200 or so of a longer one, so nothing is left over if it curves there by about as much as the patch is high.
 - A patch beyond rule 2's bounds may be taken for fog, and so may patches that touch and together are beyond them.
 - Among clumps from about a square of 6 pixels or a Gaussian of 4, a square of 16 also makes one or two more areas fine on its left and right, so that grain doesn't hide a faint patch's corner.
 - A star has to stand six deviations above the grain. Stars may be from 2 to about 21 pixels wide at half their height.
@@ -39,3 +44,12 @@
 - Ctrl-C, SIGTERM or SIGHUP leaves the old output and nothing else. SIGKILL or a power cut can also leave a hidden `.saving~` file beside it.
 - `pack` refuses with exit code 2 if its output leads, even through a link or a redirection, to a plain file that's a scan, or that isn't empty and can't be read. A scan is any file that begins with `P5` and white space, or whose header `pack` would accept. It looks once, before it starts, and never reads a pipe or a device for this.
 - Any other output file is replaced, and `restore` and `map` replace scans too. Output to a pipe stops where damage is found, and the exit code says so.
+- A region is `LEFT,TOP,WIDTH,HEIGHT` in pixels, from 0,0 at the top left. Each is 1 to 12 digits, counting zeros in front. Only LEFT and TOP may have a sign, which is `-`, and WIDTH and HEIGHT are at least 1.
+- What hangs over the plate's edge is dropped. If nothing remains, `--region` writes nothing and exits with 2, or with 1 if the plate is damaged too. `cut` gives such a region no file and a line of commas.
+- A region's PGM always has its `# origin` comment, even if it's the whole plate.
+- A star is in a region if its nearest pixel is. Halfway between two, that's the right or lower one.
+- `cut` reads its whole list before it opens the plate, and exits with 2 at the first bad line. An empty list lacks its heading. A blank line, a byte-order mark and a CR with no LF are bad. Names that differ only in case are different, and a disk that can't tell them apart makes `cut` fail.
+- `cut` refuses a folder's name that anything has, even an empty folder or a broken link. It doesn't make the folders above.
+- `cut` prints its table just before the folder appears, so it leaves none if the table can't be printed, as when a pipe is closed early.
+- While `cut` runs, the folder's disk needs room for its pictures twice. SIGKILL or a power cut can leave a hidden `.partial-tree-of-` folder, which the next `cut` to that name removes.
+- On a plate of 24,000 by 24,000, a region of 512 by 512 takes at most a fifth of a whole restore's processor time, and a thousand scattered ones of 100 by 100 at most one and a half times it. Memory may grow with a list's length, but not with the regions' heights or pixels.
