@@ -5,6 +5,7 @@ import sockets
 import tasks
 import ./packing
 import ./pgm { BadScan }
+import ./regions { Region }
 import ./reports { OtherFrame }
 import ./restoring { PlateReader }
 import ./scan_file { ScanFile }
@@ -16,16 +17,23 @@ import ./stars { subpixels }
 type Command =
   | pack(scan: cli.File, plate: cli.FileOrDash, packing.Options)  // pack a scan
   | restore(plate: cli.FileOrDash, output: cli.FileOrDash)  // restore the scan
-  | stars(plate: cli.FileOrDash)  // list the stars as CSV
+  | stars(plate: cli.FileOrDash, Selection)  // list the stars as CSV
   | map(plate: cli.FileOrDash, output: cli.FileOrDash)  // draw the fine areas in white
   | info(plate: cli.FileOrDash)  // describe a plate
   | verify(scan: cli.File, plate: cli.FileOrDash)  // check every pixel against its limit
 
 Command is cli.Cli
 
+data Selection {
+  region: Region? = none,  // just these pixels, from 0,0 at the top left (default: the whole plate)
+}
+
+Selection is cli.Cli { region as "--region LEFT,TOP,WIDTH,HEIGHT" }
+
 data OutputIsInput {}
 data OutputIsScan {}
 data OutsideLimits {}
+data OutsidePlate {}
 
 // A file is changed only by saving it whole, which leaves the old one if anything fails.
 claim never uses files except [
@@ -49,7 +57,7 @@ fn main() -> u8 {
 fn Command.saves_a_file(self) -> Bool {
   output = match self {
     :pack(_, target, _) | :restore(_, target) | :map(_, target) => target.path()
-    :stars(_) | :info(_) | :verify(_, _) => none
+    :stars(_, _) | :info(_) | :verify(_, _) => none
   }
 
   path = output else return false
@@ -65,6 +73,7 @@ fn run_and_report(command: Command) -> u8 {
       BadPlate(problem) => io.report(1, "starplate: can't use the plate: {problem.message}")
       OtherFrame(_) => io.report(1, "starplate: the plate has another size or white level")
       OutsideLimits(_) => io.report(1, "starplate: the plate doesn't match the scan")
+      OutsidePlate(_) => io.report(2, "starplate: the region is outside the plate")
       OutputIsInput(_) => io.report(2, "starplate: the output would overwrite the input")
       OutputIsScan(_) => io.report(2, "starplate: the output would overwrite a scan")
       io.Error(e) => io.report(2, "starplate: {e}")
@@ -78,7 +87,7 @@ fn run(command: Command) {
   match command {
     :pack(scan, plate, options) => pack(scan.path(), plate.path(), options)
     :restore(plate, output) => restore(plate.path(), output.path())
-    :stars(plate) => list_stars(plate.path())
+    :stars(plate, selection) => list_stars(plate.path(), selection.region)
     :map(plate, output) => draw_map(plate.path(), output.path())
     :info(plate) => describe(plate.path())
     :verify(scan, plate) => verify(scan.path(), plate.path())
@@ -147,14 +156,27 @@ fn is_plain_file(path: Path) -> Bool {
   (found?.kind else :file) is :file
 }
 
-fn list_stars(plate: Path?) {
+fn list_stars(plate: Path?, asked: Region?) {
   claim before io.with_stdout(_) { open_plate(plate, none) returned _ }
 
   var reader = open_plate(plate, none)
+  region = what_remains(asked else Region.whole(reader.header.frame()), edit reader)
   io.with_stdout(add => {
     add("x,y,brightness\n")
-    reader.each_star(star => add("{in_pixels(star.x)},{in_pixels(star.y)},{star.brightness}\n"))
+    reader.each_star(star => {
+      if region.has_star(star) {
+        add("{in_pixels(star.x)},{in_pixels(star.y)},{star.brightness}\n")
+      }
+    })
   })
+}
+
+// If nothing remains, the plate is still read through, so that damage is what's reported.
+fn what_remains(asked: Region, edit reader: PlateReader) -> Region {
+  asked.inside(reader.header.frame()) else {
+    reader.each_star(_ => {})
+    fail OutsidePlate {}
+  }
 }
 
 fn in_pixels(position: Int) -> Text { (F64(position) / F64(subpixels)).to_fixed(4) }

@@ -142,7 +142,16 @@ test "packing leaves a file that it can't read, which may be a scan"
 
 test "every command refuses a plate that's changed or cut anywhere, and leaves the old output"
     with scenarios {
-  command = each("restore bad out", "map bad out", "stars bad", "info bad", "verify scan bad")
+  command = each(
+    "restore bad out",
+    "map bad out",
+    "stars bad",
+    "info bad",
+    "verify scan bad",
+    "stars bad --region 0,0,1,1",
+    "stars bad --region 99,0,1,1",
+  )
+
   with_tool(() => {
     whole = read_file_bytes("plate") else []
     write_file("out", "old")
@@ -192,5 +201,73 @@ test "a plate that the first version packed still restores to the same pixels" w
   with_tool(() => {
     expect run_command("restore - back", input: first_plate) == CommandResult {}
     expect crc.crc32(0, read_file_bytes("back") else []) == 0xd2e44c93
+  })
+}
+
+// Three stars and a smudge on flat sky, with a letter for each gray level.
+fn lettered_scan() -> List<u8> {
+  marks: List<(Int, Int, Text)> = [
+    (47, 9, "ABCDCBA BEKOKEB CK[d[KC DOdqdOD CK[d[KC BEKOKEB ABCDCBA"),
+    (20, 36, "AABBBBAA ABEIIEBA BEO[[OEB BI[qq[IB BI[qq[IB BEO[[OEB ABEIIEBA AABBBBAA"),
+    (9, 63, "ABCDCBA BELPLEB CL]g]LC DPgugPD CL]g]LC BELPLEB ABCDCBA"),
+    (84, 61, "abcdefghijkl defghijklmno ghijklmnopqr jklmnopqrstu mnopqrstuvwx pqrstuvwxyza"),
+  ]
+
+  var pixels = List.filled(96 * 80, u8('A'))
+  for (left, top, rows) in marks {
+    for down, row in rows.words().list() {
+      pixels[(top + down) * 96 + left..][..row.size].copy_from(row)
+    }
+  }
+
+  concat(["P5\n96 80\n255\n", pixels])
+}
+
+fn with_lettered_plate(scene: fn()) {
+  scenarios.run(main, autostart: false, files: [("scan", lettered_scan())], () => {
+    expect run_command("pack scan plate --coarse 20 --fine 0 --strip-rows 8") == CommandResult {}
+    scene()
+  })
+}
+
+test "a region's stars are listed in the plate's coordinates" with scenarios {
+  with_lettered_plate(() => {
+    expect run_command("stars plate --region 24,12,27,29")
+      == CommandResult { stdout: "x,y,brightness\n50.0000,12.0000,46\n23.5000,39.5000,54\n" }
+    expect run_command("stars plate --region -5,-5,29,45")
+      == CommandResult { stdout: "x,y,brightness\n" }
+  })
+}
+
+test "regions that tile a plate list each star once" with scenarios {
+  (width, height) = each((24, 40), (25, 13), (12, 22))
+  with_lettered_plate(() => {
+    var listed = List<Text>()
+    for top in 0..80 by height {
+      for left in 0..96 by width {
+        printed = run_command("stars plate --region {left},{top},{width},{height}").stdout
+        for line in printed.lines()[1..] { listed.push(line) }
+      }
+    }
+
+    expect listed.size == 3
+      and listed.sorted().join(" ")
+        == run_command("stars plate").stdout.lines()[1..].sorted().join(" ")
+  })
+}
+
+test "a region that's malformed or outside the plate is refused, and nothing is written"
+    with scenarios {
+  command = "stars plate"
+  with_lettered_plate(() => {
+    for region in ["96,0,4,4", "0,80,4,4", "-4,0,4,4", "0,-4,4,4"] {
+      expect run_command("{command} --region {region}")
+        == refusal(2, "the region is outside the plate")
+    }
+
+    malformed = run_command("{command} --region 0,0,0,4")
+    expect malformed.exit_code == 2 and malformed.stdout == ""
+    expect malformed.stderr.contains("LEFT,TOP,WIDTH,HEIGHT")
+    expect read_file_bytes("out") is none
   })
 }
