@@ -16,9 +16,9 @@ import ./stars { subpixels }
 // or an output may be -, for standard input or output.
 type Command =
   | pack(scan: cli.File, plate: cli.FileOrDash, packing.Options)  // pack a scan
-  | restore(plate: cli.FileOrDash, output: cli.FileOrDash)  // restore the scan
+  | restore(plate: cli.FileOrDash, output: cli.FileOrDash, Selection)  // restore the scan
   | stars(plate: cli.FileOrDash, Selection)  // list the stars as CSV
-  | map(plate: cli.FileOrDash, output: cli.FileOrDash)  // draw the fine areas in white
+  | map(plate: cli.FileOrDash, output: cli.FileOrDash, Selection)  // draw the fine areas in white
   | info(plate: cli.FileOrDash)  // describe a plate
   | verify(scan: cli.File, plate: cli.FileOrDash)  // check every pixel against its limit
 
@@ -56,7 +56,7 @@ fn main() -> u8 {
 // A pipe or a device has no temporary file, and waiting for one can't be canceled.
 fn Command.saves_a_file(self) -> Bool {
   output = match self {
-    :pack(_, target, _) | :restore(_, target) | :map(_, target) => target.path()
+    :pack(_, target, _) | :restore(_, target, _) | :map(_, target, _) => target.path()
     :stars(_, _) | :info(_) | :verify(_, _) => none
   }
 
@@ -86,9 +86,13 @@ fn run_and_report(command: Command) -> u8 {
 fn run(command: Command) {
   match command {
     :pack(scan, plate, options) => pack(scan.path(), plate.path(), options)
-    :restore(plate, output) => restore(plate.path(), output.path())
+    :restore(plate, output, Selection { region: none }) => restore(plate.path(), output.path())
+    :restore(plate, output, Selection { region: some(region) }) =>
+      restore_region(plate.path(), output.path(), region)
     :stars(plate, selection) => list_stars(plate.path(), selection.region)
-    :map(plate, output) => draw_map(plate.path(), output.path())
+    :map(plate, output, Selection { region: none }) => draw_map(plate.path(), output.path())
+    :map(plate, output, Selection { region: some(region) }) =>
+      map_region(plate.path(), output.path(), region)
     :info(plate) => describe(plate.path())
     :verify(scan, plate) => verify(scan.path(), plate.path())
   }
@@ -149,6 +153,17 @@ fn restore(plate: Path?, output: Path?) {
   })
 }
 
+fn restore_region(plate: Path?, output: Path?, asked: Region) {
+  claim before io.save_or_print(target, _) { open_plate(plate, target) returned _ }
+
+  var reader = open_plate(plate, output)
+  (region, frame) = (what_remains(asked, edit reader), reader.header.frame())
+  io.save_or_print(output, add => {
+    add(region.header_text(frame.white))
+    _ = reader.each_piece((piece, pixels) => add(region.crop(frame, piece.rows, pixels)))
+  })
+}
+
 // Only a plain file has a writer that can work beside other cores. Anything else, such as a link, a
 // named pipe or a name that can't be looked up, is left to `save_or_print`.
 fn is_plain_file(path: Path) -> Bool {
@@ -189,6 +204,19 @@ fn draw_map(plate: Path?, output: Path?) {
     frame = reports.map_frame(reader.header.frame())
     add(pgm.header_text(frame))
     _ = reader.each_piece((piece, _) => add(reports.map_of(piece, frame.width)))
+  })
+}
+
+fn map_region(plate: Path?, output: Path?, asked: Region) {
+  claim before io.save_or_print(target, _) { open_plate(plate, target) returned _ }
+
+  var reader = open_plate(plate, output)
+  (region, frame) = (what_remains(asked, edit reader), reports.map_frame(reader.header.frame()))
+  io.save_or_print(output, add => {
+    add(region.header_text(frame.white))
+    _ = reader.each_piece((piece, _) => {
+      add(region.crop(frame, piece.rows, reports.map_of(piece, frame.width)))
+    })
   })
 }
 

@@ -1,5 +1,6 @@
 import crc
 import file_details
+import random
 import server/scenarios {
   CommandResult, check_all_or_nothing, check_concurrent, read_file_bytes, run_command, write_file,
 }
@@ -148,6 +149,8 @@ test "every command refuses a plate that's changed or cut anywhere, and leaves t
     "stars bad",
     "info bad",
     "verify scan bad",
+    "restore bad out --region 0,0,1,1",
+    "map bad out --region 0,31,1,1",
     "stars bad --region 0,0,1,1",
     "stars bad --region 99,0,1,1",
   )
@@ -182,6 +185,7 @@ table Writer | arguments: Str {
   pack       | "pack scan plate --coarse 0"
   restore    | "restore plate back"
   map        | "map plate back"
+  region     | "restore plate back --region 5,9,20,20"
 }
 
 test "whatever fails, a file is the old one or the new one" with scenarios {
@@ -258,7 +262,8 @@ test "regions that tile a plate list each star once" with scenarios {
 
 test "a region that's malformed or outside the plate is refused, and nothing is written"
     with scenarios {
-  command = "stars plate"
+  command =
+    each("stars plate", "restore plate out", "restore plate -", "map plate out", "map plate -")
   with_lettered_plate(() => {
     for region in ["96,0,4,4", "0,80,4,4", "-4,0,4,4", "0,-4,4,4"] {
       expect run_command("{command} --region {region}")
@@ -269,5 +274,109 @@ test "a region that's malformed or outside the plate is refused, and nothing is 
     expect malformed.exit_code == 2 and malformed.stdout == ""
     expect malformed.stderr.contains("LEFT,TOP,WIDTH,HEIGHT")
     expect read_file_bytes("out") is none
+  })
+}
+
+test "a region's picture says where it starts, and drops what hangs over the edge" with scenarios {
+  with_lettered_plate(() => {
+    expect run_command("restore plate - --region 90,62,10,4")
+      == CommandResult { stdout: "P5\n# origin 90 62\n6 4\n255\njklmnomnopqrpqrstustuvwx" }
+    expect run_command("restore plate - --region -2,65,14,2")
+      == CommandResult { stdout: "P5\n# origin 0 65\n12 2\n255\nAAAAAAAAACL]AAAAAAAAADPg" }
+  })
+}
+
+// Packs a starry sky of 8 or 16 bits, and keeps the whole plate's answers in "whole" and "map".
+fn with_random_plate(seed: Int, scene: fn()) {
+  var rng = random.new(seed)
+  (width, height, is_deep) = (rng.between(1, 100), rng.between(1, 150), rng.chance(0.5))
+  scale = if is_deep { 100.0 } else { 1.0 }
+  spots = List.filled_by(12, _ => Spot {
+    x: F64(width) * rng.float(),
+    y: F64(height) * rng.float(),
+    height: 100.0 * scale,
+    width: if rng.chance(0.2) { 9.0 } else { 3.5 },
+  })
+
+  white = u16(if is_deep { 65535 } else { 200 })
+  sky = Sky { width, height, white, fog: 50.0 * scale, tilt: 0.0, grain: 4.0 * scale, spots, seed }
+  strip_rows = 8 * rng.between(1, 6)
+  scenarios.run(main, autostart: false, files: [("scan", skies.pgm_of(sky.scan()))], () => {
+    expect run_command("pack scan plate --coarse 9 --fine 2 --strip-rows {strip_rows}")
+      == CommandResult {}
+    expect run_command("restore plate whole") == CommandResult {}
+    expect run_command("map plate map") == CommandResult {}
+    scene()
+  })
+}
+
+// The plain way to get a region: look through all that the whole plate gives.
+data Rectangle { left: Int, top: Int, width: Int, height: Int }
+
+fn Rectangle.random(edit rng: random.Rng) -> Rectangle {
+  longest = if rng.chance(0.5) { 12 } else { 160 }
+  Rectangle {
+    left: rng.between(-15, 60),
+    top: rng.between(-15, 100),
+    width: rng.between(1, longest),
+    height: rng.between(1, longest),
+  }
+}
+
+fn Rectangle.numbers(self) -> Text { "{@left},{@top},{@width},{@height}" }
+
+fn Rectangle.has(self, x: F64, y: F64) -> Bool {
+  F64(@left) <= x + 0.5 < F64(@left + @width) and F64(@top) <= y + 0.5 < F64(@top + @height)
+}
+
+data Cropped { rectangle: Rectangle, pixels: List<u8>, file: List<u8> }
+
+fn Rectangle.crop(self, name: Str) -> Cropped? {
+  whole = read_file_bytes(name) else []
+  header = pgm.parse_header(whole) catch _ { panic("the whole plate was written") }
+  frame = header.frame
+  var places = List<(Int, Int)>(), pixels = List<u8>()
+  for at, pixel in whole[header.size..].chunks(if frame.white > 255 { 2 } else { 1 }).list() {
+    (x, y) = (at % frame.width, at / frame.width)
+    if not @has(F64(x), F64(y)) { continue }
+    places.push((x, y))
+    pixels.extend(pixel)
+  }
+
+  ((left, top), (right, bottom)) = (try places.first(), try places.last())
+  rectangle = Rectangle { left, top, width: right - left + 1, height: bottom - top + 1 }
+  text = "P5\n# origin {left} {top}\n{rectangle.width} {rectangle.height}\n{frame.white}\n"
+  Cropped { rectangle, pixels, file: concat([text, pixels]) }
+}
+
+fn Rectangle.star_lines(self, whole: Str) -> List<Text> {
+  whole.lines()[1..].filter_map(line => {
+    numbers = line.split(',').map(number => number.to_float() else panic("it's a number"))
+    if @has(numbers[0], numbers[1]) { "{line}\n" } else { none }
+  })
+}
+
+test "a region has just the pixels, the map and the stars that the whole plate has there" (
+  seed: Int,
+) with scenarios {
+  set_time_limit(120s)
+  var rng = random.new(seed ^ 1)
+  rectangles = List.filled_by(4, _ => Rectangle.random(edit rng))
+  with_random_plate(seed, () => {
+    all_stars = run_command("stars plate").stdout
+    for rectangle in rectangles {
+      for (command, whole) in [("restore", "whole"), ("map", "map")] {
+        outcome = run_command("{command} plate out --region {rectangle.numbers()}")
+        if rectangle.crop(whole) is some(expected) {
+          expect outcome == CommandResult {} and read_file_bytes("out") == expected.file
+        } else {
+          expect outcome == refusal(2, "the region is outside the plate")
+        }
+      }
+
+      if rectangle.crop("whole") is none { continue }
+      expect run_command("stars plate --region {rectangle.numbers()}")
+        == CommandResult { stdout: "x,y,brightness\n" + rectangle.star_lines(all_stars).join("") }
+    }
   })
 }

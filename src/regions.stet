@@ -1,5 +1,6 @@
 // A rectangle of a plate's pixels, and what the plate has there.
-import ./raster { Frame, Span }
+import ./pgm
+import ./raster { Frame, Span, White }
 import ./stars { Star }
 
 // It has at least one pixel, and may hang over the plate's edge.
@@ -76,4 +77,24 @@ pub proof fn tiles_have_each_star_once(tiles: [Region], frame: Frame, star: Star
 
   require frame.columns().has(star.column()), frame.rows().has(star.row())
   claim tiles.count(tile => tile.inside(frame) is some(rest) and rest.has_star(star)) == 1
+}
+
+// The header of the region's own PGM file.
+pub fn Region.header_text(self, white: White) -> Text {
+  "P5\n# origin {@columns.start} {@rows.start}\n{@columns.size()} {@rows.size()}\n{white}\n"
+}
+
+// The region's part of some whole rows of a picture. Both are as a PGM file has them.
+pub fn Region.crop(self, frame: Frame, rows: Span, bytes: [u8]) -> List<u8> {
+  require 0 <= @columns.start, @columns.end <= frame.width
+
+  pixel_size = pgm.pixel_size(frame.white)
+  shared = @rows.inside(rows)
+  var cropped = List<u8>()
+  for y in shared.start..shared.end {
+    first = (y - rows.start) * frame.width + @columns.start
+    cropped.extend(bytes[first * pixel_size..][..@columns.size() * pixel_size])
+  }
+
+  cropped
 }
