@@ -160,7 +160,9 @@ fn restore_region(plate: Path?, output: Path?, asked: Region) {
   (region, frame) = (what_remains(asked, edit reader), reader.header.frame())
   io.save_or_print(output, add => {
     add(region.header_text(frame.white))
-    _ = reader.each_piece((piece, pixels) => add(region.crop(frame, piece.rows, pixels)))
+    _ = reader.each_piece_near([region.rows], (piece, pixels) => {
+      add(region.crop(frame, piece.rows, pixels))
+    })
   })
 }
 
@@ -214,7 +216,7 @@ fn map_region(plate: Path?, output: Path?, asked: Region) {
   (region, frame) = (what_remains(asked, edit reader), reports.map_frame(reader.header.frame()))
   io.save_or_print(output, add => {
     add(region.header_text(frame.white))
-    _ = reader.each_piece((piece, _) => {
+    _ = reader.each_piece_near([region.rows], (piece, _) => {
       add(region.crop(frame, piece.rows, reports.map_of(piece, frame.width)))
     })
   })

@@ -87,6 +87,25 @@ pub fn Pipeline.accept(edit self, take strip: PackedStrip, layout: Strips) {
   @next_strip += 1
 }
 
+// Passes over a strip without decoding it, once all the rows above it are made. Its stars are kept,
+// since they may reach the strips below.
+pub fn Pipeline.skip(edit self, take strip: PackedStrip, layout: Strips) {
+  require @next_row == strip.rows.start
+  proved require @follows(layout)
+  proved require every star in strip.listed {
+    layout.listed_to(@next_strip) <= star.y < layout.listed_to(@next_strip + 1)
+  }
+
+  claim @follows(layout)
+
+  end = strip.rows.end
+  @accept(
+    PackedStrip { rows: Span { start: end, end }, listed: take strip.listed, coded: [] },
+    layout,
+  )
+  @next_row = end
+}
+
 // Decodes a little more of each strip, and makes the next piece, which may have no rows. Its pixels
 // go at the start of the list, which grows to hold them.
 pub fn Pipeline.step(edit self, header: Header, edit bytes: List<u8>) -> Piece {

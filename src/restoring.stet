@@ -4,6 +4,7 @@ import parallel
 import ./pgm
 import ./pipeline { PackedStrip, Piece, Pipeline, block_size }
 import ./plate { Header }
+import ./raster { Span }
 import ./sections { SectionReader }
 import ./stars { Star }
 
@@ -43,8 +44,21 @@ pub data Totals { star_count: Size, plate_size: Int }
 pub fn PlateReader.each_piece<E>(edit self, visit: fn(Piece, [u8]) fails E) -> Totals {
   claim if succeeds { is_read_cleanly() }
 
+  @each_piece_near([@header.frame().rows()], visit)
+}
+
+// Visits just the pieces of the strips that have some of these rows. The others are read and their
+// checksums are tested, but they aren't decoded, which is most of the work.
+pub fn PlateReader.each_piece_near<E>(
+  edit self,
+  wanted: [Span],
+  visit: fn(Piece, [u8]) fails E,
+) -> Totals {
+  claim if succeeds { is_read_cleanly() }
+
+  are_wanted = @header.strips().touched_by(wanted)
   var line = Pipeline.new(@header), pixels = List<u8>()
-  while @feed(edit line) {
+  while @feed(edit line, are_wanted) {
     piece = line.step(@header, edit pixels)
     if piece.size > 0 { visit(piece, pixels[..piece.size]) }
   }
@@ -58,7 +72,8 @@ pub fn PlateReader.write_scan(edit self, write: nonblocking fn([u8]) fails io.Er
 
   var line = Pipeline.new(@header), made = pgm.header_text(@header.frame()).into_bytes()
   var making = List<u8>(), made_size = made.size, written = 0
-  while @feed(edit line) {
+  are_wanted = List.filled(@header.strips().count(), true)
+  while @feed(edit line, are_wanted) {
     header = @header
     (_, piece) = parallel.both_complete(
       () => write_in_blocks(made[..made_size], written, write),
@@ -82,14 +97,20 @@ fn write_in_blocks(bytes: [u8], position: Size, write: nonblocking fn([u8]) fail
   write(bytes[to_boundary..])
 }
 
-// Reads the strips that the pipeline is ready for. Returns false when all are restored.
-fn PlateReader.feed(edit self, edit line: Pipeline) -> Bool {
+// Reads the strips that the pipeline is ready for. Returns false when all are restored or skipped.
+fn PlateReader.feed(edit self, edit line: Pipeline, are_wanted: [Bool]) -> Bool {
   proved require line.follows(@header.strips())
   claim if succeeds { line.follows(@header.strips()) }
 
   layout = @header.strips()
   while line.next_strip < layout.count() and line.wants_strip(layout) {
-    line.accept(@next_strip(line.next_strip), layout)
+    if are_wanted[line.next_strip] {
+      line.accept(@next_strip(line.next_strip), layout)
+    } else if line.next_row == layout.rows(line.next_strip).start {
+      line.skip(@next_strip(line.next_strip), layout)
+    } else {
+      break  // The rows above it have to be made first.
+    }
   }
 
   line.next_row < layout.height

@@ -55,6 +55,22 @@ pub fn Strips.rows_of(self, indexes: Span) -> Span {
   Span { start: @rows(indexes.start).start, end: @rows(indexes.end - 1).end }
 }
 
+// For each strip, whether it has a row of any of these spans.
+pub fn Strips.touched_by(self, spans: [Span]) -> List<Bool> {
+  require every span in spans { 0 <= span.start and span.end <= @height }
+  claim result.size == @count()
+  claim every span in spans {
+    every row in span.start..span.end { result[row / @strip_rows] }
+  }
+
+  var are_touched = List.filled(@count(), false)
+  for span in spans {
+    are_touched[span.start / @strip_rows..span.end.ceil_div(@strip_rows)].fill(true)
+  }
+
+  are_touched
+}
+
 // A star matters to a strip if its center is within this many rows of it.
 fn Strips.reach(self) -> Size { @star_radius + context_rows }
 
