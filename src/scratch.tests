@@ -1,0 +1,20 @@
+import system { FakeDisk }
+
+with Fs, Disk, FileInfo, FileControl = FakeDisk.new()
+
+test "a scratch file gives back what was written in any order, and has no name" {
+  io.make_folders("above")
+  path: Path = if each(true, false) { "above/cuts" } else { "above/cuts/" }
+  scratch = Scratch.beside(path)
+  scratch.write_at(6, "world")
+  scratch.write_at(0, "hello ")
+  expect io.list_names("above") == []
+
+  var bytes = List<u8>()
+  scratch.read_with(4, 5, chunk => bytes.extend(chunk))
+  expect bytes == "o wor".bytes
+}
+
+test "a scratch file needs the folder above its path" {
+  expect Scratch.beside("nowhere/cuts") fails io.Error { reason: :missing, .. }
+}
