@@ -16,6 +16,16 @@ pub fn Areas.all_coarse(width: Side, rows: Span) -> Areas {
 pub fn Areas.count(self) -> Int { @shelves.sum(shelf => shelf.size) }
 pub fn Areas.fine_count(self) -> Int { @shelves.sum(shelf => shelf.count(is_fine => is_fine)) }
 
+// Whether every pixel of a rectangle in these shelves has the fine limit.
+pub fn Areas.are_all_fine(self, columns: Span, rows: Span) -> Bool {
+  require 0 <= columns.start < columns.end, @top <= rows.start < rows.end
+
+  shelves = @shelves[(rows.start - @top) / area_side..(rows.end - @top).ceil_div(area_side)]
+  shelves.all(
+    shelf => not shelf[columns.start / area_side..columns.end.ceil_div(area_side)].has(false)
+  )
+}
+
 // Whether the 8 pixels from `start` on have one that's at most 8 from a pixel of the span.
 spec fn is_beside(start: Int, span: Span) -> Bool {
   span.start - 8 <= start + 7 and start <= span.end - 1 + 8

@@ -1,25 +1,33 @@
 import cli
+import error
 import file_changes
+import file_trees
 import io
 import sockets
+import system
 import tasks
+import ./catalog { BadLine }
+import ./cutting
 import ./packing
 import ./pgm { BadScan }
 import ./regions { Region }
 import ./reports { OtherFrame }
 import ./restoring { PlateReader }
 import ./scan_file { ScanFile }
+import ./scratch { Scratch }
 import ./sections { BadPlate, SectionReader }
 import ./stars { subpixels }
 
-// Packs scans of sky photographs as fog, stars and corrections. Scans are binary PGM files. A plate
-// or an output may be -, for standard input or output.
+// Packs scans of sky photographs as fog, stars and corrections. Scans are binary PGM files. A
+// plate, a list or an output may be -, for standard input or output.
 type Command =
   | pack(scan: cli.File, plate: cli.FileOrDash, packing.Options)  // pack a scan
   | restore(plate: cli.FileOrDash, output: cli.FileOrDash, Selection)  // restore the scan
   | stars(plate: cli.FileOrDash, Selection)  // list the stars as CSV
   | map(plate: cli.FileOrDash, output: cli.FileOrDash, Selection)  // draw the fine areas in white
-  | info(plate: cli.FileOrDash)  // describe a plate
+  // cut out each region of a CSV list, whose heading is name,left,top,width,height
+  | cut(plate: cli.FileOrDash, list: cli.FileOrDash, folder: cli.File)
+  | info(plate: cli.FileOrDash)                    // describe a plate
   | verify(scan: cli.File, plate: cli.FileOrDash)  // check every pixel against its limit
 
 Command is cli.Cli
@@ -30,17 +38,23 @@ data Selection {
 
 Selection is cli.Cli { region as "--region LEFT,TOP,WIDTH,HEIGHT" }
 
+data BothFromStdin {}
 data OutputIsInput {}
 data OutputIsScan {}
 data OutsideLimits {}
 data OutsidePlate {}
 
-// A file is changed only by saving it whole, which leaves the old one if anything fails.
+// A file or a folder is changed only by saving it whole, which leaves the old one if anything
+// fails. A scratch file has no name.
 claim never uses files except [
   files.read,
   file_changes.save_by_writer,
   file_changes.Writer.add,
+  file_trees.save_tree_with,
+  file_trees.TreeWriter.add_file,
   io.save_or_print,
+  Scratch.beside,
+  Scratch.write_at,
 ]
 
 fn main() -> u8 {
@@ -57,6 +71,7 @@ fn main() -> u8 {
 fn Command.saves_a_file(self) -> Bool {
   output = match self {
     :pack(_, target, _) | :restore(_, target, _) | :map(_, target, _) => target.path()
+    :cut(_, _, _) => return true
     :stars(_, _) | :info(_) | :verify(_, _) => none
   }
 
@@ -71,12 +86,16 @@ fn run_and_report(command: Command) -> u8 {
     return match failure {
       BadScan(problem) => io.report(1, "starplate: can't use the scan: {problem.message}")
       BadPlate(problem) => io.report(1, "starplate: can't use the plate: {problem.message}")
+      BadLine(bad) =>
+        io.report(2, "starplate: line {bad.number} of the list: {bad.problem.message}")
+      BothFromStdin(_) => io.report(2, "starplate: the plate and the list can't both be -")
       OtherFrame(_) => io.report(1, "starplate: the plate has another size or white level")
       OutsideLimits(_) => io.report(1, "starplate: the plate doesn't match the scan")
       OutsidePlate(_) => io.report(2, "starplate: the region is outside the plate")
       OutputIsInput(_) => io.report(2, "starplate: the output would overwrite the input")
       OutputIsScan(_) => io.report(2, "starplate: the output would overwrite a scan")
       io.Error(e) => io.report(2, "starplate: {e}")
+      error.Error(e) => io.report(2, "starplate: {e}")
     }
   }
 
@@ -93,6 +112,7 @@ fn run(command: Command) {
     :map(plate, output, Selection { region: none }) => draw_map(plate.path(), output.path())
     :map(plate, output, Selection { region: some(region) }) =>
       map_region(plate.path(), output.path(), region)
+    :cut(plate, list, folder) => cut(plate.path(), list.path(), folder.path())
     :info(plate) => describe(plate.path())
     :verify(scan, plate) => verify(scan.path(), plate.path())
   }
@@ -222,6 +242,31 @@ fn map_region(plate: Path?, output: Path?, asked: Region) {
   })
 }
 
+// The pictures get the permissions of any new file, and may be as many and as large as the list
+// asks.
+const folder_options = system.TreeOptions {
+  max_total_bytes: Size.largest(),
+  max_entries: Size.largest(),
+  mode: 0o666,
+}
+
+fn cut(plate: Path?, list: Path?, folder: Path) {
+  claim before file_trees.save_tree_with(_, _, _) {
+    open_input(list, none) returned _ and open_plate(plate, none) returned _
+  }
+
+  if plate is none and list is none { fail BothFromStdin {} }
+  entries = catalog.parse(open_input(list, none).read_all())
+  var reader = open_plate(plate, none)
+  file_trees.save_tree_with(folder, folder_options, tree => {
+    summary = cutting.cut(edit reader, entries, Scratch.beside(folder), edit tree)
+
+    // This comes before the folder appears, so that there's none if it fails. Unlike `print`, it
+    // notices Ctrl-C while nobody is reading.
+    io.write_stdout(summary)
+  })
+}
+
 fn describe(plate: Path?) {
   claim before print(_) { open_plate(plate, none) returned _ }
 
@@ -248,11 +293,17 @@ fn open_scan(scan: Path, output: Path?) -> ScanFile {
 fn open_plate(plate: Path?, output: Path?) -> PlateReader {
   claim if succeeds { is_overwritten(_, output) returned false }
 
-  opened = if plate is some(path) { io.open(path) } else { io.open_stdin() }
+  PlateReader.new(open_input(plate, output))
+}
+
+fn open_input(input: Path?, output: Path?) -> io.Reader {
+  claim if succeeds { is_overwritten(_, output) returned false }
+
+  opened = if input is some(path) { io.open(path) } else { io.open_stdin() }
   found = if opened is some(file) { file.stat() } else { stream_stat("/dev/stdin") }
   if is_overwritten(found, output) { fail OutputIsInput {} }
-  file = take opened else return PlateReader.new(io.stdin())
-  PlateReader.new(file.into_reader())
+  file = take opened else return io.stdin()
+  file.into_reader()
 }
 
 // A terminal or a socket can be read and written at once without harm.

@@ -18,8 +18,9 @@ import ./strips { Strips }
 
 pub data PackedStrip { rows: Span, listed: List<Star>, coded: List<u8> }
 
-// Some restored rows, which start at the top of a shelf. Their pixels take `size` bytes.
-pub data Piece { rows: Span, areas: Areas, size: Size }
+// Some restored rows, which start at the top of a shelf. Their pixels take `size` bytes, and
+// `listed` has the stars whose nearest pixel is in them.
+pub data Piece { rows: Span, areas: Areas, listed: List<Star>, size: Size }
 
 // In each step, a core makes at least this many bytes.
 pub const block_size = 1 << 18
@@ -139,11 +140,14 @@ pub fn Pipeline.step(edit self, header: Header, edit bytes: List<u8>) -> Piece {
     lane.spares.push(take decoded.shelf)
   }
 
-  Piece {
-    rows: Span { start: top, end: @next_row },
-    areas: assigned,
-    size: (@next_row - top) * row_size,
-  }
+  made = Span { start: top, end: @next_row }
+  Piece { rows: made, areas: assigned, listed: @stars_in(made), size: made.size() * row_size }
+}
+
+fn Pipeline.stars_in(self, rows: Span) -> List<Star> {
+  first = @known.partition_point(star => star.row() < rows.start)
+  end = @known.partition_point(star => star.row() < rows.end)
+  copy @known[first..end]
 }
 
 // A busy lane keeps its latest shelf, since the next is predicted from it.
