@@ -43,6 +43,7 @@ data OutputIsInput {}
 data OutputIsScan {}
 data OutsideLimits {}
 data OutsidePlate {}
+data PipeClosed {}
 
 // A file or a folder is changed only by saving it whole, which leaves the old one if anything
 // fails. A scratch file has no name.
@@ -94,6 +95,10 @@ fn run_and_report(command: Command) -> u8 {
       OutsidePlate(_) => io.report(2, "starplate: the region is outside the plate")
       OutputIsInput(_) => io.report(2, "starplate: the output would overwrite the input")
       OutputIsScan(_) => io.report(2, "starplate: the output would overwrite a scan")
+      PipeClosed(_) => {
+        Signals.exit_with_signal(:pipe)  // That's how it ends any other command.
+        2
+      }
       io.Error(e) => io.report(2, "starplate: {e}")
       error.Error(e) => io.report(2, "starplate: {e}")
     }
@@ -256,6 +261,9 @@ fn cut(plate: Path?, list: Path?, folder: Path) {
   }
 
   if plate is none and list is none { fail BothFromStdin {} }
+
+  // The save refuses this too, but only after the list is read, and calls a name like . invalid.
+  if io.stat_no_follow(folder) is not none { fail io.error(folder, :exists) }
   entries = catalog.parse(open_input(list, none).read_all())
   var reader = open_plate(plate, none)
   file_trees.save_tree_with(folder, folder_options, tree => {
@@ -263,7 +271,7 @@ fn cut(plate: Path?, list: Path?, folder: Path) {
 
     // This comes before the folder appears, so that there's none if it fails. Unlike `print`, it
     // notices Ctrl-C while nobody is reading.
-    io.write_stdout(summary)
+    io.write_stdout(summary) catch io.Error { reason: :closed, .. } { fail PipeClosed {} }
   })
 }
 

@@ -454,3 +454,38 @@ test "cut gives what looking through the whole plate does" (seed: Int) with scen
     expect outcome == CommandResult { stdout: expected }
   })
 }
+
+fn with_list(scene: fn()) {
+  with_tool(() => {
+    write_file("list", "{list_heading}a,0,0,9,3\nb,4,1,30,9\naway,50,0,1,1\n")
+    write_file("other", "{list_heading}a,1,20,9,3\n")
+    scene()
+  })
+}
+
+test "cut leaves nothing if the plate is changed or cut anywhere, even far from every region"
+    with scenarios {
+  with_list(() => {
+    whole = read_file_bytes("plate") else []
+    names = names_left()
+    write_file("list", list_heading + each("", "a,0,0,1,1", "away,50,0,1,1"))
+    for at in 0..whole.size by 11 {
+      var changed = copy whole
+      changed[at] ^= u8(1 << (at % 8))
+      for bad in [changed, copy whole[..at], whole + changed[at..]] {
+        outcome = run_command("cut - list cuts", input: bad)
+        expect outcome.exit_code == 1 and outcome.stdout == ""
+        expect outcome.stderr.starts_with("starplate: can't use the plate")
+        expect names_left() == names
+      }
+    }
+  })
+}
+
+test "whatever fails, the folder is complete or isn't there" with scenarios {
+  with_list(() => check_all_or_nothing("cut plate list cuts"))
+}
+
+test "of two cuts into one folder at once, one makes all of it" with scenarios {
+  with_list(() => check_concurrent("cut plate list cuts", "cut plate other cuts"))
+}

@@ -40,6 +40,7 @@ def start_saving(*arguments):
 
 
 commands = [("pack", "huge"), ("restore", "-"), ("map", "-")]
+commands += [(name, "--region=1,1,5,5", "-") for name in ["restore", "map"]]
 for case in itertools.product(commands, ["out/new", "out/old", "link"], SIGNALS):
     command, output, number = case
     with start_saving(*command, output) as child:

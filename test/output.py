@@ -36,6 +36,8 @@ for width, height in [(40, 40), (8192, 8192), (4_400_000, 8)]:
     expect_full("restore", "plate", "-")
     expect_full("stars", "plate")
     expect_full("map", "plate", "-")
+    expect_full("restore", "plate", "-", "--region", "1,0,9999999,9999")
+    expect_full("map", "plate", "-", "--region", "1,0,9999999,9999")
     expect_full("info", "plate")
     expect_full("verify", "scan", "plate")
 

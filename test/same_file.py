@@ -8,6 +8,7 @@ import tempfile
 
 PROGRAM = os.environ["PROGRAM"]
 SCAN = b"P5\n40 40\n255\n" + bytes(range(40)) * 40
+LIST = b"name,left,top,width,height\na,1,1,5,5\n"
 
 
 def write(name, contents):
@@ -18,6 +19,7 @@ def write(name, contents):
 write("scan", SCAN)
 PLATE = subprocess.check_output([PROGRAM, "pack", "scan", "-"])
 write("plate", PLATE)
+write("list", LIST)
 write("input", b"")
 os.symlink("input", "soft")
 os.link("input", "hard")
@@ -31,6 +33,10 @@ for command, contents, inputs, outputs in [
     ("pack {} {}", SCAN, NAMES, WRITES),
     ("restore {} {}", PLATE, READS, WRITES),
     ("map {} {}", PLATE, READS, WRITES),
+    ("restore --region 1,1,5,5 {} {}", PLATE, READS, WRITES),
+    ("map --region 1,1,5,5 {} {}", PLATE, READS, WRITES),
+    ("cut {} list cuts {}", PLATE, READS, PRINTS),
+    ("cut plate {} cuts {}", LIST, READS, PRINTS),
     ("stars {} {}", PLATE, READS, PRINTS),
     ("info {} {}", PLATE, READS, PRINTS),
     ("verify scan {} {}", PLATE, READS, PRINTS),
