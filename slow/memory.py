@@ -27,6 +27,10 @@ COMMANDS = [
     "map plate -",
     "stars plate",
     "info plate",
+    "restore plate restored --region 1,1,999,999999",
+    "map plate - --region 1,1,999,999999",
+    "stars plate --region 1,1,999,999999",
+    "cut plate list cuts",
 ]
 
 
@@ -40,6 +44,9 @@ def peaks_kb(band, bands):
         with open(os.path.join(folder, "scan"), "wb") as file:
             file.write(f"P5 {WIDTH} {BAND_ROWS * bands} 65535\n".encode())
             file.writelines([band] * bands)
+        with open(os.path.join(folder, "list"), "w") as file:
+            file.write("name,left,top,width,height\nall,0,0,999,999999\n")
+            file.writelines(f"{left},{left},0,2,999999\n" for left in range(WIDTH))
         return [peak_kb(command, folder) for command in COMMANDS]
 
 
@@ -56,5 +63,5 @@ has_grown = False
 for command, short, tall in zip(COMMANDS, peaks_kb(band, SHORT), peaks_kb(band, TALL)):
     is_over = tall > short + ALLOWANCE_KB
     has_grown |= is_over
-    print(f"{command:28}{short:8} KB, tall {tall:8} KB{'  TOO MUCH' if is_over else ''}")
+    print(f"{command:48}{short:8} KB, tall {tall:8} KB{'  TOO MUCH' if is_over else ''}")
 sys.exit(has_grown)

@@ -63,7 +63,9 @@ fn main() -> u8 {
   if not command.saves_a_file() { return run_and_report(command) }
 
   // A save that's canceled removes its temporary file, which one that's killed can't.
-  (code, received) = sockets.until_signal([:int, :term, :hup], 5s, () => run_and_report(command))
+  // Removing a file for each object of a large catalog may take a minute.
+  grace = if command is :cut(_, _, _) { forever } else { 5s }
+  (code, received) = sockets.until_signal([:int, :term, :hup], grace, () => run_and_report(command))
   if received is some(signal) { Signals.exit_with_signal(signal) }
   code
 }

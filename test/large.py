@@ -2,6 +2,7 @@
 """Runs the built program on a 128 MB scan, and checks a small one without the program's help."""
 import array
 import os
+import random
 import subprocess
 import sys
 
@@ -59,3 +60,38 @@ run("restore", "large.plate", "restored.pgm")
 assert run("pack", "large.pgm", "-", cores=7) == contents("large.plate")
 assert run("restore", "large.plate", "-", cores=7) == contents("restored.pgm")
 assert run("restore", "thin.plate", "-", cores=2) == contents("restored.pgm")
+
+# Regions are what the whole plate has there, however the strips and the cores cut up the work.
+LARGE = SIDE * REPEATS
+whole, whole_map = body(contents("restored.pgm")), body(run("map", "large.plate", "-"))
+places = [[float(number) + 0.5 for number in star.split(b",")[:2]] for star in stars[1:]]
+
+
+def crop(picture, size, left, top, width, height):
+    starts = [size * (y * LARGE + left) for y in range(top, top + height)]
+    return b"".join(picture[start : start + size * width] for start in starts)
+
+
+random.seed(1)
+regions = [(0, 5000, LARGE, 300), (LARGE - 1, LARGE - 1, 1, 1), (77, 3, 50, 2000)] + [
+    (random.randrange(8000), random.randrange(8000), random.randint(1, 99), random.randint(1, 99))
+    for _ in range(40)
+]
+limits = [line.split()[2].rstrip(b",") for line in run("info", "large.plate").splitlines()[2:4]]
+lines, table, pictures = ["name,left,top,width,height"], [], []
+for name, (left, top, width, height) in enumerate(regions):
+    lines.append(f"{name},{left},{top},{width},{height}")
+    count = sum(left <= x < left + width and top <= y < top + height for x, y in places)
+    limit = limits[0 not in crop(whole_map, 1, left, top, width, height)]
+    table.append(f"{lines[-1]},{count},{limit.decode()}")
+    header = f"P5\n# origin {left} {top}\n{width} {height}\n65535\n".encode()
+    pictures.append(header + crop(whole, 2, left, top, width, height))
+
+with open("list.csv", "w") as file:
+    file.write("\n".join(lines))
+for plate, cores in [("large.plate", 1), ("large.plate", 7), ("thin.plate", 4)]:
+    assert run("cut", plate, "list.csv", f"{cores}", cores=cores).decode().split()[1:] == table
+    for name, picture in enumerate(pictures):
+        assert contents(f"{cores}/{name}.pgm") == picture
+    for line, picture in zip(lines[1:6], pictures):
+        assert run("restore", plate, "-", "--region", line.split(",", 1)[1], cores=cores) == picture
