@@ -19,12 +19,20 @@ pub fn Areas.fine_count(self) -> Int { @shelves.sum(shelf => shelf.count(is_fine
 // Whether every pixel of a rectangle in these shelves has the fine limit.
 pub fn Areas.are_all_fine(self, columns: Span, rows: Span) -> Bool {
   require 0 <= columns.start < columns.end, @top <= rows.start < rows.end
+  claim result == every index, shelf in @shelves {
+    every at, is_fine in shelf {
+      if is_over(8 * at, columns) and is_over(@top + 8 * index, rows) { is_fine }
+    }
+  }
 
   shelves = @shelves[(rows.start - @top) / area_side..(rows.end - @top).ceil_div(area_side)]
   shelves.all(
     shelf => not shelf[columns.start / area_side..columns.end.ceil_div(area_side)].has(false)
   )
 }
+
+// Whether the 8 pixels from `start` on have one of the span's.
+spec fn is_over(start: Int, span: Span) -> Bool { span.start <= start + 7 and start < span.end }
 
 // Whether the 8 pixels from `start` on have one that's at most 8 from a pixel of the span.
 spec fn is_beside(start: Int, span: Span) -> Bool {

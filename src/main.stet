@@ -262,6 +262,9 @@ fn cut(plate: Path?, list: Path?, folder: Path) {
     open_input(list, none) returned _ and open_plate(plate, none) returned _
   }
 
+  // Nothing can fail once the folder has appeared.
+  claim succeeds == (file_trees.save_tree_with returned _)
+
   if plate is none and list is none { fail BothFromStdin {} }
 
   // The save refuses this too, but only after the list is read, and calls a name like . invalid.

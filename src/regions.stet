@@ -77,6 +77,12 @@ pub proof fn tiles_have_each_star_once(tiles: [Region], frame: Frame, star: Star
 
   require frame.columns().has(star.column()), frame.rows().has(star.row())
   claim tiles.count(tile => tile.inside(frame) is some(rest) and rest.has_star(star)) == 1
+
+  (x, y) = (star.column(), star.row())
+  prove tiles.count(tile => tile.has(x, y)) == 1
+  prove every tile in tiles {
+    (tile.inside(frame) is some(rest) and rest.has_star(star)) == tile.has(x, y)
+  }
 }
 
 // The header of the region's own PGM file.
@@ -86,12 +92,32 @@ pub fn Region.header_text(self, white: White) -> Text {
 
 // The region's part of some whole rows of a picture. Both are as a PGM file has them.
 pub fn Region.crop(self, frame: Frame, rows: Span, bytes: [u8]) -> List<u8> {
+  spec size = if frame.white < 256 { 1 } else { 2 }
+  spec top = max(@rows.start, rows.start)
+  spec bottom = min(@rows.end, rows.end)
+  spec row_size = size * (@columns.end - @columns.start)
+
   require 0 <= @columns.start, @columns.end <= frame.width
+  claim result.size == max(bottom - top, 0) * row_size
+  claim every y in top..bottom {
+    every at in 0..row_size {
+      result[(y - top) * row_size + at]
+        == bytes[((y - rows.start) * frame.width + @columns.start) * size + at]
+    }
+  }
 
   pixel_size = pgm.pixel_size(frame.white)
   shared = @rows.inside(rows)
   var cropped = List<u8>()
   for y in shared.start..shared.end {
+    invariant cropped.size == (y - shared.start) * row_size
+    invariant every above in shared.start..y {
+      every at in 0..row_size {
+        cropped.get((above - top) * row_size + at)
+          == some(bytes[((above - rows.start) * frame.width + @columns.start) * size + at])
+      }
+    }
+
     first = (y - rows.start) * frame.width + @columns.start
     cropped.extend(bytes[first * pixel_size..][..@columns.size() * pixel_size])
   }
