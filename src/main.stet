@@ -262,7 +262,7 @@ fn cut(plate: Path?, list: Path?, folder: Path) {
     open_input(list, none) returned _ and open_plate(plate, none) returned _
   }
 
-  // Nothing can fail once the folder has appeared.
+  // The save is the last thing that can fail.
   claim succeeds == (file_trees.save_tree_with returned _)
 
   if plate is none and list is none { fail BothFromStdin {} }

@@ -80,9 +80,6 @@ pub proof fn tiles_have_each_star_once(tiles: [Region], frame: Frame, star: Star
 
   (x, y) = (star.column(), star.row())
   prove tiles.count(tile => tile.has(x, y)) == 1
-  prove every tile in tiles {
-    (tile.inside(frame) is some(rest) and rest.has_star(star)) == tile.has(x, y)
-  }
 }
 
 // The header of the region's own PGM file.
