@@ -2,7 +2,7 @@
 
 ## Open questions
 - **Is a checksum enough, far from every region?** Every checksum and every list of stars is tested, wherever it is. But corrections are decoded only in the strips that a region touches, since decoding them all takes far more than a fifth of a restore. So impossible corrections under a *right* checksum, which only a forger or a faulty packer could write, aren't noticed elsewhere. `stars` has never noticed them, and `info` does.
-- **Must a region be cheap on a plate with very tall strips?** A strip can only be decoded from its top, and is known to be sound only at its end. So a region costs as much as the strips that it touches, and a large `--strip-rows` makes that more than a fifth. Mending it needs another format.
+- **Must a region be cheap on a plate with very tall strips?** A strip can only be decoded from its top, and is known to be sound only at its end. So a region costs as much as the strips that it touches, and on a plate of 24,000 rows, a `--strip-rows` over about 2,000 makes that more than a fifth. Mending it needs another format.
 
 ## Rules that always hold
 1. Every restored pixel is within the error limit of its area.
@@ -51,5 +51,5 @@
 - `cut` reads its whole list before it opens the plate, and exits with 2 at the first bad line. An empty list lacks its heading. A blank line, a byte-order mark and a CR with no LF are bad. Names that differ only in case are different, and a disk that can't tell them apart makes `cut` fail.
 - `cut` refuses a folder's name that anything has, even an empty folder or a broken link. It doesn't make the folders above.
 - `cut` prints its table just before the folder appears, so it leaves none if the table can't be printed, as when a pipe is closed early.
-- While `cut` runs, the folder's disk needs room for its pictures twice. SIGKILL or a power cut can leave a hidden `.partial-tree-of-` folder, which the next `cut` to that name removes.
+- While `cut` runs, the folder's disk needs room for its pictures twice. After a signal it takes as long as it needs to remove them. A second Ctrl-C, SIGKILL or a power cut can leave a hidden `.partial-tree-of-` folder, which the next `cut` to that name removes.
 - On a plate of 24,000 by 24,000, a region of 512 by 512 takes at most a fifth of a whole restore's processor time, and a thousand scattered ones of 100 by 100 at most one and a half times it. Memory may grow with a list's length, but not with the regions' heights or pixels.

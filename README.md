@@ -32,6 +32,29 @@ The grain may clump, as it does in a fine scan, over up to a square of 8 pixels 
 
 On four cores with AVX-512, a made-up negative of 24,000 by 24,000 pixels (1.15 GB) packs to 63 MB in about 1 second and 55 MB of memory. It's restored in about 1 second and 17 MB, which is hardly longer than the disk takes to store it. `bench/run.sh` makes three such plates and times them. Memory grows with the width and the cores, which `STET_CORES` sets, and hardly with the height, as `slow/memory.py` checks. No real plate has been tried yet.
 
+## Cutting out regions
+`restore`, `map` and `stars` take `--region LEFT,TOP,WIDTH,HEIGHT`, in pixels from 0,0 at the top left. What hangs over the plate's edge is dropped, and a comment in the PGM, such as `# origin 90 62`, gives its first pixel's place on the plate. Stars keep the plate's coordinates.
+
+    ./starplate restore sky.plate corner.pgm --region -10,-10,200,100
+    ./starplate cut sky.plate list.csv cuts   # writes cuts/NAME.pgm for each region
+
+`cut` makes a new folder from a list of regions, which may overlap and come in any order. Either the plate or the list may be `-`. A name has 1 to 64 ASCII letters, digits, `_`, `+`, `-` and `.`, doesn't begin with `.`, and is used once.
+
+    name,left,top,width,height
+    M_31,24,40,8,8
+    away,-10,0,10,80
+
+It prints what remains of each region, how many stars are in it, and the largest error limit of its pixels. One that's outside the plate gets no file.
+
+    name,left,top,width,height,stars,limit
+    M_31,24,40,8,8,1,0
+    away,,,,,,
+
+The exit code is 2 for a bad line in the list, a folder that exists, or a `--region` that's outside the plate.
+
+On the plate of 24,000 by 24,000, a region of 512 by 512 takes about a twentieth of the processor time of restoring it all to /dev/null, and a thousand of 100 by 100 take about as much as that restore. Cutting 184,000 of them takes about 20 seconds and 65 MB.
+
+## Reading further
 FORMAT.md describes the file, and NOTES.md says just what counts as a star or a smudge. To read the code, start at src/packing.stet. The lemmas in src/proofs/ can be skipped.
 
 ## What's proved
@@ -53,10 +76,15 @@ These cover the code that the commands run, for any input on which it doesn't pa
 - A core packs a part, which is some strips in a row. Of the stars that it lists, no two are within half the shape's radius both across and down. Of fits that are so near, one is dropped only for another that comes before it.
 - Two neighboring parts that agree on the stars where they meet list none of those twice. That they agree is checked on every run.
 
+**A region has what the plate has there** (src/regions.stet).
+- What remains of a region is just its pixels that are on the plate, and cropping some restored rows gives exactly the region's bytes of them. That the right rows are restored and put in their place is only tested.
+- A region has a star just if it has the star's nearest pixel. So regions that have each of a plate's pixels once have each of its stars once. Printing and counting them is only tested.
+- The names of a list that's accepted are all different, and none is empty, has a slash or begins with a dot (`catalog.parse`).
+
 **The rest.**
 - A part has under 4,096 rows and one more strip, however tall the scan is, and the window of rows never grows.
 - No reader of a plate succeeds if reading any section failed, or without looking for the file's end.
-- An output file is changed only by saving it whole. Each command saves or prints its answer only after the check that its output isn't its input has passed, and `pack` only after the check that it isn't a scan.
+- An output file or folder is changed only by saving it whole, and `cut` succeeds just if that save does. Its scratch file is a draft that's removed before it's used. Each command saves or prints its answer only after the check that its output isn't its input has passed, and `pack` only after the check that it isn't a scan.
 - No bytes can crash the parsing of a scan's header or a plate's.
 
 ## What's checked on every run
@@ -71,8 +99,10 @@ These cover the code that the commands run, for any input on which it doesn't pa
 - That the vector code gives just what plain loops do. The tests keep plain versions of the drawing, the measuring, the searches, the fitting and the encoding, and the checksums of some large plates that earlier versions packed.
 - Estimating the fog, the grain and its clumps, the thresholds that follow from them, that a patch within the bounds is wholly fine, and that empty sky stays coarse.
 - Finding the polarity, learning, finding and fitting stars, and that the parts of an unchanging scan do agree.
+- That a region's pixels, map and stars, and `cut`'s files and table, are what looking through the whole plate's gives, though strips are skipped. Which regions and lists are accepted.
+- That `cut` leaves a complete folder or none, after damage, a signal, a crash, a failing disk or another `cut` at the same time.
 - That restoring a tall plate holds no more shelves, stars or pixels than a short one.
 - That damage shows in a checksum, that an output which is the input or a scan is recognized under any name or redirection, that a crash or a failing disk leaves the old output or the new one, and that Ctrl-C leaves nothing else.
 - The exit codes, including those for a full disk.
 
-Time and real memory are measured by hand, with `bench/run.sh` and `slow/memory.py`.
+Time and real memory are measured by hand, with `bench/run.sh`, `slow/memory.py` and `slow/regions.py`.
