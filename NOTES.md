@@ -1,8 +1,7 @@
 # Notes
 
 ## Open questions
-- **Is a checksum enough, far from every region?** Every checksum and every list of stars is tested, wherever it is. But corrections are decoded only in the strips that a region touches, since decoding them all takes far more than a fifth of a restore. So impossible corrections under a *right* checksum, which only a forger or a faulty packer could write, aren't noticed elsewhere. `stars` has never noticed them, and `info` does.
-- **Must a region be cheap on a plate with very tall strips?** A strip can only be decoded from its top, and is known to be sound only at its end. So a region costs as much as the strips that it touches, and on a plate of 24,000 rows, a `--strip-rows` over about 2,000 makes that more than a fifth. Mending it needs another format.
+- **May `--replace` delete its own plate or list?** The old folder is to go "with everything in it", but rule 6 says that a run never harms its input. The rule wins, so `cut` refuses a folder that holds either, and a list can't be kept among its pictures.
 
 ## Rules that always hold
 1. Every restored pixel is within the error limit of its area.
@@ -15,7 +14,8 @@
 8. A plate that an earlier version packed restores to the same pixels.
 9. A region has exactly the pixels, the map and the stars that the whole plate has there.
 10. Regions that tile a plate list each of its stars exactly once.
-11. `cut` leaves a complete folder, or none if it fails or Ctrl-C stops it.
+11. `cut`'s folder never holds part of a new one or of an old one. If `cut` fails or Ctrl-C stops it before the new one is in place, there's none, or the old one is just as it was.
+12. After `cut --replace` succeeds, the folder holds just what `cut` would have put in a new one, which may be nothing.
 
 ## Other rules
 - Scans are binary PGM, of 8 or 16 bits. The user may set the two limits, and otherwise they follow from the plate's grain.
@@ -46,10 +46,14 @@
 - Any other output file is replaced, and `restore` and `map` replace scans too. Output to a pipe stops where damage is found, and the exit code says so.
 - A region is `LEFT,TOP,WIDTH,HEIGHT` in pixels, from 0,0 at the top left. Each is 1 to 12 digits, counting zeros in front. Only LEFT and TOP may have a sign, which is `-`, and WIDTH and HEIGHT are at least 1.
 - What hangs over the plate's edge is dropped. If nothing remains, `--region` writes nothing and exits with 2, or with 1 if the plate is damaged too. `cut` gives such a region no file and a line of commas.
+- In a strip that no region touches, a right checksum is enough: its stars are tested, but its corrections aren't decoded.
 - A region's PGM always has its `# origin` comment, even if it's the whole plate.
 - A star is in a region if its nearest pixel is. Halfway between two, that's the right or lower one.
 - `cut` reads its whole list before it opens the plate, and exits with 2 at the first bad line. An empty list lacks its heading. A blank line, a byte-order mark and a CR with no LF are bad. Names that differ only in case are different, and a disk that can't tell them apart makes `cut` fail.
-- `cut` refuses a folder's name that anything has, even an empty folder or a broken link. It doesn't make the folders above.
-- `cut` prints its table just before the folder appears, so it leaves none if the table can't be printed, as when a pipe is closed early.
-- While `cut` runs, the folder's disk needs room for its pictures twice. After a signal it takes as long as it needs to remove them. A second Ctrl-C, SIGKILL or a power cut can leave a hidden `.partial-tree-of-` folder, which the next `cut` to that name removes.
-- On a plate of 24,000 by 24,000, a region of 512 by 512 takes at most a fifth of a whole restore's processor time, and a thousand scattered ones of 100 by 100 at most one and a half times it. Memory may grow with a list's length, but not with the regions' heights or pixels.
+- `cut` refuses a folder's name that anything has, even an empty folder or a broken link. With `--replace` it accepts a folder, but not a link to one, even as `link/`. It doesn't make the folders above.
+- `--replace` swaps the folders in one step where the disk can, and then deletes the old one without following its links. What can't be deleted doesn't make it fail.
+- `--replace` exits with 2 if the plate or the list is a plain file anywhere in the folder, even through a link or a redirection. It looks once, at the start, and goes by real paths. So a soft or hard link in the folder to an input elsewhere is just removed, and an input that's piped in or reached through another mount isn't noticed.
+- `--replace` exits with 2 for a folder that's another user's, is or holds the working folder, or is named with a last part of `.` or `..`.
+- `cut` prints its table just before the folder appears, so it leaves none, or the old one, if the table can't be printed, as when a pipe is closed early.
+- While `cut` runs, the folder's disk needs room for its pictures twice, beside any old folder. After a signal it takes as long as it needs to remove them, or the old folder if the new one is already in place. A second Ctrl-C, SIGKILL or a power cut can leave a hidden `.partial-tree-of-` folder, which the next `cut` to that name removes.
+- A region may cost as much as the strips that it touches. On a plate of 24,000 by 24,000 with the usual 128 rows to a strip, a region of 512 by 512 takes at most a fifth of a whole restore's processor time, and a thousand scattered ones of 100 by 100 at most one and a half times it. Memory may grow with a list's length, but not with the regions' heights or pixels.
