@@ -17,7 +17,8 @@ pub fn Scratch.beside(path: Path) -> Scratch {
     :failed(reason) => fail io.error(path, reason)
   }
 
-  draft = match Disk.draft(folder, name.bytes, :anything, 0o600) {
+  // A draft that may replace something is refused if a folder has the name.
+  draft = match Disk.draft(folder, name.bytes, :nothing, 0o600) {
     :ok(opened) => opened
     :failed(reason) => fail io.error(path, reason)
   }

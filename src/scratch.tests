@@ -15,6 +15,15 @@ test "a scratch file gives back what was written in any order, and has no name" 
   expect bytes == "o wor".bytes
 }
 
+test "a scratch file can be beside a folder that exists, and leaves it alone" {
+  io.make_folders("above/cuts")
+  io.save("above/cuts/old", "old")
+  before = io.stat("above/cuts")
+  Scratch.beside("above/cuts").write_at(0, "new")
+  expect io.list_names("above") == ["cuts"] and io.list_names("above/cuts") == ["old"]
+  expect io.stat("above/cuts") == before
+}
+
 test "a scratch file needs the folder above its path" {
   expect Scratch.beside("nowhere/cuts") fails io.Error { reason: :missing, .. }
 }
