@@ -1,6 +1,7 @@
 import cli
 import error
 import file_changes
+import file_details
 import file_trees
 import io
 import sockets
@@ -26,7 +27,7 @@ type Command =
   | stars(plate: cli.FileOrDash, Selection)  // list the stars as CSV
   | map(plate: cli.FileOrDash, output: cli.FileOrDash, Selection)  // draw the fine areas in white
   // cut out each region of a CSV list, whose heading is name,left,top,width,height
-  | cut(plate: cli.FileOrDash, list: cli.FileOrDash, folder: cli.File)
+  | cut(plate: cli.FileOrDash, list: cli.FileOrDash, folder: cli.File, CutOptions)
   | info(plate: cli.FileOrDash)                    // describe a plate
   | verify(scan: cli.File, plate: cli.FileOrDash)  // check every pixel against its limit
 
@@ -38,7 +39,14 @@ data Selection {
 
 Selection is cli.Cli { region as "--region LEFT,TOP,WIDTH,HEIGHT" }
 
+data CutOptions {
+  replace: Bool,  // if the folder exists, take its place, and delete it with everything in it
+}
+
+CutOptions is cli.Cli
+
 data BothFromStdin {}
+data InputInFolder {}
 data OutputIsInput {}
 data OutputIsScan {}
 data OutsideLimits {}
@@ -53,6 +61,7 @@ claim never uses files except [
   file_changes.Writer.add,
   file_trees.save_tree_with,
   file_trees.TreeWriter.add_file,
+  file_trees.TreeWriter.add_folder,
   io.save_or_print,
   Scratch.beside,
   Scratch.write_at,
@@ -64,7 +73,7 @@ fn main() -> u8 {
 
   // A save that's canceled removes its temporary file, which one that's killed can't.
   // Removing a file for each object of a large catalog may take a minute.
-  grace = if command is :cut(_, _, _) { forever } else { 5s }
+  grace = if command is :cut(_, _, _, _) { forever } else { 5s }
   (code, received) = sockets.until_signal([:int, :term, :hup], grace, () => run_and_report(command))
   if received is some(signal) { Signals.exit_with_signal(signal) }
   code
@@ -74,7 +83,7 @@ fn main() -> u8 {
 fn Command.saves_a_file(self) -> Bool {
   output = match self {
     :pack(_, target, _) | :restore(_, target, _) | :map(_, target, _) => target.path()
-    :cut(_, _, _) => return true
+    :cut(_, _, _, _) => return true
     :stars(_, _) | :info(_) | :verify(_, _) => none
   }
 
@@ -92,6 +101,7 @@ fn run_and_report(command: Command) -> u8 {
       BadLine(bad) =>
         io.report(2, "starplate: line {bad.number} of the list: {bad.problem.message}")
       BothFromStdin(_) => io.report(2, "starplate: the plate and the list can't both be -")
+      InputInFolder(_) => io.report(2, "starplate: replacing the folder would delete the input")
       OtherFrame(_) => io.report(1, "starplate: the plate has another size or white level")
       OutsideLimits(_) => io.report(1, "starplate: the plate doesn't match the scan")
       OutsidePlate(_) => io.report(2, "starplate: the region is outside the plate")
@@ -119,7 +129,8 @@ fn run(command: Command) {
     :map(plate, output, Selection { region: none }) => draw_map(plate.path(), output.path())
     :map(plate, output, Selection { region: some(region) }) =>
       map_region(plate.path(), output.path(), region)
-    :cut(plate, list, folder) => cut(plate.path(), list.path(), folder.path())
+    :cut(plate, list, folder, options) =>
+      cut(plate.path(), list.path(), folder.path(), options.replace)
     :info(plate) => describe(plate.path())
     :verify(scan, plate) => verify(scan.path(), plate.path())
   }
@@ -257,9 +268,18 @@ const folder_options = system.TreeOptions {
   mode: 0o666,
 }
 
-fn cut(plate: Path?, list: Path?, folder: Path) {
+fn cut(plate: Path?, list: Path?, folder: Path, may_replace: Bool) {
   claim before file_trees.save_tree_with(_, _, _) {
     open_input(list, none) returned _ and open_plate(plate, none) returned _
+  }
+
+  // No folder is deleted unasked, or with an input in it.
+  claim before file_trees.save_tree_with(target, given, _) {
+    if given.replace_target {
+      may_replace
+        and holds_input(target, plate) returned false
+        and holds_input(target, list) returned false
+    }
   }
 
   // The save is the last thing that can fail.
@@ -268,13 +288,22 @@ fn cut(plate: Path?, list: Path?, folder: Path) {
   if plate is none and list is none { fail BothFromStdin {} }
 
   // The save refuses this too, but only after the list is read, and calls a name like . invalid.
-  if io.stat_no_follow(folder) is not none { fail io.error(folder, :exists) }
+  if io.stat_no_follow(folder) is some(found) and not (may_replace and found.kind is :folder) {
+    fail io.error(folder, :exists)
+  }
+
+  if may_replace and (holds_input(folder, plate) or holds_input(folder, list)) {
+    fail InputInFolder {}
+  }
+
   entries = catalog.parse(open_input(list, none).read_all())
   var reader = open_plate(plate, none)
-  file_trees.save_tree_with(folder, folder_options, tree => {
+  options = system.TreeOptions { ..folder_options, replace_target: may_replace }
+  file_trees.save_tree_with(folder, options, tree => {
+    tree.add_folder("")  // Without this, a folder with no pictures can't replace another.
     summary = cutting.cut(edit reader, entries, Scratch.beside(folder), edit tree)
 
-    // This comes before the folder appears, so that there's none if it fails. Unlike `print`, it
+    // This comes before the folder appears, so nothing changes if it fails. Unlike `print`, it
     // notices Ctrl-C while nobody is reading.
     io.write_stdout(summary) catch io.Error { reason: :closed, .. } { fail PipeClosed {} }
   })
@@ -323,6 +352,14 @@ fn open_input(input: Path?, output: Path?) -> io.Reader {
 fn is_overwritten(input: io.Stat?, output: Path?) -> Bool {
   (some(read_from), some(written_to)) = (input, output_stat(output)) else return false
   read_from.is_same_file(written_to) and read_from.kind is not :char_device | :socket
+}
+
+// Only a plain file that has a name can be lost. Anything else may have no real path to compare.
+fn holds_input(folder: Path, input: Path?) -> Bool {
+  found = if input is some(path) { io.stat(path) } else { stream_stat("/dev/stdin") }
+  if found?.kind is not some(:file) { return false }
+  file: Path = input else "/dev/stdin"
+  file_details.metadata(file, follow: true)?.links != 0 and io.is_within(file, folder)
 }
 
 // Reading a pipe or a device could wait, or take what's meant for someone else.

@@ -386,10 +386,18 @@ const list_heading = "name,left,top,width,height\n"
 const table_heading = "name,left,top,width,height,stars,limit\n"
 
 // Every file on the machine.
-fn names_left() -> List<Text> {
-  var names = List<Text>()
-  main_host().edit_disk(disk => { names = disk.files.keys() })
-  names.sorted()
+fn files_left() -> Map<Text, List<u8>> {
+  var files = Map<Text, List<u8>>()
+  main_host().edit_disk(disk => { files = disk.files })
+  files
+}
+
+fn names_left() -> List<Text> { files_left().keys().sorted() }
+
+fn is_folder(name: Str) -> Bool {
+  var is_found = false
+  main_host().edit_disk(disk => { is_found = disk.is_folder(name) })
+  is_found
 }
 
 test "each region on the plate gets a file, and each in the list gets a line" with scenarios {
@@ -488,4 +496,90 @@ test "whatever fails, the folder is complete or isn't there" with scenarios {
 
 test "of two cuts into one folder at once, one makes all of it" with scenarios {
   with_list(() => check_concurrent("cut plate list cuts", "cut plate other cuts"))
+}
+
+test "a replaced folder has just the new pictures" with scenarios {
+  with_lettered_plate(() => {
+    write_file("list", "{list_heading}M_31,20,36,8,8\nold,96,0,4,4\ncorner,-4,60,24,30\n")
+    write_file("broken", "STARPLT1 and then nothing of use")
+    write_file("cuts/old.pgm", "P5\n# origin 0 0\n4 2\n255\nAAAAAAAA")
+    write_file("cuts/M_31.pgm", "not a picture\n")
+    write_file("cuts/previews/old.txt", "stale\n")
+
+    failed = run_command("cut broken list cuts --replace")
+    expect failed.exit_code == 1 and failed.stdout == ""
+    expect run_command("pack cuts/old.pgm kept") == CommandResult {}
+
+    expect run_command("cut plate list cuts --replace") == CommandResult {
+      stdout: "{table_heading}M_31,20,36,8,8,1,0\nold,,,,,,\ncorner,0,60,20,20,1,0\n",
+    }
+
+    expect names_left()
+      == ["broken", "cuts/M_31.pgm", "cuts/corner.pgm", "kept", "list", "plate", "scan"]
+    expect run_command("pack cuts/old.pgm gone")
+      == refusal(2, "\"cuts/old.pgm\": no such file or folder")
+    expect run_command("pack cuts/M_31.pgm new") == CommandResult {}
+  })
+}
+
+fn with_old_folder(scene: fn()) {
+  with_list(() => {
+    for name in ["a.pgm", "away.pgm", "b.pgm/stale", ".hidden"] { write_file("cuts/{name}", name) }
+    scene()
+  })
+}
+
+test "replacing gives just what a new folder gets, even if that's nothing" with scenarios {
+  list = list_heading + each("", "away,0,80,4,4\n", "b,4,1,30,9\naway,50,0,1,1\na,0,0,9,3\n")
+  var outcome = CommandResult {}, files = Map<Text, List<u8>>()
+  with_list(() => {
+    outcome = run_command("cut plate - cuts", input: list)
+    files = files_left()
+  })
+
+  expect outcome.exit_code == 0
+  with_list(() => {
+    expect run_command("cut plate - cuts --replace", input: list) == outcome
+    expect files_left() == files and is_folder("cuts")
+  })
+
+  can_swap = each(true, false)
+  with_old_folder(() => {
+    main_host().edit_disk(disk => { disk.supports_swaps = can_swap })
+    expect run_command("cut plate - cuts --replace", input: list) == outcome
+    expect files_left() == files and is_folder("cuts")
+  })
+}
+
+test "only a folder is replaced, and only if cut is asked to" with scenarios {
+  with_old_folder(() => {
+    write_file("notes.txt", "Plates to scan next\n")
+    files = files_left()
+    expect run_command("cut plate list notes.txt --replace")
+      == refusal(2, "\"notes.txt\": it already exists")
+    expect run_command("cut plate list cuts") == refusal(2, "\"cuts\": it already exists")
+    for command in [
+      "pack scan out", "restore plate out", "map plate out", "stars plate", "info plate",
+      "verify scan plate",
+    ] {
+      outcome = run_command("{command} --replace")
+      expect outcome.exit_code == 2 and outcome.stderr.contains("--replace")
+    }
+
+    expect files_left() == files
+  })
+}
+
+test "a folder that holds the plate or the list isn't replaced" with scenarios {
+  with_old_folder(() => {
+    write_file("cuts/deep/plate", read_file_bytes("plate") else [])
+    write_file("cuts/list", list_heading)
+    files = files_left()
+    for inputs in ["cuts/deep/plate list", "plate cuts/list"] {
+      expect run_command("cut {inputs} cuts --replace")
+        == refusal(2, "replacing the folder would delete the input")
+    }
+
+    expect files_left() == files
+  })
 }

@@ -1,0 +1,84 @@
+#!/usr/bin/env python3
+"""Tries `cut --replace` among real links and streams, and looks at what it deletes."""
+import os
+import subprocess
+from pathlib import Path
+
+PROGRAM = os.environ["PROGRAM"]
+LIST = b"name,left,top,width,height\na,1,1,2,1\n"
+NEW = {"a.pgm": b"P5\n# origin 1 1\n2 1\n255\nfg"}
+
+Path("scan").write_bytes(b"P5\n4 2\n255\nabcdefgh")
+PLATE = subprocess.check_output([PROGRAM, "pack", "scan", "-", "--coarse", "0"])
+Path("plate").write_bytes(PLATE)
+Path("list").write_bytes(LIST)
+
+
+def contents(path):
+    if os.path.islink(path):
+        return os.readlink(path)
+    if os.path.isdir(path):
+        return {entry.name: contents(entry) for entry in os.scandir(path)}
+    return Path(path).read_bytes()
+
+
+def replace(arguments, setup=":"):
+    line = f'{setup}; "$PROGRAM" cut --replace {arguments}'
+    return subprocess.run(["bash", "-c", line], capture_output=True)
+
+
+def expect_refusal(arguments, message, setup=":"):
+    before = contents(".")
+    outcome = replace(arguments, setup)
+    assert outcome.returncode == 2 and message in outcome.stderr, outcome
+    assert contents(".") == before, outcome
+
+
+def expect_replaced(arguments, setup=":"):
+    Path("cuts/stale").touch()
+    before = contents(".")
+    outcome = replace(arguments, setup)
+    assert (outcome.returncode, outcome.stderr) == (0, b""), outcome
+    assert contents(".") == {**before, "cuts": NEW}, outcome
+
+
+os.makedirs("cuts/deep")
+os.symlink("cuts", "link")
+os.symlink("nowhere", "broken")
+for name in ["link", "link/", "broken", "broken/", "plate", "list/"]:
+    expect_refusal(f"plate list {name}", b"it already exists")
+
+for name in ["cuts/.", "link/.", "cuts/deep/.."]:
+    expect_refusal(f"plate list {name}", b"invalid")
+
+expect_refusal("../plate ../list ../cuts", b"working folder", setup="cd cuts")
+
+# An input in the folder is kept, however either is named.
+os.symlink("cuts/deep/input", "soft")
+NAMES = ["cuts/deep/input", "link/deep/input", '"$PWD"/cuts/deep/input', "soft"]
+STREAMS = ["- < soft", "- 0<> soft", "/dev/stdin < soft", "/dev/fd/3 3< soft"]
+for inputs, data in [("{} list", PLATE), ("plate {}", LIST)]:
+    Path("cuts/deep/input").write_bytes(data)
+    for name in NAMES + STREAMS:
+        for folder in ["cuts", "cuts/", "link/deep", '"$PWD"']:
+            expect_refusal(f"{inputs.format(name)} {folder}", b"would delete the input")
+
+# Links in the folder go, and what they lead to stays, even if it's an input.
+os.mkdir("cuts2")
+Path("cuts2/list").write_bytes(LIST)
+for index, target in enumerate(["../../cuts2", "../../plate", "../..", "nowhere"]):
+    os.symlink(target, f"cuts/deep/{index}")
+os.symlink("../scan", "cuts/a.pgm")
+os.link("plate", "cuts/hard")
+expect_replaced("plate cuts2/list cuts/")
+
+# An input may be a stream, or have no name.
+expect_replaced("- list cuts < plate")
+expect_replaced("<(cat plate) - cuts < <(cat list)")
+for name in ["/dev/fd/3", "- <&3"]:
+    expect_replaced(f"plate {name} cuts", setup="cp list gone; exec 3< gone; rm gone")
+
+# A folder that was closed to others stays so.
+os.chmod("cuts", 0o750)
+expect_replaced("plate list cuts", setup="umask 022")
+assert os.stat("cuts").st_mode & 0o777 == 0o750
