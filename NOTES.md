@@ -53,7 +53,8 @@
 - `cut` refuses a folder's name that anything has, even an empty folder or a broken link. With `--replace` it accepts a folder, but not a link to one, even as `link/`. It doesn't make the folders above.
 - `--replace` swaps the folders in one step where the disk can, and then deletes the old one without following its links. What can't be deleted doesn't make it fail.
 - `--replace` exits with 2 if the plate or the list is a plain file anywhere in the folder, even through a link or a redirection. It looks once, at the start, and goes by real paths. So a soft or hard link in the folder to an input elsewhere is just removed, and an input that's piped in or reached through another mount isn't noticed.
-- `--replace` exits with 2 for a folder that's another user's, is or holds the working folder, or is named with a last part of `.` or `..`.
+- `--replace` exits with 2 for a folder that's another user's, is or holds the working folder or a mounted disk, or is named with a last part of `.` or `..`. It may have printed its table by then.
+- Of two cuts that replace one folder at once, one may exit with 2, saying that it's busy.
 - `cut` prints its table just before the folder appears, so it leaves none, or the old one, if the table can't be printed, as when a pipe is closed early.
 - While `cut` runs, the folder's disk needs room for its pictures twice, beside any old folder. After a signal it takes as long as it needs to remove them, or the old folder if the new one is already in place. A second Ctrl-C, SIGKILL or a power cut can leave a hidden `.partial-tree-of-` folder, which the next `cut` to that name removes.
 - A region may cost as much as the strips that it touches. On a plate of 24,000 by 24,000 with the usual 128 rows to a strip, a region of 512 by 512 takes at most a fifth of a whole restore's processor time, and a thousand scattered ones of 100 by 100 at most one and a half times it. Memory may grow with a list's length, but not with the regions' heights or pixels.

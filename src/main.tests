@@ -6,6 +6,7 @@ import server/scenarios {
   write_file,
 }
 import system { FakeDisk }
+import unix
 import ./skies { Blot, Sky, Spot }
 
 fn small_scan() -> List<u8> {
@@ -582,4 +583,71 @@ test "a folder that holds the plate or the list isn't replaced" with scenarios {
 
     expect files_left() == files
   })
+}
+
+test "a bad list, a damaged plate or a full disk leaves the old folder" with scenarios {
+  with_old_folder(() => {
+    whole = read_file_bytes("plate") else []
+    files = files_left()
+    expect run_command("cut plate - cuts --replace", input: "{list_heading}../up,0,0,4,4\n")
+      == refusal(2, "line 2 of the list: {catalog.Problem.bad_name.message}")
+    expect run_command("cut - list cuts --replace", input: whole[..whole.size - 1]).exit_code == 1
+
+    room = each(0, 100, 400)
+    main_host().edit_disk(disk => { disk.free_bytes = room })
+    outcome = run_command("cut plate list cuts --replace")
+    expect outcome.exit_code == 2 and outcome.stderr.ends_with("the disk is full\n")
+    expect files_left() == files
+  })
+}
+
+test "whatever fails, a replaced folder is the old one or the new one" with scenarios {
+  with_old_folder(() => check_all_or_nothing("cut plate list cuts --replace"))
+}
+
+test "of two cuts that replace one folder at once, one gives way or comes after the other"
+    with scenarios {
+  with_old_folder(() => {
+    check_concurrent("cut plate list cuts --replace", "cut plate other cuts --replace", busy: [
+      "busy",
+    ])
+  })
+}
+
+test "a folder with another disk mounted in it isn't replaced" with scenarios {
+  with_old_folder(() => {
+    write_file("cuts/mounted/file", "on another disk")
+    main_host().edit_disk(disk => disk.mount("cuts/mounted"))
+    files = files_left()
+    outcome = run_command("cut plate list cuts --replace")
+    expect outcome.exit_code == 2 and outcome.stderr.contains("different disks")
+    expect files_left() == files
+  })
+}
+
+test "what can't be deleted stays hidden beside the folder, until a later cut can delete it"
+    with Fs, Disk, FileInfo, FileControl = FakeDisk.new(),
+      Process = unix.FakeProcess.new(),
+      Stdin = system.FakeStdin.new([]),
+      Stdout = system.FakeStdout.new() {
+  io.save("scan", small_scan())
+  pack("scan", "plate", packing.Options {})
+  io.save("list", "{list_heading}a,0,0,9,3\n")
+  io.make_folders("cuts/read_only")
+  for name in ["before", "stale"] { io.save("cuts/{name}", "old") }
+  io.save("cuts/read_only/stuck", "old")
+  read_only = io.Folder.open_to_edit("cuts/read_only")
+  file_details.set_metadata(read_only, mode: 0o555)
+
+  expected: List<Text> = ["cuts/a.pgm", "list", "plate", "scan"]
+  for _ in 0..2 {
+    cut("plate", "list", "cuts", may_replace: true)
+    names = Fs.files.keys().sorted()
+    expect names[0].starts_with(".partial-tree-of-cuts/") and names[0].ends_with("/stuck")
+    expect names[1..] == expected
+  }
+
+  file_details.set_metadata(read_only, mode: 0o755)
+  cut("plate", "list", "cuts", may_replace: true)
+  expect Fs.files.keys().sorted() == expected
 }

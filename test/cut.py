@@ -2,9 +2,11 @@
 """Makes `cut` fail or stops it in each way that a real system can, and looks at what's left."""
 import os
 import resource
+import shutil
 import signal
 import subprocess
 import time
+from pathlib import Path
 
 PROGRAM = os.environ["PROGRAM"]
 SIGNALS = [signal.SIGINT, signal.SIGTERM, signal.SIGHUP]
@@ -34,49 +36,62 @@ def start(*arguments, **options):
 
 
 def wait_for_work(child):
-    while not os.listdir("out"):
+    while os.listdir("out") in ([], ["cuts"]):
         assert child.poll() is None, child.stderr.read()
         time.sleep(0.001)
 
 
-def expect_nothing_left(child, code, message=b""):
+def what_is_left():
+    return {path: path.is_file() and path.read_bytes() for path in Path("out").rglob("*")}
+
+
+def expect_no_change(child, before, code, message=b""):
     assert (child.wait(), child.stderr.read()) == (code, message), child
-    assert os.listdir("out") == [], (child, os.listdir("out"))
+    assert what_is_left() == before, (child, os.listdir("out"))
+
+
+def stop_in_each_way(*target):
+    before = what_is_left()
+    for number in SIGNALS:
+        # It's waiting for the plate's last byte.
+        with start("-", "short", *target) as child:
+            child.stdin.write(PLATE[:-1])
+            child.stdin.flush()
+            wait_for_work(child)
+            child.send_signal(number)
+            expect_no_change(child, before, -number)
+
+        # It's busy cutting.
+        with start("plate", "slow", *target) as child:
+            wait_for_work(child)
+            child.send_signal(number)
+            expect_no_change(child, before, -number)
+
+    # It has written every file, and nobody reads more than the start of its table.
+    with start("plate", "tall", *target, bufsize=0, pipesize=4096) as child:
+        child.stdout.read(1)
+        child.send_signal(signal.SIGINT)
+        expect_no_change(child, before, -signal.SIGINT)
+
+    # Its table can't be printed.
+    with start("plate", "tall", *target, bufsize=0, pipesize=4096) as child:
+        child.stdout.close()
+        expect_no_change(child, before, -signal.SIGPIPE)
+
+    if os.path.exists("/dev/full"):
+        with open("/dev/full", "wb") as full, start("plate", "short", *target, stdout=full) as child:
+            expect_no_change(child, before, 2, b'starplate: "standard output": the disk is full\n')
 
 
 write_list("short", 3, "0,0,9,9")
 write_list("tall", 1000, "3,0,1,4000")
 write_list("slow", 20000, "0,0,1,4000")
 
-for number in SIGNALS:
-    # It's waiting for the plate's last byte.
-    with start("-", "short", "out/cuts") as child:
-        child.stdin.write(PLATE[:-1])
-        child.stdin.flush()
-        wait_for_work(child)
-        child.send_signal(number)
-        expect_nothing_left(child, -number)
-
-    # It's busy cutting.
-    with start("plate", "slow", "out/cuts") as child:
-        wait_for_work(child)
-        child.send_signal(number)
-        expect_nothing_left(child, -number)
-
-# It has written every file, and nobody reads more than the start of its table.
-with start("plate", "tall", "out/cuts", bufsize=0, pipesize=4096) as child:
-    child.stdout.read(1)
-    child.send_signal(signal.SIGINT)
-    expect_nothing_left(child, -signal.SIGINT)
-
-# Its table can't be printed.
-with start("plate", "tall", "out/cuts", bufsize=0, pipesize=4096) as child:
-    child.stdout.close()
-    expect_nothing_left(child, -signal.SIGPIPE)
-
-if os.path.exists("/dev/full"):
-    with open("/dev/full", "wb") as full, start("plate", "short", "out/cuts", stdout=full) as child:
-        expect_nothing_left(child, 2, b'starplate: "standard output": the disk is full\n')
+stop_in_each_way("out/cuts")
+os.makedirs("out/cuts/previews")
+Path("out/cuts/previews/old").write_bytes(b"old")
+stop_in_each_way("out/cuts", "--replace")
+shutil.rmtree("out/cuts")
 
 # Whatever has the folder's name is left alone.
 os.mkdir("empty")
