@@ -2,7 +2,8 @@
 """Cuts regions out of a plate of 24,000 by 24,000: slow/regions.py PROGRAM
 
 It compares their processor time with that of restoring the whole plate to nowhere, which is the
-cheapest way. Then it stops a cut of 184,000 regions at the last moment. It needs 10 GB of disk.
+cheapest way. Then it stops a cut of 184,000 regions at the last moment, and one that has just
+replaced as many. It needs 12 GB of disk.
 """
 import os
 import random
@@ -12,6 +13,7 @@ import signal
 import subprocess
 import sys
 import tempfile
+import time
 
 PROGRAM = os.path.abspath(sys.argv[1])
 SURVEY_PLATE = os.path.abspath(os.path.join(__file__, "..", "..", "bench", "survey_plate.stet"))
@@ -60,6 +62,21 @@ def stop_a_large_cut():
     assert sorted(os.listdir()) == before
 
 
+# Once the new folder is in place, a signal doesn't keep the old one from being deleted.
+def stop_a_large_replacement():
+    command = [PROGRAM, "cut", "plate", "list", "cuts", "--replace"]
+    write_list(184_000)
+    subprocess.run(command, check=True, stdout=subprocess.DEVNULL)
+    before, old = sorted(os.listdir()), os.stat("cuts")
+    write_list(183_999)
+    with subprocess.Popen(command, stdout=subprocess.DEVNULL) as child:
+        while child.poll() is None and os.path.samestat(os.stat("cuts"), old):
+            time.sleep(0.001)
+        child.terminate()
+        assert child.wait() == -signal.SIGTERM
+    assert (sorted(os.listdir()), len(os.listdir("cuts"))) == (before, 183_999)
+
+
 random.seed(1)
 with tempfile.TemporaryDirectory() as folder:
     subprocess.run(["stet", "build", SURVEY_PLATE, "-o", f"{folder}/survey_plate"], check=True)
@@ -70,4 +87,5 @@ with tempfile.TemporaryDirectory() as folder:
     os.remove("scan")
     is_cheap = is_cheap_enough()
     stop_a_large_cut()
+    stop_a_large_replacement()
 sys.exit(not is_cheap)
