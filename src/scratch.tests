@@ -16,6 +16,7 @@ test "a scratch file gives back what was written in any order, and has no name" 
 }
 
 test "a scratch file can be beside a folder that exists, and leaves it alone" {
+  Fs.has_flock = each(true, false)
   io.make_folders("above/cuts")
   io.save("above/cuts/old", "old")
   before = io.stat("above/cuts")
