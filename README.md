@@ -14,7 +14,7 @@ Scans are binary PGM files of 8 or 16 bits, either positives or negatives.
     ./starplate verify sky.pgm sky.plate      # checks every pixel against its limit
     ./starplate stars sky.plate > stars.csv   # x,y,brightness
     ./starplate map sky.plate fine.pgm        # white where the limit is fine
-    ./starplate info sky.plate
+    ./starplate info sky.plate                # decodes the whole plate, and describes it
 
 `pack` takes these options:
 
@@ -52,7 +52,19 @@ It prints what remains of each region, how many stars are in it, and the largest
 
 The exit code is 2 for a bad line in the list, a folder that exists, or a `--region` that's outside the plate.
 
-On the plate of 24,000 by 24,000, a region of 512 by 512 takes about a twentieth of the processor time of restoring it all to /dev/null, and a thousand of 100 by 100 take about as much as that restore. Cutting 184,000 of them takes about 20 seconds and 65 MB.
+Every checksum is tested, but only the strips that a region touches are decoded, so taller strips make it cost more. `info` decodes a whole plate.
+
+On the plate of 24,000 by 24,000, with the usual 128 rows to a strip, a region of 512 by 512 takes about a twentieth of the processor time of restoring it all to /dev/null, and a thousand of 100 by 100 take about as much as that restore. Cutting 184,000 of them takes about 20 seconds and 65 MB.
+
+### Replacing a folder
+
+    ./starplate cut sky.plate list.csv cuts --replace
+
+The old folder stays as it is until the new one is complete. Then they're swapped, and the old one is deleted with everything in it, even a table that you redirected there. Links in it are removed, and never followed. A file or a link that has the folder's name is refused with exit code 2, and so is a folder that holds the plate or the list.
+
+The swap is one step, except on a disk that can't do that, such as NFS, SMB or exFAT. There the folder is missing for a moment. If `cut` is killed just then, the next one puts the old folder back first.
+
+**If something can't be deleted,** such as a file in a read-only subfolder, the new folder is still in place, and `cut` exits with 0 and gives no warning. The rest is deleted. What's left stays beside the folder in a hidden `.partial-tree-of-cuts`, which only you can open. Each later `--replace` tries again, or you can remove it by hand while no `cut` is running.
 
 ## Reading further
 FORMAT.md describes the file, and NOTES.md says just what counts as a star or a smudge. To read the code, start at src/packing.stet. The lemmas in src/proofs/ can be skipped.
@@ -85,6 +97,7 @@ These cover the code that the commands run, for any input on which it doesn't pa
 - A part has under 4,096 rows and one more strip, however tall the scan is, and the window of rows never grows.
 - No reader of a plate succeeds if reading any section failed, or without looking for the file's end.
 - An output file or folder is changed only by saving it whole, and `cut` succeeds just if that save does. Its scratch file is a draft that's removed before it's used. Each command saves or prints its answer only after the check that its output isn't its input has passed, and `pack` only after the check that it isn't a scan.
+- `cut` lets its save replace a folder only with `--replace`, and only after the checks that the folder holds neither the plate nor the list have passed. Recognizing them there is only tested.
 - No bytes can crash the parsing of a scan's header or a plate's.
 
 ## What's checked on every run
@@ -101,6 +114,7 @@ These cover the code that the commands run, for any input on which it doesn't pa
 - Finding the polarity, learning, finding and fitting stars, and that the parts of an unchanging scan do agree.
 - That a region's pixels, map and stars, and `cut`'s files and table, are what looking through the whole plate's gives, though strips are skipped. Which regions and lists are accepted.
 - That `cut` leaves a complete folder or none, after damage, a signal, a crash, a failing disk or another `cut` at the same time.
+- That `--replace` then leaves the old folder or the new one, that the new one has nothing stale, and that no link is followed.
 - That restoring a tall plate holds no more shelves, stars or pixels than a short one.
 - That damage shows in a checksum, that an output which is the input or a scan is recognized under any name or redirection, that a crash or a failing disk leaves the old output or the new one, and that Ctrl-C leaves nothing else.
 - The exit codes, including those for a full disk.
