@@ -70,34 +70,38 @@ The swap is one step, except on a disk that can't do that, such as NFS, SMB or e
 FORMAT.md describes the file, and NOTES.md says just what counts as a star or a smudge. To read the code, start at src/packing.stet. The lemmas in src/proofs/ can be skipped.
 
 ## What's proved
-These cover the code that the commands run, for any input on which it doesn't panic.
+These cover the code that the commands run, for any input on which it doesn't panic. An *area* is 8 by 8 pixels, and has one limit. The *model* is the fog with the stars drawn on it. A *part* is a run of strips that one core packs.
 
 **Every pixel is within its limit** (`Corrector.settle`, `develop` and `pixels_come_back`).
-- In every shelf of areas that packing encodes, each pixel's correction takes the model to within its own area's limit, however poor the model is. An area keeps the shortcut for empty sky only if it's coarse and the shortcut suits all its pixels.
-- Restoring a shelf moves each pixel by its own correction and its own area's limit. Whatever a plate's bytes are, no fine area comes back through the coarse shortcut.
-- Both draw the same model from the same fog, shape and nearby stars, in whatever order they have those.
-- So a shelf that's restored as it was encoded, over the same stars, is within its limits. The proof stops at the encoder and starts again after the decoder. Storing the corrections between them is only tested.
+- Packing gives each pixel a correction that brings the model within its area's limit, however poor the model is.
+- Restoring applies each pixel's own correction, with its own area's limit.
+- Both draw the same model from the same fog, star shape and nearby stars.
+- The way between them is only tested: that restoring gets the same corrections, limits and stars that packing used. `verify` checks the result for any one plate.
 
-**What stands out is fine** (`Corrector.settle`, against src/squares.stet).
-- When a shelf is encoded, the search has passed all around it. Every square of 1, 2, 4, 8 or 16 pixels whose sum is beyond its threshold has made the areas under it and next to it fine.
-- The proof takes the fog, the grain, its clumps and the formula for a threshold as given. It doesn't say that the other areas are coarse.
-- The fog is voted on by 7 by 7 cells, or by smaller plots along a side under 448 pixels. Along any side of 7 pixels or more, a patch within `--widest-patch` and half that side covers the centers of at most 4 of the 7 (`Seats.around` and `Axis.of`). That the rest then outvote it is only tested, and so is that cells in doubt are made fine.
+**What stands out from the estimated fog is fine** (`Corrector.settle`, against src/squares.stet).
+- Packing sums what the model leaves unexplained over squares of 1, 2, 4, 8 and 16 pixels, which overlap by half. If a sum is beyond its threshold, the areas under that square and next to it get the fine limit.
+- That the fog and the thresholds are right is only tested, and so is that empty sky stays coarse. A patch that's taken for fog doesn't stand out, and can be coarse.
+- The fog at each place is a vote among 7 by 7 samples of the scan. One patch, within `--widest-patch` and half the scan's side, covers the centers of at most 4 of the 7 each way, on any side of 7 pixels or more (`Seats.around` and `Axis.of`). That the other samples outvote it is only tested. **Several patches that lie close together can win the vote,** even if they don't touch, as REVIEWS.md shows.
 
-**A star is listed once** (`Lister.advance` and src/strips.stet).
-- The stars of each row are listed by exactly one strip. A strip lists all that were found in its rows and none from any other row, and a plate's reader accepts no other.
-- A core packs a part, which is some strips in a row. Of the stars that it lists, no two are within half the shape's radius both across and down. Of fits that are so near, one is dropped only for another that comes before it.
-- Two neighboring parts that agree on the stars where they meet list none of those twice. That they agree is checked on every run.
+**A star is listed once** (`Lister.advance` and src/strips.stet). Here, two fits are the same star if they're within half the shape's radius both across and down, which is about a star's width. Finding and fitting the stars is only tested.
+- Each row's stars belong to exactly one strip. A strip lists all of its own and no others, and a plate that lists a star in the wrong strip is refused.
+- No part lists a star twice. A fit is dropped only if there's another fit of the same star.
+- No star is listed twice where two parts meet, provided that they found the same stars there. That's checked on every run.
 
 **A region has what the plate has there** (src/regions.stet).
-- What remains of a region is just its pixels that are on the plate, and cropping some restored rows gives exactly the region's bytes of them. That the right rows are restored and put in their place is only tested.
-- A region has a star just if it has the star's nearest pixel. So regions that have each of a plate's pixels once have each of its stars once. Printing and counting them is only tested.
-- The names of a list that's accepted are all different, and none is empty, has a slash or begins with a dot (`catalog.parse`).
+- A region keeps just those of its pixels that are on the plate, and is copied exactly from the restored rows. That the right rows are restored and put in their place is only tested.
+- A star is in a region exactly when its nearest pixel is. So regions that tile a plate have each of its stars once. Printing and counting them is only tested.
+- In a list that `cut` accepts, the names all differ, and none is empty, has a slash or begins with a dot (`catalog.parse`).
+
+**Files are checked before they're changed** (src/main.stet). The checks below are proved to have passed first. That they recognize an input or a scan is only tested.
+- No command saves or prints its answer before checking that its output isn't its input. `pack` also checks that its output isn't a scan.
+- `cut` replaces a folder only with `--replace`, and only after checking that it holds neither the plate nor the list.
+- A file or a folder that you name as the output is changed only by saving it whole. That doesn't cover a pipe or a redirection with `>`, where a command that fails can leave part of its answer.
+- `cut` succeeds exactly when saving its folder does. Its scratch file is unlinked before it's used.
 
 **The rest.**
-- A part has under 4,096 rows and one more strip, however tall the scan is, and the window of rows never grows.
-- No reader of a plate succeeds if reading any section failed, or without looking for the file's end.
-- An output file or folder is changed only by saving it whole, and `cut` succeeds just if that save does. Its scratch file is a draft that's removed before it's used. Each command saves or prints its answer only after the check that its output isn't its input has passed, and `pack` only after the check that it isn't a scan.
-- `cut` lets its save replace a folder only with `--replace`, and only after the checks that the folder holds neither the plate nor the list have passed. Recognizing them there is only tested.
+- A part has under 4,096 rows plus one strip, however tall the scan is, and the buffer that the scan is read through never grows. The total memory is only measured.
+- Reading a plate never succeeds if reading any of its sections failed, or without looking for extra bytes at its end.
 - No bytes can crash the parsing of a scan's header or a plate's.
 
 ## What's checked on every run
@@ -108,14 +112,14 @@ These cover the code that the commands run, for any input on which it doesn't pa
 
 ## What's only tested
 - That the corrections, and which areas are fine, are decoded as they were encoded.
-- That a scan's rows reach the window, and that restoring gives each shelf the header's limits and its own stars, and puts its rows in their place. Whole plates are compared with plain loops, and the code for files with the code for pipes.
+- That a scan's rows reach the window, and that restoring gives each row of areas the header's limits and its own stars, and puts it in its place. Whole plates are compared with plain loops, and the code for files with the code for pipes.
 - That the vector code gives just what plain loops do. The tests keep plain versions of the drawing, the measuring, the searches, the fitting and the encoding, and the checksums of some large plates that earlier versions packed.
-- Estimating the fog, the grain and its clumps, the thresholds that follow from them, that a patch within the bounds is wholly fine, and that empty sky stays coarse.
+- Estimating the fog, the grain and its clumps, the thresholds that follow from them, that a lone patch within the bounds is wholly fine, that areas are fine where the fog is in doubt, and that empty sky stays coarse.
 - Finding the polarity, learning, finding and fitting stars, and that the parts of an unchanging scan do agree.
 - That a region's pixels, map and stars, and `cut`'s files and table, are what looking through the whole plate's gives, though strips are skipped. Which regions and lists are accepted.
 - That `cut` leaves a complete folder or none, after damage, a signal, a crash, a failing disk or another `cut` at the same time.
 - That `--replace` then leaves the old folder or the new one, that the new one has nothing stale, and that no link is followed.
-- That restoring a tall plate holds no more shelves, stars or pixels than a short one.
+- That restoring a tall plate holds no more areas, stars or pixels than a short one.
 - That damage shows in a checksum, that an output which is the input or a scan is recognized under any name or redirection, that a crash or a failing disk leaves the old output or the new one, and that Ctrl-C leaves nothing else.
 - The exit codes, including those for a full disk.
 
