@@ -1,7 +1,7 @@
 # Notes
 
 ## Open questions
-- **May `--replace` delete its own plate or list?** The old folder is to go "with everything in it", but rule 6 says that a run never harms its input. The rule wins, so `cut` refuses a folder that holds either, and a list can't be kept among its pictures.
+None.
 
 ## Rules that always hold
 1. Every restored pixel is within the error limit of its area.
@@ -52,7 +52,7 @@
 - `cut` reads its whole list before it opens the plate, and exits with 2 at the first bad line. An empty list lacks its heading. A blank line, a byte-order mark and a CR with no LF are bad. Names that differ only in case are different, and a disk that can't tell them apart makes `cut` fail.
 - `cut` refuses a folder's name that anything has, even an empty folder or a broken link. With `--replace` it accepts a folder, but not a link to one, even as `link/`. It doesn't make the folders above.
 - `--replace` swaps the folders in one step where the disk can, and then deletes the old one without following its links. What can't be deleted doesn't make it fail.
-- `--replace` exits with 2 if the plate or the list is a plain file anywhere in the folder, even through a link or a redirection. It looks once, at the start, and goes by real paths. So a soft or hard link in the folder to an input elsewhere is just removed, and an input that's piped in or reached through another mount isn't noticed.
+- `--replace` never deletes its own plate or list. It exits with 2 if either is a plain file anywhere in the folder, even through a link or a redirection. It looks once, at the start, and goes by real paths. So a soft or hard link in the folder to an input elsewhere is just removed, and an input that's piped in or reached through another mount isn't noticed.
 - `--replace` exits with 2 for a folder that's another user's, is or holds the working folder or a mounted disk, or is named with a last part of `.` or `..`. It may have printed its table by then.
 - Of two cuts that replace one folder at once, one may exit with 2, saying that it's busy.
 - `cut` prints its table just before the folder appears, so it leaves none, or the old one, if the table can't be printed, as when a pipe is closed early.

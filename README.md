@@ -30,6 +30,8 @@ A plate or an output may be `-`, for a pipe. A scan has to be a file, since it's
 
 The grain may clump, as it does in a fine scan, over up to a square of 8 pixels or a Gaussian that's 5 wide at half its height. Wider clumps are taken for smudges, and so is a scan that was enlarged by repeating each pixel more than 4 times each way.
 
+**The list of stars can be spoiled,** with no warning, by grain that's beyond those bounds or clipped at white or black, by heavy dust, and by too few bright stars to learn the shape from, which takes nine. Stars are then missed, false or of the wrong brightness, though every pixel is still within its limit.
+
 On four cores with AVX-512, a made-up negative of 24,000 by 24,000 pixels (1.15 GB) packs to 63 MB in about 1 second and 55 MB of memory. It's restored in about 1 second and 17 MB, which is hardly longer than the disk takes to store it. `bench/run.sh` makes three such plates and times them. Memory grows with the width and the cores, which `STET_CORES` sets, and hardly with the height, as `slow/memory.py` checks. No real plate has been tried yet.
 
 ## Cutting out regions
@@ -60,7 +62,9 @@ On the plate of 24,000 by 24,000, with the usual 128 rows to a strip, a region o
 
     ./starplate cut sky.plate list.csv cuts --replace
 
-The old folder stays as it is until the new one is complete. Then they're swapped, and the old one is deleted with everything in it, even a table that you redirected there. Links in it are removed, and never followed. A file or a link that has the folder's name is refused with exit code 2, and so is a folder that holds the plate or the list.
+The old folder stays as it is until the new one is complete. Then they're swapped, and the old one is deleted with everything in it, even a table that you redirected there. Links in it are removed, and never followed. A file or a link that has the folder's name is refused with exit code 2, and so is a folder that holds the plate or the list. An input that's piped in from the folder isn't noticed.
+
+A replaced folder gets a new one's permissions and group, less any permission that the old one didn't give. So under `umask 077`, a folder of mode 755 comes back as 700.
 
 The swap is one step, except on a disk that can't do that, such as NFS, SMB or exFAT. There the folder is missing for a moment. If `cut` is killed just then, the next one puts the old folder back first.
 
