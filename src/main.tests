@@ -430,6 +430,30 @@ test "each region on the plate gets a file, and each in the list gets a line" wi
   })
 }
 
+// The table that `cut` prints for some regions of a sky, once it's packed with these limits.
+fn table_of(sky: Sky, limits: Str, regions: Str) -> Text {
+  var printed = ""
+  scenarios.run(main, autostart: false, files: [("scan", skies.pgm_of(sky.scan()))], () => {
+    expect run_command("pack scan plate {limits} --polarity positive") == CommandResult {}
+    printed = run_command("cut plate - cuts", input: list_heading + regions).stdout
+  })
+
+  printed
+}
+
+const eight_bit_sky = Sky { width: 512, height: 512, white: 255, fog: 60.0, tilt: 0.0, grain: 3.0 }
+
+test "four patches that nearly touch each have the fine limit" with scenarios {
+  blots = [(0, 0), (160, 0), (0, 160), (160, 160)].map(((left, top)) => {
+    Blot { left, top, columns: 144, rows: 144, height: 30.0 }
+  })
+
+  lines = blots.map(blot => "at{blot.left}_{blot.top},{blot.left},{blot.top},144,144")
+  sky = Sky { ..eight_bit_sky, width: 576, height: 576, blots }
+  expect table_of(sky, "--coarse 6 --fine 1", lines.join("\n"))
+    == table_heading + lines.map(line => "{line},0,1\n").join("")
+}
+
 test "a list with no regions makes an empty folder" with scenarios {
   with_tool(() => {
     write_file("list", list_heading)

@@ -229,6 +229,14 @@ test "a patch along the edge of a narrow scan is fine" {
   expect round_trip(sky.scan()).is_fine_all_over(blot, 120)
 }
 
+test "two patches that lie close together in a corner are both fine" {
+  set_time_limit(120s)
+  blots = [0, 264].map(left => Blot { left, top: 0, columns: 240, rows: 240, height: 2000.0 })
+  sky = Sky { width: 1536, height: 1536, fog: 12000.0, tilt: 0.0, grain: 200.0, blots }
+  restored = round_trip(sky.scan())
+  expect blots.all(blot => restored.is_fine_all_over(blot, sky.width))
+}
+
 // Each doubling up to 512 is as likely as the next.
 fn any_side(least: Int, edit rng: random.Rng) -> Side {
   skies.whole(F64(least) * (512.0 / F64(least)).pow(rng.float()))
