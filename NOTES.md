@@ -5,7 +5,7 @@ None.
 
 ## Rules that always hold
 1. Every restored pixel is within the error limit of its area.
-2. A patch that stands out from the fog and fits no star always gets the finer limit. That's so on a scan of any size, whether or not its grain clumps, if the patch is within `--widest-patch` and half the scan's side each way. Grain and sharply curved fog can keep a faint patch from standing out, as the rules below say.
+2. A patch that stands out from the fog and fits no star always gets the finer limit. That's so on a scan of any size, whether or not its grain clumps, if the patch is within `--widest-patch` and half the scan's side each way. It's so for up to four such patches, however close, if each is at least three times the grain and together they cover at most a quarter of the scan. Grain and sharply curved fog can keep a faint patch from standing out, as the rules below say.
 3. A star that crosses two strips is listed once.
 4. A tall scan needs hardly more memory than a short one.
 5. A damaged plate is refused, even if the damage is far from every region, and never restored as a wrong picture.

@@ -265,6 +265,57 @@ test "a patch within half the side of a scan of any size is wholly fine, on any 
   expect restored.is_fine_all_over(blot, width)
 }
 
+// Two to four patches in a row, a column or a square, as large as the bounds allow or not much
+// less, and often touching each other or an edge.
+fn any_cluster(sky: Sky, widest_patch: Side, edit rng: random.Rng) -> List<Blot> {
+  (count, per_row) = (min(rng.between(2, 6), 4), [1, 2, 2, 4][rng.below(4)])
+  (across, down) = (min(per_row, count), count.ceil_div(per_row))
+  gap = if rng.chance(0.4) { 0 } else { rng.below(min(sky.width, sky.height) / 16) }
+  var columns = min(widest_patch, min(sky.width / 2, sky.width / across - gap))
+  var rows = min(widest_patch, min(sky.height / 2, sky.height / down - gap))
+  while 4 * count * columns * rows > sky.width * sky.height {
+    if rng.chance(0.5) { columns = columns * 9 / 10 } else { rows = rows * 9 / 10 }
+  }
+
+  left = any_start(sky.width - across * (columns + gap) + gap, edit rng)
+  top = any_start(sky.height - down * (rows + gap) + gap, edit rng)
+  (usual, are_alike) = (any_height(sky, edit rng), rng.chance(0.6))
+  List.filled_by(count, at => Blot {
+    left: left + at % per_row * (columns + gap),
+    top: top + at / per_row * (rows + gap),
+    columns,
+    rows,
+    height: if are_alike { usual } else { any_height(sky, edit rng) },
+  })
+}
+
+fn any_start(room: Int, edit rng: random.Rng) -> Int {
+  rng.between(-room / 2, room + room / 2).clamp(0, room)
+}
+
+fn any_height(sky: Sky, edit rng: random.Rng) -> F64 {
+  sky.grain * [3.0, -3.0, 4.0, -4.0, 10.0, -10.0][rng.below(6)]
+}
+
+test "up to four patches on a quarter of a scan are wholly fine, on any slope and grain" {
+  set_time_limit(120s)
+  var rng = random.new(each(0..150))
+  (width, height) = (rng.between(200, 1100), rng.between(200, 1100))
+  var sky = Sky {
+    width,
+    height,
+    fog: 30000.0,
+    tilt: if rng.chance(0.5) { 0.0 } else { rng.float() },
+    blur: skies.any_blur(edit rng),
+    seed: width,
+  }
+
+  widest_patch = [128, 256, 256, 256, 400][rng.below(5)]
+  sky.blots = any_cluster(sky, widest_patch, edit rng)
+  restored = round_trip(sky.scan(), Options { widest_patch })
+  expect sky.blots.filter(blot => not restored.is_fine_all_over(blot, width)) == []
+}
+
 test "a patch isn't lost where it cancels a slope that one cell can't hold" {
   (width, height) = each((127, 127), (100, 300), (120, 600))
   blot = Blot {
