@@ -228,17 +228,25 @@ simd fn Juries.levels(self, levels: [List<i32>]) -> Lanes {
   @vote_on_levels(levels)
 }
 
+// How much the jurors' levels rise over the widest gap between them, across and down.
+inline fn Juries.vote_on_rises(self, jurors: Jurors) -> (Lanes, Lanes) {
+  (columns, rows) = (@columns.count, @rows.count)
+  across = vote(columns - 1, rows, (x, y, lane) => {
+    rescaled(jurors[y][x + 1][lane] - jurors[y][x][lane], @columns.gap_after(x), @columns.spacing())
+  })
+
+  down = vote(columns, rows - 1, (x, y, lane) => {
+    rescaled(jurors[y + 1][x][lane] - jurors[y][x][lane], @rows.gap_after(y), @rows.spacing())
+  })
+
+  (across, down)
+}
+
 // Votes on the slope first, and then on the level that each juror's implies at the judged cell.
 inline fn Juries.vote_on_levels(self, levels: [List<i32>]) -> Lanes {
   jurors = @seat(levels, level => level)
   (columns, rows) = (@columns.count, @rows.count)
-  rise_across = vote(columns - 1, rows, (x, y, lane) => {
-    rescaled(jurors[y][x + 1][lane] - jurors[y][x][lane], @columns.gap_after(x), @columns.spacing())
-  })
-
-  rise_down = vote(columns, rows - 1, (x, y, lane) => {
-    rescaled(jurors[y + 1][x][lane] - jurors[y][x][lane], @rows.gap_after(y), @rows.spacing())
-  })
+  (rise_across, rise_down) = @vote_on_rises(jurors)
 
   var across = [[i32(0); lanes]; jury_side], down = [[i32(0); lanes]; jury_side]
   var from_first = [i32(0); lanes]
@@ -312,4 +320,26 @@ pub fn Background.of(frame: Frame, measures: [List<Cell>], widest_patch: Side) -
   )
 
   Background { fog: Fog { frame, levels }, grain }
+}
+
+// How much the fog rises from one cell to the next.
+pub data Rise { across: i32, down: i32 }
+
+pub fn Rise.over(self, right: i32, down: i32) -> i32 { right * @across + down * @down }
+
+// The jurors sit side by side. Few pairs of them have a patch's edge between them, even where most
+// are under patches.
+pub fn rises(frame: Frame, measures: [List<Cell>]) -> List<List<Rise>> {
+  for_each_cell(
+    frame,
+    usual_widest_patch,
+    juries => juries.rises(measures),
+    ((across, down), _, lane) => Rise { across: across[lane], down: down[lane] },
+  )
+}
+
+simd fn Juries.rises(self, measures: [List<Cell>]) -> (Lanes, Lanes) {
+  (columns, rows) = (Seats { ..@columns, reach: gaps }, Seats { ..@rows, reach: gaps })
+  side_by_side = Juries { ..self, columns, rows }
+  side_by_side.vote_on_rises(side_by_side.seat(measures, cell => cell.level))
 }
