@@ -25,7 +25,8 @@ None.
 - Squares end at 16 pixels, so a hairline or a haze that's too faint for those may be coarse, however long or wide it is.
 - Grain may hide a faint patch's edge, since five deviations leave it that chance. Among the widest clumps, a patch at three times the grain keeps some coarse areas in about 1 of 1,000 tries if it's 40 pixels on a large plate, and about 1 of 500 if it's up to half a small scan's side.
 - A patch that just fills in sharply curved fog may be coarse. The fog runs straight along a side under 448 pixels, and in the outer 200 or so of a longer one, so nothing is left over if it curves there by about as much as the patch is high.
-- A patch beyond rule 2's bounds may be taken for fog, and so may patches that touch and together are beyond them.
+- Patches beyond rule 2's bounds may be taken for fog, and so may a patch beside a wide border. Patches that are only rougher than the sky, and no brighter or darker, may together be taken for grain.
+- Where several patches have drawn the fog away from the sky's level, whole cells are fine there and for a cell around. A steep nebula or a stretch of border can look the same.
 - Among clumps from about a square of 6 pixels or a Gaussian of 4, a square of 16 also makes one or two more areas fine on its left and right, so that grain doesn't hide a faint patch's corner.
 - A star has to stand six deviations above the grain. Stars may be from 2 to about 21 pixels wide at half their height.
 - Stars that don't fit the typical shape go unlisted, such as close pairs and those whose whole core is saturated. They get the fine limit like any smudge. A faint trail may give false stars, though it stays fine.

@@ -50,6 +50,16 @@ pub fn Background.doubted_in(self, rows: Span) -> List<(Span, Span)> {
   doubted
 }
 
+// Puts in doubt the cells that a rectangle touches. It may hang over the plate's edges.
+pub fn Background.doubt(edit self, columns: Span, rows: Span) {
+  Frame { width, height, .. } = @fog.frame
+  if @doubts.is_empty() { @doubts = @grain.map(row => List.filled(row.size, false)) }
+  (first, last) = (cell_at(max(columns.start, 0), width), cell_at(columns.end - 1, width))
+  for down in cell_at(max(rows.start, 0), height)..=cell_at(rows.end - 1, height) {
+    @doubts[down][first..last + 1].fill(true)
+  }
+}
+
 // Clumps make blocks vary more than their pixels account for, and so do crowded stars.
 pub fn Background.may_clump(self) -> Bool {
   middle(parallel.map(@grain, row => middle(row.map(grain => grain.summed / grain.pixel)))) > 1.08

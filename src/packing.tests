@@ -439,6 +439,16 @@ test "among the widest clumps, the widest faint patch doesn't lift a large plate
   expect lifts.filter(lift => lift > 50) == []
 }
 
+test "one patch leaves the sky around it coarse, and several leave the far sky so" {
+  blots = List.filled_by(each(1, 4), at => {
+    Blot { left: 256 * (at % 2), top: 256 * (at / 2), columns: 256, rows: 256, height: 1000.0 }
+  })
+
+  restored = round_trip(Sky { width: 1024, height: 1024, tilt: 0.0, blots }.scan())
+  reach = if blots.size == 1 { 256 + 32 } else { 512 + 3 * 64 }
+  expect restored.is_fine.count(is_fine => is_fine) <= reach * reach
+}
+
 // The checksums were taken before clumps were looked for.
 test "on a large plate, crowded stars and nebulae aren't taken for clumps" {
   set_time_limit(120s)

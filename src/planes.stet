@@ -15,6 +15,14 @@ fn Plane.plus(self, other: Plane) -> Plane {
 // The plots that judge the one at `x` and `y`.
 pub data Jury { x: Int, y: Int, columns: Seats, rows: Seats }
 
+// A value for each juror's column and row, in reading order.
+pub inline fn Jury.map<T>(self, value: fn(Int, Int) -> T) -> List<T> {
+  List.filled_by(
+    @columns.count * @rows.count,
+    at => value(@columns.at(at % @columns.count), @rows.at(at / @columns.count)),
+  )
+}
+
 // The fog around the judged plot, and how far each juror is above it.
 pub data Fit { plane: Plane, excesses: List<F64> }
 
@@ -29,8 +37,7 @@ pub fn Jury.fit(self, measures: [List<Cell>], voted: [List<Level>], tolerance: F
   }
 
   fits = [true, false].map(is_curved => {
-    jurors = List.filled_by(@columns.count * @rows.count, at => {
-      (column, row) = (@columns.at(at % @columns.count), @rows.at(at / @columns.count))
+    jurors = @map((column, row) => {
       (x, y) = (F64(column - @x), F64(row - @y))
       expected = if is_curved { F64(voted[row][column]) } else { tangent.at(x, y) }
       Juror { x, y, excess: F64(measures[row][column].level) - expected }

@@ -44,6 +44,8 @@ pub fn Axis.plot(self, index: Int) -> Span {
   share_of(Span { start: 0, end: @covered }, index, @count)
 }
 
+pub fn Axis.middle_of(self, index: Int) -> Int { (@plot(index).start + @plot(index).end) / 2 }
+
 fn share_of(whole: Span, index: Int, count: Int) -> Span {
   Span {
     start: whole.start + (index * whole.size() + count / 2) / count,
@@ -72,6 +74,11 @@ pub data Plots { across: Axis, down: Axis, clumps: Clumps }
 
 pub fn Plots.of(frame: Frame, clumps: Clumps) -> Plots {
   Plots { across: Axis.of(frame.width), down: Axis.of(frame.height), clumps }
+}
+
+// A frame that has a cell for each plot.
+pub fn Plots.as_cells(self, frame: Frame) -> Frame {
+  Frame { ..frame, width: @across.count * cell_side, height: @down.count * cell_side }
 }
 
 // The rows of the scan that some rows of plots are measured from.
@@ -172,6 +179,11 @@ fn Plots.deviation(self, grain: F32, columns: Size, rows: Size) -> F64 {
   F64(grain * @clumps.rectangle_gain(columns, rows)) * F64(level_units) / F64(columns * rows).sqrt()
 }
 
+// A plot's level is a median, which varies a quarter more than a mean.
+pub fn Plots.level_deviation(self, grain: F32, x: Int, y: Int) -> F64 {
+  1.25 * @deviation(grain, @across.plot(x).size(), @down.plot(y).size())
+}
+
 const half_gray = F64(level_units) / 2.0
 
 // A cell's fog and grain, and whether a patch could pass for that fog.
@@ -193,8 +205,7 @@ fn Plots.judge(
   seen = voted.grain_at(x * cell_side, y * cell_side).pixel
   grain = seen / @clumps.twist_gain(@across.lag(@clumps), @down.lag(@clumps))
 
-  // A plot's level is a median, which varies a quarter more than a mean.
-  of_plot = 1.25 * @deviation(grain, @across.plot(x).size(), @down.plot(y).size())
+  of_plot = @level_deviation(grain, x, y)
   jury = Jury { x, y, columns, rows }
   fit = jury.fit(measures, voted.fog.levels, 3.5 * of_plot + half_gray)
 
@@ -228,8 +239,7 @@ pub fn Plots.background(
   measures: [List<Cell>],
   widest_patch: Side,
 ) -> Background {
-  as_cells = Frame { ..frame, width: @across.count * cell_side, height: @down.count * cell_side }
-  voted = Background.of(as_cells, measures, widest_patch)
+  voted = Background.of(@as_cells(frame), measures, widest_patch)
   verdicts = parallel.filled_by(cell_count(frame.height), row => {
     List.filled_by(
       cell_count(frame.width),

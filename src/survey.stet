@@ -9,6 +9,7 @@ import ./fitting { Fitter }
 import ./fog { cell_count, cell_side }
 import ./learning { Collector, Lesson, Specimen }
 import ./listing { Lister }
+import ./patches
 import ./plots { Plots }
 import ./raster { Frame, Side, Span }
 import ./scan_file { ScanFile }
@@ -31,14 +32,19 @@ pub fn Survey.of(scan: ScanFile, given_polarity: Polarity?, widest_patch: Side) 
 pub fn measure_background(scan: ScanFile, widest_patch: Side) -> Background {
   if plots.is_small(scan.frame) {
     layout = Plots.of(scan.frame, learn_clumps(scan))
-    return layout.background(scan.frame, measure_plots(scan, layout), widest_patch)
+    measures = measure_plots(scan, layout)
+    refined = layout.background(scan.frame, measures, widest_patch)
+    return patches.with_doubts(refined, layout, measures, widest_patch)
   }
 
   measures = measure_cells(scan)
-  voted = Background.of(scan.frame, measures, widest_patch)
-  learned = if voted.may_clump() { learn_clumps(scan) } else { no_clumps }
-  if learned == no_clumps { return voted }
-  Plots.of(scan.frame, learned).background(scan.frame, measures, widest_patch)
+  var estimate = Background.of(scan.frame, measures, widest_patch)
+  layout = Plots.of(scan.frame, if estimate.may_clump() { learn_clumps(scan) } else { no_clumps })
+  if layout.clumps != no_clumps {
+    estimate = layout.background(scan.frame, measures, widest_patch)
+  }
+
+  patches.with_doubts(estimate, layout, measures, widest_patch)
 }
 
 fn learn_clumps(scan: ScanFile) -> Clumps {
