@@ -454,6 +454,17 @@ test "four patches that nearly touch each have the fine limit" with scenarios {
     == table_heading + lines.map(line => "{line},0,1\n").join("")
 }
 
+const clumpy_sky = Sky {
+  ..eight_bit_sky,
+  blur: :square(6),
+  spots: skies.grid_of(Spot { x: 90.0, y: 90.0, height: 50.0, width: 10.0 }, 4, 120.0),
+}
+
+test "noisy clumps add no stars" with scenarios {
+  expect table_of(Sky { ..clumpy_sky, noise: 1.0 }, "--coarse 6 --fine 6", "all,0,0,512,512\n")
+    == "{table_heading}all,0,0,512,512,16,6\n"
+}
+
 test "a list with no regions makes an empty folder" with scenarios {
   with_tool(() => {
     write_file("list", list_heading)

@@ -413,6 +413,31 @@ test "however the grain clumps, it sets the limits, and is neither smudge nor st
   expect restored.listed.size <= spots.size + 1
 }
 
+// It has a wide star to every 120 by 120 pixels.
+fn starry_sky(side: Side) -> Sky {
+  Sky {
+    width: side,
+    height: side,
+    fog: 12000.0,
+    tilt: 0.0,
+    grain: 200.0,
+    blur: :square(6),
+    spots: grid_of(
+      Spot { x: 90.0, y: 90.0, height: 8000.0, width: 10.0 },
+      (side - 20) / 120,
+      120.0,
+    ),
+  }
+}
+
+test "clumps under a scanner's noise, or on a scan that was scaled up from 8 bits, aren't stars" {
+  set_time_limit(120s)
+  (noise, step) = each((60.0, 1), (0.0, 257))
+  restored = round_trip(Sky { ..starry_sky(1024), noise, step }.scan())
+  expect restored.listed.size == 64 and restored.fine_share() < 0.01
+  expect F64(restored.limits.coarse).is_near(315.0, 15.0)
+}
+
 test "among the widest clumps, a patch at three times the grain is fine out to its corners" {
   set_time_limit(120s)
   blots = List.filled_by(64, at => Blot {

@@ -71,6 +71,8 @@ pub data Sky {
   grain: F64 = 100.0,
   clump: Int = 1,  // Squares of this side share their grain.
   blur: Blur = :square(1),
+  noise: F64 = 0.0,  // The scanner's own, which is independent.
+  step: Int = 1,     // Levels are multiples of this.
   spots: List<Spot> = [],
   blots: List<Blot> = [],
   is_negative: Bool = false,
@@ -82,10 +84,10 @@ pub fn Sky.fog_at(self, x: Int, y: Int) -> F64 {
 }
 
 pub fn Sky.scan(self) -> Band {
-  noise = @blur.noise(@width, @height, @seed)
-  var light = List.filled_by(noise.size, at => {
+  grains = @blur.noise(@width, @height, @seed)
+  var light = List.filled_by(grains.size, at => {
     (x, y) = (at % @width, at / @width)
-    @fog_at(x, y) + @grain * noise[y / @clump * @width + x / @clump]
+    @fog_at(x, y) + @grain * grains[y / @clump * @width + x / @clump]
   })
 
   for spot in @spots {
@@ -104,9 +106,14 @@ pub fn Sky.scan(self) -> Band {
     }
   }
 
+  var rng = random.new(-@seed - 1)
+  if @noise > 0.0 {
+    for edit level in light { level += @noise * rng.normal() }
+  }
+
   frame = Frame { width: @width, height: @height, white: @white }
   pixels = light.map(level => {
-    pixel = u16(whole(level).clamp(0, @white))
+    pixel = u16((@step * whole(level / F64(@step))).clamp(0, @white))
     if @is_negative { @white - pixel } else { pixel }
   })
 
