@@ -438,6 +438,46 @@ test "clumps under a scanner's noise, or on a scan that was scaled up from 8 bit
   expect F64(restored.limits.coarse).is_near(315.0, 15.0)
 }
 
+// Whatever its grain is like, a sky's limits follow from the whole deviation, its stars are listed
+// and hardly any others, and the rest of it is coarse.
+fn expect_grain_is_understood(sky: Sky) {
+  restored = round_trip(sky.scan())
+  deviation = (sky.grain.powi(2) + sky.noise.powi(2) + F64(sky.step).powi(2) / 12.0).sqrt()
+  expect (F64(restored.limits.coarse) / (1.5 * deviation)).is_near(1.0, 0.15)
+  expect (F64(restored.limits.fine) / (0.25 * deviation)).is_near(1.0, 0.15)
+
+  found = sky.spots.count(spot => restored.count_near(spot, 3.0) == 1)
+  expect found >= sky.spots.size * 9 / 10 and restored.listed.size <= found + 3
+  expect restored.fine_share() < 0.05
+}
+
+fn any_clumpy_sky(side: Side, edit rng: random.Rng) -> Sky {
+  sky = starry_sky(side)
+  Sky {
+    ..sky,
+    tilt: 0.3 * rng.float(),
+    blur: skies.blurs[rng.between(1, skies.blurs.size - 1)],
+    spots: if rng.chance(0.25) { [] } else { sky.spots },
+    is_negative: rng.chance(0.5),
+    seed: rng.below(1000),
+  }
+}
+
+test "any clumps are understood under any noise up to twice the grain" {
+  set_time_limit(120s)
+  var rng = random.new(each(0..40))
+  sky = any_clumpy_sky(rng.between(500, 640), edit rng)
+  expect_grain_is_understood(Sky { ..sky, noise: min(500.0 * rng.float(), 400.0) })
+}
+
+test "any clumps are understood on a scan that was scaled up from 8 bits" {
+  set_time_limit(120s)
+  var rng = random.new(each(0..40))
+  sky = any_clumpy_sky(rng.between(500, 640), edit rng)
+  (fog, grain) = (12000.0 + 257.0 * rng.float(), 257.0 * (0.5 + rng.float().powi(2)))
+  expect_grain_is_understood(Sky { ..sky, fog, grain, step: 257 })
+}
+
 test "among the widest clumps, a patch at three times the grain is fine out to its corners" {
   set_time_limit(120s)
   blots = List.filled_by(64, at => Blot {
