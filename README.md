@@ -20,7 +20,7 @@ Scans are binary PGM files of 8 or 16 bits, either positives or negatives.
 
 | Option | Meaning | Default |
 |-|-|-|
-| `--coarse N` | The largest error on empty sky, in gray levels. With 0, no pixel changes | 1.5 times the grain's standard deviation |
+| `--coarse N` | The largest error on empty sky, in gray levels. With 0, no pixel changes | 1.5 times the standard deviation of the grain, with the scanner's noise |
 | `--fine N` | The largest error around anything unexplained | A quarter of that deviation |
 | `--polarity NAME` | `positive` for bright stars, or `negative` for dark ones | Whichever shows more stars |
 | `--widest-patch N` | A patch up to N pixels each way isn't taken for fog, within the bounds in NOTES.md. Raise it for a large nebula | 256 |
@@ -30,7 +30,7 @@ A plate or an output may be `-`, for a pipe. A scan has to be a file, since it's
 
 Where a patch can't be told from the fog, both get the fine limit, and so may the sky nearby. That covers up to four patches, however close, if each is within `--widest-patch` and half the scan's side, each is at least three times the grain, and together they cover at most a quarter of the scan. **More patches, or one beside a wide border, may be taken for fog,** and are then coarse.
 
-The grain may clump, as it does in a fine scan, over up to a square of 8 pixels or a Gaussian that's 5 wide at half its height. Wider clumps are taken for smudges, and so is a scan that was enlarged by repeating each pixel more than 4 times each way.
+The grain may clump, as it does in a fine scan, over up to a square of 8 pixels or a Gaussian that's 5 wide at half its height, under a scanner's own noise of up to twice the grain. Wider clumps are taken for smudges, and so is a scan that was enlarged by repeating each pixel more than 4 times each way.
 
 **The list of stars can be spoiled,** with no warning, by grain that's beyond those bounds or clipped at white or black, by heavy dust, and by too few bright stars to learn the shape from, which takes nine. Stars are then missed, false or of the wrong brightness, though every pixel is still within its limit.
 

@@ -14,7 +14,7 @@ import ./plots { Plots }
 import ./raster { Frame, Side, Span }
 import ./scan_file { ScanFile }
 import ./stars { Polarity, Shape, Star }
-import ./swatches { Swatch }
+import ./swatches { Blocks, Swatch }
 import ./window { Window }
 
 pub data Survey { background: Background, polarity: Polarity, shape: Shape }
@@ -48,12 +48,24 @@ pub fn measure_background(scan: ScanFile, widest_patch: Side) -> Background {
 }
 
 fn learn_clumps(scan: ScanFile) -> Clumps {
-  bands = cores.map(swatches.places(scan.frame.height), rows => {
-    window = scan.window(rows)
-    swatches.places(scan.frame.width).map(columns => Swatch.cut(window, columns, rows))
-  })
+  samples = cut_swatches(scan, 1).flatten()
+  learned = swatches.learn(samples)
+  if learned != no_clumps { return learned }
 
-  swatches.learn(bands.flatten())
+  blocks = Blocks.of(samples) else return no_clumps
+  if blocks.may_hide_clumps() {
+    swatches.learn_under_noise(cut_swatches(scan, 2).flatten())
+  } else {
+    no_clumps
+  }
+}
+
+// There's a list for each row of swatches, with `density` times the usual number.
+fn cut_swatches(scan: ScanFile, density: Size) -> List<List<Swatch>> {
+  cores.map(swatches.places(scan.frame.height), rows => {
+    window = scan.window(rows)
+    swatches.places(scan.frame.width, density).map(columns => Swatch.cut(window, columns, rows))
+  })
 }
 
 // A core takes about this many pixels at a time.

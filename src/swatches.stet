@@ -3,7 +3,10 @@
 // A twist is two opposite corners of a rectangle less the other two, which cancels any slope in the
 // fog. Its variance grows with the rectangle until that's larger than a clump, and the clumps are
 // those whose twists would grow most nearly as the swatches' do.
+part blocks
+
 import parallel
+import ./cells { block_side }
 import ./clumps { Clumps, Spread, no_clumps, spreads, widest_clump }
 import ./raster { Side, Span }
 import ./robust { cutoff_for, nth }
@@ -12,10 +15,11 @@ import ./window { Window }
 const swatch_side = 40
 const most_per_side = 8
 
-// The columns or the rows of the swatches. On a small scan they overlap.
-pub fn places(side: Side) -> List<Span> {
+// The columns or the rows of the swatches, with `density` times the usual number. On a small scan
+// they overlap.
+pub fn places(side: Side, density: Size = 1) -> List<Span> {
   size = min(swatch_side, side)
-  count = min(side.ceil_div(swatch_side - widest_clump), most_per_side)
+  count = density * min(side.ceil_div(swatch_side - widest_clump), most_per_side)
   List.filled_by(count, at => {
     start = (side * (2 * at + 1) / (2 * count) - size / 2).clamp(0, side - size)
     Span { start, end: start + size }
@@ -32,8 +36,12 @@ pub fn Swatch.cut(scan: Window, columns: Span, rows: Span) -> Swatch {
     for x in columns.start..columns.end { pixels.push(scan.pixel(x, y)) }
   }
 
+  Swatch.of(columns.size(), rows.size(), pixels)
+}
+
+fn Swatch.of(width: Size, height: Size, take pixels: List<i32>) -> Swatch {
   quartiles = [1, 2, 3].map(quarters => nth(pixels, pixels.size * quarters / 4))
-  Swatch { width: columns.size(), height: rows.size(), pixels, quartiles }
+  Swatch { width, height, pixels, quartiles }
 }
 
 // A twist's shade is how the mean of its corners compares with a quartile. Grain twists alike in
@@ -45,23 +53,28 @@ table Shade | sign: i32 | quartile: Size {
   brightest | 1         | 2
 }
 
+fn Shade.deepest(self) -> Shade {
+  if @sign < 0 { :darkest } else { :brightest }
+}
+
 // The swatches are all of one size, and a rectangle spans at most half of it.
 fn fitted(swatches: [Swatch], columns: Size, rows: Size) -> (Size, Size) {
   (min(columns, swatches[0].width / 2), min(rows, swatches[0].height / 2))
 }
 
-fn twist_sizes(swatches: [Swatch], shade: Shade, columns: Size, rows: Size) -> List<i32> {
+// Without a shade, it takes them all.
+fn twist_sizes(swatches: [Swatch], shade: Shade?, columns: Size, rows: Size) -> List<i32> {
   (right, down) = fitted(swatches, columns, rows)
   var sizes = List.filled(swatches.sum(swatch => swatch.pixels.size), i32(0)), count = 0
   for swatch in swatches {
-    bound = 4 * swatch.quartiles[shade.quartile]
+    (sign, bound) = (shade?.sign else 0, 4 * swatch.quartiles[shade?.quartile else 1])
     for y in 0..swatch.height - down {
       upper = swatch.pixels[y * swatch.width..][..swatch.width]
       lower = swatch.pixels[(y + down) * swatch.width..][..swatch.width]
       for x in 0..swatch.width - right {
         (first, second) = (upper[x] + lower[x + right], upper[x + right] + lower[x])
         sizes[count] = i32((first - second).abs())
-        count += Int(shade.sign * (first + second - bound) > 0)
+        count += Int((sign == 0) | (sign * (first + second - bound) > 0))
       }
     }
   }
@@ -114,7 +127,7 @@ fn Twists.are_of_clumps(self, starry: Twists) -> Bool {
   if one - rounding_variance >= most_kept * (two - rounding_variance) { return false }
 
   // Where stars leave little sky, the gaps between them are quieter than the rest of the shade.
-  gaps = Twists { ..self, shade: if @shade is :dark { :darkest } else { :brightest } }
+  gaps = Twists { ..self, shade: @shade.deepest() }
 
   // And a nebula's twists are still growing where the widest clump's stop.
   @variance(4, 4) < 1.8 * gaps.variance(4, 4) and @widest < 2.4 * @variance(6, 6)

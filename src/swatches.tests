@@ -1,13 +1,8 @@
 import random
 import ./bands { Band }
-import ./skies { Blur, Sky, Spot, window_of }
+import ./skies { Blur, Sky, Spot }
 
-fn learned_from(scan: Band) -> Clumps {
-  window = window_of(scan)
-  learn(places(scan.frame.height).flat_map(rows => {
-    places(scan.frame.width).map(columns => Swatch.cut(window, columns, rows))
-  }))
-}
+fn learned_from(scan: Band) -> Clumps { skies.background_of(scan).clumps }
 
 fn crowd(count: Size, width: F64) -> List<Spot> {
   var rng = random.new(count)
@@ -57,6 +52,21 @@ test "a scanner's own noise may lie over the clumps" {
   expect is_near(learned_from(scan), :even(4.0), :even(4.0), 0.8)
 }
 
+test "clumps are learned under more noise than grain, among stars of either polarity" {
+  (side, stars, is_negative) = (each(2, 5, 8), each(0, 40), each(false, true))
+  sky = Sky {
+    width: 256,
+    height: 256,
+    blur: :square(side),
+    noise: 200.0,
+    spots: crowd(stars, 3.5),
+    is_negative,
+  }
+
+  real = Clumps { share: 0.2, across: :even(F32(side)), down: :even(F32(side)) }
+  expect (learned_from(sky.scan()).square_gain(16) / real.square_gain(16)).is_near(1.0, 0.2)
+}
+
 test "repeated pixels are clumps, even along one axis alone" {
   (across, down) = (each(2, 4), each(1, 2))
   sharp = Sky { width: 256, height: 256 }.scan()
@@ -66,8 +76,17 @@ test "repeated pixels are clumps, even along one axis alone" {
 }
 
 test "stars and nebulae aren't clumps, however crowded" {
-  (count, width) =
-    each((0, 3.5), (200, 3.5), (1500, 3.5), (4000, 3.5), (2000, 2.0), (150, 10.0), (80, 40.0))
+  (count, width) = each(
+    (0, 3.5),
+    (200, 3.5),
+    (1500, 3.5),
+    (4000, 3.5),
+    (2000, 2.0),
+    (80, 10.0),
+    (150, 10.0),
+    (30, 20.0),
+    (80, 40.0),
+  )
   sky = Sky { width: 256, height: 256, spots: crowd(count, width), is_negative: each(false, true) }
   expect learned_from(sky.scan()) == no_clumps
 }
