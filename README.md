@@ -30,7 +30,7 @@ A plate or an output may be `-`, for a pipe. A scan has to be a file, since it's
 
 Where a patch can't be told from the fog, both get the fine limit, and so may the sky nearby. That covers up to four patches, however close, if each is within `--widest-patch` and half the scan's side, each is at least three times the grain, and together they cover at most a quarter of the scan. **More patches, or one beside a wide border, may be taken for fog,** and are then coarse.
 
-The grain may clump, as it does in a fine scan, over up to a square of 8 pixels or a Gaussian that's 5 wide at half its height, under a scanner's own noise of up to twice the grain. Wider clumps are taken for smudges, and so is a scan that was enlarged by repeating each pixel more than 4 times each way.
+The grain may clump, as it does in a fine scan, over up to a square of 8 pixels or a Gaussian that's 5 wide at half its height, under a scanner's own noise of up to twice the grain. Wider clumps are taken for smudges, and so is a scan that was enlarged by repeating each pixel more than 4 times each way. A scan that was scaled up from 8 bits needs a grain of at least half of one of its old gray levels.
 
 **The list of stars can be spoiled,** with no warning, by grain that's beyond those bounds or clipped at white or black, by heavy dust, and by too few bright stars to learn the shape from, which takes nine. Stars are then missed, false or of the wrong brightness, though every pixel is still within its limit.
 

@@ -3,6 +3,7 @@ import masks
 import cpu/simd512
 import ./fog { cell_count, cell_side }
 import ./raster { Side }
+import ./robust
 import ./window { Window }
 
 // What one cell looks like, in the fog's units.
@@ -117,8 +118,8 @@ inline fn measure_cell(sums: Grid, corners: Grid) -> Cell {
   // A twist varies twice as much as one corner does.
   Cell {
     level,
-    pixel_grain: to_units(deviation(twists[0], medians[0]) / 2.0),
-    clumped_grain: to_units(deviation(twists[1], medians[1]) / 2.0 / F32(block_side)),
+    pixel_grain: to_units(deviation(twists[0], count, medians[0]) / 2.0),
+    clumped_grain: to_units(deviation(twists[1], count, medians[1]) / 2.0 / F32(block_side)),
   }
 }
 
@@ -164,9 +165,8 @@ inline fn twist(grid: Grid, is_usable: [u16; blocks], edit twists: [Twist; grid_
 type Fall = i32 where -fog.max_level <= it <= fog.max_level
 
 // The standard deviation of noise around zero, from the sizes of some samples of it.
-inline fn deviation(sizes: [Twist; grid_size], median: i32) -> F32 {
-  // This is about four deviations. The 1 keeps it above zero where most samples round to nothing.
-  cutoff = 6 * (median + 1)
+inline fn deviation(sizes: [Twist; grid_size], usable: Int, median: i32) -> F32 {
+  cutoff = robust.cutoff_from(median, () => robust.nth(sizes, (usable - 1) * 4 / 5))
 
   var partial = [u64(0); blocks], count = 0
   for y in 0..blocks {

@@ -72,8 +72,10 @@ fn noise(grid: PlainGrid, is_clear: PlainGrid) -> F32 {
 
 // The standard deviation of noise around zero, from the sizes of some samples of it.
 fn plain_deviation(sizes: [i32]) -> F32 {
-  // This is about four deviations. The 1 keeps it above zero where most samples round to nothing.
-  cutoff = 6 * (median(sizes) + 1)
+  // This is about four deviations. The 1 keeps it above zero where most samples round to nothing,
+  // unless the levels were scaled up from 8 bits.
+  is_scaled = median(sizes) == 0 and nth(sizes, (sizes.size - 1) * 4 / 5) is 256 | 257
+  cutoff = if is_scaled { 4 * 257 } else { 6 * (median(sizes) + 1) }
   var squares = 0, count = 0
   for size in sizes {
     squares += if size <= cutoff { Int(size) * size } else { 0 }
@@ -87,7 +89,7 @@ test "the deviation ignores a star, and sees noise that mostly rounds to nothing
   for (sizes, expected) in [([0, 0, 0, 0], 0.0), ([3, 3, 3, 9000], 3.0), ([0, 0, 0, 2], 1.0)] {
     var grid: [Twist; grid_size] = [unusable; grid_size]
     for at, size in sizes { grid[at] = i32(size) }
-    expect deviation(grid, median(grid[..4])) == F32(expected)
+    expect deviation(grid, 4, median(grid[..4])) == F32(expected)
   }
 }
 
@@ -101,6 +103,20 @@ test "a sky's cells match the plain measures" (seed: Int) {
   scan = Sky { width, height, spots, grain: (14.0 * rng.float()).exp2() - 1.0, seed }.scan()
   rows = scan.rows.piece(0, cell_side)
   expect cells_of(scan)[0] == plain_measure(Band { ..scan, rows })
+}
+
+test "grain is seen on a scaled scan, even if most of its twists are nothing" {
+  scan = Sky {
+    width: 64,
+    height: 64,
+    fog: 35.0 * 257.0,
+    tilt: 0.0,
+    grain: 130.0,
+    blur: :square(8),
+    step: 257,
+  }.scan()
+
+  expect cells_of(scan) == [plain_measure(scan)] and cells_of(scan)[0][0].pixel_grain > 16 * 40
 }
 
 test "any picture's cells match the plain measures" (levels: List<u16>, seed: Int) {

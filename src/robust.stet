@@ -24,10 +24,17 @@ pub simd fn nth(values: [i32], index: Int) -> i32 {
   low
 }
 
-// From the sizes of some samples of noise around zero, this is about four deviations. The 1 keeps
-// it above zero where most samples round to nothing.
+// From the sizes of some samples of noise around zero, this is about four deviations.
 pub fn cutoff_for(sizes: [i32]) -> i32 {
-  6 * (1 + if sizes.is_empty() { 0 } else { median(sizes) })
+  if sizes.is_empty() { return cutoff_from(0, () => 0) }
+  cutoff_from(median(sizes), () => nth(sizes, (sizes.size - 1) * 4 / 5))
+}
+
+// Where most samples round to nothing, it still takes in a few gray levels. Those are 256 or 257
+// apart on a scan that was scaled up from 8 bits, which shows in the size that's `well_above` the
+// median.
+pub inline fn cutoff_from(median: i32, well_above: fn() -> i32) -> i32 {
+  if median == 0 and well_above() is 256 | 257 { 4 * 257 } else { 6 * (1 + median) }
 }
 
 // Of the sizes that aren't beyond the cutoff, or 0 if there are none.

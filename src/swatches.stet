@@ -27,8 +27,8 @@ pub fn places(side: Side, density: Size = 1) -> List<Span> {
 }
 
 // The pixels are in reading order. `quartiles` are their lower one, their median and their upper
-// one.
-pub type Swatch { width: Size, height: Size, pixels: List<i32>, quartiles: List<i32> }
+// one. They all differ by multiples of `step`, which is 257 if the scan was scaled up from 8 bits.
+pub type Swatch { width: Size, height: Size, pixels: List<i32>, quartiles: List<i32>, step: Int }
 
 pub fn Swatch.cut(scan: Window, columns: Span, rows: Span) -> Swatch {
   var pixels = List<i32>()
@@ -41,7 +41,13 @@ pub fn Swatch.cut(scan: Window, columns: Span, rows: Span) -> Swatch {
 
 fn Swatch.of(width: Size, height: Size, take pixels: List<i32>) -> Swatch {
   quartiles = [1, 2, 3].map(quarters => nth(pixels, pixels.size * quarters / 4))
-  Swatch { width, height, pixels, quartiles }
+  var step = 0
+  for pixel in pixels {
+    step = step.gcd(pixel - pixels[0])
+    if step == 1 { break }
+  }
+
+  Swatch { width, height, pixels, quartiles, step }
 }
 
 // A twist's shade is how the mean of its corners compares with a quartile. Grain twists alike in
@@ -57,6 +63,13 @@ fn Shade.deepest(self) -> Shade {
   if @sign < 0 { :darkest } else { :brightest }
 }
 
+// What the sum of a twist's corners has to be past. Where the levels are far apart, a twist is
+// nothing unless it lies across two of them. A bound that's on a level would take too many of
+// those.
+fn Shade.bound(self, swatch: Swatch) -> i32 {
+  4 * swatch.quartiles[@quartile] - if swatch.step > 1 { @sign * 2 * i32(swatch.step) } else { 0 }
+}
+
 // The swatches are all of one size, and a rectangle spans at most half of it.
 fn fitted(swatches: [Swatch], columns: Size, rows: Size) -> (Size, Size) {
   (min(columns, swatches[0].width / 2), min(rows, swatches[0].height / 2))
@@ -67,7 +80,7 @@ fn twist_sizes(swatches: [Swatch], shade: Shade?, columns: Size, rows: Size) -> 
   (right, down) = fitted(swatches, columns, rows)
   var sizes = List.filled(swatches.sum(swatch => swatch.pixels.size), i32(0)), count = 0
   for swatch in swatches {
-    (sign, bound) = (shade?.sign else 0, 4 * swatch.quartiles[shade?.quartile else 1])
+    (sign, bound) = (shade?.sign else 0, shade?.bound(swatch) else 0)
     for y in 0..swatch.height - down {
       upper = swatch.pixels[y * swatch.width..][..swatch.width]
       lower = swatch.pixels[(y + down) * swatch.width..][..swatch.width]
@@ -140,9 +153,17 @@ data Fit { clumps: Clumps, misfit: F64 }
 
 data Measure { right: Size, down: Size, variance: F64 }
 
+// If the smallest twists are mostly the rounding of levels that are far apart, then neighbors
+// round alike, which would pass for narrow clumps.
+fn Twists.are_rounded_alike(self) -> Bool {
+  step = @swatches.map(swatch => swatch.step).sorted()[@swatches.size / 2]
+  step > 1 and @variance(1, 1) < 1.5 * rounding_variance * F64(step * step)
+}
+
 fn best_fit(twists: Twists) -> Clumps {
-  measures = parallel.filled_by(lags.size * lags.size, at => {
-    (right, down) = fitted(twists.swatches, lags[at % lags.size], lags[at / lags.size])
+  used = if twists.are_rounded_alike() { lags[1..] } else { lags[..] }
+  measures = parallel.filled_by(used.size * used.size, at => {
+    (right, down) = fitted(twists.swatches, used[at % used.size], used[at / used.size])
     Measure { right, down, variance: twists.variance(right, down) }
   })
 
