@@ -465,6 +465,17 @@ test "noisy clumps add no stars" with scenarios {
     == "{table_heading}all,0,0,512,512,16,6\n"
 }
 
+test "a small sharpened scan keeps its marks" with scenarios {
+  blots = [
+    Blot { left: 16, top: 16, columns: 32, rows: 32, height: 2.0 },
+    Blot { left: 120, top: 120, columns: 1, rows: 1, height: 39.0 },
+  ]
+
+  sky = Sky { ..eight_bit_sky, width: 160, height: 160, grain: 6.0, sharpening: 1.0, blots }
+  expect table_of(sky, "--coarse 9 --fine 1", "patch,16,16,32,32\nspeck,120,120,1,1\n")
+    == "{table_heading}patch,16,16,32,32,0,1\nspeck,120,120,1,1,0,1\n"
+}
+
 test "a list with no regions makes an empty folder" with scenarios {
   with_tool(() => {
     write_file("list", list_heading)

@@ -478,6 +478,23 @@ test "any clumps are understood on a scan that was scaled up from 8 bits" {
   expect_grain_is_understood(Sky { ..sky, fog, grain, step: 257 })
 }
 
+// The speck's pixel is this many deviations above the fog, whatever its grain would have been.
+fn with_speck(sky: Sky, x: Int, y: Int, deviations: F64) -> Band {
+  var scan = sky.scan()
+  scan.row(y)[x] = u16(skies.whole(sky.fog_at(x, y) + deviations * sky.grain))
+  scan
+}
+
+test "a sharpened scan keeps a speck and a faint patch, even if it's small" {
+  (width, height) = each((448, 448), (447, 447), (128, 128), (1000, 200))
+  patch = Blot { left: 16, top: 16, columns: 64, rows: 64, height: 70.0 }
+  speck = Blot { left: 110, top: 110, columns: 1, rows: 1, height: 0.0 }
+  sky = Sky { width, height, tilt: 0.0, grain: 200.0, sharpening: 1.0, blots: [patch] }
+  restored = round_trip(with_speck(sky, speck.left, speck.top, 6.5))
+  expect restored.is_fine_all_over(patch, width) and restored.is_fine_all_over(speck, width)
+  expect F64(restored.limits.coarse).is_near(300.0, 15.0)
+}
+
 test "among the widest clumps, a patch at three times the grain is fine out to its corners" {
   set_time_limit(120s)
   blots = List.filled_by(64, at => Blot {

@@ -71,8 +71,9 @@ pub data Sky {
   grain: F64 = 100.0,
   clump: Int = 1,  // Squares of this side share their grain.
   blur: Blur = :square(1),
-  noise: F64 = 0.0,  // The scanner's own, which is independent.
-  step: Int = 1,     // Levels are multiples of this.
+  sharpening: F64 = 0.0,  // Each grain gains this much of its differences from its four neighbors.
+  noise: F64 = 0.0,       // The scanner's own, which is independent.
+  step: Int = 1,          // Levels are multiples of this.
   spots: List<Spot> = [],
   blots: List<Blot> = [],
   is_negative: Bool = false,
@@ -83,8 +84,21 @@ pub fn Sky.fog_at(self, x: Int, y: Int) -> F64 {
   @fog + @tilt * (F64(x) - F64(y) / 2.0 + 50.0 * (F64(x + y) / 500.0).sin())
 }
 
+// Sharpening leaves independent grain's deviation as it was.
+fn Sky.grains(self) -> List<F64> {
+  if @sharpening == 0.0 { return @blur.noise(@width, @height, @seed) }
+  (stride, own) = (@width + 2, 1.0 + 4.0 * @sharpening)
+  plain = @blur.noise(stride, @height + 2, @seed)
+  gain = (own.powi(2) + 4.0 * @sharpening.powi(2)).sqrt()
+  List.filled_by(@width * @height, index => {
+    at = (index / @width + 1) * stride + index % @width + 1
+    neighbors = plain[at - 1] + plain[at + 1] + plain[at - stride] + plain[at + stride]
+    (own * plain[at] - @sharpening * neighbors) / gain
+  })
+}
+
 pub fn Sky.scan(self) -> Band {
-  grains = @blur.noise(@width, @height, @seed)
+  grains = @grains()
   var light = List.filled_by(grains.size, at => {
     (x, y) = (at % @width, at / @width)
     @fog_at(x, y) + @grain * grains[y / @clump * @width + x / @clump]
