@@ -120,7 +120,7 @@ These cover the code that the commands run, for any input on which it doesn't pa
 - That the corrections, and which areas are fine, are decoded as they were encoded.
 - That a scan's rows reach the window, and that restoring gives each row of areas the header's limits and its own stars, and puts it in its place. Whole plates are compared with plain loops, and the code for files with the code for pipes.
 - That the vector code gives just what plain loops do. The tests keep plain versions of the drawing, the measuring, the searches, the fitting and the encoding, and the checksums of some large plates that earlier versions packed.
-- Estimating the fog, the grain and its clumps, the thresholds that follow from them, that up to four patches within the bounds are wholly fine, that areas are fine where the fog is in doubt, and that empty sky stays coarse.
+- Estimating the fog, the grain, its clumps, a scanner's noise and sharpening, the thresholds that follow from them, that up to four patches within the bounds are wholly fine, that areas are fine where the fog is in doubt, and that empty sky stays coarse.
 - Finding the polarity, learning, finding and fitting stars, and that the parts of an unchanging scan do agree.
 - That a region's pixels, map and stars, and `cut`'s files and table, are what looking through the whole plate's gives, though strips are skipped. Which regions and lists are accepted.
 - That `cut` leaves a complete folder or none, after damage, a signal, a crash, a failing disk or another `cut` at the same time.

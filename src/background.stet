@@ -14,7 +14,7 @@ import ./robust
 pub data Grain { pixel: F32, summed: F32 }
 
 // Even a flawless scan has been rounded to whole gray levels.
-const least_grain: F32 = 0.3
+pub const least_grain: F32 = 0.3
 
 // `doubts` says of each cell whether a patch could pass for its fog. It's empty if none is
 // in doubt.

@@ -1,5 +1,5 @@
 // A scanner's own noise can swamp the clumps in the smallest twists. Blocks of 4 by 4 pixels
-// average it out, so the swatches are twisted again as blocks.
+// average it out, so the swatches are twisted again as blocks. They show sharpening too.
 part of swatches
 
 // Blocks start at every second pixel, so they overlap by half.
@@ -114,4 +114,21 @@ pub fn learn_under_noise(take swatches: List<Swatch>) -> Clumps {
 fn Swatch.range(self) -> i32 {
   (some(low), some(high)) = (@pixels.min(), @pixels.max()) else panic("a swatch has pixels")
   high - low
+}
+
+// Sharpening sets each pixel against its neighbors. That adds to the smallest twists, and cancels
+// in a sum. These are the shares of those twists' deviation that a pixel and a sum really have.
+pub data Sharpening { pixel: F32, summed: F32 }
+
+pub const no_sharpening = Sharpening { pixel: 1.0, summed: 1.0 }
+
+// It compares the smallest twists with those that a cell's grain is measured by. The swatches are
+// the ones that the blocks were made from.
+pub fn Blocks.sharpening(self, swatches: [Swatch]) -> Sharpening {
+  summed = (1.0 + @twist_excess(none, block_side)).sqrt()
+  if summed > 0.9 - 14.0 * @chance { return no_sharpening }
+
+  // Only stars could make the larger twists vary more.
+  pixel = min(square_variance(swatches, none, block_side) / @smallest, 1.0).sqrt()
+  Sharpening { pixel: F32(pixel), summed: F32(summed) }
 }

@@ -3,13 +3,14 @@
 // cells. Small plots and clumped grain both make a vote noisy, so it's refined before it's stored.
 import parallel
 import cpu/simd512
-import ./background { Background, Grain, Seats, jury_side }
+import ./background { Background, Grain, Seats, jury_side, least_grain }
 import ./cells { Cell, block_side }
 import ./clumps { Clumps, no_clumps }
 import ./fog { Fog, Level, cell_count, cell_side, level_units, max_level }
 import ./planes { Jury }
 import ./raster { Frame, Side, Span }
 import ./robust
+import ./swatches { Sharpening, no_sharpening }
 import ./window { Window }
 
 pub fn is_small(frame: Frame) -> Bool { is_short(frame.width) or is_short(frame.height) }
@@ -70,7 +71,7 @@ fn Axis.twists(self, index: Int, clumps: Clumps) -> Span {
   Span { start, end: start + size }
 }
 
-pub data Plots { across: Axis, down: Axis, clumps: Clumps }
+pub data Plots { across: Axis, down: Axis, clumps: Clumps, sharpening: Sharpening = no_sharpening }
 
 pub fn Plots.of(frame: Frame, clumps: Clumps) -> Plots {
   Plots { across: Axis.of(frame.width), down: Axis.of(frame.height), clumps }
@@ -201,30 +202,37 @@ fn Plots.judge(
   columns = Seats.around(x, @across.count, widest_patch)
   rows = Seats.around(y, @down.count, widest_patch)
 
-  // Twists miss the share of the grain that their corners have in common.
-  seen = voted.grain_at(x * cell_side, y * cell_side).pixel
-  grain = seen / @clumps.twist_gain(@across.lag(@clumps), @down.lag(@clumps))
-
-  of_plot = @level_deviation(grain, x, y)
+  grain = @whole_grain(voted.grain_at(x * cell_side, y * cell_side).pixel)
+  of_plot = @level_deviation(grain.summed, x, y)
   jury = Jury { x, y, columns, rows }
   fit = jury.fit(measures, voted.fog.levels, 3.5 * of_plot + half_gray)
 
   // Fog that most of the sky stands out from may be a patch's, or be curved where one could fill
   // it.
-  of_square = @deviation(grain, 16, 16)
+  of_square = @deviation(grain.summed, 16, 16)
   outliers = fit.excesses.count(excess => excess.abs() > 5.0 * max(of_plot, of_square) + half_gray)
 
   // A patch could also cancel a slope that isn't stored. Grain alone tilts the jury by less.
   most = jury_side * cell_side
-  of_jury = @deviation(grain, min(@across.side, most), min(@down.side, most))
+  of_jury = @deviation(grain.summed, min(@across.side, most), min(@down.side, most))
   lost = max(@across.lost_at_edge(fit.plane.across), @down.lost_at_edge(fit.plane.down))
   is_tilted = lost > max(2.0 * of_square, 9.0 * of_jury) + half_gray
 
   level = fit.plane.at(@across.center_of(column), @down.center_of(row))
   Verdict {
     level: Level(level.round().to_int_clamped(0, max_level)),
-    grain: Grain { pixel: grain, summed: grain },
+    grain,
     is_doubted: is_tilted or 2 * outliers > fit.excesses.size,
+  }
+}
+
+// Twists miss the share of the grain that their corners have in common, and they exaggerate
+// sharpened grain.
+fn Plots.whole_grain(self, seen: F32) -> Grain {
+  whole = seen / @clumps.twist_gain(@across.lag(@clumps), @down.lag(@clumps))
+  Grain {
+    pixel: max(whole * @sharpening.pixel, least_grain),
+    summed: max(whole * @sharpening.summed, least_grain),
   }
 }
 

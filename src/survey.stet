@@ -31,7 +31,7 @@ pub fn Survey.of(scan: ScanFile, given_polarity: Polarity?, widest_patch: Side) 
 
 pub fn measure_background(scan: ScanFile, widest_patch: Side) -> Background {
   if plots.is_small(scan.frame) {
-    layout = Plots.of(scan.frame, learn_clumps(scan))
+    layout = lay_out_plots(scan)
     measures = measure_plots(scan, layout)
     refined = layout.background(scan.frame, measures, widest_patch)
     return patches.with_doubts(refined, layout, measures, widest_patch)
@@ -39,7 +39,7 @@ pub fn measure_background(scan: ScanFile, widest_patch: Side) -> Background {
 
   measures = measure_cells(scan)
   var estimate = Background.of(scan.frame, measures, widest_patch)
-  layout = Plots.of(scan.frame, if estimate.may_clump() { learn_clumps(scan) } else { no_clumps })
+  layout = if estimate.may_clump() { lay_out_plots(scan) } else { Plots.of(scan.frame, no_clumps) }
   if layout.clumps != no_clumps {
     estimate = layout.background(scan.frame, measures, widest_patch)
   }
@@ -47,17 +47,23 @@ pub fn measure_background(scan: ScanFile, widest_patch: Side) -> Background {
   patches.with_doubts(estimate, layout, measures, widest_patch)
 }
 
-fn learn_clumps(scan: ScanFile) -> Clumps {
+// How the plots are measured and judged depends on what the swatches show of the grain.
+fn lay_out_plots(scan: ScanFile) -> Plots {
   samples = cut_swatches(scan, 1).flatten()
-  learned = swatches.learn(samples)
-  if learned != no_clumps { return learned }
+  var layout = Plots.of(scan.frame, swatches.learn(samples))
+  if layout.clumps != no_clumps { return layout }
 
-  blocks = Blocks.of(samples) else return no_clumps
+  blocks = Blocks.of(samples) else return layout
   if blocks.may_hide_clumps() {
-    swatches.learn_under_noise(cut_swatches(scan, 2).flatten())
-  } else {
-    no_clumps
+    layout.clumps = swatches.learn_under_noise(cut_swatches(scan, 2).flatten())
   }
+
+  // Without clumps a large scan keeps its cells, which measure sharpened grain as it is.
+  if layout.clumps == no_clumps and plots.is_small(scan.frame) {
+    layout.sharpening = blocks.sharpening(samples)
+  }
+
+  layout
 }
 
 // There's a list for each row of swatches, with `density` times the usual number.
