@@ -465,6 +465,12 @@ test "noisy clumps add no stars" with scenarios {
     == "{table_heading}all,0,0,512,512,16,6\n"
 }
 
+test "a blank margin adds no stars" with scenarios {
+  sky = Sky { ..clumpy_sky, fog: 95.0, grain: 2.0, margin: skies.Margin.all_around(32, 40.0, 1.0) }
+  expect table_of(sky, "--coarse 6 --fine 6", "all,0,0,512,512\n")
+    == "{table_heading}all,0,0,512,512,16,6\n"
+}
+
 test "a small sharpened scan keeps its marks" with scenarios {
   blots = [
     Blot { left: 16, top: 16, columns: 32, rows: 32, height: 2.0 },

@@ -9,7 +9,7 @@ import ./fog
 import ./pgm
 import ./raster { Frame, White }
 import ./restoring { PlateReader }
-import ./skies { Blot, Sky, Spot, grid_of }
+import ./skies { Blot, Margin, Sky, Spot, grid_of }
 import ./smudges
 import ./stars { Stamps }
 
@@ -63,6 +63,14 @@ fn Restored.is_within_limits_of(self, scan: Band) -> Bool {
 }
 
 fn Restored.fine_share(self) -> F64 { F64(@is_fine.count(is_fine => is_fine)) / F64(@is_fine.size) }
+
+// A margin may make the sky fine for 128 pixels.
+fn Restored.fine_share_inside(self, sky: Sky) -> F64 {
+  inside = List
+    .filled_by(@is_fine.size, at => at)
+    .filter(at => sky.is_inside(at % sky.width, at / sky.width, 128))
+  F64(inside.count(at => @is_fine[at])) / F64(inside.size)
+}
 
 fn Restored.is_fine_all_over(self, blot: Blot, width: Side) -> Bool {
   every y in blot.top..blot.top + blot.rows {
@@ -436,6 +444,14 @@ test "clumps under a scanner's noise, or on a scan that was scaled up from 8 bit
   restored = round_trip(Sky { ..starry_sky(1024), noise, step }.scan())
   expect restored.listed.size == 64 and restored.fine_share() < 0.01
   expect F64(restored.limits.coarse).is_near(315.0, 15.0)
+}
+
+test "a blank margin around clumped grain adds no stars, and leaves the sky coarse" {
+  set_time_limit(120s)
+  sky = Sky { ..starry_sky(1024), margin: Margin.all_around(60, 2000.0, 20.0) }
+  restored = round_trip(sky.scan())
+  expect restored.listed.size == 64 and restored.fine_share_inside(sky) < 0.01
+  expect F64(restored.limits.coarse).is_near(300.0, 15.0)
 }
 
 // Whatever its grain is like, a sky's limits follow from the whole deviation, its stars are listed

@@ -62,6 +62,13 @@ pub fn Blur.noise(self, width: Side, height: Side, seed: Int) -> List<F64> {
   noise
 }
 
+// A blank rim of so many pixels at each edge, with a level and a grain of its own.
+pub data Margin { left: Int, top: Int, right: Int, bottom: Int, level: F64, grain: F64 }
+
+pub fn Margin.all_around(width: Int, level: F64, grain: F64) -> Margin {
+  Margin { left: width, top: width, right: width, bottom: width, level, grain }
+}
+
 pub data Sky {
   width: Side = 128,
   height: Side = 128,
@@ -76,12 +83,23 @@ pub data Sky {
   step: Int = 1,          // Levels are multiples of this.
   spots: List<Spot> = [],
   blots: List<Blot> = [],
+  margin: Margin = Margin.all_around(0, 0.0, 0.0),
   is_negative: Bool = false,
   seed: Int = 1,
 }
 
 pub fn Sky.fog_at(self, x: Int, y: Int) -> F64 {
   @fog + @tilt * (F64(x) - F64(y) / 2.0 + 50.0 * (F64(x + y) / 500.0).sin())
+}
+
+// Whether a pixel is clear of the margins by more than `depth`.
+pub fn Sky.is_inside(self, x: Int, y: Int, depth: Int) -> Bool {
+  is_between(x, @width, @margin.left, @margin.right, depth)
+    and is_between(y, @height, @margin.top, @margin.bottom, depth)
+}
+
+fn is_between(at: Int, side: Side, before: Int, after: Int, depth: Int) -> Bool {
+  (before == 0 or at >= before + depth) and (after == 0 or at < side - after - depth)
 }
 
 // Sharpening leaves independent grain's deviation as it was.
@@ -123,6 +141,12 @@ pub fn Sky.scan(self) -> Band {
   var rng = random.new(-@seed - 1)
   if @noise > 0.0 {
     for edit level in light { level += @noise * rng.normal() }
+  }
+
+  for at in 0..light.size {
+    if not @is_inside(at % @width, at / @width, 0) {
+      light[at] = @margin.level + @margin.grain * rng.normal()
+    }
   }
 
   frame = Frame { width: @width, height: @height, white: @white }
