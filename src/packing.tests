@@ -462,9 +462,11 @@ fn expect_grain_is_understood(sky: Sky) {
   expect (F64(restored.limits.coarse) / (1.5 * deviation)).is_near(1.0, 0.15)
   expect (F64(restored.limits.fine) / (0.25 * deviation)).is_near(1.0, 0.15)
 
-  found = sky.spots.count(spot => restored.count_near(spot, 3.0) == 1)
-  expect found >= sky.spots.size * 9 / 10 and restored.listed.size <= found + 3
-  expect restored.fine_share() < 0.05
+  spots = sky.spots.filter(spot => sky.is_inside(skies.whole(spot.x), skies.whole(spot.y), 128))
+  found = spots.count(spot => restored.count_near(spot, 3.0) == 1)
+  listed = restored.listed.count(star => sky.is_inside(star.x / 16, star.y / 16, 128))
+  expect found >= spots.size * 9 / 10 and listed <= found + 3
+  expect restored.fine_share_inside(sky) < 0.05
 }
 
 fn any_clumpy_sky(side: Side, edit rng: random.Rng) -> Sky {
@@ -492,6 +494,27 @@ test "any clumps are understood on a scan that was scaled up from 8 bits" {
   sky = any_clumpy_sky(rng.between(500, 640), edit rng)
   (fog, grain) = (12000.0 + 257.0 * rng.float(), 257.0 * (0.5 + rng.float().powi(2)))
   expect_grain_is_understood(Sky { ..sky, fog, grain, step: 257 })
+}
+
+// Most are as wide as they may be, and some edges have none.
+fn any_margin(side: Side, edit rng: random.Rng) -> Margin {
+  widths = List.filled_by(4, _ => rng.between(-side / 32, side / 4).clamp(0, side / 8))
+  Margin {
+    left: widths[0],
+    top: widths[1],
+    right: widths[2],
+    bottom: widths[3],
+    level: [2000.0, 10500.0, 40000.0][rng.below(3)],
+    grain: [0.0, 20.0, 20.0, 200.0][rng.below(4)],
+  }
+}
+
+test "any clumps are understood inside any margin up to an eighth of the side" {
+  set_time_limit(120s)
+  var rng = random.new(each(0..40))
+  sky = any_clumpy_sky(rng.between(600, 900), edit rng)
+  noise = if rng.chance(0.5) { 0.0 } else { 400.0 * rng.float() }
+  expect_grain_is_understood(Sky { ..sky, noise, margin: any_margin(sky.width, edit rng) })
 }
 
 // The speck's pixel is this many deviations above the fog, whatever its grain would have been.
