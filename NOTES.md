@@ -32,6 +32,7 @@ None.
 - Stars that don't fit the typical shape go unlisted, such as close pairs and those whose whole core is saturated. They get the fine limit like any smudge. A faint trail may give false stars, though it stays fine.
 - The five and the six deviations are those that the grain has over the square or the star, clumps included. The clumps are taken to be alike all over a plate, though the grain's strength may vary.
 - Sharpened grain partly cancels in a sum, so squares are judged by how blocks of 4 by 4 pixels vary, and a fainter patch stands out. The smaller a scan is, the stronger its sharpening has to be to show, and under about 32 pixels each way, or 16 one way, none does. Its limits are then too high, and faint marks may be coarse.
+- An edge has a margin if well over half of it has under a quarter of the sky's grain, or a level that the fog doesn't lead to. On a side under about 200 pixels only the first counts. The clumps are then learned from the middle three quarters of each side, and the margin itself may be fine or hold false stars.
 - Crowded stars and nebulae aren't taken for clumps. Where they leave too little sky to measure, or the scan is under 8 pixels wide or high or 256 in all, the grain is taken to have none, and clumps then make more areas fine. Faint stars, or stars of one brightness, that overlap everywhere can't be told from grain.
 - Along a side under 448 pixels the fog is straight, and under 128 it's level. Where the sky has a slope that this can't hold, a patch could pass for fog, so whole cells of the fog are fine. So they are where most of the sky stands out from the fog, on such a scan or one whose grain clumps. A scan under 5 pixels wide or high is taken to have no grain.
 - The polarity is the one that lists more stars, in bands spread over the plate, once either has 200 or the whole plate has been searched.

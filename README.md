@@ -30,7 +30,7 @@ A plate or an output may be `-`, for a pipe. A scan has to be a file, since it's
 
 Where a patch can't be told from the fog, both get the fine limit, and so may the sky nearby. That covers up to four patches, however close, if each is within `--widest-patch` and half the scan's side, each is at least three times the grain, and together they cover at most a quarter of the scan. **More patches, or one beside a wide border, may be taken for fog,** and are then coarse.
 
-The grain may clump, as it does in a fine scan, over up to a square of 8 pixels or a Gaussian that's 5 wide at half its height, under a scanner's own noise of up to twice the grain. Wider clumps are taken for smudges, and so is a scan that was enlarged by repeating each pixel more than 4 times each way. A scan that was scaled up from 8 bits needs a grain of at least half of one of its old gray levels.
+The grain may clump, as it does in a fine scan, over up to a square of 8 pixels or a Gaussian that's 5 wide at half its height, under a scanner's own noise of up to twice the grain. Wider clumps are taken for smudges, and so is a scan that was enlarged by repeating each pixel more than 4 times each way. A scan that was scaled up from 8 bits needs a grain of at least half of one of its old gray levels. A scan may be sharpened, and may have a blank margin of up to an eighth of its side on each edge. The sky within 128 pixels of a margin may be fine.
 
 **The list of stars can be spoiled,** with no warning, by grain that's beyond those bounds or clipped at white or black, by heavy dust, and by too few bright stars to learn the shape from, which takes nine. Stars are then missed, false or of the wrong brightness, though every pixel is still within its limit.
 
@@ -87,7 +87,7 @@ These cover the code that the commands run, for any input on which it doesn't pa
 **What stands out from the estimated fog is fine** (`Corrector.settle`, against src/squares.stet).
 - Packing sums what the model leaves unexplained over squares of 1, 2, 4, 8 and 16 pixels, which overlap by half. If a sum is beyond its threshold, the areas under that square and next to it get the fine limit.
 - That the fog and the thresholds are right is only tested, and so is that empty sky stays coarse. A patch that's taken for fog doesn't stand out, and can be coarse.
-- The fog at each place is a vote among 7 by 7 samples of the scan. One patch, within `--widest-patch` and half the scan's side, covers the centers of at most 4 of the 7 each way, on any side of 7 pixels or more (`Seats.around` and `Axis.of`). That the other samples outvote it is only tested. Several patches can win the vote. That this is noticed, and that they're then fine, is only tested too.
+- The fog at each place is a vote among 7 by 7 samples of the scan. One patch, within `--widest-patch` and half the scan's side, covers the centers of at most 4 of the 7 each way, on any side of 7 pixels or more (`Seats.around` and `Axis.of`). That the other samples outvote it is only tested, and so is a scan with a margin, whose outermost samples may not vote. Several patches can win the vote. That this is noticed, and that they're then fine, is only tested too.
 
 **A star is listed once** (`Lister.advance` and src/strips.stet). Here, two fits are the same star if they're within half the shape's radius both across and down, which is about a star's width. Finding and fitting the stars is only tested.
 - Each row's stars belong to exactly one strip. A strip lists all of its own and no others, and a plate that lists a star in the wrong strip is refused.
@@ -120,7 +120,7 @@ These cover the code that the commands run, for any input on which it doesn't pa
 - That the corrections, and which areas are fine, are decoded as they were encoded.
 - That a scan's rows reach the window, and that restoring gives each row of areas the header's limits and its own stars, and puts it in its place. Whole plates are compared with plain loops, and the code for files with the code for pipes.
 - That the vector code gives just what plain loops do. The tests keep plain versions of the drawing, the measuring, the searches, the fitting and the encoding, and the checksums of some large plates that earlier versions packed.
-- Estimating the fog, the grain, its clumps, a scanner's noise and sharpening, the thresholds that follow from them, that up to four patches within the bounds are wholly fine, that areas are fine where the fog is in doubt, and that empty sky stays coarse.
+- Estimating the fog, the grain, its clumps, a scanner's noise, sharpening and margins, the thresholds that follow from them, that up to four patches within the bounds are wholly fine, that areas are fine where the fog is in doubt, and that empty sky stays coarse.
 - Finding the polarity, learning, finding and fitting stars, and that the parts of an unchanging scan do agree.
 - That a region's pixels, map and stars, and `cut`'s files and table, are what looking through the whole plate's gives, though strips are skipped. Which regions and lists are accepted.
 - That `cut` leaves a complete folder or none, after damage, a signal, a crash, a failing disk or another `cut` at the same time.

@@ -517,6 +517,14 @@ test "any clumps are understood inside any margin up to an eighth of the side" {
   expect_grain_is_understood(Sky { ..sky, noise, margin: any_margin(sky.width, edit rng) })
 }
 
+test "among clumps, a patch in a margin's corner doesn't side with the margin" {
+  set_time_limit(120s)
+  (side, width) = each((768, 48), (1024, 102))
+  blots = [Blot { left: width, top: width, columns: 256, rows: 256, height: -800.0 }]
+  sky = Sky { ..starry_sky(side), spots: [], blots, margin: Margin.all_around(width, 2000.0, 20.0) }
+  expect round_trip(sky.scan()).is_fine_all_over(blots[0], side)
+}
+
 // The speck's pixel is this many deviations above the fog, whatever its grain would have been.
 fn with_speck(sky: Sky, x: Int, y: Int, deviations: F64) -> Band {
   var scan = sky.scan()

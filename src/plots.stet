@@ -7,6 +7,7 @@ import ./background { Background, Grain, Seats, jury_side, least_grain }
 import ./cells { Cell, block_side }
 import ./clumps { Clumps, no_clumps }
 import ./fog { Fog, Level, cell_count, cell_side, level_units, max_level }
+import ./margins { Edge }
 import ./planes { Jury }
 import ./raster { Frame, Side, Span }
 import ./robust
@@ -71,15 +72,21 @@ fn Axis.twists(self, index: Int, clumps: Clumps) -> Span {
   Span { start, end: start + size }
 }
 
-pub data Plots { across: Axis, down: Axis, clumps: Clumps, sharpening: Sharpening = no_sharpening }
+pub data Plots {
+  across: Axis,
+  down: Axis,
+  clumps: Clumps,
+  sharpening: Sharpening = no_sharpening,
+  blank_edges: List<Edge> = [],
+}
 
 pub fn Plots.of(frame: Frame, clumps: Clumps) -> Plots {
   Plots { across: Axis.of(frame.width), down: Axis.of(frame.height), clumps }
 }
 
-// A frame that has a cell for each plot.
-pub fn Plots.as_cells(self, frame: Frame) -> Frame {
-  Frame { ..frame, width: @across.count * cell_side, height: @down.count * cell_side }
+// A frame that has a cell for each of these measures.
+pub fn as_cells(frame: Frame, measures: [List<Cell>]) -> Frame {
+  Frame { ..frame, width: measures[0].size * cell_side, height: measures.size * cell_side }
 }
 
 // The rows of the scan that some rows of plots are measured from.
@@ -163,16 +170,17 @@ fn Axis.plot_for(self, cell: Int) -> Int {
   if is_short(@side) { @count / 2 } else { cell }
 }
 
-// How many plots past that one the cell's level is taken. A lone cell stands for the whole side.
+// Where a cell's level is taken, in plots from the first one's center. A lone cell stands for the
+// whole side.
 fn Axis.center_of(self, cell: Int) -> F64 {
-  if not is_short(@side) { return 0.0 }
+  if not is_short(@side) { return F64(cell) }
   center = if cell_count(@side) == 1 {
     F64(@side) / 2.0
   } else {
     F64(cell * cell_side + cell_side / 2)
   }
 
-  center * F64(@count) / F64(@covered) - 0.5 - F64(@plot_for(cell))
+  center * F64(@count) / F64(@covered) - 0.5
 }
 
 // How much grain moves the mean of a rectangle, in the fog's units.
@@ -190,6 +198,7 @@ const half_gray = F64(level_units) / 2.0
 // A cell's fog and grain, and whether a patch could pass for that fog.
 data Verdict { level: Level, grain: Grain, is_doubted: Bool }
 
+// The measures and the vote are of the seated plots alone, and `x` and `y` count among those.
 fn Plots.judge(
   self,
   column: Int,
@@ -198,12 +207,13 @@ fn Plots.judge(
   voted: Background,
   widest_patch: Side,
 ) -> Verdict {
-  (x, y) = (@across.plot_for(column), @down.plot_for(row))
-  columns = Seats.around(x, @across.count, widest_patch)
-  rows = Seats.around(y, @down.count, widest_patch)
+  (across, down) = @seated()
+  (x, y) = (nearest(across, @across.plot_for(column)), nearest(down, @down.plot_for(row)))
+  columns = Seats.around(x, across.size(), widest_patch)
+  rows = Seats.around(y, down.size(), widest_patch)
 
   grain = @whole_grain(voted.grain_at(x * cell_side, y * cell_side).pixel)
-  of_plot = @level_deviation(grain.summed, x, y)
+  of_plot = @level_deviation(grain.summed, across.start + x, down.start + y)
   jury = Jury { x, y, columns, rows }
   fit = jury.fit(measures, voted.fog.levels, 3.5 * of_plot + half_gray)
 
@@ -218,13 +228,31 @@ fn Plots.judge(
   lost = max(@across.lost_at_edge(fit.plane.across), @down.lost_at_edge(fit.plane.down))
   is_tilted = lost > max(2.0 * of_square, 9.0 * of_jury) + half_gray
 
-  level = fit.plane.at(@across.center_of(column), @down.center_of(row))
+  right = @across.center_of(column) - F64(across.start + x)
+  level = fit.plane.at(right, @down.center_of(row) - F64(down.start + y))
   Verdict {
     level: Level(level.round().to_int_clamped(0, max_level)),
     grain,
     is_doubted: is_tilted or 2 * outliers > fit.excesses.size,
   }
 }
+
+// The columns and rows of the plots that may sit on a jury. A margin could fill half of one, so the
+// plots along a blank edge may not.
+fn Plots.seated(self) -> (Span, Span) {
+  (left, right) = (@blank_edges.has(:left), @blank_edges.has(:right))
+  (top, bottom) = (@blank_edges.has(:top), @blank_edges.has(:bottom))
+  (@across.without_rims(left, right), @down.without_rims(top, bottom))
+}
+
+// A rim is two plots wide if that leaves a whole jury.
+fn Axis.without_rims(self, at_start: Bool, at_end: Bool) -> Span {
+  rim = if @count >= jury_side + 4 { 2 } else { 1 }
+  Span { start: rim * Int(at_start), end: @count - rim * Int(at_end) }
+}
+
+// Which of the seated plots is nearest to this one.
+fn nearest(seated: Span, plot: Int) -> Int { (plot - seated.start).clamp(0, seated.size() - 1) }
 
 // Twists miss the share of the grain that their corners have in common, and they exaggerate
 // sharpened grain.
@@ -247,11 +275,13 @@ pub fn Plots.background(
   measures: [List<Cell>],
   widest_patch: Side,
 ) -> Background {
-  voted = Background.of(@as_cells(frame), measures, widest_patch)
+  (across, down) = @seated()
+  jurors = measures[down.start..down.end].map(row => copy row[across.start..across.end])
+  voted = Background.of(as_cells(frame, jurors), jurors, widest_patch)
   verdicts = parallel.filled_by(cell_count(frame.height), row => {
     List.filled_by(
       cell_count(frame.width),
-      column => @judge(column, row, measures, voted, widest_patch),
+      column => @judge(column, row, jurors, voted, widest_patch),
     )
   })
 

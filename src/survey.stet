@@ -9,12 +9,13 @@ import ./fitting { Fitter }
 import ./fog { cell_count, cell_side }
 import ./learning { Collector, Lesson, Specimen }
 import ./listing { Lister }
+import ./margins
 import ./patches
 import ./plots { Plots }
 import ./raster { Frame, Side, Span }
 import ./scan_file { ScanFile }
 import ./stars { Polarity, Shape, Star }
-import ./swatches { Blocks, Swatch }
+import ./swatches { Blocks, Sharpening, Swatch, no_sharpening }
 import ./window { Window }
 
 pub data Survey { background: Background, polarity: Polarity, shape: Shape }
@@ -47,30 +48,49 @@ pub fn measure_background(scan: ScanFile, widest_patch: Side) -> Background {
   patches.with_doubts(estimate, layout, measures, widest_patch)
 }
 
-// How the plots are measured and judged depends on what the swatches show of the grain.
+// How the plots are measured and judged depends on what swatches of the sky show.
 fn lay_out_plots(scan: ScanFile) -> Plots {
-  samples = cut_swatches(scan, 1).flatten()
-  var layout = Plots.of(scan.frame, swatches.learn(samples))
-  if layout.clumps != no_clumps { return layout }
+  var field = Field { columns: scan.frame.columns(), rows: scan.frame.rows() }
+  var grid = field.cut_swatches(scan, 1)
+  blank_edges = margins.blank_edges(grid)
+  if not blank_edges.is_empty() {
+    field = Field {
+      columns: margins.inside(scan.frame.width),
+      rows: margins.inside(scan.frame.height),
+    }
 
-  blocks = Blocks.of(samples) else return layout
+    grid = field.cut_swatches(scan, 1)
+  }
+
+  (learned, sharpening) = learn_grain(scan, field, grid.flatten())
+  layout = Plots { ..Plots.of(scan.frame, learned), sharpening }
+
+  // Without clumps, the grain is measured well enough beside a margin.
+  if learned == no_clumps { layout } else { Plots { ..layout, blank_edges } }
+}
+
+fn learn_grain(scan: ScanFile, field: Field, samples: [Swatch]) -> (Clumps, Sharpening) {
+  var learned = swatches.learn(samples)
+  if learned != no_clumps { return (learned, no_sharpening) }
+
+  blocks = Blocks.of(samples) else return (no_clumps, no_sharpening)
   if blocks.may_hide_clumps() {
-    layout.clumps = swatches.learn_under_noise(cut_swatches(scan, 2).flatten())
+    learned = swatches.learn_under_noise(field.cut_swatches(scan, 2).flatten())
   }
 
   // Without clumps a large scan keeps its cells, which measure sharpened grain as it is.
-  if layout.clumps == no_clumps and plots.is_small(scan.frame) {
-    layout.sharpening = blocks.sharpening(samples)
-  }
-
-  layout
+  may_be_exaggerated = learned == no_clumps and plots.is_small(scan.frame)
+  (learned, if may_be_exaggerated { blocks.sharpening(samples) } else { no_sharpening })
 }
 
+// The part of a scan that swatches are cut from.
+data Field { columns: Span, rows: Span }
+
 // There's a list for each row of swatches, with `density` times the usual number.
-fn cut_swatches(scan: ScanFile, density: Size) -> List<List<Swatch>> {
-  cores.map(swatches.places(scan.frame.height), rows => {
+fn Field.cut_swatches(self, scan: ScanFile, density: Size) -> List<List<Swatch>> {
+  cores.map(swatches.places(@rows), rows => {
     window = scan.window(rows)
-    swatches.places(scan.frame.width, density).map(columns => Swatch.cut(window, columns, rows))
+    swatches.places(@columns, density).map(columns => Swatch.cut(window, columns, rows))
   })
 }
 

@@ -15,20 +15,27 @@ import ./window { Window }
 const swatch_side = 40
 const most_per_side = 8
 
-// The columns or the rows of the swatches, with `density` times the usual number. On a small scan
-// they overlap.
-pub fn places(side: Side, density: Size = 1) -> List<Span> {
+// The columns or the rows of the swatches, among these, with `density` times the usual number. On a
+// small scan they overlap.
+pub fn places(among: Span, density: Size = 1) -> List<Span> {
+  side = among.size()
   size = min(swatch_side, side)
   count = density * min(side.ceil_div(swatch_side - widest_clump), most_per_side)
   List.filled_by(count, at => {
-    start = (side * (2 * at + 1) / (2 * count) - size / 2).clamp(0, side - size)
+    start = among.start + (side * (2 * at + 1) / (2 * count) - size / 2).clamp(0, side - size)
     Span { start, end: start + size }
   })
 }
 
 // The pixels are in reading order. `quartiles` are their lower one, their median and their upper
 // one. They all differ by multiples of `step`, which is 257 if the scan was scaled up from 8 bits.
-pub type Swatch { width: Size, height: Size, pixels: List<i32>, quartiles: List<i32>, step: Int }
+pub type Swatch {
+  pub readonly width: Size,
+  pub readonly height: Size,
+  pub readonly pixels: List<i32>,
+  quartiles: List<i32>,
+  step: Int,
+}
 
 pub fn Swatch.cut(scan: Window, columns: Span, rows: Span) -> Swatch {
   var pixels = List<i32>()
@@ -49,6 +56,8 @@ fn Swatch.of(width: Size, height: Size, take pixels: List<i32>) -> Swatch {
 
   Swatch { width, height, pixels, quartiles, step }
 }
+
+pub fn Swatch.level(self) -> i32 { @quartiles[1] }
 
 // A twist's shade is how the mean of its corners compares with a quartile. Grain twists alike in
 // every shade. Stars all fall on one side of the sky's level, so the other shows the grain alone.
