@@ -637,6 +637,30 @@ test "a folder that holds the plate or the list isn't replaced" with scenarios {
   })
 }
 
+fn with_folder_of(group: Int, mode: Int, scene: fn()) {
+  with_old_folder(() => {
+    file_details.set_metadata(io.Folder.open_to_edit("cuts"), mode: mode, group: group) catch _ {
+      panic("the user owns the folder")
+    }
+
+    scene()
+  })
+}
+
+const group_refusal = refusal(
+  2,
+  "the folder's group isn't the one that a new folder gets, so replacing it would change who can "
+    + "use it",
+)
+
+test "a folder that's shared with a group is refused, and the group is the reason" with scenarios {
+  with_folder_of(50, 0o750, () => {
+    files = files_left()
+    expect run_command("cut plate list cuts --replace") == group_refusal
+    expect files_left() == files
+  })
+}
+
 test "a bad list, a damaged plate or a full disk leaves the old folder" with scenarios {
   with_old_folder(() => {
     whole = read_file_bytes("plate") else []
