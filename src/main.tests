@@ -661,6 +661,38 @@ test "a folder that's shared with a group is refused, and the group is the reaso
   })
 }
 
+test "a folder of any mode is replaced, unless that would change what its group may do"
+    with scenarios {
+  (group, for_group, for_others) = (each(0, 50), each(0, 1, 5, 7), each(0, 1, 5))
+  with_folder_of(group, 0o700 + 8 * for_group + for_others, () => {
+    files = files_left()
+    outcome = run_command("cut plate list cuts --replace")
+    if group == 0 or for_group == for_others {
+      expect outcome.exit_code == 0 and read_file_bytes("cuts/.hidden") is none
+    } else {
+      expect outcome == group_refusal and files_left() == files
+    }
+  })
+}
+
+test "the group isn't blamed for another user's folder, or one that can't be changed"
+    with scenarios {
+  with_folder_of(50, 0o750, () => {
+    (folder, mode, user): (Path, Int, Int) = if each(true, false) {
+      ("cuts", 0o750, 1000)
+    } else {
+      (".", 0o555, 0)
+    }
+
+    file_details.set_metadata(io.Folder.open_to_edit(folder), mode: mode, user: user) catch _ {
+      panic("root may give a folder away")
+    }
+
+    outcome = run_command("cut plate list cuts --replace")
+    expect outcome.exit_code == 2 and not outcome.stderr.contains("group")
+  })
+}
+
 test "a bad list, a damaged plate or a full disk leaves the old folder" with scenarios {
   with_old_folder(() => {
     whole = read_file_bytes("plate") else []

@@ -82,3 +82,19 @@ for name in ["/dev/fd/3", "- <&3"]:
 os.chmod("cuts", 0o750)
 expect_replaced("plate list cuts", setup="umask 022")
 assert os.stat("cuts").st_mode & 0o777 == 0o750
+
+# Root may give a folder to any group, and anyone else to one of their own.
+OTHER_GROUPS = {50} if os.geteuid() == 0 else set(os.getgroups())
+for group in sorted(OTHER_GROUPS - {os.stat("cuts").st_gid})[:1]:
+    os.chown("cuts", -1, group)
+    expect_refusal("plate list cuts", b"the folder's group")
+
+    # This is README.md's way to serve a folder to a group.
+    os.mkdir("served")
+    os.chown("served", -1, group)
+    os.chmod("served", 0o2750)
+    for _ in range(2):
+        assert replace("plate list served/cuts", setup="umask 027").returncode == 0
+        folder, picture = os.stat("served/cuts"), os.stat("served/cuts/a.pgm")
+        assert (folder.st_gid, folder.st_mode & 0o777) == (group, 0o750)
+        assert (picture.st_gid, picture.st_mode & 0o777) == (group, 0o640)
