@@ -57,6 +57,7 @@ None.
 - `--replace` swaps the folders in one step where the disk can, and then deletes the old one without following its links. What can't be deleted doesn't make it fail.
 - `--replace` never deletes its own plate or list. It exits with 2 if either is a plain file anywhere in the folder, even through a link or a redirection. It looks once, at the start, and goes by real paths. So a soft or hard link in the folder to an input elsewhere is just removed, and an input that's piped in or reached through another mount isn't noticed.
 - `--replace` exits with 2 for a folder that's another user's, is or holds the working folder or a mounted disk, or is named with a last part of `.` or `..`. It may have printed its table by then.
+- `--replace` exits with 2, and gives the group as the reason, if the folder's group isn't the one that a new folder gets there, and may do more or less than others may. With a mode such as 700 or 755 the folder is replaced, and gets the new group.
 - Of two cuts that replace one folder at once, one may exit with 2, saying that it's busy.
 - `cut` prints its table just before the folder appears, so it leaves none, or the old one, if the table can't be printed, as when a pipe is closed early.
 - While `cut` runs, the folder's disk needs room for its pictures twice, beside any old folder. After a signal it takes as long as it needs to remove them, or the old folder if the new one is already in place. A second Ctrl-C, SIGKILL or a power cut can leave a hidden `.partial-tree-of-` folder, which the next `cut` to that name removes.

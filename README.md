@@ -68,6 +68,12 @@ The old folder stays as it is until the new one is complete. Then they're swappe
 
 A replaced folder gets a new one's permissions and group, less any permission that the old one didn't give. So under `umask 077`, a folder of mode 755 comes back as 700.
 
+**A folder that's shared with another group is refused** with exit code 2, as after `chgrp staff cuts` and `chmod 750 cuts`, since replacing it would lock that group out. To serve a folder to a group, put it in a parent that has the group and the setgid bit. Each new folder and picture there gets the group.
+
+    mkdir served && chgrp staff served && chmod 2750 served
+    umask 027
+    ./starplate cut sky.plate list.csv served/cuts --replace
+
 The swap is one step, except on a disk that can't do that, such as NFS, SMB or exFAT. There the folder is missing for a moment. If `cut` is killed just then, the next one puts the old folder back first.
 
 **If something can't be deleted,** such as a file in a read-only subfolder, the new folder is still in place, and `cut` exits with 0 and gives no warning. The rest is deleted. What's left stays beside the folder in a hidden `.partial-tree-of-cuts`, which only you can open. Each later `--replace` tries again, or you can remove it by hand while no `cut` is running.
@@ -124,7 +130,7 @@ These cover the code that the commands run, for any input on which it doesn't pa
 - Finding the polarity, learning, finding and fitting stars, and that the parts of an unchanging scan do agree.
 - That a region's pixels, map and stars, and `cut`'s files and table, are what looking through the whole plate's gives, though strips are skipped. Which regions and lists are accepted.
 - That `cut` leaves a complete folder or none, after damage, a signal, a crash, a failing disk or another `cut` at the same time.
-- That `--replace` then leaves the old folder or the new one, that the new one has nothing stale, and that no link is followed.
+- That `--replace` then leaves the old folder or the new one, that the new one has nothing stale, and that no link is followed. That a folder is refused for its group just when that matters.
 - That restoring a tall plate holds no more areas, stars or pixels than a short one.
 - That damage shows in a checksum, that an output which is the input or a scan is recognized under any name or redirection, that a crash or a failing disk leaves the old output or the new one, and that Ctrl-C leaves nothing else.
 - The exit codes, including those for a full disk.

@@ -7,6 +7,7 @@ import io
 import sockets
 import system
 import tasks
+import unix
 import ./catalog { BadLine }
 import ./cutting
 import ./packing
@@ -46,6 +47,7 @@ data CutOptions {
 CutOptions is cli.Cli
 
 data BothFromStdin {}
+data FolderOfOtherGroup {}
 data InputInFolder {}
 data OutputIsInput {}
 data OutputIsScan {}
@@ -101,6 +103,8 @@ fn run_and_report(command: Command) -> u8 {
       BadLine(bad) =>
         io.report(2, "starplate: line {bad.number} of the list: {bad.problem.message}")
       BothFromStdin(_) => io.report(2, "starplate: the plate and the list can't both be -")
+      FolderOfOtherGroup(_) =>
+        io.report(2, "starplate: the folder's group has its own access, which replacing would lose")
       InputInFolder(_) => io.report(2, "starplate: replacing the folder would delete the input")
       OtherFrame(_) => io.report(1, "starplate: the plate has another size or white level")
       OutsideLimits(_) => io.report(1, "starplate: the plate doesn't match the scan")
@@ -306,7 +310,24 @@ fn cut(plate: Path?, list: Path?, folder: Path, may_replace: Bool) {
     // This comes before the folder appears, so nothing changes if it fails. Unlike `print`, it
     // notices Ctrl-C while nobody is reading.
     io.write_stdout(summary) catch io.Error { reason: :closed, .. } { fail PipeClosed {} }
-  })
+  }) catch error.Error(e) {
+    if e.code == "denied" and depends_on_its_group(folder) { fail FolderOfOtherGroup {} }
+    fail e
+  }
+}
+
+// Whether the user's folder lets its group do more or less than others, and a new one would be in
+// another group. The save refuses to replace such a folder, without saying why.
+fn depends_on_its_group(folder: Path) -> Bool {
+  {
+    old = file_details.metadata(folder, follow: false) else return false
+    (for_group, for_others) = ((old.mode >> 3) & 7, old.mode & 7)
+    old.user == Process.user()
+      and for_group != for_others
+      and old.group != Scratch.beside(folder).group()
+  } catch _ {
+    false  // Then something else is wrong.
+  }
 }
 
 fn describe(plate: Path?) {

@@ -647,17 +647,22 @@ fn with_folder_of(group: Int, mode: Int, scene: fn()) {
   })
 }
 
-const group_refusal = refusal(
-  2,
-  "the folder's group isn't the one that a new folder gets, so replacing it would change who can "
-    + "use it",
-)
+// Finding a new folder's group takes a scratch file. The fake disk lists a deleted file, under a
+// name that begins with NUL, until its folder is next synced.
+fn undeleted_files() -> Map<Text, List<u8>> {
+  var files = files_left()
+  files.retain((name, _) => not name.starts_with("\0"))
+  files
+}
+
+const group_refusal =
+  refusal(2, "the folder's group has its own access, which replacing would lose")
 
 test "a folder that's shared with a group is refused, and the group is the reason" with scenarios {
   with_folder_of(50, 0o750, () => {
     files = files_left()
     expect run_command("cut plate list cuts --replace") == group_refusal
-    expect files_left() == files
+    expect undeleted_files() == files
   })
 }
 
@@ -670,7 +675,7 @@ test "a folder of any mode is replaced, unless that would change what its group 
     if group == 0 or for_group == for_others {
       expect outcome.exit_code == 0 and read_file_bytes("cuts/.hidden") is none
     } else {
-      expect outcome == group_refusal and files_left() == files
+      expect outcome == group_refusal and undeleted_files() == files
     }
   })
 }

@@ -1,4 +1,5 @@
 // A file with no name, for bytes that arrive out of order and are too many to hold in memory.
+import file_details
 import io
 import tasks
 
@@ -26,6 +27,9 @@ pub fn Scratch.beside(path: Path) -> Scratch {
   if Disk.unlink(draft) is :failed(reason) { fail io.error(path, reason) }
   Scratch { file: io.File.of(draft, path.display()) }
 }
+
+// It's the group that anything new gets there, which may be the folder's above.
+pub fn Scratch.group(self) -> Int { file_details.metadata_of(@file).group }
 
 // A write isn't a wait, so a long run of them wouldn't notice Ctrl-C by itself.
 pub fn Scratch.write_at(self, at: Size, bytes: [u8]) {
