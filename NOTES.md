@@ -23,7 +23,7 @@ None.
 - A patch stands out if what's left after the fog and the stars, summed over a square of 1, 2, 4, 8 or 16 pixels, is further from zero than five deviations of the local grain plus half a gray level for each pixel. The squares overlap by half. The areas that such a square touches are fine, and so are their neighbors.
 - That goes for what a listed star leaves behind too, so a very bright one usually has fine areas.
 - Squares end at 16 pixels, so a hairline or a haze that's too faint for those may be coarse, however long or wide it is.
-- Grain may hide a faint patch's edge, since five deviations leave it that chance. Among the widest clumps, a patch at three times the grain keeps some coarse areas in about 1 of 1,000 tries if it's 40 pixels on a large plate, and about 1 of 500 if it's up to half a small scan's side.
+- Grain may hide a faint patch's edge, since five deviations leave it that chance. Among the widest clumps, a patch at three times the grain keeps some coarse areas in about 1 of 1,000 tries if it's 40 pixels on a large plate, and about 1 of 500 if it's up to half a small scan's side or one of a close group.
 - A patch that just fills in sharply curved fog may be coarse. The fog runs straight along a side under 448 pixels, and in the outer 200 or so of a longer one, so nothing is left over if it curves there by about as much as the patch is high.
 - Patches beyond rule 2's bounds may be taken for fog, and so may a patch beside a wide border. Patches that are only rougher than the sky, and no brighter or darker, may together be taken for grain.
 - Where several patches have drawn the fog away from the sky's level, whole cells are fine there and for a cell around. A steep nebula or a stretch of border can look the same.

@@ -1,4 +1,5 @@
 # Reviews
+Each review tells of the program as it was then. The bugs in both have since been mended, except that a group's folder is still refused, now with the reason. README.md gives the bounds that remain.
 
 ## 2027-01-09, second review, at ce36738
 This one looked at grain that's less tidy than the tests', at a scan's margins, and at the system's limits. The first review's two bugs, below, haven't been mended.
