@@ -1,6 +1,5 @@
 // Tells from its swatches whether a scan has a blank margin, such as clear glass or the scanner's
 // holder. A margin says nothing about the sky's grain.
-import arrays
 import ./cells { block_side }
 import ./raster { Side, Span }
 import ./robust
@@ -26,6 +25,10 @@ fn Edge.line<T>(self, columns: Size, rows: Size, depth: Int, value: fn(Int, Int)
   }
 }
 
+fn Edge.swatches_of(self, grid: [List<Swatch>], depth: Int) -> List<Swatch> {
+  @line(grid[0].size, grid.size, depth, (x, y) => grid[y][x])
+}
+
 fn Edge.pixels_of(self, swatch: Swatch, depth: Int) -> List<i32> {
   @line(swatch.width, swatch.height, depth, (x, y) => swatch.pixels[y * swatch.width + x])
 }
@@ -45,10 +48,8 @@ const least_lines_for_fog = 7
 // A margin has far less grain than the middle of the scan, or a level that no fog leads to.
 fn Edge.is_blank(self, grid: [List<Swatch>]) -> Bool {
   lines = if self is :top | :bottom { grid.size } else { grid[0].size }
-  [outer, next, middle] = arrays.map(
-    [0, 1, lines / 2],
-    depth => @line(grid[0].size, grid.size, depth, (x, y) => grid[y][x]),
-  )
+  (outer, next) = (@swatches_of(grid, 0), @swatches_of(grid, 1))
+  middle = @swatches_of(grid, lines / 2)
 
   // Stars raise the grain of many lines, and the margins at the sides lower a quarter at most.
   grains =
