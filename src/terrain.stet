@@ -89,10 +89,12 @@ fn Terrain.open_sky(self, reach: Reach) -> List<Bool> {
   is_open
 }
 
-// Whether the levels leap at a site, as they do at a patch's edge and in no smooth fog.
+// Whether the levels leap at a site, as they do at a patch's edge and in no smooth fog. That takes
+// two sites on each side to tell, so near an edge it's told from further in.
 fn Terrain.is_cliff(self, at: Int) -> Bool {
   (x, y, rows) = (at % @columns, at / @columns, @sites.size / @columns)
-  (2 <= x < @columns - 2 and @leaps(at, 1)) or (2 <= y < rows - 2 and @leaps(at, @columns))
+  (@columns >= 5 and @leaps(y * @columns + x.clamp(2, @columns - 3), 1))
+    or (rows >= 5 and @leaps(y.clamp(2, rows - 3) * @columns + x, @columns))
 }
 
 // A slope and an even curve cancel here. A leap doesn't, however it's split between the two sides.

@@ -60,3 +60,12 @@ test "fog that curves too sharply to be followed isn't patches" {
 test "a terrain may be a single site, or a single line of them" {
   expect patch_count(terrain_of(each(1, 30), each(1, 30), (x, y) => 70 * (x + y))) == 0
 }
+
+test "patches are found where they leave only one line of sky along an edge" {
+  (left, top) = each((1, 5), (5, 1), (11, 5), (5, 11))
+  ground = terrain_of(20, 20, (x, y) => {
+    if 0 <= x - left < 8 and 0 <= y - top < 8 { 9000 } else { 5000 }
+  })
+
+  expect patch_count(ground) == 64
+}
