@@ -90,6 +90,40 @@ test "verify holds each pixel to its own area's limit" with scenarios {
   })
 }
 
+// It's 16 by 8, and all one gray level but for the last pixel.
+fn flat_pixels(last: Str = "A") -> Text { "A".repeat(127) + last }
+
+fn with_flat_plate(scene: fn()) {
+  scan = "P5\r\n# plate 7\r\n16\t8\n126\n{flat_pixels()}"
+  scenarios.run(main, autostart: false, files: [("scan", scan)], () => {
+    expect run_command("pack scan plate --coarse 4 --fine 1") == CommandResult {}
+    scene()
+  })
+}
+
+test "a picture has a plain header, with an origin just when a region is asked for" with scenarios {
+  with_flat_plate(() => {
+    expect run_command("restore plate -")
+      == CommandResult { stdout: "P5\n16 8\n126\n{flat_pixels()}" }
+    expect run_command("restore plate - --region 0,0,16,8")
+      == CommandResult { stdout: "P5\n# origin 0 0\n16 8\n126\n{flat_pixels()}" }
+    expect run_command("map plate -")
+      == CommandResult { stdout: "P5\n16 8\n255\n" + "\0".repeat(128) }
+    expect run_command("map plate - --region 13,-1,9,3")
+      == CommandResult { stdout: "P5\n# origin 13 0\n3 2\n255\n" + "\0".repeat(6) }
+  })
+}
+
+test "verify prints both errors before it says that a plate doesn't match" with scenarios {
+  with_flat_plate(() => {
+    write_file("other", "P5\n16 8\n126\n" + flat_pixels(last: "F"))
+    expect run_command("verify other plate") == CommandResult {
+      ..refusal(1, "the plate doesn't match the scan"),
+      stdout: "coarse areas: largest error 5, limit 4\nfine areas: largest error 0, limit 1\n",
+    }
+  })
+}
+
 test "bad input is refused, and nothing is written" with scenarios {
   with_tool(() => {
     var damaged = read_file_bytes("plate") else []
