@@ -1,20 +1,16 @@
 // What has to be known about a whole scan before its first strip can be packed.
 import cores
-import ./areas { area_side }
 import ./background { Background }
 import ./cells { Cell, Tally, block_side }
 import ./clumps { Clumps, no_clumps }
-import ./exposure { Exposure }
-import ./fitting { Fitter }
 import ./fog { cell_count, cell_side }
-import ./learning { Collector, Lesson, Specimen }
-import ./listing { Lister }
 import ./margins
 import ./patches
 import ./plots { Plots }
-import ./raster { Frame, Side, Span }
+import ./raster { Side, Span }
 import ./scan_file { ScanFile }
-import ./stars { Polarity, Shape, Star }
+import ./scouting
+import ./stars { Polarity, Shape }
 import ./swatches { Blocks, Sharpening, Swatch, no_sharpening }
 import ./window { Window }
 
@@ -23,11 +19,8 @@ pub data Survey { background: Background, polarity: Polarity, shape: Shape }
 // Without a polarity, it takes the one that shows more stars.
 pub fn Survey.of(scan: ScanFile, given_polarity: Polarity?, widest_patch: Side) -> Survey {
   measured = measure_background(scan, widest_patch)
-
-  polarities = Polarity.all.filter(polarity => polarity == (given_polarity else polarity))
-  lessons = gather_specimens(scan, measured, polarities).map(specimens => learning.learn(specimens))
-  best = if polarities.size == 1 { 0 } else { richest(scan, measured, polarities, lessons) }
-  Survey { background: measured, polarity: polarities[best], shape: lessons[best].shape }
+  (polarity, shape) = scouting.typical_star(scan, measured, given_polarity)
+  Survey { background: measured, polarity, shape }
 }
 
 pub fn measure_background(scan: ScanFile, widest_patch: Side) -> Background {
@@ -131,102 +124,4 @@ fn measure_plots(scan: ScanFile, layout: Plots) -> List<List<Cell>> {
   })
 
   measured.flatten()
-}
-
-const band_rows = 128
-const bands_per_round = 4
-const enough_found = 200
-
-// Each round has bands that are spread over the plate. A rich plate needs only one round, and a
-// sparse one is searched all over.
-fn rounds_of(frame: Frame) -> List<List<Span>> {
-  bands = frame.rows().pieces(band_rows)
-  rounds = bands.size.ceil_div(bands_per_round)
-  List.filled_by(rounds, round => {
-    first = (round + rounds / 2) % rounds
-    List.filled_by((bands.size - first).ceil_div(rounds), at => bands[first + at * rounds])
-  })
-}
-
-fn gather_specimens(
-  scan: ScanFile,
-  measured: Background,
-  polarities: [Polarity],
-) -> List<List<Specimen>> {
-  var gathered = polarities.map(_ => List<Specimen>())
-  for bands in rounds_of(scan.frame) {
-    for found in cores.map(bands, rows => search_band(scan, rows, measured, polarities)) {
-      for at, specimens in found { gathered[at].extend(specimens) }
-    }
-
-    if gathered.any(specimens => specimens.size >= enough_found) { break }
-  }
-
-  gathered
-}
-
-fn search_band(
-  scan: ScanFile,
-  rows: Span,
-  measured: Background,
-  polarities: [Polarity],
-) -> List<List<Specimen>> {
-  (margin, per_read) = (learning.margin, scan.rows_per_read(area_side))
-  var window = Window.new(scan.frame, max(rows.start - margin, 0), 2 * margin + per_read)
-  var collectors = polarities.map(_ => Collector.new(measured))
-  for piece in rows.pieces(per_read) {
-    scan.read_to(piece.end + margin, edit window)
-    for at, polarity in polarities {
-      collectors[at].search(piece, Exposure { scan: window, fog: measured.fog, polarity }, measured)
-    }
-  }
-
-  collectors.map(collector => collector.chosen())
-}
-
-// The index of the polarity that lists more stars, or else has more specimens. Specimens alone
-// can't tell, since a faint or saturated star isn't one.
-fn richest(
-  scan: ScanFile,
-  measured: Background,
-  polarities: [Polarity],
-  lessons: [Lesson],
-) -> Size {
-  fitters = lessons.map(lesson => Fitter.of(lesson.shape, measured.clumps))
-  var counts = polarities.map(_ => 0)
-  for bands in rounds_of(scan.frame) {
-    for at, polarity in polarities {
-      counts[at] += cores
-        .map(bands, rows => count_stars(scan, rows, measured, fitters[at], polarity))
-        .sum()
-    }
-
-    if counts.any(count => count >= enough_found) { break }
-  }
-
-  List.filled_by(counts.size, at => (counts[at], lessons[at].votes)).find_max_by(score => score)
-    else panic("at least one polarity is tried")
-}
-
-// How many stars packing would list in these rows.
-fn count_stars(
-  scan: ScanFile,
-  rows: Span,
-  measured: Background,
-  fitter: Fitter,
-  polarity: Polarity,
-) -> Size {
-  (margin, per_read) = (listing.margin(fitter), scan.rows_per_read(area_side))
-  first = max(rows.start - margin, 0).round_down(area_side)
-  var window = Window.new(scan.frame, max(first - margin, 0), 2 * margin + per_read)
-  var lister = Lister.new(measured, fitter), known = List<Star>(), top = first
-  while top < rows.end + margin {
-    searched = Span { start: top, end: min(top + per_read, rows.end + margin) }
-    scan.read_to(searched.end + margin, edit window)
-    exposure = Exposure { scan: window, fog: measured.fog, polarity }
-    lister.advance(searched, exposure, measured, fitter, edit known)
-    top = searched.end
-  }
-
-  known.count(star => rows.has(star.row()))
 }
