@@ -3,7 +3,7 @@
 // A twist is two opposite corners of a rectangle less the other two, which cancels any slope in the
 // fog. Its variance grows with the rectangle until that's larger than a clump, and the clumps are
 // those whose twists would grow most nearly as the swatches' do.
-part blocks
+part blocks, noisy_clumps, sharpening
 
 import parallel
 import ./cells { block_side }
