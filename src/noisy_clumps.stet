@@ -21,10 +21,10 @@ fn Blocks.is_notable(self, excess: F64) -> Bool { excess > 0.35 + 25.0 * @chance
 pub fn Blocks.may_hide_clumps(self) -> Bool { @is_notable(@sky().1) }
 
 // Faint clumps are easily confused with stars, so this keeps only the calmer half of the swatches.
-pub fn learn_under_noise(take swatches: List<Swatch>) -> Clumps {
+pub fn learn_under_noise(take swatches: List<Swatch>) -> Clumps? {
   swatches.sort_by(swatch => swatch.range())
   swatches.truncate(swatches.size.ceil_div(2))
-  blocks = Blocks.of(swatches) else return no_clumps
+  blocks = try Blocks.of(swatches)
   (sky, in_sky) = blocks.sky()
 
   // Clumps have the same excess in all four. Stars and nebulae have least in the gaps between them,
@@ -34,7 +34,7 @@ pub fn learn_under_noise(take swatches: List<Swatch>) -> Clumps {
 
   // The widest clumps have a fifth of it in twists of half the size, and smooth light has less.
   is_smooth = blocks.twist_excess(sky, widest_clump / 2) < 0.14 * in_sky
-  if is_smooth or not blocks.is_notable(least) or most >= 1.8 * least { return no_clumps }
+  if is_smooth or not blocks.is_notable(least) or most >= 1.8 * least { return none }
   best_fit(Twists.of(swatches, sky))
 }
 

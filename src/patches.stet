@@ -87,7 +87,7 @@ fn terrain_of(
   measures: [List<Cell>],
 ) -> Terrain {
   rises = background.rises(plots.as_cells(estimate.fog.frame, measures), measures)
-  noise_per_grain = F32(layout.level_deviation(1.0, 0, 0)) / F32(level_units)
+  noise_per_grain = F32(layout.level_deviation(estimate.clumps, 1.0, 0, 0)) / F32(level_units)
   lefts = List.filled_by(layout.across.count, x => layout.across.middle_of(x))
   sites = parallel.filled_by(layout.down.count, y => {
     top = layout.down.middle_of(y)

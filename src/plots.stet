@@ -5,13 +5,12 @@ import parallel
 import cpu/simd512
 import ./background { Background, Grain, Seats, jury_side, least_grain }
 import ./cells { Cell, block_side }
-import ./clumps { Clumps, no_clumps }
+import ./clumps { Clumps }
 import ./fog { Fog, Level, cell_count, cell_side, level_units, max_level }
-import ./margins { Edge }
 import ./planes { Jury }
 import ./raster { Frame, Side, Span }
 import ./robust
-import ./swatches { Sharpening, no_sharpening }
+import ./texture { Texture }
 import ./window { Window }
 
 pub fn is_small(frame: Frame) -> Bool { is_short(frame.width) or is_short(frame.height) }
@@ -57,31 +56,25 @@ fn share_of(whole: Span, index: Int, count: Int) -> Span {
 
 // Independent grain shows best between neighbors, where a patch's corners spoil the fewest twists.
 // Clumps show better further apart, as far as there's room.
-fn Axis.lag(self, clumps: Clumps) -> Size {
-  if clumps == no_clumps { 1 } else { min(block_side, @side / 8) }
+fn Axis.lag(self, texture: Texture) -> Size {
+  if texture is :clumped(_, _) { min(block_side, @side / 8) } else { 1 }
 }
 
 // A tiny plot has too few twists of its own.
 const least_twists = 6
 
 // Where the twists of a plot start. They end on the scan.
-fn Axis.twists(self, index: Int, clumps: Clumps) -> Span {
-  (plot, room) = (@plot(index), @side - @lag(clumps))
+fn Axis.twists(self, index: Int, texture: Texture) -> Span {
+  (plot, room) = (@plot(index), @side - @lag(texture))
   size = min(max(plot.size(), least_twists), room)
   start = (plot.start - (size - plot.size()) / 2).clamp(0, room - size)
   Span { start, end: start + size }
 }
 
-pub data Plots {
-  across: Axis,
-  down: Axis,
-  clumps: Clumps,
-  sharpening: Sharpening = no_sharpening,
-  blank_edges: List<Edge> = [],
-}
+pub data Plots { across: Axis, down: Axis }
 
-pub fn Plots.of(frame: Frame, clumps: Clumps) -> Plots {
-  Plots { across: Axis.of(frame.width), down: Axis.of(frame.height), clumps }
+pub fn Plots.of(frame: Frame) -> Plots {
+  Plots { across: Axis.of(frame.width), down: Axis.of(frame.height) }
 }
 
 // A frame that has a cell for each of these measures.
@@ -96,19 +89,19 @@ pub fn Plots.rows_for(self, plot_rows: Span) -> Span {
   rows.inside(Span { start: 0, end: @down.side })
 }
 
-pub fn Plots.measure(self, scan: Window, x: Int, y: Int) -> Cell {
+pub fn Plots.measure(self, texture: Texture, scan: Window, x: Int, y: Int) -> Cell {
   level = level_of(scan, @across.plot(x), @down.plot(y))
-  grain = cells.to_units(@grain_of(scan, x, y, level))
+  grain = cells.to_units(@grain_of(texture, scan, x, y, level))
   Cell { level, pixel_grain: grain, clumped_grain: grain }
 }
 
 // Like a cell's, it's only as much of the grain as the twists see.
-fn Plots.grain_of(self, scan: Window, x: Int, y: Int, level: i32) -> F32 {
+fn Plots.grain_of(self, texture: Texture, scan: Window, x: Int, y: Int, level: i32) -> F32 {
   // On so narrow a scan a patch can spoil half the twists, so nothing can be excused as grain.
   if min(@across.side, @down.side) < 5 { return 0.0 }
 
-  (right, down) = (@across.lag(@clumps), @down.lag(@clumps))
-  twists = twists_in(scan, @across.twists(x, @clumps), @down.twists(y, @clumps), right, down)
+  (right, down) = (@across.lag(texture), @down.lag(texture))
+  twists = twists_in(scan, @across.twists(x, texture), @down.twists(y, texture), right, down)
 
   // Corners that add up to far more or less than the level are on a star. Grain twists alike
   // whatever they add up to, and twice as much as one corner varies.
@@ -184,13 +177,13 @@ fn Axis.center_of(self, cell: Int) -> F64 {
 }
 
 // How much grain moves the mean of a rectangle, in the fog's units.
-fn Plots.deviation(self, grain: F32, columns: Size, rows: Size) -> F64 {
-  F64(grain * @clumps.rectangle_gain(columns, rows)) * F64(level_units) / F64(columns * rows).sqrt()
+fn deviation(clumps: Clumps, grain: F32, columns: Size, rows: Size) -> F64 {
+  F64(grain * clumps.rectangle_gain(columns, rows)) * F64(level_units) / F64(columns * rows).sqrt()
 }
 
 // A plot's level is a median, which varies a quarter more than a mean.
-pub fn Plots.level_deviation(self, grain: F32, x: Int, y: Int) -> F64 {
-  1.25 * @deviation(grain, @across.plot(x).size(), @down.plot(y).size())
+pub fn Plots.level_deviation(self, clumps: Clumps, grain: F32, x: Int, y: Int) -> F64 {
+  1.25 * deviation(clumps, grain, @across.plot(x).size(), @down.plot(y).size())
 }
 
 const half_gray = F64(level_units) / 2.0
@@ -201,30 +194,32 @@ data Verdict { level: Level, grain: Grain, is_doubted: Bool }
 // The measures and the vote are of the seated plots alone, and `x` and `y` count among those.
 fn Plots.judge(
   self,
+  texture: Texture,
   column: Int,
   row: Int,
   measures: [List<Cell>],
   voted: Background,
   widest_patch: Side,
 ) -> Verdict {
-  (across, down) = @seated()
+  (across, down) = @seated(texture)
   (x, y) = (nearest(across, @across.plot_for(column)), nearest(down, @down.plot_for(row)))
   columns = Seats.around(x, across.size(), widest_patch)
   rows = Seats.around(y, down.size(), widest_patch)
 
-  grain = @whole_grain(voted.grain_at(x * cell_side, y * cell_side).pixel)
-  of_plot = @level_deviation(grain.summed, across.start + x, down.start + y)
+  clumps = texture.clumps()
+  grain = @whole_grain(texture, voted.grain_at(x * cell_side, y * cell_side).pixel)
+  of_plot = @level_deviation(clumps, grain.summed, across.start + x, down.start + y)
   jury = Jury { x, y, columns, rows }
   fit = jury.fit(measures, voted.fog.levels, 3.5 * of_plot + half_gray)
 
   // Fog that most of the sky stands out from may be a patch's, or be curved where one could fill
   // it.
-  of_square = @deviation(grain.summed, 16, 16)
+  of_square = deviation(clumps, grain.summed, 16, 16)
   outliers = fit.excesses.count(excess => excess.abs() > 5.0 * max(of_plot, of_square) + half_gray)
 
   // A patch could also cancel a slope that isn't stored. Grain alone tilts the jury by less.
   most = jury_side * cell_side
-  of_jury = @deviation(grain.summed, min(@across.side, most), min(@down.side, most))
+  of_jury = deviation(clumps, grain.summed, min(@across.side, most), min(@down.side, most))
   lost = max(@across.lost_at_edge(fit.plane.across), @down.lost_at_edge(fit.plane.down))
   is_tilted = lost > max(2.0 * of_square, 9.0 * of_jury) + half_gray
 
@@ -239,9 +234,9 @@ fn Plots.judge(
 
 // The columns and rows of the plots that may sit on a jury. A margin could fill half of one, so the
 // plots along a blank edge may not.
-fn Plots.seated(self) -> (Span, Span) {
-  (left, right) = (@blank_edges.has(:left), @blank_edges.has(:right))
-  (top, bottom) = (@blank_edges.has(:top), @blank_edges.has(:bottom))
+fn Plots.seated(self, texture: Texture) -> (Span, Span) {
+  (left, right) = (texture.is_blank_along(:left), texture.is_blank_along(:right))
+  (top, bottom) = (texture.is_blank_along(:top), texture.is_blank_along(:bottom))
   (@across.without_rims(left, right), @down.without_rims(top, bottom))
 }
 
@@ -256,12 +251,17 @@ fn nearest(seated: Span, plot: Int) -> Int { (plot - seated.start).clamp(0, seat
 
 // Twists miss the share of the grain that their corners have in common, and they exaggerate
 // sharpened grain.
-fn Plots.whole_grain(self, seen: F32) -> Grain {
-  whole = seen / @clumps.twist_gain(@across.lag(@clumps), @down.lag(@clumps))
-  Grain {
-    pixel: max(whole * @sharpening.pixel, least_grain),
-    summed: max(whole * @sharpening.summed, least_grain),
+fn Plots.whole_grain(self, texture: Texture, seen: F32) -> Grain {
+  (pixel, summed) = match texture {
+    :plain => (seen, seen)
+    :clumped(clumps, _) => {
+      whole = seen / clumps.twist_gain(@across.lag(texture), @down.lag(texture))
+      (whole, whole)
+    }
+    :sharpened(shares) => (seen * shares.pixel, seen * shares.summed)
   }
+
+  Grain { pixel: max(pixel, least_grain), summed: max(summed, least_grain) }
 }
 
 // A lone cell's fog is level.
@@ -271,24 +271,25 @@ fn Axis.lost_at_edge(self, rise: F64) -> F64 {
 
 pub fn Plots.background(
   self,
+  texture: Texture,
   frame: Frame,
   measures: [List<Cell>],
   widest_patch: Side,
 ) -> Background {
-  (across, down) = @seated()
+  (across, down) = @seated(texture)
   jurors = measures[down.start..down.end].map(row => copy row[across.start..across.end])
   voted = Background.of(as_cells(frame, jurors), jurors, widest_patch)
   verdicts = parallel.filled_by(cell_count(frame.height), row => {
     List.filled_by(
       cell_count(frame.width),
-      column => @judge(column, row, jurors, voted, widest_patch),
+      column => @judge(texture, column, row, jurors, voted, widest_patch),
     )
   })
 
   Background {
     fog: Fog { frame, levels: verdicts.map(row => row.map(verdict => verdict.level)) },
     grain: verdicts.map(row => row.map(verdict => verdict.grain)),
-    clumps: @clumps,
+    clumps: texture.clumps(),
     doubts: verdicts.map(row => row.map(verdict => verdict.is_doubted)),
   }
 }

@@ -2,16 +2,14 @@
 import cores
 import ./background { Background }
 import ./cells { Cell, Tally, block_side }
-import ./clumps { Clumps, no_clumps }
 import ./fog { cell_count, cell_side }
-import ./margins
 import ./patches
 import ./plots { Plots }
 import ./raster { Side, Span }
 import ./scan_file { ScanFile }
 import ./scouting
 import ./stars { Polarity, Shape }
-import ./swatches { Blocks, Sharpening, Swatch, no_sharpening }
+import ./texture { Texture }
 import ./window { Window }
 
 pub data Survey { background: Background, polarity: Polarity, shape: Shape }
@@ -23,68 +21,40 @@ pub fn Survey.of(scan: ScanFile, given_polarity: Polarity?, widest_patch: Side) 
   Survey { background: measured, polarity, shape }
 }
 
+// A large scan has enough cells to outvote a patch, and a small one doesn't. Each function below
+// has all the steps for its kind of scan.
 pub fn measure_background(scan: ScanFile, widest_patch: Side) -> Background {
   if plots.is_small(scan.frame) {
-    layout = lay_out_plots(scan)
-    measures = measure_plots(scan, layout)
-    refined = layout.background(scan.frame, measures, widest_patch)
-    return patches.with_doubts(refined, layout, measures, widest_patch)
+    small_scan_background(scan, widest_patch)
+  } else {
+    large_scan_background(scan, widest_patch)
   }
+}
 
+fn large_scan_background(scan: ScanFile, widest_patch: Side) -> Background {
+  layout = Plots.of(scan.frame)
   measures = measure_cells(scan)
   var estimate = Background.of(scan.frame, measures, widest_patch)
-  layout = if estimate.may_clump() { lay_out_plots(scan) } else { Plots.of(scan.frame, no_clumps) }
-  if layout.clumps != no_clumps {
-    estimate = layout.background(scan.frame, measures, widest_patch)
+
+  // Cells measure sharpened grain as it is, so only clumps need more than that vote.
+  if estimate.may_clump() {
+    texture = Texture.of(scan, seeks_sharpening: false)
+    if texture is :clumped(_, _) {
+      estimate = layout.background(texture, scan.frame, measures, widest_patch)
+    }
   }
 
   patches.with_doubts(estimate, layout, measures, widest_patch)
 }
 
-// How the plots are measured and judged depends on what swatches of the sky show.
-fn lay_out_plots(scan: ScanFile) -> Plots {
-  var field = Field { columns: scan.frame.columns(), rows: scan.frame.rows() }
-  var grid = field.cut_swatches(scan, 1)
-  blank_edges = margins.blank_edges(grid)
-  if not blank_edges.is_empty() {
-    field = Field {
-      columns: margins.inside(scan.frame.width),
-      rows: margins.inside(scan.frame.height),
-    }
-
-    grid = field.cut_swatches(scan, 1)
-  }
-
-  (learned, sharpening) = learn_grain(scan, field, grid.flatten())
-  layout = Plots { ..Plots.of(scan.frame, learned), sharpening }
-
-  // Without clumps, the grain is measured well enough beside a margin.
-  if learned == no_clumps { layout } else { Plots { ..layout, blank_edges } }
-}
-
-fn learn_grain(scan: ScanFile, field: Field, samples: [Swatch]) -> (Clumps, Sharpening) {
-  var learned = swatches.learn(samples)
-  if learned != no_clumps { return (learned, no_sharpening) }
-
-  blocks = Blocks.of(samples) else return (no_clumps, no_sharpening)
-  if blocks.may_hide_clumps() {
-    learned = swatches.learn_under_noise(field.cut_swatches(scan, 2).flatten())
-  }
-
-  // Without clumps a large scan keeps its cells, which measure sharpened grain as it is.
-  may_be_exaggerated = learned == no_clumps and plots.is_small(scan.frame)
-  (learned, if may_be_exaggerated { blocks.sharpening(samples) } else { no_sharpening })
-}
-
-// The part of a scan that swatches are cut from.
-data Field { columns: Span, rows: Span }
-
-// There's a list for each row of swatches, with `density` times the usual number.
-fn Field.cut_swatches(self, scan: ScanFile, density: Size) -> List<List<Swatch>> {
-  cores.map(swatches.places(@rows), rows => {
-    window = scan.window(rows)
-    swatches.places(@columns, density).map(columns => Swatch.cut(window, columns, rows))
-  })
+// The texture comes first, since it decides how the plots are measured. They're small, so their
+// vote is always refined.
+fn small_scan_background(scan: ScanFile, widest_patch: Side) -> Background {
+  layout = Plots.of(scan.frame)
+  texture = Texture.of(scan, seeks_sharpening: true)
+  measures = measure_plots(scan, layout, texture)
+  estimate = layout.background(texture, scan.frame, measures, widest_patch)
+  patches.with_doubts(estimate, layout, measures, widest_patch)
 }
 
 // A core takes about this many pixels at a time.
@@ -113,13 +83,16 @@ fn measure_rows(scan: ScanFile, cell_rows: Span) -> List<List<Cell>> {
 }
 
 // A job's rows are all held at once.
-fn measure_plots(scan: ScanFile, layout: Plots) -> List<List<Cell>> {
+fn measure_plots(scan: ScanFile, layout: Plots, texture: Texture) -> List<List<Cell>> {
   per_job = (1 << 17).ceil_div(scan.frame.width * layout.down.plot(0).size())
   jobs = Span { start: 0, end: layout.down.count }.pieces(per_job)
   measured = cores.map(jobs, plot_rows => {
     window = scan.window(layout.rows_for(plot_rows))
     List.filled_by(plot_rows.size(), y => {
-      List.filled_by(layout.across.count, x => layout.measure(window, x, plot_rows.start + y))
+      List.filled_by(
+        layout.across.count,
+        x => layout.measure(texture, window, x, plot_rows.start + y),
+      )
     })
   })
 

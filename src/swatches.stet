@@ -128,14 +128,15 @@ fn Twists.variance(self, right: Size, down: Size) -> F64 {
   variance_within(sizes, min(@cutoff, cutoff_for(sizes.filter(size => size > 1))))
 }
 
-pub fn learn(swatches: [Swatch]) -> Clumps {
+// Returns none if the pixels show no clumps.
+pub fn learn(swatches: [Swatch]) -> Clumps? {
   // With less than this, clumps can't be told from a patch.
   is_narrow = swatches.any(swatch => min(swatch.width, swatch.height) < widest_clump)
-  if is_narrow or swatches.sum(swatch => swatch.pixels.size) < 256 { return no_clumps }
+  if is_narrow or swatches.sum(swatch => swatch.pixels.size) < 256 { return none }
 
   (dark, bright) = (Twists.of(swatches, :dark), Twists.of(swatches, :bright))
   (sky, starry) = if dark.widest <= bright.widest { (dark, bright) } else { (bright, dark) }
-  if sky.are_of_clumps(starry) { best_fit(sky) } else { no_clumps }
+  if sky.are_of_clumps(starry) { best_fit(sky) } else { none }
 }
 
 fn Twists.are_of_clumps(self, starry: Twists) -> Bool {
@@ -169,7 +170,8 @@ fn Twists.are_rounded_alike(self) -> Bool {
   step > 1 and @variance(1, 1) < 1.5 * rounding_variance * F64(step * step)
 }
 
-fn best_fit(twists: Twists) -> Clumps {
+// Returns none if independent grain fits best.
+fn best_fit(twists: Twists) -> Clumps? {
   used = if twists.are_rounded_alike() { lags[1..] } else { lags[..] }
   measures = parallel.filled_by(used.size * used.size, at => {
     (right, down) = fitted(twists.swatches, used[at % used.size], used[at / used.size])
@@ -177,7 +179,8 @@ fn best_fit(twists: Twists) -> Clumps {
   })
 
   fits = parallel.map(spreads, across => spreads.map(down => fit(across, down, measures))).flatten()
-  (fits.min_by(fit => fit.misfit) else panic("there are spreads")).clumps
+  best = fits.min_by(fit => fit.misfit) else panic("there are spreads")
+  if best.clumps == no_clumps { none } else { best.clumps }
 }
 
 // Finds the independent variance and the spread one by least squares. An error counts by its share
