@@ -7,6 +7,7 @@ import ./fog { cell_side, level_units }
 import ./planes { Jury }
 import ./plots { Axis, Plots }
 import ./raster { Side }
+import ./refining
 import ./terrain { Reach, Site, Terrain }
 
 // So few covered jurors are outvoted wherever they sit.
@@ -15,10 +16,10 @@ const most_harmless = 8
 // Puts the fog in doubt where patches have swayed it, and for a cell around, which it's drawn from.
 pub fn with_doubts(
   take estimate: Background,
-  layout: Plots,
   measures: [List<Cell>],
   widest_patch: Side,
 ) -> Background {
+  layout = Plots.of(estimate.fog.frame)
   for (x, y) in swayed_plots(estimate, layout, measures, widest_patch) {
     (columns, rows) = (layout.across.plot(x), layout.down.plot(y))
     estimate.doubt(columns.widened(cell_side), rows.widened(cell_side))
@@ -87,7 +88,8 @@ fn terrain_of(
   measures: [List<Cell>],
 ) -> Terrain {
   rises = background.rises(plots.as_cells(estimate.fog.frame, measures), measures)
-  noise_per_grain = F32(layout.level_deviation(estimate.clumps, 1.0, 0, 0)) / F32(level_units)
+  noise_per_grain =
+    F32(refining.level_deviation(layout, estimate.clumps, 1.0, 0, 0)) / F32(level_units)
   lefts = List.filled_by(layout.across.count, x => layout.across.middle_of(x))
   sites = parallel.filled_by(layout.down.count, y => {
     top = layout.down.middle_of(y)

@@ -1,8 +1,9 @@
 // What a scan's grain is like, apart from its strength, as swatches of the sky show it.
 import cores
+import ./cells { block_side }
 import ./clumps { Clumps, no_clumps }
 import ./margins { Edge }
-import ./raster { Span }
+import ./raster { Side, Span }
 import ./scan_file { ScanFile }
 import ./swatches { Blocks, Sharpening, Swatch }
 
@@ -15,6 +16,13 @@ pub fn Texture.clumps(self) -> Clumps {
 
 pub fn Texture.is_blank_along(self, edge: Edge) -> Bool {
   self is :clumped(_, blank_edges) and blank_edges.has(edge)
+}
+
+// How far apart a twist's corners are along a side. Independent grain shows best between neighbors,
+// where a patch's corners spoil the fewest twists. Clumps show better further apart, as far as
+// there's room.
+pub fn Texture.lag(self, side: Side) -> Size {
+  if self is :clumped(_, _) { min(block_side, side / 8) } else { 1 }
 }
 
 // Looks for clumps in the pixels, then for clumps under a scanner's noise, and then for sharpening,
