@@ -16,13 +16,13 @@ pub data Grain { pixel: F32, summed: F32 }
 // Even a flawless scan has been rounded to whole gray levels.
 pub const least_grain: F32 = 0.3
 
-// `doubts` says of each cell whether a patch could pass for its fog. It's empty if none is
-// in doubt.
+// `grain` and `doubts` have an entry for each cell. A cell is in doubt if a patch could pass for
+// its fog.
 pub data Background {
   fog: Fog,
   grain: List<List<Grain>>,
   clumps: Clumps = no_clumps,
-  doubts: List<List<Bool>> = [],
+  doubts: List<List<Bool>>,
 }
   where grain.size == cell_count(fog.frame.height)
     and every row in grain { row.size == cell_count(fog.frame.width) }
@@ -39,7 +39,7 @@ pub fn Background.typical_grain(self) -> F32 {
 pub fn Background.doubted_in(self, rows: Span) -> List<(Span, Span)> {
   Frame { width, height, .. } = @fog.frame
   var doubted = List<(Span, Span)>()
-  for down in cell_at(rows.start, height)..min(cell_at(rows.end - 1, height) + 1, @doubts.size) {
+  for down in cell_at(rows.start, height)..=cell_at(rows.end - 1, height) {
     for across, is_doubted in @doubts[down] {
       if is_doubted {
         doubted.push((cell_span(across, width), cell_span(down, height)))
@@ -53,7 +53,6 @@ pub fn Background.doubted_in(self, rows: Span) -> List<(Span, Span)> {
 // Puts in doubt the cells that a rectangle touches. It may hang over the plate's edges.
 pub fn Background.doubt(edit self, columns: Span, rows: Span) {
   Frame { width, height, .. } = @fog.frame
-  if @doubts.is_empty() { @doubts = @grain.map(row => List.filled(row.size, false)) }
   (first, last) = (cell_at(max(columns.start, 0), width), cell_at(columns.end - 1, width))
   for down in cell_at(max(rows.start, 0), height)..=cell_at(rows.end - 1, height) {
     @doubts[down][first..last + 1].fill(true)
@@ -329,7 +328,8 @@ pub fn Background.of(frame: Frame, measures: [List<Cell>], widest_patch: Side) -
     },
   )
 
-  Background { fog: Fog { frame, levels }, grain }
+  doubts = grain.map(row => List.filled(row.size, false))
+  Background { fog: Fog { frame, levels }, grain, doubts }
 }
 
 // How much the fog rises from one cell to the next.

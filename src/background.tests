@@ -188,7 +188,7 @@ fn plain_background(frame: Frame, measures: [List<Cell>], widest_patch: Side) ->
     summed: to_grain(plain_vote(jury.columns, jury.rows, (x, y) => measures[y][x].clumped_grain)),
   })
 
-  Background { fog: Fog { frame, levels }, grain }
+  Background { fog: Fog { frame, levels }, grain, doubts: grain.map(row => row.map(_ => false)) }
 }
 
 test "juries side by side match the plain ones" (seed: Int) {
