@@ -1,4 +1,5 @@
 // Statistics that a minority of wild values, such as stars, can't move far.
+import ./scaling { eight_bit_step, is_eight_bit_step }
 
 // The lower median.
 pub fn median(values: [i32]) -> i32 { nth(values, (values.size - 1) / 2) }
@@ -30,11 +31,15 @@ pub fn cutoff_for(sizes: [i32]) -> i32 {
   cutoff_from(median(sizes), () => nth(sizes, (sizes.size - 1) * 4 / 5))
 }
 
-// Where most samples round to nothing, it still takes in a few gray levels. Those are 256 or 257
-// apart on a scan that was scaled up from 8 bits, which shows in the size that's `well_above` the
+// Where most samples round to nothing, it still takes in a few gray levels. On a scan that was
+// scaled up from 8 bits those are the old ones, which shows in the size that's `well_above` the
 // median.
 pub inline fn cutoff_from(median: i32, well_above: fn() -> i32) -> i32 {
-  if median == 0 and well_above() is 256 | 257 { 4 * 257 } else { 6 * (1 + median) }
+  if median == 0 and is_eight_bit_step(well_above()) {
+    4 * eight_bit_step
+  } else {
+    6 * (1 + median)
+  }
 }
 
 // Of the sizes that aren't beyond the cutoff, or 0 if there are none.

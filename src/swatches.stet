@@ -10,6 +10,7 @@ import ./cells { block_side }
 import ./clumps { Clumps, Spread, no_clumps, spreads, widest_clump }
 import ./raster { Side, Span }
 import ./robust { cutoff_for, nth }
+import ./scaling
 import ./window { Window }
 
 const swatch_side = 40
@@ -48,12 +49,7 @@ pub fn Swatch.cut(scan: Window, columns: Span, rows: Span) -> Swatch {
 
 fn Swatch.of(width: Size, height: Size, take pixels: List<i32>) -> Swatch {
   quartiles = [1, 2, 3].map(quarters => nth(pixels, pixels.size * quarters / 4))
-  var step = 0
-  for pixel in pixels {
-    step = step.gcd(pixel - pixels[0])
-    if step == 1 { break }
-  }
-
+  step = scaling.step_of(pixels)
   Swatch { width, height, pixels, quartiles, step }
 }
 
