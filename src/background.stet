@@ -59,7 +59,9 @@ pub fn Background.doubt(edit self, columns: Span, rows: Span) {
   }
 }
 
-// Clumps make blocks vary more than their pixels account for, and so do crowded stars.
+// Clumps make blocks vary more than their pixels account for, and so do crowded stars. No formula
+// gives 1.08, so treat it as found by trial. On the tests' skies the ratio is about 1.02 or less
+// without clumps, and 1.12 with the slightest ones under noise of twice the grain.
 pub fn Background.may_clump(self) -> Bool {
   middle(parallel.map(@grain, row => middle(row.map(grain => grain.summed / grain.pixel)))) > 1.08
 }

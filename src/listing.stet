@@ -176,9 +176,7 @@ fn without_repeats(edit fits: List<Star>, core: Size) -> List<Star> {
       first_rival += 1
     }
 
-    if fits[first_rival..at].all(rival => (rival.y - star.y).abs() >= distance) {
-      kept.push(star)
-    } else {}
+    if fits[first_rival..at].all(rival => (rival.y - star.y).abs() >= distance) { kept.push(star) }
   }
 
   kept

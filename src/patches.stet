@@ -75,8 +75,11 @@ fn centers(axis: Axis, widest_patch: Side) -> Size {
   (min(widest_patch, axis.side / 2) * axis.count).ceil_div(axis.covered)
 }
 
-// How many deviations of the grain the fog may be out by. A patch of three should stay well clear
-// of the widest square's threshold, but the grain alone moves the fog by nearly the least.
+// How many deviations of the grain the fog may be out by, so that a patch of three still stands out
+// in a square of 16. The mean of such a square varies by its gain over 16, and 7.5 of those are the
+// 5 of its threshold and 2.5 to spare, so that grain seldom hides the patch. No formula gives the
+// 2.5 or the bounds, so treat them as found by trial. Grain alone moves the fog by nearly the lower
+// bound.
 fn leeway_for(estimate: Background) -> F32 {
   (3.0 - 7.5 * estimate.clumps.square_gain(16) / 16.0).clamp(0.4, 1.0)
 }

@@ -84,6 +84,10 @@ pub fn Search.new(width: Side, clumps: Clumps) -> Search {
 // Among wide clumps, a patch at three times the grain stands out only in the widest windows that it
 // fills, and grain can hide the one at its corner. So those protect more columns on each side. The
 // rows that they may protect are bound by `context_rows`.
+//
+// No formula gives 4.3, so treat it as found by trial, on patches of 40 pixels. It adds one area
+// from a gain of 5.3, which is about a square of 6 or a Gaussian of 4, and two for the widest
+// clumps, whose gains are 6.4 and more.
 fn margin_for(clumps: Clumps) -> Size {
   area_side * (clumps.square_gain(widest_window) - 4.3).to_int_clamped(0, 2)
 }
