@@ -293,10 +293,10 @@ inline fn rescaled(rise: i32, cells: Int, wanted: Int) -> i32 {
 simd fn Juries.grains(self, measures: [List<Cell>]) -> (Lanes, Lanes) {
   simd512.enable()
   pixel = @seat(measures, cell => cell.pixel_grain)
-  clumped = @seat(measures, cell => cell.clumped_grain)
+  summed = @seat(measures, cell => cell.summed_grain)
   (
     vote(@columns.count, @rows.count, (x, y, lane) => pixel[y][x][lane]),
-    vote(@columns.count, @rows.count, (x, y, lane) => clumped[y][x][lane]),
+    vote(@columns.count, @rows.count, (x, y, lane) => summed[y][x][lane]),
   )
 }
 
@@ -324,9 +324,9 @@ pub fn Background.of(frame: Frame, measures: [List<Cell>], widest_patch: Side) -
     frame,
     widest_patch,
     juries => juries.grains(measures),
-    ((pixel, clumped), _, lane) => Grain {
+    ((pixel, summed), _, lane) => Grain {
       pixel: to_grain(pixel[lane]),
-      summed: to_grain(clumped[lane]),
+      summed: to_grain(summed[lane]),
     },
   )
 

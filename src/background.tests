@@ -78,7 +78,7 @@ test "no patch of the promised size moves a sloping fog, wherever it is" {
   measures = List.filled_by(cell_count(frame.height), y => {
     List.filled_by(cell_count(frame.width), x => {
       level = 500_000 + across * x + down * y + height * Int(columns.has(x) and rows.has(y))
-      Cell { level: i32(level), pixel_grain: 0, clumped_grain: 0 }
+      Cell { level: i32(level), pixel_grain: 0, summed_grain: 0 }
     })
   })
 
@@ -185,7 +185,7 @@ fn plain_background(frame: Frame, measures: [List<Cell>], widest_patch: Side) ->
 
   grain = for_each_jury(frame, widest_patch, jury => Grain {
     pixel: to_grain(plain_vote(jury.columns, jury.rows, (x, y) => measures[y][x].pixel_grain)),
-    summed: to_grain(plain_vote(jury.columns, jury.rows, (x, y) => measures[y][x].clumped_grain)),
+    summed: to_grain(plain_vote(jury.columns, jury.rows, (x, y) => measures[y][x].summed_grain)),
   })
 
   Background { fog: Fog { frame, levels }, grain, doubts: grain.map(row => row.map(_ => false)) }
@@ -199,7 +199,7 @@ test "juries side by side match the plain ones" (seed: Int) {
     List.filled_by(cell_count(frame.width), _ => Cell {
       level: i32(max_level / 2 + rng.between(-spread, spread) / 2),
       pixel_grain: i32(rng.below(spread)),
-      clumped_grain: i32(rng.below(spread)),
+      summed_grain: i32(rng.below(spread)),
     })
   })
 
@@ -215,7 +215,7 @@ test "juries side by side match the plain ones" (seed: Int) {
 test "a steep fog on a very long plate can be judged from far apart" {
   frame = Frame { width: 64 * 36_001, height: 1, white: 65535 }
   row = List.filled_by(36_001, x => {
-    Cell { level: i32(x / 6000 % 3 * max_level / 2), pixel_grain: 0, clumped_grain: 0 }
+    Cell { level: i32(x / 6000 % 3 * max_level / 2), pixel_grain: 0, summed_grain: 0 }
   })
 
   expect Background.of(frame, [row], 2_000_000).fog.levels[0].size == 36_001
@@ -230,7 +230,7 @@ test "fog from black to white is judged as whole numbers would, however long the
     Cell {
       level: i32(if is_falling { max_level - level } else { level }),
       pixel_grain: 0,
-      clumped_grain: 0,
+      summed_grain: 0,
     }
   })
 

@@ -6,8 +6,9 @@ import ./raster { Side }
 import ./robust
 import ./window { Window }
 
-// What one cell looks like, in the fog's units.
-pub data Cell { level: i32, pixel_grain: i32, clumped_grain: i32 }
+// What one cell looks like, in the fog's units. Its grain is measured from single pixels and from
+// the sums of blocks, and a vote makes those into a `Grain`'s `pixel` and `summed`.
+pub data Cell { level: i32, pixel_grain: i32, summed_grain: i32 }
 
 // A cell is summed in blocks of 16 pixels, so a block's sum is its level in the fog's units.
 pub const block_side = 4
@@ -109,7 +110,7 @@ inline fn measure_cell(sums: Grid, corners: Grid) -> Cell {
   for mask in is_usable { count += mask.count_ones() }
 
   // With no clear sky, nothing can be excused as grain.
-  if count == 0 { return Cell { level, pixel_grain: 0, clumped_grain: 0 } }
+  if count == 0 { return Cell { level, pixel_grain: 0, summed_grain: 0 } }
 
   var twists: [[Twist; grid_size]; 2] = [[unusable; grid_size]; 2]
   greatest = max(twist(corners, is_usable, edit twists[0]), twist(sums, is_usable, edit twists[1]))
@@ -119,7 +120,7 @@ inline fn measure_cell(sums: Grid, corners: Grid) -> Cell {
   Cell {
     level,
     pixel_grain: to_units(deviation(twists[0], count, medians[0]) / 2.0),
-    clumped_grain: to_units(deviation(twists[1], count, medians[1]) / 2.0 / F32(block_side)),
+    summed_grain: to_units(deviation(twists[1], count, medians[1]) / 2.0 / F32(block_side)),
   }
 }
 

@@ -34,7 +34,7 @@ fn plain_cell(band: Band, left: Int) -> Cell {
   Cell {
     level,
     pixel_grain: to_units(noise(corners, is_clear)),
-    clumped_grain: to_units(noise(sums, is_clear) / F32(block_side)),
+    summed_grain: to_units(noise(sums, is_clear) / F32(block_side)),
   }
 }
 

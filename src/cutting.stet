@@ -13,7 +13,7 @@ import ./restoring { PlateReader }
 import ./scratch { Scratch }
 
 // What remains of the list's entry at `index`. Its pixels go at `place` in the scratch file.
-data Cutout { index: Size, region: Region, place: Span, star_count: Size = 0, limit: u16 = 0 }
+data Excerpt { index: Size, region: Region, place: Span, star_count: Size = 0, limit: u16 = 0 }
 
 // Adds a picture to the folder for each region that's on the plate, and returns the table.
 pub fn cut(
@@ -26,48 +26,48 @@ pub fn cut(
   claim before TreeWriter.add_file(_, _, _, _) { PlateReader.each_piece_near returned _ }
 
   frame = reader.header.frame()
-  var cutouts = lay_out(entries, frame)
-  gather(edit reader, edit cutouts, scratch)
-  for cutout in cutouts {
-    folder.add_file("{entries[cutout.index].name}.pgm", fill: add => {
-      add(cutout.region.header_text(frame.white))
-      scratch.read_with(cutout.place.start, cutout.place.size(), add)
+  var excerpts = lay_out(entries, frame)
+  gather(edit reader, edit excerpts, scratch)
+  for excerpt in excerpts {
+    folder.add_file("{entries[excerpt.index].name}.pgm", fill: add => {
+      add(excerpt.region.header_text(frame.white))
+      scratch.read_with(excerpt.place.start, excerpt.place.size(), add)
     })
   }
 
-  table_of(entries, cutouts)
+  table_of(entries, excerpts)
 }
 
-// The cutouts are in the order of their top rows.
-fn lay_out(entries: [Entry], frame: Frame) -> List<Cutout> {
-  var cutouts = List<Cutout>(), start = 0
+// The excerpts are in the order of their top rows.
+fn lay_out(entries: [Entry], frame: Frame) -> List<Excerpt> {
+  var excerpts = List<Excerpt>(), start = 0
   for index, entry in entries {
     region = entry.region.inside(frame) else continue
     end = start + region.rows.size() * region.columns.size() * pgm.pixel_size(frame.white)
-    cutouts.push(Cutout { index, region, place: Span { start, end } })
+    excerpts.push(Excerpt { index, region, place: Span { start, end } })
     start = end
   }
 
-  cutouts.sort_by_int(cutout => cutout.region.rows.start)
-  cutouts
+  excerpts.sort_by_int(excerpt => excerpt.region.rows.start)
+  excerpts
 }
 
-// A piece is shown only to the cutouts that have begun and not ended, however long the list is.
-fn gather(edit reader: PlateReader, edit cutouts: [Cutout], scratch: Scratch) {
+// A piece is shown only to the excerpts that have begun and not ended, however long the list is.
+fn gather(edit reader: PlateReader, edit excerpts: [Excerpt], scratch: Scratch) {
   header = reader.header
   var begun = 0, unfinished = List<Size>()
-  _ = reader.each_piece_near(cutouts.map(cutout => cutout.region.rows), (piece, pixels) => {
-    while begun < cutouts.size and cutouts[begun].region.rows.start < piece.rows.end {
+  _ = reader.each_piece_near(excerpts.map(excerpt => excerpt.region.rows), (piece, pixels) => {
+    while begun < excerpts.size and excerpts[begun].region.rows.start < piece.rows.end {
       unfinished.push(begun)
       begun += 1
     }
 
-    for at in unfinished { cutouts[at].add(piece, pixels, header, scratch) }
-    unfinished.retain(at => cutouts[at].region.rows.end > piece.rows.end)
+    for at in unfinished { excerpts[at].add(piece, pixels, header, scratch) }
+    unfinished.retain(at => excerpts[at].region.rows.end > piece.rows.end)
   })
 }
 
-fn Cutout.add(edit self, piece: Piece, pixels: [u8], header: Header, scratch: Scratch) {
+fn Excerpt.add(edit self, piece: Piece, pixels: [u8], header: Header, scratch: Scratch) {
   rows = @region.rows.inside(piece.rows)
   row_size = @region.columns.size() * pgm.pixel_size(header.frame().white)
   scratch.write_at(
@@ -79,11 +79,11 @@ fn Cutout.add(edit self, piece: Piece, pixels: [u8], header: Header, scratch: Sc
   @limit = max(@limit, header.limits.of_area(piece.areas.are_all_fine(@region.columns, rows)))
 }
 
-fn table_of(entries: [Entry], cutouts: [Cutout]) -> Text {
+fn table_of(entries: [Entry], excerpts: [Excerpt]) -> Text {
   var lines = entries.map(entry => "{entry.name},,,,,,\n")
-  for cutout in cutouts {
-    lines[cutout.index] =
-      "{entries[cutout.index].name},{cutout.region},{cutout.star_count},{cutout.limit}\n"
+  for excerpt in excerpts {
+    lines[excerpt.index] =
+      "{entries[excerpt.index].name},{excerpt.region},{excerpt.star_count},{excerpt.limit}\n"
   }
 
   "{catalog.heading},stars,limit\n" + lines.join("")

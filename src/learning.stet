@@ -38,7 +38,7 @@ fn specimen_radius(width: F64) -> Size { radius_for(width / (1.0 - width_spread)
 const centering_room = 4
 
 // How many rows a search reads on each side.
-pub const margin = max_radius + centering_room + 1
+pub const extra_rows = max_radius + centering_room + 1
 
 // Gathers the specimens in a band, which is searched from the top down.
 pub type Collector { finder: PeakFinder, tips: Set<Peak> = Set(), found: List<Specimen> = [] }

@@ -1,6 +1,6 @@
 // Lists stars from top to bottom. The row of a star's center says which strip lists it. Whoever
-// lists some rows fits the peaks in a margin around them too, from the same pixels as whoever lists
-// the next, so the two agree on where a star is without talking to each other.
+// lists some rows fits the peaks in an overlap around them too, from the same pixels as whoever
+// lists the next, so the two agree on where a star is without talking to each other.
 import ./background { Background }
 import ./exposure { Exposure }
 import ./fitting { Bench, Fitter }
@@ -11,7 +11,7 @@ import ./stars { Star, subpixels }
 // How far from some rows their stars' peaks are sought, and how far from those rows are read. A
 // rival is within one core of a star, and its peak within another. A fit may stray from its peak by
 // one core, and it reads another.
-pub fn margin(fitter: Fitter) -> Size { 2 * fitter.core() }
+pub fn overlap(fitter: Fitter) -> Size { 2 * fitter.core() }
 
 // This is lower than a star needs, since a box gathers its light less well than its shape does.
 const peak_deviations: F32 = 4.5
@@ -77,7 +77,7 @@ pub proof fn forgetting_is_harmless(
   claim lister.has_listed(kept, row, core)
 }
 
-// Searches the next rows, and adds the stars that this settles, which are a margin further up.
+// Searches the next rows, and adds the stars that this settles, which are an overlap further up.
 pub fn Lister.advance(
   edit self,
   rows: Span,
@@ -86,18 +86,20 @@ pub fn Lister.advance(
   fitter: Fitter,
   edit known: List<Star>,
 ) {
-  proved require @has_listed(known, rows.start - margin(fitter), fitter.core())
-  claim @has_listed(known, rows.end - margin(fitter), fitter.core())
+  proved require @has_listed(known, rows.start - overlap(fitter), fitter.core())
+  claim @has_listed(known, rows.end - overlap(fitter), fitter.core())
   claim are_apart(known, fitter.core()) and stars.run_down(known)
   claim (old known).is_prefix_of(known)
   claim every fit in @fits {
-    if rows.has(fit.row() + margin(fitter)) and wins(fit, @fits, fitter.core()) { known.has(fit) }
+    if rows.has(fit.row() + overlap(fitter)) and wins(fit, @fits, fitter.core()) { known.has(fit) }
   }
 
-  claim every star in known[(old known).size..] { star.y >= 16 * (rows.start - margin(fitter)) - 8 }
+  claim every star in known[(old known).size..] {
+    star.y >= 16 * (rows.start - overlap(fitter)) - 8
+  }
 
   @search(rows, exposure, background, fitter)
-  settled = Span { start: rows.start - margin(fitter), end: rows.end - margin(fitter) }
+  settled = Span { start: rows.start - overlap(fitter), end: rows.end - overlap(fitter) }
   prove @has_listed(known, settled.start, fitter.core())
   var listed = @stars_in(settled, fitter)
   prove every star in known {
@@ -129,7 +131,7 @@ fn Lister.search(
   }
 }
 
-// The stars whose centers are in the next rows, from left to right, once the margin around those
+// The stars whose centers are in the next rows, from left to right, once the overlap around those
 // has been searched.
 fn Lister.stars_in(edit self, rows: Span, fitter: Fitter) -> List<Star> {
   claim every star in result { rows.start * 16 - 8 <= star.y < rows.end * 16 - 8 }
@@ -151,7 +153,7 @@ fn Lister.stars_in(edit self, rows: Span, fitter: Fitter) -> List<Star> {
 
 // Several peaks can lead to one star, as on a saturated one's flat top. A fit is dropped if any
 // earlier one is near it, even one that's dropped too. Otherwise a chain of fits could carry a
-// decision in from beyond the margin.
+// decision in from beyond the overlap.
 fn without_repeats(edit fits: List<Star>, core: Size) -> List<Star> {
   require core > 0
   claim is_permutation(fits, old fits)

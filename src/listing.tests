@@ -7,8 +7,8 @@ fn list_in_strips(sky: Sky, strip_rows: Size) -> List<Star> {
   background = background_of(scan)
   fitter = Fitter.of(Shape.round(3.5), background.clumps)
   found = scan.rows.pieces(strip_rows).flat_map(strip => {
-    searched = strip.widened(margin(fitter))
-    rows = searched.widened(margin(fitter)).inside(scan.rows)
+    searched = strip.widened(overlap(fitter))
+    rows = searched.widened(overlap(fitter)).inside(scan.rows)
     window = skies.window_of(scan, rows)
     polarity = if sky.is_negative { Polarity.negative } else { :positive }
     exposure = Exposure { scan: window, fog: background.fog, polarity }

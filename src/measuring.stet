@@ -63,7 +63,7 @@ fn rows_for(down: Axis, plot_rows: Span) -> Span {
 fn measure_plot(layout: Plots, texture: Texture, scan: Window, x: Int, y: Int) -> Cell {
   level = level_of(scan, layout.across.plot(x), layout.down.plot(y))
   grain = cells.to_units(grain_of(layout, texture, scan, x, y, level))
-  Cell { level, pixel_grain: grain, clumped_grain: grain }
+  Cell { level, pixel_grain: grain, summed_grain: grain }
 }
 
 // Like a cell's, it's only as much of the grain as the twists see.

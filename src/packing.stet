@@ -159,22 +159,22 @@ fn Plan.pack_part(self, scan: ScanFile, strips: Span) -> PackedPart {
   var corrector = Corrector.new(@header.strips().rows_of(strips), @header, @background)
   var lister = Lister.new(@background, @fitter)
   judged = corrector.judged()
-  margin = listing.margin(@fitter)
-  lead = (@header.shape.radius + margin).round_up(area_side)
+  overlap = listing.overlap(@fitter)
+  lead = (@header.shape.radius + overlap).round_up(area_side)
   per_read = scan.rows_per_read(area_side)
   var window = Window.new(
     scan.frame,
-    max(judged.start - lead - margin, 0),
-    context_rows + lead + margin + per_read,
+    max(judged.start - lead - overlap, 0),
+    context_rows + lead + overlap + per_read,
   )
 
   // The model is drawn from the very stars that are written, as restoring will draw it.
   model = Model { fog: @header.fog, stamps: @fitter.stamps, polarity: @header.polarity }
   var known = List<Star>(), part = PackedPart {}
-  prove lead % 8 == 0 and lead >= 8 and margin >= 0 and per_read >= 8
+  prove lead % 8 == 0 and lead >= 8 and overlap >= 0 and per_read >= 8
   for top in judged.start - 2 * lead..judged.end by area_side {
     // No star is known twice, and the limits are the header's.
-    invariant lister.has_listed(known, top + lead - margin, @fitter.core())
+    invariant lister.has_listed(known, top + lead - overlap, @fitter.core())
       and corrector.limits == @header.limits
     invariant top % 8 == 0
     invariant corrector.is_at(max(top, judged.start), window, model)
@@ -189,8 +189,8 @@ fn Plan.pack_part(self, scan: ScanFile, strips: Span) -> PackedPart {
 
     spec earlier = window
     searched = Span { start: top + lead, end: top + lead + area_side }
-    if window.rows.end < searched.end + margin {
-      scan.read_to(searched.start + margin + per_read, edit window)
+    if window.rows.end < searched.end + overlap {
+      scan.read_to(searched.start + overlap + per_read, edit window)
       proof correcting.sliding_keeps_the_search(
         corrector,
         max(top, judged.start),
@@ -208,12 +208,12 @@ fn Plan.pack_part(self, scan: ScanFile, strips: Span) -> PackedPart {
     }
 
     // The shelf's stars are all known by now, and so are those of any strip that it settles.
-    prove top + area_side + @header.shape.radius <= searched.end - margin
+    prove top + area_side + @header.shape.radius <= searched.end - overlap
     index = strips.start + part.sections.size / 2
     proof correcting.one_more_shelf(corrector, top, index, strips.end)
     if corrector.add_shelf(top, window, model, known, @background) is some(coded) {
       // They go with the corrections of the strip that lists them.
-      prove @header.strips().listed_to(index + 1) <= 16 * (searched.end - margin) - 8
+      prove @header.strips().listed_to(index + 1) <= 16 * (searched.end - overlap) - 8
       @add_strip(index, coded, known, edit part)
 
       spec (before, needed) = (known, @header.strips().needed_from(index + 1))
@@ -227,7 +227,7 @@ fn Plan.pack_part(self, scan: ScanFile, strips: Span) -> PackedPart {
         before,
         known,
         needed,
-        searched.end - margin,
+        searched.end - overlap,
         @fitter.core(),
       )
     }

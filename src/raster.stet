@@ -15,9 +15,7 @@ pub data Span { start: Int, end: Int } where start <= end
 pub fn Span.size(self) -> Int { @end - @start }
 pub fn Span.has(self, at: Int) -> Bool { @start <= at < @end }
 
-pub fn Span.widened(self, margin: Size) -> Span {
-  Span { start: @start - margin, end: @end + margin }
-}
+pub fn Span.widened(self, extra: Size) -> Span { Span { start: @start - extra, end: @end + extra } }
 
 // The part of this span that's inside `bounds`, which may be empty.
 pub fn Span.inside(self, bounds: Span) -> Span {

@@ -61,11 +61,11 @@ fn search_band(
   measured: Background,
   polarities: [Polarity],
 ) -> List<List<Specimen>> {
-  (margin, per_read) = (learning.margin, scan.rows_per_read(area_side))
-  var window = Window.new(scan.frame, max(rows.start - margin, 0), 2 * margin + per_read)
+  (extra_rows, per_read) = (learning.extra_rows, scan.rows_per_read(area_side))
+  var window = Window.new(scan.frame, max(rows.start - extra_rows, 0), 2 * extra_rows + per_read)
   var collectors = polarities.map(_ => Collector.new(measured))
   for piece in rows.pieces(per_read) {
-    scan.read_to(piece.end + margin, edit window)
+    scan.read_to(piece.end + extra_rows, edit window)
     for at, polarity in polarities {
       collectors[at].search(piece, Exposure { scan: window, fog: measured.fog, polarity }, measured)
     }
@@ -106,13 +106,13 @@ fn count_stars(
   fitter: Fitter,
   polarity: Polarity,
 ) -> Size {
-  (margin, per_read) = (listing.margin(fitter), scan.rows_per_read(area_side))
-  first = max(rows.start - margin, 0).round_down(area_side)
-  var window = Window.new(scan.frame, max(first - margin, 0), 2 * margin + per_read)
+  (overlap, per_read) = (listing.overlap(fitter), scan.rows_per_read(area_side))
+  first = max(rows.start - overlap, 0).round_down(area_side)
+  var window = Window.new(scan.frame, max(first - overlap, 0), 2 * overlap + per_read)
   var lister = Lister.new(measured, fitter), known = List<Star>(), top = first
-  while top < rows.end + margin {
-    searched = Span { start: top, end: min(top + per_read, rows.end + margin) }
-    scan.read_to(searched.end + margin, edit window)
+  while top < rows.end + overlap {
+    searched = Span { start: top, end: min(top + per_read, rows.end + overlap) }
+    scan.read_to(searched.end + overlap, edit window)
     exposure = Exposure { scan: window, fog: measured.fog, polarity }
     lister.advance(searched, exposure, measured, fitter, edit known)
     top = searched.end

@@ -77,7 +77,7 @@ pub fn Search.new(width: Side, clumps: Clumps) -> Search {
     model_below: row,
     fours: Tier.new(4, width, 0),
     eights: Tier.new(8, width, 0),
-    sixteens: Tier.new(widest_window, width, margin_for(clumps)),
+    sixteens: Tier.new(widest_window, width, extra_columns_for(clumps)),
   }
 }
 
@@ -88,7 +88,7 @@ pub fn Search.new(width: Side, clumps: Clumps) -> Search {
 // No formula gives 4.3, so treat it as found by trial, on patches of 40 pixels. It adds one area
 // from a gain of 5.3, which is about a square of 6 or a Gaussian of 4, and two for the widest
 // clumps, whose gains are 6.4 and more.
-fn margin_for(clumps: Clumps) -> Size {
+fn extra_columns_for(clumps: Clumps) -> Size {
   area_side * (clumps.square_gain(widest_window) - 4.3).to_int_clamped(0, 2)
 }
 
@@ -636,10 +636,10 @@ inline fn protect_columns(columns: u64, left: Int, rows: Span, edit found: Areas
 
 // The windows of one size from 4 up. Their quarters are windows of the size below, of which
 // `quarters` has the rows that end in this shelf. `carried` sums each two in the row before those.
-// One that stands out is protected as if it were `margin` wider on each side.
+// One that stands out is protected as if it were `extra_columns` wider on each side.
 type Tier {
   thresholds: Thresholds,
-  margin: Size,
+  extra_columns: Size,
   stride: Size,
   quarters: List<Quarter>,
   carried: List<Half>,
@@ -656,11 +656,11 @@ const half_group = group / 2
 // Windows hang over the right edge, where there's no leftover light, to fill out the last group.
 fn padded(width: Side) -> Size { (width + 1).round_up(group * widest_window / 2) }
 
-fn Tier.new(side: Int, width: Side, margin: Size) -> Tier {
+fn Tier.new(side: Int, width: Side, extra_columns: Size) -> Tier {
   stride = padded(width) / (side / 2)
   Tier {
     thresholds: Thresholds { side },
-    margin,
+    extra_columns,
     stride,
     quarters: List.filled((stride + group) * (2 * area_side / side), Quarter(0)),
     carried: List.filled(stride, Half(0)),
@@ -815,7 +815,7 @@ inline fn Tier.judge_group(
     }
 
     if loud != 0 {
-      protect_windows(loud, first * step, top + (row - 1) * step, side, @margin, edit found)
+      protect_windows(loud, first * step, top + (row - 1) * step, side, @extra_columns, edit found)
     }
 
     if row % 2 == 1 {
@@ -847,7 +847,14 @@ inline fn limits_for(thresholds: [u32], first: Int, step: Int) -> [u32; group] {
 }
 
 // Protects each run of the windows that have a bit.
-fn protect_windows(loud: u32, left: Int, top: Int, side: Int, margin: Size, edit found: Areas) {
+fn protect_windows(
+  loud: u32,
+  left: Int,
+  top: Int,
+  side: Int,
+  extra_columns: Size,
+  edit found: Areas,
+) {
   spec is_valid = left >= 0 and top >= 0 and (side == 4 or side == 8 or side == 16)
   claim found.keeps(old found)
   claim if is_valid {
@@ -871,7 +878,7 @@ fn protect_windows(loud: u32, left: Int, top: Int, side: Int, margin: Size, edit
     first = masks.first_set_bit(rest) % group
     end = first + masks.first_set_bit(~(rest >> first)) % 64
     columns = Span { start: left + first * (side / 2), end: left + (end + 1) * (side / 2) }
-    found.protect(columns.widened(margin), Span { start: top, end: top + side })
+    found.protect(columns.widened(extra_columns), Span { start: top, end: top + side })
     rest = rest >> end << end
     prove every bit in first..end {
       if is_valid { found.protects(left + start_of(bit, side), top, side) }

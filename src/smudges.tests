@@ -33,7 +33,7 @@ pub fn plain_find(scan: Band, model: Band, background: Background) -> Set<(Int, 
   (width, height) = (scan.frame.width, scan.frame.height)
   var fine = Set<(Int, Int)>()
   for side in [1, 2, 4, 8, 16] {
-    beside = 1 + if side == 16 { margin_for(background.clumps) / 8 } else { 0 }
+    beside = 1 + if side == 16 { extra_columns_for(background.clumps) / 8 } else { 0 }
     for top in 0..height by max(side / 2, 1) {
       for left in 0..width by max(side / 2, 1) {
         var sum = 0

@@ -4,7 +4,7 @@ import ./raster { Frame }
 
 fn terrain_of(columns: Size, rows: Size, level: fn(Int, Int) -> Int) -> Terrain {
   measures = List.filled_by(rows, y => {
-    List.filled_by(columns, x => Cell { level: i32(level(x, y)), pixel_grain: 0, clumped_grain: 0 })
+    List.filled_by(columns, x => Cell { level: i32(level(x, y)), pixel_grain: 0, summed_grain: 0 })
   })
 
   rises = background.rises(Frame { width: 64 * columns, height: 64 * rows, white: 65535 }, measures)
