@@ -1,8 +1,8 @@
-// Finds what the fog and the stars leave unexplained. The leftover light is summed in square
-// windows of 1, 2, 4, 8 and 16 pixels, which overlap by half. A window whose sum is too large for
+// Finds what the fog and the stars leave unexplained. The leftover light is summed in squares
+// of 1, 2, 4, 8 and 16 pixels, which overlap by half. A square whose sum is too large for
 // grain, whether bright or dark, makes the areas around it fine.
 //
-// The search goes down the plate a shelf at a time, and judges the windows that end in each. It's
+// The search goes down the plate a shelf at a time, and judges the squares that end in each. It's
 // proved against squares.stet, and each `view` is the exact light that the proof speaks of.
 part proofs/smudges
 
@@ -20,12 +20,12 @@ import ./strips { context_rows }
 import ./tiles { Tile, tile_width }
 import ./window { Window }
 
-const widest_window = 16
+const widest_square = 16
 
-// A window protects the areas next to those it touches, so it can matter from this far away.
-claim context_rows >= area_side + widest_window / 2
+// A square protects the areas next to those it touches, so it can matter from this far away.
+claim context_rows >= area_side + widest_square / 2
 
-// The thresholds of one size of window in each column of cells. A window has the threshold of its
+// The thresholds of one size of square in each column of cells. A square has the threshold of its
 // top left pixel, which for some is in the shelf above.
 type Thresholds { side: Int, above: List<u32> = [], here: List<u32> = [] }
 
@@ -64,7 +64,7 @@ pub type Search {
   sixteens: Tier,
 }
 
-// A window of 2 pixels belongs to the tile that has its bottom right one, which may be off the
+// A square of 2 pixels belongs to the tile that has its bottom right one, which may be off the
 // plate.
 pub fn tile_count(width: Side) -> Side { width / tile_width + 1 }
 
@@ -77,11 +77,11 @@ pub fn Search.new(width: Side, clumps: Clumps) -> Search {
     model_below: row,
     fours: Tier.new(4, width, 0),
     eights: Tier.new(8, width, 0),
-    sixteens: Tier.new(widest_window, width, extra_columns_for(clumps)),
+    sixteens: Tier.new(widest_square, width, extra_columns_for(clumps)),
   }
 }
 
-// Among wide clumps, a patch at three times the grain stands out only in the widest windows that it
+// Among wide clumps, a patch at three times the grain stands out only in the widest squares that it
 // fills, and grain can hide the one at its corner. So those protect more columns on each side. The
 // rows that they may protect are bound by `context_rows`.
 //
@@ -89,7 +89,7 @@ pub fn Search.new(width: Side, clumps: Clumps) -> Search {
 // from a gain of 5.3, which is about a square of 6 or a Gaussian of 4, and two for the widest
 // clumps, whose gains are 6.4 and more.
 fn extra_columns_for(clumps: Clumps) -> Size {
-  area_side * (clumps.square_gain(widest_window) - 4.3).to_int_clamped(0, 2)
+  area_side * (clumps.square_gain(widest_square) - 4.3).to_int_clamped(0, 2)
 }
 
 // The rows have left the nearer caches by now, so they're fetched this many columns ahead.
@@ -177,7 +177,7 @@ pub inline fn Search.subtract_tile(
   TileLight { above, leftover, lowest, highest }
 }
 
-// Judges the windows of 1 and 2 pixels that end in a tile. `before` is the model's tile on its
+// Judges the squares of 1 and 2 pixels that end in a tile. `before` is the model's tile on its
 // left.
 pub inline fn Search.judge_tile(
   edit self,
@@ -308,7 +308,7 @@ inline fn put_blocks(
   }
 }
 
-// Judges the larger windows that end in the shelf. An area is settled once the shelves from two
+// Judges the larger squares that end in the shelf. An area is settled once the shelves from two
 // above it to two below it have been finished, apart from any above the plate.
 pub inline fn Search.finish_shelf(
   edit self,
@@ -383,7 +383,7 @@ inline fn louder_than(limit: u16, above: Row, lowest: Row, highest: Row) -> u32 
   masks.bitmask_x32(x => max(above[x].abs(), max(lowest[x].abs(), highest[x].abs())) > limit)
 }
 
-// The same for the windows of 2 pixels that end in each column. `carried` has the sums of each two
+// The same for the squares of 2 pixels that end in each column. `carried` has the sums of each two
 // rows in the tile before, and is left with this one's.
 inline fn pairs_louder_than(
   limit: u16,
@@ -413,18 +413,18 @@ inline fn pairs_louder_than(
     upper = if y == 0 { above } else { leftover[y - 1] }
     var sums = [i16(0); tile_width]
     var joined = [i16(0); 2 * tile_width]
-    var windows = [i16(0); tile_width]
+    var pair_sums = [i16(0); tile_width]
     for x in 0..tile_width { sums[x] = upper[x].saturating_add(leftover[y][x]) }
     for x in 0..2 * tile_width {
       joined[x] = if x < tile_width { carried[y][x] } else { sums[x - tile_width] }
     }
 
     for x in 0..tile_width {
-      windows[x] = sums[x].saturating_add(joined[tile_width - 1 + x])
+      pair_sums[x] = sums[x].saturating_add(joined[tile_width - 1 + x])
     }
 
-    for x in 0..tile_width { lowest[x] = min(lowest[x], windows[x]) }
-    for x in 0..tile_width { highest[x] = max(highest[x], windows[x]) }
+    for x in 0..tile_width { lowest[x] = min(lowest[x], pair_sums[x]) }
+    for x in 0..tile_width { highest[x] = max(highest[x], pair_sums[x]) }
     carried[y] = sums
   }
 
@@ -436,7 +436,7 @@ type Exact = i32 where -65535 <= it <= 65535
 // A row of leftover light, and the same moved one column to the right.
 data ExactRow { own: [Exact; tile_width], moved: [Exact; tile_width] }
 
-// Judges a tile's windows of 1 and 2 pixels in 32 bits, and sums its blocks.
+// Judges a tile's squares of 1 and 2 pixels in 32 bits, and sums its blocks.
 simd fn Search.judge_exactly(
   edit self,
   left: Int,
@@ -573,7 +573,7 @@ inline fn protect_loud(
   }
 }
 
-// The columns of the windows that end in these, counted from the area before the tile.
+// The columns of the squares that end in these, counted from the area before the tile.
 inline fn pair_columns(ends: u32) -> u64 {
   claim every x in 0..tile_width {
     if has_bit(u64(ends), x) { has_bit(result, x + 7) and has_bit(result, x + 8) }
@@ -634,7 +634,7 @@ inline fn protect_columns(columns: u64, left: Int, rows: Span, edit found: Areas
   }
 }
 
-// The windows of one size from 4 up. Their quarters are windows of the size below, of which
+// The squares of one size from 4 up. Their quarters are squares of the size below, of which
 // `quarters` has the rows that end in this shelf. `carried` sums each two in the row before those.
 // One that stands out is protected as if it were `extra_columns` wider on each side.
 type Tier {
@@ -645,16 +645,16 @@ type Tier {
   carried: List<Half>,
 }
 
-const max_quarter = widest_window * widest_window / 4 * 65535
+const max_quarter = widest_square * widest_square / 4 * 65535
 type Quarter = i32 where -max_quarter <= it <= max_quarter
 type Half = i32 where -2 * max_quarter <= it <= 2 * max_quarter
 
-// Windows are judged this many at a time.
+// Squares are judged this many at a time.
 const group = 32
 const half_group = group / 2
 
-// Windows hang over the right edge, where there's no leftover light, to fill out the last group.
-fn padded(width: Side) -> Size { (width + 1).round_up(group * widest_window / 2) }
+// Squares hang over the right edge, where there's no leftover light, to fill out the last group.
+fn padded(width: Side) -> Size { (width + 1).round_up(group * widest_square / 2) }
 
 fn Tier.new(side: Int, width: Side, extra_columns: Size) -> Tier {
   stride = padded(width) / (side / 2)
@@ -708,10 +708,10 @@ simd fn Search.judge_tiers(edit self, top: Int, edit found: Areas, view: ProofOn
   var no_quarters = List<Quarter>()
   @fours.judge(4, top, edit found, edit @eights.quarters, view)
   @eights.judge(8, top, edit found, edit @sixteens.quarters, view)
-  @sixteens.judge(widest_window, top, edit found, edit no_quarters, view)
+  @sixteens.judge(widest_square, top, edit found, edit no_quarters, view)
 }
 
-// The windows that don't overlap are the quarters of the next size, and their sums go in `next`.
+// The squares that don't overlap are the quarters of the next size, and their sums go in `next`.
 inline fn Tier.judge(
   edit self,
   side: Int,
@@ -815,7 +815,7 @@ inline fn Tier.judge_group(
     }
 
     if loud != 0 {
-      protect_windows(loud, first * step, top + (row - 1) * step, side, @extra_columns, edit found)
+      protect_squares(loud, first * step, top + (row - 1) * step, side, @extra_columns, edit found)
     }
 
     if row % 2 == 1 {
@@ -846,8 +846,8 @@ inline fn limits_for(thresholds: [u32], first: Int, step: Int) -> [u32; group] {
   limits
 }
 
-// Protects each run of the windows that have a bit.
-fn protect_windows(
+// Protects each run of the squares that have a bit.
+fn protect_squares(
   loud: u32,
   left: Int,
   top: Int,

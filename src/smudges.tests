@@ -28,7 +28,7 @@ fn find_in(rows: Span, scan: Band, model: Band, background: Background) -> Areas
   found
 }
 
-// The areas of the whole plate that should be fine, from summing each window by itself.
+// The areas of the whole plate that should be fine, from summing each square by itself.
 pub fn plain_find(scan: Band, model: Band, background: Background) -> Set<(Int, Int)> {
   (width, height) = (scan.frame.width, scan.frame.height)
   var fine = Set<(Int, Int)>()

@@ -43,7 +43,7 @@ spec fn quarter(quarters: [Quarter], stride: Int, row: Int, column: Int) -> Int 
   quarters.get(start + column) else 0
 }
 
-// Where the windows of some size start, when they're counted in steps of half their side.
+// Where the squares of some size start, when they're counted in steps of half their side.
 spec fn start_of(count: Int, side: Int) -> Int {
   if side == 4 { 2 * count } else if side == 8 { 4 * count } else { 8 * count }
 }
@@ -71,14 +71,14 @@ spec fn are_quarters(
   }
 }
 
-// Whether these columns carry the lower halves of a shelf's last windows.
+// Whether these columns carry the lower halves of a shelf's last squares.
 spec fn carries(carried: [Half], side: Int, excess: Excess, start: Int, end: Int) -> Bool {
   every column in start..end {
     carried.get(column) == excess.half(start_of(column, side), 8 - side / 2, side / 2)
   }
 }
 
-// Whether it's ready to judge a shelf's windows from column `first` on, once it has the quarters.
+// Whether it's ready to judge a shelf's squares from column `first` on, once it has the quarters.
 spec fn Tier.is_ready(self, side: Int, view: View, first: Int) -> Bool {
   (side == 4 or side == 8 or side == 16)
     and @stride % group == 0
