@@ -1,6 +1,9 @@
 // The only step that loses anything. A pixel is stored as a correction: the whole number of steps
 // that takes the model's value nearest to it. A step is 2 * limit + 1 gray levels, which is the
 // widest that leaves every pixel within the limit.
+//
+// That a whole plate keeps its limits is claimed by `pixels_come_back`, in correcting.stet.
+part proofs/rounding
 
 must not panic
 
@@ -125,13 +128,6 @@ pub inline fn Reaches.small_code(self, leftover: i16) -> u16 {
   }
 }
 
-pub proof fn a_small_code_reaches(bounds: Reaches, limit: u16, excess: Int, leftover: i16) {
-  require bounds.are_for(limit), leftover == saturated(excess)
-  claim if bounds.are_small(leftover, leftover) {
-    reaches(small_correction(bounds.small_code(leftover)), excess, limit)
-  }
-}
-
 // Restores one pixel as `restore` does, without leaving 16 bits.
 pub inline fn restore_small(model: u16, code: u16, limit: u16, white: u16) -> u16 {
   require code < 4
@@ -141,33 +137,4 @@ pub inline fn restore_small(model: u16, code: u16, limit: u16, white: u16) -> u1
   rise = if code == 2 { step } else { 0 }
   fall = if code & 1 == 0 { 0 } else if code == 1 { step } else { step.saturating_add(step) }
   min(model.saturating_add(rise).saturating_sub(fall), white)
-}
-
-// What a run of pixels comes back as. However poor the model is, each is within the limit.
-pub fn round_trip(pixels: [u16], model: [u16], limit: u16, white: u16) -> List<u16> {
-  require model.size == pixels.size, every pixel in pixels { pixel <= white }
-  claim result.size == pixels.size
-  claim every x in 0..pixels.size {
-    result[x] <= white and -Int(limit) <= Int(result[x]) - Int(pixels[x]) <= Int(limit)
-  }
-
-  var corrections = List.filled(pixels.size, i32(0)), restored = List.filled(pixels.size, u16(0))
-  round(pixels, model, limit, edit corrections)
-  restore(model, corrections, limit, white, edit restored)
-  restored
-}
-
-// What a pixel of empty sky comes back as, or none if it needs more than two bits.
-pub fn small_round_trip(pixel: u16, model: u16, limit: u16, white: u16) -> u16? {
-  require pixel <= white
-  claim if result is some(back) {
-    back <= white and -Int(limit) <= Int(back) - Int(pixel) <= Int(limit)
-  }
-
-  claim if (Int(pixel) - Int(model)).abs() <= min(3 * Int(limit) + 1, 32766) { result is not none }
-
-  bounds = Reaches.of(limit)
-  leftover = subtract(pixel, model)
-  if not bounds.are_small(leftover, leftover) { return none }
-  restore_small(model, bounds.small_code(leftover), limit, white)
 }

@@ -1,3 +1,19 @@
+// What a run of pixels comes back as.
+fn round_trip(pixels: [u16], model: [u16], limit: u16, white: u16) -> List<u16> {
+  var corrections = List.filled(pixels.size, i32(0)), restored = List.filled(pixels.size, u16(0))
+  round(pixels, model, limit, edit corrections)
+  restore(model, corrections, limit, white, edit restored)
+  restored
+}
+
+// What a pixel of empty sky comes back as, or none if it needs more than two bits.
+fn small_round_trip(pixel: u16, model: u16, limit: u16, white: u16) -> u16? {
+  bounds = Reaches.of(limit)
+  leftover = subtract(pixel, model)
+  if not bounds.are_small(leftover, leftover) { return none }
+  restore_small(model, bounds.small_code(leftover), limit, white)
+}
+
 test round_trip {
   [100, 102, 103, 97], [100, 100, 100, 100], 2, 255 => [100, 100, 105, 95]
   [0, 65535], [65535, 0], 0, 65535                  => [0, 65535]
