@@ -15,10 +15,11 @@ import ./pgm { BadScan }
 import ./regions { Region }
 import ./reports { OtherFrame }
 import ./restoring { PlateReader }
-import ./scan_file { ScanFile }
+import ./safeguards { OutputIsInput, OutputIsScan, open_input, open_plate, open_scan }
 import ./scratch { Scratch }
 import ./sections { BadPlate, SectionReader }
 import ./stars { subpixels }
+import ./streams { Stream }
 
 // Packs scans of sky photographs as fog, stars and corrections. Scans are binary PGM files. A
 // plate, a list or an output may be -, for standard input or output.
@@ -49,8 +50,6 @@ CutOptions is cli.Cli
 data BothFromStdin {}
 data FolderOfOtherGroup {}
 data InputInFolder {}
-data OutputIsInput {}
-data OutputIsScan {}
 data OutsideLimits {}
 data OutsidePlate {}
 data PipeClosed {}
@@ -151,18 +150,14 @@ fn print(bytes: [u8]) {
 
 fn pack(scan: Path, plate: Path?, options: packing.Options) {
   claim before file_changes.save_by_writer(path, _, _) {
-    open_scan(scan, some(path)) returned _ and leads_to_a_scan(some(path)) returned false
+    open_scan(scan, some(path)) returned _ and safeguards.leads_to_a_scan(some(path)) returned false
   }
 
   claim before io.save_or_print(target, _) {
-    open_scan(scan, target) returned _ and leads_to_a_scan(target) returned false
+    open_scan(scan, target) returned _ and safeguards.leads_to_a_scan(target) returned false
   }
 
-  if leads_to_a_scan(plate) {
-    if is_overwritten(io.stat(scan), plate) { fail OutputIsInput {} }
-    fail OutputIsScan {}
-  }
-
+  safeguards.check_output_is_no_scan(scan, plate)
   opened = open_scan(scan, plate)
   if plate is some(path) and is_plain_file(path) {
     return file_changes.save_by_writer(
@@ -346,55 +341,10 @@ fn verify(scan: Path, plate: Path?) {
   if not comparison.is_within_limits() { fail OutsideLimits {} }
 }
 
-fn open_scan(scan: Path, output: Path?) -> ScanFile {
-  claim if succeeds { is_overwritten(_, output) returned false }
-
-  if is_overwritten(io.stat(scan), output) { fail OutputIsInput {} }
-  ScanFile.open(scan)
-}
-
-fn open_plate(plate: Path?, output: Path?) -> PlateReader {
-  claim if succeeds { is_overwritten(_, output) returned false }
-
-  PlateReader.new(open_input(plate, output))
-}
-
-fn open_input(input: Path?, output: Path?) -> io.Reader {
-  claim if succeeds { is_overwritten(_, output) returned false }
-
-  opened = if input is some(path) { io.open(path) } else { io.open_stdin() }
-  found = if opened is some(file) { file.stat() } else { stream_stat("/dev/stdin") }
-  if is_overwritten(found, output) { fail OutputIsInput {} }
-  file = take opened else return io.stdin()
-  file.into_reader()
-}
-
-// A terminal or a socket can be read and written at once without harm.
-fn is_overwritten(input: io.Stat?, output: Path?) -> Bool {
-  (some(read_from), some(written_to)) = (input, output_stat(output)) else return false
-  read_from.is_same_file(written_to) and read_from.kind is not :char_device | :socket
-}
-
 // Only a plain file that has a name can be lost. Anything else may have no real path to compare.
 fn holds_input(folder: Path, input: Path?) -> Bool {
-  found = if input is some(path) { io.stat(path) } else { stream_stat("/dev/stdin") }
+  found = Stream.input.stat_for(input)
   if found?.kind is not some(:file) { return false }
-  file: Path = input else "/dev/stdin"
+  file = Stream.input.path_for(input)
   file_details.metadata(file, follow: true)?.links != 0 and io.is_within(file, folder)
-}
-
-// Reading a pipe or a device could wait, or take what's meant for someone else.
-fn leads_to_a_scan(output: Path?) -> Bool {
-  found = output_stat(output) else return false
-  found.kind is :file and found.size > 0 and scan_file.is_scan(io.open(output else "/dev/stdout"))
-}
-
-// No name means standard output, which may have been redirected to a file.
-fn output_stat(output: Path?) -> io.Stat? {
-  if output is some(path) { io.stat(path) } else { stream_stat("/dev/stdout") }
-}
-
-// A stream that can't be looked up can often still be used.
-fn stream_stat(stream: Path) -> io.Stat? {
-  io.stat(stream) catch _ { none }
 }
