@@ -12,13 +12,13 @@ import ./catalog { BadLine }
 import ./cutting
 import ./packing
 import ./pgm { BadScan }
+import ./pictures { Picture }
 import ./regions { Region }
 import ./reports { OtherFrame }
 import ./restoring { PlateReader }
 import ./safeguards { OutputIsInput, OutputIsScan, open_input, open_plate, open_scan }
 import ./scratch { Scratch }
 import ./sections { BadPlate, SectionReader }
-import ./stars { subpixels }
 import ./streams { Stream }
 
 // Packs scans of sky photographs as fog, stars and corrections. Scans are binary PGM files. A
@@ -126,12 +126,9 @@ fn run(command: Command) {
   match command {
     :pack(scan, plate, options) => pack(scan.path(), plate.path(), options)
     :restore(plate, output, Selection { region: none }) => restore(plate.path(), output.path())
-    :restore(plate, output, Selection { region: some(region) }) =>
-      restore_region(plate.path(), output.path(), region)
+    :restore(plate, output, selection) => draw(:scan, plate.path(), output.path(), selection.region)
     :stars(plate, selection) => list_stars(plate.path(), selection.region)
-    :map(plate, output, Selection { region: none }) => draw_map(plate.path(), output.path())
-    :map(plate, output, Selection { region: some(region) }) =>
-      map_region(plate.path(), output.path(), region)
+    :map(plate, output, selection) => draw(:map, plate.path(), output.path(), selection.region)
     :cut(plate, list, folder, options) =>
       cut(plate.path(), list.path(), folder.path(), options.replace)
     :info(plate) => describe(plate.path())
@@ -169,6 +166,8 @@ fn pack(scan: Path, plate: Path?, options: packing.Options) {
   io.save_or_print(plate, add => packing.pack(opened, options, add))
 }
 
+// Restores a whole scan. Standard output and a plain file each have a faster way than `draw`'s,
+// which writes one piece while it makes the next.
 fn restore(plate: Path?, output: Path?) {
   claim before file_changes.save_by_writer(path, _, _) { open_plate(plate, some(path)) returned _ }
   claim before io.save_or_print(target, _) { open_plate(plate, target) returned _ }
@@ -184,23 +183,15 @@ fn restore(plate: Path?, output: Path?) {
     )
   }
 
-  io.save_or_print(output, add => {
-    add(pgm.header_text(reader.header.frame()))
-    _ = reader.each_piece((_, pixels) => add(pixels))
-  })
+  io.save_or_print(output, add => Picture.scan.write(edit reader, none, add))
 }
 
-fn restore_region(plate: Path?, output: Path?, asked: Region) {
+fn draw(picture: Picture, plate: Path?, output: Path?, asked: Region?) {
   claim before io.save_or_print(target, _) { open_plate(plate, target) returned _ }
 
   var reader = open_plate(plate, output)
-  (region, frame) = (what_remains(asked, edit reader), reader.header.frame())
-  io.save_or_print(output, add => {
-    add(region.header_text(frame.white))
-    _ = reader.each_piece_near([region.rows], (piece, pixels) => {
-      add(region.crop(frame, piece.rows, pixels))
-    })
-  })
+  region = if asked is some(wanted) { some(what_remains(wanted, edit reader)) } else { none }
+  io.save_or_print(output, add => picture.write(edit reader, region, add))
 }
 
 // Only a plain file has a writer that can work beside other cores. Anything else, such as a link, a
@@ -215,14 +206,7 @@ fn list_stars(plate: Path?, asked: Region?) {
 
   var reader = open_plate(plate, none)
   region = what_remains(asked else Region.whole(reader.header.frame()), edit reader)
-  io.with_stdout(add => {
-    add("x,y,brightness\n")
-    reader.each_star(star => {
-      if region.has_star(star) {
-        add("{in_pixels(star.x)},{in_pixels(star.y)},{star.brightness}\n")
-      }
-    })
-  })
+  io.with_stdout(add => reports.write_stars(edit reader, region, add))
 }
 
 // If nothing remains, the plate is still read through, so that damage is what's reported.
@@ -231,32 +215,6 @@ fn what_remains(asked: Region, edit reader: PlateReader) -> Region {
     reader.each_star(_ => {})
     fail OutsidePlate {}
   }
-}
-
-fn in_pixels(position: Int) -> Text { (F64(position) / F64(subpixels)).to_fixed(4) }
-
-fn draw_map(plate: Path?, output: Path?) {
-  claim before io.save_or_print(target, _) { open_plate(plate, target) returned _ }
-
-  var reader = open_plate(plate, output)
-  io.save_or_print(output, add => {
-    frame = reports.map_frame(reader.header.frame())
-    add(pgm.header_text(frame))
-    _ = reader.each_piece((piece, _) => add(reports.map_of(piece, frame.width)))
-  })
-}
-
-fn map_region(plate: Path?, output: Path?, asked: Region) {
-  claim before io.save_or_print(target, _) { open_plate(plate, target) returned _ }
-
-  var reader = open_plate(plate, output)
-  (region, frame) = (what_remains(asked, edit reader), reports.map_frame(reader.header.frame()))
-  io.save_or_print(output, add => {
-    add(region.header_text(frame.white))
-    _ = reader.each_piece_near([region.rows], (piece, _) => {
-      add(region.crop(frame, piece.rows, reports.map_of(piece, frame.width)))
-    })
-  })
 }
 
 // The pictures get the permissions of any new file, and may be as many and as large as the list

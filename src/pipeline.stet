@@ -22,6 +22,16 @@ pub data PackedStrip { rows: Span, listed: List<Star>, coded: List<u8> }
 // `listed` has the stars whose nearest pixel is in them.
 pub data Piece { rows: Span, areas: Areas, listed: List<Star>, size: Size }
 
+// Passes on each row's number with each run of its columns that has one limit.
+pub fn Piece.each_run(self, width: Side, visit: fn(Int, areas.Run)) {
+  for index, rows in @rows.pieces(area_side) {
+    runs = areas.runs(@areas.shelves[index], width)
+    for y in rows.start..rows.end {
+      for run in runs { visit(y, run) }
+    }
+  }
+}
+
 // In each step, a core makes at least this many bytes.
 pub const block_size = 1 << 18
 

@@ -1,11 +1,10 @@
 // What the commands say about a packed plate.
 import ./pgm
-import ./pipeline { Piece }
-import ./raster { Frame, Side }
+import ./regions { Region }
 import ./restoring { PlateReader }
 import ./rounding { Limits }
-import ./areas { area_side }
 import ./scan_file { ScanFile }
+import ./stars { subpixels }
 
 pub fn describe(take reader: PlateReader) -> Text {
   var area_count = 0, fine_count = 0
@@ -27,27 +26,17 @@ pub fn describe(take reader: PlateReader) -> Text {
     """
 }
 
-pub fn map_frame(frame: Frame) -> Frame { Frame { ..frame, white: 255 } }
-
-// A picture that's white where the limit is fine, and black where it's coarse.
-pub fn map_of(piece: Piece, width: Side) -> List<u8> {
-  var map = List.filled(piece.rows.size() * width, u8(0))
-  each_run(piece, width, (y, run) => {
-    edit row = map[(y - piece.rows.start) * width..]
-    if run.is_fine { row[run.columns.start..run.columns.end].fill(255) }
-  })
-
-  map
-}
-
-fn each_run(piece: Piece, width: Side, visit: fn(Int, areas.Run)) {
-  for index, rows in piece.rows.pieces(area_side) {
-    runs = areas.runs(piece.areas.shelves[index], width)
-    for y in rows.start..rows.end {
-      for run in runs { visit(y, run) }
+// The region's stars as CSV, from top to bottom.
+pub fn write_stars<E>(edit reader: PlateReader, region: Region, add: fn([u8]) fails E) {
+  add("x,y,brightness\n")
+  reader.each_star(star => {
+    if region.has_star(star) {
+      add("{in_pixels(star.x)},{in_pixels(star.y)},{star.brightness}\n")
     }
-  }
+  })
 }
+
+fn in_pixels(position: Int) -> Text { (F64(position) / F64(subpixels)).to_fixed(4) }
 
 pub data OtherFrame {}
 
@@ -60,7 +49,7 @@ pub fn compare(scan: ScanFile, take reader: PlateReader) -> Comparison {
   (width, pixel_size) = (scan.frame.width, pgm.pixel_size(scan.frame.white))
   _ = reader.each_piece((piece, pixels) => {
     original = scan.window(piece.rows)
-    each_run(piece, width, (y, run) => {
+    piece.each_run(width, (y, run) => {
       first = (y - piece.rows.start) * width + run.columns.start
       restored = pixels[first * pixel_size..][..run.columns.size() * pixel_size]
       edit worst = if run.is_fine { found.fine_error } else { found.coarse_error }
