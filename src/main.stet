@@ -1,15 +1,14 @@
 import cli
 import error
 import file_changes
-import file_details
 import file_trees
 import io
 import sockets
-import system
 import tasks
 import unix
 import ./catalog { BadLine }
 import ./cutting
+import ./folders { FolderOfOtherGroup, InputInFolder }
 import ./packing
 import ./pgm { BadScan }
 import ./pictures { Picture }
@@ -19,7 +18,6 @@ import ./restoring { PlateReader }
 import ./safeguards { OutputIsInput, OutputIsScan, open_input, open_plate, open_scan }
 import ./scratch { Scratch }
 import ./sections { BadPlate, SectionReader }
-import ./streams { Stream }
 
 // Packs scans of sky photographs as fog, stars and corrections. Scans are binary PGM files. A
 // plate, a list or an output may be -, for standard input or output.
@@ -48,8 +46,6 @@ data CutOptions {
 CutOptions is cli.Cli
 
 data BothFromStdin {}
-data FolderOfOtherGroup {}
-data InputInFolder {}
 data OutsideLimits {}
 data OutsidePlate {}
 data PipeClosed {}
@@ -166,8 +162,15 @@ fn pack(scan: Path, plate: Path?, options: packing.Options) {
   io.save_or_print(plate, add => packing.pack(opened, options, add))
 }
 
-// Restores a whole scan. Standard output and a plain file each have a faster way than `draw`'s,
-// which writes one piece while it makes the next.
+// Only a plain file has a writer that can work beside other cores. Anything else, such as a link, a
+// named pipe or a name that can't be looked up, is left to `save_or_print`.
+fn is_plain_file(path: Path) -> Bool {
+  found = io.stat_no_follow(path) catch _ { return false }
+  (found?.kind else :file) is :file
+}
+
+// Restores a whole scan. It's faster than `draw` on standard output or a plain file, where one
+// piece can be written while the next is made.
 fn restore(plate: Path?, output: Path?) {
   claim before file_changes.save_by_writer(path, _, _) { open_plate(plate, some(path)) returned _ }
   claim before io.save_or_print(target, _) { open_plate(plate, target) returned _ }
@@ -194,13 +197,6 @@ fn draw(picture: Picture, plate: Path?, output: Path?, asked: Region?) {
   io.save_or_print(output, add => picture.write(edit reader, region, add))
 }
 
-// Only a plain file has a writer that can work beside other cores. Anything else, such as a link, a
-// named pipe or a name that can't be looked up, is left to `save_or_print`.
-fn is_plain_file(path: Path) -> Bool {
-  found = io.stat_no_follow(path) catch _ { return false }
-  (found?.kind else :file) is :file
-}
-
 fn list_stars(plate: Path?, asked: Region?) {
   claim before io.with_stdout(_) { open_plate(plate, none) returned _ }
 
@@ -217,14 +213,6 @@ fn what_remains(asked: Region, edit reader: PlateReader) -> Region {
   }
 }
 
-// The pictures get the permissions of any new file, and may be as many and as large as the list
-// asks.
-const folder_options = system.TreeOptions {
-  max_total_bytes: Size.largest(),
-  max_entries: Size.largest(),
-  mode: 0o666,
-}
-
 fn cut(plate: Path?, list: Path?, folder: Path, may_replace: Bool) {
   claim before file_trees.save_tree_with(_, _, _) {
     open_input(list, none) returned _ and open_plate(plate, none) returned _
@@ -234,8 +222,8 @@ fn cut(plate: Path?, list: Path?, folder: Path, may_replace: Bool) {
   claim before file_trees.save_tree_with(target, given, _) {
     if given.replace_target {
       may_replace
-        and holds_input(target, plate) returned false
-        and holds_input(target, list) returned false
+        and folders.holds_input(target, plate) returned false
+        and folders.holds_input(target, list) returned false
     }
   }
 
@@ -243,44 +231,17 @@ fn cut(plate: Path?, list: Path?, folder: Path, may_replace: Bool) {
   claim succeeds == (file_trees.save_tree_with returned _)
 
   if plate is none and list is none { fail BothFromStdin {} }
-
-  // The save refuses this too, but only after the list is read, and calls a name like . invalid.
-  if io.stat_no_follow(folder) is some(found) and not (may_replace and found.kind is :folder) {
-    fail io.error(folder, :exists)
-  }
-
-  if may_replace and (holds_input(folder, plate) or holds_input(folder, list)) {
-    fail InputInFolder {}
-  }
+  folders.check_target(folder, may_replace, plate, list)
 
   entries = catalog.parse(open_input(list, none).read_all())
   var reader = open_plate(plate, none)
-  options = system.TreeOptions { ..folder_options, replace_target: may_replace }
-  file_trees.save_tree_with(folder, options, tree => {
-    tree.add_folder("")  // Without this, a folder with no pictures can't replace another.
+  folders.save(folder, may_replace, tree => {
     summary = cutting.cut(edit reader, entries, Scratch.beside(folder), edit tree)
 
     // This comes before the folder appears, so nothing changes if it fails. Unlike `print`, it
     // notices Ctrl-C while nobody is reading.
     io.write_stdout(summary) catch io.Error { reason: :closed, .. } { fail PipeClosed {} }
-  }) catch error.Error(e) {
-    if e.code == "denied" and depends_on_its_group(folder) { fail FolderOfOtherGroup {} }
-    fail e
-  }
-}
-
-// Whether the user's folder lets its group do more or less than others, and a new one would be in
-// another group. The save refuses to replace such a folder, without saying why.
-fn depends_on_its_group(folder: Path) -> Bool {
-  {
-    old = file_details.metadata(folder, follow: false) else return false
-    (for_group, for_others) = ((old.mode >> 3) & 7, old.mode & 7)
-    old.user == Process.user()
-      and for_group != for_others
-      and old.group != Scratch.beside(folder).group()
-  } catch _ {
-    false  // Then something else is wrong.
-  }
+  })
 }
 
 fn describe(plate: Path?) {
@@ -297,12 +258,4 @@ fn verify(scan: Path, plate: Path?) {
   comparison = reports.compare(open_scan(scan, none), open_plate(plate, none))
   print("{comparison.text()}\n")
   if not comparison.is_within_limits() { fail OutsideLimits {} }
-}
-
-// Only a plain file that has a name can be lost. Anything else may have no real path to compare.
-fn holds_input(folder: Path, input: Path?) -> Bool {
-  found = Stream.input.stat_for(input)
-  if found?.kind is not some(:file) { return false }
-  file = Stream.input.path_for(input)
-  file_details.metadata(file, follow: true)?.links != 0 and io.is_within(file, folder)
 }

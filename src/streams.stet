@@ -18,3 +18,8 @@ pub fn Stream.stat_for(self, operand: Path?) -> io.Stat? {
     none
   }
 }
+
+// Returns none if standard input has to be read in order, as a pipe does.
+pub fn open_file(input: Path?) -> io.File? {
+  if input is some(path) { io.open(path) } else { io.open_stdin() }
+}
