@@ -1,7 +1,7 @@
 import random
 import ./bands { draw_fog }
 import ./fog { cell_side }
-import ./skies { Blot, Sky, Spot, background_of }
+import ./skies { Blot, Crowd, Sky, background_of }
 
 fn worst_fog_error(sky: Sky, widest_patch: Side = usual_widest_patch, rim: Int = 0) -> F64 {
   scan = sky.scan()
@@ -96,14 +96,8 @@ test "grain is measured, and so is its clumping" {
 }
 
 test "crowded stars aren't taken for grain, which would hide faint smudges" {
-  var rng = random.new(1)
-  spots = List.filled_by(220, _ => Spot {
-    x: 256.0 * rng.float(),
-    y: 256.0 * rng.float(),
-    height: 900.0 / (1.0 - rng.float()),
-  })
-
-  sky = Sky { width: 256, height: 256, spots, tilt: 0.5, is_negative: each(false, true) }
+  crowd = Crowd { count: 220, faintest: 900.0, seed: 1 }
+  sky = Sky { width: 256, height: 256, tilt: 0.5, is_negative: each(false, true) }.with_crowd(crowd)
   grain = background_of(sky.scan()).grain_at(0, 0)
   expect grain.pixel.is_near(100.0, 10.0)
   expect grain.summed.is_near(100.0, 20.0)

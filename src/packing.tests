@@ -9,7 +9,7 @@ import ./fog
 import ./pgm
 import ./raster { Frame, White }
 import ./restoring { PlateReader }
-import ./skies { Blot, Margin, Sky, Spot, grid_of }
+import ./skies { Blot, Crowd, Margin, Sky, Spot, grid_of }
 import ./smudges
 import ./stars { Stamps }
 
@@ -421,8 +421,8 @@ test "however the grain clumps, it sets the limits, and is neither smudge nor st
   expect restored.listed.size <= spots.size + 1
 }
 
-// It has a wide star to every 120 by 120 pixels.
-fn starry_sky(side: Side) -> Sky {
+// Its grain clumps over a square of 6, and it has a wide star to every 120 by 120 pixels.
+fn clumpy_starry_sky(side: Side) -> Sky {
   Sky {
     width: side,
     height: side,
@@ -441,14 +441,14 @@ fn starry_sky(side: Side) -> Sky {
 test "clumps under a scanner's noise, or on a scan that was scaled up from 8 bits, aren't stars" {
   set_time_limit(120s)
   (noise, step) = each((60.0, 1), (0.0, 257))
-  restored = round_trip(Sky { ..starry_sky(1024), noise, step }.scan())
+  restored = round_trip(Sky { ..clumpy_starry_sky(1024), noise, step }.scan())
   expect restored.listed.size == 64 and restored.fine_share() < 0.01
   expect F64(restored.limits.coarse).is_near(315.0, 15.0)
 }
 
 test "a blank margin around clumped grain adds no stars, and leaves the sky coarse" {
   set_time_limit(120s)
-  sky = Sky { ..starry_sky(1024), margin: Margin.all_around(60, 2000.0, 20.0) }
+  sky = Sky { ..clumpy_starry_sky(1024), margin: Margin.all_around(60, 2000.0, 20.0) }
   restored = round_trip(sky.scan())
   expect restored.listed.size == 64 and restored.fine_share_inside(sky) < 0.01
   expect F64(restored.limits.coarse).is_near(300.0, 15.0)
@@ -470,7 +470,7 @@ fn expect_grain_is_understood(sky: Sky) {
 }
 
 fn any_clumpy_sky(side: Side, edit rng: random.Rng) -> Sky {
-  sky = starry_sky(side)
+  sky = clumpy_starry_sky(side)
   Sky {
     ..sky,
     tilt: 0.3 * rng.float(),
@@ -521,7 +521,13 @@ test "among clumps, a patch in a margin's corner doesn't side with the margin" {
   set_time_limit(120s)
   (side, width) = each((768, 48), (1024, 102))
   blots = [Blot { left: width, top: width, columns: 256, rows: 256, height: -800.0 }]
-  sky = Sky { ..starry_sky(side), spots: [], blots, margin: Margin.all_around(width, 2000.0, 20.0) }
+  sky = Sky {
+    ..clumpy_starry_sky(side),
+    spots: [],
+    blots,
+    margin: Margin.all_around(width, 2000.0, 20.0),
+  }
+
   expect round_trip(sky.scan()).is_fine_all_over(blots[0], side)
 }
 
@@ -602,13 +608,8 @@ test "on a large plate, crowded stars and nebulae aren't taken for clumps" {
   set_time_limit(120s)
   crowds = [(0, 3.5), (80, 3.5), (700, 3.5), (4000, 3.5), (6000, 2.0), (400, 10.0), (300, 30.0)]
   checksums = crowds.map(((count, width)) => {
-    var rng = random.new(count)
-    spots = List.filled_by(count, _ => {
-      (x, y) = (450.0 * rng.float(), 460.0 * rng.float())
-      Spot { x, y, height: 300.0 / (1.0 - rng.float()), width }
-    })
-
-    _ = round_trip(Sky { width: 450, height: 460, spots, is_negative: count % 3 == 1 }.scan())
+    sky = Sky { width: 450, height: 460, is_negative: count % 3 == 1 }
+    _ = round_trip(sky.with_crowd(Crowd { count, faintest: 300.0, width, seed: count }).scan())
     crc.crc32(0, io.read("plate"))
   })
 

@@ -204,6 +204,21 @@ pub fn grid_of(spot: Spot, per_side: Int, spacing: F64) -> List<Spot> {
   })
 }
 
+// Stars at random places, of which half are over twice as high as the faintest.
+pub data Crowd { count: Size, faintest: F64, width: F64 = 3.5, seed: Int }
+
+pub fn Sky.with_crowd(self, crowd: Crowd) -> Sky {
+  var rng = random.new(crowd.seed)
+  spots = List.filled_by(crowd.count, _ => Spot {
+    x: F64(@width) * rng.float(),
+    y: F64(@height) * rng.float(),
+    height: crowd.faintest / (1.0 - rng.float()),
+    width: crowd.width,
+  })
+
+  Sky { ..self, spots }
+}
+
 // A band's pixels as a PGM file has them.
 pub fn bytes_of(band: Band) -> List<u8> {
   if band.frame.white < 256 { return band.pixels.map(pixel => u8(pixel)) }

@@ -1,19 +1,11 @@
 import random
 import ./bands { Band }
-import ./skies { Blur, Sky, Spot }
+import ./skies { Blur, Crowd, Sky }
 
 fn learned_from(scan: Band) -> Clumps { skies.background_of(scan).clumps }
 
-fn crowd(count: Size, width: F64) -> List<Spot> {
-  var rng = random.new(count)
-  List.filled_by(count, _ => {
-    Spot {
-      x: 256.0 * rng.float(),
-      y: 256.0 * rng.float(),
-      height: 500.0 / (1.0 - rng.float()),
-      width,
-    }
-  })
+fn crowded_sky(count: Size, width: F64) -> Sky {
+  Sky { width: 256, height: 256 }.with_crowd(Crowd { count, faintest: 500.0, width, seed: count })
 }
 
 fn is_near(learned: Clumps, across: Spread, down: Spread, share: F32 = 1.0) -> Bool {
@@ -25,7 +17,7 @@ fn is_near(learned: Clumps, across: Spread, down: Spread, share: F32 = 1.0) -> B
 
 test "clumps are learned, under stars of either polarity too" {
   (side, stars, is_negative) = (each(2, 5, 8), each(0, 100), each(false, true))
-  sky = Sky { width: 256, height: 256, blur: :square(side), spots: crowd(stars, 3.5), is_negative }
+  sky = Sky { ..crowded_sky(stars, 3.5), blur: :square(side), is_negative }
   expect is_near(learned_from(sky.scan()), :even(F32(side)), :even(F32(side)))
 }
 
@@ -54,15 +46,7 @@ test "a scanner's own noise may lie over the clumps" {
 
 test "clumps are learned under more noise than grain, among stars of either polarity" {
   (side, stars, is_negative) = (each(2, 5, 8), each(0, 40), each(false, true))
-  sky = Sky {
-    width: 256,
-    height: 256,
-    blur: :square(side),
-    noise: 200.0,
-    spots: crowd(stars, 3.5),
-    is_negative,
-  }
-
+  sky = Sky { ..crowded_sky(stars, 3.5), blur: :square(side), noise: 200.0, is_negative }
   real = Clumps { share: 0.2, across: :even(F32(side)), down: :even(F32(side)) }
   expect (learned_from(sky.scan()).square_gain(16) / real.square_gain(16)).is_near(1.0, 0.2)
 }
@@ -87,11 +71,11 @@ test "stars and nebulae aren't clumps, however crowded" {
     (30, 20.0),
     (80, 40.0),
   )
-  sky = Sky { width: 256, height: 256, spots: crowd(count, width), is_negative: each(false, true) }
+  sky = Sky { ..crowded_sky(count, width), is_negative: each(false, true) }
   expect learned_from(sky.scan()) == no_clumps
 }
 
 test "a nebula with no grain over it isn't clumps" {
-  sky = Sky { width: 256, height: 256, grain: 0.0, spots: crowd(80, 40.0) }
+  sky = Sky { ..crowded_sky(80, 40.0), grain: 0.0 }
   expect learned_from(sky.scan()) == no_clumps
 }
