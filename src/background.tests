@@ -1,9 +1,9 @@
 import random
 import ./bands { draw_fog }
 import ./fog { cell_side }
-import ./skies { Blot, Crowd, Sky, background_of }
+import ./skies { Crowd, Sky, background_of }
 
-fn worst_fog_error(sky: Sky, widest_patch: Side = usual_widest_patch, rim: Int = 0) -> F64 {
+pub fn worst_fog_error(sky: Sky, widest_patch: Side = usual_widest_patch, rim: Int = 0) -> F64 {
   scan = sky.scan()
   var worst = 0.0
   for at, level in draw_fog(background_of(scan, widest_patch).fog, scan.rows).pixels {
@@ -21,70 +21,6 @@ test "uneven fog is followed to a tenth of the grain, and less closely in the ri
   sky = Sky { width: 600, height: 500 }
   expect worst_fog_error(sky, rim: 3 * cell_side) < 10.0
   expect worst_fog_error(sky) < 55.0
-}
-
-test "a wide patch isn't taken for fog, even in a corner" {
-  corner = each(0, 100, 256)
-  blot = Blot { left: corner, top: corner, columns: 256, rows: 256, height: each(-900.0, 900.0) }
-  expect worst_fog_error(Sky { width: 512, height: 512, blots: [blot] }) < 50.0
-}
-
-test "a patch on a quarter of a small plate isn't taken for fog" {
-  blot = Blot {
-    left: each(0, 64),
-    top: each(0, 64),
-    columns: 64,
-    rows: 64,
-    height: each(-900.0, 900.0),
-  }
-
-  expect worst_fog_error(Sky { tilt: 0.0, blots: [blot] }) < 20.0
-}
-
-test "a wider patch can be kept out of the fog too" {
-  sky = Sky {
-    width: 900,
-    height: 900,
-    blots: [Blot { left: 190, top: 190, columns: 500, rows: 500, height: 900.0 }],
-  }
-
-  expect worst_fog_error(sky) > 800.0
-  expect worst_fog_error(sky, 500) < 150.0
-}
-
-test "a patch of half the plate's side can be kept out of the fog" {
-  blot = Blot { left: 0, top: 0, columns: 400, rows: 400, height: 500.0 }
-  expect worst_fog_error(Sky { width: 800, height: 800, tilt: 0.0, blots: [blot] }, 400) < 20.0
-}
-
-// A patch sways the cells whose centers it covers. It starts this far into the room that it has.
-fn swayed_cells(side: Side, patch: Int, share: F64) -> Set<Int> {
-  start = skies.whole(share * F64(side - patch))
-  Set.of(
-    List
-      .filled_by(cell_count(side), cell => cell)
-      .filter(cell => start <= cell * cell_side + cell_side / 2 < start + patch)
-  )
-}
-
-test "no patch of the promised size moves a sloping fog, wherever it is" {
-  var rng = random.new(each(0..200))
-  frame = Frame { width: rng.between(448, 2400), height: rng.between(448, 2400), white: 65535 }
-  widest_patch = rng.between(1, 1300)
-  columns = swayed_cells(frame.width, min(widest_patch, frame.width / 2), rng.float())
-  rows = swayed_cells(frame.height, min(widest_patch, frame.height / 2), rng.float())
-  (across, down) = (rng.between(-900, 900), rng.between(-900, 900))
-  height = rng.between(-90_000, 90_000)
-  measures = List.filled_by(cell_count(frame.height), y => {
-    List.filled_by(cell_count(frame.width), x => {
-      level = 500_000 + across * x + down * y + height * Int(columns.has(x) and rows.has(y))
-      Cell { level: i32(level), pixel_grain: 0, summed_grain: 0 }
-    })
-  })
-
-  for y, row in Background.of(frame, measures, widest_patch).fog.levels {
-    for x, level in row { expect level == 500_000 + across * x + down * y }
-  }
 }
 
 test "grain is measured, and so is its clumping" {

@@ -1,100 +1,20 @@
 import crc
-import file_changes
 import io
 import random
 import system { FakeDisk }
 import tasks
 import ./bands { Band, draw_fog, draw_star }
 import ./fog
-import ./pgm
 import ./raster { Frame, White }
 import ./restoring { PlateReader }
-import ./skies { Blot, Crowd, Margin, Sky, Spot, grid_of }
+import ./round_trips { expect_grain_is_understood, piped_plate, round_trip, written_scan }
+import ./skies {
+  Blot, Crowd, Margin, Sky, Spot, any_clumpy_sky, any_side, blot_in, busy_sky, clumpy_starry_sky,
+  grid_of,
+}
 import ./smudges
-import ./stars { Stamps }
 
 with Fs, Disk, FileInfo, FileControl = FakeDisk.new()
-
-// Everything that a plate gives back, with `pixels` and `is_fine` in reading order.
-data Restored { limits: Limits, pixels: List<u16>, is_fine: List<Bool>, listed: List<Star> }
-
-// Packs and restores as main does for plain files. The pieces, which go to anything else and to
-// `verify`, have to hold the same pixels.
-fn round_trip(scan: Band, options: Options = Options {}) -> Restored {
-  io.save("scan", skies.pgm_of(scan))
-  file_changes.save_by_writer(
-    "plate",
-    file => pack_to_file(ScanFile.open("scan"), options, edit file),
-  )
-  written = written_scan()
-
-  var reader = PlateReader.new(io.reader("plate"))
-  var restored = Restored { limits: reader.header.limits, pixels: [], is_fine: [], listed: [] }
-  _ = reader.each_piece((piece, pixels) => {
-    restored.pixels.extend(Band.of_bytes(scan.frame, piece.rows, pixels).pixels)
-    for y in piece.rows.start..piece.rows.end {
-      for x in 0..scan.frame.width { restored.is_fine.push(areas.is_fine_at(piece.areas, x, y)) }
-    }
-  })
-
-  expect written == skies.pgm_of(Band { ..scan, pixels: restored.pixels })
-  reader = PlateReader.new(io.reader("plate"))
-  reader.each_star(star => restored.listed.push(star))
-  restored
-}
-
-fn written_scan() -> List<u8> {
-  var reader = PlateReader.new(io.reader("plate"))
-  file_changes.save_by_writer("restored", file => reader.write_scan(bytes => file.add(bytes)))
-  io.read("restored")
-}
-
-// Packs the last round trip's scan as main does for a pipe.
-fn piped_plate(options: Options) -> List<u8> {
-  var plate = List<u8>()
-  pack(ScanFile.open("scan"), options, bytes => plate.extend(bytes))
-  plate
-}
-
-fn Restored.is_within_limits_of(self, scan: Band) -> Bool {
-  @pixels.size == scan.pixels.size and every at, pixel in scan.pixels {
-    (Int(pixel) - @pixels[at]).abs() <= if @is_fine[at] { @limits.fine } else { @limits.coarse }
-  }
-}
-
-fn Restored.fine_share(self) -> F64 { F64(@is_fine.count(is_fine => is_fine)) / F64(@is_fine.size) }
-
-// A margin may make the sky fine for 128 pixels.
-fn Restored.fine_share_inside(self, sky: Sky) -> F64 {
-  inside = List
-    .filled_by(@is_fine.size, at => at)
-    .filter(at => sky.is_inside(at % sky.width, at / sky.width, 128))
-  F64(inside.count(at => @is_fine[at])) / F64(inside.size)
-}
-
-fn Restored.is_fine_all_over(self, blot: Blot, width: Side) -> Bool {
-  every y in blot.top..blot.top + blot.rows {
-    not @is_fine[y * width + blot.left..][..blot.columns].has(false)
-  }
-}
-
-fn Restored.count_near(self, spot: Spot, distance: F64) -> Size {
-  @listed.count(star => (F64(star.x) / 16.0 - spot.x).hypot(F64(star.y) / 16.0 - spot.y) < distance)
-}
-
-fn busy_sky(seed: Int, columns: Int? = none, rows: Int? = none) -> Sky {
-  var rng = random.new(seed)
-  (width, height) = (columns else rng.between(40, 200), rows else rng.between(40, 200))
-  star_width = 2.0 + 4.0 * rng.float()
-  spots = List.filled_by(rng.below(60), _ => Spot {
-    x: F64(width) * rng.float(),
-    y: F64(height) * rng.float(),
-    height: 300.0 * (9.0 * rng.float()).exp2(),
-    width: if rng.chance(0.1) { 12.0 } else { star_width },
-  })
-
-  Sky { width, height, spots, is_negative: rng.chance(0.5), seed }
-}
 
 test "a sky comes back within its limits, and the same in strips of any size" (
   seed: Int,
@@ -190,16 +110,6 @@ fn with_smudge(take sky: Sky, smudge: Smudge, edit rng: random.Rng) -> Sky {
   sky
 }
 
-fn blot_in(sky: Sky, columns: Int, rows: Int, height: F64, edit rng: random.Rng) -> Blot {
-  Blot {
-    left: rng.between(0, sky.width - columns),
-    top: rng.between(0, sky.height - rows),
-    columns,
-    rows,
-    height,
-  }
-}
-
 test "wherever a smudge is as strong as the grain, it comes back within the fine limit" (
   smudge: Smudge,
   is_negative: Bool,
@@ -215,166 +125,6 @@ test "wherever a smudge is as strong as the grain, it comes back within the fine
       expect restored.is_fine[at] and (Int(restored.pixels[at]) - scan.pixels[at]).abs() <= 3
     }
   }
-}
-
-test "a patch in the corner of a scan of one cell is fine" {
-  frame = Frame { width: 127, height: 127, white: 255 }
-  pixels = List.filled_by(127 * 127, at => {
-    u16(if at % 127 < 55 and at / 127 < 55 { 100 + (at % 127 + at / 127) % 2 } else { 65 })
-  })
-
-  restored = round_trip(Band { frame, rows: frame.rows(), pixels }, Options { coarse: 20, fine: 0 })
-  expect restored.is_fine_all_over(
-    Blot { left: 0, top: 0, columns: 55, rows: 55, height: 35.5 },
-    127,
-  )
-  expect restored.pixels == pixels
-}
-
-test "a patch along the edge of a narrow scan is fine" {
-  blot = Blot { left: 0, top: 208, columns: 58, rows: 201, height: -1000.0 }
-  sky = Sky { width: 120, height: 416, tilt: 0.0, blots: [blot] }
-  expect round_trip(sky.scan()).is_fine_all_over(blot, 120)
-}
-
-test "two patches that lie close together in a corner are both fine" {
-  set_time_limit(120s)
-  blots = [0, 264].map(left => Blot { left, top: 0, columns: 240, rows: 240, height: 2000.0 })
-  sky = Sky { width: 1536, height: 1536, fog: 12000.0, tilt: 0.0, grain: 200.0, blots }
-  restored = round_trip(sky.scan())
-  expect blots.all(blot => restored.is_fine_all_over(blot, sky.width))
-}
-
-// Each doubling up to 512 is as likely as the next.
-fn any_side(least: Int, edit rng: random.Rng) -> Side {
-  skies.whole(F64(least) * (512.0 / F64(least)).pow(rng.float()))
-}
-
-// The largest patches, and those at the edges, do the most harm.
-fn any_run(side: Side, edit rng: random.Rng) -> (Int, Int) {
-  size = if rng.chance(0.5) { side / 2 } else { rng.between(side.ceil_div(4), side / 2) }
-  (rng.between(-side / 4, side).clamp(0, side - size), size)
-}
-
-test "a patch within half the side of a scan of any size is wholly fine, on any slope and grain" {
-  set_time_limit(120s)
-  seed = each(0..400)
-  var rng = random.new(seed)
-  (width, height) = (any_side(2, edit rng), any_side(2, edit rng))
-  ((left, columns), (top, rows)) = (any_run(width, edit rng), any_run(height, edit rng))
-  blur = skies.any_blur(edit rng)
-
-  // A wide patch stands out with less light, and may then cancel a slope.
-  least = if min(columns, rows) < 40 { 1200.0 } else if blur == :square(1) { 100.0 } else { 400.0 }
-  sign = if rng.chance(0.5) { 1.0 } else { -1.0 }
-  blot = Blot { left, top, columns, rows, height: sign * least * (2.0 * rng.float()).exp2() }
-  tilt = if rng.chance(0.5) { 0.0 } else { 12.0 * rng.float() }
-  restored = round_trip(Sky { width, height, fog: 30000.0, tilt, blur, blots: [blot], seed }.scan())
-  expect restored.is_fine_all_over(blot, width)
-}
-
-// Two to four patches in a row, a column or a square, as large as the bounds allow or not much
-// less, and often touching each other or an edge.
-fn any_cluster(sky: Sky, widest_patch: Side, edit rng: random.Rng) -> List<Blot> {
-  (count, per_row) = (min(rng.between(2, 6), 4), [1, 2, 2, 4][rng.below(4)])
-  (across, down) = (min(per_row, count), count.ceil_div(per_row))
-  gap = if rng.chance(0.4) { 0 } else { rng.below(min(sky.width, sky.height) / 16) }
-  var columns = min(widest_patch, min(sky.width / 2, sky.width / across - gap))
-  var rows = min(widest_patch, min(sky.height / 2, sky.height / down - gap))
-  while 4 * count * columns * rows > sky.width * sky.height {
-    if rng.chance(0.5) { columns = columns * 9 / 10 } else { rows = rows * 9 / 10 }
-  }
-
-  left = any_start(sky.width - across * (columns + gap) + gap, edit rng)
-  top = any_start(sky.height - down * (rows + gap) + gap, edit rng)
-  (usual, are_alike) = (any_height(sky, edit rng), rng.chance(0.6))
-  List.filled_by(count, at => Blot {
-    left: left + at % per_row * (columns + gap),
-    top: top + at / per_row * (rows + gap),
-    columns,
-    rows,
-    height: if are_alike { usual } else { any_height(sky, edit rng) },
-  })
-}
-
-fn any_start(room: Int, edit rng: random.Rng) -> Int {
-  rng.between(-room / 2, room + room / 2).clamp(0, room)
-}
-
-fn any_height(sky: Sky, edit rng: random.Rng) -> F64 {
-  sky.grain * [3.0, -3.0, 4.0, -4.0, 10.0, -10.0][rng.below(6)]
-}
-
-test "up to four patches on a quarter of a scan are wholly fine, on any slope and grain" {
-  set_time_limit(120s)
-  var rng = random.new(each(0..150))
-  (width, height) = (rng.between(200, 1100), rng.between(200, 1100))
-  var sky = Sky {
-    width,
-    height,
-    fog: 30000.0,
-    tilt: if rng.chance(0.5) { 0.0 } else { rng.float() },
-    blur: skies.any_blur(edit rng),
-    seed: width,
-  }
-
-  widest_patch = [128, 256, 256, 256, 400][rng.below(5)]
-  sky.blots = any_cluster(sky, widest_patch, edit rng)
-  restored = round_trip(sky.scan(), Options { widest_patch })
-  expect sky.blots.filter(blot => not restored.is_fine_all_over(blot, width)) == []
-}
-
-test "a patch isn't lost where it cancels a slope that one cell can't hold" {
-  (width, height) = each((127, 127), (100, 300), (120, 600))
-  blot = Blot {
-    left: width - 50,
-    top: 0,
-    columns: 50,
-    rows: 60,
-    height: -each(150.0, 250.0, 350.0),
-  }
-
-  sky = Sky { width, height, tilt: 4.0, blots: [blot] }
-  expect round_trip(sky.scan()).is_fine_all_over(blot, width)
-}
-
-test "a rough patch on a small scan isn't taken for grain" {
-  side = each(40, 127, 200)
-  var scan = Sky { width: side, height: side, tilt: 0.0 }.scan(), rng = random.new(2)
-  blot = Blot { left: 0, top: 0, columns: side / 2, rows: side / 2, height: 0.0 }
-  for y in 0..blot.rows {
-    for x in 0..blot.columns {
-      scan.row(y)[x] = u16(9000 + skies.whole(400.0 * rng.normal()))
-    }
-  }
-
-  expect round_trip(scan).is_fine_all_over(blot, side)
-}
-
-test "a bright, rough patch on a tiny scan isn't taken for clumped grain" {
-  (width, height) = each((6, 3), (3, 10), (21, 14), (41, 12))
-  var scan = Sky { width, height, tilt: 0.0, blur: :square(8), seed: each(0..20) }.scan()
-  var rng = random.new(2)
-  blot = Blot {
-    left: width / 3,
-    top: height / 3,
-    columns: width / 2,
-    rows: height / 2,
-    height: 0.0,
-  }
-
-  for y in blot.top..blot.top + blot.rows {
-    for x in blot.left..blot.left + blot.columns { scan.row(y)[x] += u16(rng.between(1000, 3000)) }
-  }
-
-  expect round_trip(scan).is_fine_all_over(blot, width)
-}
-
-test "a small patch leaves the rest of a small scan coarse, even on a slope" {
-  blot = Blot { left: 20, top: 20, columns: 16, rows: 16, height: 1000.0 }
-  (width, height, tilt) = each((127, 127, 0.0), (120, 416, 0.0), (128, 200, 8.0), (600, 140, 2.0))
-  restored = round_trip(Sky { width, height, tilt, blots: [blot] }.scan())
-  expect restored.is_fine.count(is_fine => is_fine) <= 64 * 64
 }
 
 // One square that's out by chance would be over 5% of the smallest, so they're counted together.
@@ -421,23 +171,6 @@ test "however the grain clumps, it sets the limits, and is neither smudge nor st
   expect restored.listed.size <= spots.size + 1
 }
 
-// Its grain clumps over a square of 6, and it has a wide star to every 120 by 120 pixels.
-fn clumpy_starry_sky(side: Side) -> Sky {
-  Sky {
-    width: side,
-    height: side,
-    fog: 12000.0,
-    tilt: 0.0,
-    grain: 200.0,
-    blur: :square(6),
-    spots: grid_of(
-      Spot { x: 90.0, y: 90.0, height: 8000.0, width: 10.0 },
-      (side - 20) / 120,
-      120.0,
-    ),
-  }
-}
-
 test "clumps under a scanner's noise, or on a scan that was scaled up from 8 bits, aren't stars" {
   set_time_limit(120s)
   (noise, step) = each((60.0, 1), (0.0, 257))
@@ -452,33 +185,6 @@ test "a blank margin around clumped grain adds no stars, and leaves the sky coar
   restored = round_trip(sky.scan())
   expect restored.listed.size == 64 and restored.fine_share_inside(sky) < 0.01
   expect F64(restored.limits.coarse).is_near(300.0, 15.0)
-}
-
-// Whatever its grain is like, a sky's limits follow from the whole deviation, its stars are listed
-// and hardly any others, and the rest of it is coarse.
-fn expect_grain_is_understood(sky: Sky) {
-  restored = round_trip(sky.scan())
-  deviation = (sky.grain.powi(2) + sky.noise.powi(2) + F64(sky.step).powi(2) / 12.0).sqrt()
-  expect (F64(restored.limits.coarse) / (1.5 * deviation)).is_near(1.0, 0.15)
-  expect (F64(restored.limits.fine) / (0.25 * deviation)).is_near(1.0, 0.15)
-
-  spots = sky.spots.filter(spot => sky.is_inside(skies.whole(spot.x), skies.whole(spot.y), 128))
-  found = spots.count(spot => restored.count_near(spot, 3.0) == 1)
-  listed = restored.listed.count(star => sky.is_inside(star.x / 16, star.y / 16, 128))
-  expect found >= spots.size * 9 / 10 and listed <= found + 3
-  expect restored.fine_share_inside(sky) < 0.05
-}
-
-fn any_clumpy_sky(side: Side, edit rng: random.Rng) -> Sky {
-  sky = clumpy_starry_sky(side)
-  Sky {
-    ..sky,
-    tilt: 0.3 * rng.float(),
-    blur: skies.blurs[rng.between(1, skies.blurs.size - 1)],
-    spots: if rng.chance(0.25) { [] } else { sky.spots },
-    is_negative: rng.chance(0.5),
-    seed: rng.below(1000),
-  }
 }
 
 test "any clumps are understood under any noise up to twice the grain" {
@@ -517,20 +223,6 @@ test "any clumps are understood inside any margin up to an eighth of the side" {
   expect_grain_is_understood(Sky { ..sky, noise, margin: any_margin(sky.width, edit rng) })
 }
 
-test "among clumps, a patch in a margin's corner doesn't side with the margin" {
-  set_time_limit(120s)
-  (side, width) = each((768, 48), (1024, 102))
-  blots = [Blot { left: width, top: width, columns: 256, rows: 256, height: -800.0 }]
-  sky = Sky {
-    ..clumpy_starry_sky(side),
-    spots: [],
-    blots,
-    margin: Margin.all_around(width, 2000.0, 20.0),
-  }
-
-  expect round_trip(sky.scan()).is_fine_all_over(blots[0], side)
-}
-
 // The speck's pixel is this many deviations above the fog, whatever its grain would have been.
 fn with_speck(sky: Sky, x: Int, y: Int, deviations: F64) -> Band {
   var scan = sky.scan()
@@ -565,42 +257,6 @@ test "on a small scan with any sharpening, the limits follow the grain, and only
   restored = round_trip(with_speck(sky, speck.left, speck.top, 6.5 * sign))
   expect restored.is_fine_all_over(patch, width) and restored.is_fine_all_over(speck, width)
   expect (F64(restored.limits.coarse) / 300.0).is_near(1.0, 0.15)
-}
-
-test "among the widest clumps, a patch at three times the grain is fine out to its corners" {
-  set_time_limit(120s)
-  blots = List.filled_by(64, at => Blot {
-    left: 40 + 129 * (at % 8),
-    top: 40 + 129 * (at / 8),
-    columns: 40,
-    rows: 40,
-    height: if (at + at / 8) % 2 == 0 { 300.0 } else { -300.0 },
-  })
-
-  blur = each(skies.Blur.square(8), :gaussian(5.0))
-  restored = round_trip(Sky { width: 1024, height: 1024, tilt: 0.0, blur, blots }.scan())
-  expect blots.all(blot => restored.is_fine_all_over(blot, 1024))
-}
-
-test "among the widest clumps, the widest faint patch doesn't lift a large plate's fog" {
-  set_time_limit(120s)
-  blot = Blot { left: 281, top: 398, columns: 256, rows: 256, height: 300.0 }
-  lifts = List.filled_by(12, seed => {
-    sky = Sky { width: 589, height: 654, tilt: 0.0, blur: :square(8), blots: [blot], seed }
-    skies.background_of(sky.scan()).fog.gray_at(536, 653) - 9000
-  })
-
-  expect lifts.filter(lift => lift > 50) == []
-}
-
-test "one patch leaves the sky around it coarse, and several leave the far sky so" {
-  blots = List.filled_by(each(1, 4), at => {
-    Blot { left: 256 * (at % 2), top: 256 * (at / 2), columns: 256, rows: 256, height: 1000.0 }
-  })
-
-  restored = round_trip(Sky { width: 1024, height: 1024, tilt: 0.0, blots }.scan())
-  reach = if blots.size == 1 { 256 + 32 } else { 512 + 3 * 64 }
-  expect restored.is_fine.count(is_fine => is_fine) <= reach * reach
 }
 
 // The checksums were taken before clumps were looked for.

@@ -219,6 +219,64 @@ pub fn Sky.with_crowd(self, crowd: Crowd) -> Sky {
   Sky { ..self, spots }
 }
 
+pub fn blot_in(sky: Sky, columns: Int, rows: Int, height: F64, edit rng: random.Rng) -> Blot {
+  Blot {
+    left: rng.between(0, sky.width - columns),
+    top: rng.between(0, sky.height - rows),
+    columns,
+    rows,
+    height,
+  }
+}
+
+// Each doubling up to 512 is as likely as the next.
+pub fn any_side(least: Int, edit rng: random.Rng) -> Side {
+  whole(F64(least) * (512.0 / F64(least)).pow(rng.float()))
+}
+
+pub fn busy_sky(seed: Int, columns: Int? = none, rows: Int? = none) -> Sky {
+  var rng = random.new(seed)
+  (width, height) = (columns else rng.between(40, 200), rows else rng.between(40, 200))
+  star_width = 2.0 + 4.0 * rng.float()
+  spots = List.filled_by(rng.below(60), _ => Spot {
+    x: F64(width) * rng.float(),
+    y: F64(height) * rng.float(),
+    height: 300.0 * (9.0 * rng.float()).exp2(),
+    width: if rng.chance(0.1) { 12.0 } else { star_width },
+  })
+
+  Sky { width, height, spots, is_negative: rng.chance(0.5), seed }
+}
+
+// Its grain clumps over a square of 6, and it has a wide star to every 120 by 120 pixels.
+pub fn clumpy_starry_sky(side: Side) -> Sky {
+  Sky {
+    width: side,
+    height: side,
+    fog: 12000.0,
+    tilt: 0.0,
+    grain: 200.0,
+    blur: :square(6),
+    spots: grid_of(
+      Spot { x: 90.0, y: 90.0, height: 8000.0, width: 10.0 },
+      (side - 20) / 120,
+      120.0,
+    ),
+  }
+}
+
+pub fn any_clumpy_sky(side: Side, edit rng: random.Rng) -> Sky {
+  sky = clumpy_starry_sky(side)
+  Sky {
+    ..sky,
+    tilt: 0.3 * rng.float(),
+    blur: blurs[rng.between(1, blurs.size - 1)],
+    spots: if rng.chance(0.25) { [] } else { sky.spots },
+    is_negative: rng.chance(0.5),
+    seed: rng.below(1000),
+  }
+}
+
 // A band's pixels as a PGM file has them.
 pub fn bytes_of(band: Band) -> List<u8> {
   if band.frame.white < 256 { return band.pixels.map(pixel => u8(pixel)) }
