@@ -1,5 +1,10 @@
-import ./skies { Blot, Sky, Spot, background_of }
+import system { FakeDisk }
+import ./packing { Options }
+import ./round_trips { round_trip }
+import ./skies { Blot, Sky, Spot, background_of, grid_of }
 import ./stars { Polarity, Shape }
+
+with Fs, Disk, FileInfo, FileControl = FakeDisk.new()
 
 // Gives each strip only the rows that it's meant to need.
 fn list_in_strips(sky: Sky, strip_rows: Size) -> List<Star> {
@@ -91,4 +96,12 @@ test "dropping repeats matches a plain version" (places: List<(u8, u8)>) {
 
   var reversed = fits.reversed()
   expect without_repeats(edit reversed, 1) == expected
+}
+
+test "stars that cross strips are each listed once, and need no fine limit" {
+  spots = grid_of(Spot { x: 14.0, y: 14.0, height: 2000.0, stretch: 1.3 }, 8, 21.0)
+  sky = Sky { width: 192, height: 192, spots, is_negative: each(false, true) }
+  restored = round_trip(sky.scan(), Options { strip_rows: each(8, 16, 64) })
+  expect restored.listed.size == 64 and not restored.is_fine.has(true)
+  for spot in spots { expect restored.count_near(spot, 0.3) == 1 }
 }

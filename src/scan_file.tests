@@ -1,13 +1,29 @@
+import crc
 import system { FakeDisk }
 import tasks
 import ./bands { Band }
-import ./skies
+import ./packing { Options }
+import ./round_trips { piped_plate }
+import ./skies { Sky }
 
 with Fs, Disk, FileInfo, FileControl = FakeDisk.new()
 
 fn open_with(contents: [u8]) -> ScanFile {
   io.save("scan.pgm", contents)
   ScanFile.open("scan.pgm")
+}
+
+type Tampering = overwrite | extend | cut | replace
+
+fn tamper(how: Tampering, whole: [u8], at: Int) {
+  _ = tasks.sleep(1s)
+  var file = io.open_to_write("scan")
+  match how {
+    :overwrite => file.write_at(at, [~whole[at]])
+    :extend => file.add(whole[at..])
+    :cut => file.resize(at)
+    :replace => io.save("scan", whole[at..])
+  }
 }
 
 test "any rows can be read, after a header of any length" {
@@ -44,4 +60,32 @@ test "a scan that's written over after it was opened is refused" {
   var file = io.open_to_write("scan.pgm")
   file.write_at(11, "wxyz")
   expect scan.window(Span { start: 1, end: 2 }) fails BadScan.changed
+}
+
+test "whenever and however a scan changes, its plate is of the scan as it was opened, or refused" (
+  how: Tampering,
+  position: u16,
+  moment: u8,
+) {
+  scan = Sky { width: 24, height: 64 }.scan()
+  (whole, options) = (skies.pgm_of(scan), Options { coarse: 0, strip_rows: 16 })
+  io.save("scan", whole)
+  undisturbed = piped_plate(options)
+
+  // The moments are before the survey, and then at each of the first writes.
+  (opened, at) = (ScanFile.open("scan"), Int(position) % whole.size)
+  var plate = List<u8>(), writes = 0
+  if moment % 12 == 0 { tamper(how, whole, at) }
+  packing.pack(opened, options, bytes => {
+    plate.extend(bytes)
+    writes += 1
+    if moment % 12 == writes {
+      tamper(how, whole, at) catch _ { panic("the fake disk works") }
+    }
+  }) catch BadScan(_) {
+    expect how is not :replace  // That leaves the open file as it was.
+    return
+  }
+
+  expect crc.crc32(0, plate) == crc.crc32(0, undisturbed)
 }

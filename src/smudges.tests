@@ -1,6 +1,11 @@
 import random
+import system { FakeDisk }
 import ./bands { Band, draw_fog }
-import ./skies { Blot, Sky, background_of, window_of }
+import ./packing { Options }
+import ./round_trips { round_trip }
+import ./skies { Blot, Sky, Spot, background_of, blot_in, grid_of, window_of }
+
+with Fs, Disk, FileInfo, FileControl = FakeDisk.new()
 
 // Searches a strip, with only the rows that it's meant to need.
 fn find_in(rows: Span, scan: Band, model: Band, background: Background) -> Areas {
@@ -57,6 +62,36 @@ pub fn plain_find(scan: Band, model: Band, background: Background) -> Set<(Int, 
   fine
 }
 
+fn expect_plain_areas(scan: Band, model: Band, background: Background, strip_rows: Size) {
+  expected = plain_find(scan, model, background)
+  for strip in scan.rows.pieces(strip_rows) {
+    found = find_in(strip, scan, model, background)
+    for y in strip.start..strip.end by 8 {
+      for x in 0..scan.frame.width by 8 {
+        expect areas.is_fine_at(found, x, y) == expected.has((x / 8, y / 8))
+      }
+    }
+  }
+}
+
+type Smudge = speck | scratch | haze | galaxy | streak
+
+fn with_smudge(take sky: Sky, smudge: Smudge, edit rng: random.Rng) -> Sky {
+  sign = if rng.chance(0.5) { 1.0 } else { -1.0 }
+  (x, y) = (F64(sky.width) * rng.float(), F64(sky.height) * rng.float())
+  height = 300.0 * (6.0 * rng.float()).exp2()
+  match smudge {
+    :speck => sky.blots.push(blot_in(sky, 1, 1, sign * 1200.0, edit rng))
+    :scratch => sky.blots.push(blot_in(sky, 2, 90, sign * 500.0, edit rng))
+    :haze =>
+      sky.blots.push(blot_in(sky, rng.between(24, 70), rng.between(24, 70), sign * 100.0, edit rng))
+    :galaxy => sky.spots.push(Spot { x, y, height, width: 9.0 + 20.0 * rng.float() })
+    :streak => sky.spots.push(Spot { x, y, height: 2.0 * height, stretch: 5.0 })
+  }
+
+  sky
+}
+
 test "strips of any size match a plain search of the whole plate" (seed: Int) {
   var rng = random.new(seed)
   (width, height) = (rng.between(1, 150), rng.between(1, 150))
@@ -96,18 +131,6 @@ test "errors too large for 16 bits are found as the plain search finds them" (se
   expect_plain_areas(spoiled, model, background, 64)
 }
 
-fn expect_plain_areas(scan: Band, model: Band, background: Background, strip_rows: Size) {
-  expected = plain_find(scan, model, background)
-  for strip in scan.rows.pieces(strip_rows) {
-    found = find_in(strip, scan, model, background)
-    for y in strip.start..strip.end by 8 {
-      for x in 0..scan.frame.width by 8 {
-        expect areas.is_fine_at(found, x, y) == expected.has((x / 8, y / 8))
-      }
-    }
-  }
-}
-
 test "grain alone is coarse, even if it clumps" {
   scan = Sky { clump: each(1, 2) }.scan()
   background = background_of(scan)
@@ -127,5 +150,22 @@ test "however the grain clumps, a square may have five of the deviations that it
     deviation = (sums.sum(sum => sum * sum) / F64(sums.size)).sqrt()
     allowed = F64(threshold(background, side, 3, 3) else panic("grain is finite"))
     expect ((allowed - F64(side * side) / 2.0) / deviation).is_near(5.0, 0.4)
+  }
+}
+
+test "wherever a smudge is as strong as the grain, it comes back within the fine limit" (
+  smudge: Smudge,
+  is_negative: Bool,
+  seed: Int,
+) {
+  var rng = random.new(seed)
+  spots = grid_of(Spot { x: 25.0, y: 25.0, height: 3000.0 }, 4, 55.0)
+  clean = Sky { width: 256, height: 200, tilt: 1.0, spots, is_negative, seed }
+  scan = with_smudge(clean, smudge, edit rng).scan()
+  restored = round_trip(scan, Options { coarse: 2000, fine: 3, strip_rows: 24 })
+  for at, pixel in clean.scan().pixels {
+    if (Int(pixel) - scan.pixels[at]).abs() >= 100 {
+      expect restored.is_fine[at] and (Int(restored.pixels[at]) - scan.pixels[at]).abs() <= 3
+    }
   }
 }
