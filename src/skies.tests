@@ -277,6 +277,21 @@ pub fn any_clumpy_sky(side: Side, edit rng: random.Rng) -> Sky {
   }
 }
 
+pub const eight_bit_sky = Sky {
+  width: 512,
+  height: 512,
+  white: 255,
+  fog: 60.0,
+  tilt: 0.0,
+  grain: 3.0,
+}
+
+pub const clumpy_eight_bit_sky = Sky {
+  ..eight_bit_sky,
+  blur: :square(6),
+  spots: grid_of(Spot { x: 90.0, y: 90.0, height: 50.0, width: 10.0 }, 4, 120.0),
+}
+
 // A band's pixels as a PGM file has them.
 pub fn bytes_of(band: Band) -> List<u8> {
   if band.frame.white < 256 { return band.pixels.map(pixel => u8(pixel)) }
