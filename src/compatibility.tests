@@ -1,12 +1,20 @@
 // Today's program agrees with earlier versions.
 import crc
-import io
-import system { FakeDisk }
+import server/scenarios { CommandResult, read_file_bytes, run_command }
+import ./machines { with_tool }
 import ./packing { Options }
-import ./round_trips { round_trip }
+import ./round_trips { plate_checksum }
 import ./skies { busy_sky }
 
-with Fs, Disk, FileInfo, FileControl = FakeDisk.new()
+const first_plate: [u8] = embed "golden/first.plate"
+
+// A round trip can't notice a change to the format, or to how the fog and the stars are drawn.
+test "a plate that the first version packed still restores to the same pixels" with scenarios {
+  with_tool(() => {
+    expect run_command("restore - back", input: first_plate) == CommandResult {}
+    expect crc.crc32(0, read_file_bytes("back") else []) == 0xd2e44c93
+  })
+}
 
 // The checksums were taken from a version that still packed small plates just as the first one did,
 // in plain loops over whole strips.
@@ -14,8 +22,7 @@ test "large plates are the very ones that earlier versions packed" {
   set_time_limit(120s)
   checksums = List.filled_by(12, seed => {
     sky = busy_sky(seed, 448 + 9 * seed, 547 - 9 * seed)
-    _ = round_trip(sky.scan(), Options { strip_rows: 8 * (seed + 1) })
-    crc.crc32(0, io.read("plate"))
+    plate_checksum(sky.scan(), Options { strip_rows: 8 * (seed + 1) })
   })
 
   expect checksums == [

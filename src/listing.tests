@@ -1,10 +1,7 @@
-import system { FakeDisk }
 import ./packing { Options }
 import ./round_trips { round_trip }
 import ./skies { Blot, Sky, Spot, background_of, grid_of }
 import ./stars { Polarity, Shape }
-
-with Fs, Disk, FileInfo, FileControl = FakeDisk.new()
 
 // Gives each strip only the rows that it's meant to need.
 fn list_in_strips(sky: Sky, strip_rows: Size) -> List<Star> {

@@ -5,7 +5,6 @@ import file_trees
 import io
 import sockets
 import tasks
-import unix
 import ./catalog { BadLine }
 import ./cutting
 import ./folders { FolderOfOtherGroup, InputInFolder }

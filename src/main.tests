@@ -1,13 +1,5 @@
-import crc
-import file_details
-import system { FakeDisk }
-import server/scenarios {
-  CommandResult, check_all_or_nothing, check_concurrent, read_file_bytes, run_command, write_file,
-}
-import ./machines {
-  list_heading, names_left, refusal, small_scan, table_heading, table_of, with_list, with_tool,
-}
-import ./skies { Blot, Margin, Sky, clumpy_eight_bit_sky, eight_bit_sky }
+import server/scenarios { CommandResult, read_file_bytes, run_command, write_file }
+import ./machines { refusal, small_scan, with_tool }
 
 // Runs a scene on a machine that has the program, and a file named "scan".
 pub fn with_scan(scan: [u8], scene: fn()) {
@@ -129,162 +121,5 @@ test "bad input is refused, and nothing is written" with scenarios {
     }
 
     expect read_file_bytes("out") is none
-  })
-}
-
-test "an input is never overwritten" with scenarios {
-  with_tool(() => {
-    expect run_command("pack scan ./scan") == refusal(2, "the output would overwrite the input")
-    expect run_command("restore plate plate") == refusal(2, "the output would overwrite the input")
-    expect run_command("map plate ./plate") == refusal(2, "the output would overwrite the input")
-    expect read_file_bytes("scan") == small_scan()
-  })
-}
-
-test "packing one scan over another is refused" with scenarios {
-  with_tool(() => {
-    write_file("a.pgm", "P5\n4 2\n255\nAAAAAAAA")
-    write_file("b.pgm", "P5\n4 2\n255\nabcdefgh")
-    write_file("old.plate", "P5x is no scan\n")
-    expect run_command("pack a.pgm b.pgm") == refusal(2, "the output would overwrite a scan")
-    expect run_command("pack b.pgm old.plate --coarse 0") == CommandResult {}
-    expect run_command("restore old.plate -") == CommandResult { stdout: "P5\n4 2\n255\nabcdefgh" }
-  })
-}
-
-test "packing leaves a file that it can't read, which may be a scan"
-    with Fs, Disk, FileInfo, FileControl = FakeDisk.new() {
-  io.save("scan", small_scan())
-  io.save("other", small_scan())
-  file_details.chmod("other", 0o200)
-  expect pack_directly("scan", "other") fails io.Error { reason: :denied, .. }
-  expect Fs.files.get("other") == small_scan()
-}
-
-test "every command refuses a plate that's changed or cut anywhere, and leaves the old output"
-    with scenarios {
-  command = each(
-    "restore bad out",
-    "map bad out",
-    "stars bad",
-    "info bad",
-    "verify scan bad",
-    "restore bad out --region 0,0,1,1",
-    "map bad out --region 0,31,1,1",
-    "stars bad --region 0,0,1,1",
-    "stars bad --region 99,0,1,1",
-  )
-
-  with_tool(() => {
-    whole = read_file_bytes("plate") else []
-    write_file("out", "old")
-    for at in 0..whole.size by 11 {
-      var changed = copy whole
-      changed[at] ^= u8(1 << (at % 8))
-      for bad in [changed, copy whole[..at], whole + changed[at..]] {
-        write_file("bad", bad)
-        outcome = run_command(command)
-        expect outcome.exit_code == 1
-          and outcome.stderr.starts_with("starplate: can't use the plate")
-        expect read_file_bytes("out") == "old".bytes
-      }
-    }
-  })
-}
-
-test "a polarity that's given is kept, even against the stars" with scenarios {
-  with_tool(() => {
-    expect run_command("pack scan plate --polarity negative") == CommandResult {}
-    expect run_command("info plate").stdout
-      .starts_with("scan: 40 by 32, negative, white at 255\nstars: 0\n")
-    expect run_command("verify scan plate").exit_code == 0
-  })
-}
-
-table Writer | arguments: Str {
-  pack       | "pack scan plate --coarse 0"
-  restore    | "restore plate back"
-  map        | "map plate back"
-  region     | "restore plate back --region 5,9,20,20"
-}
-
-test "whatever fails, a file is the old one or the new one" with scenarios {
-  command = each(Writer.all)
-  with_tool(() => check_all_or_nothing(command.arguments))
-}
-
-test "two commands at once act as if one ran after the other" (first: Writer, second: Writer)
-    with scenarios {
-  with_tool(() => check_concurrent(first.arguments, second.arguments))
-}
-
-const first_plate: [u8] = embed "golden/first.plate"
-
-// A round trip can't notice a change to the format, or to how the fog and the stars are drawn.
-test "a plate that the first version packed still restores to the same pixels" with scenarios {
-  with_tool(() => {
-    expect run_command("restore - back", input: first_plate) == CommandResult {}
-    expect crc.crc32(0, read_file_bytes("back") else []) == 0xd2e44c93
-  })
-}
-
-test "four patches that nearly touch each have the fine limit" with scenarios {
-  blots = [(0, 0), (160, 0), (0, 160), (160, 160)].map(((left, top)) => {
-    Blot { left, top, columns: 144, rows: 144, height: 30.0 }
-  })
-
-  lines = blots.map(blot => "at{blot.left}_{blot.top},{blot.left},{blot.top},144,144")
-  sky = Sky { ..eight_bit_sky, width: 576, height: 576, blots }
-  expect table_of(sky, "--coarse 6 --fine 1", lines.join("\n"))
-    == table_heading + lines.map(line => "{line},0,1\n").join("")
-}
-
-test "noisy clumps add no stars" with scenarios {
-  expect table_of(
-    Sky { ..clumpy_eight_bit_sky, noise: 1.0 },
-    "--coarse 6 --fine 6",
-    "all,0,0,512,512\n",
-  ) == "{table_heading}all,0,0,512,512,16,6\n"
-}
-
-test "a blank margin adds no stars" with scenarios {
-  sky = Sky {
-    ..clumpy_eight_bit_sky,
-    fog: 95.0,
-    grain: 2.0,
-    margin: Margin.all_around(32, 40.0, 1.0),
-  }
-
-  expect table_of(sky, "--coarse 6 --fine 6", "all,0,0,512,512\n")
-    == "{table_heading}all,0,0,512,512,16,6\n"
-}
-
-test "a small sharpened scan keeps its marks" with scenarios {
-  blots = [
-    Blot { left: 16, top: 16, columns: 32, rows: 32, height: 2.0 },
-    Blot { left: 120, top: 120, columns: 1, rows: 1, height: 39.0 },
-  ]
-
-  sky = Sky { ..eight_bit_sky, width: 160, height: 160, grain: 6.0, sharpening: 1.0, blots }
-  expect table_of(sky, "--coarse 9 --fine 1", "patch,16,16,32,32\nspeck,120,120,1,1\n")
-    == "{table_heading}patch,16,16,32,32,0,1\nspeck,120,120,1,1,0,1\n"
-}
-
-test "cut leaves nothing if the plate is changed or cut anywhere, even far from every region"
-    with scenarios {
-  with_list(() => {
-    whole = read_file_bytes("plate") else []
-    names = names_left()
-    write_file("list", list_heading + each("", "a,0,0,1,1", "away,50,0,1,1"))
-    for at in 0..whole.size by 11 {
-      var changed = copy whole
-      changed[at] ^= u8(1 << (at % 8))
-      for bad in [changed, copy whole[..at], whole + changed[at..]] {
-        outcome = run_command("cut - list cuts", input: bad)
-        expect outcome.exit_code == 1 and outcome.stdout == ""
-        expect outcome.stderr.starts_with("starplate: can't use the plate")
-        expect names_left() == names
-      }
-    }
   })
 }

@@ -1,9 +1,8 @@
 import random
-import system { FakeDisk }
+import server/scenarios
+import ./machines { table_heading, table_of }
 import ./round_trips { expect_grain_is_understood, round_trip }
-import ./skies { Blot, Margin, Sky, any_clumpy_sky, clumpy_starry_sky }
-
-with Fs, Disk, FileInfo, FileControl = FakeDisk.new()
+import ./skies { Blot, Margin, Sky, any_clumpy_sky, clumpy_eight_bit_sky, clumpy_starry_sky }
 
 fn edges_of(sky: Sky) -> List<Edge> {
   scan = sky.scan()
@@ -53,4 +52,16 @@ test "any clumps are understood inside any margin up to an eighth of the side" {
   sky = any_clumpy_sky(rng.between(600, 900), edit rng)
   noise = if rng.chance(0.5) { 0.0 } else { 400.0 * rng.float() }
   expect_grain_is_understood(Sky { ..sky, noise, margin: any_margin(sky.width, edit rng) })
+}
+
+test "a blank margin adds no stars" with scenarios {
+  sky = Sky {
+    ..clumpy_eight_bit_sky,
+    fog: 95.0,
+    grain: 2.0,
+    margin: Margin.all_around(32, 40.0, 1.0),
+  }
+
+  expect table_of(sky, "--coarse 6 --fine 6", "all,0,0,512,512\n")
+    == "{table_heading}all,0,0,512,512,16,6\n"
 }

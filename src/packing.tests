@@ -5,7 +5,7 @@ import ./bands { Band, draw_fog, draw_star }
 import ./fog
 import ./raster { Frame, White }
 import ./restoring { PlateReader }
-import ./round_trips { piped_plate, round_trip }
+import ./round_trips { piped_plate, round_trip_on_disk }
 import ./skies { Sky, Spot, blot_in, busy_sky }
 import ./smudges
 
@@ -18,10 +18,10 @@ test "a sky comes back within its limits, and the same in strips of any size" (
   set_time_limit(120s)
   scan = busy_sky(seed).scan()
   options = Options { strip_rows: 8 * (Int(shelves) % 9 + 1) }
-  restored = round_trip(scan, options)
+  restored = round_trip_on_disk(scan, options)
   expect restored.is_within_limits_of(scan)
   expect piped_plate(options) == io.read("plate")
-  expect restored == round_trip(scan, Options { strip_rows: 256 })
+  expect restored == round_trip_on_disk(scan, Options { strip_rows: 256 })
 }
 
 test "any picture comes back within any limits" (
@@ -42,7 +42,7 @@ test "any picture comes back within any limits" (
   }
 
   options = Options { coarse: limits.coarse, fine: limits.fine, strip_rows: 16 }
-  restored = round_trip(scan, options)
+  restored = round_trip_on_disk(scan, options)
   expect restored.limits == limits and restored.is_within_limits_of(scan)
   expect piped_plate(options) == io.read("plate")
 }
@@ -61,7 +61,7 @@ test "a wide plate has just the limits and pixels that plain loops over its whol
   })
 
   scan = sky.scan()
-  restored = round_trip(scan, Options { coarse: u16(rng.between(60, 200)), strip_rows: 8 })
+  restored = round_trip_on_disk(scan, Options { coarse: u16(rng.between(60, 200)), strip_rows: 8 })
   reader = PlateReader.new(io.reader("plate"))
   header = reader.header
   stamps = Stamps.of(header.shape)

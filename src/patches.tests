@@ -1,15 +1,14 @@
 // A patch gets the fine limit, since it's either kept out of the fog or puts the fog in doubt.
 import random
-import system { FakeDisk }
+import server/scenarios
 import ./background { worst_fog_error }
 import ./bands { Band }
 import ./fog { cell_count }
+import ./machines { table_heading, table_of }
 import ./packing { Options }
 import ./raster { Frame }
 import ./round_trips { round_trip }
-import ./skies { Blot, Margin, Sky, any_side, clumpy_starry_sky }
-
-with Fs, Disk, FileInfo, FileControl = FakeDisk.new()
+import ./skies { Blot, Margin, Sky, any_side, clumpy_starry_sky, eight_bit_sky }
 
 // The largest patches, and those at the edges, do the most harm.
 fn any_run(side: Side, edit rng: random.Rng) -> (Int, Int) {
@@ -278,4 +277,15 @@ test "one patch leaves the sky around it coarse, and several leave the far sky s
   restored = round_trip(Sky { width: 1024, height: 1024, tilt: 0.0, blots }.scan())
   reach = if blots.size == 1 { 256 + 32 } else { 512 + 3 * 64 }
   expect restored.is_fine.count(is_fine => is_fine) <= reach * reach
+}
+
+test "four patches that nearly touch each have the fine limit" with scenarios {
+  blots = [(0, 0), (160, 0), (0, 160), (160, 160)].map(((left, top)) => {
+    Blot { left, top, columns: 144, rows: 144, height: 30.0 }
+  })
+
+  lines = blots.map(blot => "at{blot.left}_{blot.top},{blot.left},{blot.top},144,144")
+  sky = Sky { ..eight_bit_sky, width: 576, height: 576, blots }
+  expect table_of(sky, "--coarse 6 --fine 1", lines.join("\n"))
+    == table_heading + lines.map(line => "{line},0,1\n").join("")
 }

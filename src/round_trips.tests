@@ -1,6 +1,8 @@
-// Helpers that pack a made-up scan and restore it. A test that uses them needs a fake disk.
+// Helpers that pack a made-up scan and restore it.
+import crc
 import file_changes
 import io
+import system { FakeDisk }
 import ./areas
 import ./bands { Band }
 import ./packing { Options }
@@ -15,8 +17,8 @@ import ./stars { Star }
 pub data Restored { limits: Limits, pixels: List<u16>, is_fine: List<Bool>, listed: List<Star> }
 
 // Packs and restores as main does for plain files. The pieces, which go to anything else and to
-// `verify`, have to hold the same pixels.
-pub fn round_trip(scan: Band, options: Options = Options {}) -> Restored {
+// `verify`, have to hold the same pixels. It leaves "scan" and "plate" on the test's fake disk.
+pub fn round_trip_on_disk(scan: Band, options: Options = Options {}) -> Restored {
   io.save("scan", skies.pgm_of(scan))
   file_changes.save_by_writer(
     "plate",
@@ -39,13 +41,25 @@ pub fn round_trip(scan: Band, options: Options = Options {}) -> Restored {
   restored
 }
 
+// The same, on a disk of its own.
+pub fn round_trip(scan: Band, options: Options = Options {}) -> Restored {
+  with Fs, Disk, FileInfo, FileControl = FakeDisk.new() { round_trip_on_disk(scan, options) }
+}
+
+pub fn plate_checksum(scan: Band, options: Options = Options {}) -> u32 {
+  with Fs, Disk, FileInfo, FileControl = FakeDisk.new() {
+    _ = round_trip_on_disk(scan, options)
+    crc.crc32(0, io.read("plate"))
+  }
+}
+
 pub fn written_scan() -> List<u8> {
   var reader = PlateReader.new(io.reader("plate"))
   file_changes.save_by_writer("restored", file => reader.write_scan(bytes => file.add(bytes)))
   io.read("restored")
 }
 
-// Packs the last round trip's scan as main does for a pipe.
+// Packs "scan" as main does for a pipe.
 pub fn piped_plate(options: Options) -> List<u8> {
   var plate = List<u8>()
   packing.pack(ScanFile.open("scan"), options, bytes => plate.extend(bytes))

@@ -1,9 +1,8 @@
-import system { FakeDisk }
+import server/scenarios { CommandResult, run_command }
+import ./machines { with_tool }
 import ./packing { Options }
 import ./round_trips { round_trip }
 import ./skies { Sky, Spot, grid_of }
-
-with Fs, Disk, FileInfo, FileControl = FakeDisk.new()
 
 test "a negative whose stars are all faint has them listed" {
   spots = grid_of(Spot { x: 20.0, y: 20.0, height: 400.0 }, 3, 40.0)
@@ -19,4 +18,13 @@ test "the polarity that's found lists as many stars as either that's given" {
   scan = Sky { spots, is_negative: each(false, true) }.scan()
   counts = Polarity.all.map(polarity => round_trip(scan, Options { polarity }).listed.size)
   expect round_trip(scan).listed.size == counts.max()
+}
+
+test "a polarity that's given is kept, even against the stars" with scenarios {
+  with_tool(() => {
+    expect run_command("pack scan plate --polarity negative") == CommandResult {}
+    expect run_command("info plate").stdout
+      .starts_with("scan: 40 by 32, negative, white at 255\nstars: 0\n")
+    expect run_command("verify scan plate").exit_code == 0
+  })
 }

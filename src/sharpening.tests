@@ -1,10 +1,9 @@
 import random
-import system { FakeDisk }
+import server/scenarios
 import ./bands { Band }
+import ./machines { table_heading, table_of }
 import ./round_trips { round_trip }
-import ./skies { Blot, Sky }
-
-with Fs, Disk, FileInfo, FileControl = FakeDisk.new()
+import ./skies { Blot, Sky, eight_bit_sky }
 
 // The speck's pixel is this many deviations above the fog, whatever its grain would have been.
 fn with_speck(sky: Sky, x: Int, y: Int, deviations: F64) -> Band {
@@ -40,4 +39,15 @@ test "on a small scan with any sharpening, the limits follow the grain, and only
   restored = round_trip(with_speck(sky, speck.left, speck.top, 6.5 * sign))
   expect restored.is_fine_all_over(patch, width) and restored.is_fine_all_over(speck, width)
   expect (F64(restored.limits.coarse) / 300.0).is_near(1.0, 0.15)
+}
+
+test "a small sharpened scan keeps its marks" with scenarios {
+  blots = [
+    Blot { left: 16, top: 16, columns: 32, rows: 32, height: 2.0 },
+    Blot { left: 120, top: 120, columns: 1, rows: 1, height: 39.0 },
+  ]
+
+  sky = Sky { ..eight_bit_sky, width: 160, height: 160, grain: 6.0, sharpening: 1.0, blots }
+  expect table_of(sky, "--coarse 9 --fine 1", "patch,16,16,32,32\nspeck,120,120,1,1\n")
+    == "{table_heading}patch,16,16,32,32,0,1\nspeck,120,120,1,1,0,1\n"
 }

@@ -234,6 +234,7 @@ pub fn any_side(least: Int, edit rng: random.Rng) -> Side {
   whole(F64(least) * (512.0 / F64(least)).pow(rng.float()))
 }
 
+// Up to 60 stars of any brightness, of which some are too wide to be like the rest.
 pub fn busy_sky(seed: Int, columns: Int? = none, rows: Int? = none) -> Sky {
   var rng = random.new(seed)
   (width, height) = (columns else rng.between(40, 200), rows else rng.between(40, 200))

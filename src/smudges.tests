@@ -1,11 +1,8 @@
 import random
-import system { FakeDisk }
 import ./bands { Band, draw_fog }
 import ./packing { Options }
 import ./round_trips { round_trip }
 import ./skies { Blot, Sky, Spot, background_of, blot_in, grid_of, window_of }
-
-with Fs, Disk, FileInfo, FileControl = FakeDisk.new()
 
 // Searches a strip, with only the rows that it's meant to need.
 fn find_in(rows: Span, scan: Band, model: Band, background: Background) -> Areas {

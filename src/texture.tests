@@ -1,13 +1,13 @@
 // Grain sets the limits and is neither smudge nor star, whether or not it clumps.
-import crc
-import io
 import random
-import system { FakeDisk }
-import ./round_trips { expect_grain_is_understood, round_trip }
+import server/scenarios
+import ./machines { table_heading, table_of }
+import ./round_trips { expect_grain_is_understood, plate_checksum, round_trip }
 import ./rounding { Limits }
-import ./skies { Blot, Crowd, Sky, Spot, any_clumpy_sky, any_side, clumpy_starry_sky, grid_of }
-
-with Fs, Disk, FileInfo, FileControl = FakeDisk.new()
+import ./skies {
+  Blot, Crowd, Sky, Spot, any_clumpy_sky, any_side, clumpy_eight_bit_sky, clumpy_starry_sky,
+  grid_of,
+}
 
 // One square that's out by chance would be over 5% of the smallest, so they're counted together.
 test "level, empty sky is coarse on a small scan, whether or not its grain clumps" {
@@ -82,10 +82,17 @@ test "on a large plate, crowded stars and nebulae aren't taken for clumps" {
   crowds = [(0, 3.5), (80, 3.5), (700, 3.5), (4000, 3.5), (6000, 2.0), (400, 10.0), (300, 30.0)]
   checksums = crowds.map(((count, width)) => {
     sky = Sky { width: 450, height: 460, is_negative: count % 3 == 1 }
-    _ = round_trip(sky.with_crowd(Crowd { count, faintest: 300.0, width, seed: count }).scan())
-    crc.crc32(0, io.read("plate"))
+    plate_checksum(sky.with_crowd(Crowd { count, faintest: 300.0, width, seed: count }).scan())
   })
 
   expect checksums
     == [61231273, 1800164112, 2346638467, 1842062849, 3522621808, 3310471722, 1701152732]
+}
+
+test "noisy clumps add no stars" with scenarios {
+  expect table_of(
+    Sky { ..clumpy_eight_bit_sky, noise: 1.0 },
+    "--coarse 6 --fine 6",
+    "all,0,0,512,512\n",
+  ) == "{table_heading}all,0,0,512,512,16,6\n"
 }
