@@ -3,24 +3,19 @@
 import itertools
 import os
 import signal
-import subprocess
 import time
 
-PROGRAM = os.environ["PROGRAM"]
-SIGNALS = [signal.SIGINT, signal.SIGTERM, signal.SIGHUP]
+from helpers import SIGNALS, read, reset_signals, run, start, write
 
-# Whoever runs this may have been ignoring some, and a child would inherit that.
-for number in SIGNALS:
-    signal.signal(number, signal.SIG_DFL)
+reset_signals()
 
 # This is a hole in the file, so it takes no room, but seconds to pack.
 with open("huge", "wb") as file:
     file.write(b"P5 65536 65536 255\n")
     file.truncate(file.tell() + 65536 * 65536)
 
-with open("small", "wb") as file:
-    file.write(b"P5 40 400 255\n" + bytes(range(40)) * 400)
-PLATE = subprocess.check_output([PROGRAM, "pack", "small", "-"])
+write("small", b"P5 40 400 255\n" + bytes(range(40)) * 400)
+PLATE = run("pack", "small", "-")
 
 os.mkdir("out")
 os.symlink("out/old", "link")
@@ -28,9 +23,8 @@ os.symlink("out/old", "link")
 
 # A plate's last byte is held back, so that its reader can't finish.
 def start_saving(*arguments):
-    with open("out/old", "w") as file:
-        file.write("old")
-    child = subprocess.Popen([PROGRAM, *arguments], stdin=subprocess.PIPE, stderr=subprocess.PIPE)
+    write("out/old", b"old")
+    child = start(*arguments)
     child.stdin.write(PLATE[:-1])
     child.stdin.flush()
     while os.listdir("out") == ["old"]:
@@ -47,12 +41,11 @@ for case in itertools.product(commands, ["out/new", "out/old", "link"], SIGNALS)
         child.send_signal(number)
         assert (child.wait(), child.stderr.read()) == (-number, b""), case
     assert os.listdir("out") == ["old"], (case, os.listdir("out"))
-    with open("out/old") as file:
-        assert file.read() == "old", case
+    assert read("out/old") == b"old", case
 
 # A named pipe that nobody opens doesn't put a signal off.
 os.mkfifo("pipe")
-child = subprocess.Popen([PROGRAM, "pack", "small", "pipe"], stderr=subprocess.PIPE)
+child = start("pack", "small", "pipe")
 time.sleep(0.3)
 child.terminate()
 assert (child.wait(), child.stderr.read()) == (-signal.SIGTERM, b"")

@@ -6,16 +6,7 @@ import random
 import subprocess
 import sys
 
-
-def run(*arguments, cores=None):
-    command = [os.environ["PROGRAM"], *arguments]
-    environment = dict(os.environ, STET_CORES=str(cores)) if cores else None
-    return subprocess.run(command, check=True, stdout=subprocess.PIPE, env=environment).stdout
-
-
-def contents(name):
-    with open(name, "rb") as file:
-        return file.read()
+from helpers import read, run, write
 
 
 def body(pgm):
@@ -32,8 +23,7 @@ def levels(pgm):
 SIDE, REPEATS = 512, 16
 make_sky = os.path.join(os.path.dirname(__file__), "..", "demo", "make_sky.py")
 sky = subprocess.check_output([sys.executable, make_sky, str(SIDE), str(SIDE)])
-with open("sky.pgm", "wb") as file:
-    file.write(sky)
+write("sky.pgm", sky)
 
 run("pack", "sky.pgm", "sky.plate", "--coarse", "500", "--fine", "20")
 restored, fine_map = levels(run("restore", "sky.plate", "-")), body(run("map", "sky.plate", "-"))
@@ -57,13 +47,13 @@ assert len(set(stars)) == len(stars) > 80 * REPEATS**2
 
 # Files and pipes are written by different code, and the cores decide how the work is cut up.
 run("restore", "large.plate", "restored.pgm")
-assert run("pack", "large.pgm", "-", cores=7) == contents("large.plate")
-assert run("restore", "large.plate", "-", cores=7) == contents("restored.pgm")
-assert run("restore", "thin.plate", "-", cores=2) == contents("restored.pgm")
+assert run("pack", "large.pgm", "-", cores=7) == read("large.plate")
+assert run("restore", "large.plate", "-", cores=7) == read("restored.pgm")
+assert run("restore", "thin.plate", "-", cores=2) == read("restored.pgm")
 
 # Regions are what the whole plate has there, however the strips and the cores cut up the work.
 LARGE = SIDE * REPEATS
-whole, whole_map = body(contents("restored.pgm")), body(run("map", "large.plate", "-"))
+whole, whole_map = body(read("restored.pgm")), body(run("map", "large.plate", "-"))
 places = [[float(number) + 0.5 for number in star.split(b",")[:2]] for star in stars[1:]]
 
 
@@ -87,11 +77,10 @@ for name, (left, top, width, height) in enumerate(regions):
     header = f"P5\n# origin {left} {top}\n{width} {height}\n65535\n".encode()
     pictures.append(header + crop(whole, 2, left, top, width, height))
 
-with open("list.csv", "w") as file:
-    file.write("\n".join(lines))
+write("list.csv", "\n".join(lines).encode())
 for plate, cores in [("large.plate", 1), ("large.plate", 7), ("thin.plate", 4)]:
     assert run("cut", plate, "list.csv", f"{cores}", cores=cores).decode().split()[1:] == table
     for name, picture in enumerate(pictures):
-        assert contents(f"{cores}/{name}.pgm") == picture
+        assert read(f"{cores}/{name}.pgm") == picture
     for line, picture in zip(lines[1:6], pictures):
         assert run("restore", plate, "-", "--region", line.split(",", 1)[1], cores=cores) == picture

@@ -5,28 +5,12 @@ import os
 import subprocess
 import tempfile
 
-PROGRAM = os.environ["PROGRAM"]
-SCAN = b"P5\n40 40\n255\n" + bytes(range(40)) * 40
+from helpers import PROGRAM, SMALL_SCAN as SCAN, read, run, run_in_shell, write
+
 REFUSAL = (2, b"starplate: the output would overwrite a scan\n")
 
-
-def write(name, contents):
-    with open(name, "wb") as file:
-        file.write(contents)
-
-
-def read(name):
-    with open(name, "rb") as file:
-        return file.read()
-
-
-def run(line):
-    outcome = subprocess.run(f'"$PROGRAM" {line}', shell=True, stderr=subprocess.PIPE, timeout=30)
-    return outcome.returncode, outcome.stderr
-
-
 write("scan", SCAN)
-PLATE = subprocess.check_output([PROGRAM, "pack", "scan", "-"])
+PLATE = run("pack", "scan", "-")
 write("plate", PLATE)
 write("target", b"")
 os.symlink("target", "soft")
@@ -43,35 +27,35 @@ OTHERS = [b"", b"P", b"P5", b"P5x is no scan\n", b"P5#x\ny", b"P2\n1 1\n9\n0\n",
 
 for contents, output in itertools.product(SCANS, NAMES + STREAMS + ["hard"]):
     write("target", contents)
-    outcome = run(f"pack scan {output}")
+    outcome = run_in_shell(f"pack scan {output}")
     assert read("target") == contents, f"pack scan {output} changed {contents[:12]}"
     assert outcome == REFUSAL, (output, outcome)
 
 os.remove("hard")  # Replacing a file that has two names prints a warning.
 
 # Swapped operands get the same answer.
-assert run("pack plate scan") == REFUSAL
+assert run_in_shell("pack plate scan") == REFUSAL
 
 for contents in OTHERS:
     for output in NAMES + ["- > target", "- >> target"]:
         write("target", contents)
-        outcome = run(f"pack scan {output}")
+        outcome = run_in_shell(f"pack scan {output}")
         assert outcome == (0, b""), (contents, output, outcome)
         assert read("target") == (contents if ">>" in output else b"") + PLATE
 
 for command, output in itertools.product(["restore", "map"], NAMES):
     write("target", b"P5 1 1 255\nx")
-    assert run(f"{command} plate {output}") == (0, b"")
-    assert read("target") == subprocess.check_output([PROGRAM, command, "plate", "-"])
+    assert run_in_shell(f"{command} plate {output}") == (0, b"")
+    assert read("target") == run(command, "plate", "-")
 
 # What's waiting in a pipe is neither taken nor judged.
 os.mkfifo("pipe")
 pipe = os.open("pipe", os.O_RDWR | os.O_NONBLOCK)
 for output in ["pipe", "- > pipe"]:
     os.write(pipe, b"P5\n")
-    assert run(f"pack scan {output}") == (0, b"")
+    assert run_in_shell(f"pack scan {output}") == (0, b"")
     assert os.read(pipe, 1 << 16) == b"P5\n" + PLATE
-assert run("pack scan /dev/null") == (0, b"")
+assert run_in_shell("pack scan /dev/null") == (0, b"")
 
 # A stream's file may have no name.
 with tempfile.TemporaryFile(buffering=0) as nameless:

@@ -6,31 +6,28 @@ import subprocess
 import sys
 import time
 
-PROGRAM = os.environ["PROGRAM"]
+from helpers import DISK_IS_FULL, PROGRAM, run, write
 
 # These scans have no stars, so finding their polarity would search them all over several times.
 QUICKLY = ["--polarity", "positive"]
 
 if not os.path.exists("/dev/full"):
-    with open(os.environ["SKIP_FILE"], "w") as file:
-        file.write("there's no /dev/full")
+    write(os.environ["SKIP_FILE"], b"there's no /dev/full")
     sys.exit()
 
 
 def expect_full(*arguments):
     with open("/dev/full", "wb") as full:
         outcome = subprocess.run([PROGRAM, *arguments], stdout=full, stderr=subprocess.PIPE)
-    expected = (2, b'starplate: "standard output": the disk is full\n')
-    assert (outcome.returncode, outcome.stderr) == expected, (arguments, outcome)
+    assert (outcome.returncode, outcome.stderr) == (2, DISK_IS_FULL), (arguments, outcome)
 
 
 # The runtime stops a program that has lost 64 MB of output, so two of these are larger. The last
 # is so wide that one shelf is.
 for width, height in [(40, 40), (8192, 8192), (4_400_000, 8)]:
     scan = f"P5\n{width} {height}\n65535\n".encode() + b"\x12\x34" * (width * height)
-    with open("scan", "wb") as file:
-        file.write(scan)
-    subprocess.run([PROGRAM, "pack", "scan", "plate", *QUICKLY], check=True)
+    write("scan", scan)
+    run("pack", "scan", "plate", *QUICKLY)
 
     expect_full("pack", "scan", "-", *QUICKLY)
     expect_full("restore", "plate", "-")

@@ -1,17 +1,16 @@
 #!/usr/bin/env python3
 """Tries `cut --replace` among real links and streams, and looks at what it deletes."""
 import os
-import subprocess
-from pathlib import Path
 
-PROGRAM = os.environ["PROGRAM"]
-LIST = b"name,left,top,width,height\na,1,1,2,1\n"
+from helpers import LIST_HEADING, read, run, run_in_shell, write
+
+LIST = LIST_HEADING + b"a,1,1,2,1\n"
 NEW = {"a.pgm": b"P5\n# origin 1 1\n2 1\n255\nfg"}
 
-Path("scan").write_bytes(b"P5\n4 2\n255\nabcdefgh")
-PLATE = subprocess.check_output([PROGRAM, "pack", "scan", "-", "--coarse", "0"])
-Path("plate").write_bytes(PLATE)
-Path("list").write_bytes(LIST)
+write("scan", b"P5\n4 2\n255\nabcdefgh")
+PLATE = run("pack", "scan", "-", "--coarse", "0")
+write("plate", PLATE)
+write("list", LIST)
 
 
 def contents(path):
@@ -19,27 +18,26 @@ def contents(path):
         return os.readlink(path)
     if os.path.isdir(path):
         return {entry.name: contents(entry) for entry in os.scandir(path)}
-    return Path(path).read_bytes()
+    return read(path)
 
 
 def replace(arguments, setup=":"):
-    line = f'{setup}; "$PROGRAM" cut --replace {arguments}'
-    return subprocess.run(["bash", "-c", line], capture_output=True)
+    return run_in_shell(f"cut --replace {arguments}", setup)
 
 
 def expect_refusal(arguments, message, setup=":"):
     before = contents(".")
-    outcome = replace(arguments, setup)
-    assert outcome.returncode == 2 and message in outcome.stderr, outcome
-    assert contents(".") == before, outcome
+    code, printed = replace(arguments, setup)
+    assert code == 2 and message in printed, (arguments, code, printed)
+    assert contents(".") == before, arguments
 
 
 def expect_replaced(arguments, setup=":"):
-    Path("cuts/stale").touch()
+    write("cuts/stale", b"")
     before = contents(".")
     outcome = replace(arguments, setup)
-    assert (outcome.returncode, outcome.stderr) == (0, b""), outcome
-    assert contents(".") == {**before, "cuts": NEW}, outcome
+    assert outcome == (0, b""), (arguments, outcome)
+    assert contents(".") == {**before, "cuts": NEW}, arguments
 
 
 os.makedirs("cuts/deep")
@@ -58,14 +56,14 @@ os.symlink("cuts/deep/input", "soft")
 NAMES = ["cuts/deep/input", "link/deep/input", '"$PWD"/cuts/deep/input', "soft"]
 STREAMS = ["- < soft", "- 0<> soft", "/dev/stdin < soft", "/dev/fd/3 3< soft"]
 for inputs, data in [("{} list", PLATE), ("plate {}", LIST)]:
-    Path("cuts/deep/input").write_bytes(data)
+    write("cuts/deep/input", data)
     for name in NAMES + STREAMS:
         for folder in ["cuts", "cuts/", "link/deep", '"$PWD"']:
             expect_refusal(f"{inputs.format(name)} {folder}", b"would delete the input")
 
 # Links in the folder go, and what they lead to stays, even if it's an input.
 os.mkdir("cuts2")
-Path("cuts2/list").write_bytes(LIST)
+write("cuts2/list", LIST)
 for index, target in enumerate(["../../cuts2", "../../plate", "../..", "nowhere"]):
     os.symlink(target, f"cuts/deep/{index}")
 os.symlink("../scan", "cuts/a.pgm")
@@ -94,7 +92,7 @@ for group in sorted(OTHER_GROUPS - {os.stat("cuts").st_gid})[:1]:
     os.chown("served", -1, group)
     os.chmod("served", 0o2750)
     for _ in range(2):
-        assert replace("plate list served/cuts", setup="umask 027").returncode == 0
+        assert replace("plate list served/cuts", setup="umask 027")[0] == 0
         folder, picture = os.stat("served/cuts"), os.stat("served/cuts/a.pgm")
         assert (folder.st_gid, folder.st_mode & 0o777) == (group, 0o750)
         assert (picture.st_gid, picture.st_mode & 0o777) == (group, 0o640)

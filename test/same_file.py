@@ -6,18 +6,13 @@ import socket
 import subprocess
 import tempfile
 
-PROGRAM = os.environ["PROGRAM"]
-SCAN = b"P5\n40 40\n255\n" + bytes(range(40)) * 40
-LIST = b"name,left,top,width,height\na,1,1,5,5\n"
+from helpers import LIST_HEADING, PROGRAM, SMALL_SCAN as SCAN, read, run, run_in_shell, write
 
-
-def write(name, contents):
-    with open(name, "wb") as file:
-        file.write(contents)
-
+LIST = LIST_HEADING + b"a,1,1,5,5\n"
+REFUSAL = (2, b"starplate: the output would overwrite the input\n")
 
 write("scan", SCAN)
-PLATE = subprocess.check_output([PROGRAM, "pack", "scan", "-"])
+PLATE = run("pack", "scan", "-")
 write("plate", PLATE)
 write("list", LIST)
 write("input", b"")
@@ -45,14 +40,12 @@ for command, contents, inputs, outputs in [
     for paths in itertools.product(inputs, outputs):
         write("input", contents)
         line = command.format(*paths)
-        outcome = subprocess.run(f'"$PROGRAM" {line}', shell=True, stderr=subprocess.PIPE)
-        with open("input", "rb") as file:
-            assert file.read() == contents, f"{line} changed its input"
-        refusal = (2, b"starplate: the output would overwrite the input\n")
-        assert (outcome.returncode, outcome.stderr) == refusal, outcome
+        outcome = run_in_shell(line)
+        assert read("input") == contents, f"{line} changed its input"
+        assert outcome == REFUSAL, (line, outcome)
 
 # One socket may be both streams, as under inetd, and a stream's file may have no name.
-restored = subprocess.check_output([PROGRAM, "restore", "plate", "-"])
+restored = run("restore", "plate", "-")
 ours, theirs = socket.socketpair()
 ours.sendall(PLATE)
 ours.shutdown(socket.SHUT_WR)
